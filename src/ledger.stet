@@ -1,0 +1,82 @@
+// The accepted counts of one contest in one county, and the totals that are published from them.
+import ./votes { Votes }
+
+pub data Place { precinct: Text, method: Text }
+
+// What stood at a place as of a snapshot's time. The votes are empty if nothing was accepted.
+pub data Entry { votes: Votes, as_of: Moment }
+
+pub type Ledger { pub readonly precincts: Map<Text, Map<Text, Entry>> = Map() }
+  // An entry is never lost, and only one from a newer snapshot replaces it.
+  claim every method {
+    every place: Place {
+      if (old self).entry(place) is some(was) {
+        @entry(place) is some(now) and (identical(now, was) or now.as_of > was.as_of)
+      }
+    }
+  }
+
+pub fn Ledger.new() -> Ledger { Ledger {} }
+
+pub fn Ledger.entry(self, place: Place) -> read Entry? {
+  (try @precincts.get(place.precinct)).get(place.method)
+}
+
+pub fn Ledger.record(edit self, place: Place, entry: Entry) {
+  // The newer of the two entries stands, and no other place changes.
+  claim if (old self).entry(place) is some(was) and was.as_of >= entry.as_of {
+    identical(self, old self)
+  } else {
+    @entry(place) is some(now) and identical(now, entry)
+  }
+
+  claim every other: Place {
+    other == place or identical(@entry(other), (old self).entry(other))
+  }
+
+  if @entry(place) is some(standing) and standing.as_of >= entry.as_of { return }
+  @precincts.get_or_insert(place.precinct, Map()).put(place.method, entry)
+}
+
+// These two say what ought to be published, in terms of the entries alone.
+spec fn accepted_in(methods: Map<Text, Entry>, candidate: Text) -> Int {
+  methods.values().sum(entry => entry.votes.figures.get(candidate) else 0)
+}
+
+spec fn is_reported_in(methods: Map<Text, Entry>, candidate: Text) -> Bool {
+  methods.values().any(entry => entry.votes.figures.has(candidate))
+}
+
+fn sum_methods(methods: Map<Text, Entry>) -> Votes {
+  claim every name: Text { result.amount(name) == accepted_in(methods, name) }
+  claim every name: Text { result.figures.has(name) == is_reported_in(methods, name) }
+
+  votes.sum(methods.values().map(entry => entry.votes))
+}
+
+pub fn Ledger.precinct_total(self, precinct: Str) -> Votes {
+  // A precinct's figure is the sum over its methods. With nothing accepted, there's no figure.
+  claim every name: Text {
+    if @precincts.get(precinct) is some(methods) and is_reported_in(methods, name) {
+      result.figure(name) is some(figure) and figure == accepted_in(methods, name)
+    } else {
+      result.figure(name) is none
+    }
+  }
+
+  sum_methods(@precincts.get(precinct) else return Votes {})
+}
+
+pub fn Ledger.county_total(self) -> Votes {
+  // The county's figure is the sum over its precincts. With nothing accepted, there's no figure.
+  claim every name: Text {
+    if @precincts.values().any(methods => is_reported_in(methods, name)) {
+      result.figure(name) is some(figure)
+        and figure == @precincts.values().sum(methods => accepted_in(methods, name))
+    } else {
+      result.figure(name) is none
+    }
+  }
+
+  votes.sum(@precincts.values().map(methods => sum_methods(methods)))
+}
