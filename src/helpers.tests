@@ -11,3 +11,28 @@ pub fn pair(ada: Int, ben: Int) -> Votes {
 pub fn at(minute: Int) -> Moment {
   (time.parse("2020-11-03T21:00:00Z") else panic("that's a time")) + 1m * minute
 }
+
+// The rest write the XML of a feed for one race, Mayor in Alder.
+pub fn full(minute: Int, inside: Str) -> Text { file("full", minute, inside) }
+
+pub fn partial(minute: Int, inside: Str) -> Text { file("partial", minute, inside) }
+
+fn file(kind: Str, minute: Int, inside: Str) -> Text {
+  """
+    <results time="{at(minute)}" kind="{kind}">
+      <county name="Alder"><contest name="Mayor">{inside}</contest></county>
+    </results>
+    """
+}
+
+pub fn precinct(name: Str, inside: Str = "") -> Text {
+  "<precinct name='{name}'>{inside}</precinct>"
+}
+
+pub fn figures(ada: Int, ben: Int) -> Text {
+  "<votes candidate='Ada'>{ada}</votes><votes candidate='Ben'>{ben}</votes>"
+}
+
+pub fn count(name: Str, ada: Int, ben: Int, method: Str = "mail") -> Text {
+  precinct(name, "<count method='{method}'>{figures(ada, ben)}</count>")
+}

@@ -6,6 +6,9 @@ pub data Votes { figures: Map<Text, Int> = Map() }
 
 pub fn Votes.is_empty(self) -> Bool { @figures.is_empty() }
 
+// True of empty Votes too.
+pub fn Votes.is_zero(self) -> Bool { @figures.all((_, figure) => figure == 0) }
+
 // The candidate's figure as it would be published.
 pub fn Votes.figure(self, candidate: Str) -> Int? { @figures.get(candidate) }
 

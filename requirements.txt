@@ -1,0 +1,1 @@
+# src/feed.py uses only Python's standard library.

@@ -1,0 +1,76 @@
+"""Takes a feed file apart for feed.stet."""
+from xml.etree import ElementTree
+
+from stet import Contest, Count, Document, Figures, Precinct, Unreadable
+
+
+def parse(xml):
+    try:
+        root = ElementTree.fromstring(xml)
+    # The last two are for an encoding that's unknown, or that the parser can't handle.
+    except (ElementTree.ParseError, LookupError, ValueError) as error:
+        raise Unreadable(f"it isn't valid XML: {error}") from error
+    if tag(root) != "results":
+        raise Unreadable(f"it begins with <{tag(root)}>, not <results>")
+
+    [counties] = children(root, "county")
+    contests = [
+        read_contest(county, contest)
+        for county in counties
+        for contest in children(county, "contest")[0]
+    ]
+    return Document(root.get("time", ""), root.get("kind", ""), contests)
+
+
+def read_contest(county, contest):
+    [precincts] = children(contest, "precinct")
+    return Contest(
+        county.get("name", ""),
+        contest.get("name", ""),
+        [read_precinct(precinct) for precinct in precincts],
+    )
+
+
+def read_precinct(precinct):
+    [counts] = children(precinct, "count")
+    return Precinct(
+        precinct.get("name", ""),
+        [read_count(count) for count in counts],
+    )
+
+
+def read_count(count):
+    return Count(count.get("method", ""), count.get("reported", ""), read_figures(count))
+
+
+def read_figures(parent):
+    [votes] = children(parent, "votes")
+    if any(map(len, votes)):
+        raise Unreadable("<votes> can only hold a number")
+    return Figures([vote.get("candidate", "") for vote in votes], [vote.text or "" for vote in votes])
+
+
+def children(parent, *tags):
+    """Returns a list of the parent's children for each tag.
+
+    Anything else in the parent is refused, since skipping a misspelled element would lose votes.
+    """
+    found = {name: [] for name in tags}
+    refuse_text(parent, parent.text)
+    for child in parent:
+        siblings = found.get(tag(child))
+        if siblings is None:
+            raise Unreadable(f"<{tag(child)}> doesn't belong in <{tag(parent)}>")
+        siblings.append(child)
+        refuse_text(parent, child.tail)
+    return list(found.values())
+
+
+def refuse_text(parent, text):
+    if text and not text.isspace():
+        raise Unreadable(f"<{tag(parent)}> has text outside its elements")
+
+
+def tag(element):
+    """The element's name without its namespace."""
+    return element.tag.rpartition("}")[2]

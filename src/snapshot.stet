@@ -1,0 +1,117 @@
+// What one feed file says, once every value in it has been checked.
+import time
+import unicode
+import ./feed { Feed, Unreadable }
+import ./ledger { Place }
+import ./votes { Votes }
+
+pub data Snapshot { time: Moment, returns: List<Returns> }
+
+// One contest in one county.
+pub data Race { contest: Text, county: Text }
+
+// All the names that a feed has used in a race, including those with nothing reported yet.
+pub data Roster {
+  precincts: Set<Text> = Set(),
+  methods: Set<Text> = Set(),
+  candidates: Set<Text> = Set(),
+}
+
+// Everything counted at a place so far.
+pub data Count { place: Place, votes: Votes }
+
+// What a snapshot says about one race. Full returns have a count for every place that has reported.
+pub data Returns { race: Race, is_full: Bool, roster: Roster = Roster {}, counts: List<Count> = [] }
+
+// A file is taken whole or not at all.
+pub fn parse(xml: [u8]) -> Snapshot {
+  document = Feed.parse(xml)
+  stated_time = time.parse(document.time)
+    else fail Unreadable { reason: "its time has to be written like 2026-11-03T21:00:00-05:00" }
+  is_full = match document.kind {
+    "full" => true
+    "partial" => false
+    else => fail Unreadable { reason: "its kind has to be full or partial" }
+  }
+
+  returns = document.contests.map(contest => read_contest(contest, is_full))
+  Snapshot { time: stated_time, returns }
+}
+
+fn read_contest(contest: feed.Contest, is_full: Bool) -> Returns {
+  county = read_name(contest.county, "a county")
+  race = Race { contest: read_name(contest.name, "a contest"), county }
+  var returns = Returns { race, is_full }
+  {
+    for precinct in contest.precincts { returns.add_precinct(precinct) }
+  } catch e {
+    fail Unreadable { reason: "{county}, {race.contest}: {e.reason}" }
+  }
+
+  returns
+}
+
+fn Returns.add_precinct(edit self, precinct: feed.Precinct) {
+  name = read_name(precinct.name, "a precinct")
+  @roster.precincts.add(name)
+  {
+    for count in precinct.counts { @add_count(name, count) }
+  } catch e {
+    fail Unreadable { reason: "{name}: {e.reason}" }
+  }
+}
+
+fn Returns.add_count(edit self, precinct: Str, count: feed.Count) {
+  place = @roster.read_place(precinct, count.method)
+  votes = @roster.read_votes(count.figures)
+  if is_reported(count.reported, votes) { @counts.push(Count { place, votes }) }
+}
+
+// Feeds fill in zeros for places that they're still waiting on. So zeros are only a result if the
+// file says that they are.
+fn is_reported(attribute: Str, votes: Votes) -> Bool {
+  claim if succeeds {
+    result == (attribute == "true" or votes.figures.any((_, figure) => figure != 0))
+  }
+
+  match attribute {
+    "" => not votes.is_zero()
+    "true" if votes.is_empty() => fail Unreadable { reason: "a reported count has no figures" }
+    "true" => true
+    "false" if votes.is_zero() => false
+    "false" => fail Unreadable { reason: "a count has votes, but says that it isn't reported" }
+    else => fail Unreadable { reason: "reported has to be true or false" }
+  }
+}
+
+fn Roster.read_place(edit self, precinct: Str, method: Str) -> Place {
+  place = Place { precinct, method: read_name(method, "a voting method") }
+  @methods.add(place.method)
+  place
+}
+
+fn Roster.read_votes(edit self, figures: feed.Figures) -> Votes {
+  var votes = Votes {}
+  for index, candidate in figures.candidates {
+    name = read_name(candidate, "a candidate")
+    if votes.figures.has(name) { fail Unreadable { reason: "{name} has two figures" } }
+
+    // This range keeps every sum far from overflow.
+    figure = u32.of(figures.numbers[index].trim().parse_digits(10) else fail bad_figure(name))
+      else fail bad_figure(name)
+    votes.figures[name] = figure
+    if not @candidates.has(name) { @candidates.add(name) }
+  }
+
+  votes
+}
+
+fn bad_figure(candidate: Str) -> Unreadable {
+  Unreadable { reason: "the votes for {candidate} aren't a whole number from 0 to 4294967295" }
+}
+
+fn read_name(text: Str, owner: Str) -> Text {
+  name = unicode.trim(text)
+  if name.is_empty() { fail Unreadable { reason: "{owner} has no name" } }
+  name
+}
