@@ -1,5 +1,7 @@
 // What the tests of several modules share.
 import time
+import ./audit { Audit }
+import ./snapshot
 import ./votes { Votes }
 
 // Votes for two candidates, Ada and Ben.
@@ -10,6 +12,19 @@ pub fn pair(ada: Int, ben: Int) -> Votes {
 // A time on election night, this many minutes after 21:00 UTC.
 pub fn at(minute: Int) -> Moment {
   (time.parse("2020-11-03T21:00:00Z") else panic("that's a time")) + 1m * minute
+}
+
+// Audits these feed files, which may be in any order.
+pub fn audit_of(files: [Text]) -> Audit {
+  var audit = Audit.new()
+  snapshots = files.map(xml => snapshot.parse(xml)).sorted_by(parsed => parsed.time)
+  for group in snapshots.chunks_by(parsed => parsed.time) { audit.apply(group.list()) }
+  audit
+}
+
+// A table's rows without the header, and without the cells that name the usual race.
+pub fn rows(text: Str) -> List<Text> {
+  text.lines()[1..].map(line => line.replace("Mayor,Alder,", ""))
 }
 
 // The rest write the XML of a feed for one race, Mayor in Alder.

@@ -17,11 +17,23 @@ pub data Roster {
   candidates: Set<Text> = Set(),
 }
 
+pub fn Roster.add_all(edit self, other: Roster) {
+  @precincts.add_all(other.precincts)
+  @methods.add_all(other.methods)
+  @candidates.add_all(other.candidates)
+}
+
 // Everything counted at a place so far.
 pub data Count { place: Place, votes: Votes }
 
 // What a snapshot says about one race. Full returns have a count for every place that has reported.
 pub data Returns { race: Race, is_full: Bool, roster: Roster = Roster {}, counts: List<Count> = [] }
+
+pub fn Returns.merge(edit self, take other: Returns) {
+  @is_full = @is_full or other.is_full
+  @roster.add_all(other.roster)
+  @counts.append(take other.counts)
+}
 
 // A file is taken whole or not at all.
 pub fn parse(xml: [u8]) -> Snapshot {

@@ -15,6 +15,9 @@ pub fn Votes.figure(self, candidate: Str) -> Int? { @figures.get(candidate) }
 // What the candidate's figure adds to a sum.
 pub fn Votes.amount(self, candidate: Str) -> Int { @figures.get(candidate) else 0 }
 
+// The votes for all the candidates together.
+pub fn Votes.total(self) -> Int { @figures.values().sum() }
+
 pub fn Votes.add(edit self, other: Votes) {
   claim every name: Text {
     @amount(name) == (old self).amount(name) + other.amount(name)

@@ -1,0 +1,40 @@
+// Takes the night's snapshots in order of their times, and hands each race its returns.
+import ./canvass { Canvass }
+import ./snapshot { Race, Returns, Snapshot }
+
+pub type Audit {
+  pub readonly races: Map<Race, Canvass> = Map(),
+  pub readonly as_of: Moment? = none,
+}
+
+pub fn Audit.new() -> Audit { Audit {} }
+
+// Snapshots with the same time are applied together, so that their order can't matter.
+pub fn Audit.apply(edit self, take snapshots: List<Snapshot>) {
+  require not snapshots.is_empty()
+  require snapshots.all(snapshot => snapshot.time == snapshots[0].time)
+  require if @as_of is some(latest) { latest < snapshots[0].time }
+
+  time = snapshots[0].time
+  @as_of = time
+  for race, returns in merge_by_race(snapshots) {
+    @races.get_or_insert(race, Canvass.new()).apply(time, returns)
+  }
+}
+
+fn merge_by_race(take snapshots: List<Snapshot>) -> Map<Race, Returns> {
+  var merged = Map<Race, Returns>()
+  for snapshot in take snapshots {
+    for returns in take snapshot.returns {
+      merged.get_or_insert(returns.race, Returns { race: returns.race, is_full: false })
+        .merge(returns)
+    }
+  }
+
+  merged
+}
+
+// The races by contest and then county, which is the order of every table.
+pub fn Audit.sorted_races(self) -> List<Race> {
+  @races.keys().sorted_by(race => (race.contest[..], race.county[..]))
+}

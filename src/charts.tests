@@ -1,0 +1,70 @@
+import ./helpers { audit_of, count, full, partial, precinct, rows }
+
+test "the three tables agree, and leave blank what hasn't reported" {
+  audit = audit_of([
+    full(0, count("P2", 0, 0) + count("P1", 20, 10) + count("P3", 1, 0)),
+    partial(5, count("P1", 30, 40, "day")),
+  ])
+
+  expect counties(audit) == """
+    contest,county,precincts,precincts_reporting,candidate,votes,percent
+    Mayor,Alder,3,2,Ada,51,50.50
+    Mayor,Alder,3,2,Ben,50,49.50
+
+    """
+  expect rows(precincts(audit)) == [
+    "P1,reported,Ada,50,50.00",
+    "P1,reported,Ben,50,50.00",
+    "P2,not reported,Ada,,",
+    "P2,not reported,Ben,,",
+    "P3,partial,Ada,1,100.00",
+    "P3,partial,Ben,0,0.00",
+  ]
+  expect rows(methods(audit)).filter(row => row.contains("Ada")) == [
+    "P1,day,reported,2020-11-03T21:05:00Z,Ada,30,42.86",
+    "P1,mail,reported,2020-11-03T21:00:00Z,Ada,20,66.67",
+    "P2,day,not reported,,Ada,,",
+    "P2,mail,not reported,,Ada,,",
+    "P3,day,not reported,,Ada,,",
+    "P3,mail,reported,2020-11-03T21:00:00Z,Ada,1,100.00",
+  ]
+}
+
+test "a county with nothing reported has no total" {
+  expect rows(counties(audit_of([full(0, count("P1", 0, 0))]))) == ["1,0,Ada,,", "1,0,Ben,,"]
+}
+
+test "a true zero is shown, and a candidate with no figure is blank" {
+  zero = "<count method='mail' reported='true'><votes candidate='Ada'>0</votes></count>"
+  audit = audit_of([full(0, precinct("P1", zero) + count("P2", 0, 0))])
+  expect rows(precincts(audit))[..2] == ["P1,reported,Ada,0,", "P1,reported,Ben,,"]
+}
+
+test "a full snapshot replaces the race, and a partial one only what it counts" {
+  first = full(0, count("P1", 1, 2) + count("P2", 10, 20))
+  later = count("P1", 3, 4) + count("P2", 0, 0)
+  expect rows(counties(audit_of([first, partial(5, later)])))[0] == "2,2,Ada,13,35.14"
+  expect rows(counties(audit_of([first, full(5, later)])))[0] == "2,1,Ada,3,42.86"
+  expect rows(counties(audit_of([first, full(5, count("P9", 3, 4))])))[0] == "1,1,Ada,3,42.86"
+}
+
+test "races are kept apart, and sorted" {
+  mayor = full(0, count("P1", 1, 3))
+  audit = audit_of([
+    mayor.replace("Alder", "Birch"),
+    mayor,
+    full(5, count("P1", 9, 1)).replace("Mayor", "Clerk"),
+  ])
+
+  expect counties(audit).lines().filter(row => row.contains("Ada")) == [
+    "Clerk,Alder,1,1,Ada,9,90.00",
+    "Mayor,Alder,1,1,Ada,1,25.00",
+    "Mayor,Birch,1,1,Ada,1,25.00",
+  ]
+}
+
+test "a name can't break a row, or run as a formula" {
+  audit = audit_of([full(0, count("Ward 1, East", 1, 1) + count("=1+1", 1, 1))])
+  names = csv.rows(precincts(audit), ',').map(row => row[2])
+  expect names == ["precinct", "'=1+1", "'=1+1", "Ward 1, East", "Ward 1, East"]
+}
