@@ -51,14 +51,13 @@ pub fn methods(audit: Audit) -> Text {
     for precinct in sorted(canvass.roster.precincts) {
       for method in method_names {
         place = Place { precinct, method }
-        (votes, as_of) = match canvass.ledger.entry(place) {
-          some(entry) if not entry.votes.is_empty() => (entry.votes, sheet.time_cell(entry.as_of))
-          else => (Votes {}, "")
-        }
-
         status = place_status(canvass, place)
-        area: List<Text> = [race.contest, race.county, precinct, method, status.label, as_of]
-        write_rows(edit out, area, candidates, votes)
+        area: List<Text> = [race.contest, race.county, precinct, method, status.label]
+        if canvass.ledger.entry(place) is some(entry) and not entry.votes.is_empty() {
+          write_rows(edit out, area + [sheet.time_cell(entry.as_of)], candidates, entry.votes)
+        } else {
+          write_rows(edit out, area + [""], candidates, Votes {})
+        }
       }
     }
   }

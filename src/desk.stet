@@ -1,0 +1,81 @@
+// The folder for one election. received/ keeps every snapshot that was taken, and published/ has
+// the tables. Each run rebuilds them from all of received/, so the order of arrival can't matter.
+import codec
+import error
+import file_trees
+import io
+import sha256
+import system
+import time
+import ./feed { Unreadable }
+import ./snapshot { Snapshot }
+
+// A snapshot from the future would outrank all the real ones, but clocks do differ a little.
+const max_clock_lead = 10m
+
+pub data Table { file_name: Text, contents: Text }
+
+pub unique type Desk { folder: Path, lock: io.Lock }
+
+// Waits until no other run has the desk.
+pub fn Desk.open(folder: Path) -> Desk {
+  io.make_folders(folder)
+  lock = io.lock("{folder}/")
+
+  // Publishing replaces that folder, which mustn't happen to one that's somebody else's.
+  if io.exists("{folder}/published") and not io.exists("{folder}/received") {
+    fail error.other("the desk has a published folder but no received folder, so it's left alone")
+  }
+
+  io.make_folders("{folder}/received")
+  Desk { folder, lock }
+}
+
+// Keeps a copy of the file, or fails with Unreadable if it isn't a usable snapshot.
+pub fn Desk.receive(self, file: Path) {
+  xml = io.read(file) catch e { fail Unreadable { reason: "{e.reason}" } }
+  stated_time = snapshot.parse(xml).time
+  if stated_time > Clock.now() + max_clock_lead {
+    fail Unreadable { reason: "its time, {time.Timestamp.of(stated_time)}, is in the future" }
+  }
+
+  io.save("{@folder}/received/{name_for(stated_time, xml)}", xml)
+}
+
+// These names sort by time, and are the same only for copies of one file.
+pub fn name_for(stated_time: Moment, xml: [u8]) -> Text {
+  stamp = time.Timestamp.of(stated_time).format_fixed(6).replace(":", "-")
+  "{stamp}_{codec.hex(sha256.sha256(xml)[..16])}.xml"
+}
+
+// Passes on the snapshots of each time together, oldest first. Only those are in memory at once.
+pub fn Desk.replay(self, handle: fn(take List<Snapshot>)) {
+  names = io.list_names("{@folder}/received").filter(name => not name.starts_with("."))
+  for group in names.chunks_by(name => name.cut('_').0) { handle(group.map(name => @load(name))) }
+}
+
+fn Desk.load(self, name: Str) -> Snapshot {
+  xml = io.read("{@folder}/received/{name}")
+  parsed = snapshot.parse(xml) catch _ { fail not_as_received(name) }
+  if name != name_for(parsed.time, xml) { fail not_as_received(name) }
+  parsed
+}
+
+fn not_as_received(name: Str) -> error.Error {
+  error.other("received/{name} was changed or added by hand, so move it out of that folder")
+}
+
+// Swaps in the whole folder at once, so that the tables in it are always from the same run.
+pub fn Desk.publish(self, tables: [Table]) {
+  options = system.TreeOptions {
+    max_total_bytes: Size.largest(),
+    mode: 0o666,
+    replace_target: true,
+  }
+
+  file_trees.save_tree_with("{@folder}/published", options, (edit tree) => {
+    for each_table in tables {
+      tree.add_file(each_table.file_name, fill: add => add(each_table.contents))
+    }
+  })
+}
