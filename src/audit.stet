@@ -1,5 +1,6 @@
 // Takes the night's snapshots in order of their times, and hands each race its returns.
 import ./canvass { Canvass }
+import ./change { Verdict }
 import ./snapshot { Race, Returns, Snapshot }
 
 pub type Audit {
@@ -37,4 +38,9 @@ fn merge_by_race(take snapshots: List<Snapshot>) -> Map<Race, Returns> {
 // The races by contest and then county, which is the order of every table.
 pub fn Audit.sorted_races(self) -> List<Race> {
   @races.keys().sorted_by(race => (race.contest[..], race.county[..]))
+}
+
+// How many changes got this verdict, all night.
+pub fn Audit.count(self, verdict: Verdict) -> Int {
+  @races.map((_, canvass) => canvass.rounds.sum(round => round.verdicts.get(verdict) else 0)).sum()
 }

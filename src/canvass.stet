@@ -1,43 +1,67 @@
 // Follows one race through the night, and decides which of its counts are accepted.
+import ./account { Account, Update }
+import ./change { Change, Verdict }
 import ./ledger { Entry, Ledger, Place }
 import ./snapshot { Returns, Roster }
 import ./votes { Votes }
 
+// How many changes of each kind the snapshots of one time brought.
+pub data Round { time: Moment, verdicts: Map<Verdict, Int> = Map() }
+
 pub type Canvass {
   pub readonly ledger: Ledger = Ledger.new(),
   pub readonly roster: Roster = Roster {},
+  pub readonly rounds: List<Round> = [],
+  pub readonly findings: List<Change> = [],  // every change that had an issue, oldest first
+  accounts: Map<Place, Account> = Map(),
 }
 
 pub fn Canvass.new() -> Canvass { Canvass {} }
 
-// `returns` has all that the snapshots of this time say about the race.
-pub fn Canvass.apply(edit self, time: Moment, returns: Returns) {
-  if returns.is_full { @roster = Roster {} }
-  @roster.add_all(returns.roster)
-
-  for place, counts in @counts_by_place(returns) {
-    // Neither of two different counts with the same time is the newer, so neither is accepted.
-    votes = if counts is [only] { only } else { Votes {} }
-    @ledger.record(place, Entry { votes, as_of: time })
-  }
+pub fn Canvass.is_held(self, place: Place) -> Bool {
+  @accounts.get(place) is some(account) and account.is_held()
 }
 
-// The different counts that are given for each place. Full returns that leave out a place which has
-// reported give it an empty count.
-fn Canvass.counts_by_place(self, returns: Returns) -> Map<Place, List<Votes>> {
-  var counts = Map<Place, List<Votes>>()
+// The contradictions that nothing has settled yet.
+pub fn Canvass.holds(self) -> List<Change> {
+  @accounts.map((_, account) => account.holds).flatten()
+}
+
+// `returns` has all that the snapshots of this time say about the race.
+pub fn Canvass.apply(edit self, time: Moment, returns: Returns) {
+  updates = @updates_by_place(returns)
+  var changes = List<Change>()
+  for place, update in updates {
+    changes.append(@accounts.get_or_insert_by(place, () => Account.new(place)).assess(time, update))
+  }
+
+  var round = Round { time }
+  for change in take changes {
+    @accounts[change.place].apply(change)
+    round.verdicts.increment(change.verdict)
+    if change.issue is not none { @findings.push(change) }
+  }
+
+  @rounds.push(round)
+  for place, _ in updates {
+    @ledger.record(place, Entry { votes: @accounts[place].to_publish(), as_of: time })
+  }
+
+  if returns.is_full { @roster = Roster {} }
+  @roster.add_all(returns.roster)
+}
+
+// Full returns that leave out a place which has reported give it an empty count.
+fn Canvass.updates_by_place(self, returns: Returns) -> Map<Place, Update> {
+  var updates = Map<Place, Update>()
   for count in returns.counts {
-    counts.get_or_insert(count.place, []).push_unique(count.votes)
+    updates.get_or_insert(count.place, Update {}).counts.push_unique(count.votes)
   }
 
-  if not returns.is_full { return counts }
-
-  for precinct, methods in @ledger.precincts {
-    for method, _ in methods {
-      place = Place { precinct, method }
-      if not counts.has(place) { counts[place] = [Votes {}] }
-    }
+  if not returns.is_full { return updates }
+  for place, _ in @accounts {
+    if not updates.has(place) { updates[place] = Update { counts: [Votes {}] } }
   }
 
-  counts
+  updates
 }

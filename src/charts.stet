@@ -10,6 +10,7 @@ table Status   | label: Str {
   not_reported | "not reported"
   partial      | "partial"
   reported     | "reported"
+  held         | "held"
 }
 
 pub fn counties(audit: Audit) -> Text {
@@ -66,12 +67,14 @@ pub fn methods(audit: Audit) -> Text {
 }
 
 fn place_status(canvass: Canvass, place: Place) -> Status {
+  if canvass.is_held(place) { return :held }
   if canvass.ledger.entry(place) is some(entry) and not entry.votes.is_empty() { return :reported }
   :not_reported
 }
 
 fn precinct_status(canvass: Canvass, precinct: Str) -> Status {
   parts = canvass.roster.methods.map(method => place_status(canvass, Place { precinct, method }))
+  if parts.has(:held) { return :held }
   if not parts.has(:reported) { return :not_reported }
   if parts.has(:not_reported) { :partial } else { :reported }
 }

@@ -33,7 +33,12 @@ pub fn Desk.open(folder: Path) -> Desk {
 
 // Keeps a copy of the file, or fails with Unreadable if it isn't a usable snapshot.
 pub fn Desk.receive(self, file: Path) {
-  xml = io.read(file) catch e { fail Unreadable { reason: "{e.reason}" } }
+  xml = io.read(file) catch e {
+    // A failing disk says nothing about the file, so that stops the run instead.
+    if e.reason is :missing | :denied | :is_folder { fail Unreadable { reason: "{e.reason}" } }
+    fail e
+  }
+
   stated_time = snapshot.parse(xml).time
   if stated_time > Clock.now() + max_clock_lead {
     fail Unreadable { reason: "its time, {time.Timestamp.of(stated_time)}, is in the future" }

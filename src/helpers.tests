@@ -1,7 +1,8 @@
 // What the tests of several modules share.
 import time
 import ./audit { Audit }
-import ./snapshot
+import ./reports { Checks }
+import ./snapshot { Race }
 import ./votes { Votes }
 
 // Votes for two candidates, Ada and Ben.
@@ -25,6 +26,17 @@ pub fn audit_of(files: [Text]) -> Audit {
 // A table's rows without the header, and without the cells that name the usual race.
 pub fn rows(text: Str) -> List<Text> {
   text.lines()[1..].map(line => line.replace("Mayor,Alder,", ""))
+}
+
+// The correction log and the list to check, with each time cut down to its hour and minute.
+pub fn log_of(audit: Audit) -> List<Text> { brief_rows(reports.corrections(audit)) }
+
+pub fn checks_of(audit: Audit) -> List<Text> { brief_rows(Checks(audit, []).to_csv()) }
+
+fn brief_rows(text: Str) -> List<Text> { rows(text.replace("2020-11-03T", "").replace(":00Z", "")) }
+
+pub fn total_of(audit: Audit) -> Votes {
+  audit.races[Race { contest: "Mayor", county: "Alder" }].ledger.county_total()
 }
 
 // The rest write the XML of a feed for one race, Mayor in Alder.

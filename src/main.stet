@@ -7,6 +7,7 @@ import ./audit { Audit }
 import ./charts
 import ./desk { Desk, Table }
 import ./feed { Unreadable }
+import ./reports { Checks }
 
 // Adds XML snapshots of election returns to a desk, and rebuilds the tables in FOLDER/published.
 data Options {
@@ -16,27 +17,35 @@ data Options {
 
 Options is cli.Cli { desk as "--desk FOLDER", files as "FILE" }
 
-fn tables(audit: Audit) -> List<Table> {
+fn tables(audit: Audit, checks: Checks) -> List<Table> {
   [
     Table { file_name: "counties.csv", contents: charts.counties(audit) },
     Table { file_name: "precincts.csv", contents: charts.precincts(audit) },
     Table { file_name: "methods.csv", contents: charts.methods(audit) },
+    Table { file_name: "snapshots.csv", contents: reports.snapshots(audit) },
+    Table { file_name: "corrections.csv", contents: reports.corrections(audit) },
+    Table { file_name: "checks.csv", contents: checks.to_csv() },
   ]
 }
 
+// Returns 1 if the tables were published with a problem still open.
 fn run(options: Options) -> u8 {
   folder = Desk.open(options.desk.path())
-  var exit_code: u8 = 0
+  var refusals = List<Text>()
   for file in options.files {
     folder.receive(file.path()) catch Unreadable(problem) {
-      exit_code = report(1, "{file.setting()} was refused: {problem.reason}")
+      refusal = "{file.setting()} was refused: {problem.reason}"
+      _ = report(1, refusal)
+      refusals.push(refusal)
     }
   }
 
   var audit = Audit.new()
   folder.replay((take snapshots) => audit.apply(snapshots))
-  folder.publish(tables(audit))
-  exit_code
+  checks = Checks(audit, refusals)
+  folder.publish(tables(audit, checks))
+  io.write_stdout(reports.summary(audit, checks))
+  if checks.open_count() > 0 { 1 } else { 0 }
 }
 
 fn report(exit_code: u8, message: Str) -> u8 {

@@ -45,7 +45,25 @@ test "a bad file is refused, and the others are still published" with scenarios 
       "auditor: future.xml was refused: its time, 2920-11-03T21:00:00Z, is in the future",
       "auditor: gone.xml was refused: no such file or folder",
     ]
+    expect outcome.stdout.ends_with("To check: 3 open, 0 to review.\n")
+    expect published("checks")[2].contains("refused file,gone.xml was refused")
     expect published("counties") == both_files
+  })
+}
+
+test "the exit code is 1 until a contradiction is settled" with scenarios {
+  with_feed(() => {
+    expect run_command("--desk desk").stdout
+      == "No snapshots yet.\nTo check: 0 open, 0 to review.\n"
+    write_file("rival.xml", partial(0, count("P1", 11, 30)))
+    expect run_command("--desk desk old.xml rival.xml").exit_code == 1
+    expect run_command("--desk desk new.xml") == CommandResult {
+      stdout: """
+        As of 2020-11-03T21:05:00Z: 2 new counts, 0 corrections, 2 contradictions.
+        To check: 0 open, 0 to review.
+
+        """,
+    }
   })
 }
 

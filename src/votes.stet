@@ -40,3 +40,13 @@ pub fn sum(parts: [Votes]) -> Votes {
   for part in parts { total.add(part) }
   total
 }
+
+// Whether any candidate has fewer votes than before.
+pub fn Votes.fell_from(self, before: Votes) -> Bool {
+  before.figures.any((candidate, figure) => @amount(candidate) < figure)
+}
+
+// As in "Ada 120 / Ben 45".
+pub fn Votes.describe(self) -> Text {
+  @figures.keys().sorted().map(candidate => "{candidate} {@figures[candidate]}").join(" / ")
+}

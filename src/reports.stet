@@ -1,0 +1,126 @@
+// The tables that editors read: what changed, and what to check.
+import ./audit { Audit }
+import ./change { Change, Verdict }
+import ./sheet
+import ./snapshot { Race }
+
+// A row of the correction log, or of the list to check.
+data Line {
+  time: Moment,
+  race: Race,
+  precinct: Text = "",
+  method: Text = "",
+  verdict: Verdict,
+  problem: Text,
+  accepted: Text,
+  sent: Text,
+}
+
+const line_columns = "time,contest,county,precinct,method,kind,problem,accepted,sent"
+
+fn Line.cells(self) -> List<Text> {
+  [
+    sheet.time_cell(@time),
+    @race.contest,
+    @race.county,
+    @precinct,
+    @method,
+    @verdict.label,
+    @problem,
+    @accepted,
+    @sent,
+  ]
+}
+
+fn line_for(race: Race, finding: Change) -> Line {
+  issue = finding.issue else panic("only a change with an issue is reported")
+  Line {
+    time: finding.time,
+    race,
+    precinct: finding.place.precinct,
+    method: finding.place.method,
+    verdict: finding.verdict,
+    problem: issue.describe(),
+    accepted: finding.before.describe(),
+    sent: finding.sent.describe(),
+  }
+}
+
+// Everything that wasn't a new count, oldest first.
+pub fn corrections(audit: Audit) -> Text {
+  var lines = List<Line>()
+  for race in audit.sorted_races() {
+    for finding in audit.races[race].findings {
+      if finding.verdict != :new_count { lines.push(line_for(race, finding)) }
+    }
+  }
+
+  lines.sort_by(line => line.time)
+  var out = sheet.with_header(line_columns)
+  for line in lines { out.write_row(line.cells()) }
+  out.take_text()
+}
+
+// What an editor should look at. Each list of lines is newest first.
+pub type Checks {
+  refusals: List<Text>,  // about this run's files
+  open: List<Line>,      // contradictions that still stand
+  review: List<Line>,    // doubtful figures that were accepted
+}
+
+pub fn Checks.new(audit: Audit, take refusals: List<Text>) -> Checks {
+  var open = List<Line>(), review = List<Line>()
+  for race in audit.sorted_races() {
+    canvass = audit.races[race]
+    for hold in canvass.holds() { open.push(line_for(race, hold)) }
+    for finding in canvass.findings {
+      if finding.verdict.is_accepted { review.push(line_for(race, finding)) }
+    }
+  }
+
+  open.sort_with((a, b) => a.time > b.time)
+  review.sort_with((a, b) => a.time > b.time)
+  Checks { refusals, open, review }
+}
+
+pub fn Checks.open_count(self) -> Int { @refusals.size + @open.size }
+
+pub fn Checks.to_csv(self) -> Text {
+  var out = sheet.with_header("state,{line_columns}")
+  for refusal in @refusals {
+    out.write_row(["open", "", "", "", "", "", "refused file", refusal, "", ""])
+  }
+
+  for (state, lines) in [("open", @open[..]), ("review", @review[..])] {
+    for line in lines {
+      out.write_cell(state)
+      for cell in line.cells() { out.write_cell(cell) }
+      out.end_row()
+    }
+  }
+
+  out.take_text()
+}
+
+// What each snapshot brought to each race.
+pub fn snapshots(audit: Audit) -> Text {
+  var out = sheet.with_header("contest,county,time,new_counts,corrections,contradictions")
+  for race in audit.sorted_races() {
+    for round in audit.races[race].rounds {
+      start: List<Text> = [race.contest, race.county, sheet.time_cell(round.time)]
+      out.write_row(start + counted.map(verdict => "{round.verdicts.get(verdict) else 0}"))
+    }
+  }
+
+  out.take_text()
+}
+
+const counted: List<Verdict> = [:new_count, :correction, :contradiction]
+
+pub fn summary(audit: Audit, checks: Checks) -> Text {
+  to_check = "To check: {checks.open_count()} open, {checks.review.size} to review."
+  as_of = audit.as_of else return "No snapshots yet.\n{to_check}\n"
+  amounts =
+    counted.map(verdict => audit.count(verdict).with_noun(verdict.label, "{verdict.label}s"))
+  "As of {sheet.time_cell(as_of)}: {amounts.join(", ")}.\n{to_check}\n"
+}
