@@ -3,16 +3,25 @@ import ./account { Account, Update }
 import ./change { Change, Verdict }
 import ./ledger { Entry, Ledger, Place }
 import ./snapshot { Returns, Roster }
+import ./totals { Mismatch }
 import ./votes { Votes }
 
 // How many changes of each kind the snapshots of one time brought.
 pub data Round { time: Moment, verdicts: Map<Verdict, Int> = Map() }
 
+// How the published counts stand against the county's stated totals.
+pub type Agreement =
+  | unchecked  // no totals were stated since the counts last changed
+  | agrees
+  | differs(List<Mismatch>)  // this lasts until newer totals agree
+
 pub type Canvass {
   pub readonly ledger: Ledger = Ledger.new(),
   pub readonly roster: Roster = Roster {},
   pub readonly rounds: List<Round> = [],
-  pub readonly findings: List<Change> = [],  // every change that had an issue, oldest first
+  pub readonly findings: List<Change> = [],      // every change that had an issue, oldest first
+  pub readonly mismatches: List<Mismatch> = [],  // oldest first
+  pub readonly agreement: Agreement = :unchecked,
   accounts: Map<Place, Account> = Map(),
 }
 
@@ -42,13 +51,27 @@ pub fn Canvass.apply(edit self, time: Moment, returns: Returns) {
     if change.issue is not none { @findings.push(change) }
   }
 
-  @rounds.push(round)
   for place, _ in updates {
     @ledger.record(place, Entry { votes: @accounts[place].to_publish(), as_of: time })
   }
 
   if returns.is_full { @roster = Roster {} }
   @roster.add_all(returns.roster)
+  @check_totals(edit round, returns.totals)
+  @rounds.push(round)
+}
+
+fn Canvass.check_totals(edit self, edit round: Round, statements: [Votes]) {
+  if statements.is_empty() {
+    has_changed = round.verdicts.any((verdict, _) => verdict != :unchanged)
+    if has_changed and @agreement is :agrees { @agreement = :unchecked }
+    return
+  }
+
+  found = totals.compare(round.time, @ledger.county_total(), statements)
+  round.verdicts.get_or_insert(:contradiction, 0) += found.size
+  @mismatches.extend(found)
+  @agreement = if found.is_empty() { :agrees } else { :differs(found) }
 }
 
 // Full returns that leave out a place which has reported give it an empty count.

@@ -1,7 +1,7 @@
 // The tables that maps and charts are drawn from. Each has one row for each candidate in each area.
 import csv
 import ./audit { Audit }
-import ./canvass { Canvass }
+import ./canvass { Agreement, Canvass }
 import ./ledger { Place }
 import ./sheet
 import ./votes { Votes }
@@ -13,15 +13,23 @@ table Status   | label: Str {
   held         | "held"
 }
 
+table agreement_cell(agreement: Agreement) -> Str {
+  :unchecked  => "unchecked"
+  :agrees     => "agree"
+  :differs(_) => "differ"
+}
+
 pub fn counties(audit: Audit) -> Text {
-  var out =
-    sheet.with_header("contest,county,precincts,precincts_reporting,candidate,votes,percent")
+  var out = sheet.with_header(
+    "contest,county,precincts,precincts_reporting,stated_totals,candidate,votes,percent"
+  )
 
   for race in audit.sorted_races() {
     canvass = audit.races[race]
     names = canvass.roster.precincts
     reporting = names.count(name => not canvass.ledger.precinct_total(name).is_empty())
-    area: List<Text> = [race.contest, race.county, "{names.size}", "{reporting}"]
+    stated = agreement_cell(canvass.agreement)
+    area: List<Text> = [race.contest, race.county, "{names.size}", "{reporting}", stated]
     write_rows(edit out, area, sorted(canvass.roster.candidates), canvass.ledger.county_total())
   }
 

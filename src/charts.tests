@@ -7,9 +7,9 @@ test "the three tables agree, and leave blank what hasn't reported" {
   ])
 
   expect counties(audit) == """
-    contest,county,precincts,precincts_reporting,candidate,votes,percent
-    Mayor,Alder,3,2,Ada,51,50.50
-    Mayor,Alder,3,2,Ben,50,49.50
+    contest,county,precincts,precincts_reporting,stated_totals,candidate,votes,percent
+    Mayor,Alder,3,2,unchecked,Ada,51,50.50
+    Mayor,Alder,3,2,unchecked,Ben,50,49.50
 
     """
   expect rows(precincts(audit)) == [
@@ -31,7 +31,8 @@ test "the three tables agree, and leave blank what hasn't reported" {
 }
 
 test "a county with nothing reported has no total" {
-  expect rows(counties(audit_of([full(0, count("P1", 0, 0))]))) == ["1,0,Ada,,", "1,0,Ben,,"]
+  expect rows(counties(audit_of([full(0, count("P1", 0, 0))])))
+    == ["1,0,unchecked,Ada,,", "1,0,unchecked,Ben,,"]
 }
 
 test "a true zero is shown, and a candidate with no figure is blank" {
@@ -43,9 +44,10 @@ test "a true zero is shown, and a candidate with no figure is blank" {
 test "a full snapshot replaces the race, and a partial one only what it counts" {
   first = full(0, count("P1", 1, 2) + count("P2", 10, 20))
   later = count("P1", 3, 4) + count("P2", 0, 0)
-  expect rows(counties(audit_of([first, partial(5, later)])))[0] == "2,2,Ada,13,35.14"
-  expect rows(counties(audit_of([first, full(5, later)])))[0] == "2,1,Ada,3,42.86"
-  expect rows(counties(audit_of([first, full(5, count("P9", 3, 4))])))[0] == "1,1,Ada,3,42.86"
+  expect rows(counties(audit_of([first, partial(5, later)])))[0] == "2,2,unchecked,Ada,13,35.14"
+  expect rows(counties(audit_of([first, full(5, later)])))[0] == "2,1,unchecked,Ada,3,42.86"
+  expect rows(counties(audit_of([first, full(5, count("P9", 3, 4))])))[0]
+    == "1,1,unchecked,Ada,3,42.86"
 }
 
 test "races are kept apart, and sorted" {
@@ -57,9 +59,9 @@ test "races are kept apart, and sorted" {
   ])
 
   expect counties(audit).lines().filter(row => row.contains("Ada")) == [
-    "Clerk,Alder,1,1,Ada,9,90.00",
-    "Mayor,Alder,1,1,Ada,1,25.00",
-    "Mayor,Birch,1,1,Ada,1,25.00",
+    "Clerk,Alder,1,1,unchecked,Ada,9,90.00",
+    "Mayor,Alder,1,1,unchecked,Ada,1,25.00",
+    "Mayor,Birch,1,1,unchecked,Ada,1,25.00",
   ]
 }
 

@@ -23,11 +23,12 @@ def parse(xml):
 
 
 def read_contest(county, contest):
-    [precincts] = children(contest, "precinct")
+    precincts, totals = children(contest, "precinct", "totals")
     return Contest(
         county.get("name", ""),
         contest.get("name", ""),
         [read_precinct(precinct) for precinct in precincts],
+        [read_figures(stated) for stated in totals],
     )
 
 

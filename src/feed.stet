@@ -4,7 +4,7 @@
 // for a missing attribute, and snapshot.stet decides what it means.
 
 pub data Document { time: Text, kind: Text, contests: List<Contest> }
-pub data Contest { county: Text, name: Text, precincts: List<Precinct> }
+pub data Contest { county: Text, name: Text, precincts: List<Precinct>, totals: List<Figures> }
 pub data Precinct { name: Text, counts: List<Count> }
 pub data Count { method: Text, reported: Text, figures: Figures }
 

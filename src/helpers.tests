@@ -63,3 +63,5 @@ pub fn figures(ada: Int, ben: Int) -> Text {
 pub fn count(name: Str, ada: Int, ben: Int, method: Str = "mail") -> Text {
   precinct(name, "<count method='{method}'>{figures(ada, ben)}</count>")
 }
+
+pub fn stated(ada: Int, ben: Int) -> Text { "<totals>{figures(ada, ben)}</totals>" }

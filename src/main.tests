@@ -15,7 +15,7 @@ fn published(name: Str) -> List<Text> {
   rows(read_file("desk/published/{name}.csv") else panic("{name} wasn't published"))
 }
 
-const both_files: List<Text> = ["2,2,Ada,50,50.00", "2,2,Ben,50,50.00"]
+const both_files: List<Text> = ["2,2,unchecked,Ada,50,50.00", "2,2,unchecked,Ben,50,50.00"]
 
 test "the newer snapshot stands, however the files arrive" with scenarios {
   runs = each("old.xml new.xml", "new.xml old.xml", "old.xml;new.xml", "new.xml;old.xml;;old.xml")

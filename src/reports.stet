@@ -3,6 +3,7 @@ import ./audit { Audit }
 import ./change { Change, Verdict }
 import ./sheet
 import ./snapshot { Race }
+import ./totals { Mismatch }
 
 // A row of the correction log, or of the list to check.
 data Line {
@@ -46,13 +47,27 @@ fn line_for(race: Race, finding: Change) -> Line {
   }
 }
 
+fn line_for_totals(race: Race, mismatch: Mismatch) -> Line {
+  Line {
+    time: mismatch.time,
+    race,
+    verdict: :contradiction,
+    problem: mismatch.describe(),
+    accepted: mismatch.accepted.describe(),
+    sent: mismatch.stated.describe(),
+  }
+}
+
 // Everything that wasn't a new count, oldest first.
 pub fn corrections(audit: Audit) -> Text {
   var lines = List<Line>()
   for race in audit.sorted_races() {
-    for finding in audit.races[race].findings {
+    canvass = audit.races[race]
+    for finding in canvass.findings {
       if finding.verdict != :new_count { lines.push(line_for(race, finding)) }
     }
+
+    for mismatch in canvass.mismatches { lines.push(line_for_totals(race, mismatch)) }
   }
 
   lines.sort_by(line => line.time)
@@ -73,6 +88,10 @@ pub fn Checks.new(audit: Audit, take refusals: List<Text>) -> Checks {
   for race in audit.sorted_races() {
     canvass = audit.races[race]
     for hold in canvass.holds() { open.push(line_for(race, hold)) }
+    if canvass.agreement is :differs(mismatches) {
+      for mismatch in mismatches { open.push(line_for_totals(race, mismatch)) }
+    }
+
     for finding in canvass.findings {
       if finding.verdict.is_accepted { review.push(line_for(race, finding)) }
     }

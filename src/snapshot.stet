@@ -27,12 +27,19 @@ pub fn Roster.add_all(edit self, other: Roster) {
 pub data Count { place: Place, votes: Votes }
 
 // What a snapshot says about one race. Full returns have a count for every place that has reported.
-pub data Returns { race: Race, is_full: Bool, roster: Roster = Roster {}, counts: List<Count> = [] }
+pub data Returns {
+  race: Race,
+  is_full: Bool,
+  roster: Roster = Roster {},
+  counts: List<Count> = [],
+  totals: List<Votes> = [],
+}
 
 pub fn Returns.merge(edit self, take other: Returns) {
   @is_full = @is_full or other.is_full
   @roster.add_all(other.roster)
   @counts.append(take other.counts)
+  for stated in other.totals { @totals.push_unique(stated) }
 }
 
 // A file is taken whole or not at all.
@@ -56,6 +63,10 @@ fn read_contest(contest: feed.Contest, is_full: Bool) -> Returns {
   var returns = Returns { race, is_full }
   {
     for precinct in contest.precincts { returns.add_precinct(precinct) }
+    for figures in contest.totals {
+      stated = returns.roster.read_votes(figures)
+      if not stated.is_empty() { returns.totals.push(stated) }
+    }
   } catch e {
     fail Unreadable { reason: "{county}, {race.contest}: {e.reason}" }
   }

@@ -6,6 +6,8 @@ pub data Votes { figures: Map<Text, Int> = Map() }
 
 pub fn Votes.is_empty(self) -> Bool { @figures.is_empty() }
 
+pub fn Votes.candidates(self) -> List<Text> { @figures.keys().sorted() }
+
 // True of empty Votes too.
 pub fn Votes.is_zero(self) -> Bool { @figures.all((_, figure) => figure == 0) }
 
@@ -41,6 +43,27 @@ pub fn sum(parts: [Votes]) -> Votes {
   total
 }
 
+// Candidates whose amounts are equal are left out.
+pub fn Votes.minus(self, other: Votes) -> Votes {
+  claim every name: Text { result.amount(name) == @amount(name) - other.amount(name) }
+
+  var difference = copy self
+  for candidate, figure in other.figures {
+    difference.figures.get_or_insert(candidate, 0) -= figure
+  }
+
+  difference.figures.retain((_, figure) => figure != 0)
+  difference
+}
+
+// Unlike ==, this takes a missing figure and a 0 to be the same.
+pub fn Votes.has_same_amounts(self, other: Votes) -> Bool {
+  claim result == every name: Text { @amount(name) == other.amount(name) }
+
+  @figures.all((candidate, figure) => other.amount(candidate) == figure)
+    and other.figures.all((candidate, figure) => @amount(candidate) == figure)
+}
+
 // Whether any candidate has fewer votes than before.
 pub fn Votes.fell_from(self, before: Votes) -> Bool {
   before.figures.any((candidate, figure) => @amount(candidate) < figure)
@@ -48,5 +71,5 @@ pub fn Votes.fell_from(self, before: Votes) -> Bool {
 
 // As in "Ada 120 / Ben 45".
 pub fn Votes.describe(self) -> Text {
-  @figures.keys().sorted().map(candidate => "{candidate} {@figures[candidate]}").join(" / ")
+  @candidates().map(candidate => "{candidate} {@figures[candidate]}").join(" / ")
 }
