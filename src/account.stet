@@ -3,44 +3,109 @@ import ./change { Change, Issue, Verdict }
 import ./ledger { Place }
 import ./votes { Votes }
 
-// All that the snapshots of one time say about one place. More than one count is a conflict.
-pub data Update { counts: List<Votes> = [] }
+// All that the snapshots of one time say about one place. More than one version of the count, or of
+// a batch, is a conflict.
+pub data Update { counts: List<Votes> = [], batches: Map<Text, List<Votes>> = Map() }
 
 pub type Account {
   place: Place,
   count: Votes = Votes {},                // the last one that was accepted
-  pub readonly holds: List<Change> = [],  // the contradictions that nothing has settled yet
+  added: Map<Text, Votes> = Map(),        // the batches that came after that count, by id
+  covered: Map<Text, Votes> = Map(),      // the batches that are part of it
+  pub readonly holds: List<Change> = [],  // the contradictions that nothing has replaced yet
 }
 
 pub fn Account.new(place: Place) -> Account { Account { place } }
 
-pub fn Account.is_held(self) -> Bool { not @holds.is_empty() }
+// The last accepted count, with the batches since.
+pub fn Account.accepted(self) -> Votes {
+  var total = copy @count
+  for _, batch in @added { total.add(batch) }
+  total
+}
+
+pub fn Account.is_held(self) -> Bool { @holds.any(hold => hold.part is :count) }
 
 // A held place has nothing to publish. Falling back on its last good count would let an older
 // snapshot replace a newer one.
 pub fn Account.to_publish(self) -> Votes {
-  if @is_held() { Votes {} } else { @count }
+  if @is_held() { Votes {} } else { @accepted() }
 }
 
+// The count comes first, as `apply` needs.
 pub fn Account.assess(self, time: Moment, update: Update) -> List<Change> {
-  update.counts.map(sent => {
-    (verdict, issue) = if update.counts.size > 1 {
-      (Verdict.contradiction, some(Issue.conflict))
-    } else {
-      judge_count(@count, sent)
-    }
+  var changes = List<Change>()
+  for sent in update.counts {
+    before = @accepted()
+    (verdict, issue) = judge_count(before, sent, update)
+    changes.push(Change { time, place: @place, part: :count, before, sent, verdict, issue })
+  }
 
-    Change { time, place: @place, before: @count, sent, verdict, issue }
-  })
+  for id, versions in update.batches {
+    before = @earlier_batch(id) else Votes {}
+    for sent in versions {
+      (verdict, issue) = @judge_batch(id, sent, update)
+      changes.push(Change { time, place: @place, part: :batch(id), before, sent, verdict, issue })
+    }
+  }
+
+  changes
 }
 
-fn judge_count(before: Votes, sent: Votes) -> (Verdict, Issue?) {
+fn judge_count(before: Votes, sent: Votes, update: Update) -> (Verdict, Issue?) {
+  if update.counts.size > 1 { return (:contradiction, :conflict) }
   if sent == before { return (:unchanged, none) }
   if sent.is_empty() { return (:correction, :withdrawn) }
   if sent.fell_from(before) { (:correction, :fell) } else { (:new_count, none) }
 }
 
+fn Account.earlier_batch(self, id: Str) -> Votes? { @covered.get(id) else @added.get(id) }
+
+fn Account.judge_batch(self, id: Str, sent: Votes, update: Update) -> (Verdict, Issue?) {
+  // A count includes the batches that have its time, and all the earlier ones.
+  is_covered = @covered.has(id) or not update.counts.is_empty()
+  is_in_conflict = update.batches[id].size > 1
+  if is_in_conflict and not is_covered { return (:contradiction, :conflict) }
+
+  match @earlier_batch(id) {
+    some(earlier) if earlier.has_same_amounts(sent) => (:repeat, :batch_resent)
+    some(_) if is_covered => (:contradiction, :batch_revised_late)
+    some(_) => (:correction, :batch_revised)
+    none if is_covered => (:unchanged, none)
+    none => (:new_count, none)
+  }
+}
+
 pub fn Account.apply(edit self, change: Change) {
+  match change.part {
+    :count => @apply_count(change)
+    :batch(id) => @apply_batch(id, change)
+  }
+
+  if change.verdict is :contradiction { @holds.push(change) }
+}
+
+fn Account.apply_count(edit self, change: Change) {
+  // Even a held count covers the batches, since only another count can end the hold.
+  @count = if change.verdict is :contradiction { @accepted() } else { change.sent }
+  for id, batch in replace(edit @added, Map()) { @covered[id] = batch }
+  for hold in @holds {
+    if hold.part is :batch(id) and not @covered.has(id) { @covered[id] = hold.sent }
+  }
+
   @holds.retain(hold => hold.time == change.time)
-  if change.verdict.is_accepted { @count = change.sent } else { @holds.push(change) }
+
+  // An empty count includes no batches, so they may be sent again.
+  if change.verdict != :contradiction and change.sent.is_empty() { @covered.clear() }
+}
+
+fn Account.apply_batch(edit self, id: Str, change: Change) {
+  @holds.retain(hold => hold.part != change.part or hold.time == change.time)
+  if @covered.has(id) { return }
+  match change.verdict {
+    :new_count | :correction => @added[id] = change.sent
+    :unchanged => @covered[id] = change.sent
+    :contradiction => @added.swap_remove(id)
+    :repeat => {}
+  }
 }

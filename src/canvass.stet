@@ -22,6 +22,7 @@ pub type Canvass {
   pub readonly findings: List<Change> = [],      // every change that had an issue, oldest first
   pub readonly mismatches: List<Mismatch> = [],  // oldest first
   pub readonly agreement: Agreement = :unchecked,
+  agreed_at: Moment? = none,  // the last time that the totals agreed
   accounts: Map<Place, Account> = Map(),
 }
 
@@ -31,9 +32,14 @@ pub fn Canvass.is_held(self, place: Place) -> Bool {
   @accounts.get(place) is some(account) and account.is_held()
 }
 
-// The contradictions that nothing has settled yet.
+// The contradictions that nothing has replaced yet.
 pub fn Canvass.holds(self) -> List<Change> {
   @accounts.map((_, account) => account.holds).flatten()
+}
+
+// A batch that was left out is no longer urgent once the county's totals agree without it.
+pub fn Canvass.is_open(self, hold: Change) -> Bool {
+  hold.part is :count or not (@agreed_at is some(time) and time >= hold.time)
 }
 
 // `returns` has all that the snapshots of this time say about the race.
@@ -55,7 +61,11 @@ pub fn Canvass.apply(edit self, time: Moment, returns: Returns) {
     @ledger.record(place, Entry { votes: @accounts[place].to_publish(), as_of: time })
   }
 
-  if returns.is_full { @roster = Roster {} }
+  if returns.is_full {
+    // A place that these returns give only a batch may still have votes for other candidates.
+    @roster = Roster { candidates: Set.of(@ledger.county_total().candidates()) }
+  }
+
   @roster.add_all(returns.roster)
   @check_totals(edit round, returns.totals)
   @rounds.push(round)
@@ -63,7 +73,7 @@ pub fn Canvass.apply(edit self, time: Moment, returns: Returns) {
 
 fn Canvass.check_totals(edit self, edit round: Round, statements: [Votes]) {
   if statements.is_empty() {
-    has_changed = round.verdicts.any((verdict, _) => verdict != :unchanged)
+    has_changed = round.verdicts.any((verdict, _) => verdict is not :unchanged | :repeat)
     if has_changed and @agreement is :agrees { @agreement = :unchecked }
     return
   }
@@ -71,6 +81,7 @@ fn Canvass.check_totals(edit self, edit round: Round, statements: [Votes]) {
   found = totals.compare(round.time, @ledger.county_total(), statements)
   round.verdicts.get_or_insert(:contradiction, 0) += found.size
   @mismatches.extend(found)
+  if found.is_empty() { @agreed_at = round.time }
   @agreement = if found.is_empty() { :agrees } else { :differs(found) }
 }
 
@@ -79,6 +90,11 @@ fn Canvass.updates_by_place(self, returns: Returns) -> Map<Place, Update> {
   var updates = Map<Place, Update>()
   for count in returns.counts {
     updates.get_or_insert(count.place, Update {}).counts.push_unique(count.votes)
+  }
+
+  for batch in returns.batches {
+    edit batches = updates.get_or_insert(batch.place, Update {}).batches
+    batches.get_or_insert(batch.id, []).push_unique(batch.votes)
   }
 
   if not returns.is_full { return updates }

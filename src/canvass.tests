@@ -18,11 +18,11 @@ test "counts that rise or stand still need no attention" {
 
 test "a count that fell is a correction, even if the precinct's sum rose" {
   audit = audit_of([full(0, count("P1", 100, 5)), partial(5, count("P1", 99, 50))])
-  line = "21:05,P1,mail,correction,the count fell,Ada 100 / Ben 5,Ada 99 / Ben 50"
+  line = "21:05,P1,mail,,correction,the count fell,Ada 100 / Ben 5,Ada 99 / Ben 50"
   expect total_of(audit) == pair(99, 50)
   expect log_of(audit) == [line] and checks_of(audit) == ["review,{line}"]
   expect rows(reports.snapshots(audit))
-    == ["2020-11-03T21:00:00Z,1,0,0", "2020-11-03T21:05:00Z,0,1,0"]
+    == ["2020-11-03T21:00:00Z,1,0,0,0", "2020-11-03T21:05:00Z,0,1,0,0"]
 }
 
 test "a count that goes back to zeros is withdrawn, and logged once" {
@@ -30,14 +30,14 @@ test "a count that goes back to zeros is withdrawn, and logged once" {
   audit = audit_of([full(0, count("P1", 7, 5)), full(5, gone), full(9, gone)])
   expect total_of(audit).is_empty()
   expect log_of(audit)
-    == ["21:05,P1,mail,correction,a full snapshot no longer has this count,Ada 7 / Ben 5,"]
+    == ["21:05,P1,mail,,correction,a full snapshot no longer has this count,Ada 7 / Ben 5,"]
 }
 
 test "different counts with one time are held until a newer one comes" {
   tied = [full(0, count("P1", 1, 1)), partial(5, count("P1", 7, 5)), partial(5, count("P1", 8, 5))]
   audit = audit_of(tied)
   problem =
-    "21:05,P1,mail,contradiction,different figures were sent with the same time,Ada 1 / Ben 1"
+    "21:05,P1,mail,,contradiction,different figures were sent with the same time,Ada 1 / Ben 1"
   expect checks_of(audit) == ["open,{problem},Ada 7 / Ben 5", "open,{problem},Ada 8 / Ben 5"]
   expect rows(charts.precincts(audit)) == ["P1,held,Ada,,", "P1,held,Ben,,"]
 

@@ -2,28 +2,36 @@
 import ./ledger { Place }
 import ./votes { Votes }
 
-pub table Verdict | label: Str      | is_accepted: Bool {
-  unchanged       | "unchanged"     | true
-  new_count       | "new count"     | true
-  correction      | "correction"    | true
-  contradiction   | "contradiction" | false
+pub table Verdict | label: Str {
+  unchanged       | "unchanged"
+  new_count       | "new count"
+  correction      | "correction"
+  contradiction   | "contradiction"
+  repeat          | "repeat"
 }
 
+// A change is about a place's whole count, or about the batch with this id.
+pub type Part = count | batch(Text)
+
 // Why a change is worth a person's attention.
-pub type Issue = fell | withdrawn | conflict
+pub type Issue = fell | withdrawn | conflict | batch_resent | batch_revised | batch_revised_late
 
 pub fn Issue.describe(self) -> Text {
   match self {
     :fell => "the count fell"
     :withdrawn => "a full snapshot no longer has this count"
     :conflict => "different figures were sent with the same time"
+    :batch_resent => "the batch was sent again and is counted once"
+    :batch_revised => "the batch was sent again with other figures"
+    :batch_revised_late => "the batch has other figures than when it became part of a count"
   }
 }
 
 pub data Change {
   time: Moment,
   place: Place,
-  before: Votes,  // the figures that were last accepted
+  part: Part,
+  before: Votes,  // the figures that were last accepted for that part
   sent: Votes,
   verdict: Verdict,
   issue: Issue? = none,

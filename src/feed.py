@@ -1,7 +1,7 @@
 """Takes a feed file apart for feed.stet."""
 from xml.etree import ElementTree
 
-from stet import Contest, Count, Document, Figures, Precinct, Unreadable
+from stet import Batch, Contest, Count, Document, Figures, Precinct, Unreadable
 
 
 def parse(xml):
@@ -33,15 +33,20 @@ def read_contest(county, contest):
 
 
 def read_precinct(precinct):
-    [counts] = children(precinct, "count")
+    counts, batches = children(precinct, "count", "batch")
     return Precinct(
         precinct.get("name", ""),
         [read_count(count) for count in counts],
+        [read_batch(batch) for batch in batches],
     )
 
 
 def read_count(count):
     return Count(count.get("method", ""), count.get("reported", ""), read_figures(count))
+
+
+def read_batch(batch):
+    return Batch(batch.get("id", ""), batch.get("method", ""), read_figures(batch))
 
 
 def read_figures(parent):

@@ -5,8 +5,9 @@
 
 pub data Document { time: Text, kind: Text, contests: List<Contest> }
 pub data Contest { county: Text, name: Text, precincts: List<Precinct>, totals: List<Figures> }
-pub data Precinct { name: Text, counts: List<Count> }
+pub data Precinct { name: Text, counts: List<Count>, batches: List<Batch> }
 pub data Count { method: Text, reported: Text, figures: Figures }
+pub data Batch { id: Text, method: Text, figures: Figures }
 
 // The `<votes>` inside one element. Two flat lists cross faster than a record for each.
 pub data Figures { candidates: List<Text>, numbers: List<Text> }

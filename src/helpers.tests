@@ -65,3 +65,7 @@ pub fn count(name: Str, ada: Int, ben: Int, method: Str = "mail") -> Text {
 }
 
 pub fn stated(ada: Int, ben: Int) -> Text { "<totals>{figures(ada, ben)}</totals>" }
+
+pub fn batch(id: Str, ada: Int, ben: Int, name: Str = "P1") -> Text {
+  precinct(name, "<batch id='{id}' method='mail'>{figures(ada, ben)}</batch>")
+}

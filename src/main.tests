@@ -59,7 +59,7 @@ test "the exit code is 1 until a contradiction is settled" with scenarios {
     expect run_command("--desk desk old.xml rival.xml").exit_code == 1
     expect run_command("--desk desk new.xml") == CommandResult {
       stdout: """
-        As of 2020-11-03T21:05:00Z: 2 new counts, 0 corrections, 2 contradictions.
+        As of 2020-11-03T21:05:00Z: 2 new counts, 0 corrections, 2 contradictions, 0 repeats.
         To check: 0 open, 0 to review.
 
         """,

@@ -11,13 +11,14 @@ data Line {
   race: Race,
   precinct: Text = "",
   method: Text = "",
+  batch: Text = "",
   verdict: Verdict,
   problem: Text,
   accepted: Text,
   sent: Text,
 }
 
-const line_columns = "time,contest,county,precinct,method,kind,problem,accepted,sent"
+const line_columns = "time,contest,county,precinct,method,batch,kind,problem,accepted,sent"
 
 fn Line.cells(self) -> List<Text> {
   [
@@ -26,6 +27,7 @@ fn Line.cells(self) -> List<Text> {
     @race.county,
     @precinct,
     @method,
+    @batch,
     @verdict.label,
     @problem,
     @accepted,
@@ -40,6 +42,7 @@ fn line_for(race: Race, finding: Change) -> Line {
     race,
     precinct: finding.place.precinct,
     method: finding.place.method,
+    batch: if finding.part is :batch(id) { id } else { "" },
     verdict: finding.verdict,
     problem: issue.describe(),
     accepted: finding.before.describe(),
@@ -80,20 +83,25 @@ pub fn corrections(audit: Audit) -> Text {
 pub type Checks {
   refusals: List<Text>,  // about this run's files
   open: List<Line>,      // contradictions that still stand
-  review: List<Line>,    // doubtful figures that were accepted
+  // doubtful figures that were accepted, and batches that the totals agree without
+  review: List<Line>,
 }
 
 pub fn Checks.new(audit: Audit, take refusals: List<Text>) -> Checks {
   var open = List<Line>(), review = List<Line>()
   for race in audit.sorted_races() {
     canvass = audit.races[race]
-    for hold in canvass.holds() { open.push(line_for(race, hold)) }
+    for hold in canvass.holds() {
+      edit lines = if canvass.is_open(hold) { open } else { review }
+      lines.push(line_for(race, hold))
+    }
+
     if canvass.agreement is :differs(mismatches) {
       for mismatch in mismatches { open.push(line_for_totals(race, mismatch)) }
     }
 
     for finding in canvass.findings {
-      if finding.verdict.is_accepted { review.push(line_for(race, finding)) }
+      if finding.verdict is :new_count | :correction { review.push(line_for(race, finding)) }
     }
   }
 
@@ -107,7 +115,7 @@ pub fn Checks.open_count(self) -> Int { @refusals.size + @open.size }
 pub fn Checks.to_csv(self) -> Text {
   var out = sheet.with_header("state,{line_columns}")
   for refusal in @refusals {
-    out.write_row(["open", "", "", "", "", "", "refused file", refusal, "", ""])
+    out.write_row(["open", "", "", "", "", "", "", "refused file", refusal, "", ""])
   }
 
   for (state, lines) in [("open", @open[..]), ("review", @review[..])] {
@@ -123,7 +131,7 @@ pub fn Checks.to_csv(self) -> Text {
 
 // What each snapshot brought to each race.
 pub fn snapshots(audit: Audit) -> Text {
-  var out = sheet.with_header("contest,county,time,new_counts,corrections,contradictions")
+  var out = sheet.with_header("contest,county,time,new_counts,corrections,contradictions,repeats")
   for race in audit.sorted_races() {
     for round in audit.races[race].rounds {
       start: List<Text> = [race.contest, race.county, sheet.time_cell(round.time)]
@@ -134,7 +142,7 @@ pub fn snapshots(audit: Audit) -> Text {
   out.take_text()
 }
 
-const counted: List<Verdict> = [:new_count, :correction, :contradiction]
+const counted: List<Verdict> = [:new_count, :correction, :contradiction, :repeat]
 
 pub fn summary(audit: Audit, checks: Checks) -> Text {
   to_check = "To check: {checks.open_count()} open, {checks.review.size} to review."

@@ -26,12 +26,16 @@ pub fn Roster.add_all(edit self, other: Roster) {
 // Everything counted at a place so far.
 pub data Count { place: Place, votes: Votes }
 
-// What a snapshot says about one race. Full returns have a count for every place that has reported.
+// Ballots to add to a place's count. Its id only has to be unique at that place.
+pub data Batch { place: Place, id: Text, votes: Votes }
+
+// What a snapshot says about one race. Full returns name every place that has reported.
 pub data Returns {
   race: Race,
   is_full: Bool,
   roster: Roster = Roster {},
   counts: List<Count> = [],
+  batches: List<Batch> = [],
   totals: List<Votes> = [],
 }
 
@@ -39,6 +43,7 @@ pub fn Returns.merge(edit self, take other: Returns) {
   @is_full = @is_full or other.is_full
   @roster.add_all(other.roster)
   @counts.append(take other.counts)
+  @batches.append(take other.batches)
   for stated in other.totals { @totals.push_unique(stated) }
 }
 
@@ -79,6 +84,7 @@ fn Returns.add_precinct(edit self, precinct: feed.Precinct) {
   @roster.precincts.add(name)
   {
     for count in precinct.counts { @add_count(name, count) }
+    for batch in precinct.batches { @add_batch(name, batch) }
   } catch e {
     fail Unreadable { reason: "{name}: {e.reason}" }
   }
@@ -88,6 +94,16 @@ fn Returns.add_count(edit self, precinct: Str, count: feed.Count) {
   place = @roster.read_place(precinct, count.method)
   votes = @roster.read_votes(count.figures)
   if is_reported(count.reported, votes) { @counts.push(Count { place, votes }) }
+}
+
+fn Returns.add_batch(edit self, precinct: Str, batch: feed.Batch) {
+  id = unicode.trim(batch.id)
+  if id.is_empty() { fail Unreadable { reason: "a batch has no id" } }
+  place = @roster.read_place(precinct, batch.method)
+  votes = @roster.read_votes(batch.figures)
+
+  // Adding zeros would make a place look as if it had reported.
+  if not votes.is_zero() { @batches.push(Batch { place, id, votes }) }
 }
 
 // Feeds fill in zeros for places that they're still waiting on. So zeros are only a result if the

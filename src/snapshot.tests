@@ -56,6 +56,7 @@ test "a file that's unclear is refused, with the reason" {
     ("<results kind='full' time='2020-11-03T21:00:00'/>", "its time has to be written like"),
     ("<results time='2020-11-03T21:00:00Z'/>", "its kind has to be full or partial"),
     (full(0, "<precinct/>"), "Alder, Mayor: a precinct has no name"),
+    (full(0, precinct("P1", "<batch method='mail'/>")), "P1: a batch has no id"),
     (full(0, "<precint name='P1'/>"), "<precint> doesn't belong in <contest>"),
     (mail_count("12"), "<count> has text outside its elements"),
     (mail_count("<votes candidate='Ada'>1<b/>2</votes>"), "<votes> can only hold a number"),

@@ -11,7 +11,7 @@ test "totals that match the precincts are noted" {
 
 test "the precincts' sum is published, whatever the county states" {
   night = [full(0, count("P1", 30, 70) + stated(35, 68))]
-  line = "21:00,,,contradiction,the precincts have 5 fewer for Ada and 2 more for Ben"
+  line = "21:00,,,,contradiction,the precincts have 5 fewer for Ada and 2 more for Ben"
     + " than the county's totals,Ada 30 / Ben 70,Ada 35 / Ben 68"
   expect ada_row(night) == "1,1,differ,Ada,30,30.00"
   expect log_of(audit_of(night)) == [line] and checks_of(audit_of(night)) == ["open,{line}"]
