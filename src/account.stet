@@ -1,5 +1,6 @@
 // One place's history, which each snapshot is judged against.
 import ./change { Change, Issue, Verdict }
+import ./doubts
 import ./ledger { Place }
 import ./votes { Votes }
 
@@ -12,6 +13,7 @@ pub type Account {
   count: Votes = Votes {},                // the last one that was accepted
   added: Map<Text, Votes> = Map(),        // the batches that came after that count, by id
   covered: Map<Text, Votes> = Map(),      // the batches that are part of it
+  increases: List<Votes> = [],            // what each new count added
   pub readonly holds: List<Change> = [],  // the contradictions that nothing has replaced yet
 }
 
@@ -37,7 +39,7 @@ pub fn Account.assess(self, time: Moment, update: Update) -> List<Change> {
   var changes = List<Change>()
   for sent in update.counts {
     before = @accepted()
-    (verdict, issue) = judge_count(before, sent, update)
+    (verdict, issue) = @judge_count(before, sent, update)
     changes.push(Change { time, place: @place, part: :count, before, sent, verdict, issue })
   }
 
@@ -52,11 +54,31 @@ pub fn Account.assess(self, time: Moment, update: Update) -> List<Change> {
   changes
 }
 
-fn judge_count(before: Votes, sent: Votes, update: Update) -> (Verdict, Issue?) {
+fn Account.judge_count(self, before: Votes, sent: Votes, update: Update) -> (Verdict, Issue?) {
   if update.counts.size > 1 { return (:contradiction, :conflict) }
   if sent == before { return (:unchanged, none) }
   if sent.is_empty() { return (:correction, :withdrawn) }
-  if sent.fell_from(before) { (:correction, :fell) } else { (:new_count, none) }
+  if not sent.fell_from(before) {
+    return (:new_count, if @was_added(sent.minus(before)) { :same_increase } else { none })
+  }
+
+  match doubts.swap_behind_fall(before, sent) {
+    some((first, second)) => (:correction, :swapped_candidates(first, second))
+    none => (:correction, :fell)
+  }
+}
+
+fn Account.was_added(self, increase: Votes) -> Bool {
+  @increases.any(earlier => doubts.is_same_increase(increase, earlier))
+    or @covered.any((_, earlier) => doubts.is_same_increase(increase, earlier))
+    or @added.any((_, earlier) => doubts.is_same_increase(increase, earlier))
+}
+
+// Whether another batch with this one's time, and an id that sorts first, has the same votes.
+fn Update.has_twin(self, id: Str, sent: Votes) -> Bool {
+  @batches.any((other, versions) => {
+    other < id and versions.any(version => doubts.is_same_increase(sent, version))
+  })
 }
 
 fn Account.earlier_batch(self, id: Str) -> Votes? { @covered.get(id) else @added.get(id) }
@@ -72,6 +94,7 @@ fn Account.judge_batch(self, id: Str, sent: Votes, update: Update) -> (Verdict, 
     some(_) if is_covered => (:contradiction, :batch_revised_late)
     some(_) => (:correction, :batch_revised)
     none if is_covered => (:unchanged, none)
+    none if @was_added(sent) or update.has_twin(id, sent) => (:new_count, :same_increase)
     none => (:new_count, none)
   }
 }
@@ -86,6 +109,8 @@ pub fn Account.apply(edit self, change: Change) {
 }
 
 fn Account.apply_count(edit self, change: Change) {
+  if change.verdict is :new_count { @increases.push(change.sent.minus(change.before)) }
+
   // Even a held count covers the batches, since only another count can end the hold.
   @count = if change.verdict is :contradiction { @accepted() } else { change.sent }
   for id, batch in replace(edit @added, Map()) { @covered[id] = batch }
@@ -95,8 +120,11 @@ fn Account.apply_count(edit self, change: Change) {
 
   @holds.retain(hold => hold.time == change.time)
 
-  // An empty count includes no batches, so they may be sent again.
-  if change.verdict != :contradiction and change.sent.is_empty() { @covered.clear() }
+  // An empty count includes nothing, so whatever was sent before may be sent again.
+  if change.verdict != :contradiction and change.sent.is_empty() {
+    @covered.clear()
+    @increases.clear()
+  }
 }
 
 fn Account.apply_batch(edit self, id: Str, change: Change) {

@@ -1,6 +1,7 @@
 // Follows one race through the night, and decides which of its counts are accepted.
 import ./account { Account, Update }
 import ./change { Change, Verdict }
+import ./doubts
 import ./ledger { Entry, Ledger, Place }
 import ./snapshot { Returns, Roster }
 import ./totals { Mismatch }
@@ -50,6 +51,7 @@ pub fn Canvass.apply(edit self, time: Moment, returns: Returns) {
     changes.append(@accounts.get_or_insert_by(place, () => Account.new(place)).assess(time, update))
   }
 
+  doubts.mark_swapped_methods(edit changes)
   var round = Round { time }
   for change in take changes {
     @accounts[change.place].apply(change)
@@ -78,7 +80,7 @@ fn Canvass.check_totals(edit self, edit round: Round, statements: [Votes]) {
     return
   }
 
-  found = totals.compare(round.time, @ledger.county_total(), statements)
+  found = totals.compare(round.time, @ledger, statements)
   round.verdicts.get_or_insert(:contradiction, 0) += found.size
   @mismatches.extend(found)
   if found.is_empty() { @agreed_at = round.time }

@@ -14,12 +14,24 @@ pub table Verdict | label: Str {
 pub type Part = count | batch(Text)
 
 // Why a change is worth a person's attention.
-pub type Issue = fell | withdrawn | conflict | batch_resent | batch_revised | batch_revised_late
+pub type Issue =
+  | fell
+  | withdrawn
+  | swapped_candidates(Text, Text)
+  | swapped_methods(other: Text)
+  | same_increase
+  | conflict
+  | batch_resent
+  | batch_revised
+  | batch_revised_late
 
 pub fn Issue.describe(self) -> Text {
   match self {
     :fell => "the count fell"
     :withdrawn => "a full snapshot no longer has this count"
+    :swapped_candidates(first, second) => "the columns for {first} and {second} are likely swapped"
+    :swapped_methods(other) => "this method's column is likely swapped with {other}"
+    :same_increase => "likely a repeated batch: the same votes were added before"
     :conflict => "different figures were sent with the same time"
     :batch_resent => "the batch was sent again and is counted once"
     :batch_revised => "the batch was sent again with other figures"

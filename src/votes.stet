@@ -56,6 +56,14 @@ pub fn Votes.minus(self, other: Votes) -> Votes {
   difference
 }
 
+// The same figures, with two candidates' columns swapped.
+pub fn Votes.exchanged(self, first: Str, second: Str) -> Votes {
+  var swapped = copy self
+  swapped.figures[first] = @amount(second)
+  swapped.figures[second] = @amount(first)
+  swapped
+}
+
 // Unlike ==, this takes a missing figure and a 0 to be the same.
 pub fn Votes.has_same_amounts(self, other: Votes) -> Bool {
   claim result == every name: Text { @amount(name) == other.amount(name) }
