@@ -99,6 +99,16 @@ fn Account.judge_batch(self, id: Str, sent: Votes, update: Update) -> (Verdict, 
   }
 }
 
+// The issue for which the county's totals have already ruled out these very figures.
+pub fn Account.earlier_refutation(self, change: Change) -> Issue? {
+  if not change.is_proposal() { return none }
+  earlier = try @holds.first_where(hold => {
+    hold.is_refuted and hold.part == change.part and hold.sent == change.sent
+  })
+
+  earlier.issue
+}
+
 pub fn Account.apply(edit self, change: Change) {
   match change.part {
     :count => @apply_count(change)

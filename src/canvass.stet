@@ -3,6 +3,7 @@ import ./account { Account, Update }
 import ./change { Change, Verdict }
 import ./doubts
 import ./ledger { Entry, Ledger, Place }
+import ./referee
 import ./snapshot { Returns, Roster }
 import ./totals { Mismatch }
 import ./votes { Votes }
@@ -52,6 +53,8 @@ pub fn Canvass.apply(edit self, time: Moment, returns: Returns) {
   }
 
   doubts.mark_swapped_methods(edit changes)
+  @weigh_against_totals(edit changes, returns.totals)
+
   var round = Round { time }
   for change in take changes {
     @accounts[change.place].apply(change)
@@ -63,14 +66,53 @@ pub fn Canvass.apply(edit self, time: Moment, returns: Returns) {
     @ledger.record(place, Entry { votes: @accounts[place].to_publish(), as_of: time })
   }
 
-  if returns.is_full {
-    // A place that these returns give only a batch may still have votes for other candidates.
-    @roster = Roster { candidates: Set.of(@ledger.county_total().candidates()) }
-  }
-
+  if returns.is_full { @roster = @names_in_use() }
   @roster.add_all(returns.roster)
   @check_totals(edit round, returns.totals)
   @rounds.push(round)
+}
+
+// Full returns start the roster again, but can't drop a name that has votes or is being held.
+fn Canvass.names_in_use(self) -> Roster {
+  var names = Roster {}
+  for place, account in @accounts {
+    accepted = account.accepted()
+    if accepted.is_empty() and not account.is_held() { continue }
+    names.precincts.add(place.precinct)
+    names.methods.add(place.method)
+    names.candidates.extend(accepted.figures.keys())
+  }
+
+  names
+}
+
+// Turns the changes that the county's totals rule out into contradictions.
+fn Canvass.weigh_against_totals(self, edit changes: [Change], statements: [Votes]) {
+  if not changes.any(each_change => each_change.is_proposal()) { return }
+
+  // Totals that disagree with each other can't decide anything.
+  excess = if statements is [stated] { some(@sums_after(changes).minus(stated)) } else { none }
+  if excess is some(amounts) and amounts.is_zero() { return }
+
+  // Sending the same figures again doesn't get them past a hold. Only totals that agree do.
+  var resent = List<Int>()
+  for index, edit each_change in changes {
+    each_change.issue = @accounts[each_change.place].earlier_refutation(each_change) else continue
+    resent.push(index)
+  }
+
+  if excess is some(amounts) { referee.refute(edit changes, amounts) }
+  for index in resent { changes[index].refute() }
+}
+
+fn Canvass.sums_after(self, changes: [Change]) -> Votes {
+  var sums = Votes {}
+  for _, account in @accounts { sums.add(account.accepted()) }
+  for each_change in changes {
+    if each_change.is_proposal() { sums.add(each_change.sent.minus(each_change.before)) }
+  }
+
+  sums
 }
 
 fn Canvass.check_totals(edit self, edit round: Round, statements: [Votes]) {

@@ -47,4 +47,13 @@ pub data Change {
   sent: Votes,
   verdict: Verdict,
   issue: Issue? = none,
+  is_refuted: Bool = false,  // by the county's totals
+}
+
+// Whether applying it would alter the place's figures.
+pub fn Change.is_proposal(self) -> Bool { @verdict is :new_count | :correction }
+
+pub fn Change.refute(edit self) {
+  @verdict = :contradiction
+  @is_refuted = true
 }

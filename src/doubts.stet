@@ -30,7 +30,7 @@ pub fn is_same_increase(increase: Votes, earlier: Votes) -> Bool {
 pub fn mark_swapped_methods(edit changes: [Change]) {
   var by_precinct = Map<Text, List<Int>>()
   for index, each_change in changes {
-    if each_change.part is :count and each_change.verdict is :new_count | :correction {
+    if each_change.part is :count and each_change.is_proposal() {
       by_precinct.get_or_insert(each_change.place.precinct, []).push(index)
     }
   }

@@ -44,7 +44,8 @@ fn line_for(race: Race, finding: Change) -> Line {
     method: finding.place.method,
     batch: if finding.part is :batch(id) { id } else { "" },
     verdict: finding.verdict,
-    problem: issue.describe(),
+    problem: issue.describe()
+      + if finding.is_refuted { " (the county's totals disagree)" } else { "" },
     accepted: finding.before.describe(),
     sent: finding.sent.describe(),
   }
@@ -101,7 +102,7 @@ pub fn Checks.new(audit: Audit, take refusals: List<Text>) -> Checks {
     }
 
     for finding in canvass.findings {
-      if finding.verdict is :new_count | :correction { review.push(line_for(race, finding)) }
+      if finding.is_proposal() { review.push(line_for(race, finding)) }
     }
   }
 
