@@ -16,6 +16,8 @@ pub type Account {
   increases: List<Votes> = [],            // what each new count added
   pub readonly holds: List<Change> = [],  // the contradictions that nothing has replaced yet
 }
+  // No batch is both part of the count and added on top of it.
+  claim every id, _ in @added { not @covered.has(id) }
 
 pub fn Account.new(place: Place) -> Account { Account { place } }
 
@@ -45,7 +47,10 @@ pub fn Account.assess(self, time: Moment, update: Update) -> List<Change> {
 
   for id, versions in update.batches {
     before = @earlier_batch(id) else Votes {}
-    for sent in versions {
+
+    // A count may cover several versions, and the one that's remembered mustn't depend on the
+    // files' order.
+    for sent in versions.sorted_by(version => version.describe()) {
       (verdict, issue) = @judge_batch(id, sent, update)
       changes.push(Change { time, place: @place, part: :batch(id), before, sent, verdict, issue })
     }
@@ -55,6 +60,13 @@ pub fn Account.assess(self, time: Moment, update: Update) -> List<Change> {
 }
 
 fn Account.judge_count(self, before: Votes, sent: Votes, update: Update) -> (Verdict, Issue?) {
+  // No figure falls unremarked.
+  claim every name: Text {
+    if before.figures.has(name) and sent.amount(name) < before.amount(name) {
+      result.0 is :correction | :contradiction and result.1 is not none
+    }
+  }
+
   if update.counts.size > 1 { return (:contradiction, :conflict) }
   if sent == before { return (:unchanged, none) }
   if sent.is_empty() { return (:correction, :withdrawn) }
@@ -84,6 +96,9 @@ fn Update.has_twin(self, id: Str, sent: Votes) -> Bool {
 fn Account.earlier_batch(self, id: Str) -> Votes? { @covered.get(id) else @added.get(id) }
 
 fn Account.judge_batch(self, id: Str, sent: Votes, update: Update) -> (Verdict, Issue?) {
+  // An id that has been counted is never taken for new votes.
+  claim if @added.has(id) or @covered.has(id) { result.0 is not :new_count }
+
   // A count includes the batches that have its time, and all the earlier ones.
   is_covered = @covered.has(id) or not update.counts.is_empty()
   is_in_conflict = update.batches[id].size > 1
@@ -142,8 +157,11 @@ fn Account.apply_batch(edit self, id: Str, change: Change) {
   if @covered.has(id) { return }
   match change.verdict {
     :new_count | :correction => @added[id] = change.sent
-    :unchanged => @covered[id] = change.sent
     :contradiction => @added.swap_remove(id)
     :repeat => {}
+    :unchanged => {  // The count that came with it includes it.
+      @added.swap_remove(id)
+      @covered[id] = change.sent
+    }
   }
 }

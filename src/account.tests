@@ -74,3 +74,9 @@ test "a full snapshot of batches keeps every candidate who has votes" {
   audit = audit_of([full(0, count("P1", 10, 5)), full(1, ada_only)])
   expect rows(charts.precincts(audit)) == ["P1,reported,Ada,15,75.00", "P1,reported,Ben,5,25.00"]
 }
+
+test "the order of two versions that a count covers doesn't matter" {
+  (one, other) = (partial(0, batch("A", 0, 10)), partial(0, batch("A", 10, 0)))
+  rest: List<Text> = [partial(0, count("P1", 0, 10)), partial(1, batch("A", 0, 10))]
+  expect log_of(audit_of(rest + [one, other])) == log_of(audit_of(rest + [other, one]))
+}

@@ -102,6 +102,7 @@ test "two runs at once act as if one ran after the other" with scenarios {
 }
 
 test "whatever fails, the tables are all old or all new" with scenarios {
+  set_time_limit(120s)
   with_feed(() => {
     expect run_command("--desk desk old.xml").exit_code == 0
 

@@ -10,6 +10,10 @@ import ./votes { Votes }
 pub fn refute(edit changes: [Change], excess: Votes) {
   require not excess.is_zero()
 
+  // A figure is never mended, only held back.
+  claim changes.size == (old changes).size
+  claim every index in 0..changes.size { changes[index].sent == (old changes)[index].sent }
+
   doubtful = indexes_where(changes, each_change => not suspected_excess(each_change).is_zero())
   if votes.sum(doubtful.map(index => suspected_excess(changes[index]))).has_same_amounts(excess) {
     for index in doubtful { changes[index].refute() }

@@ -1,0 +1,171 @@
+// Generated nights, from their XML to the published tables, against a slow model of README.md's
+// rules.
+import csv
+import ./charts
+import ./helpers { audit_of, batch, count, full, partial, stated }
+import ./reports
+
+// There are only a few of each, so that reports often collide.
+type Minute = Int where 0 <= it <= 5
+type Tens = Int where 0 <= it <= 3
+type Ward = north | south
+type Kind = mail_count | day_count | batch_a | batch_b
+type Totals = absent | current | stale
+
+data Report { ward: Ward, kind: Kind, ada: Tens, ben: Tens }
+type Reports = List<Report> where it.size <= 4
+data File { minute: Minute, is_full: Bool, reports: Reports, totals: Totals }
+type Night = List<File> where it.size <= 10
+
+type Pair = (Int, Int)
+
+// The different figures that were sent at this minute. Zeros are only a placeholder.
+fn versions(night: [File], minute: Int, ward: Ward, kind: Kind) -> List<Pair> {
+  var found = List<Pair>()
+  for file in night.filter(file => file.minute == minute) {
+    for report in file.reports {
+      if report.ward == ward and report.kind == kind and report.ada + report.ben > 0 {
+        found.push_unique((report.ada * 10, report.ben * 10))
+      }
+    }
+  }
+
+  found
+}
+
+// What the files up to this minute add up to at one place, if no totals are stated.
+fn model(night: [File], until: Int, ward: Ward, kind: Kind) -> Pair? {
+  batches: List<Kind> = if kind == :mail_count { [:batch_a, :batch_b] } else { [] }
+  var counted_at = -1, emptied_at = -1
+  for minute in 0..=until {
+    if not versions(night, minute, ward, kind).is_empty() {
+      counted_at = minute
+    } else if night.any(file => file.minute == minute and file.is_full)
+        and batches.all(id => versions(night, minute, ward, id).is_empty()) {
+      counted_at = minute
+      emptied_at = minute
+    }
+  }
+
+  var parts = versions(night, counted_at, ward, kind)
+  if parts.size > 1 { return none }
+  for id in batches {
+    var sent_at = List<Int>()
+    for minute in emptied_at + 1..=until {
+      if not versions(night, minute, ward, id).is_empty() { sent_at.push(minute) }
+    }
+
+    if sent_at.is_empty() or sent_at[0] <= counted_at { continue }
+    if versions(night, sent_at[sent_at.size - 1], ward, id) is [only] { parts.push(only) }
+  }
+
+  if parts.is_empty() { none } else { (parts.sum(part => part.0), parts.sum(part => part.1)) }
+}
+
+const methods: List<(Kind, Text)> = [(:mail_count, "mail"), (:day_count, "day")]
+
+fn to_xml(night: [File], file: File) -> Text {
+  var inside = ""
+  for report in file.reports {
+    (name, ada, ben) = (report.ward.name, report.ada * 10, report.ben * 10)
+    inside.add(match report.kind {
+      :mail_count => count(name, ada, ben)
+      :day_count => count(name, ada, ben, "day")
+      :batch_a => batch("A", ada, ben, name)
+      :batch_b => batch("B", ada, ben, name)
+    })
+  }
+
+  // Totals from a minute ago rule out a fall or a repeat, so they lead to holds.
+  if file.totals != :absent {
+    until = if file.totals == :stale { file.minute - 1 } else { Int(file.minute) }
+    parts =
+      Ward.all.flat_map(ward => methods.filter_map(((kind, _)) => model(night, until, ward, kind)))
+    inside.add(stated(parts.sum(part => part.0), parts.sum(part => part.1)))
+  }
+
+  if file.is_full { full(file.minute, inside) } else { partial(file.minute, inside) }
+}
+
+fn run(night: [File]) -> Audit { audit_of(night.map(file => to_xml(night, file))) }
+
+// The "votes" cells of the rows that have all these words, added up. It's none if all are blank.
+fn cell_sum(text: Str, words: [Str]) -> Int? {
+  numbers = csv.rows(text, ',')[1..]
+    .filter(row => words.all(word => row.any(cell => cell == word)))
+    .filter_map(row => row[row.size - 2].to_int())
+  if numbers.is_empty() { none } else { numbers.sum() }
+}
+
+fn shown(text: Str, ward: Ward, method: Str) -> Pair? {
+  (try cell_sum(text, [ward.name, method, "Ada"]), try cell_sum(text, [ward.name, method, "Ben"]))
+}
+
+test "without totals, every place shows what the model works out" (generated: Night) {
+  night = generated.map(file => File { ..file, totals: :absent })
+  text = charts.methods(run(night))
+  for ward in Ward.all {
+    for (kind, method) in methods {
+      expect shown(text, ward, method) == model(night, 5, ward, kind)
+    }
+  }
+}
+
+test "totals can hold the newest count back, but never put another in its place" (night: Night) {
+  text = charts.methods(run(night))
+  for ward in Ward.all {
+    is_held = text.contains("{ward.name},day,held,")
+    expect shown(text, ward, "day")
+      == if is_held { none } else { model(night, 5, ward, :day_count) }
+  }
+}
+
+test "the tables add up, and have a blank wherever nothing was accepted" (night: Night) {
+  audit = run(night)
+  (by_method, by_precinct) = (charts.methods(audit), charts.precincts(audit))
+  for candidate in ["Ada", "Ben"] {
+    expect cell_sum(charts.counties(audit), [candidate]) == cell_sum(by_precinct, [candidate])
+    for ward in Ward.all {
+      words = [ward.name, candidate]
+      expect cell_sum(by_precinct, words) == cell_sum(by_method, words)
+    }
+  }
+
+  expect cell_sum(by_method, ["held"]) is none and cell_sum(by_method, ["not reported"]) is none
+  expect cell_sum(by_precinct, ["not reported"]) is none
+}
+
+fn everything(audit: Audit) -> List<List<Text>> {
+  tables = [
+    charts.counties(audit),
+    charts.precincts(audit),
+    charts.methods(audit),
+    reports.snapshots(audit),
+    reports.corrections(audit),
+    reports.Checks(audit, []).to_csv(),
+  ]
+
+  tables.map(text => text.lines().map(line => copy line).sorted())
+}
+
+test "the order of the files changes no row, and nor does a second copy" (night: Night) {
+  expect everything(run(night)) == everything(run(night.reversed() + night))
+}
+
+test "no published figure falls without a line in the log" (night: Night) {
+  for minute in 1..=5 {
+    before = charts.methods(run(night.filter(file => file.minute < minute)))
+    audit = run(night.filter(file => file.minute <= minute))
+    (after, log) = (charts.methods(audit), reports.corrections(audit))
+    for ward in Ward.all {
+      for (_, method) in methods {
+        was = shown(before, ward, method) else continue
+        if shown(after, ward, method) is some(now) and now.0 >= was.0 and now.1 >= was.1 {
+          continue
+        }
+
+        expect log.contains("21:0{minute}:00Z,Mayor,Alder,{ward.name},{method},")
+      }
+    }
+  }
+}
