@@ -1,20 +1,43 @@
 #!/bin/sh
-# Runs the built program, $PROGRAM, with its sandboxed Python on real files.
+# Runs the built program, $PROGRAM, on README.md's example, and checks each exit code.
 set -eu
+examples=$(dirname "$0")/../examples
 
-snapshot() {
-  echo "<results time='2020-11-03T$1:00Z' kind='full'><county name='Alder'><contest name='Mayor'>
-    <precinct name='P1'><count method='mail'><votes candidate='Ada'>$2</votes></count></precinct>
-  </contest></county></results>"
+expect_exit() {
+  expected=$1
+  shift
+  code=0
+  "$PROGRAM" "$@" > out 2> err || code=$?
+  test "$code" = "$expected" || { echo "$*: exit code $code, not $expected: $(cat err)"; exit 1; }
 }
 
-snapshot 21:00 10 > old.xml
-snapshot 21:05 25 > new.xml
-"$PROGRAM" --desk desk new.xml
-"$PROGRAM" --desk desk old.xml
-grep -q 'Ada,25,100.00' desk/published/counties.csv
+expect_exit 1 --desk night "$examples"/*.xml
+diff - out <<END
+As of 2026-11-04T02:40:00Z: 4 new counts, 1 correction, 2 contradictions, 1 repeat.
+To check: 2 open, 1 to review.
+END
+diff - night/published/precincts.csv <<END
+contest,county,precinct,status,candidate,votes,percent
+Mayor,Alder,Harbor,held,Ada,410,75.93
+Mayor,Alder,Harbor,held,Ben,130,24.07
+Mayor,Alder,Hillside,reported,Ada,238,37.90
+Mayor,Alder,Hillside,reported,Ben,390,62.10
+Mayor,Alder,Old Mill,not reported,Ada,,
+Mayor,Alder,Old Mill,not reported,Ben,,
+END
 
-code=0
-"$PROGRAM" --desk desk missing.xml 2> err || code=$?
-test "$code" = 1
+# The same files, one run at a time and newest first, end in the same tables.
+expect_exit 1 --desk backward "$examples/2140.xml"
+expect_exit 1 --desk backward "$examples/2120.xml"
+expect_exit 1 --desk backward "$examples/2100.xml"
+diff -r night/published backward/published
+
+# So do three runs at once.
+for file in "$examples"/*.xml; do "$PROGRAM" --desk together "$file" > /dev/null & done
+wait
+diff -r night/published together/published
+
+expect_exit 0 --desk early "$examples/2100.xml"
+expect_exit 1 --desk early missing.xml
 grep -q 'missing.xml was refused' err
+expect_exit 2 "$examples/2100.xml"

@@ -1,0 +1,55 @@
+#!/usr/bin/env python3
+"""Runs the built program on a state of 9,000 precincts, and checks every county's totals."""
+import csv
+import os
+import random
+import subprocess
+
+COUNTIES, PRECINCTS, SNAPSHOTS = 60, 150, 6
+METHODS = ["early", "election day", "mail"]
+CANDIDATES = ["Ada", "Ben", "Cy", "Di"]
+
+rng = random.Random(1)
+counts, totals, files = {}, {}, []
+
+
+def figures(votes):
+    return "".join(f'<votes candidate="{name}">{n}</votes>' for name, n in zip(CANDIDATES, votes))
+
+
+def county_xml(county):
+    total = totals.setdefault(county, [0] * len(CANDIDATES))
+    xml = [f'<county name="{county}"><contest name="Governor">']
+    for precinct in range(PRECINCTS):
+        xml.append(f'<precinct name="P{precinct}">')
+        for method in METHODS:
+            votes = counts.setdefault((county, precinct, method), [0] * len(CANDIDATES))
+            if rng.random() < 0.3:
+                for index in range(len(CANDIDATES)):
+                    more = rng.randrange(1, 500)
+                    votes[index] += more
+                    total[index] += more
+            xml.append(f'<count method="{method}">{figures(votes)}</count>')
+        xml.append("</precinct>")
+    return "".join(xml) + f"<totals>{figures(total)}</totals></contest></county>"
+
+
+for minute in range(SNAPSHOTS):
+    files.append(f"{minute}.xml")
+    with open(files[-1], "w") as file:
+        file.write(f'<results time="2020-11-03T21:{minute:02}:00Z" kind="full">')
+        file.writelines(county_xml(f"C{county}") for county in range(COUNTIES))
+        file.write("</results>")
+
+subprocess.run([os.environ["PROGRAM"], "--desk", "desk", *reversed(files)], check=True)
+
+expected = {
+    (county, name): n for county, total in totals.items() for name, n in zip(CANDIDATES, total)
+}
+for table in ["counties", "precincts", "methods"]:
+    sums = dict.fromkeys(expected, 0)
+    with open(f"desk/published/{table}.csv") as file:
+        for row in csv.DictReader(file):
+            assert row["votes"] != "0", row
+            sums[row["county"], row["candidate"]] += int(row["votes"] or 0)
+    assert sums == expected, table
