@@ -8,6 +8,8 @@
   snapshot that arrived late take the place of a newer one.
 - **Should a doubtful count wait for an editor?** Here it's published and listed for checking,
   unless the county's own totals show that it's wrong. An editor can't overrule either outcome.
+- **Are statewide totals wanted?** There are none, since two counties can each have a contest called
+  Mayor, and the feed doesn't say which contests they share.
 
 ## Rules that must always hold
 1. Published totals equal the sum of the accepted precinct counts.
@@ -17,3 +19,34 @@
 5. No count falls or is held back without a line in the correction log.
 6. The auditor never makes up a figure, not even to mend a swap.
 7. The maps never get half of one run's tables and half of another's.
+
+## Other rules
+- A file is taken whole or refused whole. It's refused for an unknown element, stray text, a missing
+  name, or a figure that isn't a whole number from 0 to 4,294,967,295. Unknown attributes and
+  namespaces are ignored.
+- A file dated more than ten minutes ahead of the machine's clock is refused, since it would outrank
+  every real snapshot.
+- A refused or missing file is in checks.csv only for the run that was given it.
+- Names have to match exactly, apart from spaces at either end. Tables sort them by their bytes, and
+  put a ' before one that a spreadsheet would run as a formula. Times are written in UTC.
+- Files with the same time are read as one. A count in one of them outranks a placeholder in another.
+- A full snapshot drops the precincts, methods and candidates that it doesn't name, unless they
+  still have votes or are held.
+- `as_of` is the time of the newest snapshot that has a count or a batch for that place.
+- `stated_totals` is `unchecked` if the counts have changed since totals last agreed, or if none were
+  stated. Once it's `differ`, it stays so until newer totals agree.
+- A batch of zeros is ignored. After a count is withdrawn, its batches may be sent again.
+- A batch that's revised after a count has included it is a contradiction, and changes nothing.
+- A hold on a count ends with a newer count. Figures that the totals ruled out stay held if they're
+  sent again, until they come with totals that agree.
+- A batch that was left out is `open` until the totals agree without it, and then `review`. It leaves
+  the list when it's accepted or a newer count comes. Accepted doubts stay on the list all night.
+- Totals rule out all of a snapshot's doubtful changes together, or exactly one. If several could
+  each be at fault, none is held.
+- Two candidates are likely swapped if a figure fell and exchanging them would undo that, or if
+  exchanging them would make the totals agree. Two methods are if they traded counts exactly, which
+  the totals can't rule out.
+- A repeat of fewer than 10 votes isn't flagged, and nor is a swap that shows only in the totals and
+  moves fewer than 10.
+- `published/` is replaced whole, along with anything else that was put in it. A run refuses a desk
+  that has `published/` but no `received/`, or a file in `received/` that it didn't put there.
