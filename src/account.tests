@@ -80,3 +80,16 @@ test "the order of two versions that a count covers doesn't matter" {
   rest: List<Text> = [partial(0, count("P1", 0, 10)), partial(1, batch("A", 0, 10))]
   expect log_of(audit_of(rest + [one, other])) == log_of(audit_of(rest + [other, one]))
 }
+
+test "a batch that a full snapshot lists as we have it isn't counted or logged" {
+  listed = each("", count("P1", 3, 1)) + batch("A", 3, 1)
+  night: List<Text> = [
+    partial(1, batch("A", 3, 1) + stated(3, 1)),
+    full(2, listed),
+    full(3, listed),
+  ]
+  audit = audit_of(night)
+  expect total_of(audit) == pair(3, 1) and log_of(audit) == []
+  expect audit.count(:new_count) == 1 and audit.count(:repeat) == 0
+  expect audit_of(night + [partial(4, batch("A", 3, 1))]).count(:repeat) == 1
+}
