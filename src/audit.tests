@@ -1,6 +1,7 @@
 // Generated nights, from their XML to the published tables, against a slow model of README.md's
 // rules.
 import csv
+import ./change { Verdict }
 import ./charts
 import ./helpers { audit_of, batch, count, full, partial, stated }
 import ./reports
@@ -167,5 +168,17 @@ test "no published figure falls without a line in the log" (night: Night) {
         expect log.contains("21:0{minute}:00Z,Mayor,Alder,{ward.name},{method},")
       }
     }
+  }
+}
+
+test "a full file that only says the same again adds nothing" (night: Night, listed: Reports) {
+  file = File { minute: 4, is_full: true, reports: listed, totals: :absent }
+  earlier = night.filter(each_file => each_file.minute < 4)
+  (once, twice) = (run(earlier + [file]), run(earlier + [file, File { ..file, minute: 5 }]))
+  expect charts.precincts(twice) == charts.precincts(once)
+
+  // A contradiction that's sent again is logged again.
+  for verdict in Verdict.all.filter(verdict => verdict is :new_count | :correction | :repeat) {
+    expect twice.count(verdict) == once.count(verdict)
   }
 }
