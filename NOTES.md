@@ -29,7 +29,8 @@
 - A refused or missing file is in checks.csv only for the run that was given it.
 - Names have to match exactly, apart from spaces at either end. Tables sort them by their bytes, and
   put a ' before one that a spreadsheet would run as a formula. Times are written in UTC.
-- Files with the same time are read as one. A count in one of them outranks a placeholder in another.
+- Files with the same time are read as one, which is full for a race if any of them is. A count in
+  one of them outranks a placeholder in another.
 - A full snapshot drops the precincts, methods and candidates that it doesn't name, unless they
   still have votes or are held.
 - `as_of` is the time of the newest snapshot that has a count or a batch for that place.

@@ -6,7 +6,7 @@ import ./votes { Votes }
 
 // All that the snapshots of one time say about one place. More than one version of the count, or of
 // a batch, is a conflict.
-pub data Update { counts: List<Votes> = [], batches: Map<Text, List<Votes>> = Map() }
+pub data Update { is_full: Bool, counts: List<Votes> = [], batches: Map<Text, List<Votes>> = Map() }
 
 pub type Account {
   place: Place,
@@ -105,7 +105,12 @@ fn Account.judge_batch(self, id: Str, sent: Votes, update: Update) -> (Verdict, 
   if is_in_conflict and not is_covered { return (:contradiction, :conflict) }
 
   match @earlier_batch(id) {
-    some(earlier) if earlier.has_same_amounts(sent) => (:repeat, :batch_resent)
+    // A full snapshot has to list every batch again.
+    some(earlier) if earlier.has_same_amounts(sent) => if update.is_full {
+      (:unchanged, none)
+    } else {
+      (:repeat, :batch_resent)
+    }
     some(_) if is_covered => (:contradiction, :batch_revised_late)
     some(_) => (:correction, :batch_revised)
     none if is_covered => (:unchanged, none)
@@ -159,9 +164,7 @@ fn Account.apply_batch(edit self, id: Str, change: Change) {
     :new_count | :correction => @added[id] = change.sent
     :contradiction => @added.swap_remove(id)
     :repeat => {}
-    :unchanged => {  // The count that came with it includes it.
-      @added.swap_remove(id)
-      @covered[id] = change.sent
-    }
+    // If it's new to us, the count that came with it includes it.
+    :unchanged => if not @added.has(id) { @covered[id] = change.sent }
   }
 }

@@ -131,19 +131,20 @@ fn Canvass.check_totals(edit self, edit round: Round, statements: [Votes]) {
 
 // Full returns that leave out a place which has reported give it an empty count.
 fn Canvass.updates_by_place(self, returns: Returns) -> Map<Place, Update> {
+  blank = Update { is_full: returns.is_full }
   var updates = Map<Place, Update>()
   for count in returns.counts {
-    updates.get_or_insert(count.place, Update {}).counts.push_unique(count.votes)
+    updates.get_or_insert(count.place, blank).counts.push_unique(count.votes)
   }
 
   for batch in returns.batches {
-    edit batches = updates.get_or_insert(batch.place, Update {}).batches
+    edit batches = updates.get_or_insert(batch.place, blank).batches
     batches.get_or_insert(batch.id, []).push_unique(batch.votes)
   }
 
   if not returns.is_full { return updates }
   for place, _ in @accounts {
-    if not updates.has(place) { updates[place] = Update { counts: [Votes {}] } }
+    if not updates.has(place) { updates[place] = Update { ..blank, counts: [Votes {}] } }
   }
 
   updates
