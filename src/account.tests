@@ -1,7 +1,8 @@
 // How batches and counts combine at one place.
 import ./charts
 import ./helpers {
-  audit_of, batch, checks_of, count, full, log_of, pair, partial, precinct, rows, stated, total_of,
+  audit_of, batch, checks_of, count, full, log_of, pair, partial, precinct, rows, stated,
+  summary_of, total_of,
 }
 
 test "a batch adds to the count, and the next count replaces both" {
@@ -92,4 +93,118 @@ test "a batch that a full snapshot lists as we have it isn't counted or logged" 
   expect total_of(audit) == pair(3, 1) and log_of(audit) == []
   expect audit.count(:new_count) == 1 and audit.count(:repeat) == 0
   expect audit_of(night + [partial(4, batch("A", 3, 1))]).count(:repeat) == 1
+}
+
+test "a full snapshot of batches withdraws a batch that it doesn't list" {
+  audit = audit_of([
+    partial(0, batch("M-1", 60, 85)),
+    partial(5, batch("M-2", 60, 85)),
+    full(10, batch("M-1", 60, 85) + stated(60, 85)),
+  ])
+
+  expect total_of(audit) == pair(60, 85)
+  expect summary_of(audit)
+    == "2 new counts, 1 correction, 0 contradictions, 0 repeats. To check: 0 open, 2 to review."
+  expect log_of(audit)
+    == ["21:10,P1,mail,M-2,correction,a full snapshot no longer has this batch,Ada 60 / Ben 85,"]
+}
+
+test "a full snapshot of batches withdraws the older count" {
+  batches = batch("M-1", 60, 85) + batch("M-2", 30, 20) + batch("M-3", 5, 7)
+  audit =
+    audit_of([full(0, count("P1", 90, 105) + stated(90, 105)), full(10, batches + stated(95, 112))])
+  expect total_of(audit) == pair(95, 112)
+  expect summary_of(audit)
+    == "4 new counts, 1 correction, 0 contradictions, 0 repeats. To check: 0 open, 1 to review."
+}
+
+const two_batches: Text = batch("M-1", 60, 85) + batch("M-2", 30, 20)
+
+test "a batch that a full snapshot withdrew is a new count when it's next sent" {
+  audit = audit_of([
+    partial(20, batch("M-2", 30, 20) + stated(90, 105)),
+    full(10, batch("M-1", 60, 85) + stated(60, 85)),
+    full(0, two_batches + stated(90, 105)),
+  ])
+
+  expect total_of(audit) == pair(90, 105)
+  expect summary_of(audit)
+    == "3 new counts, 1 correction, 0 contradictions, 0 repeats. To check: 0 open, 1 to review."
+}
+
+test "the totals can rule out the withdrawal of a batch" {
+  night: List<Text> = [
+    partial(0, two_batches + stated(90, 105)),
+    full(10, batch("M-1", 60, 85) + stated(90, 105)),
+  ]
+
+  expect total_of(audit_of(night)) == pair(60, 85)
+  expect summary_of(audit_of(night))
+    == "2 new counts, 0 corrections, 2 contradictions, 0 repeats. To check: 2 open, 0 to review."
+
+  // The county may put it back by itself, or in a count, and either way it's counted once.
+  back = each(batch("M-2", 30, 20), count("P1", 90, 105))
+  audit = audit_of(night + [partial(20, back + stated(90, 105)), partial(30, batch("M-2", 30, 20))])
+  expect total_of(audit) == pair(90, 105) and checks_of(audit) == []
+}
+
+test "a count and each batch since have their own lines, and what's listed isn't a repeat" {
+  night: List<Text> = [
+    partial(0, count("P1", 90, 105) + two_batches),
+    partial(5, batch("M-3", 5, 7) + batch("M-4", 8, 9)),
+    full(10, batch("M-1", 60, 85) + batch("M-3", 5, 7) + batch("M-5", 8, 9)),
+  ]
+
+  expect total_of(audit_of(night)) == pair(73, 101) and audit_of(night).count(:new_count) == 5
+  expect checks_of(audit_of(night)) == [
+    "review,21:10,P1,mail,,correction,a full snapshot no longer has this count,Ada 90 / Ben 105,",
+    "review,21:10,P1,mail,M-4,correction,a full snapshot no longer has this batch,Ada 8 / Ben 9,",
+  ]
+  expect total_of(audit_of(night + [partial(20, batch("M-2", 30, 20))])) == pair(103, 121)
+}
+
+test "a place is held while the withdrawal of its count is ruled out" {
+  listed = batch("M-1", 60, 85) + batch("M-3", 5, 7)
+  night: List<Text> = [
+    partial(0, count("P1", 90, 105) + two_batches),
+    full(5, stated(90, 105)),
+    full(10, listed),
+    full(15, listed),
+  ]
+
+  expect rows(charts.precincts(audit_of(night))) == ["P1,held,Ada,,", "P1,held,Ben,,"]
+  expect audit_of(night).count(:new_count) == 3
+
+  // Either the county meant it, or it puts the count back, which still includes both batches.
+  meant = audit_of(night + [full(20, listed + stated(65, 92))])
+  expect total_of(meant) == pair(65, 92) and checks_of(meant).size == 1
+  back = audit_of(
+    night + [partial(20, count("P1", 95, 112) + stated(95, 112)), partial(25, two_batches)]
+  )
+  expect total_of(back) == pair(95, 112) and checks_of(back) == []
+}
+
+test "the totals can rule out the withdrawal of a count, a batch or both" {
+  night: List<Text> = [partial(0, count("P1", 90, 105)), partial(5, two_batches)]
+  (totals, ruled_out) = each((stated(150, 190), 1), (stated(90, 105), 1), (stated(180, 210), 2))
+  audit = audit_of(night + [full(10, batch("M-1", 60, 85) + totals)])
+  expect total_of(audit) == if totals == stated(90, 105) { pair(60, 85) } else { Votes {} }
+  expect log_of(audit).count(line => line.contains("totals disagree")) == ruled_out
+  expect audit.count(:correction) == 2 - ruled_out
+}
+
+test "a full snapshot of batches ends a hold on the older count" {
+  tied = partial(0, count("P1", 7, 5) + count("P1", 8, 5))
+  audit = audit_of([tied, full(5, batch("A", 3, 1))])
+  expect total_of(audit) == pair(3, 1) and checks_of(audit) == []
+}
+
+test "a batch that was ruled out stays out, even after a full snapshot without it" {
+  audit = audit_of([
+    partial(0, batch("A", 30, 10) + batch("B", 30, 10) + stated(30, 10)),
+    full(5, batch("A", 30, 10)),
+    partial(10, batch("B", 30, 10)),
+  ])
+
+  expect total_of(audit) == pair(30, 10)
 }

@@ -35,6 +35,12 @@ pub fn checks_of(audit: Audit) -> List<Text> { brief_rows(Checks(audit, []).to_c
 
 fn brief_rows(text: Str) -> List<Text> { rows(text.replace("2020-11-03T", "").replace(":00Z", "")) }
 
+// What the command prints, on one line and without the time.
+pub fn summary_of(audit: Audit) -> Text {
+  lines = reports.summary(audit, Checks(audit, [])).lines()
+  "{lines[0].cut_text("Z: ").1 else panic("there was a snapshot")} {lines[1]}"
+}
+
 pub fn total_of(audit: Audit) -> Votes {
   audit.races[Race { contest: "Mayor", county: "Alder" }].ledger.county_total()
 }
