@@ -37,14 +37,14 @@ fn versions(night: [File], minute: Int, ward: Ward, kind: Kind) -> List<Pair> {
 // What the files up to this minute add up to at one place, if no totals are stated.
 fn model(night: [File], until: Int, ward: Ward, kind: Kind) -> Pair? {
   batches: List<Kind> = if kind == :mail_count { [:batch_a, :batch_b] } else { [] }
-  var counted_at = -1, emptied_at = -1
+  var counted_at = -1, started_at = 0
   for minute in 0..=until {
     if not versions(night, minute, ward, kind).is_empty() {
       counted_at = minute
-    } else if night.any(file => file.minute == minute and file.is_full)
-        and batches.all(id => versions(night, minute, ward, id).is_empty()) {
-      counted_at = minute
-      emptied_at = minute
+    } else if night.any(file => file.minute == minute and file.is_full) {
+      // With no count, the batches of this minute are all there is.
+      counted_at = -1
+      started_at = minute
     }
   }
 
@@ -52,7 +52,7 @@ fn model(night: [File], until: Int, ward: Ward, kind: Kind) -> Pair? {
   if parts.size > 1 { return none }
   for id in batches {
     var sent_at = List<Int>()
-    for minute in emptied_at + 1..=until {
+    for minute in started_at..=until {
       if not versions(night, minute, ward, id).is_empty() { sent_at.push(minute) }
     }
 
@@ -180,5 +180,19 @@ test "a full file that only says the same again adds nothing" (night: Night, lis
   // A contradiction that's sent again is logged again.
   for verdict in Verdict.all.filter(verdict => verdict is :new_count | :correction | :repeat) {
     expect twice.count(verdict) == once.count(verdict)
+  }
+}
+
+test "a full file leaves no older vote on the map that it doesn't have itself" (night: Night) {
+  for last in night.filter(file => file.is_full) {
+    text = charts.methods(run(night.filter(file => file.minute <= last.minute)))
+    own = night.filter(file => file.minute == last.minute)
+    for ward in Ward.all {
+      for (kind, method) in methods {
+        on_map = shown(text, ward, method) else continue
+        in_file = model(own, last.minute, ward, kind) else (0, 0)
+        expect on_map.0 <= in_file.0 and on_map.1 <= in_file.1
+      }
+    }
   }
 }
