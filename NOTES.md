@@ -1,15 +1,9 @@
 # Notes
 
 ## Open questions
-- **What do the real files look like?** SPEC.md names no XML format, so README.md defines one. A
-  vendor's format would need its own src/feed.py.
-- **What should a map show while a count is contradicted?** Here it shows nothing for that precinct
-  and method, and the county's total leaves it out. Showing the last good count would let an older
-  snapshot that arrived late take the place of a newer one.
-- **Should a doubtful count wait for an editor?** Here it's published and listed for checking,
-  unless the county's own totals show that it's wrong. An editor can't overrule either outcome.
-- **Are statewide totals wanted?** There are none, since two counties can each have a contest called
-  Mayor, and the feed doesn't say which contests they share.
+- **Should totals that still have a withdrawn count rule the withdrawal out, if the file lists some of
+  that count's batches?** Here they don't. Those batches are new counts, so the withdrawal alone
+  doesn't account for the mismatch. They're published, and the totals are reported as differing.
 
 ## Rules that must always hold
 1. Published totals equal the sum of the accepted precinct counts.
@@ -19,6 +13,7 @@
 5. No count falls or is held back without a line in the correction log.
 6. The auditor never makes up a figure, not even to mend a swap.
 7. The maps never get half of one run's tables and half of another's.
+8. In the races that it names, a full file leaves no older vote on the map that it doesn't have itself.
 
 ## Other rules
 - A file is taken whole or refused whole. It's refused for an unknown element, stray text, a missing
@@ -36,12 +31,18 @@
 - `as_of` is the time of the newest snapshot that has a count or a batch for that place.
 - `stated_totals` is `unchecked` if the counts have changed since totals last agreed, or if none were
   stated. Once it's `differ`, it stays so until newer totals agree.
-- A batch of zeros is ignored. After a count is withdrawn, its batches may be sent again.
+- A batch of zeros is ignored.
+- Where a full file has only batches, the older count and each unlisted batch since are one correction
+  each. Where it has nothing for a place, they're one correction together.
+- A batch that was withdrawn, or that a withdrawn count included, is a new count when it's next sent.
+- While a count's withdrawal is held, its place is blank, whatever batches it has. A batch that the
+  count included is still a repeat in a partial file, but stays if the withdrawal is accepted.
 - A batch that's revised after a count has included it is a contradiction, and changes nothing.
-- A hold on a count ends with a newer count. Figures that the totals ruled out stay held if they're
-  sent again, until they come with totals that agree.
+- A hold on a count ends with a newer count, or its withdrawal. Figures that the totals ruled out
+  stay held if they're sent again, until they come with totals that agree.
 - A batch that was left out is `open` until the totals agree without it, and then `review`. It leaves
-  the list when it's accepted or a newer count comes. Accepted doubts stay on the list all night.
+  the list when it's accepted or a newer count comes. So does one that a full file no longer lists,
+  unless the totals ruled it out. Accepted doubts stay on the list all night.
 - Totals rule out all of a snapshot's doubtful changes together, or exactly one. If several could
   each be at fault, none is held.
 - Two candidates are likely swapped if a figure fell and exchanging them would undo that, or if

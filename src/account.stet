@@ -10,9 +10,11 @@ pub data Update { is_full: Bool, counts: List<Votes> = [], batches: Map<Text, Li
 
 pub type Account {
   place: Place,
-  count: Votes = Votes {},                // the last one that was accepted
-  added: Map<Text, Votes> = Map(),        // the batches that came after that count, by id
-  covered: Map<Text, Votes> = Map(),      // the batches that are part of it
+  count: Votes = Votes {},            // the last one that was accepted
+  added: Map<Text, Votes> = Map(),    // the batches that came after that count, by id
+  covered: Map<Text, Votes> = Map(),  // the batches that are part of it
+  // the covered batches that came again after the count's withdrawal, while that's held
+  sent_again: Map<Text, Votes> = Map(),
   increases: List<Votes> = [],            // what each new count added
   pub readonly holds: List<Change> = [],  // the contradictions that nothing has replaced yet
 }
@@ -30,6 +32,10 @@ pub fn Account.accepted(self) -> Votes {
 
 pub fn Account.is_held(self) -> Bool { @holds.any(hold => hold.part is :count) }
 
+fn Account.is_withdrawal_held(self) -> Bool {
+  @holds.any(hold => hold.part is :count and hold.sent.is_empty())
+}
+
 // A held place has nothing to publish. Falling back on its last good count would let an older
 // snapshot replace a newer one.
 pub fn Account.to_publish(self) -> Votes {
@@ -38,6 +44,54 @@ pub fn Account.to_publish(self) -> Votes {
 
 // The count comes first, as `apply` needs.
 pub fn Account.assess(self, time: Moment, update: Update) -> List<Change> {
+  if update.is_full and update.counts.is_empty() {
+    return @withdrawals(time, update) + @listed_in(update).assess_sent(time, update)
+  }
+
+  @assess_sent(time, update)
+}
+
+// Where a full snapshot has batches but no count, those batches are all there is.
+fn Account.withdrawals(self, time: Moment, update: Update) -> List<Change> {
+  (verdict, issue) = @judge_count(@count, Votes {}, update)
+  withdrawal = Change {
+    time,
+    place: @place,
+    part: :count,
+    before: @count,
+    sent: Votes {},
+    verdict,
+    issue,
+  }
+
+  var changes: List<Change> = [Change { ..withdrawal, spares_batches: true }]
+  for id, before in @since_count() {
+    if update.batches.has(id) { continue }
+    changes.push(Change {
+      ..withdrawal,
+      part: :batch(id),
+      before,
+      verdict: :correction,
+      issue: :batch_withdrawn,
+    })
+  }
+
+  changes
+}
+
+// The batches that would be left if the count were withdrawn.
+fn Account.since_count(self) -> Map<Text, Votes> {
+  var batches = copy @added
+  for id, batch in @sent_again { batches[id] = batch }
+  batches
+}
+
+// What's left of the account after those withdrawals.
+fn Account.listed_in(self, update: Update) -> Account {
+  Account { place: @place, added: @since_count().filter((id, _) => update.batches.has(id)) }
+}
+
+fn Account.assess_sent(self, time: Moment, update: Update) -> List<Change> {
   var changes = List<Change>()
   for sent in update.counts {
     before = @accepted()
@@ -129,8 +183,19 @@ pub fn Account.earlier_refutation(self, change: Change) -> Issue? {
   earlier.issue
 }
 
+// What a proposed change would add to the accepted figures.
+pub fn Account.effect_of(self, change: Change) -> Votes {
+  var effect = change.sent.minus(change.before)
+  if change.spares_batches {
+    for _, batch in @sent_again { effect.add(batch) }
+  }
+
+  effect
+}
+
 pub fn Account.apply(edit self, change: Change) {
   match change.part {
+    :count if change.spares_batches => @withdraw_count(change)
     :count => @apply_count(change)
     :batch(id) => @apply_batch(id, change)
   }
@@ -145,26 +210,45 @@ fn Account.apply_count(edit self, change: Change) {
   @count = if change.verdict is :contradiction { @accepted() } else { change.sent }
   for id, batch in replace(edit @added, Map()) { @covered[id] = batch }
   for hold in @holds {
-    if hold.part is :batch(id) and not @covered.has(id) { @covered[id] = hold.sent }
+    if hold.part is :batch(id) and not @covered.has(id) {
+      @covered[id] = if hold.sent.is_empty() { hold.before } else { hold.sent }
+    }
   }
 
+  @sent_again.clear()
   @holds.retain(hold => hold.time == change.time)
+  if change.verdict != :contradiction and change.sent.is_empty() { @forget_count() }
+}
 
-  // An empty count includes nothing, so whatever was sent before may be sent again.
-  if change.verdict != :contradiction and change.sent.is_empty() {
-    @covered.clear()
-    @increases.clear()
-  }
+fn Account.withdraw_count(edit self, change: Change) {
+  // A batch that the totals ruled out stays held, in case it's sent again.
+  @holds.retain(hold => hold.part is :batch(_) and hold.is_refuted)
+  if change.verdict != :contradiction { @forget_count() }
+}
+
+// An empty count includes nothing, so whatever it included may be sent again.
+fn Account.forget_count(edit self) {
+  @count = Votes {}
+  @covered.clear()
+  @increases.clear()
+  for id, batch in replace(edit @sent_again, Map()) { @added[id] = batch }
 }
 
 fn Account.apply_batch(edit self, id: Str, change: Change) {
   @holds.retain(hold => hold.part != change.part or hold.time == change.time)
-  if @covered.has(id) { return }
-  match change.verdict {
-    :new_count | :correction => @added[id] = change.sent
-    :contradiction => @added.swap_remove(id)
-    :repeat => {}
-    // If it's new to us, the count that came with it includes it.
-    :unchanged => if not @added.has(id) { @covered[id] = change.sent }
+  if @covered.has(id) {
+    if @is_withdrawal_held() { record_batch(edit @sent_again, id, change) }
+  } else if change.verdict is :unchanged and not @added.has(id) {
+    @covered[id] = change.sent  // The count that came with it includes it.
+  } else {
+    record_batch(edit @added, id, change)
+  }
+}
+
+fn record_batch(edit batches: Map<Text, Votes>, id: Str, change: Change) {
+  if change.verdict is :contradiction or change.sent.is_empty() {
+    batches.swap_remove(id)
+  } else if change.is_proposal() or not batches.has(id) {
+    batches[id] = change.sent
   }
 }

@@ -70,10 +70,14 @@ test "a withdrawn batch can be sent again" {
   expect total_of(audit_of(night)) == pair(3, 1)
 }
 
-test "a full snapshot of batches keeps every candidate who has votes" {
+test "a full snapshot of batches drops a candidate whose votes it withdraws" {
   ada_only = precinct("P1", "<batch id='A' method='mail'><votes candidate='Ada'>5</votes></batch>")
   audit = audit_of([full(0, count("P1", 10, 5)), full(1, ada_only)])
-  expect rows(charts.precincts(audit)) == ["P1,reported,Ada,15,75.00", "P1,reported,Ben,5,25.00"]
+  expect rows(charts.precincts(audit)) == ["P1,reported,Ada,5,100.00"]
+
+  // He stays while that withdrawal is held.
+  held = audit_of([full(0, count("P1", 10, 5)), full(1, ada_only + stated(15, 5))])
+  expect rows(charts.precincts(held)) == ["P1,held,Ada,,", "P1,held,Ben,,"]
 }
 
 test "the order of two versions that a count covers doesn't matter" {

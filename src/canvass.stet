@@ -109,7 +109,9 @@ fn Canvass.sums_after(self, changes: [Change]) -> Votes {
   var sums = Votes {}
   for _, account in @accounts { sums.add(account.accepted()) }
   for each_change in changes {
-    if each_change.is_proposal() { sums.add(each_change.sent.minus(each_change.before)) }
+    if each_change.is_proposal() {
+      sums.add(@accounts[each_change.place].effect_of(each_change))
+    }
   }
 
   sums

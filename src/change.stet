@@ -24,6 +24,7 @@ pub type Issue =
   | batch_resent
   | batch_revised
   | batch_revised_late
+  | batch_withdrawn
 
 pub fn Issue.describe(self) -> Text {
   match self {
@@ -36,6 +37,7 @@ pub fn Issue.describe(self) -> Text {
     :batch_resent => "the batch was sent again and is counted once"
     :batch_revised => "the batch was sent again with other figures"
     :batch_revised_late => "the batch has other figures than when it became part of a count"
+    :batch_withdrawn => "a full snapshot no longer has this batch"
   }
 }
 
@@ -47,7 +49,8 @@ pub data Change {
   sent: Votes,
   verdict: Verdict,
   issue: Issue? = none,
-  is_refuted: Bool = false,  // by the county's totals
+  is_refuted: Bool = false,      // by the county's totals
+  spares_batches: Bool = false,  // it's about a count alone, and not the batches that came after it
 }
 
 // Whether applying it would alter the place's figures.

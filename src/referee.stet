@@ -36,7 +36,7 @@ pub fn refute(edit changes: [Change], excess: Votes) {
 fn suspected_excess(proposed: Change) -> Votes {
   if not proposed.is_proposal() { return Votes {} }
   match proposed.issue else return Votes {} {
-    :fell | :withdrawn => {
+    :fell | :withdrawn | :batch_withdrawn => {
       difference = proposed.sent.minus(proposed.before)
       Votes { figures: difference.figures.filter((_, amount) => amount < 0) }
     }
