@@ -1,7 +1,8 @@
 import ./audit { Audit }
 import ./charts
 import ./helpers {
-  audit_of, batch, checks_of, count, full, log_of, pair, partial, rows, stated, total_of,
+  audit_of, batch, checks_of, count, full, log_of, pair, partial, rows, stated, summary_of,
+  total_of,
 }
 
 // Audits a night that starts with P1 at 100 to 20, and P2 at 50 to 50.
@@ -72,4 +73,120 @@ test "a hold outlasts the same figures, and ends with other figures or totals th
   expect held([wrong, partial(2, batch("A", 1, 1, "P3"))]) == ["P3"]
   expect total_of(after([wrong, partial(2, count("P3", 70, 10))])) == pair(220, 80)
   expect checks_of(after([wrong, partial(2, count("P3", 10, 70) + stated(160, 140))])) == []
+}
+
+// P1 falls from 220 to 218, in a file whose totals don't.
+const held_fall: List<Text> = [
+  partial(0, count("P1", 220, 95) + stated(220, 95)),
+  partial(10, count("P1", 218, 95) + stated(220, 95)),
+]
+
+const released = "correction,newer totals agree with what was held"
+
+test "later totals that fit a held count release it" {
+  audit = audit_of(held_fall + [partial(20, count("P2", 10, 12) + stated(228, 107))])
+  expect total_of(audit) == pair(228, 107)
+  expect summary_of(audit)
+    == "2 new counts, 1 correction, 2 contradictions, 0 repeats. To check: 0 open, 1 to review."
+  expect log_of(audit)
+    == log_of(audit_of(held_fall)) + ["21:20,P1,mail,,{released},Ada 220 / Ben 95,Ada 218 / Ben 95"]
+  expect rows(charts.methods(audit))[0] == "P1,mail,reported,2020-11-03T21:20:00Z,Ada,218,69.65"
+}
+
+test "totals that are one vote out release nothing" {
+  audit = audit_of(held_fall + [partial(20, count("P2", 10, 12) + stated(229, 107))])
+  expect total_of(audit) == pair(10, 12)
+  expect summary_of(audit)
+    == "2 new counts, 0 corrections, 3 contradictions, 0 repeats. To check: 2 open, 0 to review."
+}
+
+test "a released count keeps the batches that came after it" {
+  audit = audit_of(held_fall + [partial(15, batch("M-1", 4, 9)), partial(20, stated(222, 104))])
+  expect total_of(audit) == pair(222, 104)
+  expect summary_of(audit)
+    == "2 new counts, 1 correction, 2 contradictions, 0 repeats. To check: 0 open, 1 to review."
+}
+
+const held_revision: List<Text> = [
+  partial(0, batch("M-1", 60, 85) + stated(60, 85)),
+  partial(10, batch("M-1", 58, 85) + stated(60, 85)),
+]
+
+test "later totals that fit a held batch release it" {
+  audit = audit_of(held_revision + [partial(20, stated(58, 85))])
+  expect total_of(audit) == pair(58, 85)
+  expect summary_of(audit)
+    == "1 new count, 1 correction, 2 contradictions, 0 repeats. To check: 0 open, 1 to review."
+}
+
+test "later totals release the withdrawal of a count or a batch" {
+  (first, id) = each((count("P1", 30, 20), ""), (batch("B", 30, 20), "B"))
+  listed = batch("A", 60, 85)
+  night: List<Text> = [partial(0, first), partial(5, listed), full(10, listed + stated(90, 105))]
+  audit =
+    audit_of(night + [each(partial(20, stated(60, 85)), partial(20, listed + stated(60, 85)))])
+  expect total_of(audit) == pair(60, 85)
+  expect checks_of(audit) == ["review,21:20,P1,mail,{id},{released},Ada 30 / Ben 20,"]
+
+  again = audit_of(night + [full(20, listed + stated(60, 85))])
+  expect total_of(again) == pair(60, 85) and checks_of(again).size == 1
+}
+
+test "a released withdrawal keeps a batch of that count's that was sent again" {
+  night: List<Text> = [
+    partial(0, count("P1", 90, 105) + batch("A", 60, 85)),
+    full(5, stated(90, 105)),
+    partial(each(10, 20), batch("A", 60, 85)),
+    partial(20, stated(60, 85)),
+    partial(30, batch("A", 60, 85)),
+  ]
+
+  expect total_of(audit_of(night)) == pair(60, 85) and checks_of(audit_of(night)).size == 1
+}
+
+test "holds are released all together or not at all, and none twice" {
+  both = partial(1, count("P1", 90, 20) + count("P2", 50, 47) + stated(150, 70))
+  expect held([both, partial(2, each(stated(140, 70), stated(90, 20)))]) == ["P1", "P2"]
+  expect held([both, partial(2, stated(140, 67)), partial(2, stated(140, 68))]) == ["P1", "P2"]
+
+  (resent, releases) = each(("", 2), (count("P1", 90, 20), 1))
+  audit = after([both, partial(2, resent + stated(140, 67))])
+  expect total_of(audit) == pair(140, 67) and audit.count(:correction) == 2
+  expect log_of(audit).count(line => line.contains(released)) == releases
+}
+
+test "totals don't end a hold for different figures with one time" {
+  tied = partial(1, count("P1", 90, 20) + count("P1", 91, 20))
+  expect held([tied, partial(2, each(stated(140, 70), stated(50, 50)))]) == ["P1"]
+
+  // Such a place has no accepted count, so it's no part of the sums that release the others.
+  fall = partial(2, count("P2", 50, 47) + stated(150, 70))
+  expect held([tied, fall, partial(3, stated(150, 67))]) == ["P1", "P2"]
+  expect held([tied, fall, partial(3, stated(50, 47))]) == ["P1"]
+
+  // Nor can those sums confirm a batch there.
+  revised = [partial(2, batch("A", 9, 9)), partial(3, batch("A", 8, 9) + stated(159, 79))]
+  expect after(revised.list() + [tied, partial(4, stated(50, 50))]).count(:correction) == 0
+}
+
+test "a batch that the totals have agreed without isn't released, and holds nothing up" {
+  night: List<Text> = [
+    partial(1, batch("A", 30, 10)),
+    partial(2, batch("B", 30, 10) + stated(180, 80)),
+  ]
+
+  expect total_of(after(night + [partial(3, stated(210, 90))])) == pair(180, 80)
+  fall = partial(3, count("P2", 50, 47) + stated(180, 80))
+  expect total_of(after(night + [fall, partial(4, stated(180, 77))])) == pair(180, 77)
+}
+
+test "a held batch isn't released once a full snapshot has left it out" {
+  later = [full(20, batch("M-2", 1, 1)), partial(each(20, 30), stated(59, 86))]
+  expect total_of(audit_of(held_revision + later.list())) == pair(1, 1)
+}
+
+test "a released count that's then added again is flagged" {
+  night = [partial(1, count("P3", 10, 70) + stated(220, 80)), partial(2, stated(160, 140))]
+  expect checks_of(after(night.list() + [partial(3, count("P3", 20, 140))]))[0]
+    .contains("likely a repeated batch")
 }
