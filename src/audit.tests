@@ -3,7 +3,7 @@
 import csv
 import ./change { Verdict }
 import ./charts
-import ./helpers { audit_of, batch, count, full, partial, stated }
+import ./helpers { audit_of, batch, checks_of, count, full, log_of, partial, stated }
 import ./reports
 
 // There are only a few of each, so that reports often collide.
@@ -65,6 +65,12 @@ fn model(night: [File], until: Int, ward: Ward, kind: Kind) -> Pair? {
 
 const methods: List<(Kind, Text)> = [(:mail_count, "mail"), (:day_count, "day")]
 
+fn model_totals(night: [File], until: Int) -> Pair {
+  parts =
+    Ward.all.flat_map(ward => methods.filter_map(((kind, _)) => model(night, until, ward, kind)))
+  (parts.sum(part => part.0), parts.sum(part => part.1))
+}
+
 fn to_xml(night: [File], file: File) -> Text {
   var inside = ""
   for report in file.reports {
@@ -80,9 +86,8 @@ fn to_xml(night: [File], file: File) -> Text {
   // Totals from a minute ago rule out a fall or a repeat, so they lead to holds.
   if file.totals != :absent {
     until = if file.totals == :stale { file.minute - 1 } else { Int(file.minute) }
-    parts =
-      Ward.all.flat_map(ward => methods.filter_map(((kind, _)) => model(night, until, ward, kind)))
-    inside.add(stated(parts.sum(part => part.0), parts.sum(part => part.1)))
+    (ada, ben) = model_totals(night, until)
+    inside.add(stated(ada, ben))
   }
 
   if file.is_full { full(file.minute, inside) } else { partial(file.minute, inside) }
@@ -194,5 +199,44 @@ test "a full file leaves no older vote on the map that it doesn't have itself" (
         expect on_map.0 <= in_file.0 and on_map.1 <= in_file.1
       }
     }
+  }
+}
+
+fn map_of(audit: Audit) -> List<Pair?> {
+  text = charts.methods(audit)
+  Ward.all.flat_map(ward => methods.map(((_, method)) => shown(text, ward, method)))
+}
+
+test "totals that fit all that the files said bring all of it to the map" (
+  earlier: Night,
+  doubtful: File,
+  next: Reports,
+) {
+  night = earlier.map(file => File { ..file, minute: file.minute / 2, totals: :absent }) + [
+    File { ..doubtful, minute: 3, totals: :stale },
+    File { minute: 4, is_full: false, reports: next, totals: :absent },
+  ]
+
+  // The model counts two kinds of batch that aren't waiting for totals: one that they've agreed
+  // without, and one that was revised while the count that included it still stood.
+  waiting = run(night)
+  if checks_of(waiting).any(row => row.starts_with("review") and row.contains("totals disagree"))
+      or log_of(waiting).any(row => row.starts_with("21:04") and row.contains("part of a count")) {
+    return
+  }
+
+  audit = run(night + [File { minute: 5, is_full: false, reports: [], totals: :current }])
+  expect map_of(audit)
+    == Ward.all.flat_map(ward => methods.map(((kind, _)) => model(night, 5, ward, kind)))
+}
+
+test "totals alone change the map only if it then agrees with them exactly" (night: Night) {
+  files = night.map(file => to_xml(night, file))
+  (before, sums) = (map_of(audit_of(files)), model_totals(night, 5))
+  for (ada, ben) in [sums, (sums.0 + 1, sums.1), model_totals(night, 3)] {
+    audit = audit_of(files + [partial(6, stated(ada, ben))])
+    if map_of(audit) == before { continue }
+    county = charts.counties(audit)
+    expect (cell_sum(county, ["Ada"]) else 0, cell_sum(county, ["Ben"]) else 0) == (ada, ben)
   }
 }
