@@ -4,6 +4,8 @@
 - **Should totals that still have a withdrawn count rule the withdrawal out, if the file lists some of
   that count's batches?** Here they don't. Those batches are new counts, so the withdrawal alone
   doesn't account for the mismatch. They're published, and the totals are reported as differing.
+- **Does rule 9 outlast a hold?** Here it doesn't. Once a different count has ended the hold, the
+  figures that were ruled out are judged afresh if they come back, and may be published as doubtful.
 
 ## Rules that must always hold
 1. Published totals equal the sum of the accepted precinct counts.
@@ -14,6 +16,7 @@
 6. The auditor never makes up a figure, not even to mend a swap.
 7. The maps never get half of one run's tables and half of another's.
 8. In the races that it names, a full file leaves no older vote on the map that it doesn't have itself.
+9. No figure that totals ruled out is published unless newer totals agree with it exactly.
 
 ## Other rules
 - A file is taken whole or refused whole. It's refused for an unknown element, stray text, a missing
@@ -28,7 +31,8 @@
   one of them outranks a placeholder in another.
 - A full snapshot drops the precincts, methods and candidates that it doesn't name, unless they
   still have votes or are held.
-- `as_of` is the time of the newest snapshot that has a count or a batch for that place.
+- `as_of` is the time of the newest snapshot that has a count or a batch for that place, or whose
+  totals released something there.
 - `stated_totals` is `unchecked` if the counts have changed since totals last agreed, or if none were
   stated. Once it's `differ`, it stays so until newer totals agree.
 - A batch of zeros is ignored.
@@ -40,6 +44,11 @@
 - A batch that's revised after a count has included it is a contradiction, and changes nothing.
 - A hold on a count ends with a newer count, or its withdrawal. Figures that the totals ruled out
   stay held if they're sent again, until they come with totals that agree.
+- Later totals release all of a race's open holds that totals made, or none. They have to equal what
+  would then be published, with their own file's changes, so a place whose counts conflict adds nothing.
+  Totals that disagree with each other release nothing, and a conflict is never released.
+- Held figures that the same file sends again are its own change, and not also a release. A held batch
+  that a full file has since left out is never released.
 - A batch that was left out is `open` until the totals agree without it, and then `review`. It leaves
   the list when it's accepted or a newer count comes. So does one that a full file no longer lists,
   unless the totals ruled it out. Accepted doubts stay on the list all night.

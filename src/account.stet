@@ -15,7 +15,8 @@ pub type Account {
   covered: Map<Text, Votes> = Map(),  // the batches that are part of it
   // the covered batches that came again after the count's withdrawal, while that's held
   sent_again: Map<Text, Votes> = Map(),
-  increases: List<Votes> = [],            // what each new count added
+  increases: List<Votes> = [],  // what each new count added
+  listed_at: Moment? = none,  // the last time that a full snapshot had only batches here
   pub readonly holds: List<Change> = [],  // the contradictions that nothing has replaced yet
 }
   // No batch is both part of the count and added on top of it.
@@ -183,6 +184,24 @@ pub fn Account.earlier_refutation(self, change: Change) -> Issue? {
   earlier.issue
 }
 
+// The holds that totals could release, if they came with this update.
+pub fn Account.awaiting_totals(self, update: Update) -> List<Change> {
+  // Only what the totals ruled out is released, and never over a newer count.
+  claim every hold in result { hold.is_refuted and update.counts.is_empty() }
+
+  // While counts conflict, the place is no part of the sums, so totals can't confirm its batches.
+  if @holds.any(hold => hold.part is :count and not hold.is_refuted) { return [] }
+  if not update.counts.is_empty() { return [] }
+  @holds.filter(hold => hold.is_refuted and not @is_overtaken(hold, update))
+}
+
+// Whether a newer snapshot has had its own say on that part.
+fn Account.is_overtaken(self, hold: Change, update: Update) -> Bool {
+  :batch(id) = hold.part else return update.is_full
+  is_unlisted = update.is_full or (@listed_at is some(time) and time > hold.time)
+  update.batches.has(id) or (is_unlisted and not hold.sent.is_empty())
+}
+
 // What a proposed change would add to the accepted figures.
 pub fn Account.effect_of(self, change: Change) -> Votes {
   var effect = change.sent.minus(change.before)
@@ -195,6 +214,7 @@ pub fn Account.effect_of(self, change: Change) -> Votes {
 
 pub fn Account.apply(edit self, change: Change) {
   match change.part {
+    :count if change.issue is some(:released) => @release_count(change)
     :count if change.spares_batches => @withdraw_count(change)
     :count => @apply_count(change)
     :batch(id) => @apply_batch(id, change)
@@ -220,7 +240,16 @@ fn Account.apply_count(edit self, change: Change) {
   if change.verdict != :contradiction and change.sent.is_empty() { @forget_count() }
 }
 
+// The batches that came after the held count stay.
+fn Account.release_count(edit self, change: Change) {
+  if not change.sent.fell_from(change.before) { @increases.push(change.sent.minus(change.before)) }
+  @holds.retain(hold => hold.part is :batch(_))
+  if change.sent.is_empty() { @forget_count() } else { @count = change.sent }
+}
+
 fn Account.withdraw_count(edit self, change: Change) {
+  @listed_at = change.time
+
   // A batch that the totals ruled out stays held, in case it's sent again.
   @holds.retain(hold => hold.part is :batch(_) and hold.is_refuted)
   if change.verdict != :contradiction { @forget_count() }

@@ -47,14 +47,17 @@ pub fn Canvass.is_open(self, hold: Change) -> Bool {
 // `returns` has all that the snapshots of this time say about the race.
 pub fn Canvass.apply(edit self, time: Moment, returns: Returns) {
   updates = @updates_by_place(returns)
-  var changes = List<Change>()
-  for place, update in updates {
-    changes.append(@accounts.get_or_insert_by(place, () => Account.new(place)).assess(time, update))
+  for place, _ in updates {
+    if not @accounts.has(place) { @accounts[place] = Account.new(place) }
   }
 
-  doubts.mark_swapped_methods(edit changes)
-  @weigh_against_totals(edit changes, returns.totals)
+  changes = @changes_with_releases(time, updates, returns.totals) else {
+    var proposed = assess(@accounts, time, updates)
+    @weigh_against_totals(edit proposed, returns.totals)
+    proposed
+  }
 
+  places = changes.map(change => change.place)
   var round = Round { time }
   for change in take changes {
     @accounts[change.place].apply(change)
@@ -62,7 +65,7 @@ pub fn Canvass.apply(edit self, time: Moment, returns: Returns) {
     if change.issue is not none { @findings.push(change) }
   }
 
-  for place, _ in updates {
+  for place in places {
     @ledger.record(place, Entry { votes: @accounts[place].to_publish(), as_of: time })
   }
 
@@ -70,6 +73,60 @@ pub fn Canvass.apply(edit self, time: Moment, returns: Returns) {
   @roster.add_all(returns.roster)
   @check_totals(edit round, returns.totals)
   @rounds.push(round)
+}
+
+fn assess(
+  accounts: Map<Place, Account>,
+  time: Moment,
+  updates: Map<Place, Update>,
+) -> List<Change> {
+  var changes = List<Change>()
+  for place, update in updates { changes.append(accounts[place].assess(time, update)) }
+  doubts.mark_swapped_methods(edit changes)
+  changes
+}
+
+// A release for each hold that's waiting for totals, and then the updates' own changes. It's none
+// unless these totals are exactly what would be published after all of those.
+fn Canvass.changes_with_releases(
+  self,
+  time: Moment,
+  updates: Map<Place, Update>,
+  statements: [Votes],
+) -> List<Change>? {
+  if statements.is_empty() { return none }
+  var releases = List<Change>()
+  for place, account in @accounts {
+    if account.holds.is_empty() { continue }
+    for hold in account.awaiting_totals(updates.get(place) else Update { is_full: false }) {
+      if @is_open(hold) { releases.push(hold.release(time)) }
+    }
+  }
+
+  if releases.is_empty() { return none }
+
+  // Try it all on copies of the accounts that it touches.
+  var trial = Map<Place, Account>()
+  for place in updates.keys() + releases.map(release => release.place) {
+    trial[place] = @accounts[place]
+  }
+
+  for release in releases { trial[release.place].apply(release) }
+  var changes = assess(trial, time, updates)
+  for change in changes { trial[change.place].apply(change) }
+  var sums = Votes {}
+  for place, account in @accounts { sums.add((trial.get(place) else account).to_publish()) }
+  if not statements.all(stated => stated.has_same_amounts(sums)) { return none }
+
+  // A place that's still held is no part of those sums, so they confirm nothing that's resent
+  // there.
+  for edit change in changes {
+    if not trial[change.place].is_held() { continue }
+    change.issue = @accounts[change.place].earlier_refutation(change) else continue
+    change.refute()
+  }
+
+  releases + changes
 }
 
 // Full returns start the roster again, but can't drop a name that has votes or is being held.

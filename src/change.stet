@@ -25,6 +25,7 @@ pub type Issue =
   | batch_revised
   | batch_revised_late
   | batch_withdrawn
+  | released
 
 pub fn Issue.describe(self) -> Text {
   match self {
@@ -38,6 +39,7 @@ pub fn Issue.describe(self) -> Text {
     :batch_revised => "the batch was sent again with other figures"
     :batch_revised_late => "the batch has other figures than when it became part of a count"
     :batch_withdrawn => "a full snapshot no longer has this batch"
+    :released => "newer totals agree with what was held"
   }
 }
 
@@ -59,4 +61,9 @@ pub fn Change.is_proposal(self) -> Bool { @verdict is :new_count | :correction }
 pub fn Change.refute(edit self) {
   @verdict = :contradiction
   @is_refuted = true
+}
+
+// The correction that ends this hold, once the totals of that time have confirmed it.
+pub fn Change.release(self, time: Moment) -> Change {
+  Change { ..self, time, verdict: :correction, issue: :released, is_refuted: false }
 }

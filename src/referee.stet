@@ -43,7 +43,7 @@ fn suspected_excess(proposed: Change) -> Votes {
     :swapped_candidates(first, second) =>
       proposed.sent.minus(proposed.sent.exchanged(first, second))
     :same_increase | :batch_revised => proposed.sent.minus(proposed.before)
-    :swapped_methods(_) | :conflict | :batch_resent | :batch_revised_late => Votes {}
+    :swapped_methods(_) | :conflict | :batch_resent | :batch_revised_late | :released => Votes {}
   }
 }
 

@@ -167,6 +167,13 @@ test "totals don't end a hold for different figures with one time" {
   // Nor can those sums confirm a batch there.
   revised = [partial(2, batch("A", 9, 9)), partial(3, batch("A", 8, 9) + stated(159, 79))]
   expect after(revised.list() + [tied, partial(4, stated(50, 50))]).count(:correction) == 0
+  others = [
+    partial(4, count("P2", 50, 47) + stated(150, 70)),
+    partial(5, batch("A", 8, 9) + stated(50, 47)),
+  ]
+  expect log_of(after(revised.list() + [tied] + others.list()))
+      .filter(line => line.contains(",correction,"))
+    == ["21:05,P2,mail,,{released},Ada 50 / Ben 50,Ada 50 / Ben 47"]
 }
 
 test "a batch that the totals have agreed without isn't released, and holds nothing up" {
