@@ -1,5 +1,5 @@
 import ./charts
-import ./helpers { audit_of, checks_of, count, full, log_of, partial, rows, stated }
+import ./helpers { audit_of, batch, checks_of, count, full, log_of, partial, rows, stated }
 
 fn ada_row(files: [Text]) -> Text { rows(charts.counties(audit_of(files)))[0] }
 
@@ -38,4 +38,15 @@ test "stated totals never stand in for precincts that haven't reported" {
 test "of two statements with one time, the wrong one is reported" {
   night = [full(0, count("P1", 3, 7) + stated(3, 7)), partial(0, stated(3, 8))]
   expect checks_of(audit_of(night)).map(line => line.ends_with("Ada 3 / Ben 8")) == [true]
+}
+
+test "totals that agreed without a held place don't vouch for it when it comes back" {
+  tied = count("P1", 7, 5) + count("P1", 8, 5) + count("P2", 1, 1) + stated(1, 1)
+  (earlier, since, back) = each(
+    (count("P1", 3, 1), "", partial(9, count("P1", 3, 1))),
+    ("", batch("A", 3, 1) + stated(1, 1), full(9, batch("A", 3, 1) + count("P2", 1, 1))),
+  )
+
+  expect ada_row([partial(0, earlier), partial(5, tied), partial(6, since), back])
+    == "2,2,unchecked,Ada,4,66.67"
 }
