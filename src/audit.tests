@@ -3,7 +3,7 @@
 import csv
 import ./change { Verdict }
 import ./charts
-import ./helpers { audit_of, batch, checks_of, count, full, log_of, partial, stated }
+import ./helpers { at, audit_of, batch, checks_of, count, full, log_of, partial, stated }
 import ./reports
 
 // There are only a few of each, so that reports often collide.
@@ -230,13 +230,28 @@ test "totals that fit all that the files said bring all of it to the map" (
     == Ward.all.flat_map(ward => methods.map(((kind, _)) => model(night, 5, ward, kind)))
 }
 
+fn county_figures(audit: Audit) -> Pair {
+  text = charts.counties(audit)
+  (cell_sum(text, ["Ada"]) else 0, cell_sum(text, ["Ben"]) else 0)
+}
+
 test "totals alone change the map only if it then agrees with them exactly" (night: Night) {
   files = night.map(file => to_xml(night, file))
   (before, sums) = (map_of(audit_of(files)), model_totals(night, 5))
   for (ada, ben) in [sums, (sums.0 + 1, sums.1), model_totals(night, 3)] {
     audit = audit_of(files + [partial(6, stated(ada, ben))])
     if map_of(audit) == before { continue }
-    county = charts.counties(audit)
-    expect (cell_sum(county, ["Ada"]) else 0, cell_sum(county, ["Ben"]) else 0) == (ada, ben)
+    expect county_figures(audit) == (ada, ben)
   }
+}
+
+test "the county table says that totals agree only of the figures that they state" (
+  night: Night,
+  next: File,
+) {
+  files = night.map(file => to_xml(night, file))
+  figures = county_figures(audit_of(files))
+  last = to_xml(night, File { ..next, totals: :absent }).replace("{at(next.minute)}", "{at(7)}")
+  audit = audit_of(files + [partial(6, stated(figures.0, figures.1)), last])
+  expect county_figures(audit) == figures or not charts.counties(audit).contains(",agree,")
 }
