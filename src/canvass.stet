@@ -58,6 +58,7 @@ pub fn Canvass.apply(edit self, time: Moment, returns: Returns) {
   }
 
   places = changes.map(change => change.place)
+  held = places.filter(place => @is_held(place))
   var round = Round { time }
   for change in take changes {
     @accounts[change.place].apply(change)
@@ -71,6 +72,11 @@ pub fn Canvass.apply(edit self, time: Moment, returns: Returns) {
 
   if returns.is_full { @roster = @names_in_use() }
   @roster.add_all(returns.roster)
+
+  // The end of a hold brings figures back, even if none of them is new.
+  has_changed = round.verdicts.any((verdict, _) => verdict is not :unchanged | :repeat)
+    or held.any(place => not @accounts[place].to_publish().is_empty())
+  if has_changed and @agreement is :agrees { @agreement = :unchecked }
   @check_totals(edit round, returns.totals)
   @rounds.push(round)
 }
@@ -175,12 +181,7 @@ fn Canvass.sums_after(self, changes: [Change]) -> Votes {
 }
 
 fn Canvass.check_totals(edit self, edit round: Round, statements: [Votes]) {
-  if statements.is_empty() {
-    has_changed = round.verdicts.any((verdict, _) => verdict is not :unchanged | :repeat)
-    if has_changed and @agreement is :agrees { @agreement = :unchecked }
-    return
-  }
-
+  if statements.is_empty() { return }
   found = totals.compare(round.time, @ledger, statements)
   round.verdicts.get_or_insert(:contradiction, 0) += found.size
   @mismatches.extend(found)
