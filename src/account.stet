@@ -10,13 +10,12 @@ pub data Update { is_full: Bool, counts: List<Votes> = [], batches: Map<Text, Li
 
 pub type Account {
   place: Place,
-  count: Votes = Votes {},            // the last one that was accepted
-  added: Map<Text, Votes> = Map(),    // the batches that came after that count, by id
-  covered: Map<Text, Votes> = Map(),  // the batches that are part of it
-  // the covered batches that came again after the count's withdrawal, while that's held
-  sent_again: Map<Text, Votes> = Map(),
-  increases: List<Votes> = [],  // what each new count added
-  listed_at: Moment? = none,  // the last time that a full snapshot had only batches here
+  count: Votes = Votes {},                // the last one that was accepted
+  added: Map<Text, Votes> = Map(),        // the batches that came after that count, by id
+  covered: Map<Text, Votes> = Map(),      // the batches that are part of it
+  sent_again: Map<Text, Votes> = Map(),   // those that came again while its withdrawal is held
+  increases: List<Votes> = [],            // what each new count added
+  listed_at: Moment? = none,              // when a full snapshot last had only batches here
   pub readonly holds: List<Change> = [],  // the contradictions that nothing has replaced yet
 }
   // No batch is both part of the count and added on top of it.
@@ -226,7 +225,7 @@ pub fn Account.apply(edit self, change: Change) {
 fn Account.apply_count(edit self, change: Change) {
   if change.verdict is :new_count { @increases.push(change.sent.minus(change.before)) }
 
-  // Even a held count covers the batches, since only another count can end the hold.
+  // Even a held count covers the batches, since whichever count ends the hold includes them.
   @count = if change.verdict is :contradiction { @accepted() } else { change.sent }
   for id, batch in replace(edit @added, Map()) { @covered[id] = batch }
   for hold in @holds {
