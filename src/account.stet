@@ -266,17 +266,18 @@ fn Account.apply_batch(edit self, id: Str, change: Change) {
   @holds.retain(hold => hold.part != change.part or hold.time == change.time)
   if @covered.has(id) {
     if @is_withdrawal_held() { record_batch(edit @sent_again, id, change) }
-  } else if change.verdict is :unchanged and not @added.has(id) {
+  } else if change.verdict is :unchanged | :repeat and not @added.has(id) {
     @covered[id] = change.sent  // The count that came with it includes it.
   } else {
     record_batch(edit @added, id, change)
   }
 }
 
+// Even a repeat replaces the older version, which may have a 0 where it has no figure.
 fn record_batch(edit batches: Map<Text, Votes>, id: Str, change: Change) {
   if change.verdict is :contradiction or change.sent.is_empty() {
     batches.swap_remove(id)
-  } else if change.is_proposal() or not batches.has(id) {
+  } else {
     batches[id] = change.sent
   }
 }

@@ -212,3 +212,13 @@ test "a batch that was ruled out stays out, even after a full snapshot without i
 
   expect total_of(audit) == pair(30, 10)
 }
+
+test "a batch that's sent again shows the newer file's blanks and zeros" {
+  ada_only = precinct("P1", "<batch id='A' method='mail'><votes candidate='Ada'>5</votes></batch>")
+  with_zero = batch("A", 5, 0)
+  expect rows(charts.precincts(audit_of([partial(0, with_zero), full(1, ada_only)])))
+    == ["P1,reported,Ada,5,100.00"]
+
+  audit = audit_of([partial(0, ada_only), partial(1, with_zero)])
+  expect total_of(audit) == pair(5, 0) and audit.count(:repeat) == 1
+}
