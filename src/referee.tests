@@ -197,3 +197,14 @@ test "a released count that's then added again is flagged" {
   expect checks_of(after(night.list() + [partial(3, count("P3", 20, 140))]))[0]
     .contains("likely a repeated batch")
 }
+
+fn with_zero_for_cy(xml: Str, element: Str) -> Text {
+  xml.replace("</{element}>", "<votes candidate='Cy'>0</votes></{element}>")
+}
+
+test "figures that were ruled out stay held when they come again with a 0 added" {
+  fall = audit_of(held_fall + [partial(20, with_zero_for_cy(count("P1", 218, 95), "count"))])
+  revision =
+    audit_of(held_revision + [partial(20, with_zero_for_cy(batch("M-1", 58, 85), "batch"))])
+  expect total_of(fall).is_empty() and total_of(revision).is_empty()
+}
