@@ -154,7 +154,12 @@ fn Canvass.weigh_against_totals(self, edit changes: [Change], statements: [Votes
   if not changes.any(each_change => each_change.is_proposal()) { return }
 
   // Totals that disagree with each other can't decide anything.
-  excess = if statements is [stated] { some(@sums_after(changes).minus(stated)) } else { none }
+  excess = if statements is [stated, ..] and statements.all(other => other.has_same_amounts(stated)) {
+    some(@sums_after(changes).minus(stated))
+  } else {
+    none
+  }
+
   if excess is some(amounts) and amounts.is_zero() { return }
 
   // Sending the same figures again doesn't get them past a hold. Only totals that agree do.

@@ -208,3 +208,8 @@ test "figures that were ruled out stay held when they come again with a 0 added"
     audit_of(held_revision + [partial(20, with_zero_for_cy(batch("M-1", 58, 85), "batch"))])
   expect total_of(fall).is_empty() and total_of(revision).is_empty()
 }
+
+test "totals that differ only by a 0 don't disagree with each other" {
+  totals = stated(150, 70) + with_zero_for_cy(stated(150, 70), "totals")
+  expect held([partial(1, count("P1", 90, 20) + totals)]) == ["P1"]
+}
