@@ -272,3 +272,19 @@ pub fn run(night: [Section]) -> Audit { audit_of(files_of(night)) }
 pub fn up_to(night: [Section], minute: Int) -> List<Section> {
   night.filter(section => section.minute <= minute)
 }
+
+// As the correction log writes them.
+pub fn describe(figures: Figures) -> Text {
+  [0, 1, 2].filter_map(index => some("{candidates[index]} {try figures[index]}")).join(" / ")
+}
+
+// For a person who's reading about a failed test.
+pub fn summarize(section: Section) -> Text {
+  reports = section.reports.map(report => {
+    mark = if report.says_reported { " reported" } else { "" }
+    "{report.spot.ward} {report.spot.method} {report.id}({describe(report.figures)}{mark})"
+  })
+
+  kind = if section.is_full { "full" } else { "partial" }
+  "{section.minute} {kind} {section.race}: {reports.join(", ")}; totals {describe(section.totals)}"
+}

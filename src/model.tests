@@ -1,0 +1,463 @@
+// A slow model of README.md and NOTES.md, for one race. It shares no code with the auditor.
+import arrays
+import ./nights {
+  Figures, KnownRace, Section, Spot, added_up, amounts, batch_ids, candidates, has_full, nothing,
+  spots, versions,
+}
+
+pub type Kind = unchanged | new_count | correction | contradiction | repeat
+
+pub type Reason =
+  | no_reason
+  | fell
+  | withdrawn
+  | swapped(Int, Int)
+  | traded(Text)
+  | added_before
+  | conflict
+  | resent
+  | revised
+  | revised_late
+  | released
+
+// What became of a count, or of a batch if it has an id.
+pub data Event {
+  minute: Int,
+  spot: Spot,
+  id: Text = "",
+  was: Figures,
+  sent: Figures,
+  kind: Kind = :correction,
+  reason: Reason = :no_reason,
+  is_ruled_out: Bool = false,
+  is_left_behind: Bool = false,  // a held batch that a full file has since left out
+}
+
+type Standing = on_top | in_count | back_again  // the last is in a count whose withdrawal is held
+
+data Lot { spot: Spot, id: Text, standing: Standing, figures: Figures }
+
+pub data Difference { minute: Int, sums: Figures, stated: Figures }
+
+pub data Model {
+  race: KnownRace,
+  counts: Map<Spot, Figures> = Map(),
+  lots: List<Lot> = [],
+  gains: List<(Spot, [Int; 3])> = [],
+  held: List<Event> = [],
+  events: List<Event> = [],
+  differences: List<Difference> = [],
+  checked_at: Int = -1,  // when totals were last stated
+  agreed_at: Int = -1,
+  changed_at: Int = -1,
+  names: Set<Text> = Set(),  // of precincts, methods and candidates alike
+}
+
+// What one minute's files say about the race.
+data News { minute: Int, is_full: Bool, sections: List<Section>, race: KnownRace }
+
+fn News.sent(self, spot: Spot, id: Str) -> List<Figures> {
+  versions(@sections, @race, @minute, spot, id)
+}
+
+fn News.has_batches(self, spot: Spot) -> Bool { batch_ids.any(id => @sent(spot, id) != []) }
+
+fn News.has_only_batches(self, spot: Spot) -> Bool {
+  @is_full and @sent(spot, "") == [] and @has_batches(spot)
+}
+
+fn News.totals(self) -> List<Figures> {
+  var found = List<Figures>()
+  for section in @sections {
+    if section.totals != nothing { found.push_unique(section.totals) }
+  }
+
+  found
+}
+
+fn less(a: Figures, b: Figures) -> [Int; 3] {
+  arrays.map([0, 1, 2], index => amounts(a)[index] - amounts(b)[index])
+}
+
+fn plus(a: [Int; 3], b: [Int; 3]) -> [Int; 3] { arrays.map([0, 1, 2], at => a[at] + b[at]) }
+
+fn has_fallen(was: Figures, sent: Figures) -> Bool { less(sent, was).any(gain => gain < 0) }
+
+fn swapped(figures: Figures, a: Int, b: Int) -> Figures {
+  var other = figures
+  other.swap(a, b)
+  other
+}
+
+fn Model.lot(self, spot: Spot, id: Str, standing: Standing) -> Figures? {
+  (try @lots.first_where(
+    lot => lot.spot == spot and lot.id == id and lot.standing == standing
+  )).figures
+}
+
+fn Model.figures_of(self, spot: Spot, standing: Standing) -> List<Figures> {
+  batch_ids.filter_map(id => @lot(spot, id, standing))
+}
+
+fn Model.accepted(self, spot: Spot) -> Figures {
+  added_up(@figures_of(spot, :on_top) + [@counts.get(spot) else nothing])
+}
+
+pub fn Model.is_held(self, spot: Spot) -> Bool {
+  @held.any(hold => hold.spot == spot and hold.id == "")
+}
+
+pub fn Model.shown(self, spot: Spot) -> Figures {
+  if @is_held(spot) { nothing } else { @accepted(spot) }
+}
+
+pub fn Model.sums(self) -> Figures { added_up(spots.map(spot => @shown(spot))) }
+
+pub fn Model.is_open(self, hold: Event) -> Bool { hold.id == "" or @agreed_at < hold.minute }
+
+pub fn model_of(night: [Section], race: KnownRace) -> Model {
+  var model = Model { race }
+  for sections in night.filter(section => section.race == race).chunks_by(each => each.minute) {
+    minute = sections[0].minute
+    model.take_in(News {
+      minute,
+      is_full: has_full(night, race, minute),
+      sections: sections.list(),
+      race,
+    })
+  }
+
+  model
+}
+
+fn Model.take_in(edit self, news: News) {
+  (held_before, from) = (spots.filter(spot => @is_held(spot)), @events.size)
+  if @released_by(news) is some(released) {
+    self = released
+  } else {
+    @accept(news, @weighed(news, @proposed(news)))
+  }
+
+  if @events[from..].any(event => event.kind is not :unchanged | :repeat)
+      or held_before.any(spot => @shown(spot) != nothing) {
+    @changed_at = news.minute
+  }
+
+  for stated in news.totals() {
+    @checked_at = news.minute
+    if amounts(stated) == amounts(@sums()) { continue }
+    @differences.push(Difference { minute: news.minute, sums: @sums(), stated })
+  }
+
+  if @checked_at == news.minute and not @differences.any(each => each.minute == news.minute) {
+    @agreed_at = news.minute
+  }
+
+  @update_names(news)
+}
+
+fn Model.update_names(edit self, news: News) {
+  if news.is_full { @names.clear() }
+  var in_use = spots
+    .filter(spot => @is_held(spot) or @accepted(spot) != nothing)
+    .map(spot => (spot, @accepted(spot)))
+  in_use.append(news.sections.flat_map(each => each.reports).map(each => (each.spot, each.figures)))
+  for (spot, _) in in_use { @names.extend([spot.ward, spot.method]) }
+  for figures in in_use.map(each => each.1) + news.totals() {
+    for index, name in candidates {
+      if figures[index] is not none { @names.add(name) }
+    }
+  }
+}
+
+// What the files would do if no totals were stated, and nothing had ever been ruled out.
+fn Model.proposed(self, news: News) -> List<Event> {
+  var events = List<Event>()
+  for spot in spots {
+    blank = Event { minute: news.minute, spot, was: nothing, sent: nothing }
+    var basis = copy self
+    if news.has_only_batches(spot) {
+      events.push(@judged_count(Event { ..blank, was: @counts.get(spot) else nothing }))
+      basis.withdraw_count(spot)
+      for id in batch_ids.filter(id => news.sent(spot, id) == []) {
+        was = basis.lot(spot, id, :on_top) else continue
+        events.push(Event { ..blank, id, was, reason: :withdrawn })
+        basis.set_lot(spot, id, :on_top, nothing)
+      }
+    } else {
+      var counts = news.sent(spot, "")
+      if news.is_full and counts == [] { counts = [nothing] }
+      for sent in counts {
+        event = Event { ..blank, was: @accepted(spot), sent }
+        events.push(if counts.size > 1 { conflicting(event) } else { @judged_count(event) })
+      }
+    }
+
+    for id in batch_ids {
+      was = basis.lot(spot, id, :in_count) else basis.lot(spot, id, :on_top) else nothing
+      for sent in news.sent(spot, id).sorted_by(figures => nights.describe(figures)) {
+        events.push(basis.judged_batch(Event { ..blank, id, was, sent }, news))
+      }
+    }
+  }
+
+  counts = events.filter(event => event.id == "" and is_proposal(event))
+  events.map(event => {
+    partner = counts.first_where(other => {
+      other.spot.ward == event.spot.ward and (other.was, other.sent) == (event.sent, event.was)
+    })
+
+    if not counts.has(event) { return event }
+    Event { ..event, kind: :correction, reason: :traded((partner else return event).spot.method) }
+  })
+}
+
+pub fn is_proposal(event: Event) -> Bool { event.kind is :new_count | :correction }
+
+fn conflicting(event: Event) -> Event { Event { ..event, kind: :contradiction, reason: :conflict } }
+
+fn Model.judged_count(self, event: Event) -> Event {
+  (was, sent) = (event.was, event.sent)
+  if sent == was { return Event { ..event, kind: :unchanged } }
+  if sent == nothing { return Event { ..event, reason: :withdrawn } }
+  fallen = less(sent, was).find_where(gain => gain < 0) else return @as_new(event, [])
+  partners = [0, 1, 2].filter(other => {
+    sent[fallen] is not none
+      and sent[other] is not none
+      and not has_fallen(was, swapped(sent, fallen, other))
+  })
+
+  partner = partners.min_by(other => amounts(sent)[other])
+    else return Event { ..event, reason: :fell }
+  Event { ..event, reason: :swapped(min(fallen, partner), max(fallen, partner)) }
+}
+
+fn Model.judged_batch(self, event: Event, news: News) -> Event {
+  (spot, id) = (event.spot, event.id)
+  is_in_count = @lot(spot, id, :in_count) is not none or news.sent(spot, "") != []
+  if news.sent(spot, id).size > 1 and not is_in_count { return conflicting(event) }
+  if event.was == nothing {
+    if is_in_count { return Event { ..event, kind: :unchanged } }
+    return @as_new(
+      event,
+      batch_ids.filter(other => other < id).flat_map(other => news.sent(spot, other)),
+    )
+  }
+
+  if amounts(event.was) == amounts(event.sent) {
+    if news.is_full { return Event { ..event, kind: :unchanged } }
+    return Event { ..event, kind: :repeat, reason: :resent }
+  }
+
+  if is_in_count {
+    return Event { ..event, kind: :contradiction, reason: :revised_late }
+  }
+
+  Event { ..event, reason: :revised }
+}
+
+fn Model.as_new(self, event: Event, alongside: [Figures]) -> Event {
+  gain = less(event.sent, event.was)
+  batches = @figures_of(event.spot, :on_top) + @figures_of(event.spot, :in_count) + alongside.list()
+  is_like = @gains.has((event.spot, gain)) or batches.any(batch => amounts(batch) == gain)
+  reason: Reason = if is_like and gain.sum() >= 10 { :added_before } else { :no_reason }
+  Event { ..event, kind: :new_count, reason }
+}
+
+// How many votes too many the event brings, if what's doubtful about it is a mistake.
+fn mistake(event: Event) -> [Int; 3] {
+  if not is_proposal(event) { return [0, 0, 0] }
+  match event.reason {
+    :fell | :withdrawn => arrays.map(less(event.sent, event.was), gain => min(gain, 0))
+    :swapped(a, b) => less(event.sent, swapped(event.sent, a, b))
+    :added_before | :revised => less(event.sent, event.was)
+    else => [0, 0, 0]
+  }
+}
+
+fn ruled_out(event: Event) -> Event { Event { ..event, kind: :contradiction, is_ruled_out: true } }
+
+// The hold that has ruled these figures out already.
+fn Model.hold_on(self, event: Event) -> Event? {
+  if not is_proposal(event) { return none }
+  copy @held.first_where(hold => {
+    hold.is_ruled_out
+      and (hold.spot, hold.id) == (event.spot, event.id)
+      and amounts(hold.sent) == amounts(event.sent)
+      and (hold.sent == nothing) == (event.sent == nothing)
+  })
+}
+
+// How far the sums would be above the totals, if all that's proposed were accepted.
+fn Model.excess(self, news: News, events: [Event]) -> [Int; 3]? {
+  stated = try news.totals().first()
+  if news.totals().any(other => amounts(other) != amounts(stated)) { return none }
+  var excess = less(added_up(spots.map(spot => @accepted(spot))), stated)
+  for event in events.filter(is_proposal) {
+    excess = plus(excess, less(event.sent, event.was))
+    if event.id == "" and news.has_only_batches(event.spot) {
+      excess = plus(excess, amounts(added_up(@figures_of(event.spot, :back_again))))
+    }
+  }
+
+  excess
+}
+
+// Says which figures the totals hold back.
+fn Model.weighed(self, news: News, proposed: [Event]) -> List<Event> {
+  excess = @excess(news, proposed)
+  if excess == [0, 0, 0] { return proposed.list() }
+  events = proposed.map(event => {
+    Event { ..event, reason: (@hold_on(event) else return event).reason }
+  })
+
+  blamed = if excess is some(votes) { blame(events, votes) } else { [] }
+  events.map(event => {
+    found = blamed.first_where(other => (other.spot, other.id) == (event.spot, event.id))
+    if found is some(other) { return ruled_out(other) }
+    if @hold_on(event) is none { event } else { ruled_out(event) }
+  })
+}
+
+// It's all the doubtful events together, or just one, or one in which only the totals show a swap.
+fn blame(events: [Event], excess: [Int; 3]) -> List<Event> {
+  doubtful = events.filter(event => mistake(event) != [0, 0, 0])
+  var together = [0, 0, 0]
+  for event in doubtful { together = plus(together, mistake(event)) }
+  if together == excess { return doubtful }
+  var suspects = doubtful.filter(event => mistake(event) == excess)
+  if suspects == [] {
+    for event in events.filter(event => event.kind == :new_count) {
+      for (a, b) in [(0, 1), (0, 2), (1, 2)] {
+        meant = swapped(event.sent, a, b)
+        if less(event.sent, meant) == excess
+            and excess[a].abs() >= 10
+            and not has_fallen(event.was, meant) {
+          suspects.push(Event { ..event, reason: :swapped(a, b) })
+        }
+      }
+    }
+  }
+
+  if suspects.size == 1 { suspects } else { [] }
+}
+
+// The race after these files, if their totals release what's held.
+fn Model.released_by(self, news: News) -> Model? {
+  in_conflict = @held.filter(hold => hold.id == "" and not hold.is_ruled_out).map(hold => hold.spot)
+  waiting = @held.filter(hold => {
+    is_left_out = if hold.id == "" {
+      news.is_full
+    } else {
+      hold.sent != nothing and (news.is_full or hold.is_left_behind)
+    }
+
+    hold.is_ruled_out
+      and @is_open(hold)
+      and not in_conflict.has(hold.spot)
+      and not is_left_out
+      and news.sent(hold.spot, "") == []
+      and news.sent(hold.spot, hold.id) == []
+      and (news.has_batches(hold.spot) or not news.is_full)
+  })
+
+  if waiting == [] or news.totals() == [] { return none }
+  var after = copy self
+  for hold in waiting {
+    after.held.retain(other => other != hold)
+    if hold.id != "" {
+      after.put_batch(hold.spot, hold.id, hold.sent)
+    } else if hold.sent == nothing {
+      after.withdraw_count(hold.spot)
+    } else {
+      after.counts[hold.spot] = hold.sent
+      if not has_fallen(hold.was, hold.sent) {
+        after.gains.push((hold.spot, less(hold.sent, hold.was)))
+      }
+    }
+
+    release = Event { ..hold, kind: :correction, reason: :released, is_ruled_out: false }
+    after.events.push(Event { ..release, minute: news.minute })
+  }
+
+  // These totals say nothing of a place whose counts still conflict.
+  after.accept(news, after.proposed(news).map(event => {
+    if news.is_full or news.sent(event.spot, "") != [] or not in_conflict.has(event.spot) {
+      return event
+    }
+
+    ruled_out(Event { ..event, reason: (@hold_on(event) else return event).reason })
+  }))
+
+  if news.totals().all(stated => amounts(stated) == amounts(after.sums())) { after } else { none }
+}
+
+fn Model.accept(edit self, news: News, events: [Event]) {
+  for event in events {
+    is_held = event.kind == :contradiction
+    if event.id != "" {
+      @held.retain(hold => {
+        (hold.spot, hold.id) != (event.spot, event.id) or hold.minute == event.minute
+      })
+
+      if news.sent(event.spot, "") == [] {
+        @put_batch(event.spot, event.id, if is_held { nothing } else { event.sent })
+      } else if @lot(event.spot, event.id, :in_count) is none {
+        @set_lot(event.spot, event.id, :in_count, event.sent)
+      }
+    } else if news.has_only_batches(event.spot) {
+      @held.retain(hold => hold.spot != event.spot or (hold.id != "" and hold.is_ruled_out))
+      for edit hold in @held {
+        hold.is_left_behind = hold.is_left_behind or hold.spot == event.spot
+      }
+
+      if not is_held { @withdraw_count(event.spot) }
+    } else {
+      @put_count(event)
+    }
+
+    if is_held { @held.push(event) }
+    @events.push(event)
+  }
+}
+
+// A count includes every batch so far, even if either of them is held.
+fn Model.put_count(edit self, event: Event) {
+  (spot, is_held) = (event.spot, event.kind == :contradiction)
+  if event.kind == :new_count { @gains.push((spot, less(event.sent, event.was))) }
+  @counts[spot] = if is_held { event.was } else { event.sent }
+  @lots.retain(lot => lot.spot != spot or lot.standing != :back_again)
+  for edit lot in @lots {
+    if lot.spot == spot { lot.standing = :in_count }
+  }
+
+  for hold in @held.filter(hold => hold.spot == spot and hold.id != "") {
+    if @lot(spot, hold.id, :in_count) is not none { continue }
+    @set_lot(spot, hold.id, :in_count, if hold.sent == nothing { hold.was } else { hold.sent })
+  }
+
+  @held.retain(hold => hold.spot != spot or hold.minute == event.minute)
+  if event.sent == nothing and not is_held { @withdraw_count(spot) }
+}
+
+fn Model.withdraw_count(edit self, spot: Spot) {
+  @counts[spot] = nothing
+  @gains.retain(gain => gain.0 != spot)
+  @lots.retain(lot => lot.spot != spot or lot.standing != :in_count)
+  for edit lot in @lots {
+    if lot.spot == spot { lot.standing = :on_top }
+  }
+}
+
+fn Model.put_batch(edit self, spot: Spot, id: Str, figures: Figures) {
+  if @lot(spot, id, :in_count) is none {
+    @set_lot(spot, id, :on_top, figures)
+  } else if @held.any(hold => hold.spot == spot and hold.id == "" and hold.sent == nothing) {
+    @set_lot(spot, id, :back_again, figures)
+  }
+}
+
+fn Model.set_lot(edit self, spot: Spot, id: Str, standing: Standing, figures: Figures) {
+  @lots.retain(lot => lot.spot != spot or lot.id != id or lot.standing != standing)
+  if figures != nothing { @lots.push(Lot { spot, id, standing, figures }) }
+}
