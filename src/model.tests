@@ -41,6 +41,7 @@ pub data Difference { minute: Int, sums: Figures, stated: Figures }
 
 pub data Model {
   race: KnownRace,
+  minutes: List<Int> = [],  // at which files named the race
   counts: Map<Spot, Figures> = Map(),
   lots: List<Lot> = [],
   gains: List<(Spot, [Int; 3])> = [],
@@ -131,6 +132,7 @@ pub fn model_of(night: [Section], race: KnownRace) -> Model {
 }
 
 fn Model.take_in(edit self, news: News) {
+  @minutes.push(news.minute)
   (held_before, from) = (spots.filter(spot => @is_held(spot)), @events.size)
   if @released_by(news) is some(released) {
     self = released

@@ -1,7 +1,8 @@
 // What the model says that an editor should get, beside what the auditor writes.
+import arrays
 import ./charts
 import ./helpers { at }
-import ./model { Event, Kind, Model, is_proposal, model_of }
+import ./model { Difference, Event, Kind, Model, is_proposal, model_of }
 import ./nights {
   Figures, KnownRace, Section, Spot, added_up, amounts, candidates, describe, night_until, nothing,
   run, spots, up_to, wards,
@@ -71,6 +72,100 @@ fn county_rows(model: Model) -> List<Text> {
   area_rows(model, "{named},{reporting},{stated}", model.sums())
 }
 
+fn problem(event: Event) -> Text {
+  reason = match event.reason {
+    :no_reason => panic("such an event has no line")
+    :fell => "the count fell"
+    :withdrawn =>
+      "a full snapshot no longer has this {if event.id == "" { "count" } else { "batch" }}"
+    :swapped(a, b) => "the columns for {candidates[a]} and {candidates[b]} are likely swapped"
+    :traded(other) => "this method's column is likely swapped with {other}"
+    :added_before => "likely a repeated batch: the same votes were added before"
+    :conflict => "different figures were sent with the same time"
+    :resent => "the batch was sent again and is counted once"
+    :revised => "the batch was sent again with other figures"
+    :revised_late => "the batch has other figures than when it became part of a count"
+    :released => "newer totals agree with what was held"
+  }
+
+  if event.is_ruled_out { "{reason} (the county's totals disagree)" } else { reason }
+}
+
+fn event_row(model: Model, event: Event) -> Text {
+  about = "{event.spot.ward},{event.spot.method},{event.id}"
+  verdict = "{event.kind.name.replace("_", " ")},{problem(event)}"
+  figures = "{describe(event.was)},{describe(event.sent)}"
+  "{time_cell(event.minute)},{race_cells(model)},{about},{verdict},{figures}"
+}
+
+fn difference_row(model: Model, found: Difference) -> Text {
+  gaps = [0, 1, 2].filter_map(index => {
+    gap = amounts(found.sums)[index] - amounts(found.stated)[index]
+    if gap == 0 { return none }
+    "{gap.abs()} {if gap > 0 { "more" } else { "fewer" }} for {candidates[index]}"
+  })
+
+  verdict = "contradiction,the precincts have {gaps.join(" and ")} than the county's totals"
+  figures = "{describe(found.sums)},{describe(found.stated)}"
+  "{time_cell(found.minute)},{race_cells(model)},,,,{verdict},{figures}"
+}
+
+fn log_rows(model: Model) -> List<Text> {
+  logged = model.events.filter(event => event.kind is not :unchanged | :new_count)
+  logged.map(event => event_row(model, event))
+    + model.differences.map(found => difference_row(model, found))
+}
+
+fn check_rows(model: Model) -> List<Text> {
+  holds = model.held.map(hold => {
+    "{if model.is_open(hold) { "open" } else { "review" }},{event_row(model, hold)}"
+  })
+
+  standing = model.differences.filter(found => found.minute == model.checked_at)
+  doubts = model.events.filter(event => is_proposal(event) and event.reason != :no_reason)
+  holds
+    + standing.map(found => "open,{difference_row(model, found)}")
+    + doubts.map(event => "review,{event_row(model, event)}")
+}
+
+// How many new counts, corrections, contradictions and repeats came at this minute.
+fn tally(model: Model, minute: Int) -> [Int; 4] {
+  arrays.map([Kind.new_count, :correction, :contradiction, :repeat], kind => {
+    differences = model.differences.count(found => found.minute == minute)
+    model.events.count(event => event.minute == minute and event.kind == kind)
+      + if kind == :contradiction { differences } else { 0 }
+  })
+}
+
+fn snapshot_rows(model: Model) -> List<Text> {
+  model.minutes.map(minute => {
+    "{race_cells(model)},{time_cell(minute)},{tally(model, minute).map(n => "{n}").join(",")}"
+  })
+}
+
+fn summary(models: [Model]) -> Text {
+  checks = models.flat_map(check_rows)
+  open = checks.count(row => row.starts_with("open,"))
+  to_check = "To check: {open} open, {checks.size - open} to review.\n"
+  last = models.flat_map(model => model.minutes).max() else return "No snapshots yet.\n{to_check}"
+  nouns = ["new count", "correction", "contradiction", "repeat"]
+  counted = [0, 1, 2, 3].map(index => {
+    number = models.sum(model => model.minutes.sum(minute => tally(model, minute)[index]))
+    "{number} {nouns[index]}{if number == 1 { "" } else { "s" }}"
+  })
+
+  "As of {time_cell(last)}: {counted.join(", ")}.\n{to_check}"
+}
+
+// The model doesn't order the lines of one time, or say where to look for swapped columns.
+fn unordered(text: Str) -> List<Text> { body(text).map(line => without_hint(line)).sorted() }
+
+fn without_hint(line: Str) -> Text {
+  (start, rest) = line.cut_text(": look for swapped columns")
+  hint = rest else return line
+  "{start},{hint.cut(',').1 else panic("more cells follow")}"
+}
+
 fn body(text: Str) -> List<Text> { text.lines()[1..].map(line => copy line) }
 
 type Length = Int where 2 <= it <= 9
@@ -92,5 +187,18 @@ test "the maps show what the model does, and hold back what it holds back" (leng
     compare(night, body(charts.methods(audit)), models.flat_map(method_rows))
     compare(night, body(charts.precincts(audit)), models.flat_map(precinct_rows))
     compare(night, body(charts.counties(audit)), models.flat_map(county_rows))
+  }
+}
+
+test "the log, the list to check and the summary give the model's verdicts" (length: Length) {
+  whole = night_until(length)
+  for minute in 0..length {
+    night = up_to(whole, minute)
+    (audit, models) = (run(night), KnownRace.all.map(race => model_of(night, race)))
+    checks = reports.Checks(audit, [])
+    compare(night, unordered(reports.corrections(audit)), models.flat_map(log_rows).sorted())
+    compare(night, unordered(checks.to_csv()), models.flat_map(check_rows).sorted())
+    compare(night, body(reports.snapshots(audit)), models.flat_map(snapshot_rows))
+    compare(night, [reports.summary(audit, checks)], [summary(models)])
   }
 }
