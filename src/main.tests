@@ -2,8 +2,12 @@
 import server/scenarios {
   CommandResult, check_all_or_nothing, check_concurrent, read_file, run_command, write_file,
 }
+import sim
 import time
 import ./helpers { at, count, full, partial, rows }
+import ./model { model_of }
+import ./nights { KnownRace, files_of, night_until }
+import ./tables as modeled
 
 fn with_feed(scene: fn()) {
   older = full(0, count("P1", 10, 30) + count("P2", 5, 5))
@@ -22,6 +26,38 @@ test "the newer snapshot stands, however the files arrive" with scenarios {
   with_feed(() => {
     for files in runs.split(';') { expect run_command("--desk desk {files}").exit_code == 0 }
     expect published("counties") == both_files
+  })
+}
+
+type Length = Int where 1 <= it <= 6
+
+test "a generated night ends as the model says, however its files arrive" (length: Length)
+    with scenarios {
+  set_time_limit(120s)
+  night = night_until(length)
+  models = KnownRace.all.map(race => model_of(night, race))
+  scenarios.run(main, autostart: false, () => {
+    var waiting = List<Text>()
+    for index, xml in files_of(night) {
+      write_file("{index}.xml", xml)
+      waiting.push("{index}.xml")
+    }
+
+    outcome = run_command("--desk desk {waiting.join(" ")}".trim())
+    expect outcome.stdout == modeled.summary(models)
+    expect outcome.exit_code == modeled.exit_code(models)
+    expect read_file("desk/published/methods.csv").map(text => modeled.body(text))
+      == models.flat_map(modeled.method_rows)
+
+    // Another desk gets them one at a time, in any order.
+    while not waiting.is_empty() {
+      _ = run_command("--desk other {waiting.remove(Sim.below(waiting.size))}")
+    }
+
+    expect run_command("--desk other") == outcome
+    for name in ["counties", "precincts", "methods", "snapshots", "corrections", "checks"] {
+      expect read_file("other/published/{name}.csv") == read_file("desk/published/{name}.csv")
+    }
   })
 }
 

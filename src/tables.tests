@@ -1,7 +1,6 @@
 // What the model says that an editor should get, beside what the auditor writes.
 import arrays
 import ./charts
-import ./helpers { at }
 import ./model { Difference, Event, Kind, Model, is_proposal, model_of }
 import ./nights {
   Figures, KnownRace, Section, Spot, added_up, amounts, candidates, describe, night_until, nothing,
@@ -40,7 +39,7 @@ fn status(model: Model, within: [Spot]) -> Text {
   }
 }
 
-fn method_rows(model: Model) -> List<Text> {
+pub fn method_rows(model: Model) -> List<Text> {
   named_spots(model).flat_map(spot => {
     figures = model.shown(spot)
     last = model.events.last_where(event => event.spot == spot)
@@ -143,7 +142,7 @@ fn snapshot_rows(model: Model) -> List<Text> {
   })
 }
 
-fn summary(models: [Model]) -> Text {
+pub fn summary(models: [Model]) -> Text {
   checks = models.flat_map(check_rows)
   open = checks.count(row => row.starts_with("open,"))
   to_check = "To check: {open} open, {checks.size - open} to review.\n"
@@ -157,6 +156,10 @@ fn summary(models: [Model]) -> Text {
   "As of {time_cell(last)}: {counted.join(", ")}.\n{to_check}"
 }
 
+pub fn exit_code(models: [Model]) -> Int {
+  if models.flat_map(check_rows).any(row => row.starts_with("open,")) { 1 } else { 0 }
+}
+
 // The model doesn't order the lines of one time, or say where to look for swapped columns.
 fn unordered(text: Str) -> List<Text> { body(text).map(line => without_hint(line)).sorted() }
 
@@ -166,7 +169,7 @@ fn without_hint(line: Str) -> Text {
   "{start},{hint.cut(',').1 else panic("more cells follow")}"
 }
 
-fn body(text: Str) -> List<Text> { text.lines()[1..].map(line => copy line) }
+pub fn body(text: Str) -> List<Text> { text.lines()[1..].map(line => copy line) }
 
 type Length = Int where 2 <= it <= 9
 
