@@ -1,11 +1,12 @@
 // Generated nights, from their XML to the published tables, against the rules in NOTES.md.
+import arrays
 import csv
 import ./change { Verdict }
 import ./charts
 import ./helpers { audit_of, checks_of, log_of }
 import ./nights {
-  Figures, KnownRace, Section, Spot, added_up, amounts, as_sent, candidates, files_of, has_full,
-  night_until, nothing, reports_after, run, spots, sums_as_sent, totals_for, up_to, wards,
+  Figures, KnownRace, Report, Section, Spot, added_up, amounts, as_sent, candidates, files_of,
+  has_full, night_until, nothing, reports_after, respelled, run, spots, sums_as_sent, up_to, wards,
 }
 import ./reports
 
@@ -185,4 +186,53 @@ test "the county table says that totals agree only of the figures that they stat
   text = charts.counties(run(night + [stating(length, race, figures), last]))
   expect amounts(cell_sums(text, race)) == amounts(figures)
     or not text.lines().any(row => row.starts_with("Mayor,Alder,") and row.contains(",agree,"))
+}
+
+test "a batch that's sent a second time adds nothing to the map" (length: Length, is_full: Bool) {
+  (night, race) = (night_until(length), KnownRace.alder_mayor)
+  var first = Section { minute: length, is_full, race }
+  first.reports = reports_after(night, first)
+  again = Section { minute: length + 1, race, reports: first.reports.filter(each => each.id != "") }
+  expect map_of(run(night + [first, again]), race).map(amounts)
+    == map_of(run(night + [first]), race).map(amounts)
+}
+
+// What the list to check says that the totals have ruled out, withdrawals aside.
+fn ruled_out(audit: Audit, race: KnownRace) -> List<Report> {
+  rows = csv.rows(reports.Checks(audit, []).to_csv(), ',').filter(row => {
+    row[2] == race.contest
+      and row[3] == race.county
+      and row[8].ends_with("totals disagree)")
+      and row[10] != ""
+  })
+
+  rows.map(row => {
+    figures = arrays.map([0, 1, 2], index => {
+      (try row[10].cut_text("{candidates[index]} ").1).cut(' ').0.to_int()
+    })
+
+    Report { spot: Spot { ward: row[4], method: row[5] }, id: row[6], figures, says_reported: true }
+  })
+}
+
+test "sending ruled-out figures again doesn't get them onto the map" (length: Length) {
+  (night, race) = (night_until(length), KnownRace.alder_mayor)
+  before = run(night)
+  for report in ruled_out(before, race) {
+    for figures in [report.figures, respelled(report.figures)] {
+      again = Section { minute: length, race, reports: [Report { ..report, figures }] }
+      expect map_of(run(night + [again]), race) == map_of(before, race)
+    }
+  }
+}
+
+test "a place is never held without an open problem and a line in the log" (length: Length) {
+  audit = run(night_until(length))
+  (text, log) = (charts.methods(audit), reports.corrections(audit))
+  open = reports.Checks(audit, []).to_csv().lines().filter_map(row => row.strip_prefix("open,"))
+  for race in KnownRace.all {
+    for spot in spots.filter(spot => text.contains("{cells_of(race, spot)},held,")) {
+      expect open.any(row => row.contains("{cells_of(race, spot)},,") and log.contains(row))
+    }
+  }
 }

@@ -201,7 +201,7 @@ fn altered(report: Report, night: [Section], section: Section) -> Report {
 }
 
 // The same amounts, with a 0 for each candidate who was left out, or the other way round.
-fn respelled(figures: Figures) -> Figures {
+pub fn respelled(figures: Figures) -> Figures {
   if amounts(figures) == [0, 0, 0] { return figures }
   arrays.map(figures, figure => if figure == 0 { none } else { some(figure else 0) })
 }
