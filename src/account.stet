@@ -176,9 +176,15 @@ fn Account.judge_batch(self, id: Str, sent: Votes, update: Update) -> (Verdict, 
 // The issue for which the county's totals have already ruled out these very figures. Adding or
 // dropping a 0 doesn't make them others.
 pub fn Account.earlier_refutation(self, change: Change) -> Issue? {
-  if not change.is_proposal() { return none }
+  // Even an unchanged count would end its hold.
+  if not change.is_proposal() and not (change.part is :count and change.verdict is :unchanged) {
+    return none
+  }
+
   earlier = try @holds.first_where(hold => {
-    hold.is_refuted and hold.part == change.part and hold.sent.has_same_amounts(change.sent)
+    hold.is_refuted
+      and hold.part == change.part
+      and hold.sent.has_same_amounts(change.sent)
       and hold.sent.is_empty() == change.sent.is_empty()
   })
 

@@ -151,10 +151,13 @@ fn Canvass.names_in_use(self) -> Roster {
 
 // Turns the changes that the county's totals rule out into contradictions.
 fn Canvass.weigh_against_totals(self, edit changes: [Change], statements: [Votes]) {
-  if not changes.any(each_change => each_change.is_proposal()) { return }
+  if not changes.any(each_change => each_change.is_proposal() or @is_held(each_change.place)) {
+    return
+  }
 
   // Totals that disagree with each other can't decide anything.
-  excess = if statements is [stated, ..] and statements.all(other => other.has_same_amounts(stated)) {
+  excess = if statements is [stated, ..]
+      and statements.all(other => other.has_same_amounts(stated)) {
     some(@sums_after(changes).minus(stated))
   } else {
     none

@@ -281,7 +281,7 @@ fn ruled_out(event: Event) -> Event { Event { ..event, kind: :contradiction, is_
 
 // The hold that has ruled these figures out already.
 fn Model.hold_on(self, event: Event) -> Event? {
-  if not is_proposal(event) { return none }
+  if not is_proposal(event) and (event.id, event.kind) != ("", :unchanged) { return none }
   copy @held.first_where(hold => {
     hold.is_ruled_out
       and (hold.spot, hold.id) == (event.spot, event.id)

@@ -213,3 +213,16 @@ test "totals that differ only by a 0 don't disagree with each other" {
   totals = stated(150, 70) + with_zero_for_cy(stated(150, 70), "totals")
   expect held([partial(1, count("P1", 90, 20) + totals)]) == ["P1"]
 }
+
+test "a count that was ruled out stays held, even once batches have made up the difference" {
+  night: List<Text> = [
+    partial(0, count("P1", 10, 10)),
+    partial(5, count("P1", 20, 20) + stated(10, 10)),
+    partial(10, batch("A", 10, 10)),
+  ]
+
+  expect total_of(audit_of(night + [partial(15, count("P1", 20, 20))])).is_empty()
+  confirmed = audit_of(night + [partial(15, count("P1", 20, 20) + stated(20, 20))])
+  expect total_of(confirmed) == pair(20, 20)
+  expect not checks_of(confirmed).any(row => row.starts_with("open"))
+}
