@@ -134,6 +134,7 @@ test "somebody else's published folder is left alone" with scenarios {
 }
 
 test "two runs at once act as if one ran after the other" with scenarios {
+  set_time_limit(120s)
   with_feed(() => check_concurrent("--desk desk old.xml", "--desk desk new.xml"))
 }
 
