@@ -8,6 +8,9 @@ import ./votes { Votes }
 // a batch, is a conflict.
 pub data Update { is_full: Bool, counts: List<Votes> = [], batches: Map<Text, List<Votes>> = Map() }
 
+// A full snapshot that has no count withdraws the one that there was.
+pub fn Update.replaces_count(self) -> Bool { @is_full or not @counts.is_empty() }
+
 pub type Account {
   place: Place,
   count: Votes = Votes {},                // the last one that was accepted
@@ -42,7 +45,6 @@ pub fn Account.to_publish(self) -> Votes {
   if @is_held() { Votes {} } else { @accepted() }
 }
 
-// The count comes first, as `apply` needs.
 pub fn Account.assess(self, time: Moment, update: Update) -> List<Change> {
   if update.is_full and update.counts.is_empty() {
     return @withdrawals(time, update) + @listed_in(update).assess_sent(time, update)
@@ -219,18 +221,12 @@ pub fn Account.effect_of(self, change: Change) -> Votes {
   effect
 }
 
-pub fn Account.apply(edit self, change: Change) {
-  match change.part {
-    :count if change.issue is some(:released) => @release_count(change)
-    :count if change.spares_batches => @withdraw_count(change)
-    :count => @apply_count(change)
-    :batch(id) => @apply_batch(id, change)
-  }
-
+pub fn Account.apply_count(edit self, change: Change) {
+  if change.spares_batches { @withdraw_count(change) } else { @replace_count(change) }
   if change.verdict is :contradiction { @holds.push(change) }
 }
 
-fn Account.apply_count(edit self, change: Change) {
+fn Account.replace_count(edit self, change: Change) {
   if change.verdict is :new_count { @increases.push(change.sent.minus(change.before)) }
 
   // Even a held count covers the batches, since whichever count ends the hold includes them.
@@ -243,12 +239,15 @@ fn Account.apply_count(edit self, change: Change) {
   }
 
   @sent_again.clear()
-  @holds.retain(hold => hold.time == change.time)
+
+  // Only the other versions in a conflict stay held.
+  @holds.retain(hold => hold.time == change.time and change.verdict is :contradiction)
   if change.verdict != :contradiction and change.sent.is_empty() { @forget_count() }
 }
 
-// The batches that came after the held count stay.
-fn Account.release_count(edit self, change: Change) {
+// Accepts what was held. The batches that came after a held count stay.
+pub fn Account.release(edit self, change: Change) {
+  if change.part is :batch(id) { return @apply_batch(id, change) }
   if not change.sent.fell_from(change.before) { @increases.push(change.sent.minus(change.before)) }
   @holds.retain(hold => hold.part is :batch(_))
   if change.sent.is_empty() { @forget_count() } else { @count = change.sent }
@@ -270,7 +269,7 @@ fn Account.forget_count(edit self) {
   for id, batch in replace(edit @sent_again, Map()) { @added[id] = batch }
 }
 
-fn Account.apply_batch(edit self, id: Str, change: Change) {
+pub fn Account.apply_batch(edit self, id: Str, change: Change) {
   @holds.retain(hold => hold.part != change.part or hold.time == change.time)
   if @covered.has(id) {
     if @is_withdrawal_held() { record_batch(edit @sent_again, id, change) }
@@ -279,6 +278,8 @@ fn Account.apply_batch(edit self, id: Str, change: Change) {
   } else {
     record_batch(edit @added, id, change)
   }
+
+  if change.verdict is :contradiction { @holds.push(change) }
 }
 
 // Even a repeat replaces the older version, which may have a 0 where it has no figure.

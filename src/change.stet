@@ -58,6 +58,11 @@ pub data Change {
 // Whether applying it would alter the place's figures.
 pub fn Change.is_proposal(self) -> Bool { @verdict is :new_count | :correction }
 
+// A batch that was left out is no longer urgent once the county's totals agree without it.
+pub fn Change.is_open(self, agreed_at: Moment?) -> Bool {
+  @part is :count or not (agreed_at is some(time) and time >= @time)
+}
+
 pub fn Change.refute(edit self) {
   @verdict = :contradiction
   @is_refuted = true

@@ -27,10 +27,15 @@ pub fn counties(audit: Audit) -> Text {
   for race in audit.sorted_races() {
     canvass = audit.races[race]
     names = canvass.roster.precincts
-    reporting = names.count(name => not canvass.ledger.precinct_total(name).is_empty())
+    reporting = names.count(name => not canvass.books.ledger.precinct_total(name).is_empty())
     stated = agreement_cell(canvass.agreement)
     area: List<Text> = [race.contest, race.county, "{names.size}", "{reporting}", stated]
-    write_rows(edit out, area, sorted(canvass.roster.candidates), canvass.ledger.county_total())
+    write_rows(
+      edit out,
+      area,
+      sorted(canvass.roster.candidates),
+      canvass.books.ledger.county_total(),
+    )
   }
 
   out.take_text()
@@ -44,7 +49,7 @@ pub fn precincts(audit: Audit) -> Text {
     for precinct in sorted(canvass.roster.precincts) {
       status = precinct_status(canvass, precinct)
       area: List<Text> = [race.contest, race.county, precinct, status.label]
-      write_rows(edit out, area, candidates, canvass.ledger.precinct_total(precinct))
+      write_rows(edit out, area, candidates, canvass.books.ledger.precinct_total(precinct))
     }
   }
 
@@ -62,7 +67,7 @@ pub fn methods(audit: Audit) -> Text {
         place = Place { precinct, method }
         status = place_status(canvass, place)
         area: List<Text> = [race.contest, race.county, precinct, method, status.label]
-        if canvass.ledger.entry(place) is some(entry) and not entry.votes.is_empty() {
+        if canvass.books.ledger.entry(place) is some(entry) and not entry.votes.is_empty() {
           write_rows(edit out, area + [sheet.time_cell(entry.as_of)], candidates, entry.votes)
         } else {
           write_rows(edit out, area + [""], candidates, Votes {})
@@ -75,8 +80,11 @@ pub fn methods(audit: Audit) -> Text {
 }
 
 fn place_status(canvass: Canvass, place: Place) -> Status {
-  if canvass.is_held(place) { return :held }
-  if canvass.ledger.entry(place) is some(entry) and not entry.votes.is_empty() { return :reported }
+  if canvass.books.is_held(place) { return :held }
+  if canvass.books.ledger.entry(place) is some(entry) and not entry.votes.is_empty() {
+    return :reported
+  }
+
   :not_reported
 }
 

@@ -42,7 +42,7 @@ pub fn summary_of(audit: Audit) -> Text {
 }
 
 pub fn total_of(audit: Audit) -> Votes {
-  audit.races[Race { contest: "Mayor", county: "Alder" }].ledger.county_total()
+  audit.races[Race { contest: "Mayor", county: "Alder" }].books.ledger.county_total()
 }
 
 // The rest write the XML of a feed for one race, Mayor in Alder.

@@ -22,6 +22,8 @@ pub fn Ledger.entry(self, place: Place) -> read Entry? {
   (try @precincts.get(place.precinct)).get(place.method)
 }
 
+pub fn Ledger.votes_at(self, place: Place) -> Votes { (@entry(place) else return Votes {}).votes }
+
 pub fn Ledger.record(edit self, place: Place, entry: Entry) {
   // The newer of the two entries stands, and no other place changes.
   claim if (old self).entry(place) is some(was) and was.as_of >= entry.as_of {
@@ -51,7 +53,9 @@ fn sum_methods(methods: Map<Text, Entry>) -> Votes {
   claim every name: Text { result.amount(name) == accepted_in(methods, name) }
   claim every name: Text { result.figures.has(name) == is_reported_in(methods, name) }
 
-  votes.sum(methods.values().map(entry => entry.votes))
+  var total = Votes {}
+  for _, entry in methods { total.add(entry.votes) }
+  total
 }
 
 pub fn Ledger.precinct_total(self, precinct: Str) -> Votes {
@@ -78,5 +82,5 @@ pub fn Ledger.county_total(self) -> Votes {
     }
   }
 
-  votes.sum(@precincts.values().map(methods => sum_methods(methods)))
+  votes.sum(@precincts.map((_, methods) => sum_methods(methods)))
 }

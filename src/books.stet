@@ -1,0 +1,179 @@
+// One race's accounts, and the ledger that's kept in step with them. No figure gets into the ledger
+// but through `Books.settle`.
+import ./account { Account, Update }
+import ./change { Change }
+import ./doubts
+import ./ledger { Entry, Ledger, Place }
+import ./referee
+import ./votes { Votes }
+
+pub type Books {
+  pub readonly accounts: Map<Place, Account> = Map(),
+  pub readonly ledger: Ledger = Ledger.new(),
+}
+
+pub fn Books.new() -> Books { Books {} }
+
+pub fn Books.is_held(self, place: Place) -> Bool {
+  @accounts.get(place) is some(account) and account.is_held()
+}
+
+// Takes in all that the snapshots of this time say, and returns what it made of each part.
+// `agreed_at` is the last time that the county's totals agreed.
+pub fn Books.settle(
+  edit self,
+  time: Moment,
+  updates: Map<Place, Update>,
+  statements: [Votes],
+  agreed_at: Moment?,
+) -> List<Change> {
+  for place, _ in updates {
+    if not @accounts.has(place) { @accounts[place] = Account.new(place) }
+  }
+
+  releases = if statements.is_empty() { [] } else { @releases(time, updates, agreed_at) }
+  if not releases.is_empty()
+      and @try_releases(releases, time, updates, statements) is some(changes) {
+    return releases + changes
+  }
+
+  var changes = assess(@accounts, time, updates)
+  weigh_against_totals(@accounts, edit changes, statements)
+  enter(edit @accounts, changes)
+  post(edit @ledger, @accounts, updates.keys(), time)
+  changes
+}
+
+// A release for each hold that's waiting for totals.
+fn Books.releases(
+  self,
+  time: Moment,
+  updates: Map<Place, Update>,
+  agreed_at: Moment?,
+) -> List<Change> {
+  var releases = List<Change>()
+  for place, account in @accounts {
+    if account.holds.is_empty() { continue }
+    for hold in account.awaiting_totals(updates.get(place) else Update { is_full: false }) {
+      if hold.is_open(agreed_at) { releases.push(hold.release(time)) }
+    }
+  }
+
+  releases
+}
+
+// Makes the releases, and then the updates' own changes, which it returns. But it does nothing
+// unless these totals are exactly what would be published after all of those.
+fn Books.try_releases(
+  edit self,
+  releases: [Change],
+  time: Moment,
+  updates: Map<Place, Update>,
+  statements: [Votes],
+) -> List<Change>? {
+  // Try it all on copies of the accounts that it touches.
+  var trial = Map<Place, Account>()
+  for place, _ in updates { trial[place] = @accounts[place] }
+  for release in releases { trial[release.place] = @accounts[release.place] }
+  for release in releases { trial[release.place].release(release) }
+  var changes = assess(trial, time, updates)
+  keep_out_of_held_places(trial, updates, edit changes)
+  enter(edit trial, changes)
+
+  places = trial.keys()
+  sums = total_if_posted(@ledger, trial, places)
+  if not statements.all(stated => stated.has_same_amounts(sums)) { return none }
+  post(edit @ledger, trial, places, time)
+  for place, account in trial { @accounts[place] = account }
+  changes
+}
+
+// A place that stays held is no part of the sums, so totals confirm nothing that's resent there.
+fn keep_out_of_held_places(
+  accounts: Map<Place, Account>,
+  updates: Map<Place, Update>,
+  edit changes: [Change],
+) {
+  for edit change in changes {
+    if accounts[change.place].is_held() and not updates[change.place].replaces_count() {
+      change.issue = accounts[change.place].earlier_refutation(change) else continue
+      change.refute()
+    }
+  }
+}
+
+fn assess(
+  accounts: Map<Place, Account>,
+  time: Moment,
+  updates: Map<Place, Update>,
+) -> List<Change> {
+  var changes = List<Change>()
+  for place, update in updates { changes.append(accounts[place].assess(time, update)) }
+  doubts.mark_swapped_methods(edit changes)
+  changes
+}
+
+// Turns the changes that the county's totals rule out into contradictions.
+fn weigh_against_totals(
+  accounts: Map<Place, Account>,
+  edit changes: [Change],
+  statements: [Votes],
+) {
+  if not changes.any(each => each.is_proposal() or accounts[each.place].is_held()) { return }
+
+  // Totals that disagree with each other can't decide anything.
+  excess = if statements is [stated, ..]
+      and statements.all(other => other.has_same_amounts(stated)) {
+    some(sums_after(accounts, changes).minus(stated))
+  } else {
+    none
+  }
+
+  if excess is some(amounts) and amounts.is_zero() { return }
+
+  // Sending the same figures again doesn't get them past a hold. Only totals that agree do.
+  var resent = List<Int>()
+  for index, edit each_change in changes {
+    each_change.issue = accounts[each_change.place].earlier_refutation(each_change) else continue
+    resent.push(index)
+  }
+
+  if excess is some(amounts) { referee.refute(edit changes, amounts) }
+  for index in resent { changes[index].refute() }
+}
+
+fn sums_after(accounts: Map<Place, Account>, changes: [Change]) -> Votes {
+  var sums = Votes {}
+  for _, account in accounts { sums.add(account.accepted()) }
+  for each_change in changes {
+    if each_change.is_proposal() { sums.add(accounts[each_change.place].effect_of(each_change)) }
+  }
+
+  sums
+}
+
+// The counts go in first, since a count includes the batches that have its time.
+fn enter(edit accounts: Map<Place, Account>, changes: [Change]) {
+  for change in changes {
+    if change.part is :count { accounts[change.place].apply_count(change) }
+  }
+
+  for change in changes {
+    if change.part is :batch(id) { accounts[change.place].apply_batch(id, change) }
+  }
+}
+
+fn post(edit ledger: Ledger, accounts: Map<Place, Account>, places: [Place], time: Moment) {
+  for place in places {
+    ledger.record(place, Entry { votes: accounts[place].to_publish(), as_of: time })
+  }
+}
+
+fn total_if_posted(ledger: Ledger, accounts: Map<Place, Account>, places: [Place]) -> Votes {
+  var total = ledger.county_total()
+  for place in places {
+    total.add(accounts[place].to_publish().minus(ledger.votes_at(place)))
+  }
+
+  total
+}
