@@ -12,22 +12,49 @@ pub data Update { is_full: Bool, counts: List<Votes> = [], batches: Map<Text, Li
 pub fn Update.replaces_count(self) -> Bool { @is_full or not @counts.is_empty() }
 
 pub type Account {
-  place: Place,
-  count: Votes = Votes {},                // the last one that was accepted
-  added: Map<Text, Votes> = Map(),        // the batches that came after that count, by id
-  covered: Map<Text, Votes> = Map(),      // the batches that are part of it
-  sent_again: Map<Text, Votes> = Map(),   // those that came again while its withdrawal is held
-  increases: List<Votes> = [],            // what each new count added
-  listed_at: Moment? = none,              // when a full snapshot last had only batches here
+  pub readonly place: Place,
+  pub readonly count: Votes = Votes {},  // the last one that was accepted
+  pub readonly added: Map<Text, Votes> = Map(),  // the batches that came after that count, by id
+  pub readonly covered: Map<Text, Votes> = Map(),  // the batches that are part of it
+  sent_again: Map<Text, Votes> = Map(),  // those that came again while its withdrawal is held
+  increases: List<Votes> = [],  // what each new count added
+  listed_at: Moment? = none,  // when a full snapshot last had only batches here
   pub readonly holds: List<Change> = [],  // the contradictions that nothing has replaced yet
 }
   // No batch is both part of the count and added on top of it.
   claim every id, _ in @added { not @covered.has(id) }
+  claim every method { @place == old @place }
 
 pub fn Account.new(place: Place) -> Account { Account { place } }
 
+// What ought to be published for a candidate: the count, and one version of each batch since.
+pub spec fn Account.amount(self, name: Text) -> Int {
+  if @is_held() { return 0 }
+  @count.amount(name) + @added.values().sum(batch => batch.amount(name))
+}
+
+pub spec fn Account.has_figure(self, name: Text) -> Bool {
+  not @is_held()
+    and (@count.figures.has(name) or any _, batch in @added { batch.figures.has(name) })
+}
+
+pub spec fn Account.is_shown_as(self, votes: Votes) -> Bool {
+  every name: Text {
+    votes.amount(name) == @amount(name) and votes.figures.has(name) == @has_figure(name)
+  }
+}
+
 // The last accepted count, with the batches since.
 pub fn Account.accepted(self) -> Votes {
+  claim every name: Text {
+    result.amount(name) == @count.amount(name) + @added.values().sum(batch => batch.amount(name))
+  }
+
+  claim every name: Text {
+    result.figures.has(name)
+      == (@count.figures.has(name) or any _, batch in @added { batch.figures.has(name) })
+  }
+
   var total = copy @count
   for _, batch in @added { total.add(batch) }
   total
@@ -42,10 +69,14 @@ fn Account.is_withdrawal_held(self) -> Bool {
 // A held place has nothing to publish. Falling back on its last good count would let an older
 // snapshot replace a newer one.
 pub fn Account.to_publish(self) -> Votes {
+  claim @is_shown_as(result)
+
   if @is_held() { Votes {} } else { @accepted() }
 }
 
 pub fn Account.assess(self, time: Moment, update: Update) -> List<Change> {
+  claim every change in result { change.place == @place }
+
   if update.is_full and update.counts.is_empty() {
     return @withdrawals(time, update) + @listed_in(update).assess_sent(time, update)
   }

@@ -7,6 +7,9 @@ pub type Audit {
   pub readonly races: Map<Race, Canvass> = Map(),
   pub readonly as_of: Moment? = none,
 }
+  claim every _, canvass in @races {
+    if canvass.books.as_of is some(time) { @as_of is some(latest) and time <= latest }
+  }
 
 pub fn Audit.new() -> Audit { Audit {} }
 
@@ -18,7 +21,12 @@ pub fn Audit.apply(edit self, take snapshots: List<Snapshot>) {
 
   time = snapshots[0].time
   @as_of = time
-  for race, returns in merge_by_race(snapshots) {
+  merged = merge_by_race(snapshots)
+  for race, returns in merged {
+    invariant every other, canvass in @races {
+      canvass.books.is_before(time) or (canvass.books.as_of == time and not _rest.has(other))
+    }
+
     @races.get_or_insert(race, Canvass.new()).apply(time, returns)
   }
 }

@@ -10,9 +10,24 @@ import ./votes { Votes }
 pub type Books {
   pub readonly accounts: Map<Place, Account> = Map(),
   pub readonly ledger: Ledger = Ledger.new(),
+  pub readonly as_of: Moment? = none,
 }
+  // The ledger has what each account has to publish, and nothing else.
+  claim every place, account in @accounts {
+    account.place == place and account.is_shown_as(@ledger.votes_at(place))
+  }
+
+  claim every place: Place {
+    if @ledger.entry(place) is some(entry) {
+      @accounts.has(place) and @as_of is some(latest) and entry.as_of <= latest
+    }
+  }
 
 pub fn Books.new() -> Books { Books {} }
+
+pub spec fn Books.is_before(self, time: Moment) -> Bool {
+  if @as_of is some(latest) { latest < time }
+}
 
 pub fn Books.is_held(self, place: Place) -> Bool {
   @accounts.get(place) is some(account) and account.is_held()
@@ -27,6 +42,9 @@ pub fn Books.settle(
   statements: [Votes],
   agreed_at: Moment?,
 ) -> List<Change> {
+  proved require @is_before(time)
+  claim @as_of == time
+
   for place, _ in updates {
     if not @accounts.has(place) { @accounts[place] = Account.new(place) }
   }
@@ -41,6 +59,7 @@ pub fn Books.settle(
   weigh_against_totals(@accounts, edit changes, statements)
   enter(edit @accounts, changes)
   post(edit @ledger, @accounts, updates.keys(), time)
+  @as_of = time
   changes
 }
 
@@ -71,11 +90,10 @@ fn Books.try_releases(
   updates: Map<Place, Update>,
   statements: [Votes],
 ) -> List<Change>? {
-  // Try it all on copies of the accounts that it touches.
-  var trial = Map<Place, Account>()
-  for place, _ in updates { trial[place] = @accounts[place] }
-  for release in releases { trial[release.place] = @accounts[release.place] }
-  for release in releases { trial[release.place].release(release) }
+  proved require @is_before(time)
+  claim if result is none { identical(self, old self) } else { @as_of == time }
+
+  var trial = released_copies(@accounts, updates, releases)
   var changes = assess(trial, time, updates)
   keep_out_of_held_places(trial, updates, edit changes)
   enter(edit trial, changes)
@@ -84,8 +102,40 @@ fn Books.try_releases(
   sums = total_if_posted(@ledger, trial, places)
   if not statements.all(stated => stated.has_same_amounts(sums)) { return none }
   post(edit @ledger, trial, places, time)
-  for place, account in trial { @accounts[place] = account }
+  put_all(edit @accounts, trial)
+  @as_of = time
   changes
+}
+
+// Copies the accounts that the updates or the releases touch, and makes the releases in those.
+fn released_copies(
+  accounts: Map<Place, Account>,
+  updates: Map<Place, Update>,
+  releases: [Change],
+) -> Map<Place, Account> {
+  claim every place, _ in updates { result.has(place) }
+  claim every place, account in result {
+    accounts.get(place) is some(was) and account.place == was.place
+  }
+
+  var copies = Map<Place, Account>()
+  for place, _ in updates { copies[place] = accounts[place] }
+  for release in releases {
+    copies.get_or_insert(release.place, accounts[release.place]).release(release)
+  }
+
+  copies
+}
+
+fn put_all(edit accounts: Map<Place, Account>, copies: Map<Place, Account>) {
+  claim every place: Place {
+    identical(
+      accounts.get(place),
+      if copies.has(place) { copies.get(place) } else { (old accounts).get(place) },
+    )
+  }
+
+  for place, account in copies { accounts[place] = account }
 }
 
 // A place that stays held is no part of the sums, so totals confirm nothing that's resent there.
@@ -107,6 +157,9 @@ fn assess(
   time: Moment,
   updates: Map<Place, Update>,
 ) -> List<Change> {
+  proved require every place, account in accounts { account.place == place }
+  claim every change in result { updates.has(change.place) }
+
   var changes = List<Change>()
   for place, update in updates { changes.append(accounts[place].assess(time, update)) }
   doubts.mark_swapped_methods(edit changes)
@@ -154,6 +207,16 @@ fn sums_after(accounts: Map<Place, Account>, changes: [Change]) -> Votes {
 
 // The counts go in first, since a count includes the batches that have its time.
 fn enter(edit accounts: Map<Place, Account>, changes: [Change]) {
+  claim every place: Place {
+    if (old accounts).get(place) is some(was) {
+      accounts.get(place) is some(now)
+        and now.place == was.place
+        and (identical(now, was) or any change in changes { change.place == place })
+    } else {
+      not accounts.has(place)
+    }
+  }
+
   for change in changes {
     if change.part is :count { accounts[change.place].apply_count(change) }
   }
@@ -164,6 +227,21 @@ fn enter(edit accounts: Map<Place, Account>, changes: [Change]) {
 }
 
 fn post(edit ledger: Ledger, accounts: Map<Place, Account>, places: [Place], time: Moment) {
+  proved require every place: Place {
+    if ledger.entry(place) is some(entry) { entry.as_of < time }
+  }
+
+  claim every place: Place {
+    if places.has(place) {
+      accounts.get(place) is some(account)
+        and ledger.entry(place) is some(entry)
+        and entry.as_of == time
+        and account.is_shown_as(entry.votes)
+    } else {
+      identical(ledger.entry(place), (old ledger).entry(place))
+    }
+  }
+
   for place in places {
     ledger.record(place, Entry { votes: accounts[place].to_publish(), as_of: time })
   }

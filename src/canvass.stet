@@ -37,6 +37,9 @@ pub fn Canvass.is_open(self, hold: Change) -> Bool { hold.is_open(@agreed_at) }
 
 // `returns` has all that the snapshots of this time say about the race.
 pub fn Canvass.apply(edit self, time: Moment, returns: Returns) {
+  proved require @books.is_before(time)
+  claim @books.as_of == time
+
   updates = @updates_by_place(returns)
   held = updates.keys().filter(place => @books.is_held(place))
   var round = Round { time }
