@@ -27,6 +27,14 @@ pub type Account {
 
 pub fn Account.new(place: Place) -> Account { Account { place } }
 
+pub spec fn Account.is_new(self) -> Bool {
+  @count.is_empty()
+    and @added.is_empty()
+    and @covered.is_empty()
+    and @sent_again.is_empty()
+    and @holds.is_empty()
+}
+
 // What ought to be published for a candidate: the count, and one version of each batch since.
 pub spec fn Account.amount(self, name: Text) -> Int {
   if @is_held() { return 0 }
@@ -39,6 +47,7 @@ pub spec fn Account.has_figure(self, name: Text) -> Bool {
 }
 
 pub spec fn Account.is_shown_as(self, votes: Votes) -> Bool {
+  opaque
   every name: Text {
     votes.amount(name) == @amount(name) and votes.figures.has(name) == @has_figure(name)
   }

@@ -33,6 +33,18 @@ pub fn Books.is_held(self, place: Place) -> Bool {
   @accounts.get(place) is some(account) and account.is_held()
 }
 
+// The county has stated totals, and each statement is exactly what's published.
+pub spec fn Books.agree_with(self, statements: [Votes]) -> Bool {
+  not statements.is_empty() and every stated in statements {
+    every name: Text { stated.amount(name) == @ledger.total(name) }
+  }
+}
+
+pub spec fn Books.is_unchanged_at(self, place: Place, was: Books) -> Bool {
+  identical(@accounts.get(place), was.accounts.get(place))
+    and identical(@ledger.entry(place), was.ledger.entry(place))
+}
+
 // Takes in all that the snapshots of this time say, and returns what it made of each part.
 // `agreed_at` is the last time that the county's totals agreed.
 pub fn Books.settle(
@@ -45,15 +57,45 @@ pub fn Books.settle(
   proved require @is_before(time)
   claim @as_of == time
 
-  for place, _ in updates {
-    if not @accounts.has(place) { @accounts[place] = Account.new(place) }
-  }
+  // Only totals that agree exactly can change a place that the snapshots don't mention.
+  claim @agree_with(statements)
+    or every place: Place { updates.has(place) or @is_unchanged_at(place, old self) }
 
+  @open_accounts(updates)
   releases = if statements.is_empty() { [] } else { @releases(time, updates, agreed_at) }
   if not releases.is_empty()
       and @try_releases(releases, time, updates, statements) is some(changes) {
     return releases + changes
   }
+
+  @settle_alone(time, updates, statements)
+}
+
+fn Books.open_accounts(edit self, updates: Map<Place, Update>) {
+  claim identical(@ledger, old @ledger) and @as_of == old @as_of
+  claim every place: Place {
+    if updates.has(place) and not (old @accounts).has(place) {
+      @accounts.get(place) is some(account) and account.is_new()
+    } else {
+      identical(@accounts.get(place), (old @accounts).get(place))
+    }
+  }
+
+  for place, _ in updates {
+    if not @accounts.has(place) { @accounts[place] = Account.new(place) }
+  }
+}
+
+// Makes the updates' own changes, and releases nothing.
+fn Books.settle_alone(
+  edit self,
+  time: Moment,
+  updates: Map<Place, Update>,
+  statements: [Votes],
+) -> List<Change> {
+  proved require @is_before(time)
+  claim @as_of == time
+  claim every place: Place { updates.has(place) or @is_unchanged_at(place, old self) }
 
   var changes = assess(@accounts, time, updates)
   weigh_against_totals(@accounts, edit changes, statements)
@@ -91,7 +133,12 @@ fn Books.try_releases(
   statements: [Votes],
 ) -> List<Change>? {
   proved require @is_before(time)
-  claim if result is none { identical(self, old self) } else { @as_of == time }
+  proved require not statements.is_empty()
+  claim if result is none {
+    identical(self, old self)
+  } else {
+    @as_of == time and @agree_with(statements)
+  }
 
   var trial = released_copies(@accounts, updates, releases)
   var changes = assess(trial, time, updates)
@@ -231,6 +278,10 @@ fn post(edit ledger: Ledger, accounts: Map<Place, Account>, places: [Place], tim
     if ledger.entry(place) is some(entry) { entry.as_of < time }
   }
 
+  proved require every i in 0..places.size {
+    every j in 0..i { places[j] != places[i] }
+  }
+
   claim every place: Place {
     if places.has(place) {
       accounts.get(place) is some(account)
@@ -242,12 +293,49 @@ fn post(edit ledger: Ledger, accounts: Map<Place, Account>, places: [Place], tim
     }
   }
 
-  for place in places {
+  claim every name: Text {
+    ledger.total(name) == total_with(old ledger, accounts, places, name)
+  }
+
+  for at, place in places {
+    invariant every other: Place {
+      if places[..at].has(other) {
+        accounts.get(other) is some(account)
+          and ledger.entry(other) is some(entry)
+          and entry.as_of == time
+          and account.is_shown_as(entry.votes)
+      } else {
+        identical(ledger.entry(other), (old ledger).entry(other))
+      }
+    }
+
+    invariant every name: Text {
+      ledger.total(name) == total_with(old ledger, accounts, places[..at], name)
+    }
+
+    prove not places[..at].has(place)
+    prove identical(ledger.entry(place), (old ledger).entry(place))
     ledger.record(place, Entry { votes: accounts[place].to_publish(), as_of: time })
   }
 }
 
+spec fn total_with(
+  ledger: Ledger,
+  accounts: Map<Place, Account>,
+  places: [Place],
+  name: Text,
+) -> Int {
+  ledger.total(name) + places.sum(place => {
+    (if accounts.get(place) is some(account) { account.amount(name) } else { 0 })
+      - ledger.amount_at(place, name)
+  })
+}
+
 fn total_if_posted(ledger: Ledger, accounts: Map<Place, Account>, places: [Place]) -> Votes {
+  claim every name: Text {
+    result.amount(name) == total_with(ledger, accounts, places, name)
+  }
+
   var total = ledger.county_total()
   for place in places {
     total.add(accounts[place].to_publish().minus(ledger.votes_at(place)))

@@ -36,17 +36,43 @@ pub fn Ledger.record(edit self, place: Place, entry: Entry) {
     other == place or identical(@entry(other), (old self).entry(other))
   }
 
+  claim if not ((old self).entry(place) is some(was) and was.as_of >= entry.as_of) {
+    every name: Text {
+      @total(name)
+        == (old self).total(name) + entry.votes.amount(name) - (old self).amount_at(place, name)
+    }
+  }
+
   if @entry(place) is some(standing) and standing.as_of >= entry.as_of { return }
-  @precincts.get_or_insert(place.precinct, Map()).put(place.method, entry)
+  put_entry(edit @precincts.get_or_insert(place.precinct, Map()), place.method, entry)
 }
 
-// These two say what ought to be published, in terms of the entries alone.
+fn put_entry(edit methods: Map<Text, Entry>, method: Text, entry: Entry) {
+  claim every name: Text {
+    accepted_in(methods, name)
+      == accepted_in(old methods, name)
+        + entry.votes.amount(name)
+        - if (old methods).get(method) is some(was) { was.votes.amount(name) } else { 0 }
+  }
+
+  methods.put(method, entry)
+}
+
+// These say what ought to be published, in terms of the entries alone.
 spec fn accepted_in(methods: Map<Text, Entry>, candidate: Text) -> Int {
   methods.values().sum(entry => entry.votes.figures.get(candidate) else 0)
 }
 
 spec fn is_reported_in(methods: Map<Text, Entry>, candidate: Text) -> Bool {
   methods.values().any(entry => entry.votes.figures.has(candidate))
+}
+
+pub spec fn Ledger.total(self, candidate: Text) -> Int {
+  @precincts.values().sum(methods => accepted_in(methods, candidate))
+}
+
+pub spec fn Ledger.amount_at(self, place: Place, candidate: Text) -> Int {
+  if @entry(place) is some(entry) { entry.votes.amount(candidate) } else { 0 }
 }
 
 fn sum_methods(methods: Map<Text, Entry>) -> Votes {
@@ -81,6 +107,8 @@ pub fn Ledger.county_total(self) -> Votes {
       result.figure(name) is none
     }
   }
+
+  claim every name: Text { result.amount(name) == @total(name) }
 
   votes.sum(@precincts.map((_, methods) => sum_methods(methods)))
 }
