@@ -1,7 +1,8 @@
 // One place's history, which each snapshot is judged against.
-import ./change { Change, Issue, Verdict }
+import ./change { Change, Issue, Part, Verdict }
 import ./doubts
 import ./ledger { Place }
+import ./settling { allows, calls_for, lists_no_empty_batch, mentions }
 import ./votes { Votes }
 
 // All that the snapshots of one time say about one place. More than one version of the count, or of
@@ -13,12 +14,13 @@ pub fn Update.replaces_count(self) -> Bool { @is_full or not @counts.is_empty() 
 
 pub type Account {
   pub readonly place: Place,
-  pub readonly count: Votes = Votes {},  // the last one that was accepted
-  pub readonly added: Map<Text, Votes> = Map(),  // the batches that came after that count, by id
+  pub readonly count: Votes = Votes {},            // the last one that was accepted
+  pub readonly added: Map<Text, Votes> = Map(),    // the batches that came after that count, by id
   pub readonly covered: Map<Text, Votes> = Map(),  // the batches that are part of it
-  sent_again: Map<Text, Votes> = Map(),  // those that came again while its withdrawal is held
-  increases: List<Votes> = [],  // what each new count added
-  listed_at: Moment? = none,  // when a full snapshot last had only batches here
+  // those that came again while its withdrawal is held
+  pub readonly sent_again: Map<Text, Votes> = Map(),
+  increases: List<Votes> = [],            // what each new count added
+  listed_at: Moment? = none,              // when a full snapshot last had only batches here
   pub readonly holds: List<Change> = [],  // the contradictions that nothing has replaced yet
 }
   // No batch is both part of the count and added on top of it.
@@ -33,6 +35,10 @@ pub spec fn Account.is_new(self) -> Bool {
     and @covered.is_empty()
     and @sent_again.is_empty()
     and @holds.is_empty()
+}
+
+pub spec fn Account.has_since_count(self, id: Text) -> Bool {
+  @added.has(id) or @sent_again.has(id)
 }
 
 // What ought to be published for a candidate: the count, and one version of each batch since.
@@ -84,7 +90,11 @@ pub fn Account.to_publish(self) -> Votes {
 }
 
 pub fn Account.assess(self, time: Moment, update: Update) -> List<Change> {
-  claim every change in result { change.place == @place }
+  proved require lists_no_empty_batch(update)
+  claim every change in result { change.place == @place and allows(update, change) }
+  claim every part: Part {
+    if calls_for(self, update, part) { mentions(result, @place, part) }
+  }
 
   if update.is_full and update.counts.is_empty() {
     return @withdrawals(time, update) + @listed_in(update).assess_sent(time, update)
@@ -95,6 +105,13 @@ pub fn Account.assess(self, time: Moment, update: Update) -> List<Change> {
 
 // Where a full snapshot has batches but no count, those batches are all there is.
 fn Account.withdrawals(self, time: Moment, update: Update) -> List<Change> {
+  proved require update.is_full and update.counts.is_empty()
+  claim every change in result { change.place == @place and allows(update, change) }
+  claim mentions(result, @place, :count)
+  claim every id: Text {
+    if @has_since_count(id) and not update.batches.has(id) { mentions(result, @place, :batch(id)) }
+  }
+
   (verdict, issue) = @judge_count(@count, Votes {}, update)
   withdrawal = Change {
     time,
@@ -123,6 +140,8 @@ fn Account.withdrawals(self, time: Moment, update: Update) -> List<Change> {
 
 // The batches that would be left if the count were withdrawn.
 fn Account.since_count(self) -> Map<Text, Votes> {
+  claim every id: Text { result.has(id) == @has_since_count(id) }
+
   var batches = copy @added
   for id, batch in @sent_again { batches[id] = batch }
   batches
@@ -134,6 +153,11 @@ fn Account.listed_in(self, update: Update) -> Account {
 }
 
 fn Account.assess_sent(self, time: Moment, update: Update) -> List<Change> {
+  proved require lists_no_empty_batch(update)
+  claim every change in result { change.place == @place and allows(update, change) }
+  claim if not update.counts.is_empty() { mentions(result, @place, :count) }
+  claim every id, _ in update.batches { mentions(result, @place, :batch(id)) }
+
   var changes = List<Change>()
   for sent in update.counts {
     before = @accepted()
@@ -156,6 +180,8 @@ fn Account.assess_sent(self, time: Moment, update: Update) -> List<Change> {
 }
 
 fn Account.judge_count(self, before: Votes, sent: Votes, update: Update) -> (Verdict, Issue?) {
+  claim (result.0 is :contradiction) == (update.counts.size > 1)
+
   // No figure falls unremarked.
   claim every name: Text {
     if before.figures.has(name) and sent.amount(name) < before.amount(name) {
@@ -194,6 +220,7 @@ fn Account.earlier_batch(self, id: Str) -> Votes? { @covered.get(id) else @added
 fn Account.judge_batch(self, id: Str, sent: Votes, update: Update) -> (Verdict, Issue?) {
   // An id that has been counted is never taken for new votes.
   claim if @added.has(id) or @covered.has(id) { result.0 is not :new_count }
+  claim if not update.counts.is_empty() { result.0 is not :new_count | :correction }
 
   // A count includes the batches that have its time, and all the earlier ones.
   is_covered = @covered.has(id) or not update.counts.is_empty()
@@ -218,6 +245,8 @@ fn Account.judge_batch(self, id: Str, sent: Votes, update: Update) -> (Verdict, 
 // The issue for which the county's totals have already ruled out these very figures. Adding or
 // dropping a 0 doesn't make them others.
 pub fn Account.earlier_refutation(self, change: Change) -> Issue? {
+  claim if result is not none { change.is_proposal() or change.part is :count }
+
   // Even an unchanged count would end its hold.
   if not change.is_proposal() and not (change.part is :count and change.verdict is :unchanged) {
     return none
@@ -262,6 +291,16 @@ pub fn Account.effect_of(self, change: Change) -> Votes {
 }
 
 pub fn Account.apply_count(edit self, change: Change) {
+  proved require change.part is :count
+  claim @is_held() == (change.verdict is :contradiction)
+  claim if change.spares_batches {
+    (@is_held() or @count.is_empty()) and every id: Text {
+      if @has_since_count(id) { (old self).has_since_count(id) }
+    }
+  } else {
+    @added.is_empty() and (@is_held() or @count == change.sent)
+  }
+
   if change.spares_batches { @withdraw_count(change) } else { @replace_count(change) }
   if change.verdict is :contradiction { @holds.push(change) }
 }
@@ -309,7 +348,19 @@ fn Account.forget_count(edit self) {
   for id, batch in replace(edit @sent_again, Map()) { @added[id] = batch }
 }
 
-pub fn Account.apply_batch(edit self, id: Str, change: Change) {
+pub fn Account.apply_batch(edit self, id: Text, change: Change) {
+  proved require change.part == :batch(id)
+  claim identical(@count, old @count) and @is_held() == (old self).is_held()
+  claim every other: Text {
+    other == id or identical(@added.get(other), (old @added).get(other))
+  }
+
+  claim if @added.get(id) is some(batch) {
+    identical(batch, change.sent)
+      and not batch.is_empty()
+      and (change.is_proposal() or (old @added).has(id))
+  }
+
   @holds.retain(hold => hold.part != change.part or hold.time == change.time)
   if @covered.has(id) {
     if @is_withdrawal_held() { record_batch(edit @sent_again, id, change) }

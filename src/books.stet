@@ -1,10 +1,11 @@
 // One race's accounts, and the ledger that's kept in step with them. No figure gets into the ledger
 // but through `Books.settle`.
 import ./account { Account, Update }
-import ./change { Change }
+import ./change { Change, Part }
 import ./doubts
 import ./ledger { Entry, Ledger, Place }
 import ./referee
+import ./settling { answer, are_rulings_on, is_settled, lists_no_empty_batch, mentions }
 import ./votes { Votes }
 
 pub type Books {
@@ -45,6 +46,16 @@ pub spec fn Books.is_unchanged_at(self, place: Place, was: Books) -> Bool {
     and identical(@ledger.entry(place), was.ledger.entry(place))
 }
 
+// The place has taken in its update, and the ledger has the outcome as of that time.
+pub spec fn Books.has_settled(self, time: Moment, updates: Map<Place, Update>) -> Bool {
+  every place, update in updates {
+    @accounts.get(place) is some(now)
+      and is_settled(now, update)
+      and @ledger.entry(place) is some(entry)
+      and entry.as_of == time
+  }
+}
+
 // Takes in all that the snapshots of this time say, and returns what it made of each part.
 // `agreed_at` is the last time that the county's totals agreed.
 pub fn Books.settle(
@@ -55,7 +66,8 @@ pub fn Books.settle(
   agreed_at: Moment?,
 ) -> List<Change> {
   proved require @is_before(time)
-  claim @as_of == time
+  proved require every _, update in updates { lists_no_empty_batch(update) }
+  claim @as_of == time and @has_settled(time, updates)
 
   // Only totals that agree exactly can change a place that the snapshots don't mention.
   claim @agree_with(statements)
@@ -94,12 +106,15 @@ fn Books.settle_alone(
   statements: [Votes],
 ) -> List<Change> {
   proved require @is_before(time)
-  claim @as_of == time
+  proved require every _, update in updates { lists_no_empty_batch(update) }
+  claim @as_of == time and @has_settled(time, updates)
   claim every place: Place { updates.has(place) or @is_unchanged_at(place, old self) }
 
   var changes = assess(@accounts, time, updates)
+  spec proposed = changes
   weigh_against_totals(@accounts, edit changes, statements)
-  enter(edit @accounts, changes)
+  proof settling.rulings_still_answer(changes, proposed, @accounts, updates)
+  enter(edit @accounts, proof_only(updates), changes)
   post(edit @ledger, @accounts, updates.keys(), time)
   @as_of = time
   changes
@@ -134,16 +149,19 @@ fn Books.try_releases(
 ) -> List<Change>? {
   proved require @is_before(time)
   proved require not statements.is_empty()
+  proved require every _, update in updates { lists_no_empty_batch(update) }
   claim if result is none {
     identical(self, old self)
   } else {
-    @as_of == time and @agree_with(statements)
+    @as_of == time and @has_settled(time, updates) and @agree_with(statements)
   }
 
   var trial = released_copies(@accounts, updates, releases)
   var changes = assess(trial, time, updates)
+  spec proposed = changes
   keep_out_of_held_places(trial, updates, edit changes)
-  enter(edit trial, changes)
+  proof settling.rulings_still_answer(changes, proposed, trial, updates)
+  enter(edit trial, proof_only(updates), changes)
 
   places = trial.keys()
   sums = total_if_posted(@ledger, trial, places)
@@ -191,6 +209,8 @@ fn keep_out_of_held_places(
   updates: Map<Place, Update>,
   edit changes: [Change],
 ) {
+  claim are_rulings_on(changes, old changes)
+
   for edit change in changes {
     if accounts[change.place].is_held() and not updates[change.place].replaces_count() {
       change.issue = accounts[change.place].earlier_refutation(change) else continue
@@ -205,11 +225,30 @@ fn assess(
   updates: Map<Place, Update>,
 ) -> List<Change> {
   proved require every place, account in accounts { account.place == place }
-  claim every change in result { updates.has(change.place) }
+  proved require every _, update in updates { lists_no_empty_batch(update) }
+  claim answer(result, accounts, updates)
 
   var changes = List<Change>()
-  for place, update in updates { changes.append(accounts[place].assess(time, update)) }
+  for place, update in updates {
+    invariant every change in changes {
+      accounts.has(change.place)
+        and updates.get(change.place) is some(own)
+        and settling.allows(own, change)
+    }
+
+    invariant every done, own in updates {
+      _rest.has(done)
+        or (accounts.get(done) is some(was) and every part: Part {
+          if settling.calls_for(was, own, part) { mentions(changes, done, part) }
+        })
+    }
+
+    changes.append(accounts[place].assess(time, update))
+  }
+
+  spec proposed = changes
   doubts.mark_swapped_methods(edit changes)
+  proof settling.rulings_still_answer(changes, proposed, accounts, updates)
   changes
 }
 
@@ -219,6 +258,8 @@ fn weigh_against_totals(
   edit changes: [Change],
   statements: [Votes],
 ) {
+  claim are_rulings_on(changes, old changes)
+
   if not changes.any(each => each.is_proposal() or accounts[each.place].is_held()) { return }
 
   // Totals that disagree with each other can't decide anything.
@@ -234,12 +275,21 @@ fn weigh_against_totals(
   // Sending the same figures again doesn't get them past a hold. Only totals that agree do.
   var resent = List<Int>()
   for index, edit each_change in changes {
+    invariant every at in resent {
+      0 <= at < changes.size
+        and ((old changes)[at].is_proposal() or (old changes)[at].part is :count)
+    }
+
     each_change.issue = accounts[each_change.place].earlier_refutation(each_change) else continue
     resent.push(index)
   }
 
   if excess is some(amounts) { referee.refute(edit changes, amounts) }
-  for index in resent { changes[index].refute() }
+  for index in resent {
+    invariant are_rulings_on(changes, old changes)
+
+    changes[index].refute()
+  }
 }
 
 fn sums_after(accounts: Map<Place, Account>, changes: [Change]) -> Votes {
@@ -253,23 +303,57 @@ fn sums_after(accounts: Map<Place, Account>, changes: [Change]) -> Votes {
 }
 
 // The counts go in first, since a count includes the batches that have its time.
-fn enter(edit accounts: Map<Place, Account>, changes: [Change]) {
+fn enter(
+  edit accounts: Map<Place, Account>,
+  updates: ProofOnly<Map<Place, Update>>,
+  changes: [Change],
+) {
+  proved require answer(changes, accounts, updates)
   claim every place: Place {
-    if (old accounts).get(place) is some(was) {
-      accounts.get(place) is some(now)
+    if updates.get(place) is some(update) {
+      (old accounts).get(place) is some(was)
+        and accounts.get(place) is some(now)
         and now.place == was.place
-        and (identical(now, was) or any change in changes { change.place == place })
+        and is_settled(now, update)
     } else {
-      not accounts.has(place)
+      identical(accounts.get(place), (old accounts).get(place))
     }
   }
 
-  for change in changes {
+  spec before = accounts
+  for at, change in changes {
+    invariant every place: Place { accounts.has(place) == before.has(place) }
+    invariant every place, was in before {
+      accounts.get(place) is some(now)
+        and if mentions(changes[..at], place, :count) {
+          updates.get(place) is some(update) and settling.has_taken_count(was, now, update)
+        } else {
+          identical(now, was)
+        }
+    }
+
     if change.part is :count { accounts[change.place].apply_count(change) }
   }
 
-  for change in changes {
+  spec counted = accounts
+  for at, change in changes {
+    invariant every place: Place { accounts.has(place) == before.has(place) }
+    invariant every place, was in counted {
+      accounts.get(place) is some(now)
+        and if updates.get(place) is some(update) {
+          settling.has_taken_batches(was, now, update, place, changes[..at])
+        } else {
+          identical(now, was)
+        }
+    }
+
     if change.part is :batch(id) { accounts[change.place].apply_batch(id, change) }
+  }
+
+  prove every place, update in updates {
+    accounts.get(place) is some(now) and is_settled(now, update)
+  } by {
+    settling.settles(before[place], counted[place], accounts[place], update, place, changes)
   }
 }
 

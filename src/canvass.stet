@@ -3,6 +3,7 @@ import ./account { Update }
 import ./books { Books }
 import ./change { Change, Verdict }
 import ./ledger { Place }
+import ./settling { lists_no_empty_batch }
 import ./snapshot { Returns, Roster }
 import ./totals { Mismatch }
 import ./votes { Votes }
@@ -84,6 +85,8 @@ fn Canvass.check_totals(edit self, edit round: Round, statements: [Votes]) {
 
 // Full returns that leave out a place which has reported give it an empty count.
 fn Canvass.updates_by_place(self, returns: Returns) -> Map<Place, Update> {
+  claim every _, update in result { lists_no_empty_batch(update) }
+
   blank = Update { is_full: returns.is_full }
   var updates = Map<Place, Update>()
   for count in returns.counts {

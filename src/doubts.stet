@@ -1,5 +1,6 @@
 // Recognizes the usual mistakes in a feed. None of these is certain, so none changes a figure.
 import ./change { Change }
+import ./settling { are_rulings_on }
 import ./votes { Votes }
 
 // Fewer votes than this match by chance too often to mean anything.
@@ -28,15 +29,25 @@ pub fn is_same_increase(increase: Votes, earlier: Votes) -> Bool {
 
 // Finds the voting methods in a precinct that have traded counts exactly.
 pub fn mark_swapped_methods(edit changes: [Change]) {
+  claim are_rulings_on(changes, old changes)
+
   var by_precinct = Map<Text, List<Int>>()
   for index, each_change in changes {
+    invariant every _, indexes in by_precinct {
+      every at in indexes { 0 <= at < changes.size and changes[at].is_proposal() }
+    }
+
     if each_change.part is :count and each_change.is_proposal() {
       by_precinct.get_or_insert(each_change.place.precinct, []).push(index)
     }
   }
 
   for _, indexes in by_precinct {
+    invariant are_rulings_on(changes, old changes)
+
     for index in indexes {
+      invariant are_rulings_on(changes, old changes)
+
       partner = indexes.first_where(other => is_trade(changes[index], changes[other])) else continue
       changes[index].issue = :swapped_methods(changes[partner].place.method)
       changes[index].verdict = :correction

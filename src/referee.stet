@@ -4,6 +4,7 @@
 // the suspected mistake accounts for it to the last vote.
 import ./change { Change }
 import ./doubts
+import ./settling { are_rulings_on }
 import ./votes { Votes }
 
 // `excess` is how far the sums would be above the stated totals, were all the changes accepted.
@@ -11,12 +12,16 @@ pub fn refute(edit changes: [Change], excess: Votes) {
   require not excess.is_zero()
 
   // A figure is never mended, only held back.
-  claim changes.size == (old changes).size
-  claim every index in 0..changes.size { changes[index].sent == (old changes)[index].sent }
+  claim are_rulings_on(changes, old changes)
 
   doubtful = indexes_where(changes, each_change => not suspected_excess(each_change).is_zero())
   if votes.sum(doubtful.map(index => suspected_excess(changes[index]))).has_same_amounts(excess) {
-    for index in doubtful { changes[index].refute() }
+    for index in doubtful {
+      invariant are_rulings_on(changes, old changes)
+
+      changes[index].refute()
+    }
+
     return
   }
 
@@ -34,6 +39,8 @@ pub fn refute(edit changes: [Change], excess: Votes) {
 
 // How many votes too many the change brings, if its issue really is a mistake.
 fn suspected_excess(proposed: Change) -> Votes {
+  claim proposed.is_proposal() or result.is_zero()
+
   if not proposed.is_proposal() { return Votes {} }
   match proposed.issue else return Votes {} {
     :fell | :withdrawn | :batch_withdrawn => {
@@ -49,6 +56,8 @@ fn suspected_excess(proposed: Change) -> Votes {
 
 // A swap in which no figure fell, as in a first report, shows only in the totals.
 fn hidden_swap(proposed: Change, excess: Votes) -> (Text, Text)? {
+  claim proposed.is_proposal() or result is none
+
   if proposed.verdict != :new_count { return none }
   (first, second) = try doubts.swap_behind_excess(proposed.sent, excess)
   if proposed.sent.exchanged(first, second).fell_from(proposed.before) { return none }
@@ -56,6 +65,8 @@ fn hidden_swap(proposed: Change, excess: Votes) -> (Text, Text)? {
 }
 
 fn indexes_where(changes: [Change], is_wanted: fn(Change) -> Bool) -> List<Int> {
+  claim every index in result { 0 <= index < changes.size and is_wanted(changes[index]) }
+
   var indexes = List<Int>()
   for index, each_change in changes {
     if is_wanted(each_change) { indexes.push(index) }

@@ -1,0 +1,180 @@
+// The words that the claims about accounts are written in. None of this is ever run.
+import ./account { Account, Update }
+import ./change { Change, Part }
+import ./ledger { Place }
+import ./votes { Votes }
+
+// What has to be true of an account once it has taken in an update.
+
+// A count that was sent stands alone, unless it's held. No batch that was sent has older figures.
+pub spec fn has_newest(now: Account, update: Update) -> Bool {
+  opaque
+  has_sent_count(now, update) and every id, versions in update.batches {
+    if now.added.get(id) is some(batch) { is_among(batch, versions) }
+  }
+}
+
+pub spec fn has_sent_count(now: Account, update: Update) -> Bool {
+  every sent in update.counts {
+    now.added.is_empty() and (now.is_held() or now.count == sent)
+  }
+}
+
+// After a full snapshot, every part of what's published is from that snapshot.
+pub spec fn has_nothing_older(now: Account, update: Update) -> Bool {
+  opaque
+  now.is_held()
+    or ((now.count.is_empty() or not update.counts.is_empty())
+      and every id, _ in now.added { update.batches.has(id) })
+}
+
+pub spec fn is_settled(now: Account, update: Update) -> Bool {
+  has_newest(now, update) and if update.is_full { has_nothing_older(now, update) }
+}
+
+// What has to be true of the changes that take it there, whatever the totals make of them.
+
+pub spec fn is_among(votes: Votes, versions: [Votes]) -> Bool {
+  any version in versions { identical(version, votes) }
+}
+
+pub spec fn lists_no_empty_batch(update: Update) -> Bool {
+  every _, versions in update.batches { not versions.is_empty() }
+}
+
+// The change has the update's own figures, or withdraws what a full snapshot leaves out.
+pub spec fn allows(update: Update, change: Change) -> Bool {
+  match change.part {
+    :count if update.counts.is_empty() => update.is_full and change.spares_batches
+    :count => not change.spares_batches
+      and is_among(change.sent, update.counts)
+      and (update.counts.size == 1 or change.verdict is :contradiction)
+    :batch(id) => (update.counts.is_empty() or not change.is_proposal())
+      and if update.batches.get(id) is some(versions) {
+        is_among(change.sent, versions)
+      } else {
+        update.is_full and change.sent.is_empty()
+      }
+  }
+}
+
+// The update has a say on this part.
+pub spec fn calls_for(was: Account, update: Update, part: Part) -> Bool {
+  match part {
+    :count => update.replaces_count()
+    :batch(id) => update.batches.has(id)
+      or (update.is_full and update.counts.is_empty() and was.has_since_count(id))
+  }
+}
+
+pub spec fn mentions(changes: [Change], place: Place, part: Part) -> Bool {
+  any change in changes { change.place == place and change.part == part }
+}
+
+// There's a change for all that the updates say, and for nothing else.
+pub spec fn answer(
+  changes: [Change],
+  accounts: Map<Place, Account>,
+  updates: Map<Place, Update>,
+) -> Bool {
+  opaque
+  (every change in changes {
+    accounts.get(change.place) is some(was)
+      and updates.get(change.place) is some(update)
+      and allows(update, change)
+  })
+    and every place, update in updates {
+      accounts.get(place) is some(was) and every part: Part {
+        if calls_for(was, update, part) { mentions(changes, place, part) }
+      }
+    }
+}
+
+// A change may be doubted or held back, but its figures are never touched.
+pub spec fn is_ruling_on(change: Change, earlier: Change) -> Bool {
+  change.place == earlier.place
+    and change.part == earlier.part
+    and change.time == earlier.time
+    and identical(change.sent, earlier.sent)
+    and identical(change.before, earlier.before)
+    and change.spares_batches == earlier.spares_batches
+    and (change.verdict == earlier.verdict
+      or (change.verdict is :correction and earlier.is_proposal())
+      or (change.verdict is :contradiction and (earlier.is_proposal() or earlier.part is :count)))
+}
+
+pub spec fn are_rulings_on(changes: [Change], earlier: [Change]) -> Bool {
+  changes.size == earlier.size
+    and every at in 0..changes.size { is_ruling_on(changes[at], earlier[at]) }
+}
+
+pub proof fn rulings_still_answer(
+  changes: [Change],
+  earlier: [Change],
+  accounts: Map<Place, Account>,
+  updates: Map<Place, Update>,
+) {
+  require are_rulings_on(changes, earlier), answer(earlier, accounts, updates)
+  claim answer(changes, accounts, updates)
+
+  prove every place: Place {
+    every part: Part {
+      if mentions(earlier, place, part) { mentions(changes, place, part) }
+    }
+  }
+}
+
+// How far an account has got, partway through the changes.
+
+pub spec fn has_taken_count(was: Account, now: Account, update: Update) -> Bool {
+  now.place == was.place
+    and update.replaces_count()
+    and has_sent_count(now, update)
+    and if update.counts.is_empty() {
+      (now.is_held() or now.count.is_empty()) and every id: Text {
+        if now.has_since_count(id) { was.has_since_count(id) }
+      }
+    }
+}
+
+pub spec fn has_taken_batches(
+  was: Account,
+  now: Account,
+  update: Update,
+  place: Place,
+  done: [Change],
+) -> Bool {
+  now.place == was.place
+    and identical(now.count, was.count)
+    and now.is_held() == was.is_held()
+    and (if not update.counts.is_empty() { now.added.is_empty() })
+    and every id: Text {
+      if not mentions(done, place, :batch(id)) {
+        identical(now.added.get(id), was.added.get(id))
+      } else if now.added.get(id) is some(batch) {
+        update.batches.get(id) is some(versions) and is_among(batch, versions)
+      }
+    }
+}
+
+pub proof fn settles(
+  was: Account,
+  counted: Account,
+  now: Account,
+  update: Update,
+  place: Place,
+  changes: [Change],
+) {
+  require every part: Part {
+    if calls_for(was, update, part) { mentions(changes, place, part) }
+  }
+
+  require if update.replaces_count() { has_taken_count(was, counted, update) }
+  require has_taken_batches(counted, now, update, place, changes)
+  claim is_settled(now, update)
+
+  prove every id, _ in update.batches { calls_for(was, update, :batch(id)) }
+  prove if update.is_full {
+    every id, _ in counted.added { calls_for(was, update, :batch(id)) }
+  }
+}
