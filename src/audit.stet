@@ -1,7 +1,8 @@
 // Takes the night's snapshots in order of their times, and hands each race its returns.
 import ./canvass { Canvass }
 import ./change { Verdict }
-import ./snapshot { Race, Returns, Snapshot }
+import ./rules
+import ./snapshot { Fact, Race, Returns, Snapshot }
 
 pub type Audit {
   pub readonly races: Map<Race, Canvass> = Map(),
@@ -19,10 +20,28 @@ pub fn Audit.apply(edit self, take snapshots: List<Snapshot>) {
   require snapshots.all(snapshot => snapshot.time == snapshots[0].time)
   require if @as_of is some(latest) { latest < snapshots[0].time }
 
+  // Each race takes in what these snapshots say of it, and no other race changes.
+  spec merged = merge_by_race(old snapshots)
+  claim every race: Race {
+    if merged.get(race) is some(news) {
+      @races.get(race) is some(now) and rules.reflects(now.books, (old snapshots)[0].time, news)
+    } else {
+      identical(@races.get(race), (old @races).get(race))
+    }
+  }
+
   time = snapshots[0].time
   @as_of = time
-  merged = merge_by_race(snapshots)
-  for race, returns in merged {
+  by_race = merge_by_race(snapshots)
+  for race, returns in by_race {
+    invariant every other: Race {
+      if by_race.get(other) is some(news) and not _rest.has(other) {
+        @races.get(other) is some(now) and rules.reflects(now.books, time, news)
+      } else {
+        identical(@races.get(other), (old @races).get(other))
+      }
+    }
+
     invariant every other, canvass in @races {
       canvass.books.is_before(time) or (canvass.books.as_of == time and not _rest.has(other))
     }
@@ -32,15 +51,53 @@ pub fn Audit.apply(edit self, take snapshots: List<Snapshot>) {
 }
 
 fn merge_by_race(take snapshots: List<Snapshot>) -> Map<Race, Returns> {
-  var merged = Map<Race, Returns>()
-  for snapshot in take snapshots {
-    for returns in take snapshot.returns {
-      merged.get_or_insert(returns.race, Returns { race: returns.race, is_full: false })
-        .merge(returns)
+  // Nothing is lost, and nothing is made up or goes to another race.
+  claim every race: Race {
+    every fact: Fact {
+      (result.get(race) is some(whole) and whole.states(fact))
+        == any snapshot in old snapshots { any_states(snapshot.returns, race, fact) }
     }
   }
 
+  var merged = Map<Race, Returns>()
+  for at, snapshot in take snapshots {
+    invariant every race: Race {
+      every fact: Fact {
+        (merged.get(race) is some(whole) and whole.states(fact))
+          == any done in (old snapshots)[..at] { any_states(done.returns, race, fact) }
+      }
+    }
+
+    merge_into(edit merged, take snapshot.returns)
+  }
+
   merged
+}
+
+fn merge_into(edit merged: Map<Race, Returns>, take parts: List<Returns>) {
+  claim every race: Race {
+    every fact: Fact {
+      (merged.get(race) is some(whole) and whole.states(fact))
+        == (((old merged).get(race) is some(was) and was.states(fact))
+          or any_states(old parts, race, fact))
+    }
+  }
+
+  for at, part in take parts {
+    invariant every race: Race {
+      every fact: Fact {
+        (merged.get(race) is some(whole) and whole.states(fact))
+          == (((old merged).get(race) is some(was) and was.states(fact))
+            or any_states((old parts)[..at], race, fact))
+      }
+    }
+
+    merged.get_or_insert(part.race, Returns { race: part.race, is_full: false }).merge(part)
+  }
+}
+
+spec fn any_states(parts: [Returns], race: Race, fact: Fact) -> Bool {
+  any part in parts { part.race == race and part.states(fact) }
 }
 
 // The races by contest and then county, which is the order of every table.

@@ -69,6 +69,10 @@ pub fn Books.settle(
   proved require every _, update in updates { lists_no_empty_batch(update) }
   claim @as_of == time and @has_settled(time, updates)
 
+  claim every place: Place {
+    @accounts.has(place) == ((old @accounts).has(place) or updates.has(place))
+  }
+
   // Only totals that agree exactly can change a place that the snapshots don't mention.
   claim @agree_with(statements)
     or every place: Place { updates.has(place) or @is_unchanged_at(place, old self) }
@@ -155,6 +159,8 @@ fn Books.try_releases(
   } else {
     @as_of == time and @has_settled(time, updates) and @agree_with(statements)
   }
+
+  claim every place: Place { @accounts.has(place) == (old @accounts).has(place) }
 
   var trial = released_copies(@accounts, updates, releases)
   var changes = assess(trial, time, updates)

@@ -3,7 +3,8 @@ import ./account { Update }
 import ./books { Books }
 import ./change { Change, Verdict }
 import ./ledger { Place }
-import ./settling { lists_no_empty_batch }
+import ./rules
+import ./settling { are_from, has_batches, has_counts, regroups }
 import ./snapshot { Returns, Roster }
 import ./totals { Mismatch }
 import ./votes { Votes }
@@ -36,27 +37,29 @@ pub fn Canvass.holds(self) -> List<Change> {
 
 pub fn Canvass.is_open(self, hold: Change) -> Bool { hold.is_open(@agreed_at) }
 
-// `returns` has all that the snapshots of this time say about the race.
-pub fn Canvass.apply(edit self, time: Moment, returns: Returns) {
+// `news` has all that the snapshots of this time say about the race.
+pub fn Canvass.apply(edit self, time: Moment, news: Returns) {
   proved require @books.is_before(time)
-  claim @books.as_of == time
+  claim @books.as_of == time and rules.reflects(@books, time, news)
 
-  updates = @updates_by_place(returns)
+  updates = @updates_by_place(news)
   held = updates.keys().filter(place => @books.is_held(place))
   var round = Round { time }
-  for change in take @books.settle(time, updates, returns.totals, @agreed_at) {
+  changes = @books.settle(time, updates, news.totals, @agreed_at)
+  proof settling.reflects_returns(@books, time, updates, news)
+  for change in take changes {
     round.verdicts.increment(change.verdict)
     if change.issue is not none { @findings.push(change) }
   }
 
-  if returns.is_full { @roster = @names_in_use() }
-  @roster.add_all(returns.roster)
+  if news.is_full { @roster = @names_in_use() }
+  @roster.add_all(news.roster)
 
   // The end of a hold brings figures back, even if none of them is new.
   has_changed = round.verdicts.any((verdict, _) => verdict is not :unchanged | :repeat)
     or held.any(place => not @books.accounts[place].to_publish().is_empty())
   if has_changed and @agreement is :agrees { @agreement = :unchecked }
-  @check_totals(edit round, returns.totals)
+  @check_totals(edit round, news.totals)
   @rounds.push(round)
 }
 
@@ -84,22 +87,32 @@ fn Canvass.check_totals(edit self, edit round: Round, statements: [Votes]) {
 }
 
 // Full returns that leave out a place which has reported give it an empty count.
-fn Canvass.updates_by_place(self, returns: Returns) -> Map<Place, Update> {
-  claim every _, update in result { lists_no_empty_batch(update) }
+fn Canvass.updates_by_place(self, news: Returns) -> Map<Place, Update> {
+  claim regroups(result, news)
+  claim every place, _ in @books.accounts {
+    if news.is_full { result.has(place) }
+  }
 
-  blank = Update { is_full: returns.is_full }
+  blank = Update { is_full: news.is_full }
   var updates = Map<Place, Update>()
-  for count in returns.counts {
+  for at, count in news.counts {
+    invariant has_counts(updates, news.counts[..at]) and are_from(updates, news)
+
     updates.get_or_insert(count.place, blank).counts.push_unique(count.votes)
   }
 
-  for batch in returns.batches {
+  for at, batch in news.batches {
+    invariant has_counts(updates, news.counts) and has_batches(updates, news.batches[..at])
+    invariant are_from(updates, news)
+
     edit batches = updates.get_or_insert(batch.place, blank).batches
     batches.get_or_insert(batch.id, []).push_unique(batch.votes)
   }
 
-  if not returns.is_full { return updates }
+  if not news.is_full { return updates }
   for place, _ in @books.accounts {
+    invariant regroups(updates, news)
+
     if not updates.has(place) { updates[place] = Update { ..blank, counts: [Votes {}] } }
   }
 

@@ -1,7 +1,10 @@
 // The words that the claims about accounts are written in. None of this is ever run.
 import ./account { Account, Update }
+import ./books { Books }
 import ./change { Change, Part }
 import ./ledger { Place }
+import ./rules { has_batch, has_count }
+import ./snapshot { Batch, Count, Returns }
 import ./votes { Votes }
 
 // What has to be true of an account once it has taken in an update.
@@ -79,7 +82,7 @@ pub spec fn answer(
 ) -> Bool {
   opaque
   (every change in changes {
-    accounts.get(change.place) is some(was)
+    accounts.has(change.place)
       and updates.get(change.place) is some(update)
       and allows(update, change)
   })
@@ -176,5 +179,99 @@ pub proof fn settles(
   prove every id, _ in update.batches { calls_for(was, update, :batch(id)) }
   prove if update.is_full {
     every id, _ in counted.added { calls_for(was, update, :batch(id)) }
+  }
+}
+
+// The updates have all that the returns say, place by place. They have nothing else, but for the
+// empty count that full returns give to a place that they leave out.
+pub spec fn regroups(updates: Map<Place, Update>, news: Returns) -> Bool {
+  has_counts(updates, news.counts)
+    and has_batches(updates, news.batches)
+    and are_from(updates, news)
+}
+
+pub spec fn has_counts(updates: Map<Place, Update>, counts: [Count]) -> Bool {
+  every count in counts {
+    updates.get(count.place) is some(update) and update.counts.has(count.votes)
+  }
+}
+
+pub spec fn has_batches(updates: Map<Place, Update>, batches: [Batch]) -> Bool {
+  every batch in batches {
+    updates.get(batch.place) is some(update) and update.batches.has(batch.id)
+  }
+}
+
+pub spec fn are_from(updates: Map<Place, Update>, news: Returns) -> Bool {
+  every place, update in updates {
+    comes_from(update, news, place) and lists_no_empty_batch(update)
+  }
+}
+
+pub spec fn comes_from(update: Update, news: Returns, place: Place) -> Bool {
+  update.is_full == news.is_full
+    and (every sent in update.counts {
+      has_count(news, place, sent) or (news.is_full and sent.is_empty())
+    })
+    and every id, versions in update.batches {
+      every sent in versions { has_batch(news, place, id, sent) }
+    }
+}
+
+pub proof fn reflects_returns(
+  now: Books,
+  time: Moment,
+  updates: Map<Place, Update>,
+  news: Returns,
+) {
+  require regroups(updates, news), now.has_settled(time, updates)
+  require every place, _ in now.accounts {
+    if news.is_full { updates.has(place) }
+  }
+
+  claim rules.shows_newest_counts(now, time, news)
+  claim rules.counts_newest_batches(now, news)
+  claim rules.has_no_older_vote(now, news)
+
+  prove every count in news.counts { rules.shows_count(now, time, count) } by {
+    count_is_shown(
+      now.accounts[count.place],
+      updates[count.place],
+      count.votes,
+      now.ledger.votes_at(count.place),
+    )
+  }
+
+  prove every place, account in now.accounts {
+    if news.is_full { rules.has_only(account, news, place) }
+  } by {
+    nothing_older_is_left(account, updates[place], news, place)
+  }
+}
+
+proof fn count_is_shown(now: Account, update: Update, sent: Votes, shown: Votes) {
+  require has_newest(now, update), update.counts.has(sent), now.is_shown_as(shown)
+  claim every name: Text {
+    shown.figure(name) == if now.is_held() { none } else { sent.figure(name) }
+  }
+
+  prove now.added.is_empty() and (now.is_held() or now.count == sent)
+  prove every name: Text {
+    now.amount(name) == if now.is_held() { 0 } else { sent.amount(name) }
+  }
+
+  prove every name: Text {
+    now.has_figure(name) == (not now.is_held() and sent.figures.has(name))
+  }
+}
+
+proof fn nothing_older_is_left(now: Account, update: Update, news: Returns, place: Place) {
+  require news.is_full, is_settled(now, update), comes_from(update, news, place)
+  claim rules.has_only(now, news, place)
+
+  prove has_nothing_older(now, update)
+
+  if not now.is_held() and not now.count.is_empty() {
+    prove now.count == update.counts[0] and has_count(news, place, update.counts[0])
   }
 }

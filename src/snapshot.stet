@@ -39,7 +39,23 @@ pub data Returns {
   totals: List<Votes> = [],
 }
 
+// One of the things that returns can say, for claims.
+pub type Fact = full | count(Count) | batch(Batch) | totals(Votes)
+
+pub spec fn Returns.states(self, fact: Fact) -> Bool {
+  match fact {
+    :full => @is_full
+    :count(count) => @counts.has(count)
+    :batch(batch) => @batches.has(batch)
+    :totals(stated) => @totals.has(stated)
+  }
+}
+
 pub fn Returns.merge(edit self, take other: Returns) {
+  claim every fact: Fact {
+    @states(fact) == ((old self).states(fact) or (old other).states(fact))
+  }
+
   @is_full = @is_full or other.is_full
   @roster.add_all(other.roster)
   @counts.append(take other.counts)
