@@ -2,7 +2,7 @@
 import ./change { Change, Issue, Part, Verdict }
 import ./doubts
 import ./ledger { Place }
-import ./settling { allows, calls_for, lists_no_empty_batch, mentions }
+import ./settling { allows, calls_for, heeds_record, lists_no_empty_batch, mentions }
 import ./votes { Votes }
 
 // All that the snapshots of one time say about one place. More than one version of the count, or of
@@ -41,10 +41,27 @@ pub spec fn Account.has_since_count(self, id: Text) -> Bool {
   @added.has(id) or @sent_again.has(id)
 }
 
+// The batch is counted, or held.
+pub spec fn Account.knows(self, id: Text) -> Bool {
+  @added.has(id) or @covered.has(id) or any hold in @holds { hold.part == :batch(id) }
+}
+
+pub spec fn Account.in_batch(self, id: Text, name: Text) -> Int {
+  if @added.get(id) is some(batch) { batch.amount(name) } else { 0 }
+}
+
+pub spec fn Account.in_batches(self, name: Text) -> Int {
+  @added.values().sum(batch => batch.amount(name))
+}
+
+pub spec fn Account.has_added(self, id: Text, votes: Votes) -> Bool {
+  @added.has(id) and every name: Text { @in_batch(id, name) == votes.amount(name) }
+}
+
 // What ought to be published for a candidate: the count, and one version of each batch since.
 pub spec fn Account.amount(self, name: Text) -> Int {
   if @is_held() { return 0 }
-  @count.amount(name) + @added.values().sum(batch => batch.amount(name))
+  @count.amount(name) + @in_batches(name)
 }
 
 pub spec fn Account.has_figure(self, name: Text) -> Bool {
@@ -62,7 +79,7 @@ pub spec fn Account.is_shown_as(self, votes: Votes) -> Bool {
 // The last accepted count, with the batches since.
 pub fn Account.accepted(self) -> Votes {
   claim every name: Text {
-    result.amount(name) == @count.amount(name) + @added.values().sum(batch => batch.amount(name))
+    result.amount(name) == @count.amount(name) + @in_batches(name)
   }
 
   claim every name: Text {
@@ -91,7 +108,10 @@ pub fn Account.to_publish(self) -> Votes {
 
 pub fn Account.assess(self, time: Moment, update: Update) -> List<Change> {
   proved require lists_no_empty_batch(update)
-  claim every change in result { change.place == @place and allows(update, change) }
+  claim every change in result {
+    change.place == @place and allows(update, change) and heeds_record(self, update, change)
+  }
+
   claim every part: Part {
     if calls_for(self, update, part) { mentions(result, @place, part) }
   }
@@ -154,7 +174,10 @@ fn Account.listed_in(self, update: Update) -> Account {
 
 fn Account.assess_sent(self, time: Moment, update: Update) -> List<Change> {
   proved require lists_no_empty_batch(update)
-  claim every change in result { change.place == @place and allows(update, change) }
+  claim every change in result {
+    change.place == @place and allows(update, change) and heeds_record(self, update, change)
+  }
+
   claim if not update.counts.is_empty() { mentions(result, @place, :count) }
   claim every id, _ in update.batches { mentions(result, @place, :batch(id)) }
 
@@ -301,6 +324,12 @@ pub fn Account.apply_count(edit self, change: Change) {
     @added.is_empty() and (@is_held() or @count == change.sent)
   }
 
+  claim if not change.spares_batches and not change.sent.is_empty() {
+    every id: Text {
+      if (old @covered).has(id) or (old @added).has(id) { @covered.has(id) }
+    }
+  }
+
   if change.spares_batches { @withdraw_count(change) } else { @replace_count(change) }
   if change.verdict is :contradiction { @holds.push(change) }
 }
@@ -348,18 +377,33 @@ fn Account.forget_count(edit self) {
   for id, batch in replace(edit @sent_again, Map()) { @added[id] = batch }
 }
 
+pub spec fn Account.is_after_batch(self, was: Account, id: Text, change: Change) -> Bool {
+  @place == was.place
+    and identical(@count, was.count)
+    and @is_held() == was.is_held()
+    and (every other: Text {
+      other == id
+        or (identical(@added.get(other), was.added.get(other))
+          and @knows(other) == was.knows(other))
+    })
+    and (every other, _ in was.covered { @covered.has(other) })
+    and (if @added.get(id) is some(batch) {
+      identical(batch, change.sent)
+        and not batch.is_empty()
+        and (change.is_proposal() or was.added.has(id))
+    } else if change.verdict is :repeat {
+      not was.added.has(id) or change.sent.is_empty()
+    })
+    and (change.sent.is_empty() or @knows(id))
+    and (if change.verdict is :unchanged and not was.added.has(id) { @covered.has(id) })
+    and every name: Text {
+      @in_batches(name) - @in_batch(id, name) == was.in_batches(name) - was.in_batch(id, name)
+    }
+}
+
 pub fn Account.apply_batch(edit self, id: Text, change: Change) {
   proved require change.part == :batch(id)
-  claim identical(@count, old @count) and @is_held() == (old self).is_held()
-  claim every other: Text {
-    other == id or identical(@added.get(other), (old @added).get(other))
-  }
-
-  claim if @added.get(id) is some(batch) {
-    identical(batch, change.sent)
-      and not batch.is_empty()
-      and (change.is_proposal() or (old @added).has(id))
-  }
+  claim @is_after_batch(old self, id, change)
 
   @holds.retain(hold => hold.part != change.part or hold.time == change.time)
   if @covered.has(id) {

@@ -5,7 +5,7 @@ import ./change { Change, Part }
 import ./doubts
 import ./ledger { Entry, Ledger, Place }
 import ./referee
-import ./settling { answer, are_rulings_on, is_settled, lists_no_empty_batch, mentions }
+import ./settling { answer, are_rulings_on, follows, is_settled, lists_no_empty_batch, mentions }
 import ./votes { Votes }
 
 pub type Books {
@@ -237,9 +237,10 @@ fn assess(
   var changes = List<Change>()
   for place, update in updates {
     invariant every change in changes {
-      accounts.has(change.place)
+      accounts.get(change.place) is some(was)
         and updates.get(change.place) is some(own)
         and settling.allows(own, change)
+        and settling.heeds_record(was, own, change)
     }
 
     invariant every done, own in updates {
@@ -321,6 +322,7 @@ fn enter(
         and accounts.get(place) is some(now)
         and now.place == was.place
         and is_settled(now, update)
+        and follows(was, now, update)
     } else {
       identical(accounts.get(place), (old accounts).get(place))
     }
@@ -342,6 +344,12 @@ fn enter(
   }
 
   spec counted = accounts
+  prove every place, update in updates {
+    before.has(place) and settling.is_counted(before[place], counted[place], update)
+  } by {
+    prove mentions(changes, place, :count) == settling.calls_for(before[place], update, :count)
+  }
+
   for at, change in changes {
     invariant every place: Place { accounts.has(place) == before.has(place) }
     invariant every place, was in counted {
@@ -353,11 +361,42 @@ fn enter(
         }
     }
 
-    if change.part is :batch(id) { accounts[change.place].apply_batch(id, change) }
+    spec earlier = accounts
+    if change.part is :batch(id) {
+      accounts[change.place].apply_batch(id, change)
+      spec place = change.place
+      proof settling.takes_batch(
+        before[place],
+        counted[place],
+        earlier[place],
+        accounts[place],
+        updates[place],
+        changes,
+        at,
+        id,
+      )
+    }
+
+    prove every place, update in updates {
+      if place != change.place or change.part is :count {
+        settling.has_taken_batches(
+          counted[place],
+          accounts[place],
+          update,
+          place,
+          changes[..at + 1],
+        )
+      }
+    } by {
+      settling.skips_change(counted[place], accounts[place], update, place, changes, at)
+    }
   }
 
   prove every place, update in updates {
-    accounts.get(place) is some(now) and is_settled(now, update)
+    accounts.get(place) is some(now)
+      and now.place == before[place].place
+      and is_settled(now, update)
+      and follows(before[place], now, update)
   } by {
     settling.settles(before[place], counted[place], accounts[place], update, place, changes)
   }

@@ -31,8 +31,58 @@ pub spec fn has_nothing_older(now: Account, update: Update) -> Bool {
       and every id, _ in now.added { update.batches.has(id) })
 }
 
+// Each batch that was sent is on record. One that came with a count is part of it.
+pub spec fn has_on_record(now: Account, update: Update) -> Bool {
+  opaque
+  every id, versions in update.batches {
+    if not is_withdrawal(update.counts) and not is_withdrawal(versions) {
+      if update.counts.is_empty() { now.knows(id) } else { now.covered.has(id) }
+    }
+  }
+}
+
+pub spec fn is_withdrawal(versions: [Votes]) -> Bool {
+  any sent in versions { sent.is_empty() }
+}
+
 pub spec fn is_settled(now: Account, update: Update) -> Bool {
-  has_newest(now, update) and if update.is_full { has_nothing_older(now, update) }
+  has_newest(now, update)
+    and has_on_record(now, update)
+    and if update.is_full { has_nothing_older(now, update) }
+}
+
+// How it has to stand against what it was.
+
+pub spec fn follows(was: Account, now: Account, update: Update) -> Bool {
+  opaque
+  remembers(was, now, update)
+    and (if not update.replaces_count() { keeps_the_rest(was, now, update) })
+    and if is_all_repeats(was, update) {
+      every name: Text { now.amount(name) == was.amount(name) }
+    }
+}
+
+// Until a count is withdrawn it keeps its batches, and a new count takes in those that came since.
+pub spec fn remembers(was: Account, now: Account, update: Update) -> Bool {
+  every id: Text {
+    if update.counts.is_empty() {
+      if was.covered.has(id) and not update.is_full { now.covered.has(id) }
+    } else if (was.covered.has(id) or was.added.has(id)) and not is_withdrawal(update.counts) {
+      now.covered.has(id)
+    }
+  }
+}
+
+pub spec fn keeps_the_rest(was: Account, now: Account, update: Update) -> Bool {
+  identical(now.count, was.count) and now.is_held() == was.is_held() and every id: Text {
+    update.batches.has(id) or identical(now.added.get(id), was.added.get(id))
+  }
+}
+
+pub spec fn is_all_repeats(was: Account, update: Update) -> Bool {
+  not update.replaces_count() and every id, versions in update.batches {
+    was.covered.has(id) or (versions.size == 1 and was.has_added(id, versions[0]))
+  }
 }
 
 // What has to be true of the changes that take it there, whatever the totals make of them.
@@ -61,6 +111,16 @@ pub spec fn allows(update: Update, change: Change) -> Bool {
   }
 }
 
+// A batch that's on record isn't taken for a new one, nor a new one for an old one.
+pub spec fn heeds_record(was: Account, update: Update, change: Change) -> Bool {
+  :batch(id) = change.part else return true
+  if was.added.has(id) and is_all_repeats(was, update) { return change.verdict is :repeat }
+  update.counts.is_empty()
+    or was.added.has(id)
+    or was.covered.has(id)
+    or change.verdict is :unchanged
+}
+
 // The update has a say on this part.
 pub spec fn calls_for(was: Account, update: Update, part: Part) -> Bool {
   match part {
@@ -82,9 +142,10 @@ pub spec fn answer(
 ) -> Bool {
   opaque
   (every change in changes {
-    accounts.has(change.place)
+    accounts.get(change.place) is some(was)
       and updates.get(change.place) is some(update)
       and allows(update, change)
+      and heeds_record(was, update, change)
   })
     and every place, update in updates {
       accounts.get(place) is some(was) and every part: Part {
@@ -133,6 +194,7 @@ pub spec fn has_taken_count(was: Account, now: Account, update: Update) -> Bool 
   now.place == was.place
     and update.replaces_count()
     and has_sent_count(now, update)
+    and remembers(was, now, update)
     and if update.counts.is_empty() {
       (now.is_held() or now.count.is_empty()) and every id: Text {
         if now.has_since_count(id) { was.has_since_count(id) }
@@ -147,17 +209,92 @@ pub spec fn has_taken_batches(
   place: Place,
   done: [Change],
 ) -> Bool {
+  opaque
   now.place == was.place
     and identical(now.count, was.count)
     and now.is_held() == was.is_held()
     and (if not update.counts.is_empty() { now.added.is_empty() })
+    and (every id, _ in was.covered { now.covered.has(id) })
+    and (if is_all_repeats(was, update) { has_same_batches(was, now) })
     and every id: Text {
-      if not mentions(done, place, :batch(id)) {
+      if mentions(done, place, :batch(id)) {
+        has_taken_batch(now, update, id)
+      } else {
         identical(now.added.get(id), was.added.get(id))
-      } else if now.added.get(id) is some(batch) {
-        update.batches.get(id) is some(versions) and is_among(batch, versions)
       }
     }
+}
+
+pub spec fn has_same_batches(was: Account, now: Account) -> Bool {
+  (every name: Text { now.in_batches(name) == was.in_batches(name) }) and every id: Text {
+    every name: Text { now.in_batch(id, name) == was.in_batch(id, name) }
+  }
+}
+
+pub spec fn has_taken_batch(now: Account, update: Update, id: Text) -> Bool {
+  versions = update.batches.get(id) else return not now.added.has(id)
+  (if now.added.get(id) is some(batch) { is_among(batch, versions) })
+    and if not is_withdrawal(update.counts) and not is_withdrawal(versions) {
+      if update.counts.is_empty() { now.knows(id) } else { now.covered.has(id) }
+    }
+}
+
+// Where the counts leave an account.
+pub spec fn is_counted(was: Account, counted: Account, update: Update) -> Bool {
+  if update.replaces_count() {
+    has_taken_count(was, counted, update)
+  } else {
+    identical(counted, was)
+  }
+}
+
+pub proof fn takes_batch(
+  was: Account,
+  counted: Account,
+  before: Account,
+  after: Account,
+  update: Update,
+  changes: [Change],
+  at: Size,
+  id: Text,
+) {
+  require at < changes.size, changes[at].part == :batch(id)
+  require allows(update, changes[at]), heeds_record(was, update, changes[at])
+  require is_counted(was, counted, update), after.is_after_batch(before, id, changes[at])
+  require has_taken_batches(counted, before, update, changes[at].place, changes[..at])
+  claim has_taken_batches(counted, after, update, changes[at].place, changes[..at + 1])
+
+  spec change = changes[at]
+  prove every part: Part {
+    mentions(changes[..at + 1], change.place, part)
+      == (mentions(changes[..at], change.place, part) or part == change.part)
+  }
+
+  prove has_taken_batch(after, update, id)
+  prove every other: Text {
+    if other != id and has_taken_batch(before, update, other) {
+      has_taken_batch(after, update, other)
+    }
+  }
+
+  prove if is_all_repeats(counted, update) { has_same_batches(counted, after) }
+}
+
+pub proof fn skips_change(
+  counted: Account,
+  now: Account,
+  update: Update,
+  place: Place,
+  changes: [Change],
+  at: Size,
+) {
+  require at < changes.size, changes[at].place != place or changes[at].part is :count
+  require has_taken_batches(counted, now, update, place, changes[..at])
+  claim has_taken_batches(counted, now, update, place, changes[..at + 1])
+
+  prove every id: Text {
+    mentions(changes[..at + 1], place, :batch(id)) == mentions(changes[..at], place, :batch(id))
+  }
 }
 
 pub proof fn settles(
@@ -172,9 +309,12 @@ pub proof fn settles(
     if calls_for(was, update, part) { mentions(changes, place, part) }
   }
 
-  require if update.replaces_count() { has_taken_count(was, counted, update) }
-  require has_taken_batches(counted, now, update, place, changes)
-  claim is_settled(now, update)
+  require every change in changes {
+    if change.place == place { allows(update, change) }
+  }
+
+  require is_counted(was, counted, update), has_taken_batches(counted, now, update, place, changes)
+  claim now.place == was.place and is_settled(now, update) and follows(was, now, update)
 
   prove every id, _ in update.batches { calls_for(was, update, :batch(id)) }
   prove if update.is_full {
