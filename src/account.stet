@@ -25,6 +25,7 @@ pub type Account {
 }
   // No batch is both part of the count and added on top of it.
   claim every id, _ in @added { not @covered.has(id) }
+  claim every hold in @holds { hold.place == @place }
   claim every method { @place == old @place }
 
 pub fn Account.new(place: Place) -> Account { Account { place } }
@@ -39,6 +40,10 @@ pub spec fn Account.is_new(self) -> Bool {
 
 pub spec fn Account.has_since_count(self, id: Text) -> Bool {
   @added.has(id) or @sent_again.has(id)
+}
+
+pub spec fn Account.has_ruled_out_any(self) -> Bool {
+  any hold in @holds { hold.is_refuted }
 }
 
 // The batch is counted, or held.
@@ -289,6 +294,7 @@ pub fn Account.earlier_refutation(self, change: Change) -> Issue? {
 pub fn Account.awaiting_totals(self, update: Update) -> List<Change> {
   // Only what the totals ruled out is released, and never over a newer count.
   claim every hold in result { hold.is_refuted and update.counts.is_empty() }
+  claim result.is_empty() or @has_ruled_out_any()
 
   // While counts conflict, the place is no part of the sums, so totals can't confirm its batches.
   if @holds.any(hold => hold.part is :count and not hold.is_refuted) { return [] }
@@ -314,7 +320,7 @@ pub fn Account.effect_of(self, change: Change) -> Votes {
 }
 
 pub fn Account.apply_count(edit self, change: Change) {
-  proved require change.part is :count
+  proved require change.place == @place and change.part is :count
   claim @is_held() == (change.verdict is :contradiction)
   claim if change.spares_batches {
     (@is_held() or @count.is_empty()) and every id: Text {
@@ -355,6 +361,8 @@ fn Account.replace_count(edit self, change: Change) {
 
 // Accepts what was held. The batches that came after a held count stay.
 pub fn Account.release(edit self, change: Change) {
+  proved require change.place == @place
+
   if change.part is :batch(id) { return @apply_batch(id, change) }
   if not change.sent.fell_from(change.before) { @increases.push(change.sent.minus(change.before)) }
   @holds.retain(hold => hold.part is :batch(_))
@@ -402,7 +410,7 @@ pub spec fn Account.is_after_batch(self, was: Account, id: Text, change: Change)
 }
 
 pub fn Account.apply_batch(edit self, id: Text, change: Change) {
-  proved require change.part == :batch(id)
+  proved require change.place == @place and change.part == :batch(id)
   claim @is_after_batch(old self, id, change)
 
   @holds.retain(hold => hold.part != change.part or hold.time == change.time)

@@ -24,7 +24,11 @@ pub fn Audit.apply(edit self, take snapshots: List<Snapshot>) {
   spec merged = merge_by_race(old snapshots)
   claim every race: Race {
     if merged.get(race) is some(news) {
-      @races.get(race) is some(now) and rules.reflects(now.books, (old snapshots)[0].time, news)
+      @races.get(race) is some(now)
+        and rules.reflects(now.books, (old snapshots)[0].time, news)
+        and if (old @races).get(race) is some(was) {
+          rules.releases_only_by_totals(was.books, now.books, news)
+        }
     } else {
       identical(@races.get(race), (old @races).get(race))
     }
@@ -36,7 +40,11 @@ pub fn Audit.apply(edit self, take snapshots: List<Snapshot>) {
   for race, returns in by_race {
     invariant every other: Race {
       if by_race.get(other) is some(news) and not _rest.has(other) {
-        @races.get(other) is some(now) and rules.reflects(now.books, time, news)
+        @races.get(other) is some(now)
+          and rules.reflects(now.books, time, news)
+          and if (old @races).get(other) is some(was) {
+            rules.releases_only_by_totals(was.books, now.books, news)
+          }
       } else {
         identical(@races.get(other), (old @races).get(other))
       }

@@ -56,6 +56,17 @@ pub spec fn Books.has_settled(self, time: Moment, updates: Map<Place, Update>) -
   }
 }
 
+// The place has only taken in its own update, if it has one.
+pub spec fn Books.follows_at(self, place: Place, was: Books, updates: Map<Place, Update>) -> Bool {
+  update = updates.get(place) else return @is_unchanged_at(place, was)
+  earlier = was.accounts.get(place) else return true
+  @accounts.get(place) is some(now) and follows(earlier, now, update)
+}
+
+pub spec fn Books.awaits_totals(self, place: Place) -> Bool {
+  @accounts.get(place) is some(account) and account.has_ruled_out_any()
+}
+
 // Takes in all that the snapshots of this time say, and returns what it made of each part.
 // `agreed_at` is the last time that the county's totals agreed.
 pub fn Books.settle(
@@ -73,9 +84,11 @@ pub fn Books.settle(
     @accounts.has(place) == ((old @accounts).has(place) or updates.has(place))
   }
 
-  // Only totals that agree exactly can change a place that the snapshots don't mention.
-  claim @agree_with(statements)
-    or every place: Place { updates.has(place) or @is_unchanged_at(place, old self) }
+  // A release needs a hold that totals made, and totals that then agree exactly.
+  claim every place: Place {
+    @follows_at(place, old self, updates)
+      or ((old self).awaits_totals(place) and @agree_with(statements))
+  }
 
   @open_accounts(updates)
   releases = if statements.is_empty() { [] } else { @releases(time, updates, agreed_at) }
@@ -112,7 +125,7 @@ fn Books.settle_alone(
   proved require @is_before(time)
   proved require every _, update in updates { lists_no_empty_batch(update) }
   claim @as_of == time and @has_settled(time, updates)
-  claim every place: Place { updates.has(place) or @is_unchanged_at(place, old self) }
+  claim every place: Place { @follows_at(place, old self, updates) }
 
   var changes = assess(@accounts, time, updates)
   spec proposed = changes
@@ -131,6 +144,8 @@ fn Books.releases(
   updates: Map<Place, Update>,
   agreed_at: Moment?,
 ) -> List<Change> {
+  claim every release in result { @awaits_totals(release.place) }
+
   var releases = List<Change>()
   for place, account in @accounts {
     if account.holds.is_empty() { continue }
@@ -162,6 +177,12 @@ fn Books.try_releases(
 
   claim every place: Place { @accounts.has(place) == (old @accounts).has(place) }
 
+  claim if result is not none {
+    every place: Place {
+      @follows_at(place, old self, updates) or any release in releases { release.place == place }
+    }
+  }
+
   var trial = released_copies(@accounts, updates, releases)
   var changes = assess(trial, time, updates)
   spec proposed = changes
@@ -184,9 +205,13 @@ fn released_copies(
   updates: Map<Place, Update>,
   releases: [Change],
 ) -> Map<Place, Account> {
+  proved require every place, account in accounts { account.place == place }
   claim every place, _ in updates { result.has(place) }
   claim every place, account in result {
-    accounts.get(place) is some(was) and account.place == was.place
+    accounts.get(place) is some(was)
+      and account.place == was.place
+      and ((updates.has(place) and identical(account, was))
+        or any release in releases { release.place == place })
   }
 
   var copies = Map<Place, Account>()
@@ -316,6 +341,7 @@ fn enter(
   changes: [Change],
 ) {
   proved require answer(changes, accounts, updates)
+  proved require every place, account in accounts { account.place == place }
   claim every place: Place {
     if updates.get(place) is some(update) {
       (old accounts).get(place) is some(was)

@@ -4,7 +4,7 @@ import ./books { Books }
 import ./change { Change, Verdict }
 import ./ledger { Place }
 import ./rules
-import ./settling { are_from, has_batches, has_counts, regroups }
+import ./settling { has_batches, has_counts, regroups, was_sent }
 import ./snapshot { Returns, Roster }
 import ./totals { Mismatch }
 import ./votes { Votes }
@@ -41,12 +41,14 @@ pub fn Canvass.is_open(self, hold: Change) -> Bool { hold.is_open(@agreed_at) }
 pub fn Canvass.apply(edit self, time: Moment, news: Returns) {
   proved require @books.is_before(time)
   claim @books.as_of == time and rules.reflects(@books, time, news)
+  claim rules.releases_only_by_totals(old @books, @books, news)
 
   updates = @updates_by_place(news)
   held = updates.keys().filter(place => @books.is_held(place))
   var round = Round { time }
   changes = @books.settle(time, updates, news.totals, @agreed_at)
   proof settling.reflects_returns(@books, time, updates, news)
+  proof settling.follows_returns(old @books, @books, updates, news)
   for change in take changes {
     round.verdicts.increment(change.verdict)
     if change.issue is not none { @findings.push(change) }
@@ -96,15 +98,18 @@ fn Canvass.updates_by_place(self, news: Returns) -> Map<Place, Update> {
   blank = Update { is_full: news.is_full }
   var updates = Map<Place, Update>()
   for at, count in news.counts {
-    invariant has_counts(updates, news.counts[..at]) and are_from(updates, news)
+    invariant has_counts(updates, news.counts[..at])
+    invariant every place, update in updates { was_sent(update, news, place) }
 
+    prove rules.has_count(news, count.place, count.votes)
     updates.get_or_insert(count.place, blank).counts.push_unique(count.votes)
   }
 
   for at, batch in news.batches {
     invariant has_counts(updates, news.counts) and has_batches(updates, news.batches[..at])
-    invariant are_from(updates, news)
+    invariant every place, update in updates { was_sent(update, news, place) }
 
+    prove rules.has_batch(news, batch.place, batch.id, batch.votes)
     edit batches = updates.get_or_insert(batch.place, blank).batches
     batches.get_or_insert(batch.id, []).push_unique(batch.votes)
   }

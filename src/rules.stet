@@ -3,7 +3,7 @@
 import ./account { Account }
 import ./books { Books }
 import ./ledger { Place }
-import ./snapshot { Count, Returns }
+import ./snapshot { Batch, Count, Returns }
 import ./votes { Votes }
 
 pub spec fn has_count(news: Returns, place: Place, votes: Votes) -> Bool {
@@ -57,8 +57,86 @@ pub spec fn has_only(account: Account, news: Returns, place: Place) -> Bool {
   }
 }
 
+pub spec fn counts_at(news: Returns, place: Place) -> Bool {
+  any count in news.counts { count.place == place }
+}
+
+// Rule 4. A batch that was sent is on record. If a count came with it, it's part of that count.
+pub spec fn has_batches_on_record(now: Books, news: Returns) -> Bool {
+  opaque
+  every batch in news.batches {
+    now.accounts.get(batch.place) is some(account)
+      and account.knows(batch.id)
+      and if counts_at(news, batch.place) { account.covered.has(batch.id) }
+  }
+}
+
 pub spec fn reflects(now: Books, time: Moment, news: Returns) -> Bool {
   shows_newest_counts(now, time, news)
     and counts_newest_batches(now, news)
     and has_no_older_vote(now, news)
+    and has_batches_on_record(now, news)
+}
+
+// Rule 4. A batch stays part of the count through partial returns, and a new count takes in them
+// all.
+pub spec fn remembers_batches(was: Account, now: Account, news: Returns, place: Place) -> Bool {
+  every id: Text {
+    if counts_at(news, place) {
+      if was.covered.has(id) or was.added.has(id) { now.covered.has(id) }
+    } else if was.covered.has(id) and not news.is_full {
+      now.covered.has(id)
+    }
+  }
+}
+
+// The batch is part of the count, or was added with these amounts and comes in only one version.
+pub spec fn is_counted_already(was: Account, news: Returns, batch: Batch) -> Bool {
+  was.covered.has(batch.id)
+    or (was.has_added(batch.id, batch.votes) and every other in news.batches {
+      if other.place == batch.place and other.id == batch.id { other.votes == batch.votes }
+    })
+}
+
+// Rule 4. Sending those again doesn't change what's published for the place.
+pub spec fn ignores_repeats(was: Books, now: Books, news: Returns, place: Place) -> Bool {
+  account = was.accounts.get(place) else return true
+  if not news.is_full
+      and not counts_at(news, place)
+      and (every batch in news.batches {
+        if batch.place == place { is_counted_already(account, news, batch) }
+      }) {
+    every name: Text {
+      now.ledger.amount_at(place, name) == was.ledger.amount_at(place, name)
+    }
+  }
+}
+
+// Partial returns change only what they mention. So a held count stays held, and a held batch out.
+pub spec fn keeps_the_unmentioned(was: Account, now: Account, news: Returns, place: Place) -> Bool {
+  if not news.is_full and not counts_at(news, place) {
+    identical(now.count, was.count) and now.is_held() == was.is_held() and every id: Text {
+      identical(now.added.get(id), was.added.get(id))
+        or any batch in news.batches { batch.place == place and batch.id == id }
+    }
+  }
+}
+
+pub spec fn only_takes_in(was: Books, now: Books, news: Returns, place: Place) -> Bool {
+  opaque
+  earlier = was.accounts.get(place) else return true
+  now.accounts.get(place) is some(account)
+    and remembers_batches(earlier, account, news, place)
+    and ignores_repeats(was, now, news, place)
+    and keeps_the_unmentioned(earlier, account, news, place)
+}
+
+// Rule 9. The one exception to those is a release. That needs a hold that totals made, and new
+// totals that are exactly what's then published.
+pub spec fn releases_only_by_totals(was: Books, now: Books, news: Returns) -> Bool {
+  opaque
+  every place: Place {
+    only_takes_in(was, now, news, place)
+      or (was.awaits_totals(place) and now.agree_with(news.totals))
+  }
 }

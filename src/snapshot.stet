@@ -24,10 +24,10 @@ pub fn Roster.add_all(edit self, other: Roster) {
 }
 
 // Everything counted at a place so far.
-pub data Count { place: Place, votes: Votes }
+pub data Count { place: Place, votes: Votes } where not votes.is_empty()
 
 // Ballots to add to a place's count. Its id only has to be unique at that place.
-pub data Batch { place: Place, id: Text, votes: Votes }
+pub data Batch { place: Place, id: Text, votes: Votes } where not votes.is_empty()
 
 // What a snapshot says about one race. Full returns name every place that has reported.
 pub data Returns {
