@@ -2,7 +2,9 @@
 import ./change { Change, Issue, Part, Verdict }
 import ./doubts
 import ./ledger { Place }
-import ./settling { allows, calls_for, heeds_record, lists_no_empty_batch, mentions }
+import ./settling {
+  allows, calls_for, heeds_record, is_conflict_if_any, lists_no_empty_batch, mentions,
+}
 import ./votes { Votes }
 
 // All that the snapshots of one time say about one place. More than one version of the count, or of
@@ -25,7 +27,7 @@ pub type Account {
 }
   // No batch is both part of the count and added on top of it.
   claim every id, _ in @added { not @covered.has(id) }
-  claim every hold in @holds { hold.place == @place }
+  claim every hold in @holds { hold.place == @place and hold.issue is not none }
   claim every method { @place == old @place }
 
 pub fn Account.new(place: Place) -> Account { Account { place } }
@@ -44,6 +46,17 @@ pub spec fn Account.has_since_count(self, id: Text) -> Bool {
 
 pub spec fn Account.has_ruled_out_any(self) -> Bool {
   any hold in @holds { hold.is_refuted }
+}
+
+// The totals have ruled out a count with these amounts, and it's still held.
+pub spec fn Account.has_ruled_out(self, sent: Votes) -> Bool {
+  opaque
+  any hold in @holds {
+    hold.is_refuted
+      and hold.part is :count
+      and hold.sent.is_empty() == sent.is_empty()
+      and every name: Text { hold.sent.amount(name) == sent.amount(name) }
+  }
 }
 
 // The batch is counted, or held.
@@ -117,6 +130,7 @@ pub fn Account.assess(self, time: Moment, update: Update) -> List<Change> {
     change.place == @place and allows(update, change) and heeds_record(self, update, change)
   }
 
+  claim every change in result { is_conflict_if_any(update, change) }
   claim every part: Part {
     if calls_for(self, update, part) { mentions(result, @place, part) }
   }
@@ -132,6 +146,7 @@ pub fn Account.assess(self, time: Moment, update: Update) -> List<Change> {
 fn Account.withdrawals(self, time: Moment, update: Update) -> List<Change> {
   proved require update.is_full and update.counts.is_empty()
   claim every change in result { change.place == @place and allows(update, change) }
+  claim every change in result { is_conflict_if_any(update, change) }
   claim mentions(result, @place, :count)
   claim every id: Text {
     if @has_since_count(id) and not update.batches.has(id) { mentions(result, @place, :batch(id)) }
@@ -183,6 +198,7 @@ fn Account.assess_sent(self, time: Moment, update: Update) -> List<Change> {
     change.place == @place and allows(update, change) and heeds_record(self, update, change)
   }
 
+  claim every change in result { is_conflict_if_any(update, change) }
   claim if not update.counts.is_empty() { mentions(result, @place, :count) }
   claim every id, _ in update.batches { mentions(result, @place, :batch(id)) }
 
@@ -208,7 +224,8 @@ fn Account.assess_sent(self, time: Moment, update: Update) -> List<Change> {
 }
 
 fn Account.judge_count(self, before: Votes, sent: Votes, update: Update) -> (Verdict, Issue?) {
-  claim (result.0 is :contradiction) == (update.counts.size > 1)
+  claim (result.0 is :contradiction) == (update.counts.size > 1) and result.0 is not :repeat
+  claim result.0 is :unchanged | :new_count or result.1 is not none
 
   // No figure falls unremarked.
   claim every name: Text {
@@ -249,6 +266,7 @@ fn Account.judge_batch(self, id: Str, sent: Votes, update: Update) -> (Verdict, 
   // An id that has been counted is never taken for new votes.
   claim if @added.has(id) or @covered.has(id) { result.0 is not :new_count }
   claim if not update.counts.is_empty() { result.0 is not :new_count | :correction }
+  claim result.0 is :unchanged | :new_count or result.1 is not none
 
   // A count includes the batches that have its time, and all the earlier ones.
   is_covered = @covered.has(id) or not update.counts.is_empty()
@@ -274,6 +292,9 @@ fn Account.judge_batch(self, id: Str, sent: Votes, update: Update) -> (Verdict, 
 // dropping a 0 doesn't make them others.
 pub fn Account.earlier_refutation(self, change: Change) -> Issue? {
   claim if result is not none { change.is_proposal() or change.part is :count }
+  claim if change.part is :count and change.verdict is not :contradiction | :repeat {
+    (result is not none) == @has_ruled_out(change.sent)
+  }
 
   // Even an unchanged count would end its hold.
   if not change.is_proposal() and not (change.part is :count and change.verdict is :unchanged) {
@@ -320,7 +341,7 @@ pub fn Account.effect_of(self, change: Change) -> Votes {
 }
 
 pub fn Account.apply_count(edit self, change: Change) {
-  proved require change.place == @place and change.part is :count
+  proved require change.place == @place and change.has_reason() and change.part is :count
   claim @is_held() == (change.verdict is :contradiction)
   claim if change.spares_batches {
     (@is_held() or @count.is_empty()) and every id: Text {
@@ -361,7 +382,7 @@ fn Account.replace_count(edit self, change: Change) {
 
 // Accepts what was held. The batches that came after a held count stay.
 pub fn Account.release(edit self, change: Change) {
-  proved require change.place == @place
+  proved require change.place == @place and change.has_reason()
 
   if change.part is :batch(id) { return @apply_batch(id, change) }
   if not change.sent.fell_from(change.before) { @increases.push(change.sent.minus(change.before)) }
@@ -410,7 +431,7 @@ pub spec fn Account.is_after_batch(self, was: Account, id: Text, change: Change)
 }
 
 pub fn Account.apply_batch(edit self, id: Text, change: Change) {
-  proved require change.place == @place and change.part == :batch(id)
+  proved require change.place == @place and change.has_reason() and change.part == :batch(id)
   claim @is_after_batch(old self, id, change)
 
   @holds.retain(hold => hold.part != change.part or hold.time == change.time)

@@ -24,11 +24,7 @@ pub fn Audit.apply(edit self, take snapshots: List<Snapshot>) {
   spec merged = merge_by_race(old snapshots)
   claim every race: Race {
     if merged.get(race) is some(news) {
-      @races.get(race) is some(now)
-        and rules.reflects(now.books, (old snapshots)[0].time, news)
-        and if (old @races).get(race) is some(was) {
-          rules.releases_only_by_totals(was.books, now.books, news)
-        }
+      has_taken_in(old @races, @races, race, (old snapshots)[0].time, news)
     } else {
       identical(@races.get(race), (old @races).get(race))
     }
@@ -40,11 +36,7 @@ pub fn Audit.apply(edit self, take snapshots: List<Snapshot>) {
   for race, returns in by_race {
     invariant every other: Race {
       if by_race.get(other) is some(news) and not _rest.has(other) {
-        @races.get(other) is some(now)
-          and rules.reflects(now.books, time, news)
-          and if (old @races).get(other) is some(was) {
-            rules.releases_only_by_totals(was.books, now.books, news)
-          }
+        has_taken_in(old @races, @races, other, time, news)
       } else {
         identical(@races.get(other), (old @races).get(other))
       }
@@ -56,6 +48,17 @@ pub fn Audit.apply(edit self, take snapshots: List<Snapshot>) {
 
     @races.get_or_insert(race, Canvass.new()).apply(time, returns)
   }
+}
+
+spec fn has_taken_in(
+  was: Map<Race, Canvass>,
+  now: Map<Race, Canvass>,
+  race: Race,
+  time: Moment,
+  news: Returns,
+) -> Bool {
+  now.get(race) is some(canvass)
+    and rules.are_kept((was.get(race) else Canvass.new()).books, canvass.books, time, news)
 }
 
 fn merge_by_race(take snapshots: List<Snapshot>) -> Map<Race, Returns> {

@@ -67,6 +67,19 @@ pub spec fn Books.awaits_totals(self, place: Place) -> Bool {
   @accounts.get(place) is some(account) and account.has_ruled_out_any()
 }
 
+pub spec fn Books.has_ruled_out(self, place: Place, sent: Votes) -> Bool {
+  @accounts.get(place) is some(account) and account.has_ruled_out(sent)
+}
+
+// A count is held just if it conflicts with another, or was ruled out before.
+pub spec fn Books.holds_nothing_new(self, was: Books, updates: Map<Place, Update>) -> Bool {
+  every place, update in updates {
+    if update.counts.first() is some(sent) {
+      @is_held(place) == (update.counts.size > 1 or was.has_ruled_out(place, sent))
+    }
+  }
+}
+
 // Takes in all that the snapshots of this time say, and returns what it made of each part.
 // `agreed_at` is the last time that the county's totals agreed.
 pub fn Books.settle(
@@ -83,6 +96,8 @@ pub fn Books.settle(
   claim every place: Place {
     @accounts.has(place) == ((old @accounts).has(place) or updates.has(place))
   }
+
+  claim if statements.is_empty() { @holds_nothing_new(old self, updates) }
 
   // A release needs a hold that totals made, and totals that then agree exactly.
   claim every place: Place {
@@ -126,6 +141,7 @@ fn Books.settle_alone(
   proved require every _, update in updates { lists_no_empty_batch(update) }
   claim @as_of == time and @has_settled(time, updates)
   claim every place: Place { @follows_at(place, old self, updates) }
+  claim if statements.is_empty() { @holds_nothing_new(old self, updates) }
 
   var changes = assess(@accounts, time, updates)
   spec proposed = changes
@@ -144,7 +160,7 @@ fn Books.releases(
   updates: Map<Place, Update>,
   agreed_at: Moment?,
 ) -> List<Change> {
-  claim every release in result { @awaits_totals(release.place) }
+  claim every release in result { @awaits_totals(release.place) and release.has_reason() }
 
   var releases = List<Change>()
   for place, account in @accounts {
@@ -167,7 +183,7 @@ fn Books.try_releases(
   statements: [Votes],
 ) -> List<Change>? {
   proved require @is_before(time)
-  proved require not statements.is_empty()
+  proved require not statements.is_empty() and every release in releases { release.has_reason() }
   proved require every _, update in updates { lists_no_empty_batch(update) }
   claim if result is none {
     identical(self, old self)
@@ -206,6 +222,7 @@ fn released_copies(
   releases: [Change],
 ) -> Map<Place, Account> {
   proved require every place, account in accounts { account.place == place }
+  proved require every release in releases { release.has_reason() }
   claim every place, _ in updates { result.has(place) }
   claim every place, account in result {
     accounts.get(place) is some(was)
@@ -258,6 +275,9 @@ fn assess(
   proved require every place, account in accounts { account.place == place }
   proved require every _, update in updates { lists_no_empty_batch(update) }
   claim answer(result, accounts, updates)
+  claim every change in result {
+    updates.get(change.place) is some(update) and settling.is_conflict_if_any(update, change)
+  }
 
   var changes = List<Change>()
   for place, update in updates {
@@ -266,6 +286,7 @@ fn assess(
         and updates.get(change.place) is some(own)
         and settling.allows(own, change)
         and settling.heeds_record(was, own, change)
+        and settling.is_conflict_if_any(own, change)
     }
 
     invariant every done, own in updates {
@@ -292,6 +313,15 @@ fn weigh_against_totals(
 ) {
   claim are_rulings_on(changes, old changes)
 
+  claim every at, was in old changes {
+    if statements.is_empty()
+        and was.part is :count
+        and was.verdict is not :contradiction | :repeat {
+      (changes[at].verdict is :contradiction)
+        == (accounts.get(was.place) is some(account) and account.has_ruled_out(was.sent))
+    }
+  }
+
   if not changes.any(each => each.is_proposal() or accounts[each.place].is_held()) { return }
 
   // Totals that disagree with each other can't decide anything.
@@ -307,9 +337,22 @@ fn weigh_against_totals(
   // Sending the same figures again doesn't get them past a hold. Only totals that agree do.
   var resent = List<Int>()
   for index, edit each_change in changes {
+    invariant are_rulings_on(changes, old changes)
+    invariant every at, was in old changes {
+      changes[at].verdict == was.verdict and (at < index or identical(changes[at], was))
+    }
+
     invariant every at in resent {
-      0 <= at < changes.size
+      0 <= at < index
+        and changes[at].issue is not none
         and ((old changes)[at].is_proposal() or (old changes)[at].part is :count)
+    }
+
+    invariant every at, was in old changes {
+      if at < index and was.part is :count and was.verdict is not :contradiction | :repeat {
+        resent.has(at)
+          == (accounts.get(was.place) is some(account) and account.has_ruled_out(was.sent))
+      }
     }
 
     each_change.issue = accounts[each_change.place].earlier_refutation(each_change) else continue
@@ -317,8 +360,14 @@ fn weigh_against_totals(
   }
 
   if excess is some(amounts) { referee.refute(edit changes, amounts) }
-  for index in resent {
+  spec weighed = changes
+  for done, index in resent {
     invariant are_rulings_on(changes, old changes)
+    invariant every at in resent { changes[at].issue is not none }
+    invariant every at, was in weighed {
+      (changes[at].verdict is :contradiction)
+        == (was.verdict is :contradiction or resent[..done].has(at))
+    }
 
     changes[index].refute()
   }
@@ -354,13 +403,21 @@ fn enter(
     }
   }
 
+  claim every place, update in updates {
+    if update.replaces_count() {
+      accounts.get(place) is some(now) and settling.is_held_by(now, place, changes)
+    }
+  }
+
   spec before = accounts
   for at, change in changes {
     invariant every place: Place { accounts.has(place) == before.has(place) }
     invariant every place, was in before {
       accounts.get(place) is some(now)
         and if mentions(changes[..at], place, :count) {
-          updates.get(place) is some(update) and settling.has_taken_count(was, now, update)
+          updates.get(place) is some(update)
+            and settling.has_taken_count(was, now, update)
+            and settling.is_held_by(now, place, changes)
         } else {
           identical(now, was)
         }

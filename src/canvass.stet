@@ -40,8 +40,7 @@ pub fn Canvass.is_open(self, hold: Change) -> Bool { hold.is_open(@agreed_at) }
 // `news` has all that the snapshots of this time say about the race.
 pub fn Canvass.apply(edit self, time: Moment, news: Returns) {
   proved require @books.is_before(time)
-  claim @books.as_of == time and rules.reflects(@books, time, news)
-  claim rules.releases_only_by_totals(old @books, @books, news)
+  claim @books.as_of == time and rules.are_kept(old @books, @books, time, news)
 
   updates = @updates_by_place(news)
   held = updates.keys().filter(place => @books.is_held(place))
@@ -49,6 +48,7 @@ pub fn Canvass.apply(edit self, time: Moment, news: Returns) {
   changes = @books.settle(time, updates, news.totals, @agreed_at)
   proof settling.reflects_returns(@books, time, updates, news)
   proof settling.follows_returns(old @books, @books, updates, news)
+  proof settling.holds_follow_returns(old @books, @books, updates, news)
   for change in take changes {
     round.verdicts.increment(change.verdict)
     if change.issue is not none { @findings.push(change) }

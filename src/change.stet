@@ -58,6 +58,11 @@ pub data Change {
 // Whether applying it would alter the place's figures.
 pub fn Change.is_proposal(self) -> Bool { @verdict is :new_count | :correction }
 
+// Only a change with an issue gets a line in the log, so all but the harmless ones need one.
+pub spec fn Change.has_reason(self) -> Bool {
+  @verdict is :unchanged | :new_count or @issue is not none
+}
+
 // A batch that was left out is no longer urgent once the county's totals agree without it.
 pub fn Change.is_open(self, agreed_at: Moment?) -> Bool {
   @part is :count or not (agreed_at is some(time) and time >= @time)

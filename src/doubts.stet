@@ -31,6 +31,11 @@ pub fn is_same_increase(increase: Votes, earlier: Votes) -> Bool {
 pub fn mark_swapped_methods(edit changes: [Change]) {
   claim are_rulings_on(changes, old changes)
 
+  // A guess holds nothing back.
+  claim every at in 0..changes.size {
+    (changes[at].verdict is :contradiction) == ((old changes)[at].verdict is :contradiction)
+  }
+
   var by_precinct = Map<Text, List<Int>>()
   for index, each_change in changes {
     invariant every _, indexes in by_precinct {

@@ -39,7 +39,7 @@ pub fn refute(edit changes: [Change], excess: Votes) {
 
 // How many votes too many the change brings, if its issue really is a mistake.
 fn suspected_excess(proposed: Change) -> Votes {
-  claim proposed.is_proposal() or result.is_zero()
+  claim (proposed.is_proposal() and proposed.issue is not none) or result.is_zero()
 
   if not proposed.is_proposal() { return Votes {} }
   match proposed.issue else return Votes {} {

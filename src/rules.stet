@@ -140,3 +140,26 @@ pub spec fn releases_only_by_totals(was: Books, now: Books, news: Returns) -> Bo
       or (was.awaits_totals(place) and now.agree_with(news.totals))
   }
 }
+
+pub spec fn is_in_conflict(news: Returns, count: Count) -> Bool {
+  any other in news.counts { other.place == count.place and other.votes != count.votes }
+}
+
+// Rule 9. Without totals, a count that was ruled out stays held. Any other is published, unless it
+// conflicts with one of the same time.
+pub spec fn holds_nothing_new(was: Books, now: Books, news: Returns) -> Bool {
+  opaque
+  every count in news.counts {
+    if news.totals.is_empty() {
+      now.is_held(count.place)
+        == (was.has_ruled_out(count.place, count.votes) or is_in_conflict(news, count))
+    }
+  }
+}
+
+// All of the above.
+pub spec fn are_kept(was: Books, now: Books, time: Moment, news: Returns) -> Bool {
+  reflects(now, time, news)
+    and releases_only_by_totals(was, now, news)
+    and holds_nothing_new(was, now, news)
+}

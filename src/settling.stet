@@ -97,7 +97,7 @@ pub spec fn lists_no_empty_batch(update: Update) -> Bool {
 
 // The change has the update's own figures, or withdraws what a full snapshot leaves out.
 pub spec fn allows(update: Update, change: Change) -> Bool {
-  match change.part {
+  change.has_reason() and match change.part {
     :count if update.counts.is_empty() => update.is_full and change.spares_batches
     :count => not change.spares_batches
       and is_among(change.sent, update.counts)
@@ -119,6 +119,13 @@ pub spec fn heeds_record(was: Account, update: Update, change: Change) -> Bool {
     or was.added.has(id)
     or was.covered.has(id)
     or change.verdict is :unchanged
+}
+
+// Before the totals have their say, only a conflict makes a count a contradiction.
+pub spec fn is_conflict_if_any(update: Update, change: Change) -> Bool {
+  if change.part is :count {
+    (change.verdict is :contradiction) == (update.counts.size > 1) and change.verdict is not :repeat
+  }
 }
 
 // The update has a say on this part.
@@ -162,6 +169,7 @@ pub spec fn is_ruling_on(change: Change, earlier: Change) -> Bool {
     and identical(change.sent, earlier.sent)
     and identical(change.before, earlier.before)
     and change.spares_batches == earlier.spares_batches
+    and (change.issue is not none or identical(change, earlier))
     and (change.verdict == earlier.verdict
       or (change.verdict is :correction and earlier.is_proposal())
       or (change.verdict is :contradiction and (earlier.is_proposal() or earlier.part is :count)))
@@ -237,6 +245,15 @@ pub spec fn has_taken_batch(now: Account, update: Update, id: Text) -> Bool {
     and if not is_withdrawal(update.counts) and not is_withdrawal(versions) {
       if update.counts.is_empty() { now.knows(id) } else { now.covered.has(id) }
     }
+}
+
+// Whether the account is held goes by the verdict on one of its counts.
+pub spec fn is_held_by(now: Account, place: Place, changes: [Change]) -> Bool {
+  any change in changes {
+    change.place == place
+      and change.part is :count
+      and now.is_held() == (change.verdict is :contradiction)
+  }
 }
 
 // Where the counts leave an account.
@@ -499,5 +516,31 @@ proof fn follows_returns_at(
     }
 
     prove is_all_repeats(earlier, update)
+  }
+}
+
+pub proof fn holds_follow_returns(
+  was: Books,
+  now: Books,
+  updates: Map<Place, Update>,
+  news: Returns,
+) {
+  require regroups(updates, news), if news.totals.is_empty() { now.holds_nothing_new(was, updates) }
+  claim rules.holds_nothing_new(was, now, news)
+
+  prove every count in news.counts {
+    update = updates[count.place]
+    rules.is_in_conflict(news, count) == (update.counts.size > 1)
+      and (update.counts.size > 1
+        or was.has_ruled_out(count.place, update.counts[0])
+          == was.has_ruled_out(count.place, count.votes))
+  } by {
+    spec update = updates[count.place]
+    prove was_sent(update, news, count.place)
+    prove has_count(news, count.place, update.counts[0])
+    prove if update.counts.size > 1 { has_count(news, count.place, update.counts[1]) }
+    prove if update.counts.size == 1 {
+      every name: Text { update.counts[0].amount(name) == count.votes.amount(name) }
+    }
   }
 }
