@@ -4,6 +4,7 @@ import ./audit { Audit }
 import ./canvass { Agreement, Canvass }
 import ./ledger { Place }
 import ./sheet
+import ./snapshot { Race }
 import ./votes { Votes }
 
 table Status   | label: Str {
@@ -19,64 +20,160 @@ table agreement_cell(agreement: Agreement) -> Str {
   :differs(_) => "differ"
 }
 
+type Row = List<Text>
+
 pub fn counties(audit: Audit) -> Text {
-  var out = sheet.with_header(
-    "contest,county,precincts,precincts_reporting,stated_totals,candidate,votes,percent"
-  )
-
-  for race in audit.sorted_races() {
-    canvass = audit.races[race]
-    names = canvass.roster.precincts
-    reporting = names.count(name => not canvass.books.ledger.precinct_total(name).is_empty())
-    stated = agreement_cell(canvass.agreement)
-    area: List<Text> = [race.contest, race.county, "{names.size}", "{reporting}", stated]
-    write_rows(
-      edit out,
-      area,
-      sorted(canvass.roster.candidates),
-      canvass.books.ledger.county_total(),
-    )
-  }
-
-  out.take_text()
+  columns = "contest,county,precincts,precincts_reporting,stated_totals,candidate,votes,percent"
+  write(audit, columns, county_rows)
 }
 
 pub fn precincts(audit: Audit) -> Text {
-  var out = sheet.with_header("contest,county,precinct,status,candidate,votes,percent")
+  write(audit, "contest,county,precinct,status,candidate,votes,percent", precinct_rows)
+}
+
+pub fn methods(audit: Audit) -> Text {
+  write(audit, "contest,county,precinct,method,status,as_of,candidate,votes,percent", method_rows)
+}
+
+fn write(audit: Audit, columns: Str, rows_of: fn(Race, Canvass) -> List<Row>) -> Text {
+  var out = sheet.with_header(columns)
   for race in audit.sorted_races() {
-    canvass = audit.races[race]
-    candidates = sorted(canvass.roster.candidates)
-    for precinct in sorted(canvass.roster.precincts) {
-      status = precinct_status(canvass, precinct)
-      area: List<Text> = [race.contest, race.county, precinct, status.label]
-      write_rows(edit out, area, candidates, canvass.books.ledger.precinct_total(precinct))
-    }
+    for row in rows_of(race, audit.races[race]) { out.write_row(row) }
   }
 
   out.take_text()
 }
 
-pub fn methods(audit: Audit) -> Text {
-  var out = sheet.with_header("contest,county,precinct,method,status,as_of,candidate,votes,percent")
-  for race in audit.sorted_races() {
-    canvass = audit.races[race]
-    candidates = sorted(canvass.roster.candidates)
-    method_names = sorted(canvass.roster.methods)
-    for precinct in sorted(canvass.roster.precincts) {
-      for method in method_names {
-        place = Place { precinct, method }
-        status = place_status(canvass, place)
-        area: List<Text> = [race.contest, race.county, precinct, method, status.label]
-        if canvass.books.ledger.entry(place) is some(entry) and not entry.votes.is_empty() {
-          write_rows(edit out, area + [sheet.time_cell(entry.as_of)], candidates, entry.votes)
-        } else {
-          write_rows(edit out, area + [""], candidates, Votes {})
-        }
-      }
-    }
+// The row has this many cells. The last three are a candidate, that candidate's figure or a blank,
+// and a percentage.
+spec fn shows(row: Row, size: Int, votes: Votes) -> Bool {
+  row.size == size and size >= 3 and match votes.figures.get(row[size - 3]) {
+    some(figure) => row[size - 2] == "{figure}"
+    none => row[size - 2] == "" and row[size - 1] == ""
+  }
+}
+
+spec fn is_for(row: Row, race: Race) -> Bool {
+  row.size >= 2 and row[0] == race.contest and row[1] == race.county
+}
+
+fn county_rows(race: Race, canvass: Canvass) -> List<Row> {
+  // Each row has the ledger's figure, and each candidate has one row. So it is in the other two.
+  claim every row in result {
+    is_for(row, race) and shows(row, 8, canvass.books.ledger.county_total())
   }
 
-  out.take_text()
+  claim every name in canvass.roster.candidates {
+    any row in result { row.get(5) == name }
+  }
+
+  claim result.size == canvass.roster.candidates.size
+
+  names = canvass.roster.precincts
+  reporting = names.count(name => not canvass.books.ledger.precinct_total(name).is_empty())
+  stated = agreement_cell(canvass.agreement)
+  area: Row = [race.contest, race.county, "{names.size}", "{reporting}", stated]
+  area_rows(area, sorted(canvass.roster.candidates), canvass.books.ledger.county_total())
+}
+
+spec fn has_precinct(rows: [Row], precinct: Text, candidates: Set<Text>) -> Bool {
+  every name in candidates {
+    any row in rows { row.size == 7 and row[2] == precinct and row[4] == name }
+  }
+}
+
+fn precinct_rows(race: Race, canvass: Canvass) -> List<Row> {
+  spec roster = canvass.roster
+  claim every row in result {
+    is_for(row, race)
+      and row.size == 7
+      and shows(row, 7, canvass.books.ledger.precinct_total(row[2]))
+  }
+
+  claim every precinct in roster.precincts { has_precinct(result, precinct, roster.candidates) }
+  claim result.size == roster.precincts.size * roster.candidates.size
+
+  candidates = sorted(canvass.roster.candidates)
+  names = sorted(canvass.roster.precincts)
+  var rows = List<Row>()
+  for at, precinct in names {
+    invariant every done in names[..at] { has_precinct(rows, done, roster.candidates) }
+    invariant rows.size == at * candidates.size
+
+    area: Row = [race.contest, race.county, precinct, precinct_status(canvass, precinct).label]
+    more = area_rows(area, candidates, canvass.books.ledger.precinct_total(precinct))
+    prove has_precinct(more, precinct, roster.candidates)
+    rows.append(more)
+  }
+
+  rows
+}
+
+spec fn has_place(rows: [Row], precinct: Text, method: Text, candidates: Set<Text>) -> Bool {
+  every name in candidates {
+    any row in rows {
+      row.size == 9 and row[2] == precinct and row[3] == method and row[6] == name
+    }
+  }
+}
+
+spec fn is_method_row(row: Row, race: Race, canvass: Canvass) -> Bool {
+  is_for(row, race)
+    and row.size == 9
+    and shows(row, 9, canvass.books.ledger.votes_at(Place { precinct: row[2], method: row[3] }))
+}
+
+fn method_rows(race: Race, canvass: Canvass) -> List<Row> {
+  spec roster = canvass.roster
+  claim every row in result { is_method_row(row, race, canvass) }
+  claim every precinct in roster.precincts {
+    every method in roster.methods { has_place(result, precinct, method, roster.candidates) }
+  }
+
+  claim result.size == roster.precincts.size * (roster.methods.size * roster.candidates.size)
+
+  names = sorted(canvass.roster.precincts)
+  var rows = List<Row>()
+  for at, precinct in names {
+    invariant every done in names[..at] {
+      every method in roster.methods { has_place(rows, done, method, roster.candidates) }
+    }
+
+    invariant rows.size == at * (roster.methods.size * roster.candidates.size)
+
+    rows.append(method_rows_in(race, canvass, precinct))
+  }
+
+  rows
+}
+
+fn method_rows_in(race: Race, canvass: Canvass, precinct: Text) -> List<Row> {
+  spec roster = canvass.roster
+  claim every row in result { is_method_row(row, race, canvass) }
+  claim every method in roster.methods { has_place(result, precinct, method, roster.candidates) }
+  claim result.size == roster.methods.size * roster.candidates.size
+
+  candidates = sorted(canvass.roster.candidates)
+  names = sorted(canvass.roster.methods)
+  var rows = List<Row>()
+  for at, method in names {
+    invariant every done in names[..at] { has_place(rows, precinct, done, roster.candidates) }
+    invariant rows.size == at * candidates.size
+
+    place = Place { precinct, method }
+    (status, as_of) = (place_status(canvass, place).label, as_of_cell(canvass, place))
+    area: Row = [race.contest, race.county, precinct, method, status, as_of]
+    more = area_rows(area, candidates, canvass.books.ledger.votes_at(place))
+    prove has_place(more, precinct, method, roster.candidates)
+    rows.append(more)
+  }
+
+  rows
+}
+
+fn as_of_cell(canvass: Canvass, place: Place) -> Text {
+  entry = canvass.books.ledger.entry(place) else return ""
+  if entry.votes.is_empty() { "" } else { sheet.time_cell(entry.as_of) }
 }
 
 fn place_status(canvass: Canvass, place: Place) -> Status {
@@ -95,16 +192,19 @@ fn precinct_status(canvass: Canvass, precinct: Str) -> Status {
   if parts.has(:not_reported) { :partial } else { :reported }
 }
 
-fn write_rows(edit out: csv.Writer, area: [Text], candidates: [Text], votes: Votes) {
-  total = votes.total()
-  for candidate in candidates {
-    for cell in area { out.write_cell(cell) }
-    figure = votes.figure(candidate)
-    out.write_cell(candidate)
-    out.write_cell(votes_cell(figure))
-    out.write_cell(percent_cell(figure, total))
-    out.end_row()
+fn area_rows(area: Row, candidates: [Text], votes: Votes) -> List<Row> {
+  claim result.size == candidates.size
+  claim every at, row in result {
+    shows(row, area.size + 3, votes)
+      and row[area.size] == candidates[at]
+      and every cell in 0..area.size { row[cell] == area[cell] }
   }
+
+  total = votes.total()
+  candidates.map(candidate => {
+    figure = votes.figure(candidate)
+    area + [candidate, votes_cell(figure), percent_cell(figure, total)]
+  })
 }
 
 fn votes_cell(figure: Int?) -> Text {
@@ -120,4 +220,9 @@ fn percent_cell(figure: Int?, total: Int) -> Text {
   "{hundredths / 100}.{(hundredths % 100).zero_pad(2)}"
 }
 
-fn sorted(names: Set<Text>) -> List<Text> { names.keys().sorted() }
+fn sorted(names: Set<Text>) -> List<Text> {
+  claim every name: Text { result.has(name) == names.has(name) }
+  claim result.size == names.size
+
+  names.keys().sorted()
+}
