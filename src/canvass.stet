@@ -4,7 +4,7 @@ import ./books { Books }
 import ./change { Change, Verdict }
 import ./ledger { Place }
 import ./rules
-import ./settling { has_batches, has_counts, regroups, was_sent }
+import ./regrouping { has_batches, has_counts, regroups, was_sent }
 import ./snapshot { Returns, Roster }
 import ./totals { Mismatch }
 import ./votes { Votes }
@@ -46,9 +46,9 @@ pub fn Canvass.apply(edit self, time: Moment, news: Returns) {
   held = updates.keys().filter(place => @books.is_held(place))
   var round = Round { time }
   changes = @books.settle(time, updates, news.totals, @agreed_at)
-  proof settling.reflects_returns(@books, time, updates, news)
-  proof settling.follows_returns(old @books, @books, updates, news)
-  proof settling.holds_follow_returns(old @books, @books, updates, news)
+  proof regrouping.reflects_returns(@books, time, updates, news)
+  proof regrouping.follows_returns(old @books, @books, updates, news)
+  proof regrouping.holds_follow_returns(old @books, @books, updates, news)
   for change in take changes {
     round.verdicts.increment(change.verdict)
     if change.issue is not none { @findings.push(change) }
