@@ -149,6 +149,18 @@ fn Books.settle_alone(
   proof settling.rulings_still_answer(changes, proposed, @accounts, updates)
   enter(edit @accounts, proof_only(updates), changes)
   post(edit @ledger, @accounts, updates.keys(), time)
+
+  // Those places were just posted, and nothing has changed at the others.
+  prove every place, account in @accounts { account.is_shown_as(@ledger.votes_at(place)) } by {
+    prove updates.keys().has(place) == updates.has(place)
+    if updates.has(place) {
+      prove @ledger.entry(place) is some(entry) and identical(@ledger.votes_at(place), entry.votes)
+    } else {
+      prove identical(@ledger.votes_at(place), (old @ledger).votes_at(place))
+      prove (old @accounts).has(place) and identical(account, (old @accounts)[place])
+    }
+  }
+
   @as_of = time
   changes
 }
