@@ -71,16 +71,7 @@ fn merge_by_race(take snapshots: List<Snapshot>) -> Map<Race, Returns> {
   }
 
   var merged = Map<Race, Returns>()
-  for at, snapshot in take snapshots {
-    invariant every race: Race {
-      every fact: Fact {
-        (merged.get(race) is some(whole) and whole.states(fact))
-          == any done in (old snapshots)[..at] { any_states(done.returns, race, fact) }
-      }
-    }
-
-    merge_into(edit merged, take snapshot.returns)
-  }
+  for snapshot in take snapshots { merge_into(edit merged, take snapshot.returns) }
 
   merged
 }

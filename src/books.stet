@@ -144,20 +144,14 @@ fn Books.settle_alone(
   claim if statements.is_empty() { @holds_nothing_new(old self, updates) }
 
   var changes = assess(@accounts, time, updates)
-  spec proposed = changes
   weigh_against_totals(@accounts, edit changes, statements)
-  proof settling.rulings_still_answer(changes, proposed, @accounts, updates)
   enter(edit @accounts, proof_only(updates), changes)
   post(edit @ledger, @accounts, updates.keys(), time)
 
   // Those places were just posted, and nothing has changed at the others.
   prove every place, account in @accounts { account.is_shown_as(@ledger.votes_at(place)) } by {
-    prove updates.keys().has(place) == updates.has(place)
-    if updates.has(place) {
-      prove @ledger.entry(place) is some(entry) and identical(@ledger.votes_at(place), entry.votes)
-    } else {
+    if not updates.has(place) {
       prove identical(@ledger.votes_at(place), (old @ledger).votes_at(place))
-      prove (old @accounts).has(place) and identical(account, (old @accounts)[place])
     }
   }
 
@@ -349,11 +343,6 @@ fn weigh_against_totals(
   // Sending the same figures again doesn't get them past a hold. Only totals that agree do.
   var resent = List<Int>()
   for index, edit each_change in changes {
-    invariant are_rulings_on(changes, old changes)
-    invariant every at, was in old changes {
-      changes[at].verdict == was.verdict and (at < index or identical(changes[at], was))
-    }
-
     invariant every at in resent {
       0 <= at < index
         and changes[at].issue is not none
@@ -374,8 +363,6 @@ fn weigh_against_totals(
   if excess is some(amounts) { referee.refute(edit changes, amounts) }
   spec weighed = changes
   for done, index in resent {
-    invariant are_rulings_on(changes, old changes)
-    invariant every at in resent { changes[at].issue is not none }
     invariant every at, was in weighed {
       (changes[at].verdict is :contradiction)
         == (was.verdict is :contradiction or resent[..done].has(at))
@@ -537,7 +524,6 @@ fn post(edit ledger: Ledger, accounts: Map<Place, Account>, places: [Place], tim
       ledger.total(name) == total_with(old ledger, accounts, places[..at], name)
     }
 
-    prove not places[..at].has(place)
     prove identical(ledger.entry(place), (old ledger).entry(place))
     ledger.record(place, Entry { votes: accounts[place].to_publish(), as_of: time })
   }

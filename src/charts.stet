@@ -139,8 +139,6 @@ fn method_rows(race: Race, canvass: Canvass) -> List<Row> {
       every method in roster.methods { has_place(rows, done, method, roster.candidates) }
     }
 
-    invariant rows.size == at * (roster.methods.size * roster.candidates.size)
-
     rows.append(method_rows_in(race, canvass, precinct))
   }
 

@@ -16,11 +16,7 @@ pub fn refute(edit changes: [Change], excess: Votes) {
 
   doubtful = indexes_where(changes, each_change => not suspected_excess(each_change).is_zero())
   if votes.sum(doubtful.map(index => suspected_excess(changes[index]))).has_same_amounts(excess) {
-    for index in doubtful {
-      invariant are_rulings_on(changes, old changes)
-
-      changes[index].refute()
-    }
+    for index in doubtful { changes[index].refute() }
 
     return
   }

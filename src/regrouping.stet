@@ -107,9 +107,6 @@ proof fn count_is_shown(now: Account, update: Update, sent: Votes, shown: Votes)
   }
 
   prove now.added.is_empty() and (now.is_held() or now.count == sent)
-  prove every name: Text {
-    now.amount(name) == if now.is_held() { 0 } else { sent.amount(name) }
-  }
 
   prove every name: Text {
     now.has_figure(name) == (not now.is_held() and sent.figures.has(name))
@@ -119,12 +116,6 @@ proof fn count_is_shown(now: Account, update: Update, sent: Votes, shown: Votes)
 proof fn nothing_older_is_left(now: Account, update: Update, news: Returns, place: Place) {
   require news.is_full, is_settled(now, update), comes_from(update, news, place)
   claim rules.has_only(now, news, place)
-
-  prove has_nothing_older(now, update)
-
-  if not now.is_held() and not now.count.is_empty() {
-    prove now.count == update.counts[0] and has_count(news, place, update.counts[0])
-  }
 }
 
 proof fn counts_are_regrouped(updates: Map<Place, Update>, news: Returns, place: Place) {

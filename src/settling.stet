@@ -187,12 +187,6 @@ pub proof fn rulings_still_answer(
 ) {
   require are_rulings_on(changes, earlier), answer(earlier, accounts, updates)
   claim answer(changes, accounts, updates)
-
-  prove every place: Place {
-    every part: Part {
-      if mentions(earlier, place, part) { mentions(changes, place, part) }
-    }
-  }
 }
 
 // How far an account has got, partway through the changes.
@@ -307,10 +301,6 @@ pub proof fn skips_change(
   require at < changes.size, changes[at].place != place or changes[at].part is :count
   require has_taken_batches(counted, now, update, place, changes[..at])
   claim has_taken_batches(counted, now, update, place, changes[..at + 1])
-
-  prove every id: Text {
-    mentions(changes[..at + 1], place, :batch(id)) == mentions(changes[..at], place, :batch(id))
-  }
 }
 
 pub proof fn settles(
@@ -333,7 +323,4 @@ pub proof fn settles(
   claim now.place == was.place and is_settled(now, update) and follows(was, now, update)
 
   prove every id, _ in update.batches { calls_for(was, update, :batch(id)) }
-  prove if update.is_full {
-    every id, _ in counted.added { calls_for(was, update, :batch(id)) }
-  }
 }
