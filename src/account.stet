@@ -317,6 +317,14 @@ pub fn Account.awaiting_totals(self, update: Update) -> List<Change> {
   claim every hold in result { hold.is_refuted and update.counts.is_empty() }
   claim result.is_empty() or @has_ruled_out_any()
 
+  // A count that they ruled out is put up whenever it's still the newest.
+  claim every hold in @holds {
+    if hold.part is :count and not update.replaces_count() {
+      (any other in result { identical(other, hold) })
+        or any other in @holds { other.part is :count and not other.is_refuted }
+    }
+  }
+
   // While counts conflict, the place is no part of the sums, so totals can't confirm its batches.
   if @holds.any(hold => hold.part is :count and not hold.is_refuted) { return [] }
   if not update.counts.is_empty() { return [] }
