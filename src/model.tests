@@ -118,17 +118,15 @@ pub fn Model.is_open(self, hold: Event) -> Bool { hold.id == "" or @agreed_at < 
 
 pub fn model_of(night: [Section], race: KnownRace) -> Model {
   var model = Model { race }
-  for sections in night.filter(section => section.race == race).chunks_by(each => each.minute) {
-    minute = sections[0].minute
-    model.take_in(News {
-      minute,
-      is_full: has_full(night, race, minute),
-      sections: sections.list(),
-      race,
-    })
-  }
-
+  for sections in night.chunks_by(section => section.minute) { model.read(sections) }
   model
+}
+
+// Reads all the files of one minute.
+pub fn Model.read(edit self, files: [Section]) {
+  sections = files.filter(section => section.race == @race)
+  minute = (sections.first() else return).minute
+  @take_in(News { minute, is_full: has_full(sections, @race, minute), sections, race: @race })
 }
 
 fn Model.take_in(edit self, news: News) {

@@ -127,7 +127,10 @@ pub fn night_until(end: Int) -> List<Section> {
 fn chance(one_in: Int) -> Bool { Sim.below(one_in) == one_in - 1 }
 
 pub fn reports_after(night: [Section], section: Section) -> List<Report> {
-  earlier = night.filter(other => other.race == section.race).flat_map(other => other.reports)
+  earlier = night
+    .filter(other => other.race == section.race)
+    .flat_map(other => other.reports)
+    .filter(report => report.figures != nothing)
   var reports = List<Report>()
   if section.is_full {
     for spot in spots { reports.append(listing(night, section, spot)) }
@@ -169,7 +172,11 @@ fn listing(night: [Section], section: Section, spot: Spot) -> List<Report> {
 }
 
 fn fresh_report() -> Report {
-  spot = Spot { ward: sim.one_of(wards), method: if chance(3) { "day" } else { "mail" } }
+  spot = Spot {
+    ward: if chance(3) { "south" } else { "north" },
+    method: if chance(4) { "day" } else { "mail" },
+  }
+
   if chance(8) {
     return Report { spot, figures: [0, 0, sim.one_of([none, some(0)])], says_reported: chance(2) }
   }

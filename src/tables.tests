@@ -1,12 +1,14 @@
 // What the model says that an editor should get, beside what the auditor writes.
 import arrays
+import ./audit { Audit }
 import ./charts
 import ./model { Difference, Event, Kind, Model, is_proposal, model_of }
 import ./nights {
-  Figures, KnownRace, Section, Spot, added_up, amounts, candidates, describe, night_until, nothing,
-  run, spots, up_to, wards,
+  Figures, KnownRace, Section, Spot, added_up, amounts, candidates, describe, files_of, night_until,
+  nothing, run, spots, up_to, wards,
 }
 import ./reports
+import ./snapshot
 
 fn time_cell(minute: Int) -> Text { "2020-11-03T21:{minute.zero_pad(2)}:00Z" }
 
@@ -171,8 +173,6 @@ fn without_hint(line: Str) -> Text {
 
 pub fn body(text: Str) -> List<Text> { text.lines()[1..].map(line => copy line) }
 
-type Length = Int where 2 <= it <= 9
-
 // Prints the night if the rows differ.
 fn compare(night: [Section], written: [Text], modeled: [Text]) {
   if written != modeled {
@@ -182,26 +182,34 @@ fn compare(night: [Section], written: [Text], modeled: [Text]) {
   expect written == modeled
 }
 
-test "the maps show what the model does, and hold back what it holds back" (length: Length) {
-  whole = night_until(length)
-  for minute in 0..length {
-    night = up_to(whole, minute)
-    (audit, models) = (run(night), KnownRace.all.map(race => model_of(night, race)))
-    compare(night, body(charts.methods(audit)), models.flat_map(method_rows))
-    compare(night, body(charts.precincts(audit)), models.flat_map(precinct_rows))
-    compare(night, body(charts.counties(audit)), models.flat_map(county_rows))
-  }
+fn compare_maps(night: [Section], audit: Audit, models: [Model]) {
+  compare(night, body(charts.methods(audit)), models.flat_map(method_rows))
+  compare(night, body(charts.precincts(audit)), models.flat_map(precinct_rows))
+  compare(night, body(charts.counties(audit)), models.flat_map(county_rows))
 }
 
-test "the log, the list to check and the summary give the model's verdicts" (length: Length) {
-  whole = night_until(length)
-  for minute in 0..length {
-    night = up_to(whole, minute)
-    (audit, models) = (run(night), KnownRace.all.map(race => model_of(night, race)))
-    checks = reports.Checks(audit, [])
-    compare(night, unordered(reports.corrections(audit)), models.flat_map(log_rows).sorted())
-    compare(night, unordered(checks.to_csv()), models.flat_map(check_rows).sorted())
-    compare(night, body(reports.snapshots(audit)), models.flat_map(snapshot_rows))
-    compare(night, [reports.summary(audit, checks)], [summary(models)])
+fn compare_verdicts(night: [Section], audit: Audit, models: [Model]) {
+  checks = reports.Checks(audit, [])
+  compare(night, unordered(reports.corrections(audit)), models.flat_map(log_rows).sorted())
+  compare(night, unordered(checks.to_csv()), models.flat_map(check_rows).sorted())
+  compare(night, body(reports.snapshots(audit)), models.flat_map(snapshot_rows))
+  compare(night, [reports.summary(audit, checks)], [summary(models)])
+}
+
+// Some rules take several rare steps in a row to reach, so each run has many nights.
+type Nights = Int where 20 <= it <= 30
+
+test "every table and the summary are the model's, minute by minute" (count: Nights) {
+  set_time_limit(120s)
+  for _ in 0..count {
+    var audit = Audit.new(), models = KnownRace.all.map(race => Model { race })
+    var night = List<Section>()
+    for sections in night_until(10).chunks_by(section => section.minute) {
+      night.extend(sections)
+      audit.apply(files_of(sections).map(xml => snapshot.parse(xml)))
+      for edit model in models { model.read(sections) }
+      compare_maps(night, audit, models)
+      compare_verdicts(night, audit, models)
+    }
   }
 }
