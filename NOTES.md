@@ -36,6 +36,9 @@
 - `stated_totals` is `unchecked` if the counts have changed since totals last agreed, or if none were
   stated. Once it's `differ`, it stays so until newer totals agree.
 - A batch of zeros is ignored.
+- A 0 and a missing figure are the same in totals, in a batch that's sent again, and in figures that
+  were ruled out. The map shows whichever came last. In two counts with one time, or two versions of
+  a batch, they're a conflict.
 - Where a full file has only batches, the older count and each unlisted batch since are one correction
   each. Where it has nothing for a place, they're one correction together.
 - A batch that was withdrawn, or that a withdrawn count included, is a new count when it's next sent.
@@ -43,7 +46,8 @@
   count included is still a repeat in a partial file, but stays if the withdrawal is accepted.
 - A batch that's revised after a count has included it is a contradiction, and changes nothing.
 - A hold on a count ends with a newer count, or its withdrawal. Figures that the totals ruled out
-  stay held if they're sent again, until they come with totals that agree.
+  stay held if they're sent again, until they come with totals that agree. That's so even if batches
+  have since brought the place up to those figures.
 - Later totals release all of a race's open holds that totals made, or none. They have to equal what
   would then be published, with their own file's changes, so a place whose counts conflict adds nothing.
   Totals that disagree with each other release nothing, and a conflict is never released.
