@@ -1,12 +1,12 @@
 // Generated nights, from their XML to the published tables, against the rules in NOTES.md.
-import arrays
 import csv
 import ./change { Verdict }
 import ./charts
 import ./helpers { audit_of, checks_of, log_of }
 import ./nights {
   Figures, KnownRace, Report, Section, Spot, added_up, amounts, as_sent, candidates, files_of,
-  has_full, night_until, nothing, reports_after, respelled, run, spots, sums_as_sent, up_to, wards,
+  has_full, night_until, nothing, per_candidate, reports_after, respelled, run, spots, sums_as_sent,
+  up_to, wards,
 }
 import ./reports
 
@@ -207,7 +207,7 @@ fn ruled_out(audit: Audit, race: KnownRace) -> List<Report> {
   })
 
   rows.map(row => {
-    figures = arrays.map([0, 1, 2], index => {
+    figures = per_candidate(index => {
       (try row[10].cut_text("{candidates[index]} ").1).cut(' ').0.to_int()
     })
 

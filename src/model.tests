@@ -1,8 +1,7 @@
 // A slow model of README.md and NOTES.md, for one race. It shares no code with the auditor.
-import arrays
 import ./nights {
   Figures, KnownRace, Section, Spot, added_up, amounts, batch_ids, candidates, has_full, nothing,
-  spots, versions,
+  per_candidate, spots, versions,
 }
 
 pub type Kind = unchanged | new_count | correction | contradiction | repeat
@@ -77,10 +76,10 @@ fn News.totals(self) -> List<Figures> {
 }
 
 fn less(a: Figures, b: Figures) -> [Int; 3] {
-  arrays.map([0, 1, 2], index => amounts(a)[index] - amounts(b)[index])
+  per_candidate(index => amounts(a)[index] - amounts(b)[index])
 }
 
-fn plus(a: [Int; 3], b: [Int; 3]) -> [Int; 3] { arrays.map([0, 1, 2], at => a[at] + b[at]) }
+fn plus(a: [Int; 3], b: [Int; 3]) -> [Int; 3] { per_candidate(at => a[at] + b[at]) }
 
 fn has_fallen(was: Figures, sent: Figures) -> Bool { less(sent, was).any(gain => gain < 0) }
 
@@ -268,7 +267,7 @@ fn Model.as_new(self, event: Event, alongside: [Figures]) -> Event {
 fn mistake(event: Event) -> [Int; 3] {
   if not is_proposal(event) { return [0, 0, 0] }
   match event.reason {
-    :fell | :withdrawn => arrays.map(less(event.sent, event.was), gain => min(gain, 0))
+    :fell | :withdrawn => per_candidate(index => min(less(event.sent, event.was)[index], 0))
     :swapped(a, b) => less(event.sent, swapped(event.sent, a, b))
     :added_before | :revised => less(event.sent, event.was)
     else => [0, 0, 0]

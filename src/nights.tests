@@ -1,5 +1,4 @@
 // Makes up election nights, in which a county sends its counts and makes the usual mistakes.
-import arrays
 import sim
 import ./audit { Audit }
 import ./helpers { at, audit_of }
@@ -26,10 +25,12 @@ pub type Figures = [Int?; 3]
 
 pub const nothing: Figures = [none, none, none]
 
-pub fn amounts(figures: Figures) -> [Int; 3] { arrays.map(figures, figure => figure else 0) }
+pub fn per_candidate<T>(value: fn(Int) -> T) -> [T; 3] { [value(0), value(1), value(2)] }
+
+pub fn amounts(figures: Figures) -> [Int; 3] { per_candidate(index => figures[index] else 0) }
 
 pub fn added_up(parts: [Figures]) -> Figures {
-  arrays.map([0, 1, 2], index => {
+  per_candidate(index => {
     given = parts.filter_map(part => part[index])
     if given.is_empty() { none } else { some(given.sum()) }
   })
@@ -182,8 +183,8 @@ fn fresh_report() -> Report {
   }
 
   // Some are too small for a repeat or a swap to be flagged.
-  figures = arrays.map([8, 8, 2], rarity => {
-    if chance(rarity) { none } else { some(sim.one_of([10, 20, 30, 5, 0, 4])) }
+  figures = per_candidate(index => {
+    if chance([8, 8, 2][index]) { none } else { some(sim.one_of([10, 20, 30, 5, 0, 4])) }
   })
 
   id = if spot.method == "mail" and chance(2) { sim.one_of(batch_ids) } else { "" }
@@ -210,7 +211,7 @@ fn altered(report: Report, night: [Section], section: Section) -> Report {
 // The same amounts, with a 0 for each candidate who was left out, or the other way round.
 pub fn respelled(figures: Figures) -> Figures {
   if amounts(figures) == [0, 0, 0] { return figures }
-  arrays.map(figures, figure => if figure == 0 { none } else { some(figure else 0) })
+  per_candidate(index => if figures[index] == 0 { none } else { some(figures[index] else 0) })
 }
 
 fn traded_methods(night: [Section], section: Section) -> List<Report> {

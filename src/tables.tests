@@ -1,5 +1,4 @@
 // What the model says that an editor should get, beside what the auditor writes.
-import arrays
 import ./audit { Audit }
 import ./charts
 import ./model { Difference, Event, Kind, Model, is_proposal, model_of }
@@ -130,8 +129,8 @@ fn check_rows(model: Model) -> List<Text> {
 }
 
 // How many new counts, corrections, contradictions and repeats came at this minute.
-fn tally(model: Model, minute: Int) -> [Int; 4] {
-  arrays.map([Kind.new_count, :correction, :contradiction, :repeat], kind => {
+fn tally(model: Model, minute: Int) -> List<Int> {
+  [Kind.new_count, :correction, :contradiction, :repeat].map(kind => {
     differences = model.differences.count(found => found.minute == minute)
     model.events.count(event => event.minute == minute and event.kind == kind)
       + if kind == :contradiction { differences } else { 0 }
