@@ -226,3 +226,33 @@ test "a count that was ruled out stays held, even once batches have made up the 
   expect total_of(confirmed) == pair(20, 20)
   expect not checks_of(confirmed).any(row => row.starts_with("open"))
 }
+
+test "a count that was ruled out is held again if it comes back after its hold has ended" {
+  between = each(
+    partial(20, count("P1", 220, 95) + stated(220, 95)),
+    partial(20, count("P1", 220, 95) + count("P1", 218, 95)),
+    full(20, ""),
+  )
+
+  night = held_fall + [between, partial(30, count("P1", 218, 95))]
+  expect rows(charts.precincts(audit_of(night))) == ["P1,held,Ada,,", "P1,held,Ben,,"]
+  expect total_of(audit_of(night + [partial(40, stated(218, 95))])) == pair(218, 95)
+}
+
+test "a batch that was ruled out stays out after a count has come and gone" {
+  both = batch("A", 30, 10) + batch("B", 30, 10)
+  night: List<Text> = [partial(0, both + stated(30, 10)), full(5, count("P1", 30, 10))]
+  expect total_of(audit_of(night + [full(10, both)])) == pair(30, 10)
+  expect total_of(audit_of(night + [full(10, both + stated(60, 20))])) == pair(60, 20)
+}
+
+test "figures that totals have since agreed with are no longer ruled out" {
+  (night, figures, totals) = each(
+    (held_fall, count("P1", 218, 95), stated(218, 95)),
+    (held_revision, batch("M-1", 58, 85), stated(58, 85)),
+  )
+
+  confirmed = night + [partial(20, each("", figures) + totals)]
+  expect total_of(audit_of(confirmed + [full(30, ""), partial(40, figures)]))
+    == total_of(audit_of(confirmed))
+}
