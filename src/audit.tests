@@ -226,6 +226,28 @@ test "sending ruled-out figures again doesn't get them onto the map" (length: Le
   }
 }
 
+test "whatever comes between, ruled-out figures aren't accepted without totals" (length: Length) {
+  race = KnownRace.alder_mayor
+  for _ in 0..5 {
+    whole = night_until(length + 3)
+    start = up_to(whole, length - 1)
+    night = start + without_totals(whole[start.size..])
+    before = run(night)
+    for report in ruled_out(run(start), race) {
+      after = run(night + [Section { minute: length + 3, race, reports: [report] }])
+      expect after.count(:new_count) == before.count(:new_count)
+      expect after.count(:correction) == before.count(:correction)
+      limit = if report.id == "" {
+        nothing
+      } else {
+        shown(charts.methods(before), race, report.spot)
+      }
+
+      expect is_within(shown(charts.methods(after), race, report.spot), limit)
+    }
+  }
+}
+
 test "a place is never held without an open problem and a line in the log" (length: Length) {
   audit = run(night_until(length))
   (text, log) = (charts.methods(audit), reports.corrections(audit))

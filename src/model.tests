@@ -18,6 +18,7 @@ pub type Reason =
   | revised
   | revised_late
   | released
+  | came_back
 
 // What became of a count, or of a batch if it has an id.
 pub data Event {
@@ -269,22 +270,37 @@ fn mistake(event: Event) -> [Int; 3] {
   match event.reason {
     :fell | :withdrawn => per_candidate(index => min(less(event.sent, event.was)[index], 0))
     :swapped(a, b) => less(event.sent, swapped(event.sent, a, b))
-    :added_before | :revised => less(event.sent, event.was)
+    :added_before | :revised | :came_back => less(event.sent, event.was)
     else => [0, 0, 0]
   }
 }
 
 fn ruled_out(event: Event) -> Event { Event { ..event, kind: :contradiction, is_ruled_out: true } }
 
-// The hold that has ruled these figures out already.
+// Whether it would put its figures on the map, or keep them there.
+fn is_taken(event: Event) -> Bool {
+  is_proposal(event) or (event.id, event.kind) == ("", :unchanged)
+}
+
+// The hold that has ruled these figures out already, or would if it hadn't ended.
 fn Model.hold_on(self, event: Event) -> Event? {
-  if not is_proposal(event) and (event.id, event.kind) != ("", :unchanged) { return none }
-  copy @held.first_where(hold => {
-    hold.is_ruled_out
-      and (hold.spot, hold.id) == (event.spot, event.id)
-      and amounts(hold.sent) == amounts(event.sent)
-      and (hold.sent == nothing) == (event.sent == nothing)
+  if not is_taken(event) { return none }
+  if @held.first_where(hold => hold.is_ruled_out and is_alike(hold, event)) is some(hold) {
+    return hold
+  }
+
+  last = try @events.last_where(other => {
+    is_alike(other, event) and (other.is_ruled_out or is_taken(other))
   })
+
+  if not last.is_ruled_out or last.sent == nothing { return none }
+  Event { ..last, reason: :came_back }
+}
+
+fn is_alike(one: Event, other: Event) -> Bool {
+  (one.spot, one.id) == (other.spot, other.id)
+    and amounts(one.sent) == amounts(other.sent)
+    and (one.sent == nothing) == (other.sent == nothing)
 }
 
 // How far the sums would be above the totals, if all that's proposed were accepted.

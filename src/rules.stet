@@ -157,9 +157,21 @@ pub spec fn holds_nothing_new(was: Books, now: Books, news: Returns) -> Bool {
   }
 }
 
+// Rule 9. Only totals lift a ruling on a count's figures, whatever else is sent in the meantime.
+pub spec fn remembers_rulings(was: Books, now: Books, news: Returns) -> Bool {
+  if news.totals.is_empty() {
+    every place: Place {
+      every sent: Votes {
+        if not sent.is_empty() and was.has_ruled_out(place, sent) { now.has_ruled_out(place, sent) }
+      }
+    }
+  }
+}
+
 // All of the above.
 pub spec fn are_kept(was: Books, now: Books, time: Moment, news: Returns) -> Bool {
   reflects(now, time, news)
     and releases_only_by_totals(was, now, news)
     and holds_nothing_new(was, now, news)
+    and remembers_rulings(was, now, news)
 }

@@ -85,6 +85,7 @@ fn problem(event: Event) -> Text {
     :resent => "the batch was sent again and is counted once"
     :revised => "the batch was sent again with other figures"
     :revised_late => "the batch has other figures than when it became part of a count"
+    :came_back => "these figures were ruled out before"
     :released => "newer totals agree with what was held"
   }
 
