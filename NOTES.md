@@ -4,8 +4,6 @@
 - **Should totals that still have a withdrawn count rule the withdrawal out, if the file lists some of
   that count's batches?** Here they don't. Those batches are new counts, so the withdrawal alone
   doesn't account for the mismatch. They're published, and the totals are reported as differing.
-- **Does rule 9 outlast a hold?** Here it doesn't. Once a different count has ended the hold, the
-  figures that were ruled out are judged afresh if they come back, and may be published as doubtful.
 
 ## Rules that must always hold
 1. Published totals equal the sum of the accepted precinct counts.
@@ -45,9 +43,10 @@
 - While a count's withdrawal is held, its place is blank, whatever batches it has. A batch that the
   count included is still a repeat in a partial file, but stays if the withdrawal is accepted.
 - A batch that's revised after a count has included it is a contradiction, and changes nothing.
-- A hold on a count ends with a newer count, or its withdrawal. Figures that the totals ruled out
-  stay held if they're sent again, until they come with totals that agree. That's so even if batches
-  have since brought the place up to those figures.
+- A hold on a count ends with a newer count, or its withdrawal.
+- Figures that the totals ruled out for a count or a batch are held whenever they're sent for it
+  again, until totals agree with them. That's so even if the first hold has ended, or batches have
+  since brought the place up to those figures. A withdrawal is only ruled out while it's held.
 - Later totals release all of a race's open holds that totals made, or none. They have to equal what
   would then be published, with their own file's changes, so a place whose counts conflict adds nothing.
   Totals that disagree with each other release nothing, and a conflict is never released.

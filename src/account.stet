@@ -14,6 +14,14 @@ pub data Update { is_full: Bool, counts: List<Votes> = [], batches: Map<Text, Li
 // A full snapshot that has no count withdraws the one that there was.
 pub fn Update.replaces_count(self) -> Bool { @is_full or not @counts.is_empty() }
 
+// Figures that the totals ruled out for a count or a batch.
+pub data Ruling { part: Part, figures: Votes }
+
+// Adding or dropping a 0 doesn't make them other figures.
+fn Ruling.is_on(self, part: Part, sent: Votes) -> Bool {
+  @part == part and @figures.has_same_amounts(sent) and not sent.is_empty()
+}
+
 pub type Account {
   pub readonly place: Place,
   pub readonly count: Votes = Votes {},            // the last one that was accepted
@@ -21,9 +29,10 @@ pub type Account {
   pub readonly covered: Map<Text, Votes> = Map(),  // the batches that are part of it
   // those that came again while its withdrawal is held
   pub readonly sent_again: Map<Text, Votes> = Map(),
-  increases: List<Votes> = [],            // what each new count added
-  listed_at: Moment? = none,              // when a full snapshot last had only batches here
-  pub readonly holds: List<Change> = [],  // the contradictions that nothing has replaced yet
+  increases: List<Votes> = [],              // what each new count added
+  listed_at: Moment? = none,                // when a full snapshot last had only batches here
+  pub readonly holds: List<Change> = [],    // the contradictions that nothing has replaced yet
+  pub readonly rulings: List<Ruling> = [],  // these outlast their holds
 }
   // No batch is both part of the count and added on top of it.
   claim every id, _ in @added { not @covered.has(id) }
@@ -38,6 +47,7 @@ pub spec fn Account.is_new(self) -> Bool {
     and @covered.is_empty()
     and @sent_again.is_empty()
     and @holds.is_empty()
+    and @rulings.is_empty()
 }
 
 pub spec fn Account.has_since_count(self, id: Text) -> Bool {
@@ -48,14 +58,36 @@ pub spec fn Account.has_ruled_out_any(self) -> Bool {
   any hold in @holds { hold.is_refuted }
 }
 
-// The totals have ruled out a count with these amounts, and it's still held.
+// The totals have ruled out a count with these amounts. A withdrawal is only ruled out while it's
+// held.
 pub spec fn Account.has_ruled_out(self, sent: Votes) -> Bool {
   opaque
-  any hold in @holds {
-    hold.is_refuted
-      and hold.part is :count
-      and hold.sent.is_empty() == sent.is_empty()
-      and every name: Text { hold.sent.amount(name) == sent.amount(name) }
+  if sent.is_empty() {
+    any hold in @holds {
+      hold.is_refuted and hold.part is :count and hold.sent.is_empty()
+    }
+  } else {
+    any ruling in @rulings {
+      ruling.part is :count
+        and every name: Text { ruling.figures.amount(name) == sent.amount(name) }
+    }
+  }
+}
+
+pub spec fn Account.keeps_rulings_of(self, was: Account) -> Bool {
+  opaque
+  every sent: Votes {
+    if not sent.is_empty() and was.has_ruled_out(sent) { @has_ruled_out(sent) }
+  }
+}
+
+// The only ruling on a count that it has lost is one on figures that this change accepted.
+pub spec fn Account.keeps_rulings_but(self, was: Account, change: Change) -> Bool {
+  opaque
+  every ruling in was.rulings {
+    ruling.part is not :count
+      or (any kept in @rulings { identical(kept, ruling) })
+      or (change.verdict is not :contradiction and ruling.is_on(change.part, change.sent))
   }
 }
 
@@ -288,27 +320,43 @@ fn Account.judge_batch(self, id: Str, sent: Votes, update: Update) -> (Verdict, 
   }
 }
 
-// The issue for which the county's totals have already ruled out these very figures. Adding or
-// dropping a 0 doesn't make them others.
+// The issue for which the county's totals have already ruled out these very figures.
 pub fn Account.earlier_refutation(self, change: Change) -> Issue? {
   claim if result is not none { change.is_proposal() or change.part is :count }
   claim if change.part is :count and change.verdict is not :contradiction | :repeat {
     (result is not none) == @has_ruled_out(change.sent)
   }
 
-  // Even an unchanged count would end its hold.
-  if not change.is_proposal() and not (change.part is :count and change.verdict is :unchanged) {
+  if not change.takes_figures() { return none }
+  if not change.sent.is_empty() and not @rulings.any(each => each.is_on(change.part, change.sent)) {
     return none
   }
 
-  earlier = try @holds.first_where(hold => {
+  held = @holds.first_where(hold => {
     hold.is_refuted
       and hold.part == change.part
       and hold.sent.has_same_amounts(change.sent)
       and hold.sent.is_empty() == change.sent.is_empty()
   })
 
-  earlier.issue
+  if held is some(hold) { return hold.issue }
+  if change.sent.is_empty() { none } else { :ruled_out_before }
+}
+
+// Figures that were ruled out are only ever accepted with totals that agree, so that lifts the
+// ruling.
+fn Account.update_rulings(edit self, change: Change) {
+  claim identical(self, Account { ..old self, rulings: @rulings })
+  claim @keeps_rulings_but(old self, change)
+
+  is_on_record = @rulings.any(each => each.is_on(change.part, change.sent))
+  if change.is_refuted {
+    if not is_on_record and not change.sent.is_empty() {
+      @rulings.push(Ruling { part: change.part, figures: change.sent })
+    }
+  } else if is_on_record and change.takes_figures() {
+    @rulings.retain(each => not each.is_on(change.part, change.sent))
+  }
 }
 
 // The holds that totals could release, if they came with this update.
@@ -351,6 +399,7 @@ pub fn Account.effect_of(self, change: Change) -> Votes {
 pub fn Account.apply_count(edit self, change: Change) {
   proved require change.place == @place and change.has_reason() and change.part is :count
   claim @is_held() == (change.verdict is :contradiction)
+  claim @keeps_rulings_but(old self, change)
   claim if change.spares_batches {
     (@is_held() or @count.is_empty()) and every id: Text {
       if @has_since_count(id) { (old self).has_since_count(id) }
@@ -366,6 +415,7 @@ pub fn Account.apply_count(edit self, change: Change) {
   }
 
   if change.spares_batches { @withdraw_count(change) } else { @replace_count(change) }
+  @update_rulings(change)
   if change.verdict is :contradiction { @holds.push(change) }
 }
 
@@ -395,13 +445,14 @@ pub fn Account.release(edit self, change: Change) {
   if change.part is :batch(id) { return @apply_batch(id, change) }
   if not change.sent.fell_from(change.before) { @increases.push(change.sent.minus(change.before)) }
   @holds.retain(hold => hold.part is :batch(_))
+  @update_rulings(change)
   if change.sent.is_empty() { @forget_count() } else { @count = change.sent }
 }
 
 fn Account.withdraw_count(edit self, change: Change) {
   @listed_at = change.time
 
-  // A batch that the totals ruled out stays held, in case it's sent again.
+  // A batch that the totals ruled out stays on the list to check.
   @holds.retain(hold => hold.part is :batch(_) and hold.is_refuted)
   if change.verdict != :contradiction { @forget_count() }
 }
@@ -441,6 +492,7 @@ pub spec fn Account.is_after_batch(self, was: Account, id: Text, change: Change)
 pub fn Account.apply_batch(edit self, id: Text, change: Change) {
   proved require change.place == @place and change.has_reason() and change.part == :batch(id)
   claim @is_after_batch(old self, id, change)
+  claim @keeps_rulings_but(old self, change)
 
   @holds.retain(hold => hold.part != change.part or hold.time == change.time)
   if @covered.has(id) {
@@ -451,6 +503,7 @@ pub fn Account.apply_batch(edit self, id: Text, change: Change) {
     record_batch(edit @added, id, change)
   }
 
+  @update_rulings(change)
   if change.verdict is :contradiction { @holds.push(change) }
 }
 

@@ -80,6 +80,12 @@ pub spec fn Books.holds_nothing_new(self, was: Books, updates: Map<Place, Update
   }
 }
 
+pub spec fn keeps_rulings(was: Map<Place, Account>, now: Map<Place, Account>) -> Bool {
+  every place, earlier in was {
+    now.get(place) is some(account) and account.keeps_rulings_of(earlier)
+  }
+}
+
 // Takes in all that the snapshots of this time say, and returns what it made of each part.
 // `agreed_at` is the last time that the county's totals agreed.
 pub fn Books.settle(
@@ -98,6 +104,7 @@ pub fn Books.settle(
   }
 
   claim if statements.is_empty() { @holds_nothing_new(old self, updates) }
+  claim if statements.is_empty() { keeps_rulings(old @accounts, @accounts) }
 
   // A release needs a hold that totals made, and totals that then agree exactly.
   claim every place: Place {
@@ -142,6 +149,7 @@ fn Books.settle_alone(
   claim @as_of == time and @has_settled(time, updates)
   claim every place: Place { @follows_at(place, old self, updates) }
   claim if statements.is_empty() { @holds_nothing_new(old self, updates) }
+  claim if statements.is_empty() { keeps_rulings(old @accounts, @accounts) }
 
   var changes = assess(@accounts, time, updates)
   weigh_against_totals(@accounts, edit changes, statements)
@@ -328,7 +336,11 @@ fn weigh_against_totals(
     }
   }
 
-  if not changes.any(each => each.is_proposal() or accounts[each.place].is_held()) { return }
+  if changes.all(each => {
+    not each.is_proposal() and accounts[each.place].earlier_refutation(each) is none
+  }) {
+    return
+  }
 
   // Totals that disagree with each other can't decide anything.
   excess = if statements is [stated, ..]
@@ -408,8 +420,11 @@ fn enter(
     }
   }
 
+  claim if settling.heed_rulings(changes, old accounts) { keeps_rulings(old accounts, accounts) }
+
   spec before = accounts
   for at, change in changes {
+    invariant if settling.heed_rulings(changes, before) { keeps_rulings(before, accounts) }
     invariant every place: Place { accounts.has(place) == before.has(place) }
     invariant every place, was in before {
       accounts.get(place) is some(now)
@@ -422,7 +437,12 @@ fn enter(
         }
     }
 
-    if change.part is :count { accounts[change.place].apply_count(change) }
+    spec earlier = accounts
+    if change.part is :count {
+      accounts[change.place].apply_count(change)
+      spec place = change.place
+      proof settling.still_keeps_rulings(before[place], earlier[place], accounts[place], change)
+    }
   }
 
   spec counted = accounts
@@ -433,6 +453,7 @@ fn enter(
   }
 
   for at, change in changes {
+    invariant if settling.heed_rulings(changes, before) { keeps_rulings(before, accounts) }
     invariant every place: Place { accounts.has(place) == before.has(place) }
     invariant every place, was in counted {
       accounts.get(place) is some(now)
@@ -447,6 +468,7 @@ fn enter(
     if change.part is :batch(id) {
       accounts[change.place].apply_batch(id, change)
       spec place = change.place
+      proof settling.still_keeps_rulings(before[place], earlier[place], accounts[place], change)
       proof settling.takes_batch(
         before[place],
         counted[place],

@@ -26,6 +26,7 @@ pub type Issue =
   | batch_revised_late
   | batch_withdrawn
   | released
+  | ruled_out_before
 
 pub fn Issue.describe(self) -> Text {
   match self {
@@ -40,6 +41,7 @@ pub fn Issue.describe(self) -> Text {
     :batch_revised_late => "the batch has other figures than when it became part of a count"
     :batch_withdrawn => "a full snapshot no longer has this batch"
     :released => "newer totals agree with what was held"
+    :ruled_out_before => "these figures were ruled out before"
   }
 }
 
@@ -57,6 +59,11 @@ pub data Change {
 
 // Whether applying it would alter the place's figures.
 pub fn Change.is_proposal(self) -> Bool { @verdict is :new_count | :correction }
+
+// Whether applying it would put its figures on the map. Even an unchanged count would end a hold.
+pub fn Change.takes_figures(self) -> Bool {
+  @is_proposal() or (@part is :count and @verdict is :unchanged)
+}
 
 // Only a change with an issue gets a line in the log, so all but the harmless ones need one.
 pub spec fn Change.has_reason(self) -> Bool {

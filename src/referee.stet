@@ -45,7 +45,7 @@ fn suspected_excess(proposed: Change) -> Votes {
     }
     :swapped_candidates(first, second) =>
       proposed.sent.minus(proposed.sent.exchanged(first, second))
-    :same_increase | :batch_revised => proposed.sent.minus(proposed.before)
+    :same_increase | :batch_revised | :ruled_out_before => proposed.sent.minus(proposed.before)
     :swapped_methods(_) | :conflict | :batch_resent | :batch_revised_late | :released => Votes {}
   }
 }

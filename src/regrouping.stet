@@ -189,7 +189,8 @@ pub proof fn holds_follow_returns(
   news: Returns,
 ) {
   require regroups(updates, news), if news.totals.is_empty() { now.holds_nothing_new(was, updates) }
-  claim rules.holds_nothing_new(was, now, news)
+  require if news.totals.is_empty() { books.keeps_rulings(was.accounts, now.accounts) }
+  claim rules.holds_nothing_new(was, now, news) and rules.remembers_rulings(was, now, news)
 
   prove every count in news.counts {
     update = updates[count.place]

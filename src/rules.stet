@@ -159,6 +159,7 @@ pub spec fn holds_nothing_new(was: Books, now: Books, news: Returns) -> Bool {
 
 // Rule 9. Only totals lift a ruling on a count's figures, whatever else is sent in the meantime.
 pub spec fn remembers_rulings(was: Books, now: Books, news: Returns) -> Bool {
+  opaque
   if news.totals.is_empty() {
     every place: Place {
       every sent: Votes {

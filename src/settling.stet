@@ -189,6 +189,24 @@ pub proof fn rulings_still_answer(
   claim answer(changes, accounts, updates)
 }
 
+// Each count that had been ruled out is held again.
+pub spec fn heed_rulings(changes: [Change], accounts: Map<Place, Account>) -> Bool {
+  every change in changes {
+    accounts.get(change.place) is some(was) and heeds_rulings(was, change)
+  }
+}
+
+pub spec fn heeds_rulings(was: Account, change: Change) -> Bool {
+  if change.part is :count and was.has_ruled_out(change.sent) { change.verdict is :contradiction }
+}
+
+pub proof fn still_keeps_rulings(was: Account, before: Account, after: Account, change: Change) {
+  require after.keeps_rulings_but(before, change)
+  claim if before.keeps_rulings_of(was) and heeds_rulings(was, change) {
+    after.keeps_rulings_of(was)
+  }
+}
+
 // How far an account has got, partway through the changes.
 
 pub spec fn has_taken_count(was: Account, now: Account, update: Update) -> Bool {
