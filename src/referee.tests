@@ -256,3 +256,34 @@ test "figures that totals have since agreed with are no longer ruled out" {
   expect total_of(audit_of(confirmed + [full(30, ""), partial(40, figures)]))
     == total_of(audit_of(confirmed))
 }
+
+test "a batch that's held is still judged against its last accepted figures" {
+  hold = each(held_revision[1], partial(10, batch("M-1", 58, 85) + batch("M-1", 59, 85)))
+  night: List<Text> = [held_revision[0], hold]
+  lower = audit_of(night + [partial(20, batch("M-1", 6, 85))])
+  expect log_of(lower).last()
+    == "21:20,P1,mail,M-1,correction,the batch was sent again with other figures,"
+      + "Ada 60 / Ben 85,Ada 6 / Ben 85"
+  expect total_of(audit_of(night + [partial(20, batch("M-1", 6, 85) + stated(60, 85))])).is_empty()
+
+  gone = audit_of(night + [full(20, batch("M-2", 1, 1))])
+  expect log_of(gone).last()
+    == "21:20,P1,mail,M-1,correction,a full snapshot no longer has this batch,Ada 60 / Ben 85,"
+}
+
+test "a count can't fall unnoticed by way of a batch that's held" {
+  expect log_of(audit_of(held_revision + [full(20, count("P1", 6, 85))])).last()
+    == "21:20,P1,mail,,correction,the count fell,Ada 60 / Ben 85,Ada 6 / Ben 85"
+  expect total_of(audit_of(held_revision + [full(20, count("P1", 58, 85) + stated(60, 85))]))
+    .is_empty()
+}
+
+test "a held batch that's listed again doesn't hide another mistake from the totals" {
+  night: List<Text> = [
+    partial(1, batch("A", 60, 85)),
+    partial(2, batch("A", 58, 85) + stated(210, 155)),
+    partial(3, batch("A", 58, 85) + count("P2", 50, 47) + stated(210, 155)),
+  ]
+
+  expect held(night) == ["P2"]
+}
