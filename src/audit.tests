@@ -13,6 +13,9 @@ import ./reports
 // A night has files at this many minutes.
 type Length = Int where 2 <= it <= 9
 
+// Some rules take several rare steps in a row to reach, so a run of their test has many nights.
+type Nights = Int where 10 <= it <= 20
+
 // The "votes" cells of the race's rows that have all these words, added up for each candidate.
 fn cell_sums(text: Str, race: KnownRace, words: [Str] = []) -> Figures {
   rows = csv.rows(text, ',').filter(row => row[0] == race.contest and row[1] == race.county)
@@ -29,6 +32,10 @@ fn shown(text: Str, race: KnownRace, spot: Spot) -> Figures {
 
 fn cells_of(race: KnownRace, spot: Spot) -> Text {
   "{race.contest},{race.county},{spot.ward},{spot.method}"
+}
+
+fn has_row(text: Str, cells: Str, kind: Str) -> Bool {
+  text.lines().any(row => row.contains(cells) and row.contains(",{kind},"))
 }
 
 fn is_within(figures: Figures, limits: Figures) -> Bool {
@@ -105,6 +112,30 @@ test "no published figure falls without a line in the log" (length: Length) {
         (was, now) = (shown(before, race, spot), shown(after, race, spot))
         if was == nothing or (now != nothing and is_within(was, now)) { continue }
         expect log.contains("21:0{minute}:00Z,{cells_of(race, spot)},")
+      }
+    }
+  }
+}
+
+test "a figure that ends up lower has a correction, even if it was held on the way" (
+  count: Nights,
+) {
+  set_time_limit(120s)
+  race = KnownRace.alder_mayor
+  for _ in 0..count {
+    var audit = Audit.new(), highest = spots.map(_ => nothing)
+    for sections in night_until(10).chunks_by(section => section.minute) {
+      audit.apply(files_of(sections).map(xml => snapshot.parse(xml)))
+      (text, log) = (charts.methods(audit), reports.corrections(audit))
+      checks = reports.Checks(audit, []).to_csv()
+      for index, spot in spots {
+        (now, place) = (shown(text, race, spot), cells_of(race, spot))
+        if has_row(log, "21:0{sections[0].minute}:00Z,{place},", "correction") {
+          highest[index] = now
+        } else if not has_row(checks, place, "contradiction") {
+          expect is_within(highest[index], now)
+          highest[index] = now
+        }
       }
     }
   }

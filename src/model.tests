@@ -104,6 +104,18 @@ fn Model.accepted(self, spot: Spot) -> Figures {
   added_up(@figures_of(spot, :on_top) + [@counts.get(spot) else nothing])
 }
 
+// The hold that took this batch off the map.
+fn Model.took_off(self, spot: Spot, id: Str) -> Event? {
+  if @lot(spot, id, :in_count) is not none { return none }
+  copy @held.first_where(hold => {
+    hold.spot == spot and hold.id == id and hold.was != nothing and hold.reason != :revised_late
+  })
+}
+
+fn Model.taken_off(self, spot: Spot) -> Figures {
+  added_up(batch_ids.filter_map(id => @took_off(spot, id)?.was))
+}
+
 pub fn Model.is_held(self, spot: Spot) -> Bool {
   @held.any(hold => hold.spot == spot and hold.id == "")
 }
@@ -131,7 +143,7 @@ pub fn Model.read(edit self, files: [Section]) {
 
 fn Model.take_in(edit self, news: News) {
   @minutes.push(news.minute)
-  (held_before, from) = (spots.filter(spot => @is_held(spot)), @events.size)
+  (held_before, from) = (@held.map(hold => (hold.spot, @shown(hold.spot))), @events.size)
   if @released_by(news) is some(released) {
     self = released
   } else {
@@ -139,7 +151,7 @@ fn Model.take_in(edit self, news: News) {
   }
 
   if @events[from..].any(event => event.kind is not :unchanged | :repeat)
-      or held_before.any(spot => @shown(spot) != nothing) {
+      or held_before.any(((spot, was)) => @shown(spot) != was) {
     @changed_at = news.minute
   }
 
@@ -180,7 +192,13 @@ fn Model.proposed(self, news: News) -> List<Event> {
       events.push(@judged_count(Event { ..blank, was: @counts.get(spot) else nothing }))
       basis.withdraw_count(spot)
       for id in batch_ids.filter(id => news.sent(spot, id) == []) {
-        was = basis.lot(spot, id, :on_top) else continue
+        taken = if @took_off(spot, id) is some(hold) and hold.sent != nothing {
+          some(hold.was)
+        } else {
+          none
+        }
+
+        was = basis.lot(spot, id, :on_top) else taken else continue
         events.push(Event { ..blank, id, was, reason: :withdrawn })
         basis.set_lot(spot, id, :on_top, nothing)
       }
@@ -188,13 +206,14 @@ fn Model.proposed(self, news: News) -> List<Event> {
       var counts = news.sent(spot, "")
       if news.is_full and counts == [] { counts = [nothing] }
       for sent in counts {
-        event = Event { ..blank, was: @accepted(spot), sent }
+        event = Event { ..blank, was: added_up([@accepted(spot), @taken_off(spot)]), sent }
         events.push(if counts.size > 1 { conflicting(event) } else { @judged_count(event) })
       }
     }
 
     for id in batch_ids {
-      was = basis.lot(spot, id, :in_count) else basis.lot(spot, id, :on_top) else nothing
+      taken = if news.sent(spot, "") == [] { @took_off(spot, id)?.was } else { none }
+      was = basis.lot(spot, id, :in_count) else basis.lot(spot, id, :on_top) else taken else nothing
       for sent in news.sent(spot, id).sorted_by(figures => nights.describe(figures)) {
         events.push(basis.judged_batch(Event { ..blank, id, was, sent }, news))
       }
@@ -245,6 +264,10 @@ fn Model.judged_batch(self, event: Event, news: News) -> Event {
   }
 
   if amounts(event.was) == amounts(event.sent) {
+    if not is_in_count and @lot(spot, id, :on_top) is none {
+      return Event { ..event, kind: :new_count }
+    }
+
     if news.is_full { return Event { ..event, kind: :unchanged } }
     return Event { ..event, kind: :repeat, reason: :resent }
   }
@@ -310,9 +333,15 @@ fn Model.excess(self, news: News, events: [Event]) -> [Int; 3]? {
   var excess = less(added_up(spots.map(spot => @accepted(spot))), stated)
   for event in events.filter(is_proposal) {
     excess = plus(excess, less(event.sent, event.was))
-    if event.id == "" and news.has_only_batches(event.spot) {
-      excess = plus(excess, amounts(added_up(@figures_of(event.spot, :back_again))))
+    more = if event.id != "" {
+      @took_off(event.spot, event.id)?.was else nothing
+    } else if news.has_only_batches(event.spot) {
+      added_up(@figures_of(event.spot, :back_again))
+    } else {
+      @taken_off(event.spot)
     }
+
+    excess = plus(excess, amounts(more))
   }
 
   excess
