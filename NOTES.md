@@ -53,8 +53,12 @@
 - Held figures that the same file sends again are its own change, and not also a release. A held batch
   that a full file has since left out is never released.
 - A batch that was left out is `open` until the totals agree without it, and then `review`. It leaves
-  the list when it's accepted or a newer count comes. So does one that a full file no longer lists,
-  unless the totals ruled it out. Accepted doubts stay on the list all night.
+  the list when it's accepted or withdrawn, or a newer count comes. One that was never accepted also
+  leaves when a full file no longer lists it, unless the totals ruled it out. Accepted doubts stay on
+  the list all night.
+- While a count or a batch is held, what comes next is judged against its last accepted figures. So
+  a lower count is a fall, another version of the batch is a revision, and a full file without it
+  withdraws it. A batch that comes back with those figures is a new count.
 - Totals rule out all of a snapshot's doubtful changes together, or exactly one. If several could
   each be at fault, none is held.
 - Two candidates are likely swapped if a figure fell and exchanging them would undo that, or if

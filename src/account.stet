@@ -142,6 +142,30 @@ pub fn Account.accepted(self) -> Votes {
   total
 }
 
+// Whether the hold has taken an accepted batch off the map.
+fn Account.sets_aside(self, hold: Change) -> Bool {
+  hold.part is :batch(id)
+    and not @covered.has(id)
+    and not hold.before.is_empty()
+    and hold.issue != :batch_revised_late
+}
+
+// The last accepted figures of those batches, by id. What comes next is still judged against them.
+fn Account.set_aside(self) -> Map<Text, Votes> {
+  var batches = Map<Text, Votes>()
+  for hold in @holds {
+    if hold.part is :batch(id) and @sets_aside(hold) { batches[id] = hold.before }
+  }
+
+  batches
+}
+
+fn Account.last_accepted(self) -> Votes {
+  var total = @accepted()
+  for _, batch in @set_aside() { total.add(batch) }
+  total
+}
+
 pub fn Account.is_held(self) -> Bool { @holds.any(hold => hold.part is :count) }
 
 fn Account.is_withdrawal_held(self) -> Bool {
@@ -196,7 +220,15 @@ fn Account.withdrawals(self, time: Moment, update: Update) -> List<Change> {
   }
 
   var changes: List<Change> = [Change { ..withdrawal, spares_batches: true }]
-  for id, before in @since_count() {
+  var standing = @since_count()
+  for hold in @holds {
+    // A withdrawal that's held needn't be proposed again.
+    if hold.part is :batch(id) and @sets_aside(hold) and not hold.sent.is_empty() {
+      standing[id] = hold.before
+    }
+  }
+
+  for id, before in standing {
     if update.batches.has(id) { continue }
     changes.push(Change {
       ..withdrawal,
@@ -221,7 +253,8 @@ fn Account.since_count(self) -> Map<Text, Votes> {
 
 // What's left of the account after those withdrawals.
 fn Account.listed_in(self, update: Update) -> Account {
-  Account { place: @place, added: @since_count().filter((id, _) => update.batches.has(id)) }
+  added = @since_count().filter((id, _) => update.batches.has(id))
+  Account { place: @place, added, holds: @holds.filter(hold => @sets_aside(hold)) }
 }
 
 fn Account.assess_sent(self, time: Moment, update: Update) -> List<Change> {
@@ -236,13 +269,13 @@ fn Account.assess_sent(self, time: Moment, update: Update) -> List<Change> {
 
   var changes = List<Change>()
   for sent in update.counts {
-    before = @accepted()
+    before = @last_accepted()
     (verdict, issue) = @judge_count(before, sent, update)
     changes.push(Change { time, place: @place, part: :count, before, sent, verdict, issue })
   }
 
   for id, versions in update.batches {
-    before = @earlier_batch(id) else Votes {}
+    before = @last_version(id, update) else Votes {}
 
     // A count may cover several versions, and the one that's remembered mustn't depend on the
     // files' order.
@@ -294,6 +327,11 @@ fn Update.has_twin(self, id: Str, sent: Votes) -> Bool {
 
 fn Account.earlier_batch(self, id: Str) -> Votes? { @covered.get(id) else @added.get(id) }
 
+// One that's set aside and comes with a count is no change of its own, since the count is judged.
+fn Account.last_version(self, id: Str, update: Update) -> Votes? {
+  @earlier_batch(id) else if update.counts.is_empty() { @set_aside().get(id) } else { none }
+}
+
 fn Account.judge_batch(self, id: Str, sent: Votes, update: Update) -> (Verdict, Issue?) {
   // An id that has been counted is never taken for new votes.
   claim if @added.has(id) or @covered.has(id) { result.0 is not :new_count }
@@ -315,6 +353,11 @@ fn Account.judge_batch(self, id: Str, sent: Votes, update: Update) -> (Verdict, 
     some(_) if is_covered => (:contradiction, :batch_revised_late)
     some(_) => (:correction, :batch_revised)
     none if is_covered => (:unchanged, none)
+    none if @set_aside().get(id) is some(earlier) => if earlier.has_same_amounts(sent) {
+      (:new_count, none)
+    } else {
+      (:correction, :batch_revised)
+    }
     none if @was_added(sent) or update.has_twin(id, sent) => (:new_count, :same_increase)
     none => (:new_count, none)
   }
@@ -389,9 +432,13 @@ fn Account.is_overtaken(self, hold: Change, update: Update) -> Bool {
 // What a proposed change would add to the accepted figures.
 pub fn Account.effect_of(self, change: Change) -> Votes {
   var effect = change.sent.minus(change.before)
-  if change.spares_batches {
-    for _, batch in @sent_again { effect.add(batch) }
-  }
+  effect.add(match change.part {
+    :count if change.spares_batches => votes.sum(@sent_again.values())
+
+    // `before` has what was set aside, which the accepted figures don't.
+    :count => votes.sum(@set_aside().values())
+    :batch(id) => @set_aside().get(id) else Votes {}
+  })
 
   effect
 }
@@ -423,7 +470,7 @@ fn Account.replace_count(edit self, change: Change) {
   if change.verdict is :new_count { @increases.push(change.sent.minus(change.before)) }
 
   // Even a held count covers the batches, since whichever count ends the hold includes them.
-  @count = if change.verdict is :contradiction { @accepted() } else { change.sent }
+  @count = if change.verdict is :contradiction { change.before } else { change.sent }
   for id, batch in replace(edit @added, Map()) { @covered[id] = batch }
   for hold in @holds {
     if hold.part is :batch(id) and not @covered.has(id) {

@@ -34,6 +34,11 @@ pub fn Books.is_held(self, place: Place) -> Bool {
   @accounts.get(place) is some(account) and account.is_held()
 }
 
+// On its count or on a batch.
+pub fn Books.has_hold(self, place: Place) -> Bool {
+  @accounts.get(place) is some(account) and not account.holds.is_empty()
+}
+
 // The county has stated totals, and each statement is exactly what's published.
 pub spec fn Books.agree_with(self, statements: [Votes]) -> Bool {
   not statements.is_empty() and every stated in statements {

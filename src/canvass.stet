@@ -43,7 +43,9 @@ pub fn Canvass.apply(edit self, time: Moment, news: Returns) {
   claim @books.as_of == time and rules.are_kept(old @books, @books, time, news)
 
   updates = @updates_by_place(news)
-  held = updates.keys().filter(place => @books.is_held(place))
+  held = updates.keys()
+    .filter(place => @books.has_hold(place))
+    .map(place => (place, @books.ledger.votes_at(place)))
   var round = Round { time }
   changes = @books.settle(time, updates, news.totals, @agreed_at)
   proof regrouping.reflects_returns(@books, time, updates, news)
@@ -59,7 +61,7 @@ pub fn Canvass.apply(edit self, time: Moment, news: Returns) {
 
   // The end of a hold brings figures back, even if none of them is new.
   has_changed = round.verdicts.any((verdict, _) => verdict is not :unchanged | :repeat)
-    or held.any(place => not @books.accounts[place].to_publish().is_empty())
+    or held.any(((place, was)) => @books.ledger.votes_at(place) != was)
   if has_changed and @agreement is :agrees { @agreement = :unchecked }
   @check_totals(edit round, news.totals)
   @rounds.push(round)
