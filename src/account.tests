@@ -222,3 +222,27 @@ test "a batch that's sent again shows the newer file's blanks and zeros" {
   audit = audit_of([partial(0, ada_only), partial(1, with_zero)])
   expect total_of(audit) == pair(5, 0) and audit.count(:repeat) == 1
 }
+
+const revised_late = "the batch has other figures than when it became part of a count"
+
+test "a count isn't taken to include a version of a batch that was held" {
+  (right, fixed) = (batch("A", 60, 85), count("P1", 60, 85))
+  hold = each(
+    [partial(0, right), partial(5, batch("A", 58, 85) + stated(60, 85))].list(),
+    [partial(5, batch("A", 85, 60) + stated(60, 85))].list(),
+    [partial(5, batch("A", 58, 85) + right)].list(),
+  )
+
+  audit = audit_of(hold + [full(10, fixed + each("", right)), partial(15, right + stated(60, 85))])
+  expect total_of(audit) == pair(60, 85) and checks_of(audit) == []
+  expect log_of(audit).count(line => line.contains(revised_late)) == 0
+}
+
+test "a batch that's revised along with its count is questioned once, and not in every file" {
+  revised = count("P1", 62, 85) + batch("A", 62, 85)
+  first = full(0, each("", count("P1", 60, 85)) + batch("A", 60, 85))
+  audit = audit_of([first, full(5, revised), full(10, revised), full(15, revised)])
+  expect log_of(audit)
+    == ["21:05,P1,mail,A,contradiction,{revised_late},Ada 60 / Ben 85,Ada 62 / Ben 85"]
+  expect total_of(audit) == pair(62, 85) and checks_of(audit) == []
+}
