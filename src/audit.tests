@@ -155,6 +155,41 @@ test "a full file that only says the same again adds nothing" (length: Length) {
   }
 }
 
+// The versions of a batch that a count from before this minute can be known to include.
+fn known_versions(night: [Section], log: Str, minute: Int, spot: Spot, id: Str) -> List<Text> {
+  race = KnownRace.alder_mayor
+  var known = List<Text>()
+  for earlier in 0..minute {
+    sent = nights.versions(night, race, earlier, spot, id).map(nights.describe)
+    start = "21:0{earlier}:00Z,{cells_of(race, spot)},{id},"
+    if sent != [] and nights.versions(night, race, earlier, spot, "") != [] {
+      known = sent
+    } else if not has_row(log, start, "contradiction") {
+      known.append(sent)
+      for row in log.lines().filter(row => row.contains("{start}correction,newer totals")) {
+        known.push(row.cut_last(',').1 else panic("it has cells"))
+      }
+    }
+  }
+
+  known
+}
+
+test "a batch is only said to differ from a version that its count is known to have" (
+  count: Nights,
+) {
+  set_time_limit(120s)
+  for _ in 0..count {
+    night = night_until(10).filter(section => section.race == :alder_mayor)
+    log = reports.corrections(run(night))
+    for row in csv.rows(log, ',').filter(row => row[7].ends_with("part of a count")) {
+      minute = row[0][14..16].to_int() else panic("that's the minute")
+      spot = Spot { ward: row[3], method: row[4] }
+      expect known_versions(night, log, minute, spot, row[5]).has(row[8])
+    }
+  }
+}
+
 test "a full file leaves no older vote on the map that it doesn't have itself" (length: Length) {
   night = night_until(length)
   for last in night.filter(section => section.is_full) {

@@ -255,7 +255,8 @@ fn Model.judged_batch(self, event: Event, news: News) -> Event {
   (spot, id) = (event.spot, event.id)
   is_in_count = @lot(spot, id, :in_count) is not none or news.sent(spot, "") != []
   if news.sent(spot, id).size > 1 and not is_in_count { return conflicting(event) }
-  if event.was == nothing {
+  is_unknown = @lot(spot, id, :in_count) == nothing
+  if event.was == nothing and not is_unknown {
     if is_in_count { return Event { ..event, kind: :unchanged } }
     return @as_new(
       event,
@@ -263,7 +264,7 @@ fn Model.judged_batch(self, event: Event, news: News) -> Event {
     )
   }
 
-  if amounts(event.was) == amounts(event.sent) {
+  if is_unknown or amounts(event.was) == amounts(event.sent) {
     if not is_in_count and @lot(spot, id, :on_top) is none {
       return Event { ..event, kind: :new_count }
     }
@@ -446,7 +447,7 @@ fn Model.accept(edit self, news: News, events: [Event]) {
 
       if news.sent(event.spot, "") == [] {
         @put_batch(event.spot, event.id, if is_held { nothing } else { event.sent })
-      } else if @lot(event.spot, event.id, :in_count) is none {
+      } else {
         @set_lot(event.spot, event.id, :in_count, event.sent)
       }
     } else if news.has_only_batches(event.spot) {
@@ -477,7 +478,9 @@ fn Model.put_count(edit self, event: Event) {
 
   for hold in @held.filter(hold => hold.spot == spot and hold.id != "") {
     if @lot(spot, hold.id, :in_count) is not none { continue }
-    @set_lot(spot, hold.id, :in_count, if hold.sent == nothing { hold.was } else { hold.sent })
+
+    // Who knows which?
+    @lots.push(Lot { spot, id: hold.id, standing: :in_count, figures: nothing })
   }
 
   @held.retain(hold => hold.spot != spot or hold.minute == event.minute)
