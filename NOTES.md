@@ -42,7 +42,9 @@
 - A batch that was withdrawn, or that a withdrawn count included, is a new count when it's next sent.
 - While a count's withdrawal is held, its place is blank, whatever batches it has. A batch that the
   count included is still a repeat in a partial file, but stays if the withdrawal is accepted.
-- A batch that's revised after a count has included it is a contradiction, and changes nothing.
+- A batch that's revised in the same file as a count, or after a count has included it, is a
+  contradiction, and changes no figure. A count is taken to have the version that comes with it. If
+  none does and the batch was held, any version is a repeat.
 - A hold on a count ends with a newer count, or its withdrawal.
 - Figures that the totals ruled out for a count or a batch are held whenever they're sent for it
   again, until totals agree with them. That's so even if the first hold has ended, or batches have

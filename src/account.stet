@@ -24,12 +24,14 @@ fn Ruling.is_on(self, part: Part, sent: Votes) -> Bool {
 
 pub type Account {
   pub readonly place: Place,
-  pub readonly count: Votes = Votes {},            // the last one that was accepted
-  pub readonly added: Map<Text, Votes> = Map(),    // the batches that came after that count, by id
-  pub readonly covered: Map<Text, Votes> = Map(),  // the batches that are part of it
+  pub readonly count: Votes = Votes {},          // the last one that was accepted
+  pub readonly added: Map<Text, Votes> = Map(),  // the batches that came after that count, by id
+  // the batches that are part of it, with no figures for one whose version is unknown
+  pub readonly covered: Map<Text, Votes> = Map(),
   // those that came again while its withdrawal is held
   pub readonly sent_again: Map<Text, Votes> = Map(),
   increases: List<Votes> = [],              // what each new count added
+  counted_at: Moment? = none,               // when a count last came
   listed_at: Moment? = none,                // when a full snapshot last had only batches here
   pub readonly holds: List<Change> = [],    // the contradictions that nothing has replaced yet
   pub readonly rulings: List<Ruling> = [],  // these outlast their holds
@@ -345,11 +347,13 @@ fn Account.judge_batch(self, id: Str, sent: Votes, update: Update) -> (Verdict, 
 
   match @earlier_batch(id) {
     // A full snapshot has to list every batch again.
-    some(earlier) if earlier.has_same_amounts(sent) => if update.is_full {
-      (:unchanged, none)
-    } else {
-      (:repeat, :batch_resent)
-    }
+    some(earlier)
+      if (is_covered and earlier.is_empty())
+        or earlier.has_same_amounts(sent) => if update.is_full {
+          (:unchanged, none)
+        } else {
+          (:repeat, :batch_resent)
+        }
     some(_) if is_covered => (:contradiction, :batch_revised_late)
     some(_) => (:correction, :batch_revised)
     none if is_covered => (:unchanged, none)
@@ -472,13 +476,14 @@ fn Account.replace_count(edit self, change: Change) {
   // Even a held count covers the batches, since whichever count ends the hold includes them.
   @count = if change.verdict is :contradiction { change.before } else { change.sent }
   for id, batch in replace(edit @added, Map()) { @covered[id] = batch }
+
+  // There's no telling which version of a held batch it has.
   for hold in @holds {
-    if hold.part is :batch(id) and not @covered.has(id) {
-      @covered[id] = if hold.sent.is_empty() { hold.before } else { hold.sent }
-    }
+    if hold.part is :batch(id) and not @covered.has(id) { @covered[id] = Votes {} }
   }
 
   @sent_again.clear()
+  @counted_at = change.time
 
   // Only the other versions in a conflict stay held.
   @holds.retain(hold => hold.time == change.time and change.verdict is :contradiction)
@@ -543,6 +548,7 @@ pub fn Account.apply_batch(edit self, id: Text, change: Change) {
 
   @holds.retain(hold => hold.part != change.part or hold.time == change.time)
   if @covered.has(id) {
+    if @counted_at == change.time { @covered[id] = change.sent }  // This count has this version.
     if @is_withdrawal_held() { record_batch(edit @sent_again, id, change) }
   } else if change.verdict is :unchanged | :repeat and not @added.has(id) {
     @covered[id] = change.sent  // The count that came with it includes it.
