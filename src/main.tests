@@ -87,6 +87,14 @@ test "a bad file is refused, and the others are still published" with scenarios 
   })
 }
 
+test "a path that leads through a file is refused like a missing one" with scenarios {
+  with_feed(() => {
+    outcome = run_command("--desk desk old.xml old.xml/next.xml new.xml")
+    expect outcome.stderr == "auditor: old.xml/next.xml was refused: it isn't a folder\n"
+    expect outcome.exit_code == 1 and published("counties") == both_files
+  })
+}
+
 test "the exit code is 1 until a contradiction is settled" with scenarios {
   with_feed(() => {
     expect run_command("--desk desk").stdout
