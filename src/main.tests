@@ -95,6 +95,19 @@ test "a path that leads through a file is refused like a missing one" with scena
   })
 }
 
+type Depth = Int where 1 <= it <= 3
+
+test "whatever else is named, the good files are published" (depth: Depth) with scenarios {
+  names: List<Text> = ["cut.xml", "gone", "folder", ".", "x".repeat(300)]
+  path = List.filled_by(depth, _ => sim.one_of(names)).join("/")
+  with_feed(() => {
+    write_file("cut.xml", "<results")
+    write_file("folder/cut.xml", "<results")
+    expect run_command("--desk desk old.xml {path} new.xml").exit_code == 1
+    expect published("counties") == both_files
+  })
+}
+
 test "the exit code is 1 until a contradiction is settled" with scenarios {
   with_feed(() => {
     expect run_command("--desk desk").stdout
