@@ -22,7 +22,8 @@
   namespaces are ignored.
 - A file dated more than ten minutes ahead of the machine's clock is refused, since it would outrank
   every real snapshot.
-- A refused or missing file is in checks.csv only for the run that was given it.
+- A path that doesn't lead to a readable file is refused too, and the others are still published. A
+  refused file is in checks.csv only for the run that was given it.
 - Names have to match exactly, apart from spaces at either end. Tables sort them by their bytes, and
   put a ' before one that a spreadsheet would run as a formula. Times are written in UTC.
 - Files with the same time are read as one, which is full for a race if any of them is. A count in

@@ -35,8 +35,8 @@ pub fn Desk.open(folder: Path) -> Desk {
 pub fn Desk.receive(self, file: Path) {
   xml = io.read(file) catch e {
     // A failing disk says nothing about the file, so that stops the run instead.
-    if e.reason is :missing | :denied | :is_folder { fail Unreadable { reason: "{e.reason}" } }
-    fail e
+    if not is_about_the_file(e.reason) { fail e }
+    fail Unreadable { reason: "{e.reason}" }
   }
 
   stated_time = snapshot.parse(xml).time
@@ -45,6 +45,13 @@ pub fn Desk.receive(self, file: Path) {
   }
 
   io.save("{@folder}/received/{name_for(stated_time, xml)}", xml)
+}
+
+table is_about_the_file(reason: system.FsError) -> Bool {
+  :missing or :not_folder or :invalid => true  // The path leads nowhere.
+  :is_folder or :not_file             => true
+  :denied or :too_large or :changed   => true
+  else                                => false
 }
 
 // These names sort by time, and are the same only for copies of one file.
