@@ -329,7 +329,7 @@ fn Update.has_twin(self, id: Str, sent: Votes) -> Bool {
 
 fn Account.earlier_batch(self, id: Str) -> Votes? { @covered.get(id) else @added.get(id) }
 
-// One that's set aside and comes with a count is no change of its own, since the count is judged.
+// What a batch is compared with. One that's set aside is left to the count, if a count comes too.
 fn Account.last_version(self, id: Str, update: Update) -> Votes? {
   @earlier_batch(id) else if update.counts.is_empty() { @set_aside().get(id) } else { none }
 }
@@ -345,15 +345,16 @@ fn Account.judge_batch(self, id: Str, sent: Votes, update: Update) -> (Verdict, 
   is_in_conflict = update.batches[id].size > 1
   if is_in_conflict and not is_covered { return (:contradiction, :conflict) }
 
+  // A full snapshot has to list every batch again.
+  as_before: (Verdict, Issue?) = if update.is_full {
+    (:unchanged, none)
+  } else {
+    (:repeat, :batch_resent)
+  }
+
   match @earlier_batch(id) {
-    // A full snapshot has to list every batch again.
-    some(earlier)
-      if (is_covered and earlier.is_empty())
-        or earlier.has_same_amounts(sent) => if update.is_full {
-          (:unchanged, none)
-        } else {
-          (:repeat, :batch_resent)
-        }
+    some(earlier) if earlier.has_same_amounts(sent) => as_before
+    some(unknown) if is_covered and unknown.is_empty() => as_before
     some(_) if is_covered => (:contradiction, :batch_revised_late)
     some(_) => (:correction, :batch_revised)
     none if is_covered => (:unchanged, none)
