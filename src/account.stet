@@ -41,6 +41,11 @@ pub type Account {
   claim every hold in @holds { hold.place == @place and hold.issue is not none }
   claim every method { @place == old @place }
 
+  // Whatever count the totals are holding back is on record as ruled out.
+  claim every hold in @holds {
+    if hold.is_refuted and hold.part is :count { @has_ruled_out(hold.sent) }
+  }
+
 pub fn Account.new(place: Place) -> Account { Account { place } }
 
 pub spec fn Account.is_new(self) -> Bool {
@@ -394,6 +399,11 @@ pub fn Account.earlier_refutation(self, change: Change) -> Issue? {
 // Figures that were ruled out are only ever accepted with totals that agree, so that lifts the
 // ruling.
 fn Account.update_rulings(edit self, change: Change) {
+  proved require if change.part is :count and change.takes_figures() { not @is_held() }
+  claim if change.is_refuted and change.part is :count and not change.sent.is_empty() {
+    @has_ruled_out(change.sent)
+  }
+
   claim identical(self, Account { ..old self, rulings: @rulings })
   claim @keeps_rulings_but(old self, change)
 
