@@ -4,6 +4,19 @@
 - **Should totals that still have a withdrawn count rule the withdrawal out, if the file lists some of
   that count's batches?** Here they don't. Those batches are new counts, so the withdrawal alone
   doesn't account for the mismatch. They're published, and the totals are reported as differing.
+- **Does rule 9 cover ruled-out votes that come back in another form?** Here it doesn't. If a second
+  batch of 30/10 is ruled out, a count of 60/20 with no totals is published, to review. Holding it
+  would blank the place.
+- **Do zeros in a partial file take votes back?** Here they don't. If a batch or a count of 60/85 is
+  sent again as 0/0, even with `reported="false"`, 60/85 stays on the map and nothing is logged.
+- **Does a count that comes back after a withdrawal include the earlier batches?** Here it doesn't,
+  since a withdrawn batch is a new count when it's next sent. So a batch of 60/85, an empty full file,
+  a count of 60/85 and that batch again give 120/170, to review, which strains rule 4.
+- **Is a batch that's revised along with its count a correction?** Here it's a contradiction, which
+  leaves the list with the next count. A correction would stay there all night, to review.
+- **Should names that differ only in case or accents be matched, or flagged?** Here they're neither.
+  Partial files with `mail` and then `Mail` are added together, and only totals would show it.
+- **Should a refused file stay open?** Here the next run forgets it, and may exit with 0.
 
 ## Rules that must always hold
 1. Published totals equal the sum of the accepted precinct counts.
@@ -55,6 +68,8 @@
   Totals that disagree with each other release nothing, and a conflict is never released.
 - Held figures that the same file sends again are its own change, and not also a release. A held batch
   that a full file has since left out is never released.
+- When totals are weighed against a file's own changes, a count that's held elsewhere stands at its
+  last accepted figures, and a batch that's held stands at nothing.
 - A batch that was left out is `open` until the totals agree without it, and then `review`. It leaves
   the list when it's accepted or withdrawn, or a newer count comes. One that was never accepted also
   leaves when a full file no longer lists it, unless the totals ruled it out. Accepted doubts stay on
