@@ -79,7 +79,6 @@ pub proof fn reflects_returns(
     now.accounts[batch.place].knows(batch.id)
       and if rules.counts_at(news, batch.place) { now.accounts[batch.place].covered.has(batch.id) }
   } by {
-    counts_are_regrouped(updates, news, batch.place)
     prove has_on_record(now.accounts[batch.place], updates[batch.place])
     prove not is_withdrawal(updates[batch.place].batches[batch.id])
   }
@@ -107,10 +106,6 @@ proof fn count_is_shown(now: Account, update: Update, sent: Votes, shown: Votes)
   }
 
   prove now.added.is_empty() and (now.is_held() or now.count == sent)
-
-  prove every name: Text {
-    now.has_figure(name) == (not now.is_held() and sent.figures.has(name))
-  }
 }
 
 proof fn nothing_older_is_left(now: Account, update: Update, news: Returns, place: Place) {
