@@ -69,6 +69,17 @@ test "a file that's unclear is refused, with the reason" {
   }
 }
 
+test "two figures for one candidate are refused, however they're spelled" {
+  twice = figures(1, 2).replace("Ada", "Peña").replace("Ben", each("PEÑA", "Pen\u{303}a"))
+  xml = each(
+    mail_count(twice),
+    full(0, "<totals>{twice}</totals>"),
+    full(0, precinct("P1", "<batch id='A' method='mail'>{twice}</batch>")),
+  )
+
+  expect refusal(xml).ends_with("has two figures")
+}
+
 test "an encoding that Python can't read is refused" {
   xml = "<?xml version='1.0' encoding='{each("runes", "shift_jis", "hex")}'?>{full(0, "")}"
   expect refusal(xml).starts_with("it isn't valid XML")
