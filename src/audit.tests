@@ -2,7 +2,7 @@
 import csv
 import ./change { Verdict }
 import ./charts
-import ./helpers { audit_of, checks_of, log_of }
+import ./helpers { audit_of, checks_of, log_of, tables_of }
 import ./nights {
   Figures, KnownRace, Report, Section, Spot, added_up, amounts, as_sent, candidates, files_of,
   has_full, night_until, nothing, per_candidate, reports_after, respelled, run, spots, sums_as_sent,
@@ -84,16 +84,7 @@ test "the tables add up, and have a blank wherever nothing was accepted" (length
 }
 
 fn everything(audit: Audit) -> List<List<Text>> {
-  tables = [
-    charts.counties(audit),
-    charts.precincts(audit),
-    charts.methods(audit),
-    reports.snapshots(audit),
-    reports.corrections(audit),
-    reports.Checks(audit, []).to_csv(),
-  ]
-
-  tables.map(text => text.lines().map(line => copy line).sorted())
+  tables_of(audit).map(text => text.lines().map(line => copy line).sorted())
 }
 
 test "the order of the files changes no row, and nor does a second copy" (length: Length) {

@@ -1,6 +1,7 @@
 // What the tests of several modules share.
 import time
 import ./audit { Audit }
+import ./charts
 import ./reports { Checks }
 import ./snapshot { Race }
 import ./votes { Votes }
@@ -21,6 +22,18 @@ pub fn audit_of(files: [Text]) -> Audit {
   snapshots = files.map(xml => snapshot.parse(xml)).sorted_by(parsed => parsed.time)
   for group in snapshots.chunks_by(parsed => parsed.time) { audit.apply(group.list()) }
   audit
+}
+
+// All that would be published.
+pub fn tables_of(audit: Audit) -> List<Text> {
+  [
+    charts.counties(audit),
+    charts.precincts(audit),
+    charts.methods(audit),
+    reports.snapshots(audit),
+    reports.corrections(audit),
+    Checks(audit, []).to_csv(),
+  ]
 }
 
 // A table's rows without the header, and without the cells that name the usual race.

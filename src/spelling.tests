@@ -1,8 +1,12 @@
 // Which names are the same, and how they're spelled in what's published.
+import csv
+import sim
+import ./audit { Audit }
 import ./charts
 import ./helpers {
-  audit_of, batch, count, full, log_of, partial, precinct, rows, stated, summary_of,
+  audit_of, batch, count, full, log_of, partial, precinct, rows, stated, summary_of, tables_of,
 }
+import ./nights { files_of, night_until, wards }
 
 const nothing_to_check = "To check: 0 open, 0 to review."
 
@@ -59,4 +63,68 @@ test "a spelling is the oldest snapshot's, even if that had no votes for it" {
   ])
 
   expect rows(charts.precincts(audit))[0] == "Mayor,alder,harbor,reported,Ada,60,41.38"
+}
+
+// The ways in which a file may write each name of a generated night. Some are shared by names of
+// different kinds, and some differ from another name's by only an accent or a letter's width.
+table ways_to_write(name: Str) -> List<Text> {
+  "Ada"   => ["Peña", "PEÑA", "Pen\u{303}a", "pen\u{303}A"]
+  "Ben"   => ["Pena", "PENA", "pena"]
+  "Cy"    => ["Strauß", "STRAUSS", "strauss"]
+  "Alder" => ["Alder", "ALDER", "alder"]
+  "Birch" => ["Ａlder", "ａLDER"]
+  "Mayor" => ["Mayor", "MAYOR", "mayor"]
+  "Clerk" => ["Οδός", "ΟΔΌΣ", "οδο\u{301}σ"]
+  "north" => ["Alder", "ALDER", "aLDER"]
+  "south" => ["Việt", "VIE\u{323}\u{302}T", "vie\u{302}\u{323}t"]
+  "mail"  => ["mail", "Mail", "MAIL"]
+  "day"   => ["mayor", "Mayor"]
+  else    => [name]
+}
+
+// A precinct has one spelling in its county, and any other name has one on the desk.
+fn scope_of(name: Str, county: Str) -> Text {
+  if wards.has(name) { county } else { "" }
+}
+
+// The text between two of a file's quotes.
+data Piece { time: Text, scope: Text, name: Text, written: Text }
+
+fn pieces_of(xml: Str) -> List<Piece> {
+  time = xml.split('\'').get(1) else panic("the time comes first")
+  var county = "", pieces = List<Piece>()
+  for name in xml.split('\'') {
+    if name is "Alder" | "Birch" { county = name }
+    written = sim.one_of(ways_to_write(name))
+    pieces.push(Piece { time, scope: scope_of(name, county), name, written })
+  }
+
+  pieces
+}
+
+type Length = Int where 1 <= it <= 8
+
+test "a night is published as if each name had always had its first spelling" (length: Length) {
+  files = files_of(night_until(length)).map(xml => pieces_of(xml))
+  var first = Map<(Text, Text), Text>()
+  for piece in files.flatten().sorted_by(piece => (piece.time[..], piece.written[..])) {
+    _ = first.get_or_insert((piece.scope, piece.name), piece.written)
+  }
+
+  as_written = files.map(pieces => pieces.map(piece => piece.written).join("'"))
+  uniform = files.map(pieces => pieces.map(piece => first[(piece.scope, piece.name)]).join("'"))
+  (audit, meant) = (audit_of(as_written), audit_of(uniform))
+  expect tables_of(audit) == tables_of(meant)
+
+  // Names that differ in any other way stay apart, and so do their spellings.
+  plain = audit_of(files.map(pieces => pieces.map(piece => piece.name).join("'")))
+  expected =
+    names_in(plain).map(names => { names.map(name => first[(scope_of(name, names[1]), name)]) })
+
+  expect names_in(audit).sorted() == expected.sorted()
+}
+
+// The contest, county, precinct, method and candidate of each row of the finest table.
+fn names_in(audit: Audit) -> List<List<Text>> {
+  csv.rows(charts.methods(audit), ',')[1..].map(row => row[..4].list() + [row[6]])
 }
