@@ -14,8 +14,6 @@
   a count of 60/85 and that batch again give 120/170, to review, which strains rule 4.
 - **Is a batch that's revised along with its count a correction?** Here it's a contradiction, which
   leaves the list with the next count. A correction would stay there all night, to review.
-- **Should names that differ only in case or accents be matched, or flagged?** Here they're neither.
-  Partial files with `mail` and then `Mail` are added together, and only totals would show it.
 - **Should a refused file stay open?** Here the next run forgets it, and may exit with 0.
 
 ## Rules that must always hold
@@ -28,6 +26,8 @@
 7. The maps never get half of one run's tables and half of another's.
 8. In the races that it names, a full file leaves no older vote on the map that it doesn't have itself.
 9. No figure that totals ruled out is published unless newer totals agree with it exactly.
+10. Votes are never doubled or split because a name's capitals changed.
+11. Every published name is one that a file spelled.
 
 ## Other rules
 - A file is taken whole or refused whole. It's refused for an unknown element, stray text, a missing
@@ -37,8 +37,11 @@
   every real snapshot.
 - A path that doesn't lead to a readable file is refused too, and the others are still published. A
   refused file is in checks.csv only for the run that was given it.
-- Names have to match exactly, apart from spaces at either end. Tables sort them by their bytes, and
-  put a ' before one that a spreadsheet would run as a formula. Times are written in UTC.
+- Spaces at either end of a name or an id are dropped. Tables sort names by the bytes of their
+  spelling, and put a ' before one that a spreadsheet would run as a formula. Times are written in UTC.
+- A snapshot sets a spelling even if it has no votes for that name, and the spelling outlasts a full
+  file that drops the name. A refused file sets none, and the reason quotes its own spelling.
+- Two figures for one candidate in a count, a batch or totals refuse the file, however it's spelled.
 - Files with the same time are read as one, which is full for a race if any of them is. A count in
   one of them outranks a placeholder in another.
 - A full snapshot drops the precincts, methods and candidates that it doesn't name, unless they

@@ -3,10 +3,12 @@ import ./canvass { Canvass }
 import ./change { Verdict }
 import ./rules
 import ./snapshot { Fact, Race, Returns, Snapshot }
+import ./spelling { Spellings }
 
 pub type Audit {
   pub readonly races: Map<Race, Canvass> = Map(),
   pub readonly as_of: Moment? = none,
+  spellings: Spellings = Spellings.new(),
 }
   claim every _, canvass in @races {
     if canvass.books.as_of is some(time) { @as_of is some(latest) and time <= latest }
@@ -21,9 +23,8 @@ pub fn Audit.apply(edit self, take snapshots: List<Snapshot>) {
   require if @as_of is some(latest) { latest < snapshots[0].time }
 
   // Each race takes in what these snapshots say of it, and no other race changes.
-  spec merged = merge_by_race(old snapshots)
   claim every race: Race {
-    if merged.get(race) is some(news) {
+    if merge_by_race(@spellings.respell(old snapshots)).get(race) is some(news) {
       has_taken_in(old @races, @races, race, (old snapshots)[0].time, news)
     } else {
       identical(@races.get(race), (old @races).get(race))
@@ -32,7 +33,8 @@ pub fn Audit.apply(edit self, take snapshots: List<Snapshot>) {
 
   time = snapshots[0].time
   @as_of = time
-  by_race = merge_by_race(snapshots)
+  for each_snapshot in snapshots { @spellings.learn(each_snapshot) }
+  by_race = merge_by_race(@spellings.respell(snapshots))
   for race, returns in by_race {
     invariant every other: Race {
       if by_race.get(other) is some(news) and not _rest.has(other) {

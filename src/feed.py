@@ -19,7 +19,8 @@ def parse(xml):
         for county in counties
         for contest in children(county, "contest")[0]
     ]
-    return Document(root.get("time", ""), root.get("kind", ""), contests)
+    empty_counties = [county.get("name", "") for county in counties if len(county) == 0]
+    return Document(root.get("time", ""), root.get("kind", ""), contests, empty_counties)
 
 
 def read_contest(county, contest):

@@ -3,7 +3,13 @@
 // Python only takes the document apart. Every value crosses as the text that the file had, or as ""
 // for a missing attribute, and snapshot.stet decides what it means.
 
-pub data Document { time: Text, kind: Text, contests: List<Contest> }
+pub data Document {
+  time: Text,
+  kind: Text,
+  contests: List<Contest>,
+  empty_counties: List<Text>,  // the names of those that have no contest
+}
+
 pub data Contest { county: Text, name: Text, precincts: List<Precinct>, totals: List<Figures> }
 pub data Precinct { name: Text, counts: List<Count>, batches: List<Batch> }
 pub data Count { method: Text, reported: Text, figures: Figures }

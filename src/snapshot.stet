@@ -5,7 +5,7 @@ import ./feed { Feed, Unreadable }
 import ./ledger { Place }
 import ./votes { Votes }
 
-pub data Snapshot { time: Moment, returns: List<Returns> }
+pub data Snapshot { time: Moment, returns: List<Returns>, empty_counties: List<Text> = [] }
 
 // One contest in one county.
 pub data Race { contest: Text, county: Text }
@@ -75,7 +75,8 @@ pub fn parse(xml: [u8]) -> Snapshot {
   }
 
   returns = document.contests.map(contest => read_contest(contest, is_full))
-  Snapshot { time: stated_time, returns }
+  empty_counties = document.empty_counties.map(name => copy unicode.trim(name))
+  Snapshot { time: stated_time, returns, empty_counties }
 }
 
 fn read_contest(contest: feed.Contest, is_full: Bool) -> Returns {
@@ -146,10 +147,10 @@ fn Roster.read_place(edit self, precinct: Str, method: Str) -> Place {
 }
 
 fn Roster.read_votes(edit self, figures: feed.Figures) -> Votes {
-  var votes = Votes {}
+  var votes = Votes {}, keys = Set<Text>()
   for index, candidate in figures.candidates {
     name = read_name(candidate, "a candidate")
-    if votes.figures.has(name) { fail Unreadable { reason: "{name} has two figures" } }
+    if not keys.add(unicode.name_key(name)) { fail Unreadable { reason: "{name} has two figures" } }
 
     // This range keeps every sum far from overflow.
     figure = u32.of(figures.numbers[index].trim().parse_digits(10) else fail bad_figure(name))
