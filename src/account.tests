@@ -246,3 +246,47 @@ test "a batch that's revised along with its count is questioned once, and not in
     == ["21:05,P1,mail,A,contradiction,{revised_late},Ada 60 / Ben 85,Ada 62 / Ben 85"]
   expect total_of(audit) == pair(62, 85) and checks_of(audit) == []
 }
+
+// The county's system resets, and loses two batches.
+const reset: List<Text> = [partial(0, batch("M-1", 60, 85) + batch("M-2", 30, 10)), full(10, "")]
+
+test "a count includes the batches that were withdrawn before it" {
+  restored = full(20, count("P1", 90, 95))
+  audit = audit_of(reset + [restored, partial(30, batch("M-2", 30, 10))])
+  expect total_of(audit) == pair(90, 95)
+  expect summary_of(audit)
+    == "3 new counts, 1 correction, 0 contradictions, 1 repeat. To check: 0 open, 1 to review."
+}
+
+test "a withdrawn batch that a count includes is judged against its last accepted figures" {
+  withdrawal = each(
+    [full(10, "")].list(),
+    [full(10, batch("M-1", 60, 85))].list(),
+    [partial(5, count("P1", 90, 95)), full(10, "")].list(),
+    [partial(5, batch("M-2", 28, 10) + stated(90, 95)), full(10, "")].list(),
+  )
+
+  minute = each(20, 30)
+  later = [partial(20, count("P1", 90, 95)), partial(minute, batch("M-2", 28, 10))]
+  audit = audit_of(withdrawal + [reset[0]] + later.list())
+  expect total_of(audit) == pair(90, 95)
+  expect log_of(audit).last()
+    == "21:{minute},P1,mail,M-2,contradiction,{revised_late},Ada 30 / Ben 10,Ada 28 / Ben 10"
+}
+
+test "a count includes a batch that was dropped before any version of it was accepted" {
+  audit = audit_of([
+    partial(0, batch("M-2", 30, 10) + batch("M-2", 31, 10)),
+    full(10, each("", batch("M-1", 60, 85))),
+    partial(20, count("P1", 90, 95)),
+    partial(30, batch("M-2", each(30, 31), 10)),
+  ])
+
+  expect total_of(audit) == pair(90, 95) and audit.count(:repeat) == 1
+}
+
+test "a withdrawal that's held is no count, so it takes in no withdrawn batch" {
+  held = [partial(20, batch("M-3", 5, 7)), full(30, stated(5, 7))]
+  audit = audit_of(reset + held.list() + [partial(40, batch("M-2", 30, 10))])
+  expect audit.count(:new_count) == 4 and audit.count(:repeat) == 0
+}
