@@ -254,6 +254,26 @@ test "a batch that's sent a second time adds nothing to the map" (length: Length
     == map_of(run(night + [first]), race).map(amounts)
 }
 
+test "a batch that was sent before a count is never added on top of that count" (count: Nights) {
+  set_time_limit(120s)
+  (race, spot) = (KnownRace.alder_mayor, Spot { ward: "north", method: "mail" })
+  for _ in 0..count {
+    night = night_until(8).filter(section => section.race == race)
+    batches = night.flat_map(section => section.reports).filter(report => {
+      report.spot == spot and report.id != "" and amounts(report.figures) != [0, 0, 0]
+    })
+
+    // No night has figures this large, so they were never ruled out.
+    figures: Figures = [9000, 8000, 7000]
+    var audit = run(night + [Section { minute: 8, race, reports: [Report { spot, figures }] }])
+    for index, report in batches {
+      again = Section { minute: 9 + index, race, reports: [report] }
+      audit.apply(files_of([again]).map(xml => snapshot.parse(xml)))
+      expect shown(charts.methods(audit), race, spot) == figures
+    }
+  }
+}
+
 // What the list to check says that the totals have ruled out, withdrawals aside.
 fn ruled_out(audit: Audit, race: KnownRace) -> List<Report> {
   rows = csv.rows(reports.Checks(audit, []).to_csv(), ',').filter(row => {

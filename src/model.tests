@@ -44,6 +44,7 @@ pub data Model {
   minutes: List<Int> = [],  // at which files named the race
   counts: Map<Spot, Figures> = Map(),
   lots: List<Lot> = [],
+  last_taken: Map<(Spot, Text), Figures> = Map(),  // of each batch that was ever accepted
   gains: List<(Spot, [Int; 3])> = [],
   held: List<Event> = [],
   events: List<Event> = [],
@@ -110,6 +111,13 @@ fn Model.took_off(self, spot: Spot, id: Str) -> Event? {
   copy @held.first_where(hold => {
     hold.spot == spot and hold.id == id and hold.was != nothing and hold.reason != :revised_late
   })
+}
+
+// The last accepted figures of a batch that isn't held, for a count that comes after its
+// withdrawal.
+fn Model.gone(self, spot: Spot, id: Str) -> Figures? {
+  if @held.any(hold => hold.spot == spot and hold.id == id) { return none }
+  @last_taken.get((spot, copy id))
 }
 
 fn Model.taken_off(self, spot: Spot) -> Figures {
@@ -212,7 +220,7 @@ fn Model.proposed(self, news: News) -> List<Event> {
     }
 
     for id in batch_ids {
-      taken = if news.sent(spot, "") == [] { @took_off(spot, id)?.was } else { none }
+      taken = if news.sent(spot, "") == [] { @took_off(spot, id)?.was } else { @gone(spot, id) }
       was = basis.lot(spot, id, :in_count) else basis.lot(spot, id, :on_top) else taken else nothing
       for sent in news.sent(spot, id).sorted_by(figures => nights.describe(figures)) {
         events.push(basis.judged_batch(Event { ..blank, id, was, sent }, news))
@@ -466,7 +474,7 @@ fn Model.accept(edit self, news: News, events: [Event]) {
   }
 }
 
-// A count includes every batch so far, even if either of them is held.
+// A count includes every batch so far, even if either of them is held, or the batch was withdrawn.
 fn Model.put_count(edit self, event: Event) {
   (spot, is_held) = (event.spot, event.kind == :contradiction)
   if event.kind == :new_count { @gains.push((spot, less(event.sent, event.was))) }
@@ -476,11 +484,13 @@ fn Model.put_count(edit self, event: Event) {
     if lot.spot == spot { lot.standing = :in_count }
   }
 
-  for hold in @held.filter(hold => hold.spot == spot and hold.id != "") {
-    if @lot(spot, hold.id, :in_count) is not none { continue }
+  for id in batch_ids {
+    so_far = if event.sent == nothing { @held } else { @events }
+    was_sent = so_far.any(earlier => earlier.spot == spot and earlier.id == id)
+    if not was_sent or @lot(spot, id, :in_count) is not none { continue }
 
-    // Who knows which?
-    @lots.push(Lot { spot, id: hold.id, standing: :in_count, figures: nothing })
+    // If it was held, who knows which version?
+    @lots.push(Lot { spot, id, standing: :in_count, figures: @gone(spot, id) else nothing })
   }
 
   @held.retain(hold => hold.spot != spot or hold.minute == event.minute)
@@ -491,8 +501,9 @@ fn Model.withdraw_count(edit self, spot: Spot) {
   @counts[spot] = nothing
   @gains.retain(gain => gain.0 != spot)
   @lots.retain(lot => lot.spot != spot or lot.standing != :in_count)
-  for edit lot in @lots {
-    if lot.spot == spot { lot.standing = :on_top }
+  for lot in @lots.filter(lot => lot.spot == spot and lot.standing == :back_again) {
+    @set_lot(spot, lot.id, :back_again, nothing)
+    @set_lot(spot, lot.id, :on_top, lot.figures)
   }
 }
 
@@ -506,5 +517,7 @@ fn Model.put_batch(edit self, spot: Spot, id: Str, figures: Figures) {
 
 fn Model.set_lot(edit self, spot: Spot, id: Str, standing: Standing, figures: Figures) {
   @lots.retain(lot => lot.spot != spot or lot.id != id or lot.standing != standing)
-  if figures != nothing { @lots.push(Lot { spot, id, standing, figures }) }
+  if figures == nothing { return }
+  @lots.push(Lot { spot, id, standing, figures })
+  if standing != :back_again { @last_taken[(spot, copy id)] = figures }
 }

@@ -79,6 +79,7 @@ pub fn as_sent(night: [Section], race: KnownRace, until: Int, spot: Spot) -> Fig
   for minute in 0..=until {
     if not versions(night, race, minute, spot, "").is_empty() {
       counted_at = minute
+      started_at = 0  // A count includes even the batches that were withdrawn.
     } else if has_full(night, race, minute) {
       // With no count, the batches of this minute are all there is.
       counted_at = -1
