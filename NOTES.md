@@ -9,9 +9,6 @@
   would blank the place.
 - **Do zeros in a partial file take votes back?** Here they don't. If a batch or a count of 60/85 is
   sent again as 0/0, even with `reported="false"`, 60/85 stays on the map and nothing is logged.
-- **Does a count that comes back after a withdrawal include the earlier batches?** Here it doesn't,
-  since a withdrawn batch is a new count when it's next sent. So a batch of 60/85, an empty full file,
-  a count of 60/85 and that batch again give 120/170, to review, which strains rule 4.
 - **Is a batch that's revised along with its count a correction?** Here it's a contradiction, which
   leaves the list with the next count. A correction would stay there all night, to review.
 - **Should a refused file stay open?** Here the next run forgets it, and may exit with 0.
@@ -28,6 +25,7 @@
 9. No figure that totals ruled out is published unless newer totals agree with it exactly.
 10. Votes are never doubled or split because a name's capitals changed.
 11. Every published name is one that a file spelled.
+12. A batch that was sent before a count is never added on top of that count.
 
 ## Other rules
 - A file is taken whole or refused whole. It's refused for an unknown element, stray text, a missing
@@ -56,12 +54,14 @@
   a batch, they're a conflict.
 - Where a full file has only batches, the older count and each unlisted batch since are one correction
   each. Where it has nothing for a place, they're one correction together.
-- A batch that was withdrawn, or that a withdrawn count included, is a new count when it's next sent.
+- A batch that was withdrawn, or that a withdrawn count included, is a new count when it's next sent,
+  unless a count has come since or comes with it. Even a held count takes it in, but not a held
+  withdrawal.
 - While a count's withdrawal is held, its place is blank, whatever batches it has. A batch that the
   count included is still a repeat in a partial file, but stays if the withdrawal is accepted.
 - A batch that's revised in the same file as a count, or after a count has included it, is a
   contradiction, and changes no figure. A count is taken to have the version that comes with it. If
-  none does and the batch was held, any version is a repeat.
+  none does and the batch was held or never accepted, any version is a repeat.
 - A hold on a count ends with a newer count, or its withdrawal.
 - Figures that the totals ruled out for a count or a batch are held whenever they're sent for it
   again, until totals agree with them. That's so even if the first hold has ended, or batches have

@@ -30,6 +30,8 @@ pub type Account {
   pub readonly covered: Map<Text, Votes> = Map(),
   // those that came again while its withdrawal is held
   pub readonly sent_again: Map<Text, Votes> = Map(),
+  // every batch that was ever sent, with its last accepted figures if it has had any
+  pub readonly history: Map<Text, Votes> = Map(),
   increases: List<Votes> = [],              // what each new count added
   counted_at: Moment? = none,               // when a count last came
   listed_at: Moment? = none,                // when a full snapshot last had only batches here
@@ -40,6 +42,12 @@ pub type Account {
   claim every id, _ in @added { not @covered.has(id) }
   claim every hold in @holds { hold.place == @place and hold.issue is not none }
   claim every method { @place == old @place }
+
+  // No withdrawal takes a batch out of the history, nor out of a count that still stands.
+  claim every method {
+    @keeps_history_of(old self)
+      and every id, _ in old @covered { @covered.has(id) or @count.is_empty() }
+  }
 
   // Whatever count the totals are holding back is on record as ruled out.
   claim every hold in @holds {
@@ -53,8 +61,17 @@ pub spec fn Account.is_new(self) -> Bool {
     and @added.is_empty()
     and @covered.is_empty()
     and @sent_again.is_empty()
+    and @history.is_empty()
     and @holds.is_empty()
     and @rulings.is_empty()
+}
+
+pub spec fn Account.keeps_history_of(self, was: Account) -> Bool {
+  every id, _ in was.history { @history.has(id) }
+}
+
+pub spec fn Account.has_had(self, id: Text) -> Bool {
+  @history.has(id) or @covered.has(id) or @added.has(id)
 }
 
 pub spec fn Account.has_since_count(self, id: Text) -> Bool {
@@ -334,9 +351,23 @@ fn Update.has_twin(self, id: Str, sent: Votes) -> Bool {
 
 fn Account.earlier_batch(self, id: Str) -> Votes? { @covered.get(id) else @added.get(id) }
 
+// The last accepted figures of a withdrawn batch, which are what a count is taken to include.
+// There's no telling which version it has of a batch that's held, or that was never accepted.
+fn Account.withdrawn_version(self, id: Str) -> Votes? {
+  last = try @history.get(id)
+  is_held = @holds.any(hold => hold.part is :batch(other) and other == id)
+  if is_held or last.is_empty() { none } else { last }
+}
+
+// The version that's counted, or that the update's count takes back in.
+fn Account.counted_version(self, id: Str, update: Update) -> Votes? {
+  @earlier_batch(id) else if update.counts.is_empty() { none } else { @withdrawn_version(id) }
+}
+
 // What a batch is compared with. One that's set aside is left to the count, if a count comes too.
 fn Account.last_version(self, id: Str, update: Update) -> Votes? {
-  @earlier_batch(id) else if update.counts.is_empty() { @set_aside().get(id) } else { none }
+  @counted_version(id, update)
+    else if update.counts.is_empty() { @set_aside().get(id) } else { none }
 }
 
 fn Account.judge_batch(self, id: Str, sent: Votes, update: Update) -> (Verdict, Issue?) {
@@ -357,7 +388,7 @@ fn Account.judge_batch(self, id: Str, sent: Votes, update: Update) -> (Verdict, 
     (:repeat, :batch_resent)
   }
 
-  match @earlier_batch(id) {
+  match @counted_version(id, update) {
     some(earlier) if earlier.has_same_amounts(sent) => as_before
     some(unknown) if is_covered and unknown.is_empty() => as_before
     some(_) if is_covered => (:contradiction, :batch_revised_late)
@@ -472,7 +503,7 @@ pub fn Account.apply_count(edit self, change: Change) {
 
   claim if not change.spares_batches and not change.sent.is_empty() {
     every id: Text {
-      if (old @covered).has(id) or (old @added).has(id) { @covered.has(id) }
+      if (old self).has_had(id) { @covered.has(id) }
     }
   }
 
@@ -491,6 +522,13 @@ fn Account.replace_count(edit self, change: Change) {
   // There's no telling which version of a held batch it has.
   for hold in @holds {
     if hold.part is :batch(id) and not @covered.has(id) { @covered[id] = Votes {} }
+  }
+
+  // A count includes the batches that were withdrawn too.
+  if not change.sent.is_empty() {
+    for id, last in @history {
+      if not @covered.has(id) { @covered[id] = last }
+    }
   }
 
   @sent_again.clear()
@@ -520,12 +558,15 @@ fn Account.withdraw_count(edit self, change: Change) {
   if change.verdict != :contradiction { @forget_count() }
 }
 
-// An empty count includes nothing, so whatever it included may be sent again.
+// An empty count includes nothing, so whatever it included may be sent again before the next one.
 fn Account.forget_count(edit self) {
   @count = Votes {}
   @covered.clear()
   @increases.clear()
-  for id, batch in replace(edit @sent_again, Map()) { @added[id] = batch }
+  for id, batch in replace(edit @sent_again, Map()) {
+    @added[id] = batch
+    @history[id] = batch
+  }
 }
 
 pub spec fn Account.is_after_batch(self, was: Account, id: Text, change: Change) -> Bool {
@@ -545,7 +586,8 @@ pub spec fn Account.is_after_batch(self, was: Account, id: Text, change: Change)
     } else if change.verdict is :repeat {
       not was.added.has(id) or change.sent.is_empty()
     })
-    and (change.sent.is_empty() or @knows(id))
+    and (change.sent.is_empty() or (@knows(id) and @history.has(id)))
+    and @keeps_history_of(was)
     and (if change.verdict is :unchanged and not was.added.has(id) { @covered.has(id) })
     and every name: Text {
       @in_batches(name) - @in_batch(id, name) == was.in_batches(name) - was.in_batch(id, name)
@@ -567,8 +609,14 @@ pub fn Account.apply_batch(edit self, id: Text, change: Change) {
     record_batch(edit @added, id, change)
   }
 
+  @update_history(id)
   @update_rulings(change)
   if change.verdict is :contradiction { @holds.push(change) }
+}
+
+fn Account.update_history(edit self, id: Text) {
+  counted = @earlier_batch(id) else Votes {}
+  if not counted.is_empty() or not @history.has(id) { @history[id] = counted }
 }
 
 // Even a repeat replaces the older version, which may have a 0 where it has no figure.

@@ -77,6 +77,7 @@ pub proof fn reflects_returns(
 
   prove every batch in news.batches {
     now.accounts[batch.place].knows(batch.id)
+      and now.accounts[batch.place].history.has(batch.id)
       and if rules.counts_at(news, batch.place) { now.accounts[batch.place].covered.has(batch.id) }
   } by {
     prove has_on_record(now.accounts[batch.place], updates[batch.place])

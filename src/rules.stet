@@ -67,6 +67,7 @@ pub spec fn has_batches_on_record(now: Books, news: Returns) -> Bool {
   every batch in news.batches {
     now.accounts.get(batch.place) is some(account)
       and account.knows(batch.id)
+      and account.history.has(batch.id)
       and if counts_at(news, batch.place) { account.covered.has(batch.id) }
   }
 }
@@ -78,12 +79,12 @@ pub spec fn reflects(now: Books, time: Moment, news: Returns) -> Bool {
     and has_batches_on_record(now, news)
 }
 
-// Rule 4. A batch stays part of the count through partial returns, and a new count takes in them
-// all.
+// Rules 4 and 12. A batch stays in the history for good, and part of the count through partial
+// returns. A new count takes in them all, even those that were withdrawn.
 pub spec fn remembers_batches(was: Account, now: Account, news: Returns, place: Place) -> Bool {
-  every id: Text {
+  now.keeps_history_of(was) and every id: Text {
     if counts_at(news, place) {
-      if was.covered.has(id) or was.added.has(id) { now.covered.has(id) }
+      if was.has_had(id) { now.covered.has(id) }
     } else if was.covered.has(id) and not news.is_full {
       now.covered.has(id)
     }

@@ -35,9 +35,13 @@ pub spec fn has_on_record(now: Account, update: Update) -> Bool {
   opaque
   every id, versions in update.batches {
     if not is_withdrawal(update.counts) and not is_withdrawal(versions) {
-      if update.counts.is_empty() { now.knows(id) } else { now.covered.has(id) }
+      is_on_record(now, update, id)
     }
   }
+}
+
+pub spec fn is_on_record(now: Account, update: Update, id: Text) -> Bool {
+  now.history.has(id) and if update.counts.is_empty() { now.knows(id) } else { now.covered.has(id) }
 }
 
 pub spec fn is_withdrawal(versions: [Votes]) -> Bool {
@@ -61,12 +65,13 @@ pub spec fn follows(was: Account, now: Account, update: Update) -> Bool {
     }
 }
 
-// Until a count is withdrawn it keeps its batches, and a new count takes in those that came since.
+// Until a count is withdrawn it keeps its batches, and a new count takes in all that were ever
+// sent.
 pub spec fn remembers(was: Account, now: Account, update: Update) -> Bool {
-  every id: Text {
+  now.keeps_history_of(was) and every id: Text {
     if update.counts.is_empty() {
       if was.covered.has(id) and not update.is_full { now.covered.has(id) }
-    } else if (was.covered.has(id) or was.added.has(id)) and not is_withdrawal(update.counts) {
+    } else if was.has_had(id) and not is_withdrawal(update.counts) {
       now.covered.has(id)
     }
   }
@@ -114,10 +119,7 @@ pub spec fn allows(update: Update, change: Change) -> Bool {
 pub spec fn heeds_record(was: Account, update: Update, change: Change) -> Bool {
   :batch(id) = change.part else return true
   if was.added.has(id) and is_all_repeats(was, update) { return change.verdict is :repeat }
-  update.counts.is_empty()
-    or was.added.has(id)
-    or was.covered.has(id)
-    or change.verdict is :unchanged
+  update.counts.is_empty() or was.has_had(id) or change.verdict is :unchanged
 }
 
 // Before the totals have their say, only a conflict makes a count a contradiction.
@@ -234,6 +236,7 @@ pub spec fn has_taken_batches(
     and now.is_held() == was.is_held()
     and (if not update.counts.is_empty() { now.added.is_empty() })
     and (every id, _ in was.covered { now.covered.has(id) })
+    and now.keeps_history_of(was)
     and (if is_all_repeats(was, update) { has_same_batches(was, now) })
     and every id: Text {
       if mentions(done, place, :batch(id)) {
@@ -254,7 +257,7 @@ pub spec fn has_taken_batch(now: Account, update: Update, id: Text) -> Bool {
   versions = update.batches.get(id) else return not now.added.has(id)
   (if now.added.get(id) is some(batch) { is_among(batch, versions) })
     and if not is_withdrawal(update.counts) and not is_withdrawal(versions) {
-      if update.counts.is_empty() { now.knows(id) } else { now.covered.has(id) }
+      is_on_record(now, update, id)
     }
 }
 
