@@ -1,0 +1,98 @@
+// A partial file cancels a batch by sending it with zeros.
+import ./charts
+import ./helpers {
+  audit_of, batch, checks_of, count, full, log_of, pair, partial, precinct, rows, stated,
+  summary_of, tables_of, total_of,
+}
+
+const two_batches: Text = partial(0, batch("M-1", 60, 85) + batch("M-2", 30, 10))
+
+test "a batch of zeros withdraws that batch" {
+  audit = audit_of([two_batches, partial(10, batch("M-2", 0, 0) + each(stated(60, 85), ""))])
+  expect total_of(audit) == pair(60, 85)
+  expect summary_of(audit)
+    == "2 new counts, 1 correction, 0 contradictions, 0 repeats. To check: 0 open, 1 to review."
+  expect log_of(audit)
+    == ["21:10,P1,mail,M-2,correction,the batch was sent with zeros,Ada 30 / Ben 10,"]
+}
+
+test "a place whose only batch is cancelled is blank, and more zeros are ignored" {
+  audit = audit_of([
+    partial(0, batch("M-1", 60, 85)),
+    partial(10, batch("M-1", 0, 0)),
+    partial(20, batch("M-1", 0, 0) + batch("M-9", 0, 0)),
+  ])
+
+  expect rows(charts.counties(audit)) == ["1,0,unchecked,Ada,,", "1,0,unchecked,Ben,,"]
+  expect summary_of(audit)
+    == "1 new count, 1 correction, 0 contradictions, 0 repeats. To check: 0 open, 1 to review."
+}
+
+test "zeros for a batch that a count includes are a contradiction that changes no figure" {
+  audit = audit_of([
+    partial(0, batch("M-1", 60, 85)),
+    partial(10, count("P1", 60, 85)),
+    partial(20, batch("M-1", 0, 0)),
+  ])
+
+  expect total_of(audit) == pair(60, 85)
+  expect summary_of(audit)
+    == "1 new count, 0 corrections, 1 contradiction, 0 repeats. To check: 1 open, 0 to review."
+  expect log_of(audit) == [
+    "21:20,P1,mail,M-1,contradiction,the batch was sent with zeros after a count included it,"
+      + "Ada 60 / Ben 85,",
+  ]
+}
+
+test "the totals can rule a cancellation out, and later ones release it" {
+  night: List<Text> = [two_batches, partial(10, batch("M-2", 0, 0) + stated(90, 95))]
+  expect total_of(audit_of(night)) == pair(60, 85)
+  expect checks_of(audit_of(night))[0].starts_with(
+    "open,21:10,P1,mail,M-2,contradiction,the batch was sent with zeros (the county's totals"
+  )
+
+  released = audit_of(night + [partial(20, each("", batch("M-2", 0, 0)) + stated(60, 85))])
+  expect checks_of(released) == [
+    "review,21:20,P1,mail,M-2,correction,newer totals agree with what was held,Ada 30 / Ben 10,",
+  ]
+  back = audit_of(night + [partial(20, batch("M-2", 30, 10))])
+  expect total_of(back) == pair(90, 95)
+}
+
+test "a held batch isn't released once it has been cancelled" {
+  audit = audit_of([
+    partial(0, batch("M-1", 85, 60) + stated(60, 85)),
+    partial(10, batch("M-1", 0, 0)),
+    partial(each(10, 20), stated(85, 60)),
+  ])
+
+  expect total_of(audit).is_empty()
+}
+
+test "a cancelled batch is a new count when it's sent again, under its own id or another" {
+  (minute, id) = each((20, "M-2"), (10, "M-3"))
+  audit =
+    audit_of([two_batches, partial(10, batch("M-2", 0, 0)), partial(minute, batch(id, 30, 10))])
+  expect total_of(audit) == pair(90, 95)
+  expect summary_of(audit)
+    == "3 new counts, 1 correction, 0 contradictions, 0 repeats. To check: 0 open, 1 to review."
+}
+
+test "zeros that cancel nothing leave every table as it would be without them" {
+  (zeros, others) = each(
+    (batch("M-9", 0, 0), partial(10, "")),
+    (batch("m-2", 0, 0), partial(10, "")),
+    (precinct("P1", "<batch id='M-2' method='mail'/>") + count("P1", 0, 0), partial(10, "")),
+    (batch("M-2", 0, 0), partial(10, count("P1", 90, 95))),
+    (batch("M-2", 0, 0), partial(10, batch("M-2", 30, 10))),
+    (batch("M-2", 0, 0), full(10, batch("M-1", 60, 85))),
+  )
+
+  expect tables_of(audit_of([two_batches, others, partial(10, zeros)]))
+    == tables_of(audit_of([two_batches, others]))
+}
+
+test "a cancellation finds its batch in any spelling of the place" {
+  audit = audit_of([two_batches, partial(10, batch("M-2", 0, 0, "p1").replace("mail", "MAIL"))])
+  expect total_of(audit) == pair(60, 85)
+}
