@@ -2,7 +2,7 @@
 import csv
 import ./change { Verdict }
 import ./charts
-import ./helpers { audit_of, checks_of, log_of, tables_of }
+import ./helpers { audit_of, checks_of, in_any_order, log_of, tables_of }
 import ./nights {
   Figures, KnownRace, Report, Section, Spot, added_up, amounts, as_sent, candidates, files_of,
   has_full, night_until, nothing, per_candidate, reports_after, respelled, run, spots, sums_as_sent,
@@ -83,9 +83,7 @@ test "the tables add up, and have a blank wherever nothing was accepted" (length
   }
 }
 
-fn everything(audit: Audit) -> List<List<Text>> {
-  tables_of(audit).map(text => text.lines().map(line => copy line).sorted())
-}
+fn everything(audit: Audit) -> List<List<Text>> { in_any_order(tables_of(audit)) }
 
 test "the order of the files changes no row, and nor does a second copy" (length: Length) {
   files = files_of(night_until(length))

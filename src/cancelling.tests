@@ -1,9 +1,11 @@
 // A partial file cancels a batch by sending it with zeros.
+import sim
 import ./charts
 import ./helpers {
-  audit_of, batch, checks_of, count, full, log_of, pair, partial, precinct, rows, stated,
-  summary_of, tables_of, total_of,
+  audit_of, batch, checks_of, count, full, in_any_order, log_of, pair, partial, precinct, rows,
+  stated, summary_of, tables_of, total_of,
 }
+import ./nights { Figures, KnownRace, Report, Section, Spot, batch_ids, run, totals_for }
 
 const two_batches: Text = partial(0, batch("M-1", 60, 85) + batch("M-2", 30, 10))
 
@@ -95,4 +97,51 @@ test "zeros that cancel nothing leave every table as it would be without them" {
 test "a cancellation finds its batch in any spelling of the place" {
   audit = audit_of([two_batches, partial(10, batch("M-2", 0, 0, "p1").replace("mail", "MAIL"))])
   expect total_of(audit) == pair(60, 85)
+}
+
+const race = KnownRace.alder_mayor
+const spot = Spot { ward: "north", method: "mail" }
+
+// Makes up partial files that have only batches, for one place.
+fn batches_until(end: Int) -> List<Section> {
+  var night = List<Section>()
+  for minute in 0..end {
+    var section = Section { minute, race }
+    for _ in 0..Sim.below(3) {
+      figures: Figures = [sim.one_of([30, 10, 8]), sim.one_of([10, 30]), none]
+      section.reports.push(Report { spot, id: sim.one_of(batch_ids), figures })
+    }
+
+    section.totals = totals_for(night, section)
+    night.push(section)
+  }
+
+  night
+}
+
+type Length = Int where 1 <= it <= 6
+
+test "zeros do all that a full file would by leaving their batches out" (length: Length) {
+  for _ in 0..10 {
+    night = batches_until(length)
+    fresh = Report { spot, id: "new", figures: [30, 10, none] }
+    zeros = batch_ids.map(id => Report { spot, id, figures: [0, 0, none] })
+    var by_full = Section { minute: length, race, is_full: true, reports: [fresh] }
+    by_full.totals = totals_for(night, by_full)
+    by_zeros = Section { ..by_full, is_full: false, reports: zeros + [fresh] }
+
+    // Later totals may fit what was there before, or what's left, or both together.
+    sums = [nights.sums_as_sent(night, race, length), fresh.figures]
+    later = Section {
+      minute: length + 1,
+      race,
+      totals: nights.added_up(sums.filter(_ => Sim.below(2) == 0)),
+    }
+
+    expected = tables_of(run(night + [by_full, later])).map(text => {
+      text.replace("a full snapshot no longer has this batch", "the batch was sent with zeros")
+    })
+
+    expect in_any_order(tables_of(run(night + [by_zeros, later]))) == in_any_order(expected)
+  }
 }

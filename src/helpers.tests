@@ -36,6 +36,10 @@ pub fn tables_of(audit: Audit) -> List<Text> {
   ]
 }
 
+pub fn in_any_order(tables: [Text]) -> List<List<Text>> {
+  tables.map(text => text.lines().map(line => copy line).sorted())
+}
+
 // A table's rows without the header, and without the cells that name the usual race.
 pub fn rows(text: Str) -> List<Text> {
   text.lines()[1..].map(line => line.replace("Mayor,Alder,", ""))

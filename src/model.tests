@@ -15,6 +15,8 @@ pub type Reason =
   | added_before
   | conflict
   | resent
+  | zeros
+  | zeros_too_late
   | revised
   | revised_late
   | released
@@ -30,7 +32,7 @@ pub data Event {
   kind: Kind = :correction,
   reason: Reason = :no_reason,
   is_ruled_out: Bool = false,
-  is_left_behind: Bool = false,  // a held batch that a full file has since left out
+  is_left_behind: Bool = false,  // a held batch that has since been left out or cancelled
 }
 
 type Standing = on_top | in_count | back_again  // the last is in a count whose withdrawal is held
@@ -60,6 +62,10 @@ data News { minute: Int, is_full: Bool, sections: List<Section>, race: KnownRace
 
 fn News.sent(self, spot: Spot, id: Str) -> List<Figures> {
   versions(@sections, @race, @minute, spot, id)
+}
+
+fn News.has_zeros(self, spot: Spot, id: Str) -> Bool {
+  nights.has_zeros(@sections, @race, @minute, spot, id)
 }
 
 fn News.has_batches(self, spot: Spot) -> Bool { batch_ids.any(id => @sent(spot, id) != []) }
@@ -219,6 +225,11 @@ fn Model.proposed(self, news: News) -> List<Event> {
       }
     }
 
+    for id in batch_ids.filter(id => news.has_zeros(spot, id)) {
+      events.push(@judged_zeros(Event { ..blank, id }) else continue)
+      basis.set_lot(spot, id, :on_top, nothing)
+    }
+
     for id in batch_ids {
       taken = if news.sent(spot, "") == [] { @took_off(spot, id)?.was } else { @gone(spot, id) }
       was = basis.lot(spot, id, :in_count) else basis.lot(spot, id, :on_top) else taken else nothing
@@ -288,6 +299,23 @@ fn Model.judged_batch(self, event: Event, news: News) -> Event {
   Event { ..event, reason: :revised }
 }
 
+// It's none if the zeros are ignored.
+fn Model.judged_zeros(self, event: Event) -> Event? {
+  (spot, id) = (event.spot, event.id)
+  if @lot(spot, id, :in_count) is some(was) {
+    return Event { ..event, was, kind: :contradiction, reason: :zeros_too_late }
+  }
+
+  if @lot(spot, id, :on_top) is some(was) { return Event { ..event, was, reason: :zeros } }
+  is_waiting = @held.any(hold => {
+    hold.spot == spot and hold.id == id and hold.sent != nothing and not hold.is_left_behind
+  })
+
+  if not is_waiting { return none }
+  was = @took_off(spot, id)?.was else return Event { ..event, kind: :unchanged }
+  Event { ..event, was, reason: :zeros }
+}
+
 fn Model.as_new(self, event: Event, alongside: [Figures]) -> Event {
   gain = less(event.sent, event.was)
   batches = @figures_of(event.spot, :on_top) + @figures_of(event.spot, :in_count) + alongside.list()
@@ -300,7 +328,8 @@ fn Model.as_new(self, event: Event, alongside: [Figures]) -> Event {
 fn mistake(event: Event) -> [Int; 3] {
   if not is_proposal(event) { return [0, 0, 0] }
   match event.reason {
-    :fell | :withdrawn => per_candidate(index => min(less(event.sent, event.was)[index], 0))
+    :fell | :withdrawn | :zeros =>
+      per_candidate(index => min(less(event.sent, event.was)[index], 0))
     :swapped(a, b) => less(event.sent, swapped(event.sent, a, b))
     :added_before | :revised | :came_back => less(event.sent, event.was)
     else => [0, 0, 0]
@@ -402,7 +431,8 @@ fn Model.released_by(self, news: News) -> Model? {
     is_left_out = if hold.id == "" {
       news.is_full
     } else {
-      hold.sent != nothing and (news.is_full or hold.is_left_behind)
+      hold.sent != nothing
+        and (news.is_full or hold.is_left_behind or news.has_zeros(hold.spot, hold.id))
     }
 
     hold.is_ruled_out
@@ -448,7 +478,12 @@ fn Model.released_by(self, news: News) -> Model? {
 fn Model.accept(edit self, news: News, events: [Event]) {
   for event in events {
     is_held = event.kind == :contradiction
-    if event.id != "" {
+    if event.id != "" and event.sent == nothing and event.kind == :unchanged {
+      @held.retain(hold => (hold.spot, hold.id) != (event.spot, event.id) or hold.is_ruled_out)
+      for edit hold in @held {
+        if (hold.spot, hold.id) == (event.spot, event.id) { hold.is_left_behind = true }
+      }
+    } else if event.id != "" {
       @held.retain(hold => {
         (hold.spot, hold.id) != (event.spot, event.id) or hold.minute == event.minute
       })

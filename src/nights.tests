@@ -73,6 +73,18 @@ pub fn has_full(night: [Section], race: KnownRace, minute: Int) -> Bool {
   night.any(section => section.race == race and section.minute == minute and section.is_full)
 }
 
+// Whether this minute's files have zeros for the batch, and nothing that outranks them.
+pub fn has_zeros(night: [Section], race: KnownRace, minute: Int, spot: Spot, id: Str) -> Bool {
+  night.any(section => {
+    (section.race, section.minute) == (race, minute) and section.reports.any(report => {
+      report.spot == spot and report.id == id and report.figures != nothing
+    })
+  })
+    and versions(night, race, minute, spot, id) == []
+    and versions(night, race, minute, spot, "") == []
+    and not has_full(night, race, minute)
+}
+
 // What the files up to this minute add up to at one place, if no totals are stated.
 pub fn as_sent(night: [Section], race: KnownRace, until: Int, spot: Spot) -> Figures {
   var counted_at = -1, started_at = 0
@@ -90,13 +102,14 @@ pub fn as_sent(night: [Section], race: KnownRace, until: Int, spot: Spot) -> Fig
   var parts = versions(night, race, counted_at, spot, "")
   if parts.size > 1 { return nothing }
   for id in batch_ids {
-    var sent_at = List<Int>()
+    var on_top = List<Figures>(), is_in_count = false
     for minute in started_at..=until {
-      if not versions(night, race, minute, spot, id).is_empty() { sent_at.push(minute) }
+      sent = versions(night, race, minute, spot, id)
+      if sent != [] or has_zeros(night, race, minute, spot, id) { on_top = sent }
+      if sent != [] and minute <= counted_at { is_in_count = true }
     }
 
-    if sent_at.is_empty() or sent_at[0] <= counted_at { continue }
-    if versions(night, race, sent_at[sent_at.size - 1], spot, id) is [only] { parts.push(only) }
+    if not is_in_count and on_top is [only] { parts.push(only) }
   }
 
   added_up(parts)
@@ -193,6 +206,10 @@ fn fresh_report() -> Report {
 }
 
 fn altered(report: Report, night: [Section], section: Section) -> Report {
+  if report.id != "" and chance(5) {
+    return Report { ..report, figures: [0, sim.one_of([some(0), none]), none] }
+  }
+
   var figures = report.figures
   match Sim.below(8) {
     0 | 1 => {}

@@ -83,6 +83,8 @@ fn problem(event: Event) -> Text {
     :added_before => "likely a repeated batch: the same votes were added before"
     :conflict => "different figures were sent with the same time"
     :resent => "the batch was sent again and is counted once"
+    :zeros => "the batch was sent with zeros"
+    :zeros_too_late => "the batch was sent with zeros after a count included it"
     :revised => "the batch was sent again with other figures"
     :revised_late => "the batch has other figures than when it became part of a count"
     :came_back => "these figures were ruled out before"
