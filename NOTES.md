@@ -7,8 +7,10 @@
 - **Does rule 9 cover ruled-out votes that come back in another form?** Here it doesn't. If a second
   batch of 30/10 is ruled out, a count of 60/20 with no totals is published, to review. Holding it
   would blank the place.
-- **Do zeros in a partial file take votes back?** Here they don't. If a batch or a count of 60/85 is
-  sent again as 0/0, even with `reported="false"`, 60/85 stays on the map and nothing is logged.
+- **Are zeros ignored for a withdrawn batch that a later count includes?** Here they're a contradiction,
+  as for any batch in a count, since its votes may be back on the map. So a county that cancels a
+  batch, sends a count, and cancels the batch again has an open problem until its totals agree or its
+  next count comes.
 - **Is a batch that's revised along with its count a correction?** Here it's a contradiction, which
   leaves the list with the next count. A correction would stay there all night, to review.
 - **Should a refused file stay open?** Here the next run forgets it, and may exit with 0.
@@ -48,7 +50,11 @@
   totals released something there.
 - `stated_totals` is `unchecked` if the counts have changed since totals last agreed, or if none were
   stated. Once it's `differ`, it stays so until newer totals agree.
-- A batch of zeros is ignored.
+- Zeros withdraw a batch just as a full file that left it out would, so the rules for that apply to
+  them too. They're ignored if the id is unknown or already withdrawn, or if their time has a count for
+  that place, votes for that batch or a full file for that race. A placeholder is no count.
+- A batch with no figures is ignored. Ignored zeros don't move `as_of`. In the log, zeros have a blank
+  for `sent`.
 - A 0 and a missing figure are the same in totals, in a batch that's sent again, and in figures that
   were ruled out. The map shows whichever came last. In two counts with one time, or two versions of
   a batch, they're a conflict.

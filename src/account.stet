@@ -8,11 +8,13 @@ import ./settling {
 import ./votes { Votes }
 
 // All that the snapshots of one time say about one place. More than one version of the count, or of
-// a batch, is a conflict.
+// a batch, is a conflict. A batch that's cancelled has one version, with no figures.
 pub data Update { is_full: Bool, counts: List<Votes> = [], batches: Map<Text, List<Votes>> = Map() }
 
 // A full snapshot that has no count withdraws the one that there was.
 pub fn Update.replaces_count(self) -> Bool { @is_full or not @counts.is_empty() }
+
+fn Update.cancels(self, id: Str) -> Bool { @batches.get(id) is some([only]) and only.is_empty() }
 
 // Figures that the totals ruled out for a count or a batch.
 pub data Ruling { part: Part, figures: Votes }
@@ -34,7 +36,6 @@ pub type Account {
   pub readonly history: Map<Text, Votes> = Map(),
   increases: List<Votes> = [],              // what each new count added
   counted_at: Moment? = none,               // when a count last came
-  listed_at: Moment? = none,                // when a full snapshot last had only batches here
   pub readonly holds: List<Change> = [],    // the contradictions that nothing has replaced yet
   pub readonly rulings: List<Ruling> = [],  // these outlast their holds
 }
@@ -172,6 +173,7 @@ fn Account.sets_aside(self, hold: Change) -> Bool {
     and not @covered.has(id)
     and not hold.before.is_empty()
     and hold.issue != :batch_revised_late
+    and hold.issue != :batch_cancelled_late
 }
 
 // The last accepted figures of those batches, by id. What comes next is still judged against them.
@@ -188,6 +190,14 @@ fn Account.last_accepted(self) -> Votes {
   var total = @accepted()
   for _, batch in @set_aside() { total.add(batch) }
   total
+}
+
+// Zeros are ignored for a batch that's unknown, or that has been taken back already.
+pub fn Account.heeds_zeros(self, id: Text) -> Bool {
+  @earlier_batch(id) is not none
+    or @holds.any(
+      hold => hold.part == :batch(id) and not hold.sent.is_empty() and not hold.is_dropped
+    )
 }
 
 pub fn Account.is_held(self) -> Bool { @holds.any(hold => hold.part is :count) }
@@ -327,7 +337,7 @@ fn Account.judge_count(self, before: Votes, sent: Votes, update: Update) -> (Ver
   if sent == before { return (:unchanged, none) }
   if sent.is_empty() { return (:correction, :withdrawn) }
   if not sent.fell_from(before) {
-    return (:new_count, if @was_added(sent.minus(before)) { :same_increase } else { none })
+    return (:new_count, if @was_added(sent.minus(before), update) { :same_increase } else { none })
   }
 
   match doubts.swap_behind_fall(before, sent) {
@@ -336,10 +346,12 @@ fn Account.judge_count(self, before: Votes, sent: Votes, update: Update) -> (Ver
   }
 }
 
-fn Account.was_added(self, increase: Votes) -> Bool {
+fn Account.was_added(self, increase: Votes, update: Update) -> Bool {
   @increases.any(earlier => doubts.is_same_increase(increase, earlier))
     or @covered.any((_, earlier) => doubts.is_same_increase(increase, earlier))
-    or @added.any((_, earlier) => doubts.is_same_increase(increase, earlier))
+    or @added.any(
+      (id, earlier) => doubts.is_same_increase(increase, earlier) and not update.cancels(id)
+    )
 }
 
 // Whether another batch with this one's time, and an id that sorts first, has the same votes.
@@ -381,6 +393,8 @@ fn Account.judge_batch(self, id: Str, sent: Votes, update: Update) -> (Verdict, 
   is_in_conflict = update.batches[id].size > 1
   if is_in_conflict and not is_covered { return (:contradiction, :conflict) }
 
+  if sent.is_empty() and update.counts.is_empty() { return @judge_zeros(id) }
+
   // A full snapshot has to list every batch again.
   as_before: (Verdict, Issue?) = if update.is_full {
     (:unchanged, none)
@@ -399,9 +413,15 @@ fn Account.judge_batch(self, id: Str, sent: Votes, update: Update) -> (Verdict, 
     } else {
       (:correction, :batch_revised)
     }
-    none if @was_added(sent) or update.has_twin(id, sent) => (:new_count, :same_increase)
+    none if @was_added(sent, update) or update.has_twin(id, sent) => (:new_count, :same_increase)
     none => (:new_count, none)
   }
+}
+
+fn Account.judge_zeros(self, id: Str) -> (Verdict, Issue?) {
+  if @covered.has(id) { return (:contradiction, :batch_cancelled_late) }
+  if @added.has(id) or @set_aside().has(id) { return (:correction, :batch_cancelled) }
+  (:unchanged, none)  // It's held, and has no accepted votes to take back.
 }
 
 // The issue for which the county's totals have already ruled out these very figures.
@@ -471,8 +491,7 @@ pub fn Account.awaiting_totals(self, update: Update) -> List<Change> {
 // Whether a newer snapshot has had its own say on that part.
 fn Account.is_overtaken(self, hold: Change, update: Update) -> Bool {
   :batch(id) = hold.part else return update.is_full
-  is_unlisted = update.is_full or (@listed_at is some(time) and time > hold.time)
-  update.batches.has(id) or (is_unlisted and not hold.sent.is_empty())
+  update.batches.has(id) or ((update.is_full or hold.is_dropped) and not hold.sent.is_empty())
 }
 
 // What a proposed change would add to the accepted figures.
@@ -551,11 +570,17 @@ pub fn Account.release(edit self, change: Change) {
 }
 
 fn Account.withdraw_count(edit self, change: Change) {
-  @listed_at = change.time
-
-  // A batch that the totals ruled out stays on the list to check.
-  @holds.retain(hold => hold.part is :batch(_) and hold.is_refuted)
+  @holds.retain(hold => hold.part is :batch(_))
+  drop_batches(edit @holds, _ => true)
   if change.verdict != :contradiction { @forget_count() }
+}
+
+// A batch that the totals ruled out stays on the list to check, but is never released.
+fn drop_batches(edit holds: List<Change>, is_gone: fn(Part) -> Bool) {
+  holds.retain(hold => hold.is_refuted or not is_gone(hold.part))
+  for edit hold in holds {
+    if is_gone(hold.part) { hold.is_dropped = true }
+  }
 }
 
 // An empty count includes nothing, so whatever it included may be sent again before the next one.
@@ -588,7 +613,9 @@ pub spec fn Account.is_after_batch(self, was: Account, id: Text, change: Change)
     })
     and (change.sent.is_empty() or (@knows(id) and @history.has(id)))
     and @keeps_history_of(was)
-    and (if change.verdict is :unchanged and not was.added.has(id) { @covered.has(id) })
+    and (if change.verdict is :unchanged and not was.added.has(id) {
+      @covered.has(id) or change.sent.is_empty()
+    })
     and every name: Text {
       @in_batches(name) - @in_batch(id, name) == was.in_batches(name) - was.in_batch(id, name)
     }
@@ -599,11 +626,18 @@ pub fn Account.apply_batch(edit self, id: Text, change: Change) {
   claim @is_after_batch(old self, id, change)
   claim @keeps_rulings_but(old self, change)
 
-  @holds.retain(hold => hold.part != change.part or hold.time == change.time)
+  if change.verdict is :unchanged and change.sent.is_empty() {
+    drop_batches(edit @holds, part => part == change.part)
+  } else {
+    @holds.retain(hold => hold.part != change.part or hold.time == change.time)
+  }
+
   if @covered.has(id) {
     if @counted_at == change.time { @covered[id] = change.sent }  // This count has this version.
     if @is_withdrawal_held() { record_batch(edit @sent_again, id, change) }
-  } else if change.verdict is :unchanged | :repeat and not @added.has(id) {
+  } else if change.verdict is :unchanged | :repeat
+      and not @added.has(id)
+      and not change.sent.is_empty() {
     @covered[id] = change.sent  // The count that came with it includes it.
   } else {
     record_batch(edit @added, id, change)

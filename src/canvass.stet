@@ -4,7 +4,7 @@ import ./books { Books }
 import ./change { Change, Verdict }
 import ./ledger { Place }
 import ./rules
-import ./regrouping { has_batches, has_counts, regroups, was_sent }
+import ./regrouping { has_batches, has_cancellations, has_counts, regroups, was_sent }
 import ./snapshot { Returns, Roster }
 import ./totals { Mismatch }
 import ./votes { Votes }
@@ -49,6 +49,7 @@ pub fn Canvass.apply(edit self, time: Moment, news: Returns) {
   var round = Round { time }
   changes = @books.settle(time, updates, news.totals, @agreed_at)
   proof regrouping.reflects_returns(@books, time, updates, news)
+  proof regrouping.takes_back_cancelled(old @books, @books, time, updates, news)
   proof regrouping.follows_returns(old @books, @books, updates, news)
   proof regrouping.holds_follow_returns(old @books, @books, updates, news)
   for change in take changes {
@@ -93,6 +94,7 @@ fn Canvass.check_totals(edit self, edit round: Round, statements: [Votes]) {
 // Full returns that leave out a place which has reported give it an empty count.
 fn Canvass.updates_by_place(self, news: Returns) -> Map<Place, Update> {
   claim regroups(result, news)
+  claim news.is_full or has_cancellations(result, @books, news.cancellations)
   claim every place, _ in @books.accounts {
     if news.is_full { result.has(place) }
   }
@@ -116,7 +118,11 @@ fn Canvass.updates_by_place(self, news: Returns) -> Map<Place, Update> {
     batches.get_or_insert(batch.id, []).push_unique(batch.votes)
   }
 
-  if not news.is_full { return updates }
+  if not news.is_full {
+    @add_cancellations(edit updates, news)
+    return updates
+  }
+
   for place, _ in @books.accounts {
     invariant regroups(updates, news)
 
@@ -124,4 +130,22 @@ fn Canvass.updates_by_place(self, news: Returns) -> Map<Place, Update> {
   }
 
   updates
+}
+
+// Zeros give way to a count for their place, and to votes for their batch.
+fn Canvass.add_cancellations(self, edit updates: Map<Place, Update>, news: Returns) {
+  proved require not news.is_full and regroups(updates, news)
+  claim regroups(updates, news) and has_cancellations(updates, @books, news.cancellations)
+
+  for at, zeros in news.cancellations {
+    invariant regroups(updates, news)
+      and has_cancellations(updates, @books, news.cancellations[..at])
+
+    account = @books.accounts.get(zeros.place) else continue
+    if not account.heeds_zeros(zeros.id) { continue }
+    edit update = updates.get_or_insert(zeros.place, Update { is_full: false })
+    if update.counts.is_empty() and not update.batches.has(zeros.id) {
+      update.batches[zeros.id] = [Votes {}]
+    }
+  }
 }

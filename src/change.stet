@@ -25,6 +25,8 @@ pub type Issue =
   | batch_revised
   | batch_revised_late
   | batch_withdrawn
+  | batch_cancelled
+  | batch_cancelled_late
   | released
   | ruled_out_before
 
@@ -40,6 +42,8 @@ pub fn Issue.describe(self) -> Text {
     :batch_revised => "the batch was sent again with other figures"
     :batch_revised_late => "the batch has other figures than when it became part of a count"
     :batch_withdrawn => "a full snapshot no longer has this batch"
+    :batch_cancelled => "the batch was sent with zeros"
+    :batch_cancelled_late => "the batch was sent with zeros after a count included it"
     :released => "newer totals agree with what was held"
     :ruled_out_before => "these figures were ruled out before"
   }
@@ -55,6 +59,7 @@ pub data Change {
   issue: Issue? = none,
   is_refuted: Bool = false,      // by the county's totals
   spares_batches: Bool = false,  // it's about a count alone, and not the batches that came after it
+  is_dropped: Bool = false,      // it's a held batch that has since been left out or cancelled
 }
 
 // Whether applying it would alter the place's figures.

@@ -39,14 +39,15 @@ fn suspected_excess(proposed: Change) -> Votes {
 
   if not proposed.is_proposal() { return Votes {} }
   match proposed.issue else return Votes {} {
-    :fell | :withdrawn | :batch_withdrawn => {
+    :fell | :withdrawn | :batch_withdrawn | :batch_cancelled => {
       difference = proposed.sent.minus(proposed.before)
       Votes { figures: difference.figures.filter((_, amount) => amount < 0) }
     }
     :swapped_candidates(first, second) =>
       proposed.sent.minus(proposed.sent.exchanged(first, second))
     :same_increase | :batch_revised | :ruled_out_before => proposed.sent.minus(proposed.before)
-    :swapped_methods(_) | :conflict | :batch_resent | :batch_revised_late | :released => Votes {}
+    :swapped_methods(_) | :conflict | :batch_resent | :released => Votes {}
+    :batch_revised_late | :batch_cancelled_late => Votes {}
   }
 }
 

@@ -8,11 +8,12 @@ import ./settling {
   has_newest, has_nothing_older, has_on_record, is_all_repeats, is_settled, is_withdrawal,
   lists_no_empty_batch,
 }
-import ./snapshot { Batch, Count, Returns }
+import ./snapshot { Batch, Cancellation, Count, Returns }
 import ./votes { Votes }
 
 // The updates have all that the returns say, place by place. They have nothing else, but for the
-// empty count that full returns give to a place that they leave out.
+// empty count that full returns give to a place that they leave out. Zeros that are ignored are
+// left out.
 pub spec fn regroups(updates: Map<Place, Update>, news: Returns) -> Bool {
   has_counts(updates, news.counts)
     and has_batches(updates, news.batches)
@@ -51,8 +52,31 @@ pub spec fn was_sent(update: Update, news: Returns, place: Place) -> Bool {
     and every id, versions in update.batches {
       not versions.is_empty()
         and are_distinct(versions)
-        and every sent in versions { has_batch(news, place, id, sent) }
+        and (is_cancelled(versions, news, place, id)
+          or every sent in versions { has_batch(news, place, id, sent) })
     }
+}
+
+pub spec fn is_cancelled(versions: [Votes], news: Returns, place: Place, id: Text) -> Bool {
+  versions.size == 1
+    and versions[0].is_empty()
+    and not news.is_full
+    and rules.has_zeros(news, place, id)
+    and every batch in news.batches { batch.place != place or batch.id != id }
+}
+
+// Zeros for a batch that was added are only left out where a count takes it in.
+pub spec fn has_cancellations(
+  updates: Map<Place, Update>,
+  was: Books,
+  all: [Cancellation],
+) -> Bool {
+  every zeros in all {
+    if rules.was_added(was, zeros) {
+      updates.get(zeros.place) is some(update)
+        and (update.batches.has(zeros.id) or not update.counts.is_empty())
+    }
+  }
 }
 
 pub spec fn are_distinct(versions: [Votes]) -> Bool {
@@ -98,6 +122,20 @@ pub proof fn reflects_returns(
   } by {
     nothing_older_is_left(account, updates[place], news, place)
   }
+}
+
+pub proof fn takes_back_cancelled(
+  was: Books,
+  now: Books,
+  time: Moment,
+  updates: Map<Place, Update>,
+  news: Returns,
+) {
+  require regroups(updates, news), now.has_settled(time, updates)
+  require news.is_full or has_cancellations(updates, was, news.cancellations)
+  claim rules.takes_back_cancelled(was, now, news)
+
+  prove every place, update in updates { has_newest(now.accounts[place], update) }
 }
 
 proof fn count_is_shown(now: Account, update: Update, sent: Votes, shown: Votes) {
@@ -163,12 +201,18 @@ proof fn follows_returns_at(
 
   update = updates.get(place) else return
   prove comes_from(update, news, place) and lists_no_empty_batch(update)
-  prove every id, versions in update.batches { has_batch(news, place, id, versions[0]) }
+  prove every id, versions in update.batches {
+    has_batch(news, place, id, versions[0]) or rules.has_zeros(news, place, id)
+  }
+
   prove rules.remembers_batches(earlier, now.accounts[place], news, place)
   prove rules.keeps_the_unmentioned(earlier, now.accounts[place], news, place)
   if not update.replaces_count()
       and (every batch in news.batches {
         if batch.place == place { rules.is_counted_already(earlier, news, batch) }
+      })
+      and (every zeros in news.cancellations {
+        if zeros.place == place { earlier.covered.has(zeros.id) }
       }) {
     prove every id, versions in update.batches {
       if versions.size > 1 { has_batch(news, place, id, versions[1]) }

@@ -3,7 +3,7 @@
 import ./account { Account }
 import ./books { Books }
 import ./ledger { Place }
-import ./snapshot { Batch, Count, Returns }
+import ./snapshot { Batch, Cancellation, Count, Returns }
 import ./votes { Votes }
 
 pub spec fn has_count(news: Returns, place: Place, votes: Votes) -> Bool {
@@ -14,6 +14,10 @@ pub spec fn has_batch(news: Returns, place: Place, id: Text, votes: Votes) -> Bo
   any batch in news.batches {
     batch.place == place and batch.id == id and identical(batch.votes, votes)
   }
+}
+
+pub spec fn has_zeros(news: Returns, place: Place, id: Text) -> Bool {
+  any zeros in news.cancellations { zeros.place == place and zeros.id == id }
 }
 
 // Rule 3. A place shows the very figures of its newest count, or none while it's held.
@@ -37,6 +41,23 @@ pub spec fn counts_newest_batches(now: Books, news: Returns) -> Bool {
       and if account.added.get(batch.id) is some(votes) {
         has_batch(news, batch.place, batch.id, votes)
       }
+  }
+}
+
+pub spec fn was_added(was: Books, zeros: Cancellation) -> Bool {
+  was.accounts.get(zeros.place) is some(account) and account.added.has(zeros.id)
+}
+
+// A batch that partial returns cancel adds no figure, unless they have votes for it too.
+pub spec fn takes_back_cancelled(was: Books, now: Books, news: Returns) -> Bool {
+  opaque
+  every zeros in news.cancellations {
+    if not news.is_full and was_added(was, zeros) {
+      now.accounts.get(zeros.place) is some(account)
+        and if account.added.get(zeros.id) is some(votes) {
+          votes.is_empty() or has_batch(news, zeros.place, zeros.id, votes)
+        }
+    }
   }
 }
 
@@ -99,13 +120,17 @@ pub spec fn is_counted_already(was: Account, news: Returns, batch: Batch) -> Boo
     })
 }
 
-// Rule 4. Sending those again doesn't change what's published for the place.
+// Rule 4. Sending those again doesn't change what's published for the place, and nor do zeros for a
+// batch that's part of the count.
 pub spec fn ignores_repeats(was: Books, now: Books, news: Returns, place: Place) -> Bool {
   account = was.accounts.get(place) else return true
   if not news.is_full
       and not counts_at(news, place)
       and (every batch in news.batches {
         if batch.place == place { is_counted_already(account, news, batch) }
+      })
+      and (every zeros in news.cancellations {
+        if zeros.place == place { account.covered.has(zeros.id) }
       }) {
     every name: Text {
       now.ledger.amount_at(place, name) == was.ledger.amount_at(place, name)
@@ -118,6 +143,7 @@ pub spec fn keeps_the_unmentioned(was: Account, now: Account, news: Returns, pla
   if not news.is_full and not counts_at(news, place) {
     identical(now.count, was.count) and now.is_held() == was.is_held() and every id: Text {
       identical(now.added.get(id), was.added.get(id))
+        or has_zeros(news, place, id)
         or any batch in news.batches { batch.place == place and batch.id == id }
     }
   }
@@ -173,6 +199,7 @@ pub spec fn remembers_rulings(was: Books, now: Books, news: Returns) -> Bool {
 // All of the above.
 pub spec fn are_kept(was: Books, now: Books, time: Moment, news: Returns) -> Bool {
   reflects(now, time, news)
+    and takes_back_cancelled(was, now, news)
     and releases_only_by_totals(was, now, news)
     and holds_nothing_new(was, now, news)
     and remembers_rulings(was, now, news)

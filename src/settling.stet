@@ -85,7 +85,8 @@ pub spec fn keeps_the_rest(was: Account, now: Account, update: Update) -> Bool {
 
 pub spec fn is_all_repeats(was: Account, update: Update) -> Bool {
   not update.replaces_count() and every id, versions in update.batches {
-    was.covered.has(id) or (versions.size == 1 and was.has_added(id, versions[0]))
+    was.covered.has(id)
+      or (versions.size == 1 and not versions[0].is_empty() and was.has_added(id, versions[0]))
   }
 }
 

@@ -29,6 +29,9 @@ pub data Count { place: Place, votes: Votes } where not votes.is_empty()
 // Ballots to add to a place's count. Its id only has to be unique at that place.
 pub data Batch { place: Place, id: Text, votes: Votes } where not votes.is_empty()
 
+// A batch that was sent with zeros.
+pub data Cancellation { place: Place, id: Text }
+
 // What a snapshot says about one race. Full returns name every place that has reported.
 pub data Returns {
   race: Race,
@@ -36,17 +39,19 @@ pub data Returns {
   roster: Roster = Roster {},
   counts: List<Count> = [],
   batches: List<Batch> = [],
+  cancellations: List<Cancellation> = [],
   totals: List<Votes> = [],
 }
 
 // One of the things that returns can say, for claims.
-pub type Fact = full | count(Count) | batch(Batch) | totals(Votes)
+pub type Fact = full | count(Count) | batch(Batch) | zeros(Cancellation) | totals(Votes)
 
 pub spec fn Returns.states(self, fact: Fact) -> Bool {
   match fact {
     :full => @is_full
     :count(count) => @counts.has(count)
     :batch(batch) => @batches.has(batch)
+    :zeros(cancellation) => @cancellations.has(cancellation)
     :totals(stated) => @totals.has(stated)
   }
 }
@@ -60,6 +65,7 @@ pub fn Returns.merge(edit self, take other: Returns) {
   @roster.add_all(other.roster)
   @counts.append(take other.counts)
   @batches.append(take other.batches)
+  @cancellations.append(take other.cancellations)
   for stated in other.totals { @totals.push_unique(stated) }
 }
 
@@ -118,9 +124,11 @@ fn Returns.add_batch(edit self, precinct: Str, batch: feed.Batch) {
   if id.is_empty() { fail Unreadable { reason: "a batch has no id" } }
   place = @roster.read_place(precinct, batch.method)
   votes = @roster.read_votes(batch.figures)
-
-  // Adding zeros would make a place look as if it had reported.
-  if not votes.is_zero() { @batches.push(Batch { place, id, votes }) }
+  if not votes.is_zero() {
+    @batches.push(Batch { place, id, votes })
+  } else if not votes.is_empty() {
+    @cancellations.push(Cancellation { place, id })
+  }
 }
 
 // Feeds fill in zeros for places that they're still waiting on. So zeros are only a result if the

@@ -81,6 +81,7 @@ fn Spellings.respell_returns(self, edit returns: Returns) {
     Batch { ..batch, place: @spell_place(precincts, batch.place), votes: @spell_votes(batch.votes) }
   })
 
+  for edit zeros in returns.cancellations { zeros.place = @spell_place(precincts, zeros.place) }
   returns.totals = returns.totals.map(stated => @spell_votes(stated))
 }
 
