@@ -87,6 +87,25 @@ test "a bad file is refused, and the others are still published" with scenarios 
   })
 }
 
+test "a name that would lose a letter is refused, and a file with a DOCTYPE is read"
+    with scenarios {
+  doctype = "<!DOCTYPE results SYSTEM 'results.dtd'>\n"
+  with_feed(() => {
+    write_file("good.xml", doctype + partial(0, count("Harbor", 60, 85)))
+    write_file(
+      "bad.xml",
+      doctype + partial(10, count("Hillside", 40, 5).replace("Ada", "Pe&ntilde;a")),
+    )
+    outcome = run_command("--desk desk good.xml bad.xml")
+    expect outcome.exit_code == 1 and outcome.stderr.contains("bad.xml was refused")
+    expect outcome.stdout.lines() == [
+      "As of 2020-11-03T21:00:00Z: 1 new count, 0 corrections, 0 contradictions, 0 repeats.",
+      "To check: 1 open, 0 to review.",
+    ]
+    expect published("counties") == ["1,1,unchecked,Ada,60,41.38", "1,1,unchecked,Ben,85,58.62"]
+  })
+}
+
 test "a path that leads through a file is refused like a missing one" with scenarios {
   with_feed(() => {
     outcome = run_command("--desk desk old.xml old.xml/next.xml new.xml")

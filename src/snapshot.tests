@@ -95,6 +95,14 @@ test "entities can't read a file or fill memory" {
   expect refusal(xml).starts_with("it isn't valid XML")
 }
 
+const external_dtd = `<!DOCTYPE results SYSTEM "results.dtd">`
+
+test "an entity that the file doesn't define is refused, even if it names a DTD" {
+  xml = mail_count("<votes candidate='Pe&ntilde;a'>40</votes>")
+  expect refusal("{each("", external_dtd)}\n{xml}")
+    .starts_with("it isn't valid XML: undefined entity")
+}
+
 test "a file that's cut short is never taken" {
   xml = full(0, count("P1", 120, 45))
   for size in 0..xml.size {
