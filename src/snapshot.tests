@@ -91,7 +91,7 @@ test "entities can't read a file or fill memory" {
     entities.add("<!ENTITY e{level} '{"&e{level - 1};".repeat(10)}'>")
   }
 
-  xml = "<!DOCTYPE results [{entities}]>{full(0, each("&file;", "&e12;"))}"
+  xml = "<!DOCTYPE results {each("", "SYSTEM 'results.dtd'")} [{entities}]>{full(0, each("&file;", "&e12;"))}"
   expect refusal(xml).starts_with("it isn't valid XML")
 }
 
@@ -101,6 +101,62 @@ test "an entity that the file doesn't define is refused, even if it names a DTD"
   xml = mail_count("<votes candidate='Pe&ntilde;a'>40</votes>")
   expect refusal("{each("", external_dtd)}\n{xml}")
     .starts_with("it isn't valid XML: undefined entity")
+}
+
+fn encoded(xml: Str) -> List<u8> {
+  var units = List<u16>()
+  units.extend_utf16("\u{feff}<?xml version='1.0' encoding='UTF-16'?>{xml}")
+  each(
+    copy xml.bytes,
+    concat(["\u{feff}<?xml version='1.0' standalone='no'?>", xml]),
+    units.flat_map(unit => unit.le_bytes().list()),
+    units.flat_map(unit => unit.be_bytes().list()),
+  )
+}
+
+test "a file is read as it's spelled if it defines each entity that it uses, and else is refused" {
+  outside = each("", "SYSTEM 'results.dtd'", "PUBLIC '-//County//Results' 'results.dtd'")
+  (before, is_known) = each(
+    ("", true),
+    ("<!ENTITY % more SYSTEM 'more.ent'>%more;", true),
+    ("<!ENTITY % more ''>%more;", true),
+    ("%more;", false),
+  )
+
+  (definition, is_defined) = each(
+    ("<!ENTITY ntilde '&#241;'>", true),
+    (`<!ENTITY % letters "<!ENTITY ntilde 'ñ'>">%letters;`, true),
+    ("", false),
+    ("<!-- <!ENTITY ntilde 'ñ'> --><!ENTITY % ntilde 'ñ'>", false),
+  )
+
+  (helper, votes) = each(
+    ("", "<votes candidate='Pe&ntilde;a'>40</votes>"),
+    ("<!ENTITY name 'Pe&ntilde;a'>", "<votes candidate='&name;'>40</votes>"),
+    ("<!ATTLIST votes candidate CDATA 'Pe&ntilde;a'>", "<votes>40</votes>"),
+    (`<!ENTITY line "<votes candidate='Pe&ntilde;a'>40</votes>">`, "&line;"),
+  )
+
+  xml = encoded("<!DOCTYPE results {outside} [{before}{definition}{helper}]>{mail_count(votes)}")
+  if is_known and is_defined {
+    expect parse(xml) == parse(mail_count("<votes candidate='Peña'>40</votes>"))
+  } else {
+    expect refusal(xml).starts_with("it isn't valid XML: undefined entity")
+  }
+}
+
+test "what only looks like an undefined entity doesn't refuse a file" {
+  xml = each("", "<!-- <!DOCTYPE &nope; -->", "<?note &nope;?>") + full(
+    0,
+    precinct(
+      "&#80;e&#xf1;a &amp;nope; &lt;&gt;&quot;&apos; %nope;",
+      "<!-- &nope; --><![CDATA[ ]]>",
+    ),
+  )
+
+  doctype = each("", external_dtd, "<!DOCTYPE results SYSTEM '&nope;' [<!ENTITY unused '&nope;'>]>")
+  expect parse(encoded(doctype + xml)).returns[0].roster.precincts
+    == Set.of([`Peña &nope; <>"' %nope;`])
 }
 
 test "a file that's cut short is never taken" {
