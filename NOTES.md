@@ -33,6 +33,8 @@
 - A file is taken whole or refused whole. It's refused for an unknown element, stray text, a missing
   name, or a figure that isn't a whole number from 0 to 4,294,967,295. Unknown attributes and
   namespaces are ignored.
+- A file is refused if it uses an entity that it doesn't define itself, since an outside DTD is never
+  read. A definition counts even if it follows a reference to one.
 - A file dated more than ten minutes ahead of the machine's clock is refused, since it would outrank
   every real snapshot.
 - A path that doesn't lead to a readable file is refused too, and the others are still published. A
