@@ -97,3 +97,4 @@
   moves fewer than 10.
 - `published/` is replaced whole, along with anything else that was put in it. A run refuses a desk
   that has `published/` but no `received/`, or a file in `received/` that it didn't put there.
+  So it does if a file there would now be refused, and it gives the reason.

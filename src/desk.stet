@@ -56,9 +56,10 @@ table is_about_the_file(reason: system.FsError) -> Bool {
 
 // These names sort by time, and are the same only for copies of one file.
 pub fn name_for(stated_time: Moment, xml: [u8]) -> Text {
-  stamp = time.Timestamp.of(stated_time).format_fixed(6).replace(":", "-")
-  "{stamp}_{codec.hex(sha256.sha256(xml)[..16])}.xml"
+  time.Timestamp.of(stated_time).format_fixed(6).replace(":", "-") + ending_for(xml)
 }
+
+fn ending_for(xml: [u8]) -> Text { "_{codec.hex(sha256.sha256(xml)[..16])}.xml" }
 
 // Passes on the snapshots of each time together, oldest first. Only those are in memory at once.
 pub fn Desk.replay(self, handle: fn(take List<Snapshot>)) {
@@ -68,7 +69,13 @@ pub fn Desk.replay(self, handle: fn(take List<Snapshot>)) {
 
 fn Desk.load(self, name: Str) -> Snapshot {
   xml = io.read("{@folder}/received/{name}")
-  parsed = snapshot.parse(xml) catch _ { fail not_as_received(name) }
+  parsed = snapshot.parse(xml) catch e {
+    if not name.ends_with(ending_for(xml)) { fail not_as_received(name) }
+
+    // An earlier version of the auditor took it.
+    fail error.other("received/{name} is now refused, so move it out of that folder: {e.reason}")
+  }
+
   if name != name_for(parsed.time, xml) { fail not_as_received(name) }
   parsed
 }

@@ -165,6 +165,19 @@ test "a file that was put in received/ by hand stops the run" with scenarios {
   })
 }
 
+test "a file on the desk that's now refused stops the run, with the reason" with scenarios {
+  xml = partial(9, count("P1", 1, 1).replace("Ben", "ADA"))
+  name = desk.name_for(at(9), xml)
+  with_feed(() => {
+    write_file("desk/received/{name}", xml)
+    expect run_command("--desk desk old.xml") == CommandResult {
+      exit_code: 2,
+      stderr: "auditor: received/\"{name}\" is now refused, so move it out of that folder: "
+        + "\"Alder, Mayor: P1: ADA has two figures\"\n",
+    }
+  })
+}
+
 test "somebody else's published folder is left alone" with scenarios {
   with_feed(() => {
     write_file("site/published/story.txt", "mine")
