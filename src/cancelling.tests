@@ -61,6 +61,20 @@ test "the totals can rule a cancellation out, and later ones release it" {
   expect total_of(back) == pair(90, 95)
 }
 
+test "zeros that came too late leave no figures behind once the count is withdrawn" {
+  audit = audit_of([
+    partial(0, count("P1", 90, 95) + batch("M-2", 30, 10)),
+    full(10, stated(90, 95)),
+    partial(20, batch("M-2", 0, 0)),
+    partial(30, stated(0, 0)),
+    partial(40, count("P1", 20, 5)),
+  ])
+
+  expect total_of(audit) == pair(20, 5)
+  expect checks_of(audit)
+    == ["review,21:30,P1,mail,,correction,newer totals agree with what was held,Ada 90 / Ben 95,"]
+}
+
 test "a held batch isn't released once it has been cancelled" {
   audit = audit_of([
     partial(0, batch("M-1", 85, 60) + stated(60, 85)),

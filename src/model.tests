@@ -115,7 +115,10 @@ fn Model.accepted(self, spot: Spot) -> Figures {
 fn Model.took_off(self, spot: Spot, id: Str) -> Event? {
   if @lot(spot, id, :in_count) is not none { return none }
   copy @held.first_where(hold => {
-    hold.spot == spot and hold.id == id and hold.was != nothing and hold.reason != :revised_late
+    hold.spot == spot
+      and hold.id == id
+      and hold.was != nothing
+      and hold.reason is not :revised_late | :zeros_too_late
   })
 }
 
