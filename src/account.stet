@@ -32,7 +32,7 @@ pub type Account {
   pub readonly covered: Map<Text, Votes> = Map(),
   // those that came again while its withdrawal is held
   pub readonly sent_again: Map<Text, Votes> = Map(),
-  // every batch that was ever sent, with its last accepted figures if it has had any
+  // every batch that was ever sent, with the figures that it had when it last left the map, if any
   pub readonly history: Map<Text, Votes> = Map(),
   increases: List<Votes> = [],              // what each new count added
   counted_at: Moment? = none,               // when a count last came
@@ -192,7 +192,7 @@ fn Account.last_accepted(self) -> Votes {
   total
 }
 
-// Zeros are ignored for a batch that's unknown, or that has been taken back already.
+// Zeros are ignored for a batch that's unknown, or that has been taken back and is in no count.
 pub fn Account.heeds_zeros(self, id: Text) -> Bool {
   @earlier_batch(id) is not none
     or @holds.any(
@@ -392,7 +392,6 @@ fn Account.judge_batch(self, id: Str, sent: Votes, update: Update) -> (Verdict, 
   is_covered = @covered.has(id) or not update.counts.is_empty()
   is_in_conflict = update.batches[id].size > 1
   if is_in_conflict and not is_covered { return (:contradiction, :conflict) }
-
   if sent.is_empty() and update.counts.is_empty() { return @judge_zeros(id) }
 
   // A full snapshot has to list every batch again.
@@ -586,12 +585,12 @@ fn drop_batches(edit holds: List<Change>, is_gone: fn(Part) -> Bool) {
 // An empty count includes nothing, so whatever it included may be sent again before the next one.
 fn Account.forget_count(edit self) {
   @count = Votes {}
-  @covered.clear()
-  @increases.clear()
-  for id, batch in replace(edit @sent_again, Map()) {
-    @added[id] = batch
-    @history[id] = batch
+  for id, batch in replace(edit @covered, Map()) {
+    if not batch.is_empty() { @history[id] = batch }
   }
+
+  @increases.clear()
+  for id, batch in replace(edit @sent_again, Map()) { @added[id] = batch }
 }
 
 pub spec fn Account.is_after_batch(self, was: Account, id: Text, change: Change) -> Bool {
@@ -626,6 +625,9 @@ pub fn Account.apply_batch(edit self, id: Text, change: Change) {
   claim @is_after_batch(old self, id, change)
   claim @keeps_rulings_but(old self, change)
 
+  if not @history.has(id) { @history[id] = Votes {} }
+  if change.takes_off_map() and @added.get(id) is some(batch) { @history[id] = batch }
+
   if change.verdict is :unchanged and change.sent.is_empty() {
     drop_batches(edit @holds, part => part == change.part)
   } else {
@@ -643,21 +645,11 @@ pub fn Account.apply_batch(edit self, id: Text, change: Change) {
     record_batch(edit @added, id, change)
   }
 
-  @update_history(id)
   @update_rulings(change)
   if change.verdict is :contradiction { @holds.push(change) }
 }
 
-fn Account.update_history(edit self, id: Text) {
-  counted = @earlier_batch(id) else Votes {}
-  if not counted.is_empty() or not @history.has(id) { @history[id] = counted }
-}
-
 // Even a repeat replaces the older version, which may have a 0 where it has no figure.
 fn record_batch(edit batches: Map<Text, Votes>, id: Str, change: Change) {
-  if change.verdict is :contradiction or change.sent.is_empty() {
-    batches.swap_remove(id)
-  } else {
-    batches[id] = change.sent
-  }
+  if change.takes_off_map() { batches.swap_remove(id) } else { batches[id] = change.sent }
 }

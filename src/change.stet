@@ -70,6 +70,9 @@ pub fn Change.takes_figures(self) -> Bool {
   @is_proposal() or (@part is :count and @verdict is :unchanged)
 }
 
+// Whether applying it would leave that part with no figures, since it's held or withdrawn.
+pub fn Change.takes_off_map(self) -> Bool { @verdict is :contradiction or @sent.is_empty() }
+
 // Only a change with an issue gets a line in the log, so all but the harmless ones need one.
 pub spec fn Change.has_reason(self) -> Bool {
   @verdict is :unchanged | :new_count or @issue is not none
