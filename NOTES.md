@@ -1,19 +1,10 @@
 # Notes
 
 ## Open questions
-- **Should totals that still have a withdrawn count rule the withdrawal out, if the file lists some of
-  that count's batches?** Here they don't. Those batches are new counts, so the withdrawal alone
-  doesn't account for the mismatch. They're published, and the totals are reported as differing.
-- **Does rule 9 cover ruled-out votes that come back in another form?** Here it doesn't. If a second
-  batch of 30/10 is ruled out, a count of 60/20 with no totals is published, to review. Holding it
-  would blank the place.
 - **Are zeros ignored for a withdrawn batch that a later count includes?** Here they're a contradiction,
   as for any batch in a count, since its votes may be back on the map. So a county that cancels a
   batch, sends a count, and cancels the batch again has an open problem until its totals agree or its
   next count comes.
-- **Is a batch that's revised along with its count a correction?** Here it's a contradiction, which
-  leaves the list with the next count. A correction would stay there all night, to review.
-- **Should a refused file stay open?** Here the next run forgets it, and may exit with 0.
 
 ## Rules that must always hold
 1. Published totals equal the sum of the accepted precinct counts.
@@ -43,7 +34,7 @@
   spelling, and put a ' before one that a spreadsheet would run as a formula. Times are written in UTC.
 - A snapshot sets a spelling even if it has no votes for that name, and the spelling outlasts a full
   file that drops the name. A refused file sets none, and the reason quotes its own spelling.
-- Two figures for one candidate in a count, a batch or totals refuse the file, however it's spelled.
+- Two figures for one candidate in a count, a batch or totals refuse the file, in any spellings.
 - Files with the same time are read as one, which is full for a race if any of them is. A count in
   one of them outranks a placeholder in another.
 - A full snapshot drops the precincts, methods and candidates that it doesn't name, unless they
@@ -74,6 +65,10 @@
 - Figures that the totals ruled out for a count or a batch are held whenever they're sent for it
   again, until totals agree with them. That's so even if the first hold has ended, or batches have
   since brought the place up to those figures. A withdrawal is only ruled out while it's held.
+- Ruled-out votes that come back in another form, such as a batch inside a count, are published, to
+  review. Rule 9 doesn't cover them.
+- Totals don't rule out a count's withdrawal if the file lists some of that count's batches. Those are
+  published, and the totals are reported as differing.
 - Later totals release all of a race's open holds that totals made, or none. They have to equal what
   would then be published, with their own file's changes, so a place whose counts conflict adds nothing.
   Totals that disagree with each other release nothing, and a conflict is never released.
@@ -97,4 +92,4 @@
   moves fewer than 10.
 - `published/` is replaced whole, along with anything else that was put in it. A run refuses a desk
   that has `published/` but no `received/`, or a file in `received/` that it didn't put there.
-  So it does if a file there would now be refused, and it gives the reason.
+  It also stops, with the reason, while `received/` has a file that would now be refused.
