@@ -417,10 +417,13 @@ fn Account.judge_batch(self, id: Str, sent: Votes, update: Update) -> (Verdict, 
   }
 }
 
-fn Account.judge_zeros(self, id: Str) -> (Verdict, Issue?) {
+fn Account.judge_zeros(self, id: Text) -> (Verdict, Issue?) {
   if @covered.has(id) { return (:contradiction, :batch_cancelled_late) }
-  if @added.has(id) or @set_aside().has(id) { return (:correction, :batch_cancelled) }
-  (:unchanged, none)  // It's held, and has no accepted votes to take back.
+  if @added.has(id) or (@set_aside().has(id) and @heeds_zeros(id)) {
+    return (:correction, :batch_cancelled)
+  }
+
+  (:unchanged, none)  // It was never accepted, or a release at this time has withdrawn it.
 }
 
 // The issue for which the county's totals have already ruled out these very figures.
@@ -490,7 +493,8 @@ pub fn Account.awaiting_totals(self, update: Update) -> List<Change> {
 // Whether a newer snapshot has had its own say on that part.
 fn Account.is_overtaken(self, hold: Change, update: Update) -> Bool {
   :batch(id) = hold.part else return update.is_full
-  update.batches.has(id) or ((update.is_full or hold.is_dropped) and not hold.sent.is_empty())
+  if hold.sent.is_empty() { return update.batches.has(id) and not update.cancels(id) }
+  update.batches.has(id) or update.is_full or hold.is_dropped
 }
 
 // What a proposed change would add to the accepted figures.
@@ -575,10 +579,10 @@ fn Account.withdraw_count(edit self, change: Change) {
 }
 
 // A batch that the totals ruled out stays on the list to check, but is never released.
-fn drop_batches(edit holds: List<Change>, is_gone: fn(Part) -> Bool) {
-  holds.retain(hold => hold.is_refuted or not is_gone(hold.part))
+fn drop_batches(edit holds: List<Change>, is_gone: fn(Change) -> Bool) {
+  holds.retain(hold => hold.is_refuted or not is_gone(hold))
   for edit hold in holds {
-    if is_gone(hold.part) { hold.is_dropped = true }
+    if is_gone(hold) { hold.is_dropped = true }
   }
 }
 
@@ -629,7 +633,7 @@ pub fn Account.apply_batch(edit self, id: Text, change: Change) {
   if change.takes_off_map() and @added.get(id) is some(batch) { @history[id] = batch }
 
   if change.verdict is :unchanged and change.sent.is_empty() {
-    drop_batches(edit @holds, part => part == change.part)
+    drop_batches(edit @holds, hold => hold.part == change.part and not hold.sent.is_empty())
   } else {
     @holds.retain(hold => hold.part != change.part or hold.time == change.time)
   }

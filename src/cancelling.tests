@@ -75,6 +75,25 @@ test "zeros that came too late leave no figures behind once the count is withdra
     == ["review,21:30,P1,mail,,correction,newer totals agree with what was held,Ada 90 / Ben 95,"]
 }
 
+test "zeros are ignored if their own totals release the withdrawal of their batch" {
+  start: List<Text> = [
+    partial(0, count("P1", 90, 95) + batch("M-2", 30, 10)),
+    full(10, stated(90, 95)),
+  ]
+  night = start + each(
+    [partial(20, batch("M-2", 0, 0)), partial(30, stated(0, 0))].list(),
+    [
+      partial(15, batch("M-2", 30, 10)),
+      full(20, batch("M-3", 1, 1) + stated(121, 106)),
+      partial(30, stated(1, 1)),
+    ].list(),
+  )
+
+  expect log_of(audit_of(night)).any(line => line.contains("newer totals agree"))
+  expect tables_of(audit_of(night + [partial(30, batch("M-2", 0, 0))]))
+    == tables_of(audit_of(night))
+}
+
 test "a held batch isn't released once it has been cancelled" {
   audit = audit_of([
     partial(0, batch("M-1", 85, 60) + stated(60, 85)),
