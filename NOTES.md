@@ -1,10 +1,14 @@
 # Notes
 
 ## Open questions
-- **Are zeros ignored for a withdrawn batch that a later count includes?** Here they're a contradiction,
-  as for any batch in a count, since its votes may be back on the map. So a county that cancels a
-  batch, sends a count, and cancels the batch again has an open problem until its totals agree or its
-  next count comes.
+- **Does rejecting a count or a batch end an older, different hold on it?** Here it doesn't. If 60 is
+  accepted, 50 is held and 700 is then rejected, the place is still held and 50 is back on the list.
+  Showing 60 would put it over newer figures that nobody has decided on, against rule 3.
+- **Is a new batch that comes in the same file as a repeated count "in between"?** Here it is, since a
+  count includes the batches of its own time. So that count is judged as usual, even if the same
+  figures were rejected in the file before.
+- **Should an `undo` that finds no decision be refused?** Here it changes nothing, as long as its row
+  names something.
 
 ## Rules that must always hold
 1. Published totals equal the sum of the accepted precinct counts.
@@ -14,11 +18,17 @@
 5. No count falls or is held back without a line in the correction log.
 6. The auditor never makes up a figure, not even to mend a swap.
 7. The maps never get half of one run's tables and half of another's.
-8. In the races that it names, a full file leaves no older vote on the map that it doesn't have itself.
-9. No figure that totals ruled out is published unless newer totals agree with it exactly.
+8. In the races that it names, a full file leaves no older vote on the map that it doesn't have itself,
+   unless an editor's decision keeps it there.
+9. No figure that totals ruled out is published unless newer totals agree with it exactly, or an editor
+   accepts it.
 10. Votes are never doubled or split because a name's capitals changed.
 11. Every published name is one that a file spelled.
 12. A batch that was sent before a count is never added on top of that count.
+13. A rejected count or batch stays off the map while the county keeps sending it, whatever the totals
+    say and whichever file arrived first.
+14. A decision never makes up a figure, and never hides a problem with different figures that come later.
+15. Undoing every decision gives the tables that we'd have had without any, apart from decisions.csv.
 
 ## Other rules
 - A file is taken whole or refused whole. It's refused for an unknown element, stray text, a missing
@@ -40,12 +50,13 @@
 - A full snapshot drops the precincts, methods and candidates that it doesn't name, unless they
   still have votes or are held.
 - `as_of` is the time of the newest snapshot that has a count or a batch for that place, or whose
-  totals released something there.
+  totals released something there. What's rejected or discarded doesn't move it.
 - `stated_totals` is `unchecked` if the counts have changed since totals last agreed, or if none were
   stated. Once it's `differ`, it stays so until newer totals agree.
 - Zeros withdraw a batch just as a full file that left it out would, so the rules for that apply to
   them too. They're ignored if the id is unknown or already withdrawn, or if their time has a count for
   that place, votes for that batch or a full file for that race. A placeholder is no count.
+- Zeros for a withdrawn batch that a later count includes are a contradiction.
 - A batch with no figures is ignored. Ignored zeros don't move `as_of`. In the log, zeros have a blank
   for `sent`.
 - A 0 and a missing figure are the same in totals, in a batch that's sent again, and in figures that
@@ -79,7 +90,7 @@
 - A batch that was left out is `open` until the totals agree without it, and then `review`. It leaves
   the list when it's accepted or withdrawn, or a newer count comes. One that was never accepted also
   leaves when a full file no longer lists it, unless the totals ruled it out. Accepted doubts stay on
-  the list all night.
+  the list until they're decided.
 - While a count or a batch is held, what comes next is judged against its last accepted figures. So
   a lower count is a fall, another version of the batch is a revision, and a full file without it
   withdraws it. A batch that comes back with those figures is a new count.
@@ -92,4 +103,32 @@
   moves fewer than 10.
 - `published/` is replaced whole, along with anything else that was put in it. A run refuses a desk
   that has `published/` but no `received/`, or a file in `received/` that it didn't put there.
-  It also stops, with the reason, while `received/` has a file that would now be refused.
+  It also stops, with the reason, while `received/` has a file that would now be refused, and
+  while the desk's decisions.json can't be read.
+- In a file of decisions, headings and decisions may be in any case, and spaces around a cell are
+  dropped, as is the ' that the tables put before a formula. `sent` may list its candidates in any
+  order. The file is refused if it isn't CSV in UTF-8, has one of its headings twice, or has a row with
+  more filled cells than headings. Rows are numbered as in a spreadsheet.
+- A row can name a withdrawal at any time that a full file leaves out, or zeros cancel, what was sent
+  before. A placeholder or ignored zeros are nothing to name. A `discard` may name just a time, a
+  contest and a county, and needs no `sent`.
+- A line for a release stands for the sending that was held. So rejecting it rejects that sending, and
+  dismissing a hold dismisses its release.
+- Figures are the same to a decision if they differ only by a 0, except where they conflict. A batch
+  is changed if it has other figures or is withdrawn. A discarded snapshot is nothing different.
+- If decided figures come again in conflict with a version that the editor hadn't seen, a rejection
+  still covers them, but accepting and dismissing don't.
+- The versions that an `accept` rejects are covered before and after, like any rejected figures. If
+  one version is rejected and another is left, that one is judged as usual, with that time's batches.
+- Rejecting the withdrawal of a count leaves its place as it was, batches and all. A rejected batch
+  that a withdrawn count included stays on the map, with the figures that it had in that count.
+- A batch that's rejected, set aside or discarded was still sent, so the next count includes it.
+- An `accept` does nothing for a change to a batch that a late-arriving count turns out to include. That
+  line is back on the list. Nor does it do anything at a time that's discarded.
+- Two decisions are on the same thing if they have the same row, if one covers what the other names,
+  or if they accept two versions of one time. Discards of one race and time are one decision.
+- Rows disagree if they decide the same thing differently, or if one discards what another accepts. The
+  same decision with another `by` or `note` is a repeat, and the first one is kept.
+- A decision whose snapshot is taken back doesn't stand, and stands again if the snapshot returns. A
+  discard lasts while any file that it set aside is on the desk. An `undo` is listed, but never stands.
+- Dismissed totals stay dismissed until totals are stated that agree, or that differ by other amounts.
