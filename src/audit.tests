@@ -329,7 +329,10 @@ test "a place is never held without an open problem and a line in the log" (leng
   open = reports.Checks(audit, []).to_csv().lines().filter_map(row => row.strip_prefix("open,"))
   for race in KnownRace.all {
     for spot in spots.filter(spot => text.contains("{cells_of(race, spot)},held,")) {
-      expect open.any(row => row.contains("{cells_of(race, spot)},,") and log.contains(row))
+      expect open.any(
+        row => row.contains("{cells_of(race, spot)},,")
+          and log.contains(helpers.without_blanks(row))
+      )
     }
   }
 }

@@ -65,3 +65,11 @@ test "the log is oldest first, and the list to check is newest first" {
   expect log_of(audit).map(line => copy line[..8]) == ["21:05,P2", "21:09,P1"]
   expect checks_of(audit).map(line => copy line[7..15]) == ["21:09,P1", "21:05,P2"]
 }
+
+test "the list ends with three empty columns for an editor" {
+  checks = reports.Checks(audit_of([]), ["x.xml was refused"])
+  expect checks.to_csv().lines() == [
+    "state,time,contest,county,precinct,method,batch,kind,problem,accepted,sent,decision,by,note",
+    "open,,,,,,,refused file,x.xml was refused,,,,,",
+  ]
+}

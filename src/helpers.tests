@@ -48,7 +48,14 @@ pub fn rows(text: Str) -> List<Text> {
 // The correction log and the list to check, with each time cut down to its hour and minute.
 pub fn log_of(audit: Audit) -> List<Text> { brief_rows(reports.corrections(audit)) }
 
-pub fn checks_of(audit: Audit) -> List<Text> { brief_rows(Checks(audit, []).to_csv()) }
+// These rows also lose the three cells that are left empty for an editor.
+pub fn checks_of(audit: Audit) -> List<Text> {
+  brief_rows(Checks(audit, []).to_csv()).map(without_blanks)
+}
+
+pub fn without_blanks(row: Text) -> Text {
+  row.strip_suffix(",,,") else panic("a line of the list ends with three empty cells")
+}
 
 fn brief_rows(text: Str) -> List<Text> { rows(text.replace("2020-11-03T", "").replace(":00Z", "")) }
 

@@ -113,16 +113,18 @@ pub fn Checks.new(audit: Audit, take refusals: List<Text>) -> Checks {
 
 pub fn Checks.open_count(self) -> Int { @refusals.size + @open.size }
 
+// The last three columns are for an editor to fill in.
 pub fn Checks.to_csv(self) -> Text {
-  var out = sheet.with_header("state,{line_columns}")
+  var out = sheet.with_header("state,{line_columns},decision,by,note")
   for refusal in @refusals {
-    out.write_row(["open", "", "", "", "", "", "", "refused file", refusal, "", ""])
+    out.write_row(["open", "", "", "", "", "", "", "refused file", refusal, "", "", "", "", ""])
   }
 
   for (state, lines) in [("open", @open[..]), ("review", @review[..])] {
     for line in lines {
       out.write_cell(state)
       for cell in line.cells() { out.write_cell(cell) }
+      for _ in 0..3 { out.write_cell("") }
       out.end_row()
     }
   }

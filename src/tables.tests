@@ -126,9 +126,10 @@ fn check_rows(model: Model) -> List<Text> {
 
   standing = model.differences.filter(found => found.minute == model.checked_at)
   doubts = model.events.filter(event => is_proposal(event) and event.reason != :no_reason)
-  holds
+  lines = holds
     + standing.map(found => "open,{difference_row(model, found)}")
     + doubts.map(event => "review,{event_row(model, event)}")
+  lines.map(line => "{line},,,")
 }
 
 // How many new counts, corrections, contradictions and repeats came at this minute.
