@@ -13,6 +13,9 @@ pub table Verdict | label: Str {
 // A change is about a place's whole count, or about the batch with this id.
 pub type Part = count | batch(Text)
 
+// One count or one batch in a race, whenever it's sent.
+pub data Item { place: Place, part: Part }
+
 // Why a change is worth a person's attention.
 pub type Issue =
   | fell
