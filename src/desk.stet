@@ -77,7 +77,7 @@ fn Desk.load(self, name: Str) -> Snapshot {
   }
 
   if name != name_for(parsed.time, xml) { fail not_as_received(name) }
-  parsed
+  Snapshot { ..parsed, file_name: name }
 }
 
 fn not_as_received(name: Str) -> error.Error {

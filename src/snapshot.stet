@@ -1,11 +1,17 @@
 // What one feed file says, once every value in it has been checked.
+import bytes { Bytes }
 import time
 import unicode
 import ./feed { Feed, Unreadable }
 import ./ledger { Place }
 import ./votes { Votes }
 
-pub data Snapshot { time: Moment, returns: List<Returns>, empty_counties: List<Text> = [] }
+pub data Snapshot {
+  time: Moment,
+  returns: List<Returns>,
+  empty_counties: List<Text> = [],
+  file_name: Text = "",  // in received/
+}
 
 // One contest in one county.
 pub data Race { contest: Text, county: Text }
@@ -42,6 +48,8 @@ pub data Returns {
   cancellations: List<Cancellation> = [],
   totals: List<Votes> = [],
 }
+
+pub Returns is Bytes
 
 // One of the things that returns can say, for claims.
 pub type Fact = full | count(Count) | batch(Batch) | zeros(Cancellation) | totals(Votes)

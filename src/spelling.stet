@@ -57,7 +57,7 @@ pub fn Spellings.respell(self, take snapshots: List<Snapshot>) -> List<Snapshot>
   respelled
 }
 
-fn Spellings.respell_returns(self, edit returns: Returns) {
+pub fn Spellings.respell_returns(self, edit returns: Returns) {
   returns.race = Race {
     contest: @spell(:contest, returns.race.contest),
     county: @spell(:county, returns.race.county),

@@ -72,6 +72,11 @@ pub fn Votes.has_same_amounts(self, other: Votes) -> Bool {
     and other.figures.all((candidate, figure) => @amount(candidate) == figure)
 }
 
+// The same amounts, except that a withdrawal isn't a count of zeros.
+pub fn Votes.is_like(self, other: Votes) -> Bool {
+  @has_same_amounts(other) and @is_empty() == other.is_empty()
+}
+
 // Whether any candidate has fewer votes than before.
 pub fn Votes.fell_from(self, before: Votes) -> Bool {
   before.figures.any((candidate, figure) => @amount(candidate) < figure)
