@@ -1,6 +1,7 @@
 // Takes the night's snapshots in order of their times, and hands each race its returns.
 import ./canvass { Canvass }
 import ./change { Verdict }
+import ./decision { Decision }
 import ./rules
 import ./snapshot { Fact, Race, Returns, Snapshot }
 import ./spelling { Spellings }
@@ -8,7 +9,8 @@ import ./spelling { Spellings }
 pub type Audit {
   pub readonly races: Map<Race, Canvass> = Map(),
   pub readonly as_of: Moment? = none,
-  spellings: Spellings = Spellings.new(),
+  pub readonly spellings: Spellings = Spellings.new(),
+  pub record: List<(Decision, Bool)> = [],  // each decision in order, and whether it stands
 }
   claim every _, canvass in @races {
     if canvass.books.as_of is some(time) { @as_of is some(latest) and time <= latest }
@@ -102,6 +104,13 @@ fn merge_into(edit merged: Map<Race, Returns>, take parts: List<Returns>) {
 
 spec fn any_states(parts: [Returns], race: Race, fact: Fact) -> Bool {
   any part in parts { part.race == race and part.states(fact) }
+}
+
+// Puts in the race as it's judged with an editor's decisions.
+pub fn Audit.overrule(edit self, race: Race, take canvass: Canvass) {
+  require if canvass.books.as_of is some(time) { @as_of is some(latest) and time <= latest }
+
+  @races[race] = canvass
 }
 
 // The races by contest and then county, which is the order of every table.

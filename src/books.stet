@@ -26,8 +26,8 @@ pub type Books {
 
 pub fn Books.new() -> Books { Books {} }
 
-pub spec fn Books.is_before(self, time: Moment) -> Bool {
-  if @as_of is some(latest) { latest < time }
+pub fn Books.is_before(self, time: Moment) -> Bool {
+  if @as_of is some(latest) { latest < time } else { true }
 }
 
 pub fn Books.is_held(self, place: Place) -> Bool {

@@ -2,6 +2,7 @@
 import ./account { Update }
 import ./books { Books }
 import ./change { Change, Verdict }
+import ./dismissals { Dismissals }
 import ./ledger { Place }
 import ./rules
 import ./regrouping { has_batches, has_cancellations, has_counts, regroups, was_sent }
@@ -25,6 +26,7 @@ pub type Canvass {
   pub readonly findings: List<Change> = [],      // every change that had an issue, oldest first
   pub readonly mismatches: List<Mismatch> = [],  // oldest first
   pub readonly agreement: Agreement = :unchecked,
+  pub dismissed: Dismissals = Dismissals {},
   agreed_at: Moment? = none,  // the last time that the totals agreed
 }
 

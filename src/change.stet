@@ -63,7 +63,10 @@ pub data Change {
   is_refuted: Bool = false,      // by the county's totals
   spares_batches: Bool = false,  // it's about a count alone, and not the batches that came after it
   is_dropped: Bool = false,      // it's a held batch that has since been left out or cancelled
+  held_at: Moment? = none,       // for a release, when its figures were sent
 }
+
+pub fn Change.item(self) -> Item { Item { place: @place, part: @part } }
 
 // Whether applying it would alter the place's figures.
 pub fn Change.is_proposal(self) -> Bool { @verdict is :new_count | :correction }
@@ -93,5 +96,5 @@ pub fn Change.refute(edit self) {
 
 // The correction that ends this hold, once the totals of that time have confirmed it.
 pub fn Change.release(self, time: Moment) -> Change {
-  Change { ..self, time, verdict: :correction, issue: :released, is_refuted: false }
+  Change { ..self, time, verdict: :correction, issue: :released, is_refuted: false, held_at: @time }
 }

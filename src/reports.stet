@@ -93,16 +93,22 @@ pub fn Checks.new(audit: Audit, take refusals: List<Text>) -> Checks {
   for race in audit.sorted_races() {
     canvass = audit.races[race]
     for hold in canvass.holds() {
+      if canvass.dismissed.cover(hold) { continue }
       edit lines = if canvass.is_open(hold) { open } else { review }
       lines.push(line_for(race, hold))
     }
 
     if canvass.agreement is :differs(mismatches) {
-      for mismatch in mismatches { open.push(line_for_totals(race, mismatch)) }
+      for mismatch in mismatches {
+        if canvass.dismissed.mismatches.has(mismatch) { continue }
+        open.push(line_for_totals(race, mismatch))
+      }
     }
 
     for finding in canvass.findings {
-      if finding.is_proposal() { review.push(line_for(race, finding)) }
+      if finding.is_proposal() and not canvass.dismissed.cover(finding) {
+        review.push(line_for(race, finding))
+      }
     }
   }
 

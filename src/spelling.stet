@@ -1,5 +1,6 @@
 // Gives each name one spelling, so that the rest of the auditor can compare names as plain text.
 import unicode
+import ./change { Item }
 import ./ledger { Place }
 import ./snapshot { Batch, Count, Race, Returns, Roster, Snapshot }
 import ./votes { Votes }
@@ -98,4 +99,26 @@ fn Spellings.spell_votes(self, sent: Votes) -> Votes {
   Votes {
     figures: Map.of_pairs(sent.figures.map((name, figure) => (@spell(:candidate, name), figure))),
   }
+}
+
+// Respells the names in a decision, once all the snapshots are learned. A name that none of them
+// has keeps the first spelling that's given here.
+pub fn Spellings.adopt_names(edit self, edit race: Race, edit item: Item?) {
+  race = Race { contest: @adopt(:contest, race.contest), county: @adopt(:county, race.county) }
+  if edit item is some(named) {
+    named.place = Place {
+      precinct: @adopt(precincts_of(race), named.place.precinct),
+      method: @adopt(:method, named.place.method),
+    }
+  }
+}
+
+pub fn Spellings.adopt_candidates(edit self, sent: Votes) -> Votes {
+  for name, _ in sent.figures { _ = @adopt(:candidate, name) }
+  @spell_votes(sent)
+}
+
+fn Spellings.adopt(edit self, scope: Scope, name: Str) -> Text {
+  given = Spelling { time: Moment.epoch(), text: name }
+  @by_key.get_or_insert((scope, unicode.name_key(name)), given).text
 }

@@ -39,8 +39,10 @@ fn find_suspects(counts: Ledger, accepted: Votes, stated: Votes) -> List<Text> {
   suspects
 }
 
+pub fn Mismatch.excess(self) -> Votes { @accepted.minus(@stated) }
+
 pub fn Mismatch.describe(self) -> Text {
-  excess = @accepted.minus(@stated)
+  excess = @excess()
   parts = excess.candidates().map(candidate => {
     amount = excess.amount(candidate)
     "{amount.abs()} {if amount > 0 { "more" } else { "fewer" }} for {candidate}"

@@ -1,0 +1,64 @@
+// What the tests of decisions share.
+import ./archive { Archive }
+import ./audit { Audit }
+import ./decision { Decision }
+import ./docket { Docket }
+import ./feed { Unreadable }
+import ./helpers { at }
+import ./requests
+import ./snapshot { Snapshot }
+
+// A desk in memory, which a test runs again and again.
+pub data Run { audit: Audit, decisions: List<Decision> = [], refusal: Text? = none }
+
+// Audits these feed files with the decisions so far, and then those in this CSV.
+pub fn run_with(files: [Text], earlier: [Decision], csv: Str = "") -> Run {
+  rows = requests.parse(csv)
+  var kept = Archive(earlier.map(each => each.subject.race) + rows.map(row => row.race))
+  var audit = Audit.new()
+  snapshots = files.map(xml => Snapshot { ..snapshot.parse(xml), file_name: xml })
+  for group in snapshots.sorted_by(each => each.time).chunks_by(each => each.time) {
+    kept.keep(group)
+    audit.apply(group.list())
+  }
+
+  var decided = Docket(kept, audit, earlier.list()), refusal: Text? = none
+  decided.hear(rows, at(59)) catch Unreadable(problem) { refusal = problem.reason }
+  decided.apply_to(edit audit)
+  Run { audit, decisions: decided.decisions, refusal }
+}
+
+// Gives each of these files of rows to a run of its own.
+pub fn runs(files: [Text], decisions: [Text], earlier: [Decision] = []) -> Run {
+  var last = run_with(files, earlier)
+  for rows in decisions {
+    expect last.refusal == none
+    last = run_with(files, last.decisions, "{headings}\n{rows}")
+  }
+
+  last
+}
+
+// The night after one file of rows, which has to be taken.
+pub fn decided(files: [Text], rows: Str) -> Audit {
+  last = runs(files, [rows])
+  expect last.refusal == none
+  last.audit
+}
+
+pub fn refusal_of(files: [Text], rows: Str) -> Text { runs(files, [rows]).refusal else "taken" }
+
+pub const headings = "decision,by,time,contest,county,precinct,method,batch,sent,note"
+
+// The rest write a row about Mayor in Alder.
+pub fn on_count(action: Str, minute: Int, sent: Str = "", name: Str = "P1") -> Text {
+  "{action},Jo,{at(minute)},Mayor,Alder,{name},mail,,{sent}\n"
+}
+
+pub fn on_batch(action: Str, minute: Int, id: Str, sent: Str = "") -> Text {
+  "{action},Jo,{at(minute)},Mayor,Alder,P1,mail,{id},{sent}\n"
+}
+
+pub fn on_race(action: Str, minute: Int, sent: Str = "") -> Text {
+  "{action},Jo,{at(minute)},Mayor,Alder,,,,{sent}\n"
+}

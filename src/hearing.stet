@@ -1,0 +1,77 @@
+// Finds what the rows for one race name, and adds their decisions to that race's.
+import ./decision { Decision, Subject }
+import ./overruling
+import ./requests { Request, refusal }
+import ./snapshot { Race }
+import ./standing { Standing }
+import ./timeline { Timeline }
+
+// A new decision's number is its row's, counted on from `last_number`.
+pub fn hear(
+  rows: [Request],
+  earlier: [Decision],
+  night: Timeline,
+  last_number: Int,
+  now: Moment,
+) -> List<Decision> {
+  var decisions = earlier.list()
+  releases = if rows.all(row => not sent_as_named(row, night).is_empty()) {
+    List<Subject>()
+  } else {
+    releases_in(rows[0].race, night, Standing(earlier, night))
+  }
+
+  for row in rows {
+    if row.action is not :dismiss { fail refusal(row.row, "has a decision that isn't ready yet") }
+    decisions.push(Decision {
+      number: last_number + row.row,
+      action: row.action,
+      subject: subject_of(row, night, releases),
+      by: row.by,
+      note: row.note,
+      decided_at: now,
+    })
+  }
+
+  decisions
+}
+
+fn subject_of(row: Request, night: Timeline, releases: [Subject]) -> Subject {
+  var found = sent_as_named(row, night)
+  if found.is_empty() { found = releases.filter(release => names(row, release)) }
+  if found is [only] { return only }
+  if found.size > 1 {
+    fail refusal(row.row, "names several versions, so sent has to choose one")
+  }
+
+  fail refusal(row.row, "names nothing that was sent")
+}
+
+fn names(row: Request, subject: Subject) -> Bool {
+  row.time == subject.time and row.item == subject.item and row.fits(subject.sent)
+}
+
+fn sent_as_named(row: Request, night: Timeline) -> List<Subject> {
+  versions = if row.item is some(item) {
+    (night.sendings(item, time => time != row.time).first() else return []).versions
+  } else {
+    (night.delivery_at(row.time) else return []).news.totals
+  }
+
+  versions
+    .filter(sent => row.fits(sent))
+    .map(sent => Subject { time: row.time, race: row.race, item: row.item, sent })
+}
+
+// These are the only lines of the list whose figures weren't sent at their time.
+fn releases_in(race: Race, night: Timeline, decided: Standing) -> List<Subject> {
+  overruling.judge(night, decided).findings.filter_map(line => {
+    some(Subject {
+      time: line.time,
+      race,
+      item: line.item(),
+      sent: line.sent,
+      held_at: try line.held_at,
+    })
+  })
+}
