@@ -1,4 +1,5 @@
 // A decision as the desk keeps it.
+import json { Json }
 import ./change { Item }
 import ./requests { Action }
 import ./snapshot { Race }
@@ -23,3 +24,5 @@ pub data Decision {
   note: Text,
   decided_at: Moment,
 }
+
+pub Decision is Json { is_saved = true }

@@ -1,12 +1,15 @@
-// The folder for one election. received/ keeps every snapshot that was taken, and published/ has
-// the tables. Each run rebuilds them from all of received/, so the order of arrival can't matter.
+// The folder for one election. received/ keeps every snapshot that was taken, decisions.json has
+// the editors' decisions, and published/ has the tables. Each run rebuilds them from all of those,
+// so the order of arrival can't matter.
 import codec
 import error
 import file_trees
 import io
+import json
 import sha256
 import system
 import time
+import ./decision { Decision }
 import ./feed { Unreadable }
 import ./snapshot { Snapshot }
 
@@ -33,18 +36,22 @@ pub fn Desk.open(folder: Path) -> Desk {
 
 // Keeps a copy of the file, or fails with Unreadable if it isn't a usable snapshot.
 pub fn Desk.receive(self, file: Path) {
-  xml = io.read(file) catch e {
-    // A failing disk says nothing about the file, so that stops the run instead.
-    if not is_about_the_file(e.reason) { fail e }
-    fail Unreadable { reason: "{e.reason}" }
-  }
-
+  xml = read_given(file)
   stated_time = snapshot.parse(xml).time
   if stated_time > Clock.now() + max_clock_lead {
     fail Unreadable { reason: "its time, {time.Timestamp.of(stated_time)}, is in the future" }
   }
 
   io.save("{@folder}/received/{name_for(stated_time, xml)}", xml)
+}
+
+// Reads a file that the command line names, or fails with Unreadable.
+pub fn read_given(file: Path) -> List<u8> {
+  io.read(file) catch e {
+    // A failing disk says nothing about the file, so that stops the run instead.
+    if not is_about_the_file(e.reason) { fail e }
+    fail Unreadable { reason: "{e.reason}" }
+  }
 }
 
 table is_about_the_file(reason: system.FsError) -> Bool {
@@ -82,6 +89,17 @@ fn Desk.load(self, name: Str) -> Snapshot {
 
 fn not_as_received(name: Str) -> error.Error {
   error.other("received/{name} was changed or added by hand, so move it out of that folder")
+}
+
+pub fn Desk.decisions(self) -> List<Decision> {
+  saved = io.read("{@folder}/decisions.json") catch io.Error { reason: :missing, .. } { return [] }
+  json.decode_saved<List<Decision>>(saved) catch e {
+    fail error.other("decisions.json was changed by hand, and can't be read: {e}")
+  }
+}
+
+pub fn Desk.keep(self, decisions: List<Decision>) {
+  io.save("{@folder}/decisions.json", json.pretty(json.encode(decisions)) + "\n")
 }
 
 // Swaps in the whole folder at once, so that the tables in it are always from the same run.

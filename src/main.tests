@@ -1,9 +1,11 @@
 // These tests run the real main, and the real Python, on a simulated machine.
+import csv
 import server/scenarios {
   CommandResult, check_all_or_nothing, check_concurrent, read_file, run_command, write_file,
 }
 import sim
 import time
+import ./deciding { headings, on_count }
 import ./helpers { at, count, full, partial, rows }
 import ./model { model_of }
 import ./nights { KnownRace, files_of, night_until }
@@ -199,5 +201,62 @@ test "whatever fails, the tables are all old or all new" with scenarios {
     // The snapshot is kept first, and the next run publishes it if this one can't.
     kept = "desk/received/{desk.name_for(at(5), partial(5, count("P1", 45, 45)))}"
     check_all_or_nothing("--desk desk new.xml", ignored_files: [kept])
+  })
+}
+
+// The list as an editor would send it back, with the same decision on every line.
+fn filled_in(decision: Str) -> Text {
+  list = read_file("desk/published/checks.csv") else panic("it wasn't published")
+  list.replace(",,,\n", ",{decision},night desk,=phoned\n")
+}
+
+test "a copy of the list can be filled in, and its decisions stay on the desk" with scenarios {
+  with_feed(() => {
+    write_file("rival.xml", partial(0, count("P1", 11, 30)))
+    expect run_command("--desk desk old.xml rival.xml").exit_code == 1
+    expect published("decisions") == []
+    write_file("list.csv", filled_in("dismiss"))
+    before = Clock.now()
+    outcome = run_command("--desk desk --decide list.csv")
+    expect outcome.exit_code == 0
+    expect outcome.stdout.ends_with("To check: 0 open, 0 to review.\nDecisions: 2.\n")
+    expect run_command("--desk desk") == outcome
+
+    record = csv.rows(read_file("desk/published/decisions.csv") else "", ',')
+    expect record[0].join(",")
+      == "time,contest,county,precinct,method,batch,sent,decision,by,note,decided_at,stands"
+    expect record[1..].map(row => "{row[..10].join(",")},{row[11]}").sorted()
+      == [10, 11].map(ada => {
+        "2020-11-03T21:00:00Z,Mayor,Alder,P1,mail,,Ada {ada} / Ben 30,dismiss,night desk,'=phoned,yes"
+      })
+
+    expect time.parse(record[1][10]) is some(clock) and before <= clock <= Clock.now()
+  })
+}
+
+test "a file of decisions is refused like a snapshot, and the snapshots are still published"
+    with scenarios {
+  (name, reason) = each(
+    ("gone.csv", "no such file or folder"),
+    ("typo.csv", "row 2 has an unknown decision: dismis"),
+    ("late.csv", "row 3 names nothing that was sent"),
+  )
+
+  with_feed(() => {
+    write_file("typo.csv", "{headings}\n{on_count("dismis", 0)}")
+    write_file("late.csv", "{headings}\n{on_count("dismiss", 0)}{on_count("dismiss", 9)}")
+    outcome = run_command("--desk desk --decide {name} old.xml new.xml")
+    expect outcome.exit_code == 1 and outcome.stderr == "auditor: {name} was refused: {reason}\n"
+    expect outcome.stdout.ends_with("To check: 1 open, 0 to review.\n")
+    expect published("counties") == both_files and published("decisions") == []
+  })
+}
+
+test "a damaged record of decisions stops the run" with scenarios {
+  with_feed(() => {
+    write_file("desk/decisions.json", "[")
+    outcome = run_command("--desk desk old.xml")
+    expect outcome.exit_code == 2 and outcome.stderr.contains("decisions.json was changed by hand")
+    expect read_file("desk/decisions.json") == "["
   })
 }

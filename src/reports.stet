@@ -151,6 +151,34 @@ pub fn snapshots(audit: Audit) -> Text {
   out.take_text()
 }
 
+// Its first columns are those of a file of decisions, so a row can be sent back to undo it.
+pub fn decisions(audit: Audit) -> Text {
+  var out = sheet.with_header(
+    "time,contest,county,precinct,method,batch,sent,decision,by,note,decided_at,stands"
+  )
+
+  for (taken, stands) in audit.record {
+    subject = taken.subject
+    row: List<Text> = [
+      sheet.time_cell(subject.time),
+      subject.race.contest,
+      subject.race.county,
+      subject.item?.place.precinct else "",
+      subject.item?.place.method else "",
+      if subject.item?.part is some(:batch(id)) { id } else { "" },
+      subject.sent.describe(),
+      taken.action.name,
+      taken.by,
+      taken.note,
+      sheet.time_cell(taken.decided_at),
+      if stands { "yes" } else { "no" },
+    ]
+    out.write_row(row)
+  }
+
+  out.take_text()
+}
+
 const counted: List<Verdict> = [:new_count, :correction, :contradiction, :repeat]
 
 pub fn summary(audit: Audit, checks: Checks) -> Text {
@@ -158,5 +186,7 @@ pub fn summary(audit: Audit, checks: Checks) -> Text {
   as_of = audit.as_of else return "No snapshots yet.\n{to_check}\n"
   amounts =
     counted.map(verdict => audit.count(verdict).with_noun(verdict.label, "{verdict.label}s"))
-  "As of {sheet.time_cell(as_of)}: {amounts.join(", ")}.\n{to_check}\n"
+  standing = audit.record.count(((_, stands)) => stands)
+  decided = if standing == 0 { "" } else { "Decisions: {standing}.\n" }
+  "As of {sheet.time_cell(as_of)}: {amounts.join(", ")}.\n{to_check}\n{decided}"
 }
