@@ -9,7 +9,15 @@ import ./votes { Votes }
 
 // All that the snapshots of one time say about one place. More than one version of the count, or of
 // a batch, is a conflict. A batch that's cancelled has one version, with no figures.
-pub data Update { is_full: Bool, counts: List<Votes> = [], batches: Map<Text, List<Votes>> = Map() }
+pub data Update {
+  is_full: Bool,
+  counts: List<Votes> = [],
+  batches: Map<Text, List<Votes>> = Map(),
+  kept: Set<Text> = Set(),  // the batches that an editor keeps as they are, though they're left out
+}
+
+// Whether a full snapshot without a count would let this batch stay.
+pub fn Update.spares(self, id: Text) -> Bool { @batches.has(id) or @kept.has(id) }
 
 // A full snapshot that has no count withdraws the one that there was.
 pub fn Update.replaces_count(self) -> Bool { @is_full or not @counts.is_empty() }
@@ -192,6 +200,31 @@ fn Account.last_accepted(self) -> Votes {
   total
 }
 
+// The figures that a sending of this part is compared with.
+pub fn Account.last_accepted_for(self, part: Part) -> Votes {
+  :batch(id) = part else return @last_accepted()
+  @earlier_batch(id) else @set_aside().get(id) else Votes {}
+}
+
+// Whether a full snapshot that spares just these batches would find nothing to withdraw.
+pub fn Account.has_nothing_but(self, ids: Set<Text>) -> Bool {
+  @count.is_empty()
+    and @added.all((id, _) => ids.has(id))
+    and @holds.all(hold => hold.part is :batch(id) and (ids.has(id) or hold.is_dropped))
+}
+
+// A batch that an editor sets aside was still sent, so the next count includes it.
+pub fn Account.note_batch(edit self, id: Text) {
+  if not @history.has(id) { @history[id] = Votes {} }
+}
+
+// Has a batch that's part of the count stay if the count is now withdrawn.
+pub fn Account.keep_batch(edit self, id: Text) {
+  if @covered.get(id) is some(batch) and not batch.is_empty() and not @sent_again.has(id) {
+    @sent_again[id] = batch
+  }
+}
+
 // Zeros are ignored for a batch that's unknown, or that has been taken back and is in no count.
 pub fn Account.heeds_zeros(self, id: Text) -> Bool {
   @earlier_batch(id) is not none
@@ -239,7 +272,7 @@ fn Account.withdrawals(self, time: Moment, update: Update) -> List<Change> {
   claim every change in result { is_conflict_if_any(update, change) }
   claim mentions(result, @place, :count)
   claim every id: Text {
-    if @has_since_count(id) and not update.batches.has(id) { mentions(result, @place, :batch(id)) }
+    if @has_since_count(id) and not update.spares(id) { mentions(result, @place, :batch(id)) }
   }
 
   (verdict, issue) = @judge_count(@count, Votes {}, update)
@@ -253,7 +286,9 @@ fn Account.withdrawals(self, time: Moment, update: Update) -> List<Change> {
     issue,
   }
 
-  var changes: List<Change> = [Change { ..withdrawal, spares_batches: true }]
+  var changes: List<Change> = [
+    Change { ..withdrawal, spares_batches: true, kept: update.kept.keys() },
+  ]
   var standing = @since_count()
   for hold in @holds {
     // A withdrawal that's held needn't be proposed again.
@@ -263,7 +298,7 @@ fn Account.withdrawals(self, time: Moment, update: Update) -> List<Change> {
   }
 
   for id, before in standing {
-    if update.batches.has(id) { continue }
+    if update.spares(id) { continue }
     changes.push(Change {
       ..withdrawal,
       part: :batch(id),
@@ -287,7 +322,7 @@ fn Account.since_count(self) -> Map<Text, Votes> {
 
 // What's left of the account after those withdrawals.
 fn Account.listed_in(self, update: Update) -> Account {
-  added = @since_count().filter((id, _) => update.batches.has(id))
+  added = @since_count().filter((id, _) => update.spares(id))
   Account { place: @place, added, holds: @holds.filter(hold => @sets_aside(hold)) }
 }
 
@@ -494,7 +529,7 @@ pub fn Account.awaiting_totals(self, update: Update) -> List<Change> {
 fn Account.is_overtaken(self, hold: Change, update: Update) -> Bool {
   :batch(id) = hold.part else return update.is_full
   if hold.sent.is_empty() { return update.batches.has(id) and not update.cancels(id) }
-  update.batches.has(id) or update.is_full or hold.is_dropped
+  update.batches.has(id) or (update.is_full and not update.kept.has(id)) or hold.is_dropped
 }
 
 // What a proposed change would add to the accepted figures.
@@ -574,7 +609,7 @@ pub fn Account.release(edit self, change: Change) {
 
 fn Account.withdraw_count(edit self, change: Change) {
   @holds.retain(hold => hold.part is :batch(_))
-  drop_batches(edit @holds, _ => true)
+  drop_batches(edit @holds, hold => not (hold.part is :batch(id) and change.kept.has(id)))
   if change.verdict != :contradiction { @forget_count() }
 }
 

@@ -2,6 +2,7 @@
 import ./canvass { Canvass }
 import ./change { Verdict }
 import ./decision { Decision }
+import ./orders { Overrides }
 import ./rules
 import ./snapshot { Fact, Race, Returns, Snapshot }
 import ./spelling { Spellings }
@@ -50,7 +51,7 @@ pub fn Audit.apply(edit self, take snapshots: List<Snapshot>) {
       canvass.books.is_before(time) or (canvass.books.as_of == time and not _rest.has(other))
     }
 
-    @races.get_or_insert(race, Canvass.new()).apply(time, returns)
+    @races.get_or_insert(race, Canvass.new()).apply(time, returns, Overrides {})
   }
 }
 

@@ -39,6 +39,14 @@ pub fn Books.has_hold(self, place: Place) -> Bool {
   @accounts.get(place) is some(account) and not account.holds.is_empty()
 }
 
+pub fn Books.note_batch(edit self, place: Place, id: Text) {
+  @accounts.get_or_insert(place, Account.new(place)).note_batch(id)
+}
+
+pub fn Books.keep_batch(edit self, place: Place, id: Text) {
+  @accounts.get_or_insert(place, Account.new(place)).keep_batch(id)
+}
+
 // The county has stated totals, and each statement is exactly what's published.
 pub spec fn Books.agree_with(self, statements: [Votes]) -> Bool {
   not statements.is_empty() and every stated in statements {

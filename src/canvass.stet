@@ -1,9 +1,10 @@
 // Follows one race through the night: its books, its names, and what an editor is told of it.
-import ./account { Update }
+import ./account { Account, Update }
 import ./books { Books }
-import ./change { Change, Verdict }
+import ./change { Change, Issue, Item, Verdict }
 import ./dismissals { Dismissals }
 import ./ledger { Place }
+import ./orders { Orders, Overrides }
 import ./rules
 import ./regrouping { has_batches, has_cancellations, has_counts, regroups, was_sent }
 import ./snapshot { Returns, Roster }
@@ -40,11 +41,11 @@ pub fn Canvass.holds(self) -> List<Change> {
 pub fn Canvass.is_open(self, hold: Change) -> Bool { hold.is_open(@agreed_at) }
 
 // `news` has all that the snapshots of this time say about the race.
-pub fn Canvass.apply(edit self, time: Moment, news: Returns) {
+pub fn Canvass.apply(edit self, time: Moment, news: Returns, overrides: Overrides) {
   proved require @books.is_before(time)
   claim @books.as_of == time and rules.are_kept(old @books, @books, time, news)
 
-  updates = @updates_by_place(news)
+  updates = @updates_by_place(news, overrides)
   held = updates.keys()
     .filter(place => @books.has_hold(place))
     .map(place => (place, @books.ledger.votes_at(place)))
@@ -68,6 +69,80 @@ pub fn Canvass.apply(edit self, time: Moment, news: Returns) {
   if has_changed and @agreement is :agrees { @agreement = :unchecked }
   @check_totals(edit round, news.totals)
   @rounds.push(round)
+}
+
+// Like `apply`, for returns that an editor's decisions have a say on.
+pub fn Canvass.apply_as_ordered(edit self, time: Moment, news: Returns, orders: Orders) {
+  require @books.is_before(time)
+
+  lines = @rejections(time, orders)
+  heard = orders.screen(news)
+  barred = orders.barred_places(news)
+  for batch in news.batches {
+    item = Item { place: batch.place, part: :batch(batch.id) }
+    if barred.has(batch.place) or orders.rejected.has(item) {
+      @books.note_batch(batch.place, batch.id)
+    }
+  }
+
+  var overrides = Overrides { untouched: barred }
+  if heard.is_full { @keep_rejected_batches(edit overrides, heard, orders) }
+  @apply(time, heard, overrides)
+
+  // These changed no figure, so totals that agreed still do.
+  @rounds[@rounds.size - 1].verdicts.get_or_insert(:contradiction, 0) += lines.size
+  @findings.append(lines)
+}
+
+// A line for the log about each sending that's rejected.
+fn Canvass.rejections(self, time: Moment, orders: Orders) -> List<Change> {
+  var lines = List<Change>()
+  for item, rejections in orders.rejected {
+    (place, part) = (item.place, item.part)
+    before = (@books.accounts.get(place) else Account.new(place)).last_accepted_for(part)
+    for each in rejections {
+      issue = Issue.rejected(each.by)
+      lines.push(Change {
+        time,
+        place,
+        part,
+        before,
+        sent: each.sent,
+        verdict: :contradiction,
+        issue,
+      })
+    }
+  }
+
+  lines
+}
+
+// Full returns with no count for a place would withdraw the batches that were screened out of them.
+fn Canvass.keep_rejected_batches(
+  edit self,
+  edit overrides: Overrides,
+  heard: Returns,
+  orders: Orders,
+) {
+  counted = Set.of(heard.counts.map(count => count.place))
+  listed = Set.of(heard.batches.map(batch => Item { place: batch.place, part: :batch(batch.id) }))
+  for item, _ in orders.rejected {
+    :batch(id) = item.part else continue
+    if listed.has(item) or counted.has(item.place) or overrides.untouched.has(item.place) {
+      continue
+    }
+
+    overrides.kept.get_or_insert(item.place, Set()).add(id)
+    @books.keep_batch(item.place, id)
+  }
+
+  // Where the returns have no other news, even as_of stays.
+  with_batches = Set.of(listed.map(item => item.place))
+  for place, ids in overrides.kept {
+    if not with_batches.has(place) and @books.accounts[place].has_nothing_but(ids) {
+      overrides.untouched.add(place)
+    }
+  }
 }
 
 // Full returns start the roster again, but can't drop a name that has votes or is being held.
@@ -94,7 +169,7 @@ fn Canvass.check_totals(edit self, edit round: Round, statements: [Votes]) {
 }
 
 // Full returns that leave out a place which has reported give it an empty count.
-fn Canvass.updates_by_place(self, news: Returns) -> Map<Place, Update> {
+fn Canvass.updates_by_place(self, news: Returns, overrides: Overrides) -> Map<Place, Update> {
   claim regroups(result, news)
   claim news.is_full or has_cancellations(result, @books, news.cancellations)
   claim every place, _ in @books.accounts {
@@ -128,6 +203,8 @@ fn Canvass.updates_by_place(self, news: Returns) -> Map<Place, Update> {
   for place, _ in @books.accounts {
     invariant regroups(updates, news)
 
+    if overrides.untouched.has(place) { continue }
+    if overrides.kept.get(place) is some(ids) { updates.get_or_insert(place, blank).kept = ids }
     if not updates.has(place) { updates[place] = Update { ..blank, counts: [Votes {}] } }
   }
 

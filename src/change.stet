@@ -32,6 +32,7 @@ pub type Issue =
   | batch_cancelled_late
   | released
   | ruled_out_before
+  | rejected(by: Text)
 
 pub fn Issue.describe(self) -> Text {
   match self {
@@ -49,6 +50,7 @@ pub fn Issue.describe(self) -> Text {
     :batch_cancelled_late => "the batch was sent with zeros after a count included it"
     :released => "newer totals agree with what was held"
     :ruled_out_before => "these figures were ruled out before"
+    :rejected(by) => "rejected by {by}"
   }
 }
 
@@ -63,6 +65,7 @@ pub data Change {
   is_refuted: Bool = false,      // by the county's totals
   spares_batches: Bool = false,  // it's about a count alone, and not the batches that came after it
   is_dropped: Bool = false,      // it's a held batch that has since been left out or cancelled
+  kept: List<Text> = [],         // the batches whose holds outlast this withdrawal of a count
   held_at: Moment? = none,       // for a release, when its figures were sent
 }
 

@@ -22,7 +22,14 @@ pub fn hear(
   }
 
   for row in rows {
-    if row.action is not :dismiss { fail refusal(row.row, "has a decision that isn't ready yet") }
+    if row.action is not :dismiss | :reject {
+      fail refusal(row.row, "has a decision that isn't ready yet")
+    }
+
+    if row.action is :reject and row.item is none {
+      fail refusal(row.row, "can't {row.action.name} totals, which are never published")
+    }
+
     decisions.push(Decision {
       number: last_number + row.row,
       action: row.action,

@@ -17,7 +17,11 @@ pub fn reach_of(decision: Decision, night: Timeline) -> Reach {
   }
 
   sendings = night.sendings(item, _ => false)
-  Reach { decision, sendings: timeline.repeats_of(subject.sent, subject.sent_at(), sendings, true) }
+
+  // Keeping figures off the map can't hide a new conflict, as the other version is still judged.
+  ends_at_new_conflict = decision.action is not :reject
+  repeats = timeline.repeats_of(subject.sent, subject.sent_at(), sendings, ends_at_new_conflict)
+  Reach { decision, sendings: repeats }
 }
 
 pub data Standing { reaches: List<Reach> }  // oldest decision first
