@@ -461,6 +461,25 @@ fn Account.judge_zeros(self, id: Text) -> (Verdict, Issue?) {
   (:unchanged, none)  // It was never accepted, or a release at this time has withdrawn it.
 }
 
+// How to enter a change that an editor accepts, or none if no decision can publish it.
+pub fn Account.verdict_if_accepted(self, change: Change, update: Update) -> Verdict? {
+  :batch(id) = change.part else {
+    if update.counts.size > 1 { return none }
+    return if change.sent.fell_from(change.before) { :correction } else { :new_count }
+  }
+
+  is_in_earlier_count = @covered.has(id) and not (update.is_full and update.counts.is_empty())
+  if is_in_earlier_count { return none }
+
+  // The count that comes with it has its votes.
+  if not update.counts.is_empty() {
+    return if change.verdict is :contradiction { :unchanged } else { none }
+  }
+
+  if change.issue == :conflict { return none }
+  if change.verdict is :contradiction { :correction } else { change.verdict }
+}
+
 // The issue for which the county's totals have already ruled out these very figures.
 pub fn Account.earlier_refutation(self, change: Change) -> Issue? {
   claim if result is not none { change.is_proposal() or change.part is :count }

@@ -1,9 +1,10 @@
 // One race's accounts, and the ledger that's kept in step with them. No figure gets into the ledger
 // but through `Books.settle`.
 import ./account { Account, Update }
-import ./change { Change, Part }
+import ./change { Change, Item, Part }
 import ./doubts
 import ./ledger { Entry, Ledger, Place }
+import ./orders { Acceptance }
 import ./referee
 import ./settling { answer, are_rulings_on, follows, is_settled, lists_no_empty_batch, mentions }
 import ./votes { Votes }
@@ -106,6 +107,7 @@ pub fn Books.settle(
   time: Moment,
   updates: Map<Place, Update>,
   statements: [Votes],
+  accepted: Map<Item, Acceptance>,
   agreed_at: Moment?,
 ) -> List<Change> {
   proved require @is_before(time)
@@ -128,11 +130,11 @@ pub fn Books.settle(
   @open_accounts(updates)
   releases = if statements.is_empty() { [] } else { @releases(time, updates, agreed_at) }
   if not releases.is_empty()
-      and @try_releases(releases, time, updates, statements) is some(changes) {
+      and @try_releases(releases, time, updates, statements, accepted) is some(changes) {
     return releases + changes
   }
 
-  @settle_alone(time, updates, statements)
+  @settle_alone(time, updates, statements, accepted)
 }
 
 fn Books.open_accounts(edit self, updates: Map<Place, Update>) {
@@ -156,6 +158,7 @@ fn Books.settle_alone(
   time: Moment,
   updates: Map<Place, Update>,
   statements: [Votes],
+  accepted: Map<Item, Acceptance>,
 ) -> List<Change> {
   proved require @is_before(time)
   proved require every _, update in updates { lists_no_empty_batch(update) }
@@ -166,6 +169,7 @@ fn Books.settle_alone(
 
   var changes = assess(@accounts, time, updates)
   weigh_against_totals(@accounts, edit changes, statements)
+  overrule(@accounts, updates, accepted, edit changes)
   enter(edit @accounts, proof_only(updates), changes)
   post(edit @ledger, @accounts, updates.keys(), time)
 
@@ -208,6 +212,7 @@ fn Books.try_releases(
   time: Moment,
   updates: Map<Place, Update>,
   statements: [Votes],
+  accepted: Map<Item, Acceptance>,
 ) -> List<Change>? {
   proved require @is_before(time)
   proved require not statements.is_empty() and every release in releases { release.has_reason() }
@@ -231,6 +236,7 @@ fn Books.try_releases(
   spec proposed = changes
   keep_out_of_held_places(trial, updates, edit changes)
   proof settling.rulings_still_answer(changes, proposed, trial, updates)
+  overrule(trial, updates, accepted, edit changes)
   enter(edit trial, proof_only(updates), changes)
 
   places = trial.keys()
@@ -394,6 +400,25 @@ fn weigh_against_totals(
     }
 
     changes[index].refute()
+  }
+}
+
+// Lets through what an editor has accepted. The totals have had their say first, so whatever they
+// ruled out along with it stays held.
+fn overrule(
+  accounts: Map<Place, Account>,
+  updates: Map<Place, Update>,
+  accepted: Map<Item, Acceptance>,
+  edit changes: [Change],
+) {
+  if accepted.is_empty() { return }
+  for edit change in changes {
+    acceptance = accepted.get(change.item()) else continue
+    if change.verdict is not :contradiction and not acceptance.ends_conflict { continue }
+    change.verdict =
+      accounts[change.place].verdict_if_accepted(change, updates[change.place]) else continue
+    change.issue = :accepted(acceptance.by)
+    change.is_refuted = false
   }
 }
 

@@ -50,14 +50,16 @@ pub fn Canvass.apply(edit self, time: Moment, news: Returns, overrides: Override
     .filter(place => @books.has_hold(place))
     .map(place => (place, @books.ledger.votes_at(place)))
   var round = Round { time }
-  changes = @books.settle(time, updates, news.totals, @agreed_at)
+  changes = @books.settle(time, updates, news.totals, overrides.accepted, @agreed_at)
   proof regrouping.reflects_returns(@books, time, updates, news)
   proof regrouping.takes_back_cancelled(old @books, @books, time, updates, news)
   proof regrouping.follows_returns(old @books, @books, updates, news)
   proof regrouping.holds_follow_returns(old @books, @books, updates, news)
   for change in take changes {
-    round.verdicts.increment(change.verdict)
-    if change.issue is not none { @findings.push(change) }
+    // However the books entered it, what an editor accepts is one correction.
+    verdict = if change.issue is some(:accepted(_)) { Verdict.correction } else { change.verdict }
+    round.verdicts.increment(verdict)
+    if change.issue is not none { @findings.push(Change { ..change, verdict }) }
   }
 
   if news.is_full { @roster = @names_in_use() }
@@ -85,7 +87,7 @@ pub fn Canvass.apply_as_ordered(edit self, time: Moment, news: Returns, orders: 
     }
   }
 
-  var overrides = Overrides { untouched: barred }
+  var overrides = Overrides { untouched: barred, accepted: orders.accepted }
   if heard.is_full { @keep_rejected_batches(edit overrides, heard, orders) }
   @apply(time, heard, overrides)
 

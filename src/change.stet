@@ -32,6 +32,7 @@ pub type Issue =
   | batch_cancelled_late
   | released
   | ruled_out_before
+  | accepted(by: Text)
   | rejected(by: Text)
 
 pub fn Issue.describe(self) -> Text {
@@ -50,6 +51,7 @@ pub fn Issue.describe(self) -> Text {
     :batch_cancelled_late => "the batch was sent with zeros after a count included it"
     :released => "newer totals agree with what was held"
     :ruled_out_before => "these figures were ruled out before"
+    :accepted(by) => "accepted by {by}"
     :rejected(by) => "rejected by {by}"
   }
 }

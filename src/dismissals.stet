@@ -3,7 +3,8 @@ import ./change { Change, Item }
 import ./totals { Mismatch }
 import ./votes { Votes }
 
-pub data Dismissal { sent: Votes }
+// An `accept` that couldn't publish the figures leaves their line on the list.
+pub data Dismissal { sent: Votes, is_only_if_published: Bool }
 
 pub data Dismissals {
   sendings: Map<(Moment, Item), List<Dismissal>> = Map(),
@@ -17,5 +18,8 @@ pub fn Dismissals.cover(self, line: Change) -> Bool {
 fn Dismissals.cover_at(self, time: Moment, line: Change) -> Bool {
   if @sendings.is_empty() { return false }
   dismissed = @sendings.get((time, line.item())) else return false
-  dismissed.any(each => each.sent == line.sent)
+  dismissed.any(
+    each => each.sent == line.sent
+      and not (each.is_only_if_published and line.verdict is :contradiction)
+  )
 }

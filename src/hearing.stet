@@ -22,11 +22,11 @@ pub fn hear(
   }
 
   for row in rows {
-    if row.action is not :dismiss | :reject {
+    if row.action is :discard | :undo {
       fail refusal(row.row, "has a decision that isn't ready yet")
     }
 
-    if row.action is :reject and row.item is none {
+    if row.action is :accept | :reject and row.item is none {
       fail refusal(row.row, "can't {row.action.name} totals, which are never published")
     }
 
@@ -40,7 +40,23 @@ pub fn hear(
     })
   }
 
+  refuse_late_changes(rows, decisions, night)
   decisions
+}
+
+// Whether a count includes a batch can depend on the other decisions, so this tries them out.
+fn refuse_late_changes(rows: [Request], decisions: [Decision], night: Timeline) {
+  accepts = rows.filter(row => row.action is :accept and row.item?.part is some(:batch(_)))
+  if accepts.is_empty() { return }
+  late = overruling.lines_where(overruling.judge(night, Standing(decisions, night)), line => {
+    line.issue is some(:batch_revised_late | :batch_cancelled_late)
+  })
+
+  for row in accepts {
+    if late.has((row.time, row.item)) {
+      fail refusal(row.row, "can't accept a change to a batch that an earlier count includes")
+    }
+  }
 }
 
 fn subject_of(row: Request, night: Timeline, releases: [Subject]) -> Subject {

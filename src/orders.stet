@@ -6,12 +6,19 @@ import ./votes { Votes }
 
 pub data Rejection { sent: Votes, by: Text }
 
-pub data Orders { rejected: Map<Item, List<Rejection>> = Map() }
+// `ends_conflict` says that it would have been held for the versions that are now rejected.
+pub data Acceptance { by: Text, ends_conflict: Bool }
+
+pub data Orders {
+  rejected: Map<Item, List<Rejection>> = Map(),
+  accepted: Map<Item, Acceptance> = Map(),
+}
 
 // Where the books have to depart from their usual rules.
 pub data Overrides {
-  untouched: Set<Place> = Set(),        // full returns withdraw nothing from these places
-  kept: Map<Place, Set<Text>> = Map(),  // nor these batches from theirs
+  untouched: Set<Place> = Set(),            // full returns withdraw nothing from these places
+  kept: Map<Place, Set<Text>> = Map(),      // nor these batches from theirs
+  accepted: Map<Item, Acceptance> = Map(),  // these aren't held, whatever the totals say
 }
 
 // A sending is only rejected once, by the last editor to do so.
@@ -19,6 +26,13 @@ pub fn Orders.reject(edit self, item: Item, sent: Votes, by: Text) {
   edit rejections = @rejected.get_or_insert(item, [])
   rejections.retain(each => each.sent != sent)
   rejections.push(Rejection { sent, by })
+}
+
+pub fn Orders.accept(edit self, item: Item, sent: Votes, acceptance: Acceptance) {
+  @accepted[item] = acceptance
+  edit rejections = @rejected.get(item) else return
+  rejections.retain(each => each.sent != sent)
+  if rejections.is_empty() { _ = @rejected.swap_remove(item) }
 }
 
 pub fn Orders.rejects(self, item: Item, sent: Votes) -> Bool {

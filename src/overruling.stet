@@ -1,16 +1,41 @@
 // Judges one race again, as if the decisions that stand had always been known.
 import ./canvass { Canvass }
-import ./decision { Subject }
+import ./change { Change, Item }
+import ./decision { Decision, Subject }
 import ./dismissals { Dismissal, Dismissals }
-import ./orders { Orders }
+import ./orders { Acceptance, Orders }
 import ./standing { Standing }
-import ./timeline { Timeline }
+import ./timeline { Sending, Timeline }
 import ./totals { Mismatch }
+import ./votes { Votes }
 
 pub fn judge(night: Timeline, decided: Standing) -> Canvass {
-  var canvass = replay(night, orders_of(decided))
+  var canvass = replay(night, orders_of(decided, _ => false))
+
+  // Accepting a published figure only dismisses. So it takes that trial to tell which of them also
+  // accept the sendings before the one that they name.
+  if decided.reaches.any(reach => {
+    reach.decision.action is :accept and reach.sendings[0].time < reach.decision.subject.time
+  }) {
+    accepted = lines_where(canvass, line => line.issue is some(:accepted(_)))
+    released = lines_where(canvass, line => line.held_at is not none)
+    canvass = replay(night, orders_of(decided, named => {
+      line = (named.time, named.item)
+      if named.held_at is none { accepted.has(line) } else { not released.has(line) }
+    }))
+  }
+
   canvass.dismissed = dismissals_of(canvass, night, decided)
   canvass
+}
+
+pub fn lines_where(canvass: Canvass, is_wanted: fn(Change) -> Bool) -> Set<(Moment, Item?)> {
+  var lines = Set<(Moment, Item?)>()
+  for line in canvass.findings {
+    if is_wanted(line) { lines.add((line.time, line.item())) }
+  }
+
+  lines
 }
 
 fn replay(night: Timeline, by_time: Map<Moment, Orders>) -> Canvass {
@@ -26,19 +51,42 @@ fn replay(night: Timeline, by_time: Map<Moment, Orders>) -> Canvass {
   canvass
 }
 
-fn orders_of(decided: Standing) -> Map<Moment, Orders> {
+// An `accept` only reaches back if `is_needed` says so.
+fn orders_of(decided: Standing, is_needed: fn(Subject) -> Bool) -> Map<Moment, Orders> {
   var by_time = Map<Moment, Orders>()
   for reach in decided.reaches {
-    item = reach.decision.subject.item else continue
-    if reach.decision.action is not :reject { continue }
-    for sending in reach.sendings {
-      for sent in sending.matching(reach.decision.subject.sent) {
-        by_time.get_or_insert(sending.time, Orders {}).reject(item, sent, reach.decision.by)
-      }
+    for (rival, sendings) in reach.rivals { reject(edit by_time, reach.decision, rival, sendings) }
+  }
+
+  // What an editor says of some figures outranks what's implied by accepting others.
+  for reach in decided.reaches {
+    (taken, subject) = (reach.decision, reach.decision.subject)
+    if taken.action is :reject { reject(edit by_time, taken, subject.sent, reach.sendings) }
+    if taken.action is :accept {
+      sendings = reach.sendings.filter(each => each.time >= subject.time or is_needed(subject))
+      accept(edit by_time, taken, sendings)
     }
   }
 
   by_time
+}
+
+fn reject(edit by_time: Map<Moment, Orders>, taken: Decision, figures: Votes, sendings: [Sending]) {
+  item = taken.subject.item else panic("totals are never rejected")
+  for sending in sendings {
+    edit orders = by_time.get_or_insert(sending.time, Orders {})
+    for sent in sending.matching(figures) { orders.reject(item, sent, taken.by) }
+  }
+}
+
+fn accept(edit by_time: Map<Moment, Orders>, taken: Decision, sendings: [Sending]) {
+  item = taken.subject.item else panic("totals are never accepted")
+  first_conflict = sendings.find_where(sending => sending.versions.size > 1)
+  for at, sending in sendings {
+    edit orders = by_time.get_or_insert(sending.time, Orders {})
+    acceptance = Acceptance { by: taken.by, ends_conflict: first_conflict == at }
+    for sent in sending.matching(taken.subject.sent) { orders.accept(item, sent, acceptance) }
+  }
 }
 
 fn dismissals_of(canvass: Canvass, night: Timeline, decided: Standing) -> Dismissals {
@@ -53,7 +101,8 @@ fn dismissals_of(canvass: Canvass, night: Timeline, decided: Standing) -> Dismis
 
     for sending in reach.sendings {
       for sent in sending.matching(subject.sent) {
-        dismissed.sendings.get_or_insert((sending.time, item), []).push(Dismissal { sent })
+        dismissal = Dismissal { sent, is_only_if_published: reach.decision.action is :accept }
+        dismissed.sendings.get_or_insert((sending.time, item), []).push(dismissal)
       }
     }
   }

@@ -47,7 +47,7 @@ fn suspected_excess(proposed: Change) -> Votes {
       proposed.sent.minus(proposed.sent.exchanged(first, second))
     :same_increase | :batch_revised | :ruled_out_before => proposed.sent.minus(proposed.before)
     :swapped_methods(_) | :conflict | :batch_resent | :released => Votes {}
-    :batch_revised_late | :batch_cancelled_late | :rejected(_) => Votes {}
+    :batch_revised_late | :batch_cancelled_late | :accepted(_) | :rejected(_) => Votes {}
   }
 }
 

@@ -2,9 +2,14 @@
 // so it's done again on every run.
 import ./decision { Decision }
 import ./timeline { Sending, Timeline }
+import ./votes { Votes }
 
 // A decision, and the sendings that it covers.
-pub data Reach { decision: Decision, sendings: List<Sending> }
+pub data Reach {
+  decision: Decision,
+  sendings: List<Sending>,
+  rivals: List<(Votes, List<Sending>)> = [],  // the other versions that an `accept` rejects
+}
 
 // It has no sendings if the decision's snapshot was taken back.
 pub fn reach_of(decision: Decision, night: Timeline) -> Reach {
@@ -21,7 +26,15 @@ pub fn reach_of(decision: Decision, night: Timeline) -> Reach {
   // Keeping figures off the map can't hide a new conflict, as the other version is still judged.
   ends_at_new_conflict = decision.action is not :reject
   repeats = timeline.repeats_of(subject.sent, subject.sent_at(), sendings, ends_at_new_conflict)
-  Reach { decision, sendings: repeats }
+  var reach = Reach { decision, sendings: repeats }
+  if decision.action is :accept
+      and repeats.first_where(each => each.time == subject.time) is some(named) {
+    for rival in named.versions.filter(version => version != subject.sent) {
+      reach.rivals.push((rival, timeline.repeats_of(rival, subject.time, sendings, false)))
+    }
+  }
+
+  reach
 }
 
 pub data Standing { reaches: List<Reach> }  // oldest decision first
