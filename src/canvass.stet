@@ -24,8 +24,9 @@ pub type Canvass {
   pub readonly books: Books = Books.new(),
   pub readonly roster: Roster = Roster {},
   pub readonly rounds: List<Round> = [],
-  pub readonly findings: List<Change> = [],      // every change that had an issue, oldest first
-  pub readonly mismatches: List<Mismatch> = [],  // oldest first
+  pub readonly findings: List<Change> = [],          // every change that had an issue, oldest first
+  pub readonly mismatches: List<Mismatch> = [],      // oldest first
+  pub readonly discards: List<(Moment, Text)> = [],  // and who made each
   pub readonly agreement: Agreement = :unchecked,
   pub dismissed: Dismissals = Dismissals {},
   agreed_at: Moment? = none,  // the last time that the totals agreed
@@ -94,6 +95,15 @@ pub fn Canvass.apply_as_ordered(edit self, time: Moment, news: Returns, orders: 
   // These changed no figure, so totals that agreed still do.
   @rounds[@rounds.size - 1].verdicts.get_or_insert(:contradiction, 0) += lines.size
   @findings.append(lines)
+}
+
+// Sets aside all that the snapshots of this time say about the race, as one contradiction.
+pub fn Canvass.discard(edit self, time: Moment, news: Returns, by: Text) {
+  claim identical(@books.ledger, old @books.ledger)
+
+  for batch in news.batches { @books.note_batch(batch.place, batch.id) }
+  @rounds.push(Round { time, verdicts: Map.of_pairs([(Verdict.contradiction, 1)]) })
+  @discards.push((time, by))
 }
 
 // A line for the log about each sending that's rejected.

@@ -23,6 +23,7 @@ pub data Decision {
   by: Text,
   note: Text,
   decided_at: Moment,
+  files: Set<Text> = Set(),  // for a discard, the snapshots that it set aside
 }
 
 pub Decision is Json { is_saved = true }

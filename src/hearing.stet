@@ -5,6 +5,7 @@ import ./requests { Request, refusal }
 import ./snapshot { Race }
 import ./standing { Standing }
 import ./timeline { Timeline }
+import ./votes { Votes }
 
 // A new decision's number is its row's, counted on from `last_number`.
 pub fn hear(
@@ -22,9 +23,7 @@ pub fn hear(
   }
 
   for row in rows {
-    if row.action is :discard | :undo {
-      fail refusal(row.row, "has a decision that isn't ready yet")
-    }
+    if row.action is :undo { fail refusal(row.row, "has a decision that isn't ready yet") }
 
     if row.action is :accept | :reject and row.item is none {
       fail refusal(row.row, "can't {row.action.name} totals, which are never published")
@@ -37,6 +36,11 @@ pub fn hear(
       by: row.by,
       note: row.note,
       decided_at: now,
+      files: if row.action is :discard {
+        night.delivery_at(row.time)?.files else Set()
+      } else {
+        Set()
+      },
     })
   }
 
@@ -63,6 +67,13 @@ fn subject_of(row: Request, night: Timeline, releases: [Subject]) -> Subject {
   var found = sent_as_named(row, night)
   if found.is_empty() { found = releases.filter(release => names(row, release)) }
   if found is [only] { return only }
+
+  // A discard needs neither a version nor any totals.
+  names_race = row.item is none and row.sent.is_empty() and night.delivery_at(row.time) is not none
+  if row.action is :discard and (names_race or not found.is_empty()) {
+    return Subject { time: row.time, race: row.race, item: row.item, sent: Votes {} }
+  }
+
   if found.size > 1 {
     fail refusal(row.row, "names several versions, so sent has to choose one")
   }

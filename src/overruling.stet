@@ -10,7 +10,7 @@ import ./totals { Mismatch }
 import ./votes { Votes }
 
 pub fn judge(night: Timeline, decided: Standing) -> Canvass {
-  var canvass = replay(night, orders_of(decided, _ => false))
+  var canvass = replay(night, decided, orders_of(decided, _ => false))
 
   // Accepting a published figure only dismisses. So it takes that trial to tell which of them also
   // accept the sendings before the one that they name.
@@ -19,7 +19,7 @@ pub fn judge(night: Timeline, decided: Standing) -> Canvass {
   }) {
     accepted = lines_where(canvass, line => line.issue is some(:accepted(_)))
     released = lines_where(canvass, line => line.held_at is not none)
-    canvass = replay(night, orders_of(decided, named => {
+    canvass = replay(night, decided, orders_of(decided, named => {
       line = (named.time, named.item)
       if named.held_at is none { accepted.has(line) } else { not released.has(line) }
     }))
@@ -38,9 +38,14 @@ pub fn lines_where(canvass: Canvass, is_wanted: fn(Change) -> Bool) -> Set<(Mome
   lines
 }
 
-fn replay(night: Timeline, by_time: Map<Moment, Orders>) -> Canvass {
+fn replay(night: Timeline, decided: Standing, by_time: Map<Moment, Orders>) -> Canvass {
   var canvass = Canvass.new()
   for delivery in night.deliveries {
+    if decided.discards.get(delivery.time) is some(discard) {
+      canvass.discard(delivery.time, delivery.news, discard.by)
+      continue
+    }
+
     canvass.apply_as_ordered(
       delivery.time,
       delivery.news,
@@ -95,7 +100,7 @@ fn dismissals_of(canvass: Canvass, night: Timeline, decided: Standing) -> Dismis
     if reach.decision.action is :reject { continue }
     subject = reach.decision.subject
     item = subject.item else {
-      dismissed.mismatches.append(still_differing(subject, canvass, night))
+      dismissed.mismatches.append(still_differing(subject, canvass, night, decided))
       continue
     }
 
@@ -111,14 +116,22 @@ fn dismissals_of(canvass: Canvass, night: Timeline, decided: Standing) -> Dismis
 }
 
 // The mismatches like the one that's named, if all the totals since have had one.
-fn still_differing(named: Subject, canvass: Canvass, night: Timeline) -> List<Mismatch> {
+fn still_differing(
+  named: Subject,
+  canvass: Canvass,
+  night: Timeline,
+  decided: Standing,
+) -> List<Mismatch> {
   since = canvass.mismatches.filter(each => each.time >= named.time)
   first =
     since.first_where(each => each.time == named.time and each.stated == named.sent) else return []
   alike = since.filter(each => each.excess() == first.excess())
   times = Set.of(alike.map(each => each.time))
   has_ended = night.deliveries.any(each => {
-    each.time > named.time and not each.news.totals.is_empty() and not times.has(each.time)
+    each.time > named.time
+      and not each.news.totals.is_empty()
+      and not times.has(each.time)
+      and not decided.discards.has(each.time)
   })
 
   if has_ended { [] } else { alike }

@@ -72,6 +72,10 @@ pub fn corrections(audit: Audit) -> Text {
     }
 
     for mismatch in canvass.mismatches { lines.push(line_for_totals(race, mismatch)) }
+    for (time, by) in canvass.discards {
+      problem = "everything sent at this time was discarded by {by}"
+      lines.push(Line { time, race, verdict: :contradiction, problem, accepted: "", sent: "" })
+    }
   }
 
   lines.sort_by(line => line.time)

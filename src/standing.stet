@@ -12,7 +12,9 @@ pub data Reach {
 }
 
 // It has no sendings if the decision's snapshot was taken back.
-pub fn reach_of(decision: Decision, night: Timeline) -> Reach {
+pub fn reach_of(decision: Decision, night: Timeline, discarded: Set<Moment>) -> Reach {
+  require decision.action is not :discard
+
   subject = decision.subject
   unsent = Reach { decision, sendings: [] }
   delivery = night.delivery_at(subject.time) else return unsent
@@ -21,7 +23,7 @@ pub fn reach_of(decision: Decision, night: Timeline) -> Reach {
     return Reach { decision, sendings: [Sending { time: subject.time, versions: [subject.sent] }] }
   }
 
-  sendings = night.sendings(item, _ => false)
+  sendings = night.sendings(item, time => discarded.has(time) and time != subject.sent_at())
 
   // Keeping figures off the map can't hide a new conflict, as the other version is still judged.
   ends_at_new_conflict = decision.action is not :reject
@@ -37,11 +39,31 @@ pub fn reach_of(decision: Decision, night: Timeline) -> Reach {
   reach
 }
 
-pub data Standing { reaches: List<Reach> }  // oldest decision first
-
-pub fn Standing.new(decisions: [Decision], night: Timeline) -> Standing {
-  reaches = decisions.map(each => reach_of(each, night))
-  Standing { reaches: reaches.filter(reach => not reach.sendings.is_empty()) }
+// Another file with the same time, in place of the one that was taken back, isn't discarded.
+pub fn is_discard_in_force(decision: Decision, night: Timeline) -> Bool {
+  decision.action is :discard
+    and night.delivery_at(decision.subject.time) is some(delivery)
+    and delivery.files.has_any(decision.files)
 }
 
-pub fn Standing.numbers(self) -> List<Int> { @reaches.map(reach => reach.decision.number) }
+pub data Standing {
+  discards: Map<Moment, Decision>,
+  reaches: List<Reach>,  // of the other decisions, oldest first
+}
+
+pub fn Standing.new(decisions: [Decision], night: Timeline) -> Standing {
+  var discards = Map<Moment, Decision>()
+  for each in decisions {
+    if is_discard_in_force(each, night) { _ = discards.get_or_insert(each.subject.time, each) }
+  }
+
+  discarded = Set.of(discards.keys())
+  reaches = decisions
+    .filter(each => each.action is not :discard)
+    .map(each => reach_of(each, night, discarded))
+  Standing { discards, reaches: reaches.filter(reach => not reach.sendings.is_empty()) }
+}
+
+pub fn Standing.numbers(self) -> List<Int> {
+  @discards.map((_, each) => each.number) + @reaches.map(reach => reach.decision.number)
+}
