@@ -1,10 +1,12 @@
 // What the tests of decisions share.
+import csv
 import ./archive { Archive }
 import ./audit { Audit }
 import ./decision { Decision }
 import ./docket { Docket }
 import ./feed { Unreadable }
 import ./helpers { at }
+import ./reports
 import ./requests
 import ./snapshot { Snapshot }
 
@@ -12,8 +14,8 @@ import ./snapshot { Snapshot }
 pub data Run { audit: Audit, decisions: List<Decision> = [], refusal: Text? = none }
 
 // Audits these feed files with the decisions so far, and then those in this CSV.
-pub fn run_with(files: [Text], earlier: [Decision], csv: Str = "") -> Run {
-  rows = requests.parse(csv)
+pub fn run_with(files: [Text], earlier: [Decision], text: Str = "") -> Run {
+  rows = requests.parse(text)
   var kept = Archive(earlier.map(each => each.subject.race) + rows.map(row => row.race))
   var audit = Audit.new()
   snapshots = files.map(xml => Snapshot { ..snapshot.parse(xml), file_name: xml })
@@ -47,6 +49,11 @@ pub fn decided(files: [Text], rows: Str) -> Audit {
 }
 
 pub fn refusal_of(files: [Text], rows: Str) -> Text { runs(files, [rows]).refusal else "taken" }
+
+// Each published decision, and whether it stands.
+pub fn record_of(audit: Audit) -> List<Text> {
+  csv.rows(reports.decisions(audit), ',')[1..].map(row => "{row[7]} {row[0][11..16]} {row[11]}")
+}
 
 pub const headings = "decision,by,time,contest,county,precinct,method,batch,sent,note"
 

@@ -24,6 +24,21 @@ pub data Decision {
   note: Text,
   decided_at: Moment,
   files: Set<Text> = Set(),  // for a discard, the snapshots that it set aside
+  is_ended: Bool = false,    // for good, as by a later decision from the same row
+  // it added nothing when it was taken, so it's only published if it stands
+  is_repeat: Bool = false,
 }
+
+// It stands unless its snapshot is taken back, or another is on the same thing.
+pub fn Decision.is_live(self) -> Bool { not @is_ended and @action is not :undo }
+
+// Whether one row could have made both. A discard may have named no version.
+pub fn Decision.has_row_of(self, other: Decision) -> Bool {
+  @subject.time == other.subject.time
+    and @subject.item == other.subject.item
+    and (@subject.sent == other.subject.sent or @names_no_version() or other.names_no_version())
+}
+
+fn Decision.names_no_version(self) -> Bool { @action is :discard and @subject.sent.is_empty() }
 
 pub Decision is Json { is_saved = true }

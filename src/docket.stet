@@ -59,7 +59,9 @@ pub fn Docket.apply_to(self, edit audit: Audit) {
     audit.overrule(race, overruling.judge(night, decided))
   }
 
-  audit.record = @decisions.map(each => (copy each, numbers.has(each.number)))
+  audit.record = @decisions
+    .map(each => (copy each, numbers.has(each.number)))
+    .filter(((each, stands)) => stands or not each.is_repeat)
 }
 
 fn Docket.by_race(self) -> Map<Race, List<Decision>> {

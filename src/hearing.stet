@@ -2,8 +2,9 @@
 import ./decision { Decision, Subject }
 import ./overruling
 import ./requests { Request, refusal }
+import ./revising
 import ./snapshot { Race }
-import ./standing { Standing }
+import ./standing { Standing, reach_of }
 import ./timeline { Timeline }
 import ./votes { Votes }
 
@@ -15,58 +16,86 @@ pub fn hear(
   last_number: Int,
   now: Moment,
 ) -> List<Decision> {
-  var decisions = earlier.list()
+  before = Standing(earlier, night)
   releases = if rows.all(row => not sent_as_named(row, night).is_empty()) {
     List<Subject>()
   } else {
-    releases_in(rows[0].race, night, Standing(earlier, night))
+    releases_in(rows[0].race, night, before)
   }
 
+  by_name = earlier.group_by(each => (each.subject.time, each.subject.item))
+  var heard = List<Decision>()
   for row in rows {
     if row.action is :undo { fail refusal(row.row, "has a decision that isn't ready yet") }
-
     if row.action is :accept | :reject and row.item is none {
       fail refusal(row.row, "can't {row.action.name} totals, which are never published")
     }
 
-    decisions.push(Decision {
+    subject =
+      subject_of(row, night, releases, by_name.get((row.time, row.item)) else []) else continue
+    files = if row.action is :discard { night.delivery_at(row.time)?.files } else { none }
+    heard.push(Decision {
       number: last_number + row.row,
       action: row.action,
-      subject: subject_of(row, night, releases),
+      subject,
       by: row.by,
       note: row.note,
       decided_at: now,
-      files: if row.action is :discard {
-        night.delivery_at(row.time)?.files else Set()
-      } else {
-        Set()
-      },
+      files: files else Set(),
     })
   }
 
-  refuse_late_changes(rows, decisions, night)
+  var decisions = revising.revised(
+    earlier, before, heard, night,
+  ) catch revising.Disagreement(both) {
+    fail refusal(both.later - last_number, "disagrees with row {both.earlier - last_number}")
+  }
+
+  after = Standing(decisions, night)
+  if late_change(decisions.filter(each => each.number > last_number), night, after)
+      is some(number) {
+    fail refusal(
+      number - last_number,
+      "can't accept a change to a batch that an earlier count includes",
+    )
+  }
+
+  standing = Set.of(after.numbers())
+  for edit each in decisions {
+    if each.number > last_number and each.is_live() {
+      each.is_repeat = not standing.has(each.number)
+    }
+  }
+
   decisions
 }
 
 // Whether a count includes a batch can depend on the other decisions, so this tries them out.
-fn refuse_late_changes(rows: [Request], decisions: [Decision], night: Timeline) {
-  accepts = rows.filter(row => row.action is :accept and row.item?.part is some(:batch(_)))
-  if accepts.is_empty() { return }
-  late = overruling.lines_where(overruling.judge(night, Standing(decisions, night)), line => {
+fn late_change(taken: [Decision], night: Timeline, decided: Standing) -> Int? {
+  accepts =
+    taken.filter(each => each.action is :accept and each.subject.item?.part is some(:batch(_)))
+  if accepts.is_empty() { return none }
+  late = overruling.lines_where(overruling.judge(night, decided), line => {
     line.issue is some(:batch_revised_late | :batch_cancelled_late)
   })
 
-  for row in accepts {
-    if late.has((row.time, row.item)) {
-      fail refusal(row.row, "can't accept a change to a batch that an earlier count includes")
-    }
-  }
+  accepts.first_where(each => late.has((each.subject.time, each.subject.item)))?.number
 }
 
-fn subject_of(row: Request, night: Timeline, releases: [Subject]) -> Subject {
+// It's none for a row that no longer names one thing, but only repeats what it said before.
+fn subject_of(row: Request, night: Timeline, releases: [Subject], earlier: [Decision]) -> Subject? {
+  own = earlier.filter(each => names(row, each.subject))
+  live = own.filter(each => each.is_live() and each.action == row.action)
   var found = sent_as_named(row, night)
   if found.is_empty() { found = releases.filter(release => names(row, release)) }
   if found is [only] { return only }
+
+  // The line for a release is gone once its figures are rejected, but can be decided again.
+  if found.is_empty()
+      and own.last_where(each => each.subject.held_at is not none) is some(last)
+      and not reach_of(last, night, Set()).sendings.is_empty() {
+    return last.subject
+  }
 
   // A discard needs neither a version nor any totals.
   names_race = row.item is none and row.sent.is_empty() and night.delivery_at(row.time) is not none
@@ -74,6 +103,7 @@ fn subject_of(row: Request, night: Timeline, releases: [Subject]) -> Subject {
     return Subject { time: row.time, race: row.race, item: row.item, sent: Votes {} }
   }
 
+  if live.size == 1 { return none }
   if found.size > 1 {
     fail refusal(row.row, "names several versions, so sent has to choose one")
   }

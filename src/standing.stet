@@ -1,5 +1,6 @@
 // Works out which of a race's decisions stand, and what each covers. That depends on the snapshots,
 // so it's done again on every run.
+import ./change { Item }
 import ./decision { Decision }
 import ./timeline { Sending, Timeline }
 import ./votes { Votes }
@@ -11,12 +12,36 @@ pub data Reach {
   rivals: List<(Votes, List<Sending>)> = [],  // the other versions that an `accept` rejects
 }
 
-// It has no sendings if the decision's snapshot was taken back.
-pub fn reach_of(decision: Decision, night: Timeline, discarded: Set<Moment>) -> Reach {
-  require decision.action is not :discard
+// Whether it covers what the other names.
+pub fn Reach.covers(self, other: Reach) -> Bool {
+  @sending_named_by(other) is some(sending)
+    and sending.matching(@decision.subject.sent).has(other.decision.subject.sent)
+}
 
+fn Reach.sending_named_by(self, other: Reach) -> read Sending? {
+  named = other.decision.subject
+  if named.item != @decision.subject.item or other.sendings.is_empty() { return none }
+  @sendings.first_where(sending => sending.time == named.sent_at())
+}
+
+pub fn Reach.is_repeated_by(self, later: Reach) -> Bool {
+  @decision.action == later.decision.action and @covers(later)
+}
+
+// Only one version of a time can be accepted.
+pub fn Reach.is_on_same_thing(self, other: Reach) -> Bool {
+  if @decision.action is :accept and other.decision.action is :accept {
+    return @sending_named_by(other) is not none or other.sending_named_by(self) is not none
+  }
+
+  @covers(other) or other.covers(self)
+}
+
+// It has no sendings if the decision's snapshot was taken back, or if it's a discard.
+pub fn reach_of(decision: Decision, night: Timeline, discarded: Set<Moment>) -> Reach {
   subject = decision.subject
   unsent = Reach { decision, sendings: [] }
+  if decision.action is :discard { return unsent }
   delivery = night.delivery_at(subject.time) else return unsent
   item = subject.item else {
     if not delivery.news.totals.has(subject.sent) { return unsent }
@@ -48,20 +73,27 @@ pub fn is_discard_in_force(decision: Decision, night: Timeline) -> Bool {
 
 pub data Standing {
   discards: Map<Moment, Decision>,
-  reaches: List<Reach>,  // of the other decisions, oldest first
+  reaches: List<Reach>,  // of the other decisions, oldest first for each count or batch
 }
 
 pub fn Standing.new(decisions: [Decision], night: Timeline) -> Standing {
+  live = decisions.filter(each => each.is_live())
   var discards = Map<Moment, Decision>()
-  for each in decisions {
+  for each in live {
     if is_discard_in_force(each, night) { _ = discards.get_or_insert(each.subject.time, each) }
   }
 
   discarded = Set.of(discards.keys())
-  reaches = decisions
-    .filter(each => each.action is not :discard)
-    .map(each => reach_of(each, night, discarded))
-  Standing { discards, reaches: reaches.filter(reach => not reach.sendings.is_empty()) }
+  var by_item = Map<Item?, List<Reach>>()
+  for each in live {
+    reach = reach_of(each, night, discarded)
+    edit others = by_item.get_or_insert(each.subject.item, [])
+    if reach.sendings.is_empty() or others.any(other => other.is_repeated_by(reach)) { continue }
+    others.retain(other => not other.is_on_same_thing(reach))
+    others.push(reach)
+  }
+
+  Standing { discards, reaches: by_item.values().flatten() }
 }
 
 pub fn Standing.numbers(self) -> List<Int> {

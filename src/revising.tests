@@ -1,0 +1,88 @@
+import ./deciding { decided, on_count, on_race, record_of, refusal_of, run_with, runs }
+import ./helpers { audit_of, count, full, pair, partial, stated, tables_of, total_of }
+
+const good: Text = full(0, count("P1", 60, 85) + count("P2", 1, 1))
+const fall: Text = count("P1", 50, 85) + stated(61, 86)
+const held_twice: List<Text> = [good, partial(10, fall), partial(30, fall)]
+const tied: List<Text> = [full(0, count("P1", 60, 85) + count("P1", 66, 85))]
+const sixty = "Ada 60 / Ben 85"
+const sixty_six = "Ada 66 / Ben 85"
+
+test "a later decision on the same thing replaces the earlier" {
+  minute = each(10, 30)
+  last = runs(held_twice, [on_count("reject", 10), on_count("accept", minute)])
+  expect tables_of(last.audit) == tables_of(decided(held_twice, on_count("accept", minute)))
+  expect record_of(last.audit) == ["reject 21:10 no", "accept 21:{minute} yes"]
+
+  back = runs(held_twice, [on_count("reject", 10)], last.decisions).audit
+  expect total_of(back) == pair(61, 86) and record_of(back).last() == "reject 21:10 yes"
+}
+
+test "accepting another version replaces the first choice" {
+  audit = runs(tied, [on_count("accept", 0, sixty), on_count("accept", 0, sixty_six)]).audit
+  expect total_of(audit) == pair(66, 85)
+    and record_of(audit) == ["accept 21:00 no", "accept 21:00 yes"]
+}
+
+test "a row can change its decision to or from a discard" {
+  (first, second) = each(("discard", "reject"), ("reject", "discard"))
+  earlier = on_count(first, 10) + if first == "discard" { on_race("discard", 10) } else { "" }
+  audit = runs(held_twice, [earlier, on_count(second, 10)]).audit
+  expect tables_of(audit) == tables_of(decided(held_twice, on_count(second, 10)))
+  expect record_of(audit) == ["{first} 21:10 no", "{second} 21:10 yes"]
+}
+
+test "repeating a decision changes nothing" {
+  action = each("accept", "reject", "dismiss", "discard")
+  other = if action == "discard" { on_race(action, 10) } else { on_count(action, 30) }
+  (row, again) = (on_count(action, 10), each(on_count(action, 10).replace("Jo", "Al"), other))
+  audit = runs(held_twice, each([row + again].list(), [row, again].list())).audit
+  expect tables_of(audit) == tables_of(decided(held_twice, row))
+  expect record_of(audit) == ["{action} 21:10 yes"]
+}
+
+test "a repeat stands by itself once something different comes between" {
+  earlier = runs(held_twice, [on_count("reject", 10), on_count("reject", 30)]).decisions
+  audit = run_with(held_twice + [partial(20, count("P1", 70, 90))], earlier).audit
+  expect total_of(audit) == pair(71, 91)
+    and record_of(audit) == ["reject 21:10 yes", "reject 21:30 yes"]
+}
+
+test "a row can be repeated after its line has gone, or has gained a second version" {
+  released: List<Text> = [good, partial(10, fall), partial(20, stated(51, 86))]
+  row = on_count("reject", 20)
+  expect record_of(runs(released, [row, row]).audit) == ["reject 21:20 yes"]
+  expect total_of(runs(released, [row, on_count("accept", 20)]).audit) == pair(51, 86)
+
+  earlier = runs([full(20, count("P1", 700, 90))], [row]).decisions
+  files = each(List<Text>(), [full(20, count("P1", 700, 90) + count("P1", 70, 90))].list())
+  again = runs(files, [row], earlier)
+  expect again.refusal == none and again.decisions == earlier
+}
+
+test "a decision whose snapshot is taken back does nothing, until it returns" {
+  earlier =
+    runs(held_twice, [on_count(each("accept", "reject", "dismiss", "discard"), 10)]).decisions
+  rest = [held_twice[0], held_twice[2]]
+  audit = run_with(rest, earlier).audit
+  expect tables_of(audit) == tables_of(audit_of(rest)) and record_of(audit)[0].ends_with(" no")
+  expect record_of(run_with(held_twice, earlier).audit)[0].ends_with(" yes")
+}
+
+test "rows that disagree are refused" {
+  (night, rows) = each(
+    (held_twice, on_count("accept", 10) + on_count("reject", 10)),
+    (held_twice, on_count("dismiss", 10) + on_count("reject", 30)),
+    (held_twice, on_count("discard", 10) + on_count("dismiss", 10)),
+    (held_twice, on_race("discard", 10) + on_count("accept", 10)),
+    (tied, on_count("accept", 0, sixty) + on_count("accept", 0, sixty_six)),
+  )
+
+  expect refusal_of(night, rows) == "row 3 disagrees with row 2"
+}
+
+test "a file may accept one version and reject or dismiss the other" {
+  rows = on_count("accept", 0, sixty_six) + on_count(each("reject", "dismiss"), 0, sixty)
+  audit = decided(tied, rows)
+  expect total_of(audit) == pair(66, 85) and audit.count(:contradiction) == 1
+}
