@@ -26,7 +26,6 @@ pub fn hear(
   by_name = earlier.group_by(each => (each.subject.time, each.subject.item))
   var heard = List<Decision>()
   for row in rows {
-    if row.action is :undo { fail refusal(row.row, "has a decision that isn't ready yet") }
     if row.action is :accept | :reject and row.item is none {
       fail refusal(row.row, "can't {row.action.name} totals, which are never published")
     }
@@ -85,7 +84,8 @@ fn late_change(taken: [Decision], night: Timeline, decided: Standing) -> Int? {
 // It's none for a row that no longer names one thing, but only repeats what it said before.
 fn subject_of(row: Request, night: Timeline, releases: [Subject], earlier: [Decision]) -> Subject? {
   own = earlier.filter(each => names(row, each.subject))
-  live = own.filter(each => each.is_live() and each.action == row.action)
+  live = own.filter(each => each.is_live() and (each.action == row.action or row.action is :undo))
+  if row.action is :undo and live is [only] { return only.subject }
   var found = sent_as_named(row, night)
   if found.is_empty() { found = releases.filter(release => names(row, release)) }
   if found is [only] { return only }
@@ -103,7 +103,10 @@ fn subject_of(row: Request, night: Timeline, releases: [Subject], earlier: [Deci
     return Subject { time: row.time, race: row.race, item: row.item, sent: Votes {} }
   }
 
-  if live.size == 1 { return none }
+  if live.size == 1 or (row.action is :undo and live.is_empty() and not own.is_empty()) {
+    return none
+  }
+
   if found.size > 1 {
     fail refusal(row.row, "names several versions, so sent has to choose one")
   }

@@ -35,7 +35,9 @@ pub fn revised(
     if not file.add(reach, ends_discard) { continue }
     if is_said_already(reach, others, in_force.get(item) else [], night) { continue }
 
-    ended.extend(ended_by(reach, others, stands))
+    numbers = ended_by(reach, others, stands).filter(number => not ended.has(number))
+    if each.action is :undo and numbers.is_empty() { continue }
+    ended.extend(numbers)
     if ends_discard {
       for other in earlier {
         if other.action is :discard and other.subject.time == each.subject.time {
@@ -68,14 +70,21 @@ fn is_said_already(reach: Reach, others: [Reach], in_force: [Reach], night: Time
   in_force.any(other => other.is_repeated_by(reach))
 }
 
-// A row's decision ends its last one for good. What that had replaced mustn't come back.
+// A row's decision ends its last one for good, and an undo ends any on the same thing. What those
+// had replaced mustn't come back, and after an undo nor must their repeats.
 fn ended_by(reach: Reach, others: [Reach], stands: Set<Int>) -> List<Int> {
-  var ended = others.filter(other => other.decision.has_row_of(reach.decision))
+  is_undo = reach.decision.action is :undo
+  var ended = others.filter(other => {
+    other.decision.has_row_of(reach.decision) or (is_undo and other.is_on_same_thing(reach))
+  })
+
   loop {
     next = others.first_where(other => {
       not stands.has(other.decision.number)
         and not ended.any(each => each.decision.number == other.decision.number)
-        and ended.any(each => each.is_on_same_thing(other) and not each.is_repeated_by(other))
+        and ended.any(
+          each => each.is_on_same_thing(other) and (is_undo or not each.is_repeated_by(other))
+        )
     }) else break
 
     ended.push(next)

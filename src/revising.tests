@@ -73,6 +73,7 @@ test "rows that disagree are refused" {
   (night, rows) = each(
     (held_twice, on_count("accept", 10) + on_count("reject", 10)),
     (held_twice, on_count("dismiss", 10) + on_count("reject", 30)),
+    (held_twice, on_count("undo", 10) + on_count("reject", 30)),
     (held_twice, on_count("discard", 10) + on_count("dismiss", 10)),
     (held_twice, on_race("discard", 10) + on_count("accept", 10)),
     (tied, on_count("accept", 0, sixty) + on_count("accept", 0, sixty_six)),
@@ -85,4 +86,42 @@ test "a file may accept one version and reject or dismiss the other" {
   rows = on_count("accept", 0, sixty_six) + on_count(each("reject", "dismiss"), 0, sixty)
   audit = decided(tied, rows)
   expect total_of(audit) == pair(66, 85) and audit.count(:contradiction) == 1
+}
+
+test "an undo ends the decision that the same row made, and can be repeated" {
+  action = each("accept", "reject", "dismiss", "discard")
+  undo = on_count("undo", 10)
+  audit = runs(held_twice, [on_count(action, 10), undo, each("", undo)]).audit
+  expect tables_of(audit) == tables_of(audit_of(held_twice))
+  expect record_of(audit) == ["{action} 21:10 no", "undo 21:10 no"]
+}
+
+test "an undo doesn't bring back what was replaced or repeated" {
+  (night, decisions, undo) = each(
+    (held_twice, [on_count("reject", 10), on_count("accept", 30)], on_count("undo", 30)),
+    (held_twice, [on_count("reject", 10), on_count("reject", 30)], on_count("undo", 10)),
+    (held_twice, [on_count("discard", 10), on_race("discard", 10)], on_race("undo", 10)),
+    (
+      tied,
+      [on_count("accept", 0, sixty), on_count("accept", 0, sixty_six)],
+      on_count("undo", 0, sixty_six),
+    ),
+  )
+
+  earlier = runs(night, decisions.list() + [undo]).decisions
+  later = night + each(List<Text>(), [partial(20, count("P1", 70, 90))].list())
+  expect tables_of(run_with(later, earlier).audit) == tables_of(audit_of(later))
+}
+
+test "a decision can be undone while its snapshot is taken back" {
+  earlier = runs(held_twice, [on_count("reject", 10)]).decisions
+  last = runs([good], [on_count("undo", 10, name: "p1"), on_count("undo", 10)], earlier)
+  expect last.refusal == none
+  expect tables_of(run_with(held_twice, last.decisions).audit) == tables_of(audit_of(held_twice))
+}
+
+test "an undo with no decision changes nothing, but has to name something" {
+  audit = runs(held_twice, [on_race("discard", 10), on_count("undo", 10)]).audit
+  expect record_of(audit) == ["discard 21:10 yes"]
+  expect refusal_of(held_twice, on_count("undo", 5)) == "row 2 names nothing that was sent"
 }
