@@ -6,7 +6,7 @@ import server/scenarios {
 import sim
 import time
 import ./deciding { headings, on_count }
-import ./helpers { at, count, full, partial, rows }
+import ./helpers { at, batch, count, full, partial, precinct, rows, stated }
 import ./model { model_of }
 import ./nights { KnownRace, files_of, night_until }
 import ./tables as modeled
@@ -258,5 +258,207 @@ test "a damaged record of decisions stops the run" with scenarios {
     outcome = run_command("--desk desk old.xml")
     expect outcome.exit_code == 2 and outcome.stderr.contains("decisions.json was changed by hand")
     expect read_file("desk/decisions.json") == "["
+  })
+}
+
+fn harbor(ada: Int, ben: Int) -> Text { count("Harbor", ada, ben) }
+
+// Runs the command with these files, and compares what it prints and the county's figures.
+fn expect_run(arguments: Str, files: [(Text, Text)], exit_code: Int, lines: [Str], votes: Str) {
+  for (name, contents) in files { write_file(name, contents) }
+  outcome = run_command("--desk desk {arguments}")
+  expect outcome.exit_code == exit_code
+  expect outcome.stdout.replace("As of 2020-11-03T", "").lines() == lines
+  expect published("counties").map(row => copy row.split(',').list()[4]).join("/") == votes
+}
+
+const list_headings =
+  "state,time,contest,county,precinct,method,batch,kind,problem,accepted,sent,decision,by,note"
+
+test "a fall is accepted, and its stale totals are dismissed" with scenarios {
+  accept = """
+    {list_headings}
+    open,{at(10)},Mayor,Alder,Harbor,mail,,contradiction,the count fell,Ada 60 / Ben 85,Ada 50 / Ben 85,accept,night desk,"The drop is real, and the totals are stale"
+    open,{at(10)},Mayor,Alder,,,,contradiction,,,Ada 60 / Ben 85,,,
+    """
+  scenarios.run(main, autostart: false, () => {
+    expect_run(
+      "--decide accept.csv 2100.xml 2110.xml 2120.xml",
+      [
+        ("2100.xml", partial(0, harbor(60, 85) + stated(60, 85))),
+        ("2110.xml", partial(10, harbor(50, 85) + stated(60, 85))),
+        ("2120.xml", partial(20, batch("M-1", 10, 5, "Harbor"))),
+        ("accept.csv", accept),
+      ],
+      1,
+      [
+        "21:20:00Z: 2 new counts, 1 correction, 1 contradiction, 0 repeats.",
+        "To check: 1 open, 0 to review.",
+        "Decisions: 1.",
+      ],
+      "60/90",
+    )
+    expect_run(
+      "--decide dismiss.csv 2130.xml",
+      [
+        ("2130.xml", partial(30, stated(70, 90))),
+        (
+          "dismiss.csv",
+          "time,contest,county,decision,by\n{at(10)},Mayor,Alder,dismiss,night desk\n",
+        ),
+      ],
+      0,
+      [
+        "21:30:00Z: 2 new counts, 1 correction, 2 contradictions, 0 repeats.",
+        "To check: 0 open, 0 to review.",
+        "Decisions: 2.",
+      ],
+      "60/90",
+    )
+  })
+}
+
+test "a typo is rejected whenever it's sent, until that's undone" with scenarios {
+  reject = "decision,by,time,contest,county,precinct,method\n"
+    + "reject,night desk,{at(20)},Mayor,Alder,Harbor,mail\n"
+  scenarios.run(main, autostart: false, () => {
+    expect_run(
+      "--decide reject.csv 2100.xml 2120.xml",
+      [
+        ("2100.xml", full(0, harbor(60, 85))),
+        ("2120.xml", full(20, harbor(700, 90))),
+        ("reject.csv", reject),
+      ],
+      0,
+      [
+        "21:20:00Z: 1 new count, 0 corrections, 1 contradiction, 0 repeats.",
+        "To check: 0 open, 0 to review.",
+        "Decisions: 1.",
+      ],
+      "60/85",
+    )
+    expect_run(
+      "2110.xml 2130.xml 2140.xml",
+      [
+        ("2110.xml", full(10, harbor(700, 90))),
+        ("2130.xml", full(30, harbor(700, 90))),
+        ("2140.xml", full(40, harbor(70, 90))),
+      ],
+      0,
+      [
+        "21:40:00Z: 2 new counts, 0 corrections, 3 contradictions, 0 repeats.",
+        "To check: 0 open, 0 to review.",
+        "Decisions: 1.",
+      ],
+      "70/90",
+    )
+    expect_run(
+      "--decide undo.csv",
+      [("undo.csv", reject.replace("reject", "undo"))],
+      0,
+      [
+        "21:40:00Z: 2 new counts, 1 correction, 0 contradictions, 0 repeats.",
+        "To check: 0 open, 1 to review.",
+      ],
+      "70/90",
+    )
+  })
+}
+
+test "one version is chosen, in a file from a spreadsheet" with scenarios {
+  choose = "\u{feff}time,contest,county,precinct,method,sent,decision,by\r\n"
+    + "{at(0)},Mayor,ALDER,harbor,Mail,Ada 66 / Ben 85,accept,night desk\r\n"
+  scenarios.run(main, autostart: false, () => {
+    expect_run(
+      "--decide choose.csv a.xml b.xml",
+      [
+        ("a.xml", partial(0, harbor(60, 85))),
+        ("b.xml", partial(0, harbor(66, 85))),
+        ("choose.csv", choose),
+      ],
+      0,
+      [
+        "21:00:00Z: 0 new counts, 1 correction, 1 contradiction, 0 repeats.",
+        "To check: 0 open, 0 to review.",
+        "Decisions: 1.",
+      ],
+      "66/85",
+    )
+  })
+}
+
+test "a file that wipes a county is discarded" with scenarios {
+  discard = "{list_headings}\nreview,{at(10)},Mayor,Alder,Harbor,mail,,correction,"
+    + "a full snapshot no longer has this count,Ada 60 / Ben 85,,discard,night desk,It reset\n"
+  scenarios.run(main, autostart: false, () => {
+    expect_run(
+      "--decide discard.csv 2100.xml 2110.xml 2120.xml",
+      [
+        ("2100.xml", full(0, harbor(60, 85) + precinct("Old Mill"))),
+        ("2110.xml", full(10, "")),
+        ("2120.xml", partial(20, batch("M-1", 10, 5, "Harbor"))),
+        ("discard.csv", discard),
+      ],
+      0,
+      [
+        "21:20:00Z: 2 new counts, 0 corrections, 1 contradiction, 0 repeats.",
+        "To check: 0 open, 0 to review.",
+        "Decisions: 1.",
+      ],
+      "70/90",
+    )
+    expect published("counties")[0].starts_with("2,1,")
+  })
+}
+
+test "a figure that an editor changed refuses the whole file" with scenarios {
+  edited = """
+    time,contest,county,precinct,method,sent,decision,by
+    {at(10)},Mayor,Alder,Harbor,mail,Ada 50 / Ben 85,reject,night desk
+    {at(0)},Mayor,Alder,Harbor,mail,Ada 65 / Ben 85,accept,night desk
+    """
+  scenarios.run(main, autostart: false, () => {
+    expect_run(
+      "--decide edited.csv 2100.xml 2110.xml",
+      [
+        ("2100.xml", partial(0, harbor(60, 85))),
+        ("2110.xml", partial(10, harbor(50, 85))),
+        ("edited.csv", edited),
+      ],
+      1,
+      [
+        "21:10:00Z: 1 new count, 1 correction, 0 contradictions, 0 repeats.",
+        "To check: 1 open, 1 to review.",
+      ],
+      "50/85",
+    )
+    expect published("checks")[0].contains("edited.csv was refused: row 3 names nothing")
+  })
+}
+
+// Each run stamps its decisions with its own clock, so these two tests compare the summary.
+fn with_rejections(scene: fn()) {
+  with_feed(() => {
+    write_file("p1.csv", "{headings}\n{on_count("reject", 5)}")
+    write_file("p2.csv", "{headings}\n{on_count("reject", 0, name: "P2")}")
+    expect run_command("--desk desk old.xml new.xml").exit_code == 0
+    scene()
+  })
+}
+
+test "two editors who decide at once are both heard" with scenarios {
+  set_time_limit(120s)
+  with_rejections(() => {
+    check_concurrent("--desk desk --decide p1.csv", "--desk desk --decide p2.csv", ["--desk desk"])
+  })
+}
+
+test "whatever fails, a file's decisions are all kept or none is" with scenarios {
+  set_time_limit(120s)
+  with_rejections(() => {
+    write_file("both.csv", "{headings}\n{on_count("reject", 5)}{on_count("reject", 0, name: "P2")}")
+    check_all_or_nothing("--desk desk --decide both.csv", reads: ["--desk desk"], ignored_files: [
+      "desk/decisions.json", "desk/published/decisions.csv",
+    ])
   })
 }
