@@ -1,4 +1,5 @@
 // A slow model of README.md and NOTES.md, for one race. It shares no code with the auditor.
+import ./choices { Choice, Choices }
 import ./nights {
   Figures, KnownRace, Section, Spot, added_up, amounts, batch_ids, candidates, has_full, nothing,
   per_candidate, spots, versions,
@@ -21,6 +22,8 @@ pub type Reason =
   | revised_late
   | released
   | came_back
+  | accepted
+  | rejected
 
 // What became of a count, or of a batch if it has an id.
 pub data Event {
@@ -33,6 +36,7 @@ pub data Event {
   reason: Reason = :no_reason,
   is_ruled_out: Bool = false,
   is_left_behind: Bool = false,  // a held batch that has since been left out or cancelled
+  held_at: Int? = none,          // for a release
 }
 
 type Standing = on_top | in_count | back_again  // the last is in a count whose withdrawal is held
@@ -55,23 +59,45 @@ pub data Model {
   agreed_at: Int = -1,
   changed_at: Int = -1,
   names: Set<Text> = Set(),  // of precincts, methods and candidates alike
+  choices: Choices = Choices {},
+  rejections: List<Event> = [],
+  set_aside: Set<(Spot, Text)> = Set(),  // batches that were sent, but never judged
 }
 
 // What one minute's files say about the race.
-data News { minute: Int, is_full: Bool, sections: List<Section>, race: KnownRace }
+data News {
+  minute: Int,
+  is_full: Bool,
+  sections: List<Section>,
+  race: KnownRace,
+  rejected: List<Event> = [],
+  barred: List<(Spot, Text)> = [],  // what's rejected in every version
+  quiet: List<Spot> = [],           // where decisions leave nothing to judge
+}
 
 fn News.sent(self, spot: Spot, id: Str) -> List<Figures> {
-  versions(@sections, @race, @minute, spot, id)
+  versions(@sections, @race, @minute, spot, id).filter(sent => {
+    not @quiet.has(spot)
+      and not @rejected.any(each => (each.spot, each.id, each.sent) == (spot, id, sent))
+  })
 }
 
 fn News.has_zeros(self, spot: Spot, id: Str) -> Bool {
   nights.has_zeros(@sections, @race, @minute, spot, id)
+    and not @quiet.has(spot)
+    and not @keeps(spot, id)
 }
+
+fn News.keeps(self, spot: Spot, id: Str) -> Bool { @barred.has((spot, copy id)) }
+
+fn News.is_full_at(self, spot: Spot) -> Bool { @is_full and not @quiet.has(spot) }
 
 fn News.has_batches(self, spot: Spot) -> Bool { batch_ids.any(id => @sent(spot, id) != []) }
 
 fn News.has_only_batches(self, spot: Spot) -> Bool {
-  @is_full and @sent(spot, "") == [] and @has_batches(spot)
+  @is_full_at(spot)
+    and @sent(spot, "") == []
+    and (@has_batches(spot) or batch_ids.any(id => @keeps(spot, id)))
 }
 
 fn News.totals(self) -> List<Figures> {
@@ -151,20 +177,142 @@ pub fn model_of(night: [Section], race: KnownRace) -> Model {
   model
 }
 
+// An accept only reaches back if what it names would be held without it.
+pub fn model_with(decided: Choices) -> Model {
+  var choices = copy decided
+  for edit choice in choices.list { choice.reaches_back = false }
+  trial = judged_with(choices)
+  for edit choice in choices.list {
+    named = trial.events.filter(
+      each => (each.minute, some(each.spot), each.id) == (choice.minute, choice.spot, choice.id)
+    )
+    choice.reaches_back = if choice.sent_at < choice.minute {
+      not named.any(event => event.held_at is not none)
+    } else {
+      named.any(event => event.reason == :accepted)
+    }
+  }
+
+  judged_with(choices)
+}
+
+fn judged_with(choices: Choices) -> Model {
+  var model = Model { race: :alder_mayor, choices }
+  for sections in choices.night.chunks_by(section => section.minute) { model.read(sections) }
+  model
+}
+
 // Reads all the files of one minute.
 pub fn Model.read(edit self, files: [Section]) {
   sections = files.filter(section => section.race == @race)
   minute = (sections.first() else return).minute
-  @take_in(News { minute, is_full: has_full(sections, @race, minute), sections, race: @race })
+  @minutes.push(minute)
+  var news = News { minute, is_full: has_full(sections, @race, minute), sections, race: @race }
+  if @choices.list != [] { @heed_choices(edit news) }
+  if not @choices.discards(minute) { @take_in(news) }
+}
+
+fn Model.heed_choices(edit self, edit news: News) {
+  minute = news.minute
+  for spot in spots {
+    is_set_aside = @choices.discards(minute) or @choices.bars(minute, spot, "")
+    for id in batch_ids.filter(id => news.sent(spot, id) != []) {
+      if is_set_aside or @choices.bars(minute, spot, id) { @set_aside.add((spot, id)) }
+    }
+
+    if @choices.discards(minute) { continue }
+    for id in batch_ids + [""] {
+      if @choices.bars(minute, spot, id) { news.barred.push((spot, id)) }
+      for sent in @choices.said(minute, spot, id) {
+        if not @choices.rejects(minute, spot, id, sent) { continue }
+        was = @last_accepted(spot, id)
+        news.rejected.push(Event {
+          minute,
+          spot,
+          id,
+          was,
+          sent,
+          kind: :contradiction,
+          reason: :rejected,
+        })
+      }
+    }
+
+    if is_set_aside or (news.has_only_batches(spot) and @keep_batches(news, spot)) {
+      news.quiet.push(spot)
+    }
+  }
+
+  @rejections.extend(news.rejected)
+}
+
+fn Model.last_accepted(self, spot: Spot, id: Str) -> Figures {
+  if id == "" { return added_up([@accepted(spot), @taken_off(spot)]) }
+  @lot(spot, id, :in_count) else @lot(spot, id, :on_top) else @took_off(spot, id)?.was else nothing
+}
+
+// Rejected batches outlast the count. Returns whether the files have nothing else to say here.
+fn Model.keep_batches(edit self, news: News, spot: Spot) -> Bool {
+  for id in batch_ids.filter(id => news.keeps(spot, id) and @lot(spot, id, :back_again) is none) {
+    @set_lot(spot, id, :back_again, @lot(spot, id, :in_count) else continue)
+  }
+
+  not news.has_batches(spot)
+    and (@counts.get(spot) else nothing) == nothing
+    and batch_ids.all(id => news.keeps(spot, id) or @lot(spot, id, :on_top) is none)
+    and @held.all(hold => {
+      hold.spot != spot or (hold.id != "" and (news.keeps(spot, hold.id) or hold.is_left_behind))
+    })
+}
+
+// What's accepted is a correction, if it would have been held.
+fn Model.overruled(self, news: News, events: [Event]) -> List<Event> {
+  events.map(event => {
+    (minute, spot, id) = (event.minute, event.spot, event.id)
+    if not @choices.accepts(minute, spot, id, event.sent) or event.reason == :conflict {
+      return event
+    }
+
+    is_in_count = @lot(spot, id, :in_count) is not none and not news.has_only_batches(spot)
+    comes_with_count = id != "" and news.sent(spot, "") != []
+    is_held = event.kind == :contradiction
+      or (@choices.ends_conflict(minute, spot, id, event.sent) and not comes_with_count)
+    if is_in_count or not is_held { return event }
+    Event { ..event, kind: :correction, reason: :accepted, is_ruled_out: false }
+  })
+}
+
+// Whether a decision has taken this line off the list.
+pub fn Model.is_decided(self, event: Event) -> Bool {
+  [event.minute, event.held_at else event.minute].any(minute => {
+    @choices.covering(:dismiss, minute, event.spot, event.id, event.sent) is not none
+      or (event.kind != :contradiction
+        and @choices.covering(:accept, minute, event.spot, event.id, event.sent) is not none)
+  })
+}
+
+pub fn Model.is_dismissed(self, found: Difference) -> Bool {
+  gap = less(found.sums, found.stated)
+  alike = @differences.filter(each => less(each.sums, each.stated) == gap)
+  @choices.list.any(choice => {
+    choice.verb == :dismiss
+      and choice.spot is none
+      and alike.any(each => (each.minute, each.stated) == (choice.minute, choice.figures))
+      and @choices.night.all(section => {
+        section.minute < choice.minute
+          or section.totals == nothing
+          or @choices.discards(section.minute)
+          or alike.any(each => each.minute == section.minute)
+      })
+  })
 }
 
 fn Model.take_in(edit self, news: News) {
-  @minutes.push(news.minute)
   (held_before, from) = (@held.map(hold => (hold.spot, @shown(hold.spot))), @events.size)
   if @released_by(news) is some(released) {
     self = released
   } else {
-    @accept(news, @weighed(news, @proposed(news)))
+    @accept(news, @overruled(news, @weighed(news, @proposed(news))))
   }
 
   if @events[from..].any(event => event.kind is not :unchanged | :repeat)
@@ -202,13 +350,13 @@ fn Model.update_names(edit self, news: News) {
 // What the files would do if no totals were stated, and nothing had ever been ruled out.
 fn Model.proposed(self, news: News) -> List<Event> {
   var events = List<Event>()
-  for spot in spots {
+  for spot in spots.filter(spot => not news.quiet.has(spot)) {
     blank = Event { minute: news.minute, spot, was: nothing, sent: nothing }
     var basis = copy self
     if news.has_only_batches(spot) {
       events.push(@judged_count(Event { ..blank, was: @counts.get(spot) else nothing }))
       basis.withdraw_count(spot)
-      for id in batch_ids.filter(id => news.sent(spot, id) == []) {
+      for id in batch_ids.filter(id => news.sent(spot, id) == [] and not news.keeps(spot, id)) {
         taken = if @took_off(spot, id) is some(hold) and hold.sent != nothing {
           some(hold.was)
         } else {
@@ -432,10 +580,12 @@ fn Model.released_by(self, news: News) -> Model? {
   in_conflict = @held.filter(hold => hold.id == "" and not hold.is_ruled_out).map(hold => hold.spot)
   waiting = @held.filter(hold => {
     is_left_out = if hold.id == "" {
-      news.is_full
+      news.is_full_at(hold.spot)
     } else {
       hold.sent != nothing
-        and (news.is_full or hold.is_left_behind or news.has_zeros(hold.spot, hold.id))
+        and ((news.is_full_at(hold.spot) and not news.keeps(hold.spot, hold.id))
+          or hold.is_left_behind
+          or news.has_zeros(hold.spot, hold.id))
     }
 
     hold.is_ruled_out
@@ -444,7 +594,7 @@ fn Model.released_by(self, news: News) -> Model? {
       and not is_left_out
       and news.sent(hold.spot, "") == []
       and news.sent(hold.spot, hold.id) == []
-      and (news.has_batches(hold.spot) or not news.is_full)
+      and (news.has_only_batches(hold.spot) or not news.is_full_at(hold.spot))
   })
 
   if waiting == [] or news.totals() == [] { return none }
@@ -463,18 +613,19 @@ fn Model.released_by(self, news: News) -> Model? {
     }
 
     release = Event { ..hold, kind: :correction, reason: :released, is_ruled_out: false }
-    after.events.push(Event { ..release, minute: news.minute })
+    after.events.push(Event { ..release, minute: news.minute, held_at: hold.minute })
   }
 
   // These totals say nothing of a place whose counts still conflict.
-  after.accept(news, after.proposed(news).map(event => {
+  events = after.proposed(news).map(event => {
     if news.is_full or news.sent(event.spot, "") != [] or not in_conflict.has(event.spot) {
       return event
     }
 
     ruled_out(Event { ..event, reason: (@hold_on(event) else return event).reason })
-  }))
+  })
 
+  after.accept(news, after.overruled(news, events))
   if news.totals().all(stated => amounts(stated) == amounts(after.sums())) { after } else { none }
 }
 
@@ -497,9 +648,14 @@ fn Model.accept(edit self, news: News, events: [Event]) {
         @set_lot(event.spot, event.id, :in_count, event.sent)
       }
     } else if news.has_only_batches(event.spot) {
-      @held.retain(hold => hold.spot != event.spot or (hold.id != "" and hold.is_ruled_out))
+      @held.retain(
+        hold => hold.spot != event.spot
+          or (hold.id != "" and (hold.is_ruled_out or news.keeps(hold.spot, hold.id)))
+      )
       for edit hold in @held {
-        hold.is_left_behind = hold.is_left_behind or hold.spot == event.spot
+        if hold.spot == event.spot and not news.keeps(hold.spot, hold.id) {
+          hold.is_left_behind = true
+        }
       }
 
       if not is_held { @withdraw_count(event.spot) }
@@ -515,7 +671,11 @@ fn Model.accept(edit self, news: News, events: [Event]) {
 // A count includes every batch so far, even if either of them is held, or the batch was withdrawn.
 fn Model.put_count(edit self, event: Event) {
   (spot, is_held) = (event.spot, event.kind == :contradiction)
-  if event.kind == :new_count { @gains.push((spot, less(event.sent, event.was))) }
+  if event.kind == :new_count
+      or (event.reason == :accepted and not has_fallen(event.was, event.sent)) {
+    @gains.push((spot, less(event.sent, event.was)))
+  }
+
   @counts[spot] = if is_held { event.was } else { event.sent }
   @lots.retain(lot => lot.spot != spot or lot.standing != :back_again)
   for edit lot in @lots {
@@ -525,6 +685,7 @@ fn Model.put_count(edit self, event: Event) {
   for id in batch_ids {
     so_far = if event.sent == nothing { @held } else { @events }
     was_sent = so_far.any(earlier => earlier.spot == spot and earlier.id == id)
+      or (event.sent != nothing and @set_aside.has((spot, id)))
     if not was_sent or @lot(spot, id, :in_count) is not none { continue }
 
     // If it was held, who knows which version?

@@ -1,7 +1,10 @@
 // What the model says that an editor should get, beside what the auditor writes.
+import sim
 import ./audit { Audit }
 import ./charts
-import ./model { Difference, Event, Kind, Model, is_proposal, model_of }
+import ./choices { Choice, Choices, Verb }
+import ./deciding
+import ./model { Difference, Event, Kind, Model, is_proposal, model_of, model_with }
 import ./nights {
   Figures, KnownRace, Section, Spot, added_up, amounts, candidates, describe, files_of, night_until,
   nothing, run, spots, up_to, wards,
@@ -89,6 +92,8 @@ fn problem(event: Event) -> Text {
     :revised_late => "the batch has other figures than when it became part of a count"
     :came_back => "these figures were ruled out before"
     :released => "newer totals agree with what was held"
+    :accepted => "accepted by Jo"
+    :rejected => "rejected by Jo"
   }
 
   if event.is_ruled_out { "{reason} (the county's totals disagree)" } else { reason }
@@ -114,18 +119,29 @@ fn difference_row(model: Model, found: Difference) -> Text {
 }
 
 fn log_rows(model: Model) -> List<Text> {
-  logged = model.events.filter(event => event.kind is not :unchanged | :new_count)
+  logged =
+    model.events.filter(event => event.kind is not :unchanged | :new_count) + model.rejections
+  discards = model.minutes.filter(minute => model.choices.discards(minute)).map(minute => {
+    problem = "everything sent at this time was discarded by Jo"
+    "{time_cell(minute)},{race_cells(model)},,,,contradiction,{problem},,"
+  })
+
   logged.map(event => event_row(model, event))
     + model.differences.map(found => difference_row(model, found))
+    + discards
 }
 
 fn check_rows(model: Model) -> List<Text> {
-  holds = model.held.map(hold => {
+  holds = model.held.filter(hold => not model.is_decided(hold)).map(hold => {
     "{if model.is_open(hold) { "open" } else { "review" }},{event_row(model, hold)}"
   })
 
-  standing = model.differences.filter(found => found.minute == model.checked_at)
-  doubts = model.events.filter(event => is_proposal(event) and event.reason != :no_reason)
+  standing = model.differences.filter(
+    found => found.minute == model.checked_at and not model.is_dismissed(found)
+  )
+  doubts = model.events.filter(
+    event => is_proposal(event) and event.reason != :no_reason and not model.is_decided(event)
+  )
   lines = holds
     + standing.map(found => "open,{difference_row(model, found)}")
     + doubts.map(event => "review,{event_row(model, event)}")
@@ -135,9 +151,11 @@ fn check_rows(model: Model) -> List<Text> {
 // How many new counts, corrections, contradictions and repeats came at this minute.
 fn tally(model: Model, minute: Int) -> List<Int> {
   [Kind.new_count, :correction, :contradiction, :repeat].map(kind => {
-    differences = model.differences.count(found => found.minute == minute)
+    others = model.differences.count(found => found.minute == minute)
+      + model.rejections.count(event => event.minute == minute)
+      + if model.choices.discards(minute) { 1 } else { 0 }
     model.events.count(event => event.minute == minute and event.kind == kind)
-      + if kind == :contradiction { differences } else { 0 }
+      + if kind == :contradiction { others } else { 0 }
   })
 }
 
@@ -158,7 +176,9 @@ pub fn summary(models: [Model]) -> Text {
     "{number} {nouns[index]}{if number == 1 { "" } else { "s" }}"
   })
 
-  "As of {time_cell(last)}: {counted.join(", ")}.\n{to_check}"
+  decisions = models.sum(model => model.choices.list.size)
+  decided = if decisions == 0 { "" } else { "Decisions: {decisions}.\n" }
+  "As of {time_cell(last)}: {counted.join(", ")}.\n{to_check}{decided}"
 }
 
 pub fn exit_code(models: [Model]) -> Int {
@@ -213,6 +233,92 @@ test "every table and the summary are the model's, minute by minute" (count: Nig
       for edit model in models { model.read(sections) }
       compare_maps(night, audit, models)
       compare_verdicts(night, audit, models)
+    }
+  }
+}
+
+// Makes up a decision, usually on a line of the list, or else on anything that was sent.
+fn any_choice(plain: Model, feed: Choices) -> Choice? {
+  (verb, minute) =
+    (sim.one_of([Verb.accept, :accept, :reject, :reject, :dismiss]), sim.one_of(plain.minutes))
+  lines = plain.events.filter(event => event.reason != :no_reason) + plain.held + plain.held
+  match Sim.below(10) {
+    0 => Choice { verb: :discard, minute, sent_at: minute }
+    1 if plain.differences != [] => {
+      found = sim.one_of(plain.differences)
+      Choice { verb: :dismiss, minute: found.minute, figures: found.stated, sent_at: found.minute }
+    }
+    2 | 3 | 4 => {
+      (spot, id) = (sim.one_of(spots), sim.one_of(["", "", "A", "B", "C"]))
+      figures = try feed.said(minute, spot, id).last()
+      Choice { verb, minute, spot, id, figures, sent_at: minute }
+    }
+    _ if lines == [] => none
+    _ => {
+      line = sim.one_of(lines)
+      was_sent = feed.said(line.minute, line.spot, line.id).has(line.sent)
+      sent_at = if was_sent { line.minute } else { line.held_at else line.minute }
+      Choice {
+        verb,
+        minute: line.minute,
+        spot: line.spot,
+        id: line.id,
+        figures: line.sent,
+        sent_at,
+      }
+    }
+  }
+}
+
+// What happens to two decisions on one thing is left to other tests.
+fn are_apart(one: Choice, other: Choice) -> Bool {
+  if one.verb == :discard or other.verb == :discard {
+    return one.minute != other.minute
+      or [one, other].any(each => each.spot is not none and each.verb != :accept)
+  }
+
+  (one.spot, one.id) != (other.spot, other.id)
+}
+
+fn row_for(choice: Choice) -> Text {
+  about = "{choice.spot?.ward else ""},{choice.spot?.method else ""},{choice.id}"
+  "{choice.verb},Jo,{time_cell(choice.minute)},Mayor,Alder,{about},{describe(choice.figures)}\n"
+}
+
+test "with an editor's decisions, every table and the summary are the model's" (count: Nights) {
+  set_time_limit(120s)
+  for _ in 0..count / 2 {
+    night = night_until(2 + Sim.below(8)).filter(section => section.race == :alder_mayor)
+    if night == [] { continue }
+    (plain, files) = (model_of(night, :alder_mayor), files_of(night))
+    var choices = Choices { night }
+    for _ in 0..6 {
+      choice = any_choice(plain, choices) else continue
+      if choices.list.all(other => are_apart(choice, other)) { choices.list.push(choice) }
+    }
+
+    // Each change that can't be accepted is refused, and is then left out.
+    loop {
+      (rows, modeled) = (choices.list.map(row_for).join(""), model_with(choices))
+      outcome = deciding.run_with(files, [], "{deciding.headings}\n{rows}")
+      late = choices.list.find_where(choice => {
+        choice.verb == :accept and modeled.events.any(event => {
+          (event.minute, some(event.spot), event.id) == (choice.minute, choice.spot, choice.id)
+            and event.reason is :revised_late | :zeros_too_late
+        })
+      })
+
+      Console.print(rows)
+      reason = "can't accept a change to a batch that an earlier count includes"
+      compare(night, [outcome.refusal else ""], [late.map(at => "row {at + 2} {reason}") else ""])
+      if late is some(at) {
+        _ = choices.list.remove(at)
+        continue
+      }
+
+      compare_maps(night, outcome.audit, [modeled])
+      compare_verdicts(night, outcome.audit, [modeled])
+      break
     }
   }
 }
