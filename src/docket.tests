@@ -1,0 +1,142 @@
+// Generated nights on which editors decide whatever they like, against the rules in NOTES.md.
+import csv
+import sim
+import ./charts
+import ./deciding { Run, headings, record_of, run_with }
+import ./helpers { at, audit_of, checks_of, count, partial, stated, tables_of }
+import ./nights { KnownRace, Report, Section, Spot, files_of, night_until, totals_for }
+import ./reports
+
+type Length = Int where 2 <= it <= 8
+
+const race = KnownRace.alder_mayor
+
+fn night_of(length: Int) -> List<Section> {
+  night_until(length).filter(section => section.race == race)
+}
+
+// The cells that name each line of the list, from `time` to `sent`.
+fn names_on_list(audit: Audit) -> List<Text> {
+  csv.rows(reports.Checks(audit, []).to_csv(), ',')[1..]
+    .map(row => "{row[1..7].join(",")},{row[10]}")
+}
+
+fn send(files: [Text], last: Run, rows: [Text]) -> Run {
+  run_with(files, last.decisions, "{headings}\n{rows.join("\n")}")
+}
+
+// Files arrive in any order, and after each an editor decides on some lines that the list has had.
+fn edited(files: [Text]) -> Run {
+  var waiting = files.list(), arrived = List<Text>(), names = List<Text>(), last = run_with([], [])
+  while not waiting.is_empty() {
+    arrived.push(waiting.remove(Sim.below(waiting.size)))
+    names.append(names_on_list(run_with(arrived, last.decisions).audit))
+    rows = List.filled_by(if names == [] { 0 } else { Sim.below(3) }, _ => {
+      action = sim.one_of(["accept", "accept", "reject", "reject", "dismiss", "discard", "undo"])
+      "{action},Jo,{sim.one_of(names)}"
+    })
+
+    next = send(arrived, last, rows)
+    if next.refusal is not none {
+      expect next.decisions.size == last.decisions.size
+    } else {
+      // Sending the same file again changes nothing.
+      again = send(arrived, next, rows)
+      expect tables_of(again.audit) == tables_of(next.audit)
+      expect record_of(again.audit) == record_of(next.audit)
+    }
+
+    last = next
+  }
+
+  last
+}
+
+test "undoing every decision gives the tables that there would have been" (length: Length) {
+  set_time_limit(120s)
+  files = files_of(night_of(length))
+  last = edited(files)
+  standing = csv.rows(reports.decisions(last.audit), ',').filter(row => row[11] == "yes")
+  undone = send(files, last, standing.map(row => "undo,Jo,{row[..7].join(",")}"))
+  expect undone.refusal == none
+  expect record_of(undone.audit).all(row => row.ends_with(" no"))
+  expect tables_of(undone.audit) == tables_of(audit_of(files))
+}
+
+test "any line of the list leaves it when it's decided" (length: Length) {
+  set_time_limit(120s)
+  files = files_of(night_of(length))
+  last = edited(files)
+  for name in names_on_list(last.audit) {
+    action = sim.one_of(["accept", "reject", "dismiss", "discard"])
+    next = send(files, last, ["{action},Jo,{name}"])
+    if next.refusal is some(reason) {
+      expect reason.starts_with("row 2 can't {action}")
+    } else {
+      expect not names_on_list(next.audit).has(name)
+    }
+  }
+}
+
+test "dismissing the whole list empties it, and changes no other table" (length: Length) {
+  files = files_of(night_of(length))
+  plain = run_with(files, [])
+  audit = send(files, plain, names_on_list(plain.audit).map(name => "dismiss,Jo,{name}")).audit
+  expect checks_of(audit) == [] and tables_of(audit)[..5] == tables_of(plain.audit)[..5]
+}
+
+// No generated night has figures this large.
+const typo = 90_000
+
+test "rejected figures stay off the map while the county keeps sending them" (length: Length) {
+  set_time_limit(120s)
+  start = night_of(length)
+  var night = copy start
+  (spot, id) = (Spot { ward: "north", method: "mail" }, sim.one_of(["", "A"]))
+  for minute in length..length + 4 {
+    var section = Section { minute, race, is_full: Sim.below(2) == 0 }
+
+    // The rest of the file goes by the start of the night, so that it never copies those figures.
+    section.reports = nights.reports_after(start, section).filter(report => {
+      report.spot != spot or (id != "" and report.id != "" and report.id != id)
+    })
+
+    section.reports.push(Report { spot, id, figures: [typo, 5, none] })
+    section.totals = totals_for(night, section)
+    night.push(section)
+  }
+
+  // It's rejected while just one of those files has come.
+  files = files_of(night)
+  named = Sim.below(4)
+  row = "reject,Jo,{at(length + named)},Mayor,Alder,north,mail,{id}"
+  first = send([files[files.size - 4 + named]], run_with([], []), [row])
+  expect first.refusal == none
+  text = charts.methods(run_with(files, first.decisions).audit)
+  expect csv.rows(text, ',')[1..].all(cells => (cells[7].to_int() else 0) < typo)
+}
+
+test "no decision hides different figures that come later" (length: Length) {
+  set_time_limit(120s)
+  files = files_of(night_of(length))
+  last = edited(files)
+  (high, low) = (count("north", typo, 5), count("north", typo - 1, 5))
+  later = [partial(20, high), partial(21, each(low, low + high)), partial(22, stated(1, typo))]
+  checks = checks_of(run_with(files + later.list(), last.decisions).audit)
+  expect checks.any(row => row.contains(",21:21,north,mail,"))
+  expect checks.any(row => row.starts_with("open,21:22,,"))
+}
+
+test "whatever is decided, a place shows a count that was sent for it" (length: Length) {
+  set_time_limit(120s)
+  night = night_of(length)
+  rows = csv.rows(charts.methods(edited(files_of(night)).audit), ',')
+  for ward in nights.wards {
+    shown = rows.filter(row => row[2] == ward and row[3] == "day" and row[7] != "")
+    sent = night
+      .flat_map(section => section.reports)
+      .filter(report => report.spot == Spot { ward, method: "day" })
+      .map(report => nights.describe(report.figures))
+    expect shown == [] or sent.has(shown.map(row => "{row[6]} {row[7]}").join(" / "))
+  }
+}
