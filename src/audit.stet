@@ -63,7 +63,13 @@ spec fn has_taken_in(
   news: Returns,
 ) -> Bool {
   now.get(race) is some(canvass)
-    and rules.are_kept((was.get(race) else Canvass.new()).books, canvass.books, time, news)
+    and rules.are_kept(
+      (was.get(race) else Canvass.new()).books,
+      canvass.books,
+      time,
+      news,
+      Overrides {},
+    )
 }
 
 fn merge_by_race(take snapshots: List<Snapshot>) -> Map<Race, Returns> {

@@ -40,11 +40,22 @@ pub fn Books.has_hold(self, place: Place) -> Bool {
   @accounts.get(place) is some(account) and not account.holds.is_empty()
 }
 
+// Nothing that's published or held has changed.
+pub spec fn Books.has_figures_of(self, was: Books) -> Bool {
+  identical(@ledger, was.ledger)
+    and @as_of == was.as_of
+    and every place: Place { @awaits_totals(place) == was.awaits_totals(place) }
+}
+
 pub fn Books.note_batch(edit self, place: Place, id: Text) {
+  claim @has_figures_of(old self) and @accounts.has(place)
+
   @accounts.get_or_insert(place, Account.new(place)).note_batch(id)
 }
 
 pub fn Books.keep_batch(edit self, place: Place, id: Text) {
+  claim @has_figures_of(old self) and @accounts.has(place)
+
   @accounts.get_or_insert(place, Account.new(place)).keep_batch(id)
 }
 
@@ -85,18 +96,30 @@ pub spec fn Books.has_ruled_out(self, place: Place, sent: Votes) -> Bool {
   @accounts.get(place) is some(account) and account.has_ruled_out(sent)
 }
 
-// A count is held just if it conflicts with another, or was ruled out before.
-pub spec fn Books.holds_nothing_new(self, was: Books, updates: Map<Place, Update>) -> Bool {
+// A count is held just if it conflicts with another, or was ruled out before and isn't accepted.
+pub spec fn Books.holds_nothing_new(
+  self,
+  was: Books,
+  updates: Map<Place, Update>,
+  accepted: Map<Item, Acceptance>,
+) -> Bool {
   every place, update in updates {
     if update.counts.first() is some(sent) {
-      @is_held(place) == (update.counts.size > 1 or was.has_ruled_out(place, sent))
+      @is_held(place)
+        == (update.counts.size > 1
+          or (was.has_ruled_out(place, sent) and not accepted.has(Item { place, part: :count })))
     }
   }
 }
 
-pub spec fn keeps_rulings(was: Map<Place, Account>, now: Map<Place, Account>) -> Bool {
+pub spec fn keeps_rulings(
+  was: Map<Place, Account>,
+  now: Map<Place, Account>,
+  accepted: Map<Item, Acceptance>,
+) -> Bool {
   every place, earlier in was {
-    now.get(place) is some(account) and account.keeps_rulings_of(earlier)
+    accepted.has(Item { place, part: :count })
+      or (now.get(place) is some(account) and account.keeps_rulings_of(earlier))
   }
 }
 
@@ -118,8 +141,8 @@ pub fn Books.settle(
     @accounts.has(place) == ((old @accounts).has(place) or updates.has(place))
   }
 
-  claim if statements.is_empty() { @holds_nothing_new(old self, updates) }
-  claim if statements.is_empty() { keeps_rulings(old @accounts, @accounts) }
+  claim if statements.is_empty() { @holds_nothing_new(old self, updates, accepted) }
+  claim if statements.is_empty() { keeps_rulings(old @accounts, @accounts, accepted) }
 
   // A release needs a hold that totals made, and totals that then agree exactly.
   claim every place: Place {
@@ -164,8 +187,8 @@ fn Books.settle_alone(
   proved require every _, update in updates { lists_no_empty_batch(update) }
   claim @as_of == time and @has_settled(time, updates)
   claim every place: Place { @follows_at(place, old self, updates) }
-  claim if statements.is_empty() { @holds_nothing_new(old self, updates) }
-  claim if statements.is_empty() { keeps_rulings(old @accounts, @accounts) }
+  claim if statements.is_empty() { @holds_nothing_new(old self, updates, accepted) }
+  claim if statements.is_empty() { keeps_rulings(old @accounts, @accounts, accepted) }
 
   var changes = assess(@accounts, time, updates)
   weigh_against_totals(@accounts, edit changes, statements)
@@ -403,6 +426,24 @@ fn weigh_against_totals(
   }
 }
 
+// No figure is touched, and a count is only let through if it's accepted and has no rival.
+spec fn is_overruled(
+  change: Change,
+  was: Change,
+  updates: Map<Place, Update>,
+  accepted: Map<Item, Acceptance>,
+) -> Bool {
+  change.place == was.place
+    and change.part == was.part
+    and identical(change.sent, was.sent)
+    and if was.part is :count {
+      is_let_through = accepted.has(Item { place: was.place, part: :count })
+        and updates.get(was.place) is some(update)
+        and update.counts.size <= 1
+      (change.verdict is :contradiction) == (was.verdict is :contradiction and not is_let_through)
+    }
+}
+
 // Lets through what an editor has accepted. The totals have had their say first, so whatever they
 // ruled out along with it stays held.
 fn overrule(
@@ -411,6 +452,11 @@ fn overrule(
   accepted: Map<Item, Acceptance>,
   edit changes: [Change],
 ) {
+  proved require answer(changes, accounts, updates)
+  claim answer(changes, accounts, updates)
+  claim changes.size == (old changes).size
+  claim every at, was in old changes { is_overruled(changes[at], was, updates, accepted) }
+
   if accepted.is_empty() { return }
   for edit change in changes {
     acceptance = accepted.get(change.item()) else continue
@@ -458,11 +504,11 @@ fn enter(
     }
   }
 
-  claim if settling.heed_rulings(changes, old accounts) { keeps_rulings(old accounts, accounts) }
+  claim settling.keeps_heeded_rulings(changes, old accounts, accounts)
 
   spec before = accounts
   for at, change in changes {
-    invariant if settling.heed_rulings(changes, before) { keeps_rulings(before, accounts) }
+    invariant settling.keeps_heeded_rulings(changes, before, accounts)
     invariant every place: Place { accounts.has(place) == before.has(place) }
     invariant every place, was in before {
       accounts.get(place) is some(now)
@@ -491,7 +537,7 @@ fn enter(
   }
 
   for at, change in changes {
-    invariant if settling.heed_rulings(changes, before) { keeps_rulings(before, accounts) }
+    invariant settling.keeps_heeded_rulings(changes, before, accounts)
     invariant every place: Place { accounts.has(place) == before.has(place) }
     invariant every place, was in counted {
       accounts.get(place) is some(now)

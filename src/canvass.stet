@@ -44,7 +44,10 @@ pub fn Canvass.is_open(self, hold: Change) -> Bool { hold.is_open(@agreed_at) }
 // `news` has all that the snapshots of this time say about the race.
 pub fn Canvass.apply(edit self, time: Moment, news: Returns, overrides: Overrides) {
   proved require @books.is_before(time)
-  claim @books.as_of == time and rules.are_kept(old @books, @books, time, news)
+  claim @books.as_of == time and rules.are_kept(old @books, @books, time, news, overrides)
+  claim every place in overrides.untouched {
+    if rules.says_nothing_at(news, place) { rules.leaves_alone(old @books, @books, news, place) }
+  }
 
   updates = @updates_by_place(news, overrides)
   held = updates.keys()
@@ -52,10 +55,10 @@ pub fn Canvass.apply(edit self, time: Moment, news: Returns, overrides: Override
     .map(place => (place, @books.ledger.votes_at(place)))
   var round = Round { time }
   changes = @books.settle(time, updates, news.totals, overrides.accepted, @agreed_at)
-  proof regrouping.reflects_returns(@books, time, updates, news)
+  proof regrouping.reflects_returns(@books, time, updates, news, overrides)
   proof regrouping.takes_back_cancelled(old @books, @books, time, updates, news)
   proof regrouping.follows_returns(old @books, @books, updates, news)
-  proof regrouping.holds_follow_returns(old @books, @books, updates, news)
+  proof regrouping.holds_follow_returns(old @books, @books, updates, news, overrides)
   for change in take changes {
     // However the books entered it, what an editor accepts is one correction.
     verdict = if change.issue is some(:accepted(_)) { Verdict.correction } else { change.verdict }
@@ -77,6 +80,11 @@ pub fn Canvass.apply(edit self, time: Moment, news: Returns, overrides: Override
 // Like `apply`, for returns that an editor's decisions have a say on.
 pub fn Canvass.apply_as_ordered(edit self, time: Moment, news: Returns, orders: Orders) {
   require @books.is_before(time)
+
+  // Rule 13. A rejected count doesn't reach the map, even in full returns.
+  claim every place: Place {
+    if orders.bars(news, place) { rules.leaves_alone(old @books, @books, news, place) }
+  }
 
   lines = @rejections(time, orders)
   heard = orders.screen(news)
@@ -136,6 +144,8 @@ fn Canvass.keep_rejected_batches(
   heard: Returns,
   orders: Orders,
 ) {
+  claim @books.has_figures_of(old @books) and overrides.untouched.has_all((old overrides).untouched)
+
   counted = Set.of(heard.counts.map(count => count.place))
   listed = Set.of(heard.batches.map(batch => Item { place: batch.place, part: :batch(batch.id) }))
   for item, _ in orders.rejected {
@@ -185,8 +195,10 @@ fn Canvass.updates_by_place(self, news: Returns, overrides: Overrides) -> Map<Pl
   claim regroups(result, news)
   claim news.is_full or has_cancellations(result, @books, news.cancellations)
   claim every place, _ in @books.accounts {
-    if news.is_full { result.has(place) }
+    if news.is_full and not overrides.untouched.has(place) { result.has(place) }
   }
+
+  claim regrouping.heeds_overrides(result, news, overrides)
 
   blank = Update { is_full: news.is_full }
   var updates = Map<Place, Update>()

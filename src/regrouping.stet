@@ -3,6 +3,7 @@
 import ./account { Account, Update }
 import ./books { Books }
 import ./ledger { Place }
+import ./orders { Overrides }
 import ./rules { has_batch, has_count }
 import ./settling {
   has_newest, has_nothing_older, has_on_record, is_all_repeats, is_settled, is_withdrawal,
@@ -79,6 +80,18 @@ pub spec fn has_cancellations(
   }
 }
 
+// Only what an editor keeps is kept, and a place that's left untouched has just its own news.
+pub spec fn heeds_overrides(
+  updates: Map<Place, Update>,
+  news: Returns,
+  overrides: Overrides,
+) -> Bool {
+  every place, update in updates {
+    (every id in update.kept { overrides.keeps(place, id) })
+      and not (overrides.untouched.has(place) and rules.says_nothing_at(news, place))
+  }
+}
+
 pub spec fn are_distinct(versions: [Votes]) -> Bool {
   versions.size < 2 or versions[0] != versions[1]
 }
@@ -88,15 +101,17 @@ pub proof fn reflects_returns(
   time: Moment,
   updates: Map<Place, Update>,
   news: Returns,
+  overrides: Overrides,
 ) {
   require regroups(updates, news), now.has_settled(time, updates)
+  require heeds_overrides(updates, news, overrides)
   require every place, _ in now.accounts {
-    if news.is_full { updates.has(place) }
+    if news.is_full and not overrides.untouched.has(place) { updates.has(place) }
   }
 
   claim rules.shows_newest_counts(now, time, news)
   claim rules.counts_newest_batches(now, news)
-  claim rules.has_no_older_vote(now, news)
+  claim rules.has_no_older_vote(now, news, overrides)
   claim rules.has_batches_on_record(now, news)
 
   prove every batch in news.batches {
@@ -118,9 +133,11 @@ pub proof fn reflects_returns(
   }
 
   prove every place, account in now.accounts {
-    if news.is_full { rules.has_only(account, news, place) }
+    if news.is_full and not overrides.untouched.has(place) {
+      rules.has_only(account, news, place, overrides)
+    }
   } by {
-    nothing_older_is_left(account, updates[place], news, place)
+    nothing_older_is_left(account, updates[place], news, place, overrides)
   }
 }
 
@@ -147,9 +164,16 @@ proof fn count_is_shown(now: Account, update: Update, sent: Votes, shown: Votes)
   prove now.added.is_empty() and (now.is_held() or now.count == sent)
 }
 
-proof fn nothing_older_is_left(now: Account, update: Update, news: Returns, place: Place) {
+proof fn nothing_older_is_left(
+  now: Account,
+  update: Update,
+  news: Returns,
+  place: Place,
+  overrides: Overrides,
+) {
   require news.is_full, is_settled(now, update), comes_from(update, news, place)
-  claim rules.has_only(now, news, place)
+  require every id in update.kept { overrides.keeps(place, id) }
+  claim rules.has_only(now, news, place, overrides)
 }
 
 proof fn counts_are_regrouped(updates: Map<Place, Update>, news: Returns, place: Place) {
@@ -227,10 +251,16 @@ pub proof fn holds_follow_returns(
   now: Books,
   updates: Map<Place, Update>,
   news: Returns,
+  overrides: Overrides,
 ) {
-  require regroups(updates, news), if news.totals.is_empty() { now.holds_nothing_new(was, updates) }
-  require if news.totals.is_empty() { books.keeps_rulings(was.accounts, now.accounts) }
-  claim rules.holds_nothing_new(was, now, news) and rules.remembers_rulings(was, now, news)
+  require regroups(updates, news)
+  require if news.totals.is_empty() { now.holds_nothing_new(was, updates, overrides.accepted) }
+  require if news.totals.is_empty() {
+    books.keeps_rulings(was.accounts, now.accounts, overrides.accepted)
+  }
+
+  claim rules.holds_nothing_new(was, now, news, overrides)
+  claim rules.remembers_rulings(was, now, news, overrides)
 
   prove every count in news.counts {
     update = updates[count.place]

@@ -2,7 +2,9 @@
 // of this is ever run. Books has a claim of its own that ties each account to the ledger.
 import ./account { Account }
 import ./books { Books }
+import ./change { Item }
 import ./ledger { Place }
+import ./orders { Overrides }
 import ./snapshot { Batch, Cancellation, Count, Returns }
 import ./votes { Votes }
 
@@ -61,20 +63,25 @@ pub spec fn takes_back_cancelled(was: Books, now: Books, news: Returns) -> Bool 
   }
 }
 
-// Rule 8. Each count and batch on the map is one that the full returns have for that place.
-pub spec fn has_no_older_vote(now: Books, news: Returns) -> Bool {
+// Rule 8. Each count and batch on the map is one that the full returns have for that place, or
+// that an editor keeps there.
+pub spec fn has_no_older_vote(now: Books, news: Returns, overrides: Overrides) -> Bool {
   opaque
   every place, account in now.accounts {
-    if news.is_full { has_only(account, news, place) }
+    if news.is_full and not overrides.untouched.has(place) {
+      has_only(account, news, place, overrides)
+    }
   }
 }
 
-pub spec fn has_only(account: Account, news: Returns, place: Place) -> Bool {
+pub spec fn has_only(account: Account, news: Returns, place: Place, overrides: Overrides) -> Bool {
   opaque
   if not account.is_held() {
     (account.count.is_empty()
         or any count in news.counts { count.place == place and account.count == count.votes })
-      and every id, votes in account.added { has_batch(news, place, id, votes) }
+      and every id, votes in account.added {
+        has_batch(news, place, id, votes) or overrides.keeps(place, id)
+      }
   }
 }
 
@@ -93,10 +100,10 @@ pub spec fn has_batches_on_record(now: Books, news: Returns) -> Bool {
   }
 }
 
-pub spec fn reflects(now: Books, time: Moment, news: Returns) -> Bool {
+pub spec fn reflects(now: Books, time: Moment, news: Returns, overrides: Overrides) -> Bool {
   shows_newest_counts(now, time, news)
     and counts_newest_batches(now, news)
-    and has_no_older_vote(now, news)
+    and has_no_older_vote(now, news, overrides)
     and has_batches_on_record(now, news)
 }
 
@@ -168,39 +175,68 @@ pub spec fn releases_only_by_totals(was: Books, now: Books, news: Returns) -> Bo
   }
 }
 
+pub spec fn accepts_count(overrides: Overrides, place: Place) -> Bool {
+  overrides.accepted.has(Item { place, part: :count })
+}
+
 pub spec fn is_in_conflict(news: Returns, count: Count) -> Bool {
   any other in news.counts { other.place == count.place and other.votes != count.votes }
 }
 
-// Rule 9. Without totals, a count that was ruled out stays held. Any other is published, unless it
-// conflicts with one of the same time.
-pub spec fn holds_nothing_new(was: Books, now: Books, news: Returns) -> Bool {
+// Rule 9. Without totals, a count that was ruled out stays held unless an editor accepts it. Any
+// other is published, unless it conflicts with one of the same time.
+pub spec fn holds_nothing_new(was: Books, now: Books, news: Returns, overrides: Overrides) -> Bool {
   opaque
   every count in news.counts {
     if news.totals.is_empty() {
       now.is_held(count.place)
-        == (was.has_ruled_out(count.place, count.votes) or is_in_conflict(news, count))
+        == ((was.has_ruled_out(count.place, count.votes)
+            and not accepts_count(overrides, count.place))
+          or is_in_conflict(news, count))
     }
   }
 }
 
-// Rule 9. Only totals lift a ruling on a count's figures, whatever else is sent in the meantime.
-pub spec fn remembers_rulings(was: Books, now: Books, news: Returns) -> Bool {
+// Rule 9. Only totals or an editor lift a ruling on a count's figures, whatever else is sent in the
+// meantime.
+pub spec fn remembers_rulings(was: Books, now: Books, news: Returns, overrides: Overrides) -> Bool {
   opaque
   if news.totals.is_empty() {
     every place: Place {
       every sent: Votes {
-        if not sent.is_empty() and was.has_ruled_out(place, sent) { now.has_ruled_out(place, sent) }
+        if not sent.is_empty()
+            and was.has_ruled_out(place, sent)
+            and not accepts_count(overrides, place) {
+          now.has_ruled_out(place, sent)
+        }
       }
     }
   }
 }
 
-// All of the above.
-pub spec fn are_kept(was: Books, now: Books, time: Moment, news: Returns) -> Bool {
-  reflects(now, time, news)
+// All of the above. Without decisions, the overrides are empty.
+pub spec fn are_kept(
+  was: Books,
+  now: Books,
+  time: Moment,
+  news: Returns,
+  overrides: Overrides,
+) -> Bool {
+  reflects(now, time, news, overrides)
     and takes_back_cancelled(was, now, news)
     and releases_only_by_totals(was, now, news)
-    and holds_nothing_new(was, now, news)
-    and remembers_rulings(was, now, news)
+    and holds_nothing_new(was, now, news, overrides)
+    and remembers_rulings(was, now, news, overrides)
+}
+
+pub spec fn says_nothing_at(news: Returns, place: Place) -> Bool {
+  (every count in news.counts { count.place != place })
+    and (every batch in news.batches { batch.place != place })
+    and every zeros in news.cancellations { zeros.place != place }
+}
+
+// Rule 13. The place has the same figures as of the same time, unless totals release an older hold.
+pub spec fn leaves_alone(was: Books, now: Books, news: Returns, place: Place) -> Bool {
+  identical(now.ledger.entry(place), was.ledger.entry(place))
+    or (was.awaits_totals(place) and now.agree_with(news.totals))
 }

@@ -27,7 +27,7 @@ pub spec fn has_nothing_older(now: Account, update: Update) -> Bool {
   opaque
   now.is_held()
     or ((now.count.is_empty() or not update.counts.is_empty())
-      and every id, _ in now.added { update.batches.has(id) })
+      and every id, _ in now.added { update.batches.has(id) or update.kept.has(id) })
 }
 
 // Each batch that was sent is on record. One that came with a count is part of it.
@@ -135,7 +135,10 @@ pub spec fn calls_for(was: Account, update: Update, part: Part) -> Bool {
   match part {
     :count => update.replaces_count()
     :batch(id) => update.batches.has(id)
-      or (update.is_full and update.counts.is_empty() and was.has_since_count(id))
+      or (update.is_full
+        and update.counts.is_empty()
+        and was.has_since_count(id)
+        and not update.kept.has(id))
   }
 }
 
@@ -192,10 +195,22 @@ pub proof fn rulings_still_answer(
   claim answer(changes, accounts, updates)
 }
 
-// Each count that had been ruled out is held again.
-pub spec fn heed_rulings(changes: [Change], accounts: Map<Place, Account>) -> Bool {
+// Each count that had been ruled out at this place is held again.
+pub spec fn heed_rulings(changes: [Change], place: Place, was: Account) -> Bool {
   every change in changes {
-    accounts.get(change.place) is some(was) and heeds_rulings(was, change)
+    if change.place == place { heeds_rulings(was, change) }
+  }
+}
+
+pub spec fn keeps_heeded_rulings(
+  changes: [Change],
+  before: Map<Place, Account>,
+  after: Map<Place, Account>,
+) -> Bool {
+  every place, was in before {
+    if heed_rulings(changes, place, was) {
+      after.get(place) is some(now) and now.keeps_rulings_of(was)
+    }
   }
 }
 
