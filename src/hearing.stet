@@ -90,10 +90,10 @@ fn subject_of(row: Request, night: Timeline, releases: [Subject], earlier: [Deci
   if found.is_empty() { found = releases.filter(release => names(row, release)) }
   if found is [only] { return only }
 
-  // The line for a release is gone once its figures are rejected, but can be decided again.
+  // The line for a release is gone once it's rejected or discarded, but can be decided again.
   if found.is_empty()
       and own.last_where(each => each.subject.held_at is not none) is some(last)
-      and not reach_of(last, night, Set()).sendings.is_empty() {
+      and not reach_of(Decision { ..last, action: :reject }, night, Set()).sendings.is_empty() {
     return last.subject
   }
 

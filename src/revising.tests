@@ -52,7 +52,8 @@ test "a row can be repeated after its line has gone, or has gained a second vers
   released: List<Text> = [good, partial(10, fall), partial(20, stated(51, 86))]
   row = on_count("reject", 20)
   expect record_of(runs(released, [row, row]).audit) == ["reject 21:20 yes"]
-  expect total_of(runs(released, [row, on_count("accept", 20)]).audit) == pair(51, 86)
+  first = on_count(each("reject", "discard"), 20)
+  expect total_of(runs(released, [first, on_count("accept", 20)]).audit) == pair(51, 86)
 
   earlier = runs([full(20, count("P1", 700, 90))], [row]).decisions
   files = each(List<Text>(), [full(20, count("P1", 700, 90) + count("P1", 70, 90))].list())
