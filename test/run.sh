@@ -41,3 +41,15 @@ expect_exit 0 --desk early "$examples/2100.xml"
 expect_exit 1 --desk early missing.xml
 grep -q 'missing.xml was refused' err
 expect_exit 2 "$examples/2100.xml"
+
+# An editor accepts the held count on a copy of the list, and then thinks better of it.
+sed '/Harbor.*contradiction/s/,,,$/,accept,night desk,/' night/published/checks.csv > list.csv
+expect_exit 1 --desk night --decide list.csv
+diff - out <<END
+As of 2026-11-04T02:40:00Z: 4 new counts, 2 corrections, 1 contradiction, 1 repeat.
+To check: 1 open, 1 to review.
+Decisions: 1.
+END
+sed 's/,accept,/,undo,/' list.csv > undo.csv
+expect_exit 1 --desk night --decide undo.csv
+diff -r -x decisions.csv night/published backward/published

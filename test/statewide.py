@@ -43,13 +43,29 @@ for minute in range(SNAPSHOTS):
 
 subprocess.run([os.environ["PROGRAM"], "--desk", "desk", *reversed(files)], check=True)
 
-expected = {
-    (county, name): n for county, total in totals.items() for name, n in zip(CANDIDATES, total)
-}
-for table in ["counties", "precincts", "methods"]:
-    sums = dict.fromkeys(expected, 0)
-    with open(f"desk/published/{table}.csv") as file:
-        for row in csv.DictReader(file):
-            assert row["votes"] != "0", row
-            sums[row["county"], row["candidate"]] += int(row["votes"] or 0)
-    assert sums == expected, table
+
+def check_tables(totals):
+    expected = {
+        (county, name): n for county, total in totals.items() for name, n in zip(CANDIDATES, total)
+    }
+    for table in ["counties", "precincts", "methods"]:
+        sums = dict.fromkeys(expected, 0)
+        with open(f"desk/published/{table}.csv") as file:
+            for row in csv.DictReader(file):
+                assert row["votes"] != "0", row
+                sums[row["county"], row["candidate"]] += int(row["votes"] or 0)
+        assert sums == expected, table
+
+
+check_tables(totals)
+
+# A file wipes the state, and an editor rejects every line that this puts on the list.
+with open("wipe.xml", "w") as file:
+    file.write('<results time="2020-11-03T22:00:00Z" kind="full">')
+    file.writelines(f'<county name="{name}"><contest name="Governor"/></county>' for name in totals)
+    file.write("</results>")
+subprocess.run([os.environ["PROGRAM"], "--desk", "desk", "wipe.xml"], check=True)
+with open("desk/published/checks.csv") as checks, open("list.csv", "w") as file:
+    file.write(checks.read().replace(",,,\n", ",reject,night desk,\n"))
+subprocess.run([os.environ["PROGRAM"], "--desk", "desk", "--decide", "list.csv"], check=True)
+check_tables(totals)
