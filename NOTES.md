@@ -122,6 +122,8 @@
   one version is rejected and another is left, that one is judged as usual, with that time's batches.
 - Rejecting the withdrawal of a count leaves its place as it was, batches and all. A rejected batch
   that a withdrawn count included stays on the map, with the figures that it had in that count.
+- Rejected figures still put their names in the tables, with blanks, and discarded ones don't. Both
+  set spellings, and the summary's time. Neither changes `stated_totals` by itself.
 - A batch that's rejected, set aside or discarded was still sent, so the next count includes it.
 - An `accept` does nothing for a change to a batch that a late-arriving count turns out to include. That
   line is back on the list. Nor does it do anything at a time that's discarded.
