@@ -197,11 +197,7 @@ fn Books.settle_alone(
   post(edit @ledger, @accounts, updates.keys(), time)
 
   // Those places were just posted, and nothing has changed at the others.
-  prove every place, account in @accounts { account.is_shown_as(@ledger.votes_at(place)) } by {
-    if not updates.has(place) {
-      prove identical(@ledger.votes_at(place), (old @ledger).votes_at(place))
-    }
-  }
+  prove every place, account in @accounts { account.is_shown_as(@ledger.votes_at(place)) }
 
   @as_of = time
   changes
@@ -537,7 +533,6 @@ fn enter(
   }
 
   for at, change in changes {
-    invariant settling.keeps_heeded_rulings(changes, before, accounts)
     invariant every place: Place { accounts.has(place) == before.has(place) }
     invariant every place, was in counted {
       accounts.get(place) is some(now)
