@@ -134,3 +134,5 @@
 - A decision whose snapshot is taken back doesn't stand, and stands again if the snapshot returns. A
   discard lasts while any file that it set aside is on the desk. An `undo` is listed, but never stands.
 - Dismissed totals stay dismissed until totals are stated that agree, or that differ by other amounts.
+  The amounts are those of the named time, as it's now judged. Each time's totals are a thing of their
+  own, so only the same row repeats or undoes a dismissal of them.
