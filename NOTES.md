@@ -1,14 +1,9 @@
 # Notes
 
 ## Open questions
-- **Does rejecting a count or a batch end an older, different hold on it?** Here it doesn't. If 60 is
-  accepted, 50 is held and 700 is then rejected, the place is still held and 50 is back on the list.
-  Showing 60 would put it over newer figures that nobody has decided on, against rule 3.
-- **Is a new batch that comes in the same file as a repeated count "in between"?** Here it is, since a
-  count includes the batches of its own time. So that count is judged as usual, even if the same
-  figures were rejected in the file before.
-- **Should an `undo` that finds no decision be refused?** Here it changes nothing, as long as its row
-  names something.
+- **Should an area with no candidates yet have a row in the leaders' tables?** Here it doesn't. While no
+  file names a candidate for a contest in a county, the county and precinct tables have no rows for it,
+  and the leaders' tables have exactly their areas. A placeholder of zeros is enough to give it rows.
 
 ## Rules that must always hold
 1. Published totals equal the sum of the accepted precinct counts.
@@ -29,6 +24,8 @@
     say and whichever file arrived first.
 14. A decision never makes up a figure, and never hides a problem with different figures that come later.
 15. Undoing every decision gives the tables that we'd have had without any, apart from decisions.csv.
+16. The leaders' tables never disagree with the tables that they're drawn from.
+17. A candidate is only named as the leader with more votes there than every other.
 
 ## Other rules
 - A file is taken whole or refused whole. It's refused for an unknown element, stray text, a missing
@@ -120,6 +117,11 @@
   still covers them, but accepting and dismissing don't.
 - The versions that an `accept` rejects are covered before and after, like any rejected figures. If
   one version is rejected and another is left, that one is judged as usual, with that time's batches.
+- Rejecting a count or a batch doesn't end an older, different hold on it. If 60 is accepted, 50 is held
+  and 700 is then rejected, the place is still held and 50 is back on the list.
+- A new batch in the same file as a repeated count is "in between", since a count includes the batches of
+  its own time. So that count is judged as usual, even if its figures were rejected in the file before.
+- An `undo` that finds no decision changes nothing, and isn't refused as long as its row names something.
 - Rejecting the withdrawal of a count leaves its place as it was, batches and all. A rejected batch
   that a withdrawn count included stays on the map, with the figures that it had in that count.
 - Rejected figures still put their names in the tables, with blanks, and discarded ones don't. Both
@@ -136,3 +138,8 @@
 - Dismissed totals stay dismissed until totals are stated that agree, or that differ by other amounts.
   The amounts are those of the named time, as it's now judged. Each time's totals are a thing of their
   own, so only the same row repeats or undoes a dismissal of them.
+- In the leaders' tables, an area with no accepted figures has four blanks, by rule 2. One that has
+  reported only zeros has no leader, even if it has one candidate. Its `lead` and `total` are 0, and its
+  `lead_percent` is blank, like its other percentages.
+- A `partial` or `held` precinct has the leader of its accepted methods. A candidate with a blank counts
+  as having no votes.
