@@ -1,7 +1,9 @@
-// The tables that maps and charts are drawn from. Each has one row for each candidate in each area.
+// The tables that maps and charts are drawn from. Three have a row for each candidate in each area,
+// and the leaders' tables have one for each area.
 import csv
 import ./audit { Audit }
 import ./canvass { Agreement, Canvass }
+import ./lead { Lead }
 import ./ledger { Place }
 import ./sheet
 import ./snapshot { Race }
@@ -22,17 +24,28 @@ table agreement_cell(agreement: Agreement) -> Str {
 
 type Row = List<Text>
 
+const county_columns = "contest,county,precincts,precincts_reporting,stated_totals"
+const precinct_columns = "contest,county,precinct,status"
+const leader_columns = "leader,lead,lead_percent,total"
+
 pub fn counties(audit: Audit) -> Text {
-  columns = "contest,county,precincts,precincts_reporting,stated_totals,candidate,votes,percent"
-  write(audit, columns, county_rows)
+  write(audit, "{county_columns},candidate,votes,percent", county_rows)
 }
 
 pub fn precincts(audit: Audit) -> Text {
-  write(audit, "contest,county,precinct,status,candidate,votes,percent", precinct_rows)
+  write(audit, "{precinct_columns},candidate,votes,percent", precinct_rows)
 }
 
 pub fn methods(audit: Audit) -> Text {
   write(audit, "contest,county,precinct,method,status,as_of,candidate,votes,percent", method_rows)
+}
+
+pub fn county_leaders(audit: Audit) -> Text {
+  write(audit, "{county_columns},{leader_columns}", county_leader_rows)
+}
+
+pub fn precinct_leaders(audit: Audit) -> Text {
+  write(audit, "{precinct_columns},{leader_columns}", precinct_leader_rows)
 }
 
 fn write(audit: Audit, columns: Str, rows_of: fn(Race, Canvass) -> List<Row>) -> Text {
@@ -69,11 +82,15 @@ fn county_rows(race: Race, canvass: Canvass) -> List<Row> {
 
   claim result.size == canvass.roster.candidates.size
 
+  area = county_cells(race, canvass)
+  area_rows(area, sorted(canvass.roster.candidates), canvass.books.ledger.county_total())
+}
+
+fn county_cells(race: Race, canvass: Canvass) -> Row {
   names = canvass.roster.precincts
   reporting = names.count(name => not canvass.books.ledger.precinct_total(name).is_empty())
   stated = agreement_cell(canvass.agreement)
-  area: Row = [race.contest, race.county, "{names.size}", "{reporting}", stated]
-  area_rows(area, sorted(canvass.roster.candidates), canvass.books.ledger.county_total())
+  [race.contest, race.county, "{names.size}", "{reporting}", stated]
 }
 
 spec fn has_precinct(rows: [Row], precinct: Text, candidates: Set<Text>) -> Bool {
@@ -100,13 +117,17 @@ fn precinct_rows(race: Race, canvass: Canvass) -> List<Row> {
     invariant every done in names[..at] { has_precinct(rows, done, roster.candidates) }
     invariant rows.size == at * candidates.size
 
-    area: Row = [race.contest, race.county, precinct, precinct_status(canvass, precinct).label]
+    area = precinct_cells(race, canvass, precinct)
     more = area_rows(area, candidates, canvass.books.ledger.precinct_total(precinct))
     prove has_precinct(more, precinct, roster.candidates)
     rows.append(more)
   }
 
   rows
+}
+
+fn precinct_cells(race: Race, canvass: Canvass, precinct: Text) -> Row {
+  [race.contest, race.county, precinct, precinct_status(canvass, precinct).label]
 }
 
 spec fn has_place(rows: [Row], precinct: Text, method: Text, candidates: Set<Text>) -> Bool {
@@ -203,6 +224,29 @@ fn area_rows(area: Row, candidates: [Text], votes: Votes) -> List<Row> {
     figure = votes.figure(candidate)
     area + [candidate, votes_cell(figure), percent_cell(figure, total)]
   })
+}
+
+// A race with no candidates has no rows in the county's table or the precincts', so it has none
+// here.
+fn county_leader_rows(race: Race, canvass: Canvass) -> List<Row> {
+  candidates = sorted(canvass.roster.candidates)
+  if candidates.is_empty() { return [] }
+  [leader_row(county_cells(race, canvass), candidates, canvass.books.ledger.county_total())]
+}
+
+fn precinct_leader_rows(race: Race, canvass: Canvass) -> List<Row> {
+  candidates = sorted(canvass.roster.candidates)
+  if candidates.is_empty() { return [] }
+  sorted(canvass.roster.precincts).map(precinct => {
+    area = precinct_cells(race, canvass, precinct)
+    leader_row(area, candidates, canvass.books.ledger.precinct_total(precinct))
+  })
+}
+
+fn leader_row(area: Row, candidates: [Text], votes: Votes) -> Row {
+  if candidates.all(candidate => votes.figure(candidate) is none) { return area + ["", "", "", ""] }
+  Lead { leader, margin, total } = Lead.among(candidates, votes)
+  area + [leader else "", "{margin}", percent_cell(margin, total), "{total}"]
 }
 
 fn votes_cell(figure: Int?) -> Text {

@@ -1,4 +1,4 @@
-import ./helpers { audit_of, count, full, partial, precinct, rows }
+import ./helpers { audit_of, count, full, partial, precinct, rows, stated }
 
 test "the three tables agree, and leave blank what hasn't reported" {
   audit = audit_of([
@@ -69,4 +69,57 @@ test "a name can't break a row, or run as a formula" {
   audit = audit_of([full(0, count("Ward 1, East", 1, 1) + count("=1+1", 1, 1))])
   names = csv.rows(precincts(audit), ',').map(row => row[2])
   expect names == ["precinct", "'=1+1", "'=1+1", "Ward 1, East", "Ward 1, East"]
+}
+
+test "the leaders' tables have a row for each area, with blanks where nothing is accepted" {
+  true_zeros = count("P4", 0, 0).replace("<count", "<count reported='true'")
+  conflict = count("P5", 1, 2) + count("P5", 2, 1)
+  audit = audit_of([
+    full(0, count("P3", 7, 7) + count("P2", 0, 0) + count("P1", 20, 10) + true_zeros + conflict),
+  ])
+
+  expect county_leaders(audit) == """
+    contest,county,precincts,precincts_reporting,stated_totals,leader,lead,lead_percent,total
+    Mayor,Alder,5,3,unchecked,Ada,10,22.73,44
+
+    """
+  expect precinct_leaders(audit) == """
+    contest,county,precinct,status,leader,lead,lead_percent,total
+    Mayor,Alder,P1,reported,Ada,10,33.33,30
+    Mayor,Alder,P2,not reported,,,,
+    Mayor,Alder,P3,reported,,0,0.00,14
+    Mayor,Alder,P4,reported,,0,,0
+    Mayor,Alder,P5,held,,,,
+
+    """
+}
+
+test "a county with nothing reported has no lead, even if it states totals" {
+  audit = audit_of([full(0, precinct("P1") + stated(5, 3))])
+  expect rows(county_leaders(audit)) == ["1,0,differ,,,,"]
+}
+
+test "a race with no candidates is in none of the tables" {
+  audit = audit_of([full(0, precinct("P1"))])
+  expect rows(counties(audit)) == [] and rows(county_leaders(audit)) == []
+  expect rows(precincts(audit)) == [] and rows(precinct_leaders(audit)) == []
+}
+
+test "the lead's percentage comes from the votes, and not from the rounded shares" {
+  // The shares are 66.67 and 33.33.
+  audit = audit_of([full(0, count("P1", 2, 1))])
+  expect rows(precinct_leaders(audit)) == ["P1,reported,Ada,1,33.33,3"]
+}
+
+test "the largest figures still give an exact lead" {
+  most = 4_294_967_295
+  audit = audit_of([full(0, count("P1", most, most) + count("P2", most - 1, most))])
+  expect rows(county_leaders(audit)) == ["2,2,unchecked,Ben,1,0.00,17179869179"]
+}
+
+test "a leader's name is written as in the other tables" {
+  (name, cell) = each(("=1+1", "'=1+1"), ("Lovelace, Ada", "Lovelace, Ada"))
+  audit = audit_of([full(0, count("P1", 2, 1).replace("Ada", name))])
+  expect csv.rows(county_leaders(audit), ',')[1][5] == cell
+  expect csv.rows(precinct_leaders(audit), ',')[1][4] == cell
 }

@@ -28,6 +28,8 @@ fn tables(audit: Audit, checks: Checks) -> List<Table> {
     Table { file_name: "counties.csv", contents: charts.counties(audit) },
     Table { file_name: "precincts.csv", contents: charts.precincts(audit) },
     Table { file_name: "methods.csv", contents: charts.methods(audit) },
+    Table { file_name: "county-leaders.csv", contents: charts.county_leaders(audit) },
+    Table { file_name: "precinct-leaders.csv", contents: charts.precinct_leaders(audit) },
     Table { file_name: "snapshots.csv", contents: reports.snapshots(audit) },
     Table { file_name: "corrections.csv", contents: reports.corrections(audit) },
     Table { file_name: "checks.csv", contents: checks.to_csv() },

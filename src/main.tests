@@ -462,3 +462,112 @@ test "whatever fails, a file's decisions are all kept or none is" with scenarios
     ])
   })
 }
+
+// Runs the command with these files, compares all that it prints, and returns the county's leader.
+fn leader_after(arguments: Str, files: [(Text, Text)], exit_code: Int, lines: [Str]) -> Text {
+  for (name, contents) in files { write_file(name, contents) }
+  outcome = run_command("--desk desk {arguments}")
+  expect outcome.exit_code == exit_code
+  expect outcome.stdout.replace("As of 2020-11-03T", "").lines() == lines
+  [row] = published("county-leaders") else panic("there's one county")
+  row
+}
+
+// Adds a third candidate to a count, a batch or totals.
+fn with_cy(xml: Text, cy: Int) -> Text {
+  xml.replace(
+    "<votes candidate='Ada'>",
+    "<votes candidate='Cy'>{cy}</votes><votes candidate='Ada'>",
+  )
+}
+
+fn on_the_day(ada: Int, ben: Int, name: Str = "Harbor") -> Text {
+  count(name, ada, ben, "election day")
+}
+
+const all_clear = "To check: 0 open, 0 to review."
+
+test "the county and each precinct have their own leader" with scenarios {
+  counts = with_cy(on_the_day(60, 90), 10) + with_cy(on_the_day(70, 30, "Hillside"), 0)
+  scenarios.run(main, autostart: false, () => {
+    row = leader_after(
+      "2100.xml",
+      [("2100.xml", full(0, counts + with_cy(stated(130, 120), 10)))],
+      0,
+      ["21:00:00Z: 2 new counts, 0 corrections, 0 contradictions, 0 repeats.", all_clear],
+    )
+    expect row == "2,2,agree,Ada,10,3.85,260"
+    expect published("precinct-leaders")
+      == ["Harbor,reported,Ben,30,18.75,160", "Hillside,reported,Ada,40,40.00,100"]
+  })
+}
+
+test "a batch can make a tie" with scenarios {
+  scenarios.run(main, autostart: false, () => {
+    row = leader_after(
+      "2100.xml 2110.xml",
+      [
+        ("2100.xml", partial(0, with_cy(on_the_day(30, 25), 5))),
+        ("2110.xml", partial(10, with_cy(batch("M-1", 10, 15, "Harbor"), 0))),
+      ],
+      0,
+      ["21:10:00Z: 2 new counts, 0 corrections, 0 contradictions, 0 repeats.", all_clear],
+    )
+    expect row == "1,1,unchecked,,0,0.00,85"
+  })
+}
+
+test "a lone candidate leads by every vote, and half a hundredth is rounded up" with scenarios {
+  lone =
+    precinct("Harbor", "<count method='election day'><votes candidate='Ada'>25</votes></count>")
+  (counts, ending) =
+    each((lone, "Ada,25,100.00,25"), (with_cy(on_the_day(400, 399), 1), "Ada,1,0.13,800"))
+  scenarios.run(main, autostart: false, () => {
+    row = leader_after("2100.xml", [("2100.xml", full(0, counts))], 0, [
+      "21:00:00Z: 1 new count, 0 corrections, 0 contradictions, 0 repeats.",
+      all_clear,
+    ])
+    expect row == "1,1,unchecked,{ending}"
+  })
+}
+
+test "a held count is no part of the lead" with scenarios {
+  scenarios.run(main, autostart: false, () => {
+    row = leader_after(
+      "2100.xml 2110.xml",
+      [
+        ("2100.xml", partial(0, on_the_day(50, 40) + harbor(10, 60) + stated(60, 100))),
+        ("2110.xml", partial(10, harbor(10, 45) + stated(60, 100))),
+      ],
+      1,
+      [
+        "21:10:00Z: 2 new counts, 0 corrections, 2 contradictions, 0 repeats.",
+        "To check: 2 open, 0 to review.",
+      ],
+    )
+    expect row == "1,1,differ,Ada,10,11.11,90"
+    expect published("precinct-leaders") == ["Harbor,held,Ada,10,11.11,90"]
+  })
+}
+
+test "a rejected typo is no part of the lead" with scenarios {
+  reject = "time,contest,county,precinct,method,decision,by\n"
+    + "{at(10)},Mayor,Alder,Harbor,election day,reject,night desk\n"
+  scenarios.run(main, autostart: false, () => {
+    row = leader_after(
+      "--decide reject.csv 2100.xml 2110.xml",
+      [
+        ("2100.xml", partial(0, on_the_day(60, 90))),
+        ("2110.xml", partial(10, on_the_day(7000, 95))),
+        ("reject.csv", reject),
+      ],
+      0,
+      [
+        "21:10:00Z: 1 new count, 0 corrections, 1 contradiction, 0 repeats.",
+        all_clear,
+        "Decisions: 1.",
+      ],
+    )
+    expect row == "1,1,unchecked,Ben,30,20.00,150"
+  })
+}
