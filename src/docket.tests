@@ -140,3 +140,34 @@ test "whatever is decided, a place shows a count that was sent for it" (length: 
     expect shown == [] or sent.has(shown.map(row => "{row[6]} {row[7]}").join(" / "))
   }
 }
+
+// This goes by the two published tables alone.
+fn expect_drawn_from(leaders: Str, source: Str) {
+  (rows, source_rows) = (csv.rows(leaders, ','), csv.rows(source, ','))
+  width = source_rows[0].size - 3
+  areas = source_rows[1..].chunks_by(row => row[..width].list()).map(area => area.list())
+  expect rows[1..].map(row => row[..width].list()) == areas.map(area => area[0][..width].list())
+  for index, area in areas {
+    [leader, lead, _, total] = rows[index + 1][width..] else panic("four cells follow the area's")
+    figures = area.filter_map(row => some((copy row[width], try row[width + 1].to_int())))
+    if figures == [] {
+      expect [leader, lead, total] == ["", "", ""]
+      continue
+    }
+
+    expect total == "{figures.sum(((_, votes)) => votes)}"
+    ahead = figures.filter_map(((name, votes)) => {
+      gap = votes - (figures.filter(other => other.0 != name).map(other => other.1).max() else 0)
+      if gap > 0 { some("{name} by {gap}") } else { none }
+    })
+
+    expect "{leader} by {lead}" == (ahead.first() else " by 0")
+  }
+}
+
+test "whatever is decided, the leaders' tables agree with the others" (length: Length) {
+  set_time_limit(120s)
+  audit = edited(files_of(night_of(length))).audit
+  expect_drawn_from(charts.county_leaders(audit), charts.counties(audit))
+  expect_drawn_from(charts.precinct_leaders(audit), charts.precincts(audit))
+}

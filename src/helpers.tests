@@ -33,6 +33,8 @@ pub fn tables_of(audit: Audit) -> List<Text> {
     reports.snapshots(audit),
     reports.corrections(audit),
     Checks(audit, []).to_csv(),
+    charts.county_leaders(audit),
+    charts.precinct_leaders(audit),
   ]
 }
 

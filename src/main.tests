@@ -57,7 +57,10 @@ test "a generated night ends as the model says, however its files arrive" (lengt
     }
 
     expect run_command("--desk other") == outcome
-    for name in ["counties", "precincts", "methods", "snapshots", "corrections", "checks"] {
+    for name in [
+      "counties", "precincts", "methods", "county-leaders", "precinct-leaders", "snapshots",
+      "corrections", "checks",
+    ] {
       expect read_file("other/published/{name}.csv") == read_file("desk/published/{name}.csv")
     }
   })

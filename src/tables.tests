@@ -16,15 +16,30 @@ fn time_cell(minute: Int) -> Text { "2020-11-03T21:{minute.zero_pad(2)}:00Z" }
 
 fn race_cells(model: Model) -> Text { "{model.race.contest},{model.race.county}" }
 
+fn share_cell(votes: Int, total: Int) -> Text {
+  if total == 0 { return "" }
+  share = (votes * 20_000 + total) / (total * 2)
+  "{share / 100}.{(share % 100).zero_pad(2)}"
+}
+
 fn area_rows(model: Model, area: Str, figures: Figures) -> List<Text> {
   total = amounts(figures).sum()
   [0, 1, 2].filter(index => model.names.has(candidates[index])).map(index => {
     start = "{race_cells(model)},{area},{candidates[index]}"
     votes = figures[index] else return "{start},,"
-    if total == 0 { return "{start},0," }
-    share = (votes * 20_000 + total) / (total * 2)
-    "{start},{votes},{share / 100}.{(share % 100).zero_pad(2)}"
+    "{start},{votes},{share_cell(votes, total)}"
   })
+}
+
+fn leader_rows(model: Model, area: Str, figures: Figures) -> List<Text> {
+  if area_rows(model, area, figures) == [] { return [] }
+  start = "{race_cells(model)},{area}"
+  if figures == nothing { return ["{start},,,,"] }
+  votes = amounts(figures)
+  ranked = [0, 1, 2].sorted_by(index => -votes[index])
+  lead = votes[ranked[0]] - votes[ranked[1]]
+  leader = if lead == 0 { "" } else { candidates[ranked[0]] }
+  ["{start},{leader},{lead},{share_cell(lead, votes.sum())},{votes.sum()}"]
 }
 
 fn named_spots(model: Model) -> List<Spot> {
@@ -52,15 +67,15 @@ pub fn method_rows(model: Model) -> List<Text> {
   })
 }
 
-fn precinct_rows(model: Model) -> List<Text> {
+fn precinct_rows(model: Model, rows_of: fn(Model, Str, Figures) -> List<Text>) -> List<Text> {
   wards.filter(ward => model.names.has(ward)).flat_map(ward => {
     within = named_spots(model).filter(spot => spot.ward == ward)
     figures = added_up(within.map(spot => model.shown(spot)))
-    area_rows(model, "{ward},{status(model, within)}", figures)
+    rows_of(model, "{ward},{status(model, within)}", figures)
   })
 }
 
-fn county_rows(model: Model) -> List<Text> {
+fn county_rows(model: Model, rows_of: fn(Model, Str, Figures) -> List<Text>) -> List<Text> {
   named = wards.count(ward => model.names.has(ward))
   reporting =
     wards.count(ward => spots.any(spot => spot.ward == ward and model.shown(spot) != nothing))
@@ -72,7 +87,7 @@ fn county_rows(model: Model) -> List<Text> {
     "unchecked"
   }
 
-  area_rows(model, "{named},{reporting},{stated}", model.sums())
+  rows_of(model, "{named},{reporting},{stated}", model.sums())
 }
 
 fn problem(event: Event) -> Text {
@@ -207,8 +222,14 @@ fn compare(night: [Section], written: [Text], modeled: [Text]) {
 
 fn compare_maps(night: [Section], audit: Audit, models: [Model]) {
   compare(night, body(charts.methods(audit)), models.flat_map(method_rows))
-  compare(night, body(charts.precincts(audit)), models.flat_map(precinct_rows))
-  compare(night, body(charts.counties(audit)), models.flat_map(county_rows))
+  for (text, modeled) in [
+    (charts.precincts(audit), models.flat_map(model => precinct_rows(model, area_rows))),
+    (charts.counties(audit), models.flat_map(model => county_rows(model, area_rows))),
+    (charts.precinct_leaders(audit), models.flat_map(model => precinct_rows(model, leader_rows))),
+    (charts.county_leaders(audit), models.flat_map(model => county_rows(model, leader_rows))),
+  ] {
+    compare(night, body(text), modeled)
+  }
 }
 
 fn compare_verdicts(night: [Section], audit: Audit, models: [Model]) {

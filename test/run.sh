@@ -25,6 +25,12 @@ Mayor,Alder,Hillside,reported,Ben,390,62.10
 Mayor,Alder,Old Mill,not reported,Ada,,
 Mayor,Alder,Old Mill,not reported,Ben,,
 END
+diff - night/published/precinct-leaders.csv <<END
+contest,county,precinct,status,leader,lead,lead_percent,total
+Mayor,Alder,Harbor,held,Ada,280,51.85,540
+Mayor,Alder,Hillside,reported,Ben,152,24.20,628
+Mayor,Alder,Old Mill,not reported,,,,
+END
 
 # The same files, one run at a time and newest first, end in the same tables.
 expect_exit 1 --desk backward "$examples/2140.xml"

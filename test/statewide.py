@@ -1,6 +1,7 @@
 #!/usr/bin/env python3
-"""Runs the built program on a state of 9,000 precincts, and checks every county's totals."""
+"""Runs the built program on a state of 9,000 precincts, and checks its totals and leaders."""
 import csv
+import itertools
 import os
 import random
 import subprocess
@@ -44,6 +45,25 @@ for minute in range(SNAPSHOTS):
 subprocess.run([os.environ["PROGRAM"], "--desk", "desk", *reversed(files)], check=True)
 
 
+def read_rows(table):
+    with open(f"desk/published/{table}.csv") as file:
+        return list(csv.reader(file))[1:]
+
+
+def check_leaders(table, source):
+    expected = []
+    for area, rows in itertools.groupby(read_rows(source), lambda row: row[:-3]):
+        ranked = sorted(((int(row[-2]), row[-3]) for row in rows if row[-2]), reverse=True)
+        if not ranked:
+            expected.append(area + [""] * 4)
+            continue
+        lead, total = ranked[0][0] - ranked[1][0], sum(votes for votes, _ in ranked)
+        whole, hundredths = divmod((lead * 20_000 + total) // (total * 2), 100)
+        leader = ranked[0][1] if lead else ""
+        expected.append(area + [leader, str(lead), f"{whole}.{hundredths:02}", str(total)])
+    assert read_rows(table) == expected, table
+
+
 def check_tables(totals):
     expected = {
         (county, name): n for county, total in totals.items() for name, n in zip(CANDIDATES, total)
@@ -55,6 +75,8 @@ def check_tables(totals):
                 assert row["votes"] != "0", row
                 sums[row["county"], row["candidate"]] += int(row["votes"] or 0)
         assert sums == expected, table
+    check_leaders("county-leaders", "counties")
+    check_leaders("precinct-leaders", "precincts")
 
 
 check_tables(totals)
