@@ -3,7 +3,7 @@
 import csv
 import ./audit { Audit }
 import ./canvass { Agreement, Canvass }
-import ./lead { Lead }
+import ./lead { Lead, is_ahead }
 import ./ledger { Place }
 import ./sheet
 import ./snapshot { Race }
@@ -70,6 +70,10 @@ spec fn is_for(row: Row, race: Race) -> Bool {
   row.size >= 2 and row[0] == race.contest and row[1] == race.county
 }
 
+spec fn starts_with(row: Row, area: Row) -> Bool {
+  row.size >= area.size and every cell in 0..area.size { row[cell] == area[cell] }
+}
+
 fn county_rows(race: Race, canvass: Canvass) -> List<Row> {
   // Each row has the ledger's figure, and each candidate has one row. So it is in the other two.
   claim every row in result {
@@ -81,6 +85,7 @@ fn county_rows(race: Race, canvass: Canvass) -> List<Row> {
   }
 
   claim result.size == canvass.roster.candidates.size
+  claim every row in result { starts_with(row, county_cells(race, canvass)) }
 
   area = county_cells(race, canvass)
   area_rows(area, sorted(canvass.roster.candidates), canvass.books.ledger.county_total())
@@ -109,6 +114,7 @@ fn precinct_rows(race: Race, canvass: Canvass) -> List<Row> {
 
   claim every precinct in roster.precincts { has_precinct(result, precinct, roster.candidates) }
   claim result.size == roster.precincts.size * roster.candidates.size
+  claim every row in result { starts_with(row, precinct_cells(race, canvass, row[2])) }
 
   candidates = sorted(canvass.roster.candidates)
   names = sorted(canvass.roster.precincts)
@@ -226,16 +232,46 @@ fn area_rows(area: Row, candidates: [Text], votes: Votes) -> List<Row> {
   })
 }
 
-// A race with no candidates has no rows in the county's table or the precincts', so it has none
-// here.
+// The row has the area's cells and four more, which are blank unless some candidate has a figure.
+spec fn shows_lead(row: Row, area: Row, candidates: Set<Text>, votes: Votes, lead: Lead) -> Bool {
+  at = area.size
+  starts_with(row, area)
+    and row.size == at + 4
+    and if any name in candidates { votes.figures.has(name) } {
+      row[at] == (lead.leader else "")
+        and row[at + 1] == "{lead.margin}"
+        and row[at + 3] == "{lead.total}"
+    } else {
+      every cell in at..at + 4 { row[cell] == "" }
+    }
+}
+
+// A race with no candidates has no rows in the county or precinct table, so it has none here.
 fn county_leader_rows(race: Race, canvass: Canvass) -> List<Row> {
-  candidates = sorted(canvass.roster.candidates)
+  spec roster = canvass.roster
+  claim result.size == if roster.candidates.is_empty() { 0 } else { 1 }
+  claim every row in result {
+    total = canvass.books.ledger.county_total()
+    lead = Lead.among(roster.candidates, total)
+    shows_lead(row, county_cells(race, canvass), roster.candidates, total, lead)
+  }
+
+  candidates = canvass.roster.candidates
   if candidates.is_empty() { return [] }
   [leader_row(county_cells(race, canvass), candidates, canvass.books.ledger.county_total())]
 }
 
 fn precinct_leader_rows(race: Race, canvass: Canvass) -> List<Row> {
-  candidates = sorted(canvass.roster.candidates)
+  spec roster = canvass.roster
+  claim result.size == if roster.candidates.is_empty() { 0 } else { roster.precincts.size }
+  claim every at, row in result {
+    precinct = sorted(roster.precincts)[at]
+    total = canvass.books.ledger.precinct_total(precinct)
+    lead = Lead.among(roster.candidates, total)
+    shows_lead(row, precinct_cells(race, canvass, precinct), roster.candidates, total, lead)
+  }
+
+  candidates = canvass.roster.candidates
   if candidates.is_empty() { return [] }
   sorted(canvass.roster.precincts).map(precinct => {
     area = precinct_cells(race, canvass, precinct)
@@ -243,7 +279,12 @@ fn precinct_leader_rows(race: Race, canvass: Canvass) -> List<Row> {
   })
 }
 
-fn leader_row(area: Row, candidates: [Text], votes: Votes) -> Row {
+fn leader_row(area: Row, candidates: Set<Text>, votes: Votes) -> Row {
+  claim shows_lead(result, area, candidates, votes, Lead.among(candidates, votes))
+
+  // A map is never colored for someone who's behind, level, or without a vote.
+  claim result[area.size] == "" or is_ahead(result[area.size], candidates, votes)
+
   if candidates.all(candidate => votes.figure(candidate) is none) { return area + ["", "", "", ""] }
   Lead { leader, margin, total } = Lead.among(candidates, votes)
   area + [leader else "", "{margin}", percent_cell(margin, total), "{total}"]

@@ -6,7 +6,7 @@ fn lead_of(figures: [Int?]) -> Lead {
     if figure is some(number) { votes.figures[names[at]] = number }
   }
 
-  Lead.among(names[..figures.size], votes)
+  Lead.among(Set.of(names[..figures.size]), votes)
 }
 
 test "the lead is over the runner-up, wherever they are in the list" {
