@@ -102,3 +102,100 @@ lose an editor's work.
   link stops the run with a reason. A named pipe with no writer is waited for.
 - 8,000 batches at one place (4 s), 9,000 decisions in one county (1 s), 2,000 small files (9 s), and
   one file of 100 MB (62 s).
+
+## 2027-01-07, a second review, of dea8bbd
+
+The code is as it was in the first review, so bugs 1 to 4 are still there. Here are four more, worst
+first, all seen in the built program. The inputs are written as above.
+
+### 5. Accepting a figure silently rejects a correction that the editor never saw
+1. Run a full file of 21:00 with Harbor's count 60/40, and one of 21:10 with 55/40.
+2. Fill in `accept` on the one line, "the count fell". That figure is already published.
+3. The county sends 21:10 again, now with 55/140, and then a full file of 21:20 with 55/140.
+
+- **Right:** the second 21:10 puts a conflict on the list, and 21:20 publishes 55/140, so that Ben leads
+  by 85. That's what happens with `dismiss`, or with no decision. README.md says that on a published
+  figure `accept` "just dismisses". By rule 14 a decision never hides different figures that come later,
+  and by NOTES.md accepting doesn't cover a conflict with a version that the editor hadn't seen.
+- **Seen:** the map keeps 55/40, with Ada leading by 15, for as long as the county repeats 55/140. The
+  log has each sending as rejected by that editor. The list to check is empty, and the exit code is 0.
+  If the accepted count had been held, the map is the same, even when the totals of 21:20 are 55/140.
+
+### 6. A precinct that reports in batches stays blank after the county puts it back
+| Time | Kind | What it has |
+|-|-|-|
+| 21:00 | full | Hill's count 100/90, Harbor's batches M1 10/40 and M2 20/20, totals 130/150 |
+| 21:10 | full | Hill's count 100/90, totals 130/150, so Harbor's withdrawal is held |
+| 21:20 | full | The same as 21:00, without the totals |
+
+- **Right:** Harbor has 30/60 again, and Ben leads the county by 20. The newest file withdraws nothing,
+  and README.md says that a full file's batches are all there is. Harbor does come back if it reports a
+  count of 30/60 in their place, and so does M2 if 21:10 left out only that. NOTES.md blanks a place while
+  its count's withdrawal is held, but Harbor never sent a count.
+- **Seen:** Harbor is `held` and blank, and Ada leads by 10. The list says of 21:20 that "a full snapshot
+  no longer has this count (the county's totals disagree)", though it has every vote and no totals. The
+  exit code is 1. It stays so through a later full file with a new batch, and when the totals of 21:20
+  run ahead, at 135/150. Totals that agree exactly end it, and so does accepting the withdrawal.
+
+### 7. Dismissing a line puts a rejected typo back on the map
+| Time | Kind | What it has |
+|-|-|-|
+| 21:00 | full | Harbor's batches M1 10/40 and M2 20/20, totals 30/60 |
+| 21:10 | full | M1 10/40, totals 30/60, so M2's withdrawal is held |
+| 21:20 | partial | M2 200/20, totals 10/40 |
+
+Reject the line for 200/20. The map now has 10/40, the totals agree, and the one line left says "newer
+totals agree with what was held", with a blank `sent`. Dismiss that line.
+
+- **Right:** the line leaves the list, and the map stays at 10/40. README.md says that `dismiss` changes
+  no figure, and rule 13 keeps a rejected batch off the map.
+- **Seen:** the map has 210/60, and the leader goes from Ben by 30 to Ada by 150. decisions.csv says that
+  the editor dismissed `Ada 200 / Ben 20`, and that the rejection no longer stands. Only the totals are
+  on the list, and the exit code is 1. `accept` on that line gives the same map.
+
+### 8. Every run takes minutes once thousands of one place's batches are held
+One precinct, such as a central count of mail, has 10,000 batches of random figures for three candidates.
+Send a full file with them all, and then 19 with only the first half. Each has the totals of all 10,000.
+
+- **Right:** a few seconds. With every batch in all twenty files, a run with no new file takes 3 s.
+- **Seen:** that run takes 160 s. If only the fourth file is short, with a tenth of the batches, it still
+  takes 29 s, though the next file put them all back and nothing is open. Such a short file and its
+  mending cost about 1 s with 4,000 batches and half left out, so this needs a very large place.
+
+### Bug 3 also happens to a count
+Send full files for Harbor: 60/40 at 21:00 and 6/40 at 21:10, both with totals 60/40, and then 6/40 at
+21:20 with a batch M1 1/1 and totals 6/40. Reject the one line, and then the release that takes its
+place. The map keeps 6/40 where it should have 60/40, the line stays, and the exit code is 0.
+
+### For the owner to decide
+Each of these was tried, and could fairly have been meant.
+- **Should a count that's smaller than its own batches be flagged?** Send a count of 60/40, and then a
+  full file with that count and a new batch of 100/300. The count is taken to include the batch, which it
+  can't. The 400 votes are in no table, log or list, and without totals the exit code is 0.
+- **Should a batch that moves to another precinct be flagged?** M1 100/300 for Harbor, and then the same
+  for Hill in a partial file, gives the county 200/600. Without totals there's nothing to check.
+- **Should a second `--decide` be refused?** With `--decide a.csv --decide b.csv`, only b.csv is read,
+  and nothing says so. A second `--desk` also replaces the first.
+- **Should totals that catch up release a batch?** M1 and then M2 are both 10/5, and the totals still say
+  10/5, so M2 is held, for review. Later totals of 20/10 fit it exactly, but are only reported as differing.
+- **Should a run that's waiting for its input hold up the desk?** While one reads a stalled pipe as
+  /dev/stdin, other runs wait without a word. Piping one run into another on the same desk hung in three
+  tries of six.
+
+### What else was tried, and held
+- 3,000 generated nights of a truthful county with one faulty file: a typo, a swap, a conflict, an
+  omission or a wipe. Each was run with no editor, and with one who rejects, discards or dismisses. The
+  map ended on the true figures, apart from three nights of bug 6.
+- 5,000 noisy nights, decided a line at a time as the files arrived. Repeating a decision changed nothing,
+  and undoing it, from its own row or from decisions.csv, put the tables back. `agree` was only shown
+  with the stated totals. Three nights went amiss, which led to bug 7 and the count in bug 3. On 40,
+  passing all the earlier rows again was refused for rows that disagree. The three that were read had an
+  `accept` and a later `discard` of its time, as NOTES.md says.
+- 150 runs killed at a random moment. `published/` was always all old or all new, and the next run
+  finished the job.
+- A desk that's copied, or reached through a link. A snapshot in `received/` or a decisions.json that's
+  cut short stops the run with a reason. File names that aren't UTF-8, have a line break or are too long,
+  and a link to itself. Decisions in UTF-16 or with bare CRs are refused with a reason.
+- Decisions on times with microseconds last from run to run. Names that differ by a doubled, no-break or
+  zero-width space stay apart, and can be decided.
+- 135 candidates in 3,000 precincts, with every count falling (5 s), and 2,000 decisions at one place (2 s).
