@@ -1,9 +1,7 @@
 # Notes
 
 ## Open questions
-- **Should an area with no candidates yet have a row in the leaders' tables?** Here it doesn't. While no
-  file names a candidate for a contest in a county, the county and precinct tables have no rows for it,
-  and the leaders' tables have exactly their areas. A placeholder of zeros is enough to give it rows.
+None.
 
 ## Rules that must always hold
 1. Published totals equal the sum of the accepted precinct counts.
@@ -138,6 +136,8 @@
 - Dismissed totals stay dismissed until totals are stated that agree, or that differ by other amounts.
   The amounts are those of the named time, as it's now judged. Each time's totals are a thing of their
   own, so only the same row repeats or undoes a dismissal of them.
+- While no file names a candidate for a contest in a county, it has no rows in the county, precinct or
+  leaders' tables. A placeholder of zeros is enough to give it rows.
 - In the leaders' tables, an area with no accepted figures has four blanks, by rule 2. One that has
   reported only zeros has no leader, even if it has one candidate. Its `lead` and `total` are 0, and its
   `lead_percent` is blank, like its other percentages.
