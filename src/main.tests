@@ -574,3 +574,58 @@ test "a rejected typo is no part of the lead" with scenarios {
     expect row == "1,1,unchecked,Ben,30,20.00,150"
   })
 }
+
+// A file of decisions with these lines of the list, each of which has its decision at the end.
+fn list_of(lines: [Text]) -> Text {
+  "{list_headings}\n{lines.map(line => "{line},night desk,\n").join("")}"
+}
+
+// The cells that start a line for review, about a precinct's mail count.
+fn to_review(minute: Int, name: Str = "Harbor") -> Text {
+  "review,{at(minute)},Mayor,Alder,{name},mail,,correction"
+}
+
+test "a time that's sent again after an accept is a conflict, and the next file is published"
+    with scenarios {
+  accept = list_of(["{to_review(10)},the count fell,Ada 60 / Ben 40,Ada 55 / Ben 40,accept"])
+  scenarios.run(main, autostart: false, () => {
+    expect_run(
+      "--decide list.csv 2100.xml 2110.xml",
+      [
+        ("2100.xml", full(0, harbor(60, 40))),
+        ("2110.xml", full(10, harbor(55, 40))),
+        ("list.csv", accept),
+      ],
+      0,
+      [
+        "21:10:00Z: 1 new count, 1 correction, 0 contradictions, 0 repeats.",
+        all_clear,
+        "Decisions: 1.",
+      ],
+      "55/40",
+    )
+    expect_run(
+      "--decide list.csv 2110-again.xml",
+      [("2110-again.xml", full(10, harbor(55, 140)))],
+      1,
+      [
+        "21:10:00Z: 1 new count, 0 corrections, 2 contradictions, 0 repeats.",
+        "To check: 1 open, 0 to review.",
+        "Decisions: 1.",
+      ],
+      "/",
+    )
+    expect published("checks")[0].ends_with(",Ada 55 / Ben 140,,,")
+    expect_run(
+      "2120.xml",
+      [("2120.xml", full(20, harbor(55, 140)))],
+      0,
+      [
+        "21:20:00Z: 1 new count, 1 correction, 2 contradictions, 0 repeats.",
+        "To check: 0 open, 1 to review.",
+        "Decisions: 1.",
+      ],
+      "55/140",
+    )
+  })
+}
