@@ -3,9 +3,10 @@ import csv
 import sim
 import ./charts
 import ./deciding { Run, headings, record_of, run_with }
-import ./helpers { at, audit_of, checks_of, count, partial, stated, tables_of }
+import ./helpers { at, audit_of, checks_of, count, log_of, partial, stated, tables_of }
 import ./nights { KnownRace, Report, Section, Spot, files_of, night_until, totals_for }
 import ./reports
+import ./sheet
 
 type Length = Int where 2 <= it <= 8
 
@@ -125,6 +126,53 @@ test "no decision hides different figures that come later" (length: Length) {
   checks = checks_of(run_with(files + later.list(), last.decisions).audit)
   expect checks.any(row => row.contains(",21:21,north,mail,"))
   expect checks.any(row => row.starts_with("open,21:22,,"))
+}
+
+// A file with new figures for the count or batch that a line names, and with that line's time.
+fn other_version(name: Str) -> Text {
+  cells = name.split(',').list()
+  minute = cells[0][14..16].to_int() else panic("that's the minute")
+  (spot, id) = (Spot { ward: cells[3], method: cells[4] }, cells[5])
+  files_of([Section { minute, race, reports: [Report { spot, id, figures: [typo, 5, none] }] }])[0]
+}
+
+test "no decision rejects a version that arrives after it" (length: Length) {
+  set_time_limit(120s)
+  files = files_of(night_of(length))
+  last = edited(files)
+  for row in csv.rows(reports.decisions(last.audit), ',').filter(row => row[11] == "yes") {
+    if row[3] == "" { continue }
+    name = row[..7].join(",")
+    again: List<Text> = if row[6] == "" { [] } else { ["{row[7]},Jo,{name}"] }
+    log = log_of(send(files + [other_version(name)], last, again).audit)
+    expect not log.any(line => line.contains("rejected by") and line.contains("Ada {typo}"))
+  }
+}
+
+test "a version that arrives after an accept is judged as it is after a dismissal" (
+  length: Length,
+) {
+  set_time_limit(120s)
+  night = night_of(length)
+  for last in night {
+    files = files_of(nights.up_to(night, last.minute))
+    plain = run_with(files, [])
+    for row in csv.rows(reports.Checks(plain.audit, []).to_csv(), ',')[1..] {
+      spot = Spot { ward: row[4], method: row[5] }
+      sent = nights.versions(night, race, last.minute, spot, row[6])
+      if row[1] != sheet.time_cell(at(last.minute)) or sent.map(nights.describe) != [row[10]] {
+        continue
+      }
+
+      name = "{row[1..7].join(",")},{row[10]}"
+      accepted = send(files, plain, ["accept,Jo,{name}"])
+      if accepted.refusal is not none { continue }
+      all = files + [other_version(name)]
+      dismissed = send(files, plain, ["dismiss,Jo,{name}"])
+      expect tables_of(run_with(all, accepted.decisions).audit)
+        == tables_of(run_with(all, dismissed.decisions).audit)
+    }
+  }
 }
 
 test "whatever is decided, a place shows a count that was sent for it" (length: Length) {
