@@ -24,6 +24,7 @@ None.
 15. Undoing every decision gives the tables that we'd have had without any, apart from decisions.csv.
 16. The leaders' tables never disagree with the tables that they're drawn from.
 17. A candidate is only named as the leader with more votes there than every other.
+18. An `accept` never rejects a version that arrived after it.
 
 ## Other rules
 - A file is taken whole or refused whole. It's refused for an unknown element, stray text, a missing
@@ -115,6 +116,9 @@ None.
   still covers them, but accepting and dismissing don't.
 - The versions that an `accept` rejects are covered before and after, like any rejected figures. If
   one version is rejected and another is left, that one is judged as usual, with that time's batches.
+- While a version that arrived after an `accept` is undecided, the accept only dismisses at that time. It
+  still accepts later repeats of its figures. An accept of such a repeat stands beside it, if it rejects a
+  version that the first one doesn't.
 - Rejecting a count or a batch doesn't end an older, different hold on it. If 60 is accepted, 50 is held
   and 700 is then rejected, the place is still held and 50 is back on the list.
 - A new batch in the same file as a repeated count is "in between", since a count includes the batches of

@@ -1,4 +1,6 @@
 // An editor accepts what was held.
+import json
+import ./decision { Decision }
 import ./deciding { decided, on_batch, on_count, on_race, refusal_of, run_with, runs }
 import ./helpers {
   audit_of, batch, checks_of, count, full, log_of, pair, partial, stated, summary_of, tables_of,
@@ -66,6 +68,39 @@ test "accepting doesn't settle a later conflict, or different figures" {
   later = each(count("P1", 50, 85) + count("P1", 55, 85), count("P1", 40, 85) + stated(50, 85))
   audit = decided([good, partial(10, fall), partial(20, later)], on_count("accept", 10))
   expect total_of(audit).is_empty() and checks_of(audit)[0].starts_with("open,21:20,P1")
+}
+
+test "a version that arrives after an accept is listed alone, to be accepted or rejected" {
+  row = on_count("accept", 10, "Ada 50 / Ben 85")
+  night: List<Text> = [good, partial(10, fall + each("", count("P1", 40, 85)))]
+  earlier = runs(night, [row + on_race("dismiss", 10)]).decisions
+  all = night + [partial(10, count("P1", 50, 185))]
+  waiting = runs(all, [row], earlier)
+  expect waiting.decisions == earlier and total_of(waiting.audit).is_empty()
+  expect checks_of(waiting.audit).filter(line => line.contains("P1")) == [
+    "open,21:10,P1,mail,,contradiction,different figures were sent with the same time,"
+      + "Ada 60 / Ben 85,Ada 50 / Ben 185",
+  ]
+
+  (action, total) = each(("accept", pair(50, 185)), ("reject", pair(50, 85)))
+  audit = runs(all, [on_count(action, 10, "Ada 50 / Ben 185")], earlier).audit
+  expect total_of(audit) == total and not checks_of(audit).any(line => line.contains("P1"))
+}
+
+test "an accept still rejects its other versions once a late file changes what it repeats" {
+  other = count("P1", 40, 85)
+  night: List<Text> = [good, partial(10, fall), partial(20, fall + other)]
+  rows = [on_count("accept", 10), on_count("accept", 20, "Ada 50 / Ben 85")]
+  late = each(partial(10, other), partial(-5, count("P1", 1, 1)).replace("Ada", "ADA"))
+  audit = run_with(night + [late], runs(night, rows).decisions).audit
+  expect total_of(audit).total() == 135
+}
+
+test "an accept from a desk that didn't keep its other versions rejects them all" {
+  night: List<Text> = [good, partial(10, fall + count("P1", 40, 85))]
+  earlier = runs(night, [on_count("accept", 10, "Ada 50 / Ben 85")]).decisions
+  saved = json.encode(earlier).cut_text(",\"rivals\"").0 + "}]"
+  expect total_of(run_with(night, json.decode_saved<List<Decision>>(saved)).audit) == pair(50, 85)
 }
 
 test "on a published figure it just dismisses" {

@@ -470,13 +470,13 @@ pub fn Account.verdict_if_accepted(self, change: Change, update: Update) -> Verd
 
   is_in_earlier_count = @covered.has(id) and not (update.is_full and update.counts.is_empty())
   if is_in_earlier_count { return none }
+  if update.batches.get(id) is some(versions) and versions.size > 1 { return none }
 
   // The count that comes with it has its votes.
   if not update.counts.is_empty() {
     return if change.verdict is :contradiction { :unchanged } else { none }
   }
 
-  if change.issue == :conflict { return none }
   if change.verdict is :contradiction { :correction } else { change.verdict }
 }
 

@@ -27,6 +27,15 @@ pub data Decision {
   is_ended: Bool = false,    // for good, as by a later decision from the same row
   // it added nothing when it was taken, so it's only published if it stands
   is_repeat: Bool = false,
+  // for an accept, the other versions of its time that were on the desk. Older desks didn't say.
+  rivals: List<Votes>? = none,
+}
+
+// Whether it's an accept that rejects this other version of its time.
+pub fn Decision.was_chosen_over(self, version: Votes) -> Bool {
+  @action is :accept
+    and version != @subject.sent
+    and if @rivals is some(known) { known.has(version) } else { true }
 }
 
 // It stands unless its snapshot is taken back, or another is on the same thing.

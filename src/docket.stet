@@ -25,6 +25,9 @@ pub fn Docket.new(take archive: Archive, audit: Audit, take decisions: List<Deci
     edit subject = each.subject
     spellings.adopt_names(edit subject.race, edit subject.item)
     subject.sent = spellings.adopt_candidates(subject.sent)
+    if edit each.rivals is some(rivals) {
+      for edit rival in rivals { rival = spellings.adopt_candidates(rival) }
+    }
   }
 
   Docket { archive, spellings, decisions: respelled }

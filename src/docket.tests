@@ -145,7 +145,9 @@ test "no decision rejects a version that arrives after it" (length: Length) {
     name = row[..7].join(",")
     again: List<Text> = if row[6] == "" { [] } else { ["{row[7]},Jo,{name}"] }
     log = log_of(send(files + [other_version(name)], last, again).audit)
-    expect not log.any(line => line.contains("rejected by") and line.contains("Ada {typo}"))
+    expect not log.any(
+      line => line.contains("rejected by") and line.ends_with(",Ada {typo} / Ben 5")
+    )
   }
 }
 

@@ -33,6 +33,7 @@ pub fn hear(
     subject =
       subject_of(row, night, releases, by_name.get((row.time, row.item)) else []) else continue
     files = if row.action is :discard { night.delivery_at(row.time)?.files } else { none }
+    rivals = versions_at(row, night).filter(version => version != subject.sent)
     heard.push(Decision {
       number: last_number + row.row,
       action: row.action,
@@ -41,6 +42,7 @@ pub fn hear(
       note: row.note,
       decided_at: now,
       files: files else Set(),
+      rivals: if row.action is :accept { rivals } else { none },
     })
   }
 
@@ -118,14 +120,14 @@ fn names(row: Request, subject: Subject) -> Bool {
   row.time == subject.time and row.item == subject.item and row.fits(subject.sent)
 }
 
-fn sent_as_named(row: Request, night: Timeline) -> List<Subject> {
-  versions = if row.item is some(item) {
-    (night.sendings(item, time => time != row.time).first() else return []).versions
-  } else {
-    (night.delivery_at(row.time) else return []).news.totals
-  }
+// All that the row's time has for its count, batch or totals.
+fn versions_at(row: Request, night: Timeline) -> List<Votes> {
+  item = row.item else return (night.delivery_at(row.time) else return []).news.totals
+  (night.sendings(item, time => time != row.time).first() else return []).versions
+}
 
-  versions
+fn sent_as_named(row: Request, night: Timeline) -> List<Subject> {
+  versions_at(row, night)
     .filter(sent => row.fits(sent))
     .map(sent => Subject { time: row.time, race: row.race, item: row.item, sent })
 }

@@ -10,7 +10,8 @@ import ./totals { Mismatch }
 import ./votes { Votes }
 
 pub fn judge(night: Timeline, decided: Standing) -> Canvass {
-  var canvass = replay(night, decided, orders_of(decided, _ => false))
+  var by_time = orders_of(decided, _ => false)
+  var canvass = replay(night, decided, by_time)
 
   // Accepting a published figure only dismisses. So it takes that trial to tell which of them also
   // accept the sendings before the one that they name.
@@ -19,13 +20,15 @@ pub fn judge(night: Timeline, decided: Standing) -> Canvass {
   }) {
     accepted = lines_where(canvass, line => line.issue is some(:accepted(_)))
     released = lines_where(canvass, line => line.held_at is not none)
-    canvass = replay(night, decided, orders_of(decided, named => {
+    by_time = orders_of(decided, named => {
       line = (named.time, named.item)
       if named.held_at is none { accepted.has(line) } else { not released.has(line) }
-    }))
+    })
+
+    canvass = replay(night, decided, by_time)
   }
 
-  canvass.dismissed = dismissals_of(canvass, night, decided)
+  canvass.dismissed = dismissals_of(canvass, night, decided, by_time)
   canvass
 }
 
@@ -94,7 +97,12 @@ fn accept(edit by_time: Map<Moment, Orders>, taken: Decision, sendings: [Sending
   }
 }
 
-fn dismissals_of(canvass: Canvass, night: Timeline, decided: Standing) -> Dismissals {
+fn dismissals_of(
+  canvass: Canvass,
+  night: Timeline,
+  decided: Standing,
+  by_time: Map<Moment, Orders>,
+) -> Dismissals {
   var dismissed = Dismissals {}
   for reach in decided.reaches {
     if reach.decision.action is :reject { continue }
@@ -106,7 +114,15 @@ fn dismissals_of(canvass: Canvass, night: Timeline, decided: Standing) -> Dismis
 
     for sending in reach.sendings {
       for sent in sending.matching(subject.sent) {
-        dismissal = Dismissal { sent, is_only_if_published: reach.decision.action is :accept }
+        // An accept just dismisses while it's in conflict with a version that arrived after it.
+        is_in_conflict = sending.versions.any(other => {
+          other != sent
+            and not reach.rivals.any(((rival, _)) => rival.is_like(other))
+            and not (by_time.get(sending.time) is some(orders) and orders.rejects(item, other))
+        })
+
+        is_only_if_published = reach.decision.action is :accept and not is_in_conflict
+        dismissal = Dismissal { sent, is_only_if_published }
         dismissed.sendings.get_or_insert((sending.time, item), []).push(dismissal)
       }
     }

@@ -28,6 +28,13 @@ pub fn Reach.is_repeated_by(self, later: Reach) -> Bool {
   @decision.action == later.decision.action and @covers(later)
 }
 
+// Whether it rejects this version of that time, by accepting another.
+fn Reach.rejects_rival(self, time: Moment, version: Votes) -> Bool {
+  @rivals.any(((rival, sendings)) => {
+    sendings.any(sending => sending.time == time and sending.matching(rival).has(version))
+  })
+}
+
 // Only one version of a time can be accepted.
 pub fn Reach.is_on_same_thing(self, other: Reach) -> Bool {
   if @decision.action is :accept and other.decision.action is :accept {
@@ -54,9 +61,8 @@ pub fn reach_of(decision: Decision, night: Timeline, discarded: Set<Moment>) -> 
   ends_at_new_conflict = decision.action is not :reject
   repeats = timeline.repeats_of(subject.sent, subject.sent_at(), sendings, ends_at_new_conflict)
   var reach = Reach { decision, sendings: repeats }
-  if decision.action is :accept
-      and repeats.first_where(each => each.time == subject.time) is some(named) {
-    for rival in named.versions.filter(version => version != subject.sent) {
+  if repeats.first_where(each => each.time == subject.time) is some(named) {
+    for rival in named.versions.filter(version => decision.was_chosen_over(version)) {
       reach.rivals.push((rival, timeline.repeats_of(rival, subject.time, sendings, false)))
     }
   }
@@ -88,9 +94,15 @@ pub fn Standing.new(decisions: [Decision], night: Timeline) -> Standing {
   for each in live {
     reach = reach_of(each, night, discarded)
     edit others = by_item.get_or_insert(each.subject.item, [])
-    if reach.sendings.is_empty() or others.any(other => other.is_repeated_by(reach)) { continue }
-    others.retain(other => not other.is_on_same_thing(reach))
-    others.push(reach)
+    if reach.sendings.is_empty() { continue }
+    if not others.any(other => other.is_repeated_by(reach)) {
+      others.retain(other => not other.is_on_same_thing(reach))
+      others.push(reach)
+    } else if reach.rivals.any(((rival, _)) => {
+      not others.any(other => other.rejects_rival(each.subject.time, rival))
+    }) {
+      others.push(reach)  // It accepts the same figures, but over a version that came later.
+    }
   }
 
   Standing { discards, reaches: by_item.values().flatten() }
