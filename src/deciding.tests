@@ -55,7 +55,7 @@ pub fn record_of(audit: Audit) -> List<Text> {
   csv.rows(reports.decisions(audit), ',')[1..].map(row => "{row[7]} {row[0][11..16]} {row[11]}")
 }
 
-pub const headings = "decision,by,time,contest,county,precinct,method,batch,sent,note"
+pub const headings = "decision,by,time,contest,county,precinct,method,batch,sent,note,accepted"
 
 // The rest write a row about Mayor in Alder.
 pub fn on_count(action: Str, minute: Int, sent: Str = "", name: Str = "P1") -> Text {
@@ -69,3 +69,6 @@ pub fn on_batch(action: Str, minute: Int, id: Str, sent: Str = "") -> Text {
 pub fn on_race(action: Str, minute: Int, sent: Str = "") -> Text {
   "{action},Jo,{at(minute)},Mayor,Alder,,,,{sent}\n"
 }
+
+// Fills in `accepted` on such a row, as the list has it.
+pub fn as_listed(row: Text) -> Text { row.replace("\n", ",,Ada 1 / Ben 1\n") }

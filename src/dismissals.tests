@@ -1,6 +1,8 @@
 import ./audit { Audit }
-import ./deciding { decided, on_batch, on_count, on_race, refusal_of, run_with, runs }
-import ./helpers { audit_of, batch, checks_of, count, full, partial, stated, tables_of }
+import ./deciding { as_listed, decided, on_batch, on_count, on_race, refusal_of, run_with, runs }
+import ./helpers {
+  audit_of, batch, checks_of, count, full, pair, partial, stated, tables_of, total_of,
+}
 
 const held_fall: List<Text> = [
   partial(0, count("P1", 60, 85)),
@@ -45,6 +47,18 @@ test "the line for a release or a withdrawal can be named, though nothing was se
   night = [partial(0, batch("A", 3, 1) + batch("B", 2, 2)), full(5, batch("A", 3, 1)), full(9, "")]
   expect starts(decided(night, on_batch("dismiss", 5, "B"))) == ["review,21:09,P1"]
   expect starts(decided(night, on_count("dismiss", 9))) == ["review,21:05,P1"]
+}
+
+test "the line for a withdrawal's release doesn't name the rejected figures of its time" {
+  night = [
+    full(0, batch("A", 10, 40) + batch("B", 20, 20) + stated(30, 60)),
+    full(10, batch("A", 10, 40) + stated(30, 60)),
+    partial(20, batch("B", 200, 20) + stated(10, 40)),
+  ]
+
+  on_release = as_listed(on_batch(each("dismiss", "accept"), 20, "B"))
+  audit = runs(night, [on_batch("reject", 20, "B", "Ada 200 / Ben 20"), on_release]).audit
+  expect total_of(audit) == pair(10, 40) and checks_of(audit) == []
 }
 
 test "a row has to name one thing" {

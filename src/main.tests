@@ -629,3 +629,29 @@ test "a time that's sent again after an accept is a conflict, and the next file 
     )
   })
 }
+
+const left_out = "a full snapshot no longer has this count"
+
+test "a rejected withdrawal doesn't pass to the count that takes its place" with scenarios {
+  reject = list_of(["{to_review(10)},{left_out},Ada 60 / Ben 40,,reject"])
+  scenarios.run(main, autostart: false, () => {
+    expect_run(
+      "--decide list.csv 2100.xml 2110.xml",
+      [("2100.xml", full(0, harbor(60, 40))), ("2110.xml", full(10, "")), ("list.csv", reject)],
+      0,
+      [
+        "21:10:00Z: 1 new count, 0 corrections, 1 contradiction, 0 repeats.",
+        all_clear,
+        "Decisions: 1.",
+      ],
+      "60/40",
+    )
+    expect_run(
+      "--decide list.csv 2110-again.xml",
+      [("2110-again.xml", full(10, harbor(70, 95)))],
+      0,
+      ["21:10:00Z: 2 new counts, 0 corrections, 0 contradictions, 0 repeats.", all_clear],
+      "70/95",
+    )
+  })
+}
