@@ -3,7 +3,9 @@ import csv
 import sim
 import ./charts
 import ./deciding { Run, headings, record_of, run_with }
-import ./helpers { at, audit_of, checks_of, count, log_of, partial, stated, tables_of }
+import ./helpers {
+  at, audit_of, checks_of, count, log_of, partial, stated, tables_of, without_blanks,
+}
 import ./nights { KnownRace, Report, Section, Spot, files_of, night_until, totals_for }
 import ./reports
 import ./sheet
@@ -148,6 +150,36 @@ test "no decision rejects a version that arrives after it" (length: Length) {
     expect not log.any(
       line => line.contains("rejected by") and line.ends_with(",Ada {typo} / Ben 5")
     )
+  }
+}
+
+test "a line of the list only ever decides the figures that it shows" (length: Length) {
+  set_time_limit(120s)
+  files = files_of(night_of(length))
+  last = edited(files)
+  list = reports.Checks(last.audit, []).to_csv().lines().map(line => copy line)
+  for line in list[1..] {
+    cells = csv.rows(line, ',')[0]
+    if cells[4] == "" or cells[9] + cells[10] == "" { continue }
+    action = sim.one_of(["accept", "reject", "dismiss"])
+    all = files + sim.one_of([List<Text>(), [other_version(cells[1..7].join(","))]])
+    next = run_with(all, last.decisions, "{list[0]}\n{without_blanks(line)},{action},Jo,\n")
+    expect next.decisions[last.decisions.size..].all(
+      each => each.subject.sent.describe() == cells[10]
+    )
+  }
+}
+
+test "a row that was taken changes nothing once its time is sent again" (length: Length) {
+  set_time_limit(120s)
+  files = files_of(night_of(length))
+  plain = run_with(files, [])
+  for name in names_on_list(plain.audit).filter(name => not name.contains(",Alder,,")) {
+    row = "{sim.one_of(["accept", "reject", "dismiss", "discard"])},Jo,{name}"
+    first = send(files, plain, [row])
+    if first.refusal is not none { continue }
+    again = send(files + [other_version(name)], first, [row])
+    expect again.refusal == none and again.decisions == first.decisions
   }
 }
 
