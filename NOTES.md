@@ -108,6 +108,8 @@ None.
 - A row can name a withdrawal at any time that a full file leaves out, or zeros cancel, what was sent
   before. A placeholder or ignored zeros are nothing to name. A `discard` may name just a time, a
   contest and a county, and needs no `sent`.
+- Once a withdrawal has been accepted, rejected or dismissed, even if that's undone, figures with its time
+  can only be decided by giving `sent`. When it's gone, its row with another decision counts as a new row.
 - A line for a release stands for the sending that was held. So rejecting it rejects that sending, and
   dismissing a hold dismisses its release.
 - Figures are the same to a decision if they differ only by a 0, except where they conflict. A batch

@@ -41,6 +41,10 @@ pub fn Decision.was_chosen_over(self, version: Votes) -> Bool {
 // It stands unless its snapshot is taken back, or another is on the same thing.
 pub fn Decision.is_live(self) -> Bool { not @is_ended and @action is not :undo }
 
+pub fn Decision.is_on_withdrawal(self) -> Bool {
+  @action is :accept | :reject | :dismiss and @subject.sent.is_empty()
+}
+
 // Whether one row could have made both. A discard may have named no version.
 pub fn Decision.has_row_of(self, other: Decision) -> Bool {
   @subject.time == other.subject.time

@@ -2,7 +2,7 @@
 import csv
 import sim
 import ./charts
-import ./deciding { Run, headings, record_of, run_with }
+import ./deciding { Run, as_listed, headings, record_of, run_with }
 import ./helpers {
   at, audit_of, checks_of, count, log_of, partial, stated, tables_of, without_blanks,
 }
@@ -72,7 +72,7 @@ test "any line of the list leaves it when it's decided" (length: Length) {
   last = edited(files)
   for name in names_on_list(last.audit) {
     action = sim.one_of(["accept", "reject", "dismiss", "discard"])
-    next = send(files, last, ["{action},Jo,{name}"])
+    next = send(files, last, [as_listed("{action},Jo,{name}\n")])
     if next.refusal is some(reason) {
       expect reason.starts_with("row 2 can't {action}")
     } else {

@@ -10,12 +10,20 @@ import ./votes { Votes }
 
 // A new decision's number is its row's, counted on from `last_number`.
 pub fn hear(
-  rows: [Request],
+  requests: [Request],
   earlier: [Decision],
   night: Timeline,
   last_number: Int,
   now: Moment,
 ) -> List<Decision> {
+  by_name = earlier.group_by(each => (each.subject.time, each.subject.item))
+  var rows = requests.list()
+  for edit row in rows {
+    if by_name.get((row.time, row.item)) is some(own) and own.any(each => each.is_on_withdrawal()) {
+      row.keep_to_withdrawal()
+    }
+  }
+
   before = Standing(earlier, night)
   releases = if rows.all(row => not sent_as_named(row, night).is_empty()) {
     List<Subject>()
@@ -23,7 +31,6 @@ pub fn hear(
     releases_in(rows[0].race, night, before)
   }
 
-  by_name = earlier.group_by(each => (each.subject.time, each.subject.item))
   var heard = List<Decision>()
   for row in rows {
     if row.action is :accept | :reject and row.item is none {
@@ -85,7 +92,12 @@ fn late_change(taken: [Decision], night: Timeline, decided: Standing) -> Int? {
 
 // It's none for a row that no longer names one thing, but only repeats what it said before.
 fn subject_of(row: Request, night: Timeline, releases: [Subject], earlier: [Decision]) -> Subject? {
-  own = earlier.filter(each => names(row, each.subject))
+  // As a discard, a withdrawal's row may have named the figures that took its place.
+  own = earlier.filter(each => {
+    names(row, each.subject)
+      or (row.is_on_withdrawal and row.action is :undo and each.action is :discard)
+  })
+
   live = own.filter(each => each.is_live() and (each.action == row.action or row.action is :undo))
   if row.action is :undo and live is [only] { return only.subject }
   var found = sent_as_named(row, night)
@@ -94,7 +106,8 @@ fn subject_of(row: Request, night: Timeline, releases: [Subject], earlier: [Deci
 
   // The line for a release is gone once it's rejected or discarded, but can be decided again.
   if found.is_empty()
-      and own.last_where(each => each.subject.held_at is not none) is some(last)
+      and own.last_where(each => each.subject.held_at is not none and row.fits(each.subject.sent))
+        is some(last)
       and not reach_of(Decision { ..last, action: :reject }, night, Set()).sendings.is_empty() {
     return last.subject
   }
@@ -103,6 +116,12 @@ fn subject_of(row: Request, night: Timeline, releases: [Subject], earlier: [Deci
   names_race = row.item is none and row.sent.is_empty() and night.delivery_at(row.time) is not none
   if row.action is :discard and (names_race or not found.is_empty()) {
     return Subject { time: row.time, race: row.race, item: row.item, sent: Votes {} }
+  }
+
+  // The withdrawal is gone.
+  if row.is_on_withdrawal {
+    if row.action is :undo and live.last() is some(last) { return last.subject }
+    if own.any(each => each.action == row.action) { return none }
   }
 
   if live.size == 1 or (row.action is :undo and live.is_empty() and not own.is_empty()) {

@@ -20,9 +20,21 @@ pub data Request {
   sent: Text,
   by: Text,
   note: Text,
+  is_on_withdrawal: Bool = false,  // its blank `sent` means that nothing was
 }
 
-type Column = time | contest | county | precinct | method | batch | sent | decision | by | note
+type Column =
+  | time
+  | contest
+  | county
+  | precinct
+  | method
+  | batch
+  | accepted
+  | sent
+  | decision
+  | by
+  | note
 
 pub fn refusal(row: Int, problem: Str) -> Unreadable {
   Unreadable { reason: "row {row} {problem}" }
@@ -77,7 +89,7 @@ fn Row.to_request(self) -> Request {
   if by.is_empty() { fail refusal(@number, "has a blank for by") }
   stated_time = time.parse(@cell(:time))
     else fail refusal(@number, "names nothing: its time has to be like 2026-11-03T21:00:00Z")
-  Request {
+  var request = Request {
     row: @number,
     action,
     time: stated_time,
@@ -87,6 +99,10 @@ fn Row.to_request(self) -> Request {
     by,
     note: @cell(:note),
   }
+
+  // That's how the list shows a withdrawal.
+  if not @cell(:accepted).is_empty() { request.keep_to_withdrawal() }
+  request
 }
 
 fn Row.item(self) -> Item? {
@@ -96,8 +112,15 @@ fn Row.item(self) -> Item? {
   Item { place, part: if id.is_empty() { :count } else { :batch(id) } }
 }
 
-// Whether the row could be about these figures. It could be about any if it has no `sent`.
+// Has a blank `sent` name a withdrawal, and never figures. A discard is about the whole time
+// anyway.
+pub fn Request.keep_to_withdrawal(edit self) {
+  @is_on_withdrawal = @sent.is_empty() and @action is not :discard
+}
+
+// Whether the row could be about these figures.
 pub fn Request.fits(self, figures: Votes) -> Bool {
+  if @is_on_withdrawal { return figures.is_empty() }
   @sent.is_empty() or pieces_of(@sent) == pieces_of(figures.describe())
 }
 

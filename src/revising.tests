@@ -1,4 +1,4 @@
-import ./deciding { decided, on_count, on_race, record_of, refusal_of, run_with, runs }
+import ./deciding { as_listed, decided, on_count, on_race, record_of, refusal_of, run_with, runs }
 import ./helpers { audit_of, count, full, pair, partial, stated, tables_of, total_of }
 
 const good: Text = full(0, count("P1", 60, 85) + count("P2", 1, 1))
@@ -59,6 +59,34 @@ test "a row can be repeated after its line has gone, or has gained a second vers
   files = each(List<Text>(), [full(20, count("P1", 700, 90) + count("P1", 70, 90))].list())
   again = runs(files, [row], earlier)
   expect again.refusal == none and again.decisions == earlier
+}
+
+const wiped: List<Text> = [good, full(10, count("P2", 1, 1))]
+const mended: List<Text> = wiped + [full(10, count("P1", 70, 95))]
+
+test "once a withdrawal is gone, its old row changes nothing and a new one is refused" {
+  action = each("accept", "reject", "dismiss")
+  row = on_count(action, 10)
+  earlier = runs(wiped, [row, each("", on_count("undo", 10))]).decisions
+  again = runs(mended, [each(copy row, as_listed(row))], earlier)
+  expect again.refusal == none and again.decisions == earlier
+
+  nothing = "row 2 names nothing that was sent"
+  other = on_count(if action == "reject" { "accept" } else { "reject" }, 10)
+  expect runs(mended, [other], earlier).refusal == nothing
+  expect refusal_of(mended, as_listed(row)) == nothing
+
+  // The figures can still be named.
+  expect total_of(runs(mended, [on_count("reject", 10, "Ada 70 / Ben 95")], earlier).audit)
+    == pair(61, 86)
+}
+
+test "a withdrawal's row can still discard its time once it's gone, and undo that" {
+  earlier = runs(wiped, [each("", on_count("reject", 10))]).decisions
+  discarded = runs(mended, [as_listed(on_count("discard", 10))], earlier)
+  expect total_of(discarded.audit) == pair(61, 86)
+  undone = runs(mended, [as_listed(on_count("undo", 10))], discarded.decisions)
+  expect total_of(undone.audit) == pair(71, 96)
 }
 
 test "a decision whose snapshot is taken back does nothing, until it returns" {
