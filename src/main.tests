@@ -655,3 +655,62 @@ test "a rejected withdrawal doesn't pass to the count that takes its place" with
     )
   })
 }
+
+test "totals don't release a count that was sent again and rejected" with scenarios {
+  fall = "the count fell,Ada 60 / Ben 40,Ada 6 / Ben 40,reject"
+  scenarios.run(main, autostart: false, () => {
+    expect_run(
+      "--decide list.csv 2100.xml 2110.xml 2120.xml",
+      [
+        ("2100.xml", full(0, harbor(60, 40) + stated(60, 40))),
+        ("2110.xml", full(10, harbor(6, 40) + stated(60, 40))),
+        ("2120.xml", full(20, harbor(6, 40) + batch("M-1", 1, 1, "Harbor") + stated(6, 40))),
+        ("list.csv", list_of(["{to_review(20)},{fall}"])),
+      ],
+      1,
+      [
+        "21:20:00Z: 1 new count, 0 corrections, 4 contradictions, 0 repeats.",
+        "To check: 2 open, 0 to review.",
+        "Decisions: 1.",
+      ],
+      "/",
+    )
+    expect published("checks")[1].starts_with("open,2020-11-03T21:10:00Z,Harbor,mail,,")
+    expect_run(
+      "--decide list.csv",
+      [("list.csv", list_of(["{to_review(10)},{fall}"]))],
+      1,
+      [
+        "21:20:00Z: 1 new count, 0 corrections, 3 contradictions, 0 repeats.",
+        "To check: 1 open, 0 to review.",
+        "Decisions: 2.",
+      ],
+      "60/40",
+    )
+  })
+}
+
+const hill: Text = count("Hill", 100, 90)
+
+test "totals don't release a withdrawal that was sent again and rejected" with scenarios {
+  since = batch("M-1", 1, 2, "Harbor")
+  scenarios.run(main, autostart: false, () => {
+    expect_run(
+      "--decide list.csv 2100.xml 2110.xml 2115.xml 2120.xml",
+      [
+        ("2100.xml", full(0, hill + harbor(10, 40) + stated(110, 130))),
+        ("2110.xml", full(10, hill + stated(110, 130))),
+        ("2115.xml", partial(15, since)),
+        ("2120.xml", full(20, hill + since + stated(101, 92))),
+        ("list.csv", list_of(["{to_review(20)},{left_out},Ada 10 / Ben 40,,reject"])),
+      ],
+      1,
+      [
+        "21:20:00Z: 3 new counts, 0 corrections, 4 contradictions, 0 repeats.",
+        "To check: 2 open, 0 to review.",
+        "Decisions: 1.",
+      ],
+      "100/90",
+    )
+  })
+}
