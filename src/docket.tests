@@ -6,9 +6,14 @@ import ./deciding { Run, as_listed, headings, record_of, run_with }
 import ./helpers {
   at, audit_of, checks_of, count, log_of, partial, stated, tables_of, without_blanks,
 }
-import ./nights { KnownRace, Report, Section, Spot, files_of, night_until, totals_for }
+import ./model { model_of }
+import ./nights {
+  Figures, KnownRace, Report, Section, Spot, files_of, night_until, nothing, per_candidate,
+  totals_for,
+}
 import ./reports
 import ./sheet
+import ./votes { Votes }
 
 type Length = Int where 2 <= it <= 8
 
@@ -117,6 +122,48 @@ test "rejected figures stay off the map while the county keeps sending them" (le
   expect first.refusal == none
   text = charts.methods(run_with(files, first.decisions).audit)
   expect csv.rows(text, ',')[1..].all(cells => (cells[7].to_int() else 0) < typo)
+}
+
+test "no release is of figures or a withdrawal that were rejected while they were held" (
+  length: Length,
+) {
+  set_time_limit(120s)
+  for _ in 0..5 {
+    night = night_of(length)
+    for hold in model_of(night, race).held.filter(hold => hold.is_ruled_out) {
+      (spot, id) = (hold.spot, hold.id)
+
+      // Something different comes between, which leaves the hold as it is.
+      other = Report { spot, id: if id == "" { "C" } else { copy id }, figures: [typo, 5, none] }
+      var again = Section { minute: length + 1, race, is_full: id == "" and hold.sent == nothing }
+      figures: Figures = if hold.sent == nothing { [0, 0, none] } else { hold.sent }
+      again.reports = [Report { spot, id, figures, says_reported: hold.sent != nothing }]
+      var sent = night + [Section { minute: length, race, reports: [other] }, again]
+      row = "{spot.ward},{spot.method},{id}"
+      var rows: List<Text> = ["reject,Jo,{at(length + 1)},Mayor,Alder,{row}"]
+      if id != "" { rows.push("reject,Jo,{at(length)},Mayor,Alder,{row}") }
+      last = send(files_of(sent), run_with([], []), rows)
+      if last.refusal is not none { continue }
+
+      // These totals fit a release of all that the county's totals have ruled out.
+      books = last.audit.races[Race { contest: "Mayor", county: "Alder" }].books
+      var sums = Votes { figures: Map.of_pairs([("Ada", 0)]) }
+      for _, account in books.accounts {
+        var released = copy account
+        for each in account.holds.filter(each => each.is_refuted) {
+          released.release(each.release(at(length + 2)))
+        }
+
+        sums.add(released.to_publish())
+      }
+
+      totals = per_candidate(index => sums.figure(nights.candidates[index]))
+      sent.push(Section { minute: length + sim.one_of([1, 2]), number: 1, race, totals })
+      log = log_of(run_with(files_of(sent), last.decisions).audit)
+      since = log.filter(line => line.contains(",{row},") and line[..5] > "21:{length.zero_pad(2)}")
+      expect not since.any(line => line.contains("newer totals agree"))
+    }
+  }
 }
 
 test "no decision hides different figures that come later" (length: Length) {
