@@ -25,6 +25,7 @@ None.
 16. The leaders' tables never disagree with the tables that they're drawn from.
 17. A candidate is only named as the leader with more votes there than every other.
 18. An `accept` never rejects a version that arrived after it.
+19. No release puts rejected figures on the map.
 
 ## Other rules
 - A file is taken whole or refused whole. It's refused for an unknown element, stray text, a missing
@@ -79,6 +80,9 @@ None.
 - Later totals release all of a race's open holds that totals made, or none. They have to equal what
   would then be published, with their own file's changes, so a place whose counts conflict adds nothing.
   Totals that disagree with each other release nothing, and a conflict is never released.
+- A hold on what has been sent again and rejected is like a conflict to those totals, even if that sending
+  is discarded too. The race's other holds are released without it. Rejecting a whole place's withdrawal
+  isn't rejecting that of one batch there.
 - Held figures that the same file sends again are its own change, and not also a release. A held batch
   that a full file has since left out is never released.
 - When totals are weighed against a file's own changes, a count that's held elsewhere stands at its

@@ -87,8 +87,8 @@ pub spec fn Account.has_since_count(self, id: Text) -> Bool {
   @added.has(id) or @sent_again.has(id)
 }
 
-pub spec fn Account.has_ruled_out_any(self) -> Bool {
-  any hold in @holds { hold.is_refuted }
+pub spec fn Account.awaits_totals(self) -> Bool {
+  any hold in @holds { hold.is_refuted and not hold.is_rejected }
 }
 
 // The totals have ruled out a count with these amounts. A withdrawal is only ruled out while it's
@@ -216,6 +216,13 @@ pub fn Account.has_nothing_but(self, ids: Set<Text>) -> Bool {
 // A batch that an editor sets aside was still sent, so the next count includes it.
 pub fn Account.note_batch(edit self, id: Text) {
   if not @history.has(id) { @history[id] = Votes {} }
+}
+
+// Totals never release a hold on what an editor has rejected since.
+pub fn Account.note_rejection(edit self, part: Part, sent: Votes) {
+  for edit hold in @holds {
+    if hold.part == part and hold.sent.is_like(sent) { hold.is_rejected = true }
+  }
 }
 
 // Has a batch that's part of the count stay if the count is now withdrawn.
@@ -526,22 +533,26 @@ fn Account.update_rulings(edit self, change: Change) {
 
 // The holds that totals could release, if they came with this update.
 pub fn Account.awaiting_totals(self, update: Update) -> List<Change> {
-  // Only what the totals ruled out is released, and never over a newer count.
-  claim every hold in result { hold.is_refuted and update.counts.is_empty() }
-  claim result.is_empty() or @has_ruled_out_any()
+  // Only what the totals ruled out is released, and never over a newer count or a rejection.
+  claim every hold in result {
+    hold.is_refuted and not hold.is_rejected and update.counts.is_empty()
+  }
 
-  // A count that they ruled out is put up whenever it's still the newest.
+  claim result.is_empty() or @awaits_totals()
+
+  // A count that they ruled out is put up whenever it's still the newest, unless it's rejected.
   claim every hold in @holds {
     if hold.part is :count and not update.replaces_count() {
-      (any other in result { identical(other, hold) })
-        or any other in @holds { other.part is :count and not other.is_refuted }
+      (any other in result { identical(other, hold) }) or any other in @holds {
+        other.part is :count and (other.is_rejected or not other.is_refuted)
+      }
     }
   }
 
-  // While counts conflict, the place is no part of the sums, so totals can't confirm its batches.
-  if @holds.any(hold => hold.part is :count and not hold.is_refuted) { return [] }
+  // A place that has to stay held is no part of the sums, so totals can't confirm its batches.
+  if @holds.any(hold => hold.part is :count and not hold.awaits_totals()) { return [] }
   if not update.counts.is_empty() { return [] }
-  @holds.filter(hold => hold.is_refuted and not @is_overtaken(hold, update))
+  @holds.filter(hold => hold.awaits_totals() and not @is_overtaken(hold, update))
 }
 
 // Whether a newer snapshot has had its own say on that part.

@@ -40,17 +40,23 @@ pub fn Books.has_hold(self, place: Place) -> Bool {
   @accounts.get(place) is some(account) and not account.holds.is_empty()
 }
 
-// Nothing that's published or held has changed.
+// Nothing that's published has changed, and nothing new could be released.
 pub spec fn Books.has_figures_of(self, was: Books) -> Bool {
-  identical(@ledger, was.ledger)
-    and @as_of == was.as_of
-    and every place: Place { @awaits_totals(place) == was.awaits_totals(place) }
+  identical(@ledger, was.ledger) and @as_of == was.as_of and every place: Place {
+    if @awaits_totals(place) { was.awaits_totals(place) }
+  }
 }
 
 pub fn Books.note_batch(edit self, place: Place, id: Text) {
   claim @has_figures_of(old self) and @accounts.has(place)
 
   @accounts.get_or_insert(place, Account.new(place)).note_batch(id)
+}
+
+pub fn Books.note_rejection(edit self, item: Item, sent: Votes) {
+  claim @has_figures_of(old self)
+
+  if edit @accounts.get(item.place) is some(account) { account.note_rejection(item.part, sent) }
 }
 
 pub fn Books.keep_batch(edit self, place: Place, id: Text) {
@@ -89,7 +95,7 @@ pub spec fn Books.follows_at(self, place: Place, was: Books, updates: Map<Place,
 }
 
 pub spec fn Books.awaits_totals(self, place: Place) -> Bool {
-  @accounts.get(place) is some(account) and account.has_ruled_out_any()
+  @accounts.get(place) is some(account) and account.awaits_totals()
 }
 
 pub spec fn Books.has_ruled_out(self, place: Place, sent: Votes) -> Bool {

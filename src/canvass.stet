@@ -87,6 +87,7 @@ pub fn Canvass.apply_as_ordered(edit self, time: Moment, news: Returns, orders: 
   }
 
   lines = @rejections(time, orders)
+  @note_rejections(orders)
   heard = orders.screen(news)
   barred = orders.barred_places(news)
   for batch in news.batches {
@@ -106,12 +107,21 @@ pub fn Canvass.apply_as_ordered(edit self, time: Moment, news: Returns, orders: 
 }
 
 // Sets aside all that the snapshots of this time say about the race, as one contradiction.
-pub fn Canvass.discard(edit self, time: Moment, news: Returns, by: Text) {
+pub fn Canvass.discard(edit self, time: Moment, news: Returns, orders: Orders, by: Text) {
   claim identical(@books.ledger, old @books.ledger)
 
+  @note_rejections(orders)
   for batch in news.batches { @books.note_batch(batch.place, batch.id) }
   @rounds.push(Round { time, verdicts: Map.of_pairs([(Verdict.contradiction, 1)]) })
   @discards.push((time, by))
+}
+
+fn Canvass.note_rejections(edit self, orders: Orders) {
+  claim @books.has_figures_of(old @books)
+
+  for item, rejections in orders.rejected {
+    for each in rejections { @books.note_rejection(item, each.sent) }
+  }
 }
 
 // A line for the log about each sending that's rejected.

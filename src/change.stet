@@ -67,6 +67,7 @@ pub data Change {
   is_refuted: Bool = false,      // by the county's totals
   spares_batches: Bool = false,  // it's about a count alone, and not the batches that came after it
   is_dropped: Bool = false,      // it's a held batch that has since been left out or cancelled
+  is_rejected: Bool = false,     // it's a hold on what has since been sent again and rejected
   kept: List<Text> = [],         // the batches whose holds outlast this withdrawal of a count
   held_at: Moment? = none,       // for a release, when its figures were sent
 }
@@ -93,6 +94,9 @@ pub spec fn Change.has_reason(self) -> Bool {
 pub fn Change.is_open(self, agreed_at: Moment?) -> Bool {
   @part is :count or not (agreed_at is some(time) and time >= @time)
 }
+
+// Whether it's a hold that later totals could release.
+pub fn Change.awaits_totals(self) -> Bool { @is_refuted and not @is_rejected }
 
 pub fn Change.refute(edit self) {
   @verdict = :contradiction

@@ -1,5 +1,5 @@
 // A slow model of README.md and NOTES.md, for one race. It shares no code with the auditor.
-import ./choices { Choice, Choices }
+import ./choices { Choice, Choices, is_same }
 import ./nights {
   Figures, KnownRace, Section, Spot, added_up, amounts, batch_ids, candidates, has_full, nothing,
   per_candidate, spots, versions,
@@ -36,6 +36,7 @@ pub data Event {
   reason: Reason = :no_reason,
   is_ruled_out: Bool = false,
   is_left_behind: Bool = false,  // a held batch that has since been left out or cancelled
+  is_rejected: Bool = false,     // a hold on what has since been sent again and rejected
   held_at: Int? = none,          // for a release
 }
 
@@ -214,6 +215,12 @@ pub fn Model.read(edit self, files: [Section]) {
 
 fn Model.heed_choices(edit self, edit news: News) {
   minute = news.minute
+  for edit hold in @held {
+    hold.is_rejected = hold.is_rejected or @choices.said(minute, hold.spot, hold.id).any(sent => {
+      is_same(sent, hold.sent) and @choices.rejects(minute, hold.spot, hold.id, sent)
+    })
+  }
+
   for spot in spots {
     is_set_aside = @choices.discards(minute) or @choices.bars(minute, spot, "")
     for id in batch_ids.filter(id => news.sent(spot, id) != []) {
@@ -577,7 +584,9 @@ fn blame(events: [Event], excess: [Int; 3]) -> List<Event> {
 
 // The race after these files, if their totals release what's held.
 fn Model.released_by(self, news: News) -> Model? {
-  in_conflict = @held.filter(hold => hold.id == "" and not hold.is_ruled_out).map(hold => hold.spot)
+  stuck = @held
+    .filter(hold => hold.id == "" and (hold.is_rejected or not hold.is_ruled_out))
+    .map(hold => hold.spot)
   waiting = @held.filter(hold => {
     is_left_out = if hold.id == "" {
       news.is_full_at(hold.spot)
@@ -590,7 +599,8 @@ fn Model.released_by(self, news: News) -> Model? {
 
     hold.is_ruled_out
       and @is_open(hold)
-      and not in_conflict.has(hold.spot)
+      and not hold.is_rejected
+      and not stuck.has(hold.spot)
       and not is_left_out
       and news.sent(hold.spot, "") == []
       and news.sent(hold.spot, hold.id) == []
@@ -616,11 +626,9 @@ fn Model.released_by(self, news: News) -> Model? {
     after.events.push(Event { ..release, minute: news.minute, held_at: hold.minute })
   }
 
-  // These totals say nothing of a place whose counts still conflict.
+  // These totals say nothing of a place that stays held.
   events = after.proposed(news).map(event => {
-    if news.is_full or news.sent(event.spot, "") != [] or not in_conflict.has(event.spot) {
-      return event
-    }
+    if news.is_full or news.sent(event.spot, "") != [] or not stuck.has(event.spot) { return event }
 
     ruled_out(Event { ..event, reason: (@hold_on(event) else return event).reason })
   })

@@ -44,16 +44,12 @@ pub fn lines_where(canvass: Canvass, is_wanted: fn(Change) -> Bool) -> Set<(Mome
 fn replay(night: Timeline, decided: Standing, by_time: Map<Moment, Orders>) -> Canvass {
   var canvass = Canvass.new()
   for delivery in night.deliveries {
+    orders = by_time.get(delivery.time) else Orders {}
     if decided.discards.get(delivery.time) is some(discard) {
-      canvass.discard(delivery.time, delivery.news, discard.by)
-      continue
+      canvass.discard(delivery.time, delivery.news, orders, discard.by)
+    } else {
+      canvass.apply_as_ordered(delivery.time, delivery.news, orders)
     }
-
-    canvass.apply_as_ordered(
-      delivery.time,
-      delivery.news,
-      by_time.get(delivery.time) else Orders {},
-    )
   }
 
   canvass

@@ -101,6 +101,19 @@ test "totals don't release rejected figures, and a release can be rejected" {
   expect total_of(audit) == pair(60, 85) and audit.count(:correction) == 0
 }
 
+test "a hold on what's rejected is never released, and doesn't stand in the way of others" {
+  falls = count("P1", 50, 85) + count("P2", 8, 9) + stated(69, 94)
+  night: List<Text> = [
+    partial(0, count("P1", 60, 85) + count("P2", 9, 9)),
+    partial(10, falls),
+    partial(20, count("P1", 50, 85) + batch("A", 1, 1)),
+  ]
+
+  rejected = on_count("reject", 20) + each("", on_race("discard", 20))
+  expect total_of(decided(night + [partial(30, stated(58, 94))], rejected)).is_empty()
+  expect total_of(decided(night + [partial(30, stated(8, 9))], rejected)) == pair(8, 9)
+}
+
 test "a rejection doesn't end an older hold" {
   audit = decided(held_fall + [full(20, typo)], on_count("reject", 20))
   expect total_of(audit).is_empty() and checks_of(audit)[0].starts_with("open,21:10,P1")
