@@ -714,3 +714,33 @@ test "totals don't release a withdrawal that was sent again and rejected" with s
     )
   })
 }
+
+test "a precinct whose only batch is held keeps its rows when its withdrawal is rejected"
+    with scenarios {
+  reject = list_of([
+    "{to_review(20, "Hill")},{left_out},Ada 100 / Ben 90,,reject",
+    "{to_review(20)},{left_out},Ada 10 / Ben 40,,reject",
+  ])
+
+  scenarios.run(main, autostart: false, () => {
+    write_file("2100.xml", partial(0, hill + batch("M-1", 10, 40, "Harbor") + stated(110, 130)))
+    write_file("2110.xml", partial(10, batch("M-1", 10, 60, "Harbor") + stated(110, 130)))
+    write_file("2120.xml", full(20, ""))
+    write_file("list.csv", reject)
+    expect run_command("--desk desk --decide list.csv 2100.xml 2110.xml 2120.xml").exit_code == 1
+    expect published("precincts")[..2] == ["Harbor,not reported,Ada,,", "Harbor,not reported,Ben,,"]
+    expect_run(
+      "2130.xml",
+      [("2130.xml", partial(30, stated(110, 150)))],
+      0,
+      [
+        "21:30:00Z: 2 new counts, 1 correction, 4 contradictions, 0 repeats.",
+        "To check: 0 open, 1 to review.",
+        "Decisions: 2.",
+      ],
+      "110/150",
+    )
+    expect published("counties")[0].starts_with("2,2,agree,")
+    expect published("precinct-leaders")[0] == "Harbor,reported,Ben,50,71.43,70"
+  })
+}

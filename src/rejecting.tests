@@ -124,6 +124,25 @@ test "a rejection doesn't end an older hold" {
   expect total_of(left) == pair(1, 1) and checks_of(left).size == 2
 }
 
+test "a candidate whose only votes are held keeps a row when their withdrawal is rejected" {
+  (ben, with_cy) =
+    ("<votes candidate='Ben'>", "<votes candidate='Cy'>7</votes><votes candidate='Ben'>")
+  (start, held) = each(
+    (
+      count("P1", 60, 85),
+      count("P1", 50, 85).replace(ben, with_cy) + stated(60, 85).replace(ben, with_cy),
+    ),
+    (batch("A", 60, 85), batch("A", 50, 85).replace(ben, with_cy) + stated(60, 85)),
+  )
+
+  released = partial(30, stated(50, 85).replace(ben, with_cy))
+  night: List<Text> = [partial(0, start), partial(10, held), full(20, "")]
+  for (files, cy) in [(night, ",Cy,,"), (night + [released], ",Cy,7,4.93")] {
+    expect rows(charts.precincts(decided(files, on_count("reject", 20)))).last()?.ends_with(cy)
+      == true
+  }
+}
+
 test "the version that's left of a conflict is judged as usual" {
   night = [good, partial(10, typo), partial(20, typo + count("P1", 70, 90))]
   audit = decided(night, on_count("reject", each(10, 20), "Ada 700 / Ben 90"))
