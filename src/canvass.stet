@@ -31,6 +31,8 @@ pub type Canvass {
   pub dismissed: Dismissals = Dismissals {},
   agreed_at: Moment? = none,  // the last time that the totals agreed
 }
+  // No vote is in the county's figures without a row for its precinct, method and candidate.
+  claim every place: Place { @roster.has_rows_for(place, @books.ledger.votes_at(place)) }
 
 pub fn Canvass.new() -> Canvass { Canvass {} }
 

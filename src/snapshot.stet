@@ -29,6 +29,13 @@ pub fn Roster.add_all(edit self, other: Roster) {
   @candidates.add_all(other.candidates)
 }
 
+// Each of these figures would have a row in every table.
+pub spec fn Roster.has_rows_for(self, place: Place, votes: Votes) -> Bool {
+  every name, _ in votes.figures {
+    @precincts.has(place.precinct) and @methods.has(place.method) and @candidates.has(name)
+  }
+}
+
 // Everything counted at a place so far.
 pub data Count { place: Place, votes: Votes } where not votes.is_empty()
 
