@@ -26,6 +26,7 @@ None.
 17. A candidate is only named as the leader with more votes there than every other.
 18. An `accept` never rejects a version that arrived after it.
 19. No release puts rejected figures on the map.
+20. Every vote in the county table is in the precinct and method tables too.
 
 ## Other rules
 - A file is taken whole or refused whole. It's refused for an unknown element, stray text, a missing
@@ -45,7 +46,7 @@ None.
 - Files with the same time are read as one, which is full for a race if any of them is. A count in
   one of them outranks a placeholder in another.
 - A full snapshot drops the precincts, methods and candidates that it doesn't name, unless they
-  still have votes or are held.
+  still have votes or are held. That includes a place with just a held batch, and a candidate in held figures.
 - `as_of` is the time of the newest snapshot that has a count or a batch for that place, or whose
   totals released something there. What's rejected or discarded doesn't move it.
 - `stated_totals` is `unchecked` if the counts have changed since totals last agreed, or if none were

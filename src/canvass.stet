@@ -3,7 +3,7 @@ import ./account { Account, Update }
 import ./books { Books }
 import ./change { Change, Issue, Item, Verdict }
 import ./dismissals { Dismissals }
-import ./ledger { Place }
+import ./ledger { Ledger, Place }
 import ./orders { Orders, Overrides }
 import ./rules
 import ./regrouping { has_batches, has_cancellations, has_counts, regroups, was_sent }
@@ -68,8 +68,7 @@ pub fn Canvass.apply(edit self, time: Moment, news: Returns, overrides: Override
     if change.issue is not none { @findings.push(Change { ..change, verdict }) }
   }
 
-  if news.is_full { @roster = @names_in_use() }
-  @roster.add_all(news.roster)
+  update_roster(edit @roster, @books, news, updates)
 
   // The end of a hold brings figures back, even if none of them is new.
   has_changed = round.verdicts.any((verdict, _) => verdict is not :unchanged | :repeat)
@@ -180,17 +179,47 @@ fn Canvass.keep_rejected_batches(
 }
 
 // Full returns start the roster again, but can't drop a name that has votes or is being held.
-fn Canvass.names_in_use(self) -> Roster {
+fn update_roster(edit roster: Roster, books: Books, news: Returns, updates: Map<Place, Update>) {
+  proved require every place: Place {
+    updates.has(place)
+      or not news.totals.is_empty()
+      or roster.has_rows_for(place, books.ledger.votes_at(place))
+  }
+
+  claim every place: Place { roster.has_rows_for(place, books.ledger.votes_at(place)) }
+
+  if news.is_full { roster = names_held(books) }
+  roster.add_all(news.roster)
+
+  // Totals can release figures at any place.
+  if news.is_full or not news.totals.is_empty() {
+    add_published(edit roster, books.ledger, books.accounts.keys())
+  } else {
+    add_published(edit roster, books.ledger, updates.keys())
+  }
+}
+
+fn names_held(books: Books) -> Roster {
   var names = Roster {}
-  for place, account in @books.accounts {
-    accepted = account.accepted()
-    if accepted.is_empty() and not account.is_held() { continue }
-    names.precincts.add(place.precinct)
-    names.methods.add(place.method)
-    names.candidates.extend(accepted.figures.keys())
+  for place, account in books.accounts {
+    if account.holds.is_empty() { continue }
+    names.add_place(place, account.accepted())
+    for hold in account.holds {
+      if not hold.is_dropped { names.add_place(place, hold.sent) }
+    }
   }
 
   names
+}
+
+fn add_published(edit roster: Roster, ledger: Ledger, places: [Place]) {
+  claim roster.has_all(old roster)
+  claim every place in places { roster.has_rows_for(place, ledger.votes_at(place)) }
+
+  for place in places {
+    entry = ledger.entry(place) else continue
+    if not entry.votes.is_empty() { roster.add_place(place, entry.votes) }
+  }
 }
 
 fn Canvass.check_totals(edit self, edit round: Round, statements: [Votes]) {

@@ -294,6 +294,25 @@ fn expect_drawn_from(leaders: Str, source: Str) {
   }
 }
 
+// What a table's votes come to for each candidate.
+fn votes_in(table_text: Str) -> Map<Text, Int> {
+  var sums = Map<Text, Int>()
+  for row in csv.rows(table_text, ',')[1..] {
+    sums.get_or_insert(row[row.size - 3], 0) += row[row.size - 2].to_int() else 0
+  }
+
+  sums
+}
+
+test "whatever is decided, the county's votes are in the other two tables" (length: Length) {
+  set_time_limit(120s)
+  audit = edited(files_of(night_of(length))).audit
+  county = votes_in(charts.counties(audit)).filter((_, votes) => votes > 0)
+  for text in [charts.precincts(audit), charts.methods(audit)] {
+    expect votes_in(text).filter((_, votes) => votes > 0) == county
+  }
+}
+
 test "whatever is decided, the leaders' tables agree with the others" (length: Length) {
   set_time_limit(120s)
   audit = edited(files_of(night_of(length))).audit

@@ -343,8 +343,9 @@ fn Model.take_in(edit self, news: News) {
 fn Model.update_names(edit self, news: News) {
   if news.is_full { @names.clear() }
   var in_use = spots
-    .filter(spot => @is_held(spot) or @accepted(spot) != nothing)
+    .filter(spot => @held.any(hold => hold.spot == spot) or @accepted(spot) != nothing)
     .map(spot => (spot, @accepted(spot)))
+  in_use.append(@held.filter(hold => not hold.is_left_behind).map(hold => (hold.spot, hold.sent)))
   in_use.append(news.sections.flat_map(each => each.reports).map(each => (each.spot, each.figures)))
   for (spot, _) in in_use { @names.extend([spot.ward, spot.method]) }
   for figures in in_use.map(each => each.1) + news.totals() {

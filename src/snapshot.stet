@@ -23,7 +23,15 @@ pub data Roster {
   candidates: Set<Text> = Set(),
 }
 
+pub spec fn Roster.has_all(self, other: Roster) -> Bool {
+  @precincts.has_all(other.precincts)
+    and @methods.has_all(other.methods)
+    and @candidates.has_all(other.candidates)
+}
+
 pub fn Roster.add_all(edit self, other: Roster) {
+  claim @has_all(old self)
+
   @precincts.add_all(other.precincts)
   @methods.add_all(other.methods)
   @candidates.add_all(other.candidates)
@@ -33,6 +41,16 @@ pub fn Roster.add_all(edit self, other: Roster) {
 pub spec fn Roster.has_rows_for(self, place: Place, votes: Votes) -> Bool {
   every name, _ in votes.figures {
     @precincts.has(place.precinct) and @methods.has(place.method) and @candidates.has(name)
+  }
+}
+
+pub fn Roster.add_place(edit self, place: Place, votes: Votes) {
+  claim @has_rows_for(place, votes) and @has_all(old self)
+
+  @precincts.add(place.precinct)
+  @methods.add(place.method)
+  for name, _ in votes.figures {
+    if not @candidates.has(name) { @candidates.add(name) }
   }
 }
 
