@@ -744,3 +744,23 @@ test "a precinct whose only batch is held keeps its rows when its withdrawal is 
     expect published("precinct-leaders")[0] == "Harbor,reported,Ben,50,71.43,70"
   })
 }
+
+test "a precinct that has only batches is back when the county lists them again" with scenarios {
+  batches = batch("M-1", 10, 40, "Harbor") + batch("M-2", 20, 20, "Harbor")
+  scenarios.run(main, autostart: false, () => {
+    expect_run(
+      "2100.xml 2110.xml 2120.xml",
+      [
+        ("2100.xml", full(0, hill + batches + stated(130, 150))),
+        ("2110.xml", full(10, hill + stated(130, 150))),
+        ("2120.xml", full(20, hill + batches)),
+      ],
+      1,
+      [
+        "21:20:00Z: 5 new counts, 0 corrections, 2 contradictions, 0 repeats.",
+        "To check: 1 open, 0 to review.",
+      ],
+      "130/150",
+    )
+  })
+}
