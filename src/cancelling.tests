@@ -6,6 +6,7 @@ import ./helpers {
   stated, summary_of, tables_of, total_of,
 }
 import ./nights { Figures, KnownRace, Report, Section, Spot, batch_ids, run, totals_for }
+import ./reports
 
 const two_batches: Text = partial(0, batch("M-1", 60, 85) + batch("M-2", 30, 10))
 
@@ -176,5 +177,51 @@ test "zeros do all that a full file would by leaving their batches out" (length:
     })
 
     expect in_any_order(tables_of(run(night + [by_zeros, later]))) == in_any_order(expected)
+  }
+}
+
+// What the tables say of that place since this minute, and all that's held there.
+fn outcome_at_spot(night: [Section], minute: Int) -> List<Text> {
+  audit = run(night)
+  shown =
+    rows(charts.methods(audit)).filter(row => row.starts_with("north,") and not row.ends_with(",,"))
+  lines = (log_of(audit) + checks_of(audit)).filter(line => line.contains(",north,"))
+  holds = lines.filter(line => line.starts_with("open,") and line.contains("no longer has"))
+  since = lines.filter(line => line.contains("21:0{minute},") or line.contains("21:0{minute + 1},"))
+  shown + (holds + since).sorted() + rows(reports.snapshots(audit)).last_items(2).list()
+}
+
+test "a held withdrawal of batches alone ends as if each batch's had been held" (length: Length) {
+  set_time_limit(120s)
+  for _ in 0..20 {
+    // Zeros hold each batch's withdrawal by itself.
+    night = batches_until(length)
+    stale = Section { minute: length, race, totals: nights.sums_as_sent(night, race, length) }
+    whole = night + [Section { ..stale, is_full: true }]
+    zeros = batch_ids.map(id => Report { spot, id, figures: [0, 0, none] })
+    each_alone = night + [Section { ..stale, reports: zeros }]
+    held = checks_of(run(each_alone)).filter(line => line.contains(",north,mail,"))
+    if not charts.methods(run(whole)).contains(",held,")
+        or not held
+          .filter(line => line.starts_with("open,"))
+          .all(line => line.contains("with zeros (")) {
+      continue
+    }
+
+    var back = Section { minute: length + 1, race, is_full: true }
+    for id in batch_ids.filter(_ => Sim.below(3) > 0) {
+      sent = night.flat_map(section => section.reports).filter(report => report.id == id)
+      back.reports.push(sim.one_of(sent + [Report { spot, id, figures: [8, 9, none] }]))
+    }
+
+    if back.reports == [] { continue }
+    back.totals = totals_for(night, back)
+    var later = Section { minute: length + 2, race }
+    later.totals = totals_for(night + [back], later)
+    expected = outcome_at_spot(each_alone + [back, later], length + 1).map(line => {
+      line.replace("the batch was sent with zeros", "a full snapshot no longer has this batch")
+    })
+
+    expect outcome_at_spot(whole + [back, later], length + 1) == expected
   }
 }
