@@ -67,6 +67,10 @@ None.
   withdrawal.
 - While a count's withdrawal is held, its place is blank, whatever batches it has. A batch that the
   count included is still a repeat in a partial file, but stays if the withdrawal is accepted.
+- A held withdrawal is of batches alone if the place had no count, not even a held one. It blanks the place
+  like a count's, until a full file lists batches there or an editor keeps one. Each batch that's still
+  left out then has its own line, at the time that it was left out, even if the whole was dismissed. One
+  that a partial file had sent again unchanged is already back.
 - A batch that's revised in the same file as a count, or after a count has included it, is a
   contradiction, and changes no figure. A count is taken to have the version that comes with it. If
   none does and the batch was held or never accepted, any version is a repeat.

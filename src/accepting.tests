@@ -37,6 +37,20 @@ test "a held batch or withdrawal can be accepted" {
   expect audit.count(:new_count) == 2 and audit.count(:correction) == 1
 }
 
+test "a batch that's still left out after a held withdrawal of them all can be decided" {
+  night = [
+    full(0, batch("A", 60, 85) + batch("B", 30, 20)),
+    full(10, stated(90, 105)),
+    full(20, batch("A", 60, 85)),
+  ]
+
+  (action, total, corrections) =
+    each(("accept", pair(60, 85), 1), ("reject", pair(90, 105), 0), ("dismiss", pair(60, 85), 0))
+  audit = decided(night, on_batch(action, 10, "B") + on_race("dismiss", 10))
+  expect total_of(audit) == total and checks_of(audit) == []
+  expect audit.count(:correction) == corrections
+}
+
 test "what the totals ruled out along with it stays held" {
   night = [
     partial(0, count("P1", 60, 85) + count("P2", 9, 9)),

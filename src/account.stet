@@ -32,6 +32,14 @@ fn Ruling.is_on(self, part: Part, sent: Votes) -> Bool {
   @part == part and @figures.has_same_amounts(sent) and not sent.is_empty()
 }
 
+// One batch's share in a held withdrawal of batches alone.
+data Share {
+  time: Moment,
+  before: Votes,
+  issue: Issue = :batch_withdrawn,
+  is_rejected: Bool = false,
+}
+
 pub type Account {
   pub readonly place: Place,
   pub readonly count: Votes = Votes {},          // the last one that was accepted
@@ -46,6 +54,7 @@ pub type Account {
   counted_at: Moment? = none,               // when a count last came
   pub readonly holds: List<Change> = [],    // the contradictions that nothing has replaced yet
   pub readonly rulings: List<Ruling> = [],  // these outlast their holds
+  shares: Map<Text, Share>? = none,         // by id, while such a withdrawal is held
 }
   // No batch is both part of the count and added on top of it.
   claim every id, _ in @added { not @covered.has(id) }
@@ -223,10 +232,24 @@ pub fn Account.note_rejection(edit self, part: Part, sent: Votes) {
   for edit hold in @holds {
     if hold.part == part and hold.sent.is_like(sent) { hold.is_rejected = true }
   }
+
+  :batch(id) = part else return
+  edit shares = @shares else return
+  if sent.is_empty() and edit shares.get(id) is some(share) { share.is_rejected = true }
+}
+
+// Ends a batch's share in a withdrawal that was held at this time, and returns its figures.
+pub fn Account.accept_share(edit self, time: Moment, id: Text) -> Votes? {
+  claim identical(self, Account { ..old self, shares: @shares })
+
+  if not @holds.any(hold => hold.part is :count and hold.time == time) { return none }
+  edit shares = @shares else return none
+  (try shares.swap_remove(id)).before
 }
 
 // Has a batch that's part of the count stay if the count is now withdrawn.
 pub fn Account.keep_batch(edit self, id: Text) {
+  if @shares is not none { return }  // There was no count.
   if @covered.get(id) is some(batch) and not batch.is_empty() and not @sent_again.has(id) {
     @sent_again[id] = batch
   }
@@ -550,7 +573,10 @@ pub fn Account.awaiting_totals(self, update: Update) -> List<Change> {
   }
 
   // A place that has to stay held is no part of the sums, so totals can't confirm its batches.
-  if @holds.any(hold => hold.part is :count and not hold.awaits_totals()) { return [] }
+  if @holds.any(hold => hold.part is :count and not hold.awaits_totals() and not hold.is_dropped) {
+    return []
+  }
+
   if not update.counts.is_empty() { return [] }
   @holds.filter(hold => hold.awaits_totals() and not @is_overtaken(hold, update))
 }
@@ -601,6 +627,8 @@ pub fn Account.apply_count(edit self, change: Change) {
 
 fn Account.replace_count(edit self, change: Change) {
   if change.verdict is :new_count { @increases.push(change.sent.minus(change.before)) }
+  is_held_withdrawal = change.verdict is :contradiction and change.sent.is_empty()
+  @shares = if is_held_withdrawal { @shares_if_withdrawn(change.time) } else { none }
 
   // Even a held count covers the batches, since whichever count ends the hold includes them.
   @count = if change.verdict is :contradiction { change.before } else { change.sent }
@@ -624,6 +652,60 @@ fn Account.replace_count(edit self, change: Change) {
   // Only the other versions in a conflict stay held.
   @holds.retain(hold => hold.time == change.time and change.verdict is :contradiction)
   if change.verdict != :contradiction and change.sent.is_empty() { @forget_count() }
+}
+
+// It's none if the place has had a count since its last withdrawal, even a held one.
+fn Account.shares_if_withdrawn(self, time: Moment) -> Map<Text, Share>? {
+  if @shares is none and not @count.is_empty() { return none }
+  var shares = @shares else Map<Text, Share>()
+  for id, before in @back_from_shares() { shares[id] = Share { time, before } }
+  for id, before in @added { shares[id] = Share { time, before } }
+  for hold in @holds {
+    if hold.part is :batch(id) and @sets_aside(hold) {
+      // A withdrawal that's already held goes on as it was.
+      shares[id] = if hold.sent.is_empty() and hold.issue is some(issue) {
+        Share { time: hold.time, before: hold.before, issue, is_rejected: hold.is_rejected }
+      } else {
+        Share { time, before: hold.before }
+      }
+    }
+  }
+
+  shares
+}
+
+// The batches with a share that have been sent again, with their last accepted figures.
+fn Account.back_from_shares(self) -> Map<Text, Votes> {
+  shares = @shares else return Map()
+  @sent_again.filter(
+    (id, batch) => shares.get(id) is some(share) and share.before.has_same_amounts(batch)
+  )
+}
+
+// Turns a held withdrawal of batches alone into a hold on each, for a full snapshot without a count
+// to be judged against. The hold on the whole is dropped, so that snapshot ends it.
+pub fn Account.hold_by_batch(edit self) {
+  claim @is_held() == (old self).is_held() and (@is_held() or identical(self, old self))
+  claim @keeps_rulings_of(old self)
+  claim if @awaits_totals() { (old self).awaits_totals() }
+
+  shares = copy @shares else return
+  whole = copy @holds.first_where(hold => hold.part is :count) else return
+  @sent_again = @back_from_shares()
+  @forget_count()
+  @holds.retain(hold => hold.part is :batch(_))
+  @holds.push(Change { ..whole, is_refuted: false, is_dropped: true })
+  for id, share in shares {
+    if @added.has(id) { continue }
+    @holds.push(Change {
+      ..whole,
+      time: share.time,
+      part: :batch(id),
+      before: share.before,
+      issue: share.issue,
+      is_rejected: whole.is_rejected or share.is_rejected,
+    })
+  }
 }
 
 // Accepts what was held. The batches that came after a held count stay.
@@ -654,6 +736,7 @@ fn drop_batches(edit holds: List<Change>, is_gone: fn(Change) -> Bool) {
 // An empty count includes nothing, so whatever it included may be sent again before the next one.
 fn Account.forget_count(edit self) {
   @count = Votes {}
+  @shares = none
   for id, batch in replace(edit @covered, Map()) {
     if not batch.is_empty() { @history[id] = batch }
   }

@@ -290,3 +290,37 @@ test "a withdrawal that's held is no count, so it takes in no withdrawn batch" {
   audit = audit_of(reset + held.list() + [partial(40, batch("M-2", 30, 10))])
   expect audit.count(:new_count) == 4 and audit.count(:repeat) == 0
 }
+
+const wiped_batches: List<Text> = [full(0, two_batches), full(10, stated(90, 105))]
+
+test "after a held withdrawal of batches alone, one that's still left out stays held" {
+  between = each(partial(15, ""), full(15, ""), partial(15, batch("M-1", 60, 85)))
+  night = wiped_batches + [between, full(20, batch("M-1", 60, 85))]
+  audit = audit_of(night)
+  expect total_of(audit) == pair(60, 85) and audit.count(:correction) == 0
+  expect checks_of(audit)[0]
+    == "open,21:10,P1,mail,M-2,contradiction,a full snapshot no longer has this batch "
+      + "(the county's totals disagree),Ada 30 / Ben 20,"
+  expect checks_of(audit_of(night + [partial(30, stated(60, 85))])) == [
+    "review,21:30,P1,mail,M-2,correction,newer totals agree with what was held,Ada 30 / Ben 20,",
+  ]
+}
+
+test "a batch that was ruled out doesn't come back by way of a held withdrawal" {
+  revised = batch("M-2", 28, 20)
+  audit = audit_of([
+    full(0, two_batches),
+    partial(5, revised + stated(90, 105)),
+    full(10, stated(90, 105)),
+    partial(15, revised),
+    full(20, batch("M-1", 60, 85) + revised),
+  ])
+
+  expect total_of(audit) == pair(60, 85)
+}
+
+test "a withdrawal isn't of batches alone once a count has come, even a held one" {
+  fall = partial(5, count("P1", 9, 105) + stated(90, 105))
+  audit = audit_of(wiped_batches + [fall, full(20, two_batches)])
+  expect rows(charts.precincts(audit)) == ["P1,held,Ada,,", "P1,held,Ben,,"]
+}

@@ -59,6 +59,13 @@ pub fn Books.note_rejection(edit self, item: Item, sent: Votes) {
   if edit @accounts.get(item.place) is some(account) { account.note_rejection(item.part, sent) }
 }
 
+pub fn Books.accept_share(edit self, time: Moment, place: Place, id: Text) -> Votes? {
+  claim @has_figures_of(old self)
+
+  edit account = @accounts.get(place) else return none
+  account.accept_share(time, id)
+}
+
 pub fn Books.keep_batch(edit self, place: Place, id: Text) {
   claim @has_figures_of(old self) and @accounts.has(place)
 
@@ -157,6 +164,7 @@ pub fn Books.settle(
   }
 
   @open_accounts(updates)
+  @hold_by_batch(updates)
   releases = if statements.is_empty() { [] } else { @releases(time, updates, agreed_at) }
   if not releases.is_empty()
       and @try_releases(releases, time, updates, statements, accepted) is some(changes) {
@@ -178,6 +186,24 @@ fn Books.open_accounts(edit self, updates: Map<Place, Update>) {
 
   for place, _ in updates {
     if not @accounts.has(place) { @accounts[place] = Account.new(place) }
+  }
+}
+
+fn Books.hold_by_batch(edit self, updates: Map<Place, Update>) {
+  claim @has_figures_of(old self)
+  claim every place: Place {
+    if updates.get(place) is some(update)
+        and update.is_full
+        and update.counts.is_empty()
+        and (old @accounts).get(place) is some(was) {
+      @accounts.get(place) is some(now) and now.keeps_history_of(was) and now.keeps_rulings_of(was)
+    } else {
+      identical(@accounts.get(place), (old @accounts).get(place))
+    }
+  }
+
+  for place, update in updates {
+    if update.is_full and update.counts.is_empty() { @accounts[place].hold_by_batch() }
   }
 }
 

@@ -185,7 +185,10 @@ fn outcome_at_spot(night: [Section], minute: Int) -> List<Text> {
   audit = run(night)
   shown =
     rows(charts.methods(audit)).filter(row => row.starts_with("north,") and not row.ends_with(",,"))
-  lines = (log_of(audit) + checks_of(audit)).filter(line => line.contains(",north,"))
+  lines = (log_of(audit) + checks_of(audit)).filter(line => line.contains(",north,")).map(line => {
+    line.replace("the batch was sent with zeros", "a full snapshot no longer has this batch")
+  })
+
   holds = lines.filter(line => line.starts_with("open,") and line.contains("no longer has"))
   since = lines.filter(line => line.contains("21:0{minute},") or line.contains("21:0{minute + 1},"))
   shown + (holds + since).sorted() + rows(reports.snapshots(audit)).last_items(2).list()
@@ -218,10 +221,7 @@ test "a held withdrawal of batches alone ends as if each batch's had been held" 
     back.totals = totals_for(night, back)
     var later = Section { minute: length + 2, race }
     later.totals = totals_for(night + [back], later)
-    expected = outcome_at_spot(each_alone + [back, later], length + 1).map(line => {
-      line.replace("the batch was sent with zeros", "a full snapshot no longer has this batch")
-    })
-
-    expect outcome_at_spot(whole + [back, later], length + 1) == expected
+    expect outcome_at_spot(whole + [back, later], length + 1)
+      == outcome_at_spot(each_alone + [back, later], length + 1)
   }
 }

@@ -105,6 +105,28 @@ pub fn Canvass.apply_as_ordered(edit self, time: Moment, news: Returns, orders: 
   // These changed no figure, so totals that agreed still do.
   @rounds[@rounds.size - 1].verdicts.get_or_insert(:contradiction, 0) += lines.size
   @findings.append(lines)
+  @accept_shares(time, orders)
+}
+
+// Where all a place's batches were just withdrawn and held together, one's withdrawal may be
+// accepted.
+fn Canvass.accept_shares(edit self, time: Moment, orders: Orders) {
+  claim @books.has_figures_of(old @books)
+
+  for item, acceptance in orders.accepted {
+    :batch(id) = item.part else continue
+    before = @books.accept_share(time, item.place, id) else continue
+    @rounds[@rounds.size - 1].verdicts.increment(:correction)
+    @findings.push(Change {
+      time,
+      place: item.place,
+      part: item.part,
+      before,
+      sent: Votes {},
+      verdict: :correction,
+      issue: :accepted(acceptance.by),
+    })
+  }
 }
 
 // Sets aside all that the snapshots of this time say about the race, as one contradiction.

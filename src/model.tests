@@ -63,6 +63,8 @@ pub data Model {
   choices: Choices = Choices {},
   rejections: List<Event> = [],
   set_aside: Set<(Spot, Text)> = Set(),  // batches that were sent, but never judged
+  // where a withdrawal of batches alone is held, the holds that they'd have had by themselves
+  wiped: Map<Spot, List<Event>> = Map(),
 }
 
 // What one minute's files say about the race.
@@ -215,11 +217,8 @@ pub fn Model.read(edit self, files: [Section]) {
 
 fn Model.heed_choices(edit self, edit news: News) {
   minute = news.minute
-  for edit hold in @held {
-    hold.is_rejected = hold.is_rejected or @choices.said(minute, hold.spot, hold.id).any(sent => {
-      is_same(sent, hold.sent) and @choices.rejects(minute, hold.spot, hold.id, sent)
-    })
-  }
+  note_rejections(edit @held, @choices, minute)
+  for _, edit holds in @wiped { note_rejections(edit holds, @choices, minute) }
 
   for spot in spots {
     is_set_aside = @choices.discards(minute) or @choices.bars(minute, spot, "")
@@ -253,6 +252,14 @@ fn Model.heed_choices(edit self, edit news: News) {
   @rejections.extend(news.rejected)
 }
 
+fn note_rejections(edit holds: [Event], choices: Choices, minute: Int) {
+  for edit hold in holds {
+    hold.is_rejected = hold.is_rejected or choices.said(minute, hold.spot, hold.id).any(sent => {
+      is_same(sent, hold.sent) and choices.rejects(minute, hold.spot, hold.id, sent)
+    })
+  }
+}
+
 fn Model.last_accepted(self, spot: Spot, id: Str) -> Figures {
   if id == "" { return added_up([@accepted(spot), @taken_off(spot)]) }
   @lot(spot, id, :in_count) else @lot(spot, id, :on_top) else @took_off(spot, id)?.was else nothing
@@ -260,6 +267,7 @@ fn Model.last_accepted(self, spot: Spot, id: Str) -> Figures {
 
 // Rejected batches outlast the count. Returns whether the files have nothing else to say here.
 fn Model.keep_batches(edit self, news: News, spot: Spot) -> Bool {
+  if @wiped.has(spot) { return false }
   for id in batch_ids.filter(id => news.keeps(spot, id) and @lot(spot, id, :back_again) is none) {
     @set_lot(spot, id, :back_again, @lot(spot, id, :in_count) else continue)
   }
@@ -316,6 +324,7 @@ pub fn Model.is_dismissed(self, found: Difference) -> Bool {
 
 fn Model.take_in(edit self, news: News) {
   (held_before, from) = (@held.map(hold => (hold.spot, @shown(hold.spot))), @events.size)
+  for spot in spots.filter(spot => news.has_only_batches(spot)) { @hold_each_batch(spot) }
   if @released_by(news) is some(released) {
     self = released
   } else {
@@ -338,6 +347,60 @@ fn Model.take_in(edit self, news: News) {
   }
 
   @update_names(news)
+  for spot, edit holds in @wiped {
+    if not @held.any(hold => (hold.spot, hold.id, hold.minute) == (spot, "", news.minute)) {
+      continue
+    }
+
+    for hold in holds.filter(hold => @choices.accepts(news.minute, spot, hold.id, nothing)) {
+      holds.retain(other => other != hold)
+      @events.push(Event {
+        minute: news.minute,
+        spot,
+        id: hold.id,
+        was: hold.was,
+        sent: nothing,
+        reason: :accepted,
+      })
+    }
+  }
+}
+
+fn Model.is_back(self, hold: Event) -> Bool {
+  @lot(hold.spot, hold.id, :back_again) is some(sent) and amounts(sent) == amounts(hold.was)
+}
+
+// What would be held if this withdrawal were of each batch by itself.
+fn Model.each_batch_of(self, wipe: Event) -> List<Event> {
+  batch_ids.filter_map(id => {
+    fresh = Event { ..wipe, id, reason: :withdrawn }
+    if @lot(wipe.spot, id, :on_top) is some(was) { return Event { ..fresh, was } }
+    if @took_off(wipe.spot, id) is some(hold) {
+      return if hold.sent == nothing { hold } else { Event { ..fresh, was: hold.was } }
+    }
+
+    hold = try (try @wiped.get(wipe.spot)).first_where(hold => hold.id == id)
+    if not @is_back(hold) { return hold }
+    Event { ..fresh, was: try @lot(wipe.spot, id, :back_again) }
+  })
+}
+
+fn Model.hold_each_batch(edit self, spot: Spot) {
+  holds = copy @wiped.get(spot) else return
+  is_rejected = @held.any(hold => hold.spot == spot and hold.id == "" and hold.is_rejected)
+  @held.retain(hold => hold.spot != spot or hold.id != "")
+  back = holds.filter(hold => @is_back(hold))
+  @lots.retain(
+    lot => lot.spot != spot or lot.standing != :back_again or back.any(hold => hold.id == lot.id)
+  )
+  @withdraw_count(spot)
+  for hold in holds.filter(hold => not back.has(hold)) {
+    @held.push(Event {
+      ..hold,
+      is_rejected: is_rejected or hold.is_rejected,
+      is_left_behind: false,
+    })
+  }
 }
 
 fn Model.update_names(edit self, news: News) {
@@ -685,6 +748,14 @@ fn Model.put_count(edit self, event: Event) {
     @gains.push((spot, less(event.sent, event.was)))
   }
 
+  if is_held
+      and event.sent == nothing
+      and (@wiped.has(spot) or (@counts.get(spot) else nothing) == nothing) {
+    @wiped[spot] = @each_batch_of(event)
+  } else {
+    _ = @wiped.swap_remove(spot)
+  }
+
   @counts[spot] = if is_held { event.was } else { event.sent }
   @lots.retain(lot => lot.spot != spot or lot.standing != :back_again)
   for edit lot in @lots {
@@ -707,6 +778,7 @@ fn Model.put_count(edit self, event: Event) {
 
 fn Model.withdraw_count(edit self, spot: Spot) {
   @counts[spot] = nothing
+  _ = @wiped.swap_remove(spot)
   @gains.retain(gain => gain.0 != spot)
   @lots.retain(lot => lot.spot != spot or lot.standing != :in_count)
   for lot in @lots.filter(lot => lot.spot == spot and lot.standing == :back_again) {

@@ -139,6 +139,34 @@ pub fn night_until(end: Int) -> List<Section> {
   night
 }
 
+// Makes up a night for one place that reports in batches, which full files often leave out.
+pub fn night_of_batches(end: Int) -> List<Section> {
+  (race, spot) = (KnownRace.alder_mayor, Spot { ward: "north", method: "mail" })
+  var night = List<Section>(), before_wipe = nothing
+  for minute in 0..end {
+    var section = Section { minute, race, is_full: minute > 0 and not chance(3) }
+    is_wipe = section.is_full and chance(2)
+    for id in batch_ids.filter(_ => not is_wipe and not chance(3)) {
+      sent = night.flat_map(other => other.reports).filter(report => report.id == id)
+      fresh = Report { spot, id, figures: [sim.one_of([30, 10, 8]), sim.one_of([10, 30]), none] }
+      report = if sent == [] { fresh } else { sim.one_of(sent) }
+      section.reports.push(if chance(5) { altered(report, night, section) } else { report })
+    }
+
+    sums = sums_as_sent(night, race, minute)
+    if sums != nothing { before_wipe = sums }
+    section.totals = if is_wipe and not chance(4) {
+      before_wipe
+    } else {
+      totals_for(night, section)
+    }
+
+    night.push(section)
+  }
+
+  night
+}
+
 fn chance(one_in: Int) -> Bool { Sim.below(one_in) == one_in - 1 }
 
 pub fn reports_after(night: [Section], section: Section) -> List<Report> {

@@ -243,19 +243,21 @@ fn compare_verdicts(night: [Section], audit: Audit, models: [Model]) {
 // Some rules take several rare steps in a row to reach, so each run has many nights.
 type Nights = Int where 20 <= it <= 30
 
+fn compare_each_minute(whole: [Section]) {
+  var audit = Audit.new(), models = KnownRace.all.map(race => Model { race })
+  var night = List<Section>()
+  for sections in whole.chunks_by(section => section.minute) {
+    night.extend(sections)
+    audit.apply(files_of(sections).map(xml => snapshot.parse(xml)))
+    for edit model in models { model.read(sections) }
+    compare_maps(night, audit, models)
+    compare_verdicts(night, audit, models)
+  }
+}
+
 test "every table and the summary are the model's, minute by minute" (count: Nights) {
   set_time_limit(120s)
-  for _ in 0..count {
-    var audit = Audit.new(), models = KnownRace.all.map(race => Model { race })
-    var night = List<Section>()
-    for sections in night_until(10).chunks_by(section => section.minute) {
-      night.extend(sections)
-      audit.apply(files_of(sections).map(xml => snapshot.parse(xml)))
-      for edit model in models { model.read(sections) }
-      compare_maps(night, audit, models)
-      compare_verdicts(night, audit, models)
-    }
-  }
+  for _ in 0..count { compare_each_minute(night_until(10)) }
 }
 
 // Makes up a decision, usually on a line of the list, or else on anything that was sent.
@@ -306,40 +308,54 @@ fn row_for(choice: Choice) -> Text {
   "{choice.verb},Jo,{time_cell(choice.minute)},Mayor,Alder,{about},{describe(choice.figures)}\n"
 }
 
+fn compare_with_decisions(night: List<Section>) {
+  (plain, files) = (model_of(night, :alder_mayor), files_of(night))
+  var choices = Choices { night }
+  for _ in 0..6 {
+    choice = any_choice(plain, choices) else continue
+    if choices.list.all(other => are_apart(choice, other)) { choices.list.push(choice) }
+  }
+
+  // Each change that can't be accepted is refused, and is then left out.
+  loop {
+    (rows, modeled) = (choices.list.map(row_for).join(""), model_with(choices))
+    outcome = deciding.run_with(files, [], "{deciding.headings}\n{rows}")
+    late = choices.list.find_where(choice => {
+      choice.verb == :accept and modeled.events.any(event => {
+        (event.minute, some(event.spot), event.id) == (choice.minute, choice.spot, choice.id)
+          and event.reason is :revised_late | :zeros_too_late
+      })
+    })
+
+    Console.print(rows)
+    reason = "can't accept a change to a batch that an earlier count includes"
+    compare(night, [outcome.refusal else ""], [late.map(at => "row {at + 2} {reason}") else ""])
+    if late is some(at) {
+      _ = choices.list.remove(at)
+      continue
+    }
+
+    compare_maps(night, outcome.audit, [modeled])
+    compare_verdicts(night, outcome.audit, [modeled])
+    break
+  }
+}
+
 test "with an editor's decisions, every table and the summary are the model's" (count: Nights) {
   set_time_limit(120s)
   for _ in 0..count / 2 {
     night = night_until(2 + Sim.below(8)).filter(section => section.race == :alder_mayor)
-    if night == [] { continue }
-    (plain, files) = (model_of(night, :alder_mayor), files_of(night))
-    var choices = Choices { night }
-    for _ in 0..6 {
-      choice = any_choice(plain, choices) else continue
-      if choices.list.all(other => are_apart(choice, other)) { choices.list.push(choice) }
-    }
+    if night != [] { compare_with_decisions(night) }
+  }
+}
 
-    // Each change that can't be accepted is refused, and is then left out.
-    loop {
-      (rows, modeled) = (choices.list.map(row_for).join(""), model_with(choices))
-      outcome = deciding.run_with(files, [], "{deciding.headings}\n{rows}")
-      late = choices.list.find_where(choice => {
-        choice.verb == :accept and modeled.events.any(event => {
-          (event.minute, some(event.spot), event.id) == (choice.minute, choice.spot, choice.id)
-            and event.reason is :revised_late | :zeros_too_late
-        })
-      })
-
-      Console.print(rows)
-      reason = "can't accept a change to a batch that an earlier count includes"
-      compare(night, [outcome.refusal else ""], [late.map(at => "row {at + 2} {reason}") else ""])
-      if late is some(at) {
-        _ = choices.list.remove(at)
-        continue
-      }
-
-      compare_maps(night, outcome.audit, [modeled])
-      compare_verdicts(night, outcome.audit, [modeled])
-      break
-    }
+test "where full files keep leaving out a place's batches, the tables are the model's" (
+  count: Nights,
+) {
+  set_time_limit(120s)
+  for _ in 0..count / 2 {
+    night = nights.night_of_batches(3 + Sim.below(7))
+    compare_each_minute(night)
+    compare_with_decisions(night)
   }
 }
