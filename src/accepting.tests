@@ -1,7 +1,7 @@
 // An editor accepts what was held.
 import json
 import ./decision { Decision }
-import ./deciding { decided, on_batch, on_count, on_race, refusal_of, run_with, runs }
+import ./deciding { as_listed, decided, on_batch, on_count, on_race, refusal_of, run_with, runs }
 import ./helpers {
   audit_of, batch, checks_of, count, full, log_of, pair, partial, stated, summary_of, tables_of,
   total_of,
@@ -49,6 +49,15 @@ test "a batch that's still left out after a held withdrawal of them all can be d
   audit = decided(night, on_batch(action, 10, "B") + on_race("dismiss", 10))
   expect total_of(audit) == total and checks_of(audit) == []
   expect audit.count(:correction) == corrections
+}
+
+test "accepting a batch's withdrawal reaches back to a late file in which it's held" {
+  (left, both) = (batch("A", 60, 85), batch("A", 60, 85) + batch("B", 30, 20))
+  night: List<Text> = [full(0, both), full(20, left)]
+  earlier = runs(night, [as_listed(on_batch("accept", 20, "B"))]).decisions
+  audit = run_with(night + [full(10, each(copy left, "") + stated(90, 105))], earlier).audit
+  expect total_of(audit) == pair(60, 85) and audit.count(:correction) == 1
+  expect not checks_of(audit).any(line => line.contains("P1"))
 }
 
 test "what the totals ruled out along with it stays held" {
