@@ -20,6 +20,7 @@ type Length = Int where 2 <= it <= 8
 const race = KnownRace.alder_mayor
 
 fn night_of(length: Int) -> List<Section> {
+  if Sim.below(4) == 3 { return nights.night_of_batches(length) }
   night_until(length).filter(section => section.race == race)
 }
 
