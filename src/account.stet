@@ -238,13 +238,19 @@ pub fn Account.note_rejection(edit self, part: Part, sent: Votes) {
   if sent.is_empty() and edit shares.get(id) is some(share) { share.is_rejected = true }
 }
 
-// Ends a batch's share in a withdrawal that was held at this time, and returns its figures.
-pub fn Account.accept_share(edit self, time: Moment, id: Text) -> Votes? {
-  claim identical(self, Account { ..old self, shares: @shares })
+// Ends any hold on a batch's withdrawal, or its share in one, and returns its last figures.
+pub fn Account.accept_withdrawal(edit self, id: Text) -> Votes? {
+  claim identical(self, Account { ..old self, shares: @shares, holds: @holds })
+  claim @is_held() == (old self).is_held()
+  claim if @awaits_totals() { (old self).awaits_totals() }
 
-  if not @holds.any(hold => hold.part is :count and hold.time == time) { return none }
-  edit shares = @shares else return none
-  (try shares.swap_remove(id)).before
+  if edit @shares is some(shares) and shares.swap_remove(id) is some(share) { return share.before }
+  before = copy (try @holds.first_where(hold => {
+    hold.part == :batch(id) and hold.sent.is_empty() and @sets_aside(hold)
+  })).before
+
+  @holds.retain(hold => hold.part != :batch(id))
+  before
 }
 
 // Has a batch that's part of the count stay if the count is now withdrawn.

@@ -59,11 +59,11 @@ pub fn Books.note_rejection(edit self, item: Item, sent: Votes) {
   if edit @accounts.get(item.place) is some(account) { account.note_rejection(item.part, sent) }
 }
 
-pub fn Books.accept_share(edit self, time: Moment, place: Place, id: Text) -> Votes? {
+pub fn Books.accept_withdrawal(edit self, place: Place, id: Text) -> Votes? {
   claim @has_figures_of(old self)
 
   edit account = @accounts.get(place) else return none
-  account.accept_share(time, id)
+  account.accept_withdrawal(id)
 }
 
 pub fn Books.keep_batch(edit self, place: Place, id: Text) {

@@ -105,17 +105,17 @@ pub fn Canvass.apply_as_ordered(edit self, time: Moment, news: Returns, orders: 
   // These changed no figure, so totals that agreed still do.
   @rounds[@rounds.size - 1].verdicts.get_or_insert(:contradiction, 0) += lines.size
   @findings.append(lines)
-  @accept_shares(time, orders)
+  @accept_withdrawals(time, orders)
 }
 
-// Where all a place's batches were just withdrawn and held together, one's withdrawal may be
-// accepted.
-fn Canvass.accept_shares(edit self, time: Moment, orders: Orders) {
+// A batch's withdrawal isn't judged by itself if it's held already, or comes with all its place's.
+fn Canvass.accept_withdrawals(edit self, time: Moment, orders: Orders) {
   claim @books.has_figures_of(old @books)
 
   for item, acceptance in orders.accepted {
     :batch(id) = item.part else continue
-    before = @books.accept_share(time, item.place, id) else continue
+    if not acceptance.is_of_withdrawal { continue }
+    before = @books.accept_withdrawal(item.place, id) else continue
     @rounds[@rounds.size - 1].verdicts.increment(:correction)
     @findings.push(Change {
       time,

@@ -347,22 +347,13 @@ fn Model.take_in(edit self, news: News) {
   }
 
   @update_names(news)
-  for spot, edit holds in @wiped {
-    if not @held.any(hold => (hold.spot, hold.id, hold.minute) == (spot, "", news.minute)) {
-      continue
-    }
-
-    for hold in holds.filter(hold => @choices.accepts(news.minute, spot, hold.id, nothing)) {
-      holds.retain(other => other != hold)
-      @events.push(Event {
-        minute: news.minute,
-        spot,
-        id: hold.id,
-        was: hold.was,
-        sent: nothing,
-        reason: :accepted,
-      })
-    }
+  taken_off = @held.filter(hold => hold.id != "" and @took_off(hold.spot, hold.id) == hold)
+  for hold in taken_off + @wiped.values().flatten() {
+    (minute, spot, id) = (news.minute, hold.spot, hold.id)
+    if hold.sent != nothing or not @choices.accepts(minute, spot, id, nothing) { continue }
+    @held.retain(other => other != hold)
+    for _, edit holds in @wiped { holds.retain(other => other != hold) }
+    @events.push(Event { minute, spot, id, was: hold.was, sent: nothing, reason: :accepted })
   }
 }
 

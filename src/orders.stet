@@ -8,7 +8,7 @@ import ./votes { Votes }
 pub data Rejection { sent: Votes, by: Text }
 
 // `ends_conflict` says that it would have been held for the versions that are now rejected.
-pub data Acceptance { by: Text, ends_conflict: Bool }
+pub data Acceptance { by: Text, ends_conflict: Bool, is_of_withdrawal: Bool }
 
 pub data Orders {
   rejected: Map<Item, List<Rejection>> = Map(),

@@ -88,7 +88,12 @@ fn accept(edit by_time: Map<Moment, Orders>, taken: Decision, sendings: [Sending
   first_conflict = sendings.find_where(sending => sending.versions.size > 1)
   for at, sending in sendings {
     edit orders = by_time.get_or_insert(sending.time, Orders {})
-    acceptance = Acceptance { by: taken.by, ends_conflict: first_conflict == at }
+    acceptance = Acceptance {
+      by: taken.by,
+      ends_conflict: first_conflict == at,
+      is_of_withdrawal: taken.subject.sent.is_empty(),
+    }
+
     for sent in sending.matching(taken.subject.sent) { orders.accept(item, sent, acceptance) }
   }
 }
