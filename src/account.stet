@@ -203,6 +203,12 @@ fn Account.set_aside(self) -> Map<Text, Votes> {
   batches
 }
 
+fn Account.set_aside_version(self, id: Str) -> Votes? {
+  (try @holds.first_where(
+    hold => hold.part is :batch(other) and other == id and @sets_aside(hold)
+  )).before
+}
+
 fn Account.last_accepted(self) -> Votes {
   var total = @accepted()
   for _, batch in @set_aside() { total.add(batch) }
@@ -212,7 +218,7 @@ fn Account.last_accepted(self) -> Votes {
 // The figures that a sending of this part is compared with.
 pub fn Account.last_accepted_for(self, part: Part) -> Votes {
   :batch(id) = part else return @last_accepted()
-  @earlier_batch(id) else @set_aside().get(id) else Votes {}
+  @earlier_batch(id) else @set_aside_version(id) else Votes {}
 }
 
 // Whether a full snapshot that spares just these batches would find nothing to withdraw.
@@ -450,7 +456,7 @@ fn Account.counted_version(self, id: Str, update: Update) -> Votes? {
 // What a batch is compared with. One that's set aside is left to the count, if a count comes too.
 fn Account.last_version(self, id: Str, update: Update) -> Votes? {
   @counted_version(id, update)
-    else if update.counts.is_empty() { @set_aside().get(id) } else { none }
+    else if update.counts.is_empty() { @set_aside_version(id) } else { none }
 }
 
 fn Account.judge_batch(self, id: Str, sent: Votes, update: Update) -> (Verdict, Issue?) {
@@ -478,7 +484,7 @@ fn Account.judge_batch(self, id: Str, sent: Votes, update: Update) -> (Verdict, 
     some(_) if is_covered => (:contradiction, :batch_revised_late)
     some(_) => (:correction, :batch_revised)
     none if is_covered => (:unchanged, none)
-    none if @set_aside().get(id) is some(earlier) => if earlier.has_same_amounts(sent) {
+    none if @set_aside_version(id) is some(earlier) => if earlier.has_same_amounts(sent) {
       (:new_count, none)
     } else {
       (:correction, :batch_revised)
@@ -490,7 +496,7 @@ fn Account.judge_batch(self, id: Str, sent: Votes, update: Update) -> (Verdict, 
 
 fn Account.judge_zeros(self, id: Text) -> (Verdict, Issue?) {
   if @covered.has(id) { return (:contradiction, :batch_cancelled_late) }
-  if @added.has(id) or (@set_aside().has(id) and @heeds_zeros(id)) {
+  if @added.has(id) or (@set_aside_version(id) is not none and @heeds_zeros(id)) {
     return (:correction, :batch_cancelled)
   }
 
@@ -602,7 +608,7 @@ pub fn Account.effect_of(self, change: Change) -> Votes {
 
     // `before` has what was set aside, which the accepted figures don't.
     :count => votes.sum(@set_aside().values())
-    :batch(id) => @set_aside().get(id) else Votes {}
+    :batch(id) => @set_aside_version(id) else Votes {}
   })
 
   effect

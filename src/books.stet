@@ -318,7 +318,8 @@ fn released_copies(
   var copies = Map<Place, Account>()
   for place, _ in updates { copies[place] = accounts[place] }
   for release in releases {
-    copies.get_or_insert(release.place, accounts[release.place]).release(release)
+    if not copies.has(release.place) { copies[release.place] = accounts[release.place] }
+    copies[release.place].release(release)
   }
 
   copies
