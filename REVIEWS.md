@@ -1,5 +1,7 @@
 # Reviews
 
+Of the bugs below, 4 is still open, and the run in 8 now takes 10 s. The others are fixed.
+
 ## 2027-01-07, of 6b9be5a
 
 Four bugs, all seen in the built program. None is in the leaders' own arithmetic.

@@ -2,6 +2,7 @@
 import ./change { Change, Issue, Part, Verdict }
 import ./doubts
 import ./ledger { Place }
+import ./orders { Rejection }
 import ./settling {
   allows, calls_for, heeds_record, is_conflict_if_any, lists_no_empty_batch, mentions,
 }
@@ -54,7 +55,7 @@ pub type Account {
   counted_at: Moment? = none,               // when a count last came
   pub readonly holds: List<Change> = [],    // the contradictions that nothing has replaced yet
   pub readonly rulings: List<Ruling> = [],  // these outlast their holds
-  shares: Map<Text, Share>? = none,         // by id, while such a withdrawal is held
+  shares: Map<Text, Share>? = none,         // while a withdrawal of batches alone is held
 }
   // No batch is both part of the count and added on top of it.
   claim every id, _ in @added { not @covered.has(id) }
@@ -234,14 +235,27 @@ pub fn Account.note_batch(edit self, id: Text) {
 }
 
 // Totals never release a hold on what an editor has rejected since.
-pub fn Account.note_rejection(edit self, part: Part, sent: Votes) {
+pub fn Account.note_rejections(edit self, part: Part, rejections: [Rejection]) {
+  claim identical(self, Account { ..old self, holds: @holds, shares: @shares })
+  claim @is_held() == (old self).is_held()
+  claim every hold in @holds {
+    if hold.awaits_totals() {
+      (any earlier in old @holds { identical(earlier, hold) })
+        and not (hold.part == part and any each in rejections { each.sent == hold.sent })
+    }
+  }
+
   for edit hold in @holds {
-    if hold.part == part and hold.sent.is_like(sent) { hold.is_rejected = true }
+    if hold.part == part and rejections.any(each => hold.sent.is_like(each.sent)) {
+      hold.is_rejected = true
+    }
   }
 
   :batch(id) = part else return
   edit shares = @shares else return
-  if sent.is_empty() and edit shares.get(id) is some(share) { share.is_rejected = true }
+  if rejections.any(each => each.sent.is_empty()) and edit shares.get(id) is some(share) {
+    share.is_rejected = true
+  }
 }
 
 // Ends any hold on a batch's withdrawal, or its share in one, and returns its last figures.

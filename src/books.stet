@@ -4,7 +4,7 @@ import ./account { Account, Update }
 import ./change { Change, Item, Part }
 import ./doubts
 import ./ledger { Entry, Ledger, Place }
-import ./orders { Acceptance }
+import ./orders { Acceptance, Rejection }
 import ./referee
 import ./settling { answer, are_rulings_on, follows, is_settled, lists_no_empty_batch, mentions }
 import ./votes { Votes }
@@ -53,10 +53,20 @@ pub fn Books.note_batch(edit self, place: Place, id: Text) {
   @accounts.get_or_insert(place, Account.new(place)).note_batch(id)
 }
 
-pub fn Books.note_rejection(edit self, item: Item, sent: Votes) {
+pub fn Books.note_rejections(edit self, item: Item, rejections: [Rejection]) {
   claim @has_figures_of(old self)
+  claim every place, account in @accounts {
+    (old @accounts).get(place) is some(was) and every hold in account.holds {
+      if hold.awaits_totals() {
+        (any earlier in was.holds { identical(earlier, hold) })
+          and not (hold.item() == item and any each in rejections { each.sent == hold.sent })
+      }
+    }
+  }
 
-  if edit @accounts.get(item.place) is some(account) { account.note_rejection(item.part, sent) }
+  if edit @accounts.get(item.place) is some(account) {
+    account.note_rejections(item.part, rejections)
+  }
 }
 
 pub fn Books.accept_withdrawal(edit self, place: Place, id: Text) -> Votes? {

@@ -87,11 +87,21 @@ pub fn Canvass.apply_as_ordered(edit self, time: Moment, news: Returns, orders: 
     if orders.bars(news, place) { rules.leaves_alone(old @books, @books, news, place) }
   }
 
+  // Rule 19. Nor does it by way of a release, if that's all that the totals were holding there.
+  claim every place: Place {
+    if orders.bars(news, place) and rules.rejects_what_awaits(old @books, orders, place) {
+      identical(@books.ledger.entry(place), (old @books).ledger.entry(place))
+    }
+  }
+
   lines = @rejections(time, orders)
   @note_rejections(orders)
   heard = orders.screen(news)
   barred = orders.barred_places(news)
+  spec noted = @books
   for batch in news.batches {
+    invariant @books.has_figures_of(noted)
+
     item = Item { place: batch.place, part: :batch(batch.id) }
     if barred.has(batch.place) or orders.rejected.has(item) {
       @books.note_batch(batch.place, batch.id)
@@ -141,9 +151,24 @@ pub fn Canvass.discard(edit self, time: Moment, news: Returns, orders: Orders, b
 
 fn Canvass.note_rejections(edit self, orders: Orders) {
   claim @books.has_figures_of(old @books)
+  claim every place: Place {
+    if rules.rejects_what_awaits(old @books, orders, place) { not @books.awaits_totals(place) }
+  }
 
   for item, rejections in orders.rejected {
-    for each in rejections { @books.note_rejection(item, each.sent) }
+    invariant @books.has_figures_of(old @books)
+    invariant every place: Place {
+      if rules.rejects_what_awaits(old @books, orders, place)
+          and @books.accounts.get(place) is some(account) {
+        every hold in account.holds {
+          if hold.awaits_totals() {
+            orders.rejects(hold.item(), hold.sent) and _rest.has(hold.item())
+          }
+        }
+      }
+    }
+
+    @books.note_rejections(item, rejections)
   }
 }
 

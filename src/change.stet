@@ -64,12 +64,12 @@ pub data Change {
   sent: Votes,
   verdict: Verdict,
   issue: Issue? = none,
-  is_refuted: Bool = false,  // by the county's totals
+  is_refuted: Bool = false,      // by the county's totals
   spares_batches: Bool = false,  // it's about a count alone, and not the batches that came after it
-  is_dropped: Bool = false,  // it's a hold on what has since been left out, cancelled or split up
-  is_rejected: Bool = false,  // it's a hold on what has since been sent again and rejected
-  kept: List<Text> = [],  // the batches whose holds outlast this withdrawal of a count
-  held_at: Moment? = none,  // for a release, when its figures were sent
+  is_dropped: Bool = false,      // it's a hold on what has been left out, cancelled or split up
+  is_rejected: Bool = false,     // it's a hold on what has since been sent again and rejected
+  kept: List<Text> = [],         // the batches whose holds outlast this withdrawal of a count
+  held_at: Moment? = none,       // for a release, when its figures were sent
 }
 
 pub fn Change.item(self) -> Item { Item { place: @place, part: @part } }

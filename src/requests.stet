@@ -112,8 +112,7 @@ fn Row.item(self) -> Item? {
   Item { place, part: if id.is_empty() { :count } else { :batch(id) } }
 }
 
-// Has a blank `sent` name a withdrawal, and never figures. A discard is about the whole time
-// anyway.
+// Makes a blank `sent` name only a withdrawal. A discard is about its whole time anyway.
 pub fn Request.keep_to_withdrawal(edit self) {
   @is_on_withdrawal = @sent.is_empty() and @action is not :discard
 }

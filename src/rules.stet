@@ -4,7 +4,7 @@ import ./account { Account }
 import ./books { Books }
 import ./change { Item }
 import ./ledger { Place }
-import ./orders { Overrides }
+import ./orders { Orders, Overrides }
 import ./snapshot { Batch, Cancellation, Count, Returns }
 import ./votes { Votes }
 
@@ -239,4 +239,12 @@ pub spec fn says_nothing_at(news: Returns, place: Place) -> Bool {
 pub spec fn leaves_alone(was: Books, now: Books, news: Returns, place: Place) -> Bool {
   identical(now.ledger.entry(place), was.ledger.entry(place))
     or (was.awaits_totals(place) and now.agree_with(news.totals))
+}
+
+// Whatever totals could release at this place has been sent again and rejected.
+pub spec fn rejects_what_awaits(books: Books, orders: Orders, place: Place) -> Bool {
+  account = books.accounts.get(place) else return true
+  every hold in account.holds {
+    if hold.awaits_totals() { orders.rejects(hold.item(), hold.sent) }
+  }
 }
