@@ -48,6 +48,13 @@ test "a discarded file doesn't come between repeats" {
     == []
 }
 
+test "held figures can be accepted after the time of another accept of them is discarded" {
+  fall = count("P1", 50, 85)
+  night = [good, partial(10, fall + stated(60, 85)), partial(20, fall)]
+  files = [on_count("accept", 20), on_race("discard", 20), on_count("accept", 10)]
+  expect total_of(runs(night, files).audit) == pair(50, 85)
+}
+
 test "a discarded batch isn't added on top of a later count" {
   night = [
     partial(10, batch("A", 10, 5)),
