@@ -129,7 +129,7 @@ None.
   one version is rejected and another is left, that one is judged as usual, with that time's batches.
 - While a version that arrived after an `accept` is undecided, the accept only dismisses at that time. It
   still accepts later repeats of its figures. An accept of such a repeat stands beside it, if it rejects a
-  version that the first one doesn't.
+  version that the first one doesn't, or if the first one's time is discarded.
 - Rejecting a count or a batch doesn't end an older, different hold on it. If 60 is accepted, 50 is held
   and 700 is then rejected, the place is still held and 50 is back on the list.
 - A new batch in the same file as a repeated count is "in between", since a count includes the batches of

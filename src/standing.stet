@@ -35,6 +35,17 @@ fn Reach.rejects_rival(self, time: Moment, version: Votes) -> Bool {
   })
 }
 
+// An accept that repeats another does more if it rejects a version that came since, or if the
+// other's time is discarded.
+fn Reach.adds_to(self, others: [Reach], discarded: Set<Moment>) -> Bool {
+  time = @decision.subject.time
+  if @decision.action is not :accept or discarded.has(time) { return false }
+  @rivals.any(((rival, _)) => not others.any(other => other.rejects_rival(time, rival)))
+    or others.all(
+      other => not other.is_repeated_by(self) or discarded.has(other.decision.subject.time)
+    )
+}
+
 // Only one version of a time can be accepted.
 pub fn Reach.is_on_same_thing(self, other: Reach) -> Bool {
   if @decision.action is :accept and other.decision.action is :accept {
@@ -98,10 +109,8 @@ pub fn Standing.new(decisions: [Decision], night: Timeline) -> Standing {
     if not others.any(other => other.is_repeated_by(reach)) {
       others.retain(other => not other.is_on_same_thing(reach))
       others.push(reach)
-    } else if reach.rivals.any(((rival, _)) => {
-      not others.any(other => other.rejects_rival(each.subject.time, rival))
-    }) {
-      others.push(reach)  // It accepts the same figures, but over a version that came later.
+    } else if reach.adds_to(others, discarded) {
+      others.push(reach)
     }
   }
 
