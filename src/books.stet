@@ -40,8 +40,15 @@ pub fn Books.has_hold(self, place: Place) -> Bool {
   @accounts.get(place) is some(account) and not account.holds.is_empty()
 }
 
-// Nothing that's published has changed, and nothing new could be released.
+// Nothing that's published or held has changed.
 pub spec fn Books.has_figures_of(self, was: Books) -> Bool {
+  identical(@ledger, was.ledger)
+    and @as_of == was.as_of
+    and every place: Place { @awaits_totals(place) == was.awaits_totals(place) }
+}
+
+// Nothing that's published has changed, and totals could release nothing at any new place.
+pub spec fn Books.has_ledger_of(self, was: Books) -> Bool {
   identical(@ledger, was.ledger) and @as_of == was.as_of and every place: Place {
     if @awaits_totals(place) { was.awaits_totals(place) }
   }
@@ -54,7 +61,7 @@ pub fn Books.note_batch(edit self, place: Place, id: Text) {
 }
 
 pub fn Books.note_rejections(edit self, item: Item, rejections: [Rejection]) {
-  claim @has_figures_of(old self)
+  claim @has_ledger_of(old self)
   claim every place, account in @accounts {
     (old @accounts).get(place) is some(was) and every hold in account.holds {
       if hold.awaits_totals() {
@@ -70,7 +77,7 @@ pub fn Books.note_rejections(edit self, item: Item, rejections: [Rejection]) {
 }
 
 pub fn Books.accept_withdrawal(edit self, place: Place, id: Text) -> Votes? {
-  claim @has_figures_of(old self)
+  claim @has_ledger_of(old self)
 
   edit account = @accounts.get(place) else return none
   account.accept_withdrawal(id)
@@ -200,7 +207,7 @@ fn Books.open_accounts(edit self, updates: Map<Place, Update>) {
 }
 
 fn Books.hold_by_batch(edit self, updates: Map<Place, Update>) {
-  claim @has_figures_of(old self)
+  claim @has_ledger_of(old self)
   claim every place: Place {
     if updates.get(place) is some(update)
         and update.is_full

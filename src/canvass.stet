@@ -120,7 +120,7 @@ pub fn Canvass.apply_as_ordered(edit self, time: Moment, news: Returns, orders: 
 
 // A batch's withdrawal isn't judged by itself if it's held already, or comes with all its place's.
 fn Canvass.accept_withdrawals(edit self, time: Moment, orders: Orders) {
-  claim @books.has_figures_of(old @books)
+  claim @books.has_ledger_of(old @books)
 
   for item, acceptance in orders.accepted {
     :batch(id) = item.part else continue
@@ -150,13 +150,13 @@ pub fn Canvass.discard(edit self, time: Moment, news: Returns, orders: Orders, b
 }
 
 fn Canvass.note_rejections(edit self, orders: Orders) {
-  claim @books.has_figures_of(old @books)
+  claim @books.has_ledger_of(old @books)
   claim every place: Place {
     if rules.rejects_what_awaits(old @books, orders, place) { not @books.awaits_totals(place) }
   }
 
   for item, rejections in orders.rejected {
-    invariant @books.has_figures_of(old @books)
+    invariant @books.has_ledger_of(old @books)
     invariant every place: Place {
       if rules.rejects_what_awaits(old @books, orders, place)
           and @books.accounts.get(place) is some(account) {
