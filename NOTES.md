@@ -1,87 +1,114 @@
 # Notes
 
-## Open questions
-None.
+README.md explains the words used here, and lists the program's limits.
 
 ## Rules that must always hold
-1. Published totals equal the sum of the accepted precinct counts.
+
+### SPEC.md's promises
+1. Published totals equal the sum of the accepted precinct counts, so every vote in the county table is in
+   the precinct and method tables too.
 2. A precinct that hasn't reported is never shown as zero votes.
 3. An older snapshot never replaces a newer one, whichever file arrived first.
-4. A batch is never counted twice because it was sent twice.
+
+### Counts and batches
+4. A batch is never counted twice, whether by being sent twice or by being added on top of a count that it
+   was sent before.
 5. No count falls or is held back without a line in the correction log.
-6. The auditor never makes up a figure, not even to mend a swap.
-7. The maps never get half of one run's tables and half of another's.
-8. In the races that it names, a full file leaves no older vote on the map that it doesn't have itself,
+6. Neither the auditor nor a decision ever makes up a figure, not even to mend a swap.
+7. In the races that it names, a full file leaves no older vote on the map that it doesn't have itself,
    unless an editor's decision keeps it there.
-9. No figure that totals ruled out is published unless newer totals agree with it exactly, or an editor
+8. No figure that totals ruled out is published unless newer totals agree with it exactly, or an editor
    accepts it.
-10. Votes are never doubled or split because a name's capitals changed.
-11. Every published name is one that a file spelled.
-12. A batch that was sent before a count is never added on top of that count.
-13. A rejected count or batch stays off the map while the county keeps sending it, whatever the totals
-    say and whichever file arrived first.
-14. A decision never makes up a figure, and never hides a problem with different figures that come later.
-15. Undoing every decision gives the tables that we'd have had without any, apart from decisions.csv.
-16. The leaders' tables never disagree with the tables that they're drawn from.
-17. A candidate is only named as the leader with more votes there than every other.
-18. An `accept` never rejects a version that arrived after it.
-19. No release puts rejected figures on the map.
-20. Every vote in the county table is in the precinct and method tables too.
+
+### Names
+9. Votes are never doubled or split because a name's capitals changed.
+10. Every published name is one that a file spelled.
+
+### Decisions
+11. A rejected count or batch stays off the map while the county keeps sending it, whatever the totals say
+    and whichever file arrived first. No release puts rejected figures on the map.
+12. A decision never hides a problem with different figures that come later, so an `accept` never rejects a
+    version that arrived after it.
+13. Undoing every decision gives the tables that we'd have had without any, apart from decisions.csv.
+
+### Tables
+14. The maps never get half of one run's tables and half of another's.
+15. The leaders' tables never disagree with the tables that they're drawn from, and only name a leader who
+    has more votes there than every other candidate.
 
 ## Other rules
-- A file is taken whole or refused whole. It's refused for an unknown element, stray text, a missing
-  name, or a figure that isn't a whole number from 0 to 4,294,967,295. Unknown attributes and
-  namespaces are ignored.
-- A file is refused if it uses an entity that it doesn't define itself, since an outside DTD is never
-  read. A definition counts even if it follows a reference to one.
+
+### Reading a snapshot
+- A file is taken whole or refused whole. It's refused for an unknown element, stray text, a missing name,
+  a figure that isn't a whole number from 0 to 4,294,967,295, or two figures for one candidate, in any
+  spellings, in a count, a batch or totals. Unknown attributes and namespaces are ignored.
+- An entity's definition counts even if it follows a reference to an outside DTD.
 - A file dated more than ten minutes ahead of the machine's clock is refused, since it would outrank
   every real snapshot.
 - A path that doesn't lead to a readable file is refused too, and the others are still published. A
   refused file is in checks.csv only for the run that was given it.
-- Spaces at either end of a name or an id are dropped. Tables sort names by the bytes of their
-  spelling, and put a ' before one that a spreadsheet would run as a formula. Times are written in UTC.
-- A snapshot sets a spelling even if it has no votes for that name, and the spelling outlasts a full
-  file that drops the name. A refused file sets none, and the reason quotes its own spelling.
-- Two figures for one candidate in a count, a batch or totals refuse the file, in any spellings.
 - Files with the same time are read as one, which is full for a race if any of them is. A count in
   one of them outranks a placeholder in another.
-- A full snapshot drops the precincts, methods and candidates that it doesn't name, unless they
-  still have votes or are held. That includes a place with just a held batch, and a candidate in held figures.
-- `as_of` is the time of the newest snapshot that has a count or a batch for that place, or whose
-  totals released something there. What's rejected or discarded doesn't move it.
-- `stated_totals` is `unchecked` if the counts have changed since totals last agreed, or if none were
-  stated. Once it's `differ`, it stays so until newer totals agree.
-- Zeros withdraw a batch just as a full file that left it out would, so the rules for that apply to
-  them too. They're ignored if the id is unknown or already withdrawn, or if their time has a count for
-  that place, votes for that batch or a full file for that race. A placeholder is no count.
-- Zeros for a withdrawn batch that a later count includes are a contradiction.
-- A batch with no figures is ignored. Ignored zeros don't move `as_of`. In the log, zeros have a blank
-  for `sent`.
-- A 0 and a missing figure are the same in totals, in a batch that's sent again, and in figures that
-  were ruled out. The map shows whichever came last. In two counts with one time, or two versions of
-  a batch, they're a conflict.
+
+### Spelling
+- Spaces at either end of a name or an id are dropped.
+- A snapshot sets a spelling even if it has no votes for that name, and the spelling outlasts a full
+  file that drops the name. A refused file sets none, and the reason quotes its own spelling.
+
+### Comparing figures
+- A 0 and a missing figure are the same in totals, in a batch that's sent again, in figures that were
+  ruled out, and to a decision. The map shows whichever came last. But in two counts or two versions of a
+  batch with one time they're a conflict, and there a decision tells them apart.
+- Two candidates are likely swapped if a figure fell and exchanging them would undo that, or if
+  exchanging them would make the totals agree. Two methods are if they traded counts exactly, which
+  the totals can't rule out.
+- A repeat of fewer than 10 votes isn't flagged, and nor is a swap that shows only in the totals and
+  moves fewer than 10.
+
+### Batches and withdrawals
+- A batch that's revised in the same file as a count, or after a count has included it, is a
+  contradiction, and changes no figure. A count is taken to have the version that comes with it. If
+  none does and the batch was held or never accepted, any version is a repeat.
+- Zeros withdraw a batch just as a full file that left it out would, so the rules for that apply to them
+  too. In the log, they have a blank for `sent`.
+- Zeros are ignored if the id is unknown, or is already withdrawn and in no later count. They're also
+  ignored if their time has a count for that place, votes for that batch or a full file for that race. A
+  placeholder is no count. A batch with no figures is always ignored.
 - Where a full file has only batches, the older count and each unlisted batch since are one correction
   each. Where it has nothing for a place, they're one correction together.
 - A batch that was withdrawn, or that a withdrawn count included, is a new count when it's next sent,
   unless a count has come since or comes with it. Even a held count takes it in, but not a held
   withdrawal.
+
+### What totals rule out
+- Totals rule out all of a snapshot's doubtful changes together, or exactly one. If several could
+  each be at fault, none is held.
+- When totals are weighed against a file's own changes, a count that's held elsewhere stands at its
+  last accepted figures, and a batch that's held stands at nothing.
+- Totals don't rule out a count's withdrawal if the file lists some of that count's batches. Those are
+  published, and the totals are reported as differing.
+- Figures that the totals ruled out for a count or a batch are held whenever they're sent for it
+  again, until totals agree with them. That's so even if the first hold has ended, or batches have
+  since brought the place up to those figures. A withdrawal is only ruled out while it's held.
+- Ruled-out votes that come back in another form, such as a batch inside a count, are published, to
+  review. Rule 8 doesn't cover them.
+
+### Holds
+- While a count or a batch is held, what comes next is judged against its last accepted figures. So
+  a lower count is a fall, another version of the batch is a revision, and a full file without it
+  withdraws it. A batch that comes back with those figures is a new count.
+- A hold on a count ends with a newer count, or its withdrawal.
+- A held batch is `open` until the totals agree without it, and then `review`. It leaves the list when
+  it's accepted or withdrawn, or a newer count comes. One that was never accepted also leaves when a full
+  file no longer lists it, unless the totals ruled it out.
 - While a count's withdrawal is held, its place is blank, whatever batches it has. A batch that the
   count included is still a repeat in a partial file, but stays if the withdrawal is accepted.
 - A held withdrawal is of batches alone if the place had no count, not even a held one. It blanks the place
   like a count's, until a full file lists batches there or an editor keeps one. Each batch that's still
   left out then has its own line, at the time that it was left out, even if the whole was dismissed. One
   that a partial file had sent again unchanged is already back.
-- A batch that's revised in the same file as a count, or after a count has included it, is a
-  contradiction, and changes no figure. A count is taken to have the version that comes with it. If
-  none does and the batch was held or never accepted, any version is a repeat.
-- A hold on a count ends with a newer count, or its withdrawal.
-- Figures that the totals ruled out for a count or a batch are held whenever they're sent for it
-  again, until totals agree with them. That's so even if the first hold has ended, or batches have
-  since brought the place up to those figures. A withdrawal is only ruled out while it's held.
-- Ruled-out votes that come back in another form, such as a batch inside a count, are published, to
-  review. Rule 9 doesn't cover them.
-- Totals don't rule out a count's withdrawal if the file lists some of that count's batches. Those are
-  published, and the totals are reported as differing.
+
+### Releases
 - Later totals release all of a race's open holds that totals made, or none. They have to equal what
   would then be published, with their own file's changes, so a place whose counts conflict adds nothing.
   Totals that disagree with each other release nothing, and a conflict is never released.
@@ -90,30 +117,14 @@ None.
   isn't rejecting that of one batch there.
 - Held figures that the same file sends again are its own change, and not also a release. A held batch
   that a full file has since left out is never released.
-- When totals are weighed against a file's own changes, a count that's held elsewhere stands at its
-  last accepted figures, and a batch that's held stands at nothing.
-- A batch that was left out is `open` until the totals agree without it, and then `review`. It leaves
-  the list when it's accepted or withdrawn, or a newer count comes. One that was never accepted also
-  leaves when a full file no longer lists it, unless the totals ruled it out. Accepted doubts stay on
-  the list until they're decided.
-- While a count or a batch is held, what comes next is judged against its last accepted figures. So
-  a lower count is a fall, another version of the batch is a revision, and a full file without it
-  withdraws it. A batch that comes back with those figures is a new count.
-- Totals rule out all of a snapshot's doubtful changes together, or exactly one. If several could
-  each be at fault, none is held.
-- Two candidates are likely swapped if a figure fell and exchanging them would undo that, or if
-  exchanging them would make the totals agree. Two methods are if they traded counts exactly, which
-  the totals can't rule out.
-- A repeat of fewer than 10 votes isn't flagged, and nor is a swap that shows only in the totals and
-  moves fewer than 10.
-- `published/` is replaced whole, along with anything else that was put in it. A run refuses a desk
-  that has `published/` but no `received/`, or a file in `received/` that it didn't put there.
-  It also stops, with the reason, while `received/` has a file that would now be refused, and
-  while the desk's decisions.json can't be read.
-- In a file of decisions, headings and decisions may be in any case, and spaces around a cell are
-  dropped, as is the ' that the tables put before a formula. `sent` may list its candidates in any
-  order. The file is refused if it isn't CSV in UTF-8, has one of its headings twice, or has a row with
-  more filled cells than headings. Rows are numbered as in a spreadsheet.
+
+### Reading a file of decisions
+- Headings and decisions may be in any case, and spaces around a cell are dropped, as is the ' that the
+  tables put before a formula. `sent` may list its candidates in any order.
+- The file is refused if it isn't CSV in UTF-8, has one of its headings twice, or has a row with more
+  filled cells than headings. Rows are numbered as in a spreadsheet.
+
+### What a row names
 - A row can name a withdrawal at any time that a full file leaves out, or zeros cancel, what was sent
   before. A placeholder or ignored zeros are nothing to name. A `discard` may name just a time, a
   contest and a county, and needs no `sent`.
@@ -121,40 +132,60 @@ None.
   can only be decided by giving `sent`. When it's gone, its row with another decision counts as a new row.
 - A line for a release stands for the sending that was held. So rejecting it rejects that sending, and
   dismissing a hold dismisses its release.
-- Figures are the same to a decision if they differ only by a 0, except where they conflict. A batch
-  is changed if it has other figures or is withdrawn. A discarded snapshot is nothing different.
+
+### What a decision covers
+- A batch is changed if it has other figures or is withdrawn. A new one in the same file as a repeated
+  count is "in between", since a count includes the batches of its own time. A discarded snapshot is
+  nothing different.
 - If decided figures come again in conflict with a version that the editor hadn't seen, a rejection
   still covers them, but accepting and dismissing don't.
 - The versions that an `accept` rejects are covered before and after, like any rejected figures. If
   one version is rejected and another is left, that one is judged as usual, with that time's batches.
 - While a version that arrived after an `accept` is undecided, the accept only dismisses at that time. It
-  still accepts later repeats of its figures. An accept of such a repeat stands beside it, if it rejects a
-  version that the first one doesn't, or if the first one's time is discarded.
-- Rejecting a count or a batch doesn't end an older, different hold on it. If 60 is accepted, 50 is held
-  and 700 is then rejected, the place is still held and 50 is back on the list.
-- A new batch in the same file as a repeated count is "in between", since a count includes the batches of
-  its own time. So that count is judged as usual, even if its figures were rejected in the file before.
-- An `undo` that finds no decision changes nothing, and isn't refused as long as its row names something.
-- Rejecting the withdrawal of a count leaves its place as it was, batches and all. A rejected batch
-  that a withdrawn count included stays on the map, with the figures that it had in that count.
-- Rejected figures still put their names in the tables, with blanks, and discarded ones don't. Both
-  set spellings, and the summary's time. Neither changes `stated_totals` by itself.
-- A batch that's rejected, set aside or discarded was still sent, so the next count includes it.
+  still accepts later repeats of its figures.
 - An `accept` does nothing for a change to a batch that a late-arriving count turns out to include. That
   line is back on the list. Nor does it do anything at a time that's discarded.
+- Rejecting the withdrawal of a count leaves its place as it was, batches and all. A rejected batch
+  that a withdrawn count included stays on the map, with the figures that it had in that count.
+- A batch that's rejected, set aside or discarded was still sent, so the next count includes it.
+- Dismissed totals stay dismissed until totals are stated that agree, or that differ by other amounts.
+  The amounts are those of the named time, as it's now judged.
+
+### Which decisions stand
 - Two decisions are on the same thing if they have the same row, if one covers what the other names,
-  or if they accept two versions of one time. Discards of one race and time are one decision.
+  or if they accept two versions of one time. Discards of one race and time are one decision. Each time's
+  totals are a thing of their own, so only the same row repeats or undoes a dismissal of them.
 - Rows disagree if they decide the same thing differently, or if one discards what another accepts. The
   same decision with another `by` or `note` is a repeat, and the first one is kept.
+- An `accept` of a repeat of accepted figures stands beside the first accept, if it rejects a version that
+  the first one doesn't, or if the first one's time is discarded.
 - A decision whose snapshot is taken back doesn't stand, and stands again if the snapshot returns. A
-  discard lasts while any file that it set aside is on the desk. An `undo` is listed, but never stands.
-- Dismissed totals stay dismissed until totals are stated that agree, or that differ by other amounts.
-  The amounts are those of the named time, as it's now judged. Each time's totals are a thing of their
-  own, so only the same row repeats or undoes a dismissal of them.
+  discard lasts while any file that it set aside is on the desk.
+- An `undo` is listed, but never stands. One that finds no decision changes nothing, and isn't refused as
+  long as its row names something.
+
+### What the tables show
+- Tables sort names by the bytes of their spelling, and put a ' before one that a spreadsheet would run as
+  a formula. Times are written in UTC.
+- A full snapshot drops the precincts, methods and candidates that it doesn't name, unless they
+  still have votes or are held. That includes a place with just a held batch, and a candidate in held figures.
 - While no file names a candidate for a contest in a county, it has no rows in the county, precinct or
   leaders' tables. A placeholder of zeros is enough to give it rows.
-- In the leaders' tables, an area with no accepted figures has four blanks, by rule 2. One that has
-  reported only zeros has no leader, even if it has one candidate. Its `lead` and `total` are 0, and its
-  `lead_percent` is blank, like its other percentages.
+- Rejected figures still put their names in the tables, with blanks, and discarded ones don't. Both
+  set spellings, and the summary's time.
+- `as_of` is the time of the newest snapshot that has a count or a batch for that place, or whose
+  totals released something there. Ignored zeros don't move it, and nor does what's rejected or discarded.
+- `stated_totals` is `unchecked` if the counts have changed since totals last agreed, or if none were
+  stated. Once it's `differ`, it stays so until newer totals agree. Rejected or discarded figures don't
+  change it by themselves.
+- Doubtful figures that were published stay on the list to check until they're decided.
+- An area that has reported only zeros has no leader, even if it has one candidate. Its `lead` and `total`
+  are 0, and its `lead_percent` is blank, like its other percentages.
 - A `partial` or `held` precinct has the leader of its accepted methods. A candidate with a blank counts
   as having no votes.
+
+### The desk
+- `published/` is replaced whole, along with anything else that was put in it.
+- A run refuses a desk that has `published/` but no `received/`, or a file in `received/` that it didn't
+  put there. It also stops, with the reason, while `received/` has a file that would now be refused, and
+  while the desk's decisions.json can't be read.

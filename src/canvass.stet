@@ -82,12 +82,12 @@ pub fn Canvass.apply(edit self, time: Moment, news: Returns, overrides: Override
 pub fn Canvass.apply_as_ordered(edit self, time: Moment, news: Returns, orders: Orders) {
   require @books.is_before(time)
 
-  // Rule 13. A rejected count doesn't reach the map, even in full returns.
+  // Rule 11. A rejected count doesn't reach the map, even in full returns.
   claim every place: Place {
     if orders.bars(news, place) { rules.leaves_alone(old @books, @books, news, place) }
   }
 
-  // Rule 19. Nor does it by way of a release, if that's all that the totals were holding there.
+  // Nor does it by way of a release, if that's all that the totals were holding there.
   claim every place: Place {
     if orders.bars(news, place) and rules.rejects_what_awaits(old @books, orders, place) {
       identical(@books.ledger.entry(place), (old @books).ledger.entry(place))

@@ -98,7 +98,7 @@ pub fn Orders.screen(self, news: Returns) -> Returns {
 
   claim identical(result.totals, news.totals) and result.is_full == news.is_full
 
-  // Rule 14. No figure is made up, and no other is lost.
+  // Rule 6. No figure is made up, and no other is lost.
   claim every count in result.counts { news.counts.has(count) and @lets_in_count(count) }
   claim every batch in result.batches { news.batches.has(batch) and @lets_in_batch(news, batch) }
   claim every count in news.counts {

@@ -63,7 +63,7 @@ pub spec fn takes_back_cancelled(was: Books, now: Books, news: Returns) -> Bool 
   }
 }
 
-// Rule 8. Each count and batch on the map is one that the full returns have for that place, or
+// Rule 7. Each count and batch on the map is one that the full returns have for that place, or
 // that an editor keeps there.
 pub spec fn has_no_older_vote(now: Books, news: Returns, overrides: Overrides) -> Bool {
   opaque
@@ -107,7 +107,7 @@ pub spec fn reflects(now: Books, time: Moment, news: Returns, overrides: Overrid
     and has_batches_on_record(now, news)
 }
 
-// Rules 4 and 12. A batch stays in the history for good, and part of the count through partial
+// Rule 4. A batch stays in the history for good, and part of the count through partial
 // returns. A new count takes in them all, even those that were withdrawn.
 pub spec fn remembers_batches(was: Account, now: Account, news: Returns, place: Place) -> Bool {
   now.keeps_history_of(was) and every id: Text {
@@ -165,7 +165,7 @@ pub spec fn only_takes_in(was: Books, now: Books, news: Returns, place: Place) -
     and keeps_the_unmentioned(earlier, account, news, place)
 }
 
-// Rule 9. The one exception to those is a release. That needs a hold that totals made, and new
+// Rule 8. The one exception to those is a release. That needs a hold that totals made, and new
 // totals that are exactly what's then published.
 pub spec fn releases_only_by_totals(was: Books, now: Books, news: Returns) -> Bool {
   opaque
@@ -183,7 +183,7 @@ pub spec fn is_in_conflict(news: Returns, count: Count) -> Bool {
   any other in news.counts { other.place == count.place and other.votes != count.votes }
 }
 
-// Rule 9. Without totals, a count that was ruled out stays held unless an editor accepts it. Any
+// Rule 8. Without totals, a count that was ruled out stays held unless an editor accepts it. Any
 // other is published, unless it conflicts with one of the same time.
 pub spec fn holds_nothing_new(was: Books, now: Books, news: Returns, overrides: Overrides) -> Bool {
   opaque
@@ -197,7 +197,7 @@ pub spec fn holds_nothing_new(was: Books, now: Books, news: Returns, overrides: 
   }
 }
 
-// Rule 9. Only totals or an editor lift a ruling on a count's figures, whatever else is sent in the
+// Rule 8. Only totals or an editor lift a ruling on a count's figures, whatever else is sent in the
 // meantime.
 pub spec fn remembers_rulings(was: Books, now: Books, news: Returns, overrides: Overrides) -> Bool {
   opaque
@@ -235,7 +235,7 @@ pub spec fn says_nothing_at(news: Returns, place: Place) -> Bool {
     and every zeros in news.cancellations { zeros.place != place }
 }
 
-// Rule 13. The place has the same figures as of the same time, unless totals release an older hold.
+// Rule 11. The place has the same figures as of the same time, unless totals release an older hold.
 pub spec fn leaves_alone(was: Books, now: Books, news: Returns, place: Place) -> Bool {
   identical(now.ledger.entry(place), was.ledger.entry(place))
     or (was.awaits_totals(place) and now.agree_with(news.totals))
