@@ -764,3 +764,133 @@ test "a precinct that has only batches is back when the county lists them again"
     )
   })
 }
+
+test "a swap in a first report is held when the totals show it" with scenarios {
+  scenarios.run(main, autostart: false, () => {
+    expect_run(
+      "2100.xml",
+      [("2100.xml", full(0, hill + harbor(10, 70) + stated(170, 100)))],
+      1,
+      [
+        "21:00:00Z: 1 new count, 0 corrections, 2 contradictions, 0 repeats.",
+        "To check: 2 open, 0 to review.",
+      ],
+      "100/90",
+    )
+  })
+}
+
+test "methods that trade counts are published, to review" with scenarios {
+  scenarios.run(main, autostart: false, () => {
+    expect_run(
+      "2100.xml 2110.xml",
+      [
+        ("2100.xml", full(0, harbor(100, 80) + on_the_day(7, 5))),
+        ("2110.xml", full(10, harbor(7, 5) + on_the_day(100, 80) + stated(107, 85))),
+      ],
+      0,
+      [
+        "21:10:00Z: 2 new counts, 2 corrections, 0 contradictions, 0 repeats.",
+        "To check: 0 open, 2 to review.",
+      ],
+      "107/85",
+    )
+  })
+}
+
+test "a precinct of zeros has only reported if it says so" with scenarios {
+  true_zeros = harbor(0, 0).replace("<count", "<count reported='true'")
+  xml = full(0, true_zeros + count("Hill", 0, 0) + precinct("Old Mill"))
+  scenarios.run(main, autostart: false, () => {
+    expect_run(
+      "2100.xml",
+      [("2100.xml", xml.replace("{at(0)}", "2020-11-03T16:00:00-05:00"))],
+      0,
+      ["21:00:00Z: 1 new count, 0 corrections, 0 contradictions, 0 repeats.", all_clear],
+      "0/0",
+    )
+    expect published("counties")[0].starts_with("3,1,")
+  })
+}
+
+test "totals that catch up don't release a batch that they agreed without" with scenarios {
+  scenarios.run(main, autostart: false, () => {
+    expect_run(
+      "2100.xml 2110.xml 2120.xml",
+      [
+        ("2100.xml", partial(0, batch("M-1", 10, 5, "Harbor") + stated(10, 5))),
+        ("2110.xml", partial(10, batch("M-2", 10, 5, "Harbor") + stated(10, 5))),
+        ("2120.xml", partial(20, stated(20, 10))),
+      ],
+      1,
+      [
+        "21:20:00Z: 1 new count, 0 corrections, 2 contradictions, 0 repeats.",
+        "To check: 1 open, 1 to review.",
+      ],
+      "10/5",
+    )
+  })
+}
+
+test "a batch that's still left out stays held, until its withdrawal is accepted" with scenarios {
+  (first, second) = (batch("M-1", 10, 40, "Harbor"), batch("M-2", 20, 20, "Harbor"))
+  decisions = list_of([
+    "open,{at(10)},Mayor,Alder,Harbor,mail,M-2,contradiction,,Ada 20 / Ben 20,,accept",
+    "open,{at(10)},Mayor,Alder,,,,contradiction,,Ada 100 / Ben 90,Ada 130 / Ben 150,dismiss",
+  ])
+
+  scenarios.run(main, autostart: false, () => {
+    expect_run(
+      "2100.xml 2110.xml 2120.xml",
+      [
+        ("2100.xml", full(0, hill + first + second + stated(130, 150))),
+        ("2110.xml", full(10, hill + stated(130, 150))),
+        ("2120.xml", full(20, hill + first)),
+      ],
+      1,
+      [
+        "21:20:00Z: 4 new counts, 0 corrections, 2 contradictions, 0 repeats.",
+        "To check: 2 open, 0 to review.",
+      ],
+      "110/130",
+    )
+    expect_run(
+      "--decide list.csv",
+      [("list.csv", decisions)],
+      0,
+      [
+        "21:20:00Z: 4 new counts, 1 correction, 2 contradictions, 0 repeats.",
+        all_clear,
+        "Decisions: 2.",
+      ],
+      "110/130",
+    )
+  })
+}
+
+test "dismissing a withdrawal's release leaves the typo of its time rejected" with scenarios {
+  (first, second) = (batch("M-1", 10, 40, "Harbor"), batch("M-2", 20, 20, "Harbor"))
+  line = "review,{at(20)},Mayor,Alder,Harbor,mail,M-2,correction,,Ada 20 / Ben 20"
+  tally = "21:20:00Z: 2 new counts, 1 correction, 3 contradictions, 0 repeats."
+  scenarios.run(main, autostart: false, () => {
+    expect_run(
+      "--decide list.csv 2100.xml 2110.xml 2120.xml",
+      [
+        ("2100.xml", full(0, first + second + stated(30, 60))),
+        ("2110.xml", full(10, first + stated(30, 60))),
+        ("2120.xml", partial(20, batch("M-2", 200, 20, "Harbor") + stated(10, 40))),
+        ("list.csv", list_of(["{line},Ada 200 / Ben 20,reject"])),
+      ],
+      0,
+      [tally, "To check: 0 open, 1 to review.", "Decisions: 1."],
+      "10/40",
+    )
+    expect_run(
+      "--decide list.csv",
+      [("list.csv", list_of(["{line},,dismiss"]))],
+      0,
+      [tally, all_clear, "Decisions: 2."],
+      "10/40",
+    )
+  })
+}
