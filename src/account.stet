@@ -9,7 +9,7 @@ import ./settling {
 import ./votes { Votes }
 
 // All that the snapshots of one time say about one place. More than one version of the count, or of
-// a batch, is a conflict. A batch that's cancelled has one version, with no figures.
+// a batch, is a conflict. A batch that's cancelled has one version, which is a withdrawal.
 pub data Update {
   is_full: Bool,
   counts: List<Votes> = [],
@@ -23,14 +23,16 @@ pub fn Update.spares(self, id: Text) -> Bool { @batches.has(id) or @kept.has(id)
 // A full snapshot that has no count withdraws the one that there was.
 pub fn Update.replaces_count(self) -> Bool { @is_full or not @counts.is_empty() }
 
-fn Update.cancels(self, id: Str) -> Bool { @batches.get(id) is some([only]) and only.is_empty() }
+fn Update.cancels(self, id: Str) -> Bool {
+  @batches.get(id) is some([only]) and only.is_withdrawal()
+}
 
 // Figures that the totals ruled out for a count or a batch.
 pub data Ruling { part: Part, figures: Votes }
 
 // Adding or dropping a 0 doesn't make them other figures.
 fn Ruling.is_on(self, part: Part, sent: Votes) -> Bool {
-  @part == part and @figures.has_same_amounts(sent) and not sent.is_empty()
+  @part == part and @figures.has_same_amounts(sent) and not sent.is_withdrawal()
 }
 
 // One batch's share in a held withdrawal of batches alone.
@@ -105,9 +107,9 @@ pub spec fn Account.awaits_totals(self) -> Bool {
 // held.
 pub spec fn Account.has_ruled_out(self, sent: Votes) -> Bool {
   opaque
-  if sent.is_empty() {
+  if sent.is_withdrawal() {
     any hold in @holds {
-      hold.is_refuted and hold.part is :count and hold.sent.is_empty()
+      hold.is_refuted and hold.part is :count and hold.sent.is_withdrawal()
     }
   } else {
     any ruling in @rulings {
@@ -120,7 +122,7 @@ pub spec fn Account.has_ruled_out(self, sent: Votes) -> Bool {
 pub spec fn Account.keeps_rulings_of(self, was: Account) -> Bool {
   opaque
   every sent: Votes {
-    if not sent.is_empty() and was.has_ruled_out(sent) { @has_ruled_out(sent) }
+    if not sent.is_withdrawal() and was.has_ruled_out(sent) { @has_ruled_out(sent) }
   }
 }
 
@@ -253,7 +255,7 @@ pub fn Account.note_rejections(edit self, part: Part, rejections: [Rejection]) {
 
   :batch(id) = part else return
   edit shares = @shares else return
-  if rejections.any(each => each.sent.is_empty()) and edit shares.get(id) is some(share) {
+  if rejections.any(each => each.sent.is_withdrawal()) and edit shares.get(id) is some(share) {
     share.is_rejected = true
   }
 }
@@ -266,7 +268,7 @@ pub fn Account.accept_withdrawal(edit self, id: Text) -> Votes? {
 
   if edit @shares is some(shares) and shares.swap_remove(id) is some(share) { return share.before }
   before = copy (try @holds.first_where(hold => {
-    hold.part == :batch(id) and hold.sent.is_empty() and @sets_aside(hold)
+    hold.part == :batch(id) and hold.sent.is_withdrawal() and @sets_aside(hold)
   })).before
 
   @holds.retain(hold => hold.part != :batch(id))
@@ -285,14 +287,14 @@ pub fn Account.keep_batch(edit self, id: Text) {
 pub fn Account.heeds_zeros(self, id: Text) -> Bool {
   @earlier_batch(id) is not none
     or @holds.any(
-      hold => hold.part == :batch(id) and not hold.sent.is_empty() and not hold.is_dropped
+      hold => hold.part == :batch(id) and not hold.sent.is_withdrawal() and not hold.is_dropped
     )
 }
 
 pub fn Account.is_held(self) -> Bool { @holds.any(hold => hold.part is :count) }
 
 fn Account.is_withdrawal_held(self) -> Bool {
-  @holds.any(hold => hold.part is :count and hold.sent.is_empty())
+  @holds.any(hold => hold.part is :count and hold.sent.is_withdrawal())
 }
 
 // A held place has nothing to publish. Falling back on its last good count would let an older
@@ -331,13 +333,13 @@ fn Account.withdrawals(self, time: Moment, update: Update) -> List<Change> {
     if @has_since_count(id) and not update.spares(id) { mentions(result, @place, :batch(id)) }
   }
 
-  (verdict, issue) = @judge_count(@count, Votes {}, update)
+  (verdict, issue) = @judge_count(@count, Votes.withdrawal(), update)
   withdrawal = Change {
     time,
     place: @place,
     part: :count,
     before: @count,
-    sent: Votes {},
+    sent: Votes.withdrawal(),
     verdict,
     issue,
   }
@@ -348,7 +350,7 @@ fn Account.withdrawals(self, time: Moment, update: Update) -> List<Change> {
   var standing = @since_count()
   for hold in @holds {
     // A withdrawal that's held needn't be proposed again.
-    if hold.part is :batch(id) and @sets_aside(hold) and not hold.sent.is_empty() {
+    if hold.part is :batch(id) and @sets_aside(hold) and not hold.sent.is_withdrawal() {
       standing[id] = hold.before
     }
   }
@@ -426,7 +428,7 @@ fn Account.judge_count(self, before: Votes, sent: Votes, update: Update) -> (Ver
 
   if update.counts.size > 1 { return (:contradiction, :conflict) }
   if sent == before { return (:unchanged, none) }
-  if sent.is_empty() { return (:correction, :withdrawn) }
+  if sent.is_withdrawal() { return (:correction, :withdrawn) }
   if not sent.fell_from(before) {
     return (:new_count, if @was_added(sent.minus(before), update) { :same_increase } else { none })
   }
@@ -483,7 +485,7 @@ fn Account.judge_batch(self, id: Str, sent: Votes, update: Update) -> (Verdict, 
   is_covered = @covered.has(id) or not update.counts.is_empty()
   is_in_conflict = update.batches[id].size > 1
   if is_in_conflict and not is_covered { return (:contradiction, :conflict) }
-  if sent.is_empty() and update.counts.is_empty() { return @judge_zeros(id) }
+  if sent.is_withdrawal() and update.counts.is_empty() { return @judge_zeros(id) }
 
   // A full snapshot has to list every batch again.
   as_before: (Verdict, Issue?) = if update.is_full {
@@ -544,7 +546,8 @@ pub fn Account.earlier_refutation(self, change: Change) -> Issue? {
   }
 
   if not change.takes_figures() { return none }
-  if not change.sent.is_empty() and not @rulings.any(each => each.is_on(change.part, change.sent)) {
+  if not change.sent.is_withdrawal()
+      and not @rulings.any(each => each.is_on(change.part, change.sent)) {
     return none
   }
 
@@ -552,18 +555,18 @@ pub fn Account.earlier_refutation(self, change: Change) -> Issue? {
     hold.is_refuted
       and hold.part == change.part
       and hold.sent.has_same_amounts(change.sent)
-      and hold.sent.is_empty() == change.sent.is_empty()
+      and hold.sent.is_withdrawal() == change.sent.is_withdrawal()
   })
 
   if held is some(hold) { return hold.issue }
-  if change.sent.is_empty() { none } else { :ruled_out_before }
+  if change.sent.is_withdrawal() { none } else { :ruled_out_before }
 }
 
 // Figures that were ruled out are only ever accepted with totals that agree, so that lifts the
 // ruling.
 fn Account.update_rulings(edit self, change: Change) {
   proved require if change.part is :count and change.takes_figures() { not @is_held() }
-  claim if change.is_refuted and change.part is :count and not change.sent.is_empty() {
+  claim if change.is_refuted and change.part is :count and not change.sent.is_withdrawal() {
     @has_ruled_out(change.sent)
   }
 
@@ -572,7 +575,7 @@ fn Account.update_rulings(edit self, change: Change) {
 
   is_on_record = @rulings.any(each => each.is_on(change.part, change.sent))
   if change.is_refuted {
-    if not is_on_record and not change.sent.is_empty() {
+    if not is_on_record and not change.sent.is_withdrawal() {
       @rulings.push(Ruling { part: change.part, figures: change.sent })
     }
   } else if is_on_record and change.takes_figures() {
@@ -610,7 +613,7 @@ pub fn Account.awaiting_totals(self, update: Update) -> List<Change> {
 // Whether a newer snapshot has had its own say on that part.
 fn Account.is_overtaken(self, hold: Change, update: Update) -> Bool {
   :batch(id) = hold.part else return update.is_full
-  if hold.sent.is_empty() { return update.batches.has(id) and not update.cancels(id) }
+  if hold.sent.is_withdrawal() { return update.batches.has(id) and not update.cancels(id) }
   update.batches.has(id) or (update.is_full and not update.kept.has(id)) or hold.is_dropped
 }
 
@@ -640,7 +643,7 @@ pub fn Account.apply_count(edit self, change: Change) {
     @added.is_empty() and (@is_held() or @count == change.sent)
   }
 
-  claim if not change.spares_batches and not change.sent.is_empty() {
+  claim if not change.spares_batches and not change.sent.is_withdrawal() {
     every id: Text {
       if (old self).has_had(id) { @covered.has(id) }
     }
@@ -653,7 +656,7 @@ pub fn Account.apply_count(edit self, change: Change) {
 
 fn Account.replace_count(edit self, change: Change) {
   if change.verdict is :new_count { @increases.push(change.sent.minus(change.before)) }
-  is_held_withdrawal = change.verdict is :contradiction and change.sent.is_empty()
+  is_held_withdrawal = change.verdict is :contradiction and change.sent.is_withdrawal()
   @shares = if is_held_withdrawal { @shares_if_withdrawn(change.time) } else { none }
 
   // Even a held count covers the batches, since whichever count ends the hold includes them.
@@ -666,7 +669,7 @@ fn Account.replace_count(edit self, change: Change) {
   }
 
   // A count includes the batches that were withdrawn too.
-  if not change.sent.is_empty() {
+  if not change.sent.is_withdrawal() {
     for id, last in @history {
       if not @covered.has(id) { @covered[id] = last }
     }
@@ -677,7 +680,7 @@ fn Account.replace_count(edit self, change: Change) {
 
   // Only the other versions in a conflict stay held.
   @holds.retain(hold => hold.time == change.time and change.verdict is :contradiction)
-  if change.verdict != :contradiction and change.sent.is_empty() { @forget_count() }
+  if change.verdict != :contradiction and change.sent.is_withdrawal() { @forget_count() }
 }
 
 // It's none if the place has had a count since its last withdrawal, even a held one.
@@ -689,7 +692,7 @@ fn Account.shares_if_withdrawn(self, time: Moment) -> Map<Text, Share>? {
   for hold in @holds {
     if hold.part is :batch(id) and @sets_aside(hold) {
       // A withdrawal that's already held goes on as it was.
-      shares[id] = if hold.sent.is_empty() and hold.issue is some(issue) {
+      shares[id] = if hold.sent.is_withdrawal() and hold.issue is some(issue) {
         Share { time: hold.time, before: hold.before, issue, is_rejected: hold.is_rejected }
       } else {
         Share { time, before: hold.before }
@@ -742,7 +745,7 @@ pub fn Account.release(edit self, change: Change) {
   if not change.sent.fell_from(change.before) { @increases.push(change.sent.minus(change.before)) }
   @holds.retain(hold => hold.part is :batch(_))
   @update_rulings(change)
-  if change.sent.is_empty() { @forget_count() } else { @count = change.sent }
+  if change.sent.is_withdrawal() { @forget_count() } else { @count = change.sent }
 }
 
 fn Account.withdraw_count(edit self, change: Change) {
@@ -786,12 +789,12 @@ pub spec fn Account.is_after_batch(self, was: Account, id: Text, change: Change)
         and not batch.is_empty()
         and (change.is_proposal() or was.added.has(id))
     } else if change.verdict is :repeat {
-      not was.added.has(id) or change.sent.is_empty()
+      not was.added.has(id) or change.sent.is_withdrawal()
     })
-    and (change.sent.is_empty() or (@knows(id) and @history.has(id)))
+    and (change.sent.is_withdrawal() or (@knows(id) and @history.has(id)))
     and @keeps_history_of(was)
     and (if change.verdict is :unchanged and not was.added.has(id) {
-      @covered.has(id) or change.sent.is_empty()
+      @covered.has(id) or change.sent.is_withdrawal()
     })
     and every name: Text {
       @in_batches(name) - @in_batch(id, name) == was.in_batches(name) - was.in_batch(id, name)
@@ -806,8 +809,8 @@ pub fn Account.apply_batch(edit self, id: Text, change: Change) {
   if not @history.has(id) { @history[id] = Votes {} }
   if change.takes_off_map() and @added.get(id) is some(batch) { @history[id] = batch }
 
-  if change.verdict is :unchanged and change.sent.is_empty() {
-    drop_batches(edit @holds, hold => hold.part == change.part and not hold.sent.is_empty())
+  if change.verdict is :unchanged and change.sent.is_withdrawal() {
+    drop_batches(edit @holds, hold => hold.part == change.part and not hold.sent.is_withdrawal())
   } else {
     @holds.retain(hold => hold.part != change.part or hold.time == change.time)
   }
@@ -817,7 +820,7 @@ pub fn Account.apply_batch(edit self, id: Text, change: Change) {
     if @is_withdrawal_held() { record_batch(edit @sent_again, id, change) }
   } else if change.verdict is :unchanged | :repeat
       and not @added.has(id)
-      and not change.sent.is_empty() {
+      and not change.sent.is_withdrawal() {
     @covered[id] = change.sent  // The count that came with it includes it.
   } else {
     record_batch(edit @added, id, change)

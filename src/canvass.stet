@@ -132,7 +132,7 @@ fn Canvass.accept_withdrawals(edit self, time: Moment, orders: Orders) {
       place: item.place,
       part: item.part,
       before,
-      sent: Votes {},
+      sent: Votes.withdrawal(),
       verdict: :correction,
       issue: :accepted(acceptance.by),
     })
@@ -278,7 +278,7 @@ fn Canvass.check_totals(edit self, edit round: Round, statements: [Votes]) {
   @agreement = if found.is_empty() { :agrees } else { :differs(found) }
 }
 
-// Full returns that leave out a place which has reported give it an empty count.
+// Full returns that leave out a place which has reported withdraw its count.
 fn Canvass.updates_by_place(self, news: Returns, overrides: Overrides) -> Map<Place, Update> {
   claim regroups(result, news)
   claim news.is_full or has_cancellations(result, @books, news.cancellations)
@@ -317,7 +317,9 @@ fn Canvass.updates_by_place(self, news: Returns, overrides: Overrides) -> Map<Pl
 
     if overrides.untouched.has(place) { continue }
     if overrides.kept.get(place) is some(ids) { updates.get_or_insert(place, blank).kept = ids }
-    if not updates.has(place) { updates[place] = Update { ..blank, counts: [Votes {}] } }
+    if not updates.has(place) {
+      updates[place] = Update { ..blank, counts: [Votes.withdrawal()] }
+    }
   }
 
   updates
@@ -336,7 +338,7 @@ fn Canvass.add_cancellations(self, edit updates: Map<Place, Update>, news: Retur
     if not account.heeds_zeros(zeros.id) { continue }
     edit update = updates.get_or_insert(zeros.place, Update { is_full: false })
     if update.counts.is_empty() and not update.batches.has(zeros.id) {
-      update.batches[zeros.id] = [Votes {}]
+      update.batches[zeros.id] = [Votes.withdrawal()]
     }
   }
 }

@@ -83,7 +83,7 @@ pub fn Change.takes_figures(self) -> Bool {
 }
 
 // Whether applying it would leave that part with no figures, since it's held or withdrawn.
-pub fn Change.takes_off_map(self) -> Bool { @verdict is :contradiction or @sent.is_empty() }
+pub fn Change.takes_off_map(self) -> Bool { @verdict is :contradiction or @sent.is_withdrawal() }
 
 // Only a change with an issue gets a line in the log, so all but the harmless ones need one.
 pub spec fn Change.has_reason(self) -> Bool {

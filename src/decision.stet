@@ -10,7 +10,7 @@ pub data Subject {
   time: Moment,
   race: Race,
   item: Item?,              // none for the totals, or for the race as a whole
-  sent: Votes,              // empty for a withdrawal
+  sent: Votes,              // empty for a withdrawal, or for a discard of no one version
   held_at: Moment? = none,  // if it's the line for a release, when those figures were sent
 }
 
@@ -42,7 +42,7 @@ pub fn Decision.was_chosen_over(self, version: Votes) -> Bool {
 pub fn Decision.is_live(self) -> Bool { not @is_ended and @action is not :undo }
 
 pub fn Decision.is_on_withdrawal(self) -> Bool {
-  @action is :accept | :reject | :dismiss and @subject.sent.is_empty()
+  @action is :accept | :reject | :dismiss and @subject.sent.is_withdrawal()
 }
 
 // Whether one row could have made both. A discard may have named no version.

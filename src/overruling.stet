@@ -91,7 +91,7 @@ fn accept(edit by_time: Map<Moment, Orders>, taken: Decision, sendings: [Sending
     acceptance = Acceptance {
       by: taken.by,
       ends_conflict: first_conflict == at,
-      is_of_withdrawal: taken.subject.sent.is_empty(),
+      is_of_withdrawal: taken.subject.sent.is_withdrawal(),
     }
 
     for sent in sending.matching(taken.subject.sent) { orders.accept(item, sent, acceptance) }

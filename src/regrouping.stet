@@ -6,14 +6,14 @@ import ./ledger { Place }
 import ./orders { Overrides }
 import ./rules { has_batch, has_count }
 import ./settling {
-  has_newest, has_nothing_older, has_on_record, is_all_repeats, is_settled, is_withdrawal,
+  has_newest, has_nothing_older, has_on_record, is_all_repeats, is_settled, has_withdrawal,
   lists_no_empty_batch,
 }
 import ./snapshot { Batch, Cancellation, Count, Returns }
 import ./votes { Votes }
 
 // The updates have all that the returns say, place by place. They have nothing else, but for the
-// empty count that full returns give to a place that they leave out. Zeros that are ignored are
+// withdrawal that full returns give to a place that they leave out. Zeros that are ignored are
 // left out.
 pub spec fn regroups(updates: Map<Place, Update>, news: Returns) -> Bool {
   has_counts(updates, news.counts)
@@ -43,7 +43,7 @@ pub spec fn comes_from(update: Update, news: Returns, place: Place) -> Bool {
       and update.is_full
       and update.batches.is_empty()
       and update.counts.size == 1
-      and update.counts[0].is_empty())
+      and update.counts[0].is_withdrawal())
 }
 
 pub spec fn was_sent(update: Update, news: Returns, place: Place) -> Bool {
@@ -60,7 +60,7 @@ pub spec fn was_sent(update: Update, news: Returns, place: Place) -> Bool {
 
 pub spec fn is_cancelled(versions: [Votes], news: Returns, place: Place, id: Text) -> Bool {
   versions.size == 1
-    and versions[0].is_empty()
+    and versions[0].is_withdrawal()
     and not news.is_full
     and rules.has_zeros(news, place, id)
     and every batch in news.batches { batch.place != place or batch.id != id }
@@ -120,7 +120,7 @@ pub proof fn reflects_returns(
       and if rules.counts_at(news, batch.place) { now.accounts[batch.place].covered.has(batch.id) }
   } by {
     prove has_on_record(now.accounts[batch.place], updates[batch.place])
-    prove not is_withdrawal(updates[batch.place].batches[batch.id])
+    prove not has_withdrawal(updates[batch.place].batches[batch.id])
   }
 
   prove every count in news.counts { rules.shows_count(now, time, count) } by {
@@ -181,7 +181,7 @@ proof fn counts_are_regrouped(updates: Map<Place, Update>, news: Returns, place:
   claim if updates.get(place) is some(update) {
     update.is_full == news.is_full
       and if rules.counts_at(news, place) {
-        not update.counts.is_empty() and not is_withdrawal(update.counts)
+        not update.counts.is_empty() and not has_withdrawal(update.counts)
       } else {
         update.counts.is_empty() or (news.is_full and update.batches.is_empty())
       }

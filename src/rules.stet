@@ -204,7 +204,7 @@ pub spec fn remembers_rulings(was: Books, now: Books, news: Returns, overrides: 
   if news.totals.is_empty() {
     every place: Place {
       every sent: Votes {
-        if not sent.is_empty()
+        if not sent.is_withdrawal()
             and was.has_ruled_out(place, sent)
             and not accepts_count(overrides, place) {
           now.has_ruled_out(place, sent)

@@ -34,7 +34,7 @@ pub spec fn has_nothing_older(now: Account, update: Update) -> Bool {
 pub spec fn has_on_record(now: Account, update: Update) -> Bool {
   opaque
   every id, versions in update.batches {
-    if not is_withdrawal(update.counts) and not is_withdrawal(versions) {
+    if not has_withdrawal(update.counts) and not has_withdrawal(versions) {
       is_on_record(now, update, id)
     }
   }
@@ -44,8 +44,8 @@ pub spec fn is_on_record(now: Account, update: Update, id: Text) -> Bool {
   now.history.has(id) and if update.counts.is_empty() { now.knows(id) } else { now.covered.has(id) }
 }
 
-pub spec fn is_withdrawal(versions: [Votes]) -> Bool {
-  any sent in versions { sent.is_empty() }
+pub spec fn has_withdrawal(versions: [Votes]) -> Bool {
+  any sent in versions { sent.is_withdrawal() }
 }
 
 pub spec fn is_settled(now: Account, update: Update) -> Bool {
@@ -71,7 +71,7 @@ pub spec fn remembers(was: Account, now: Account, update: Update) -> Bool {
   now.keeps_history_of(was) and every id: Text {
     if update.counts.is_empty() {
       if was.covered.has(id) and not update.is_full { now.covered.has(id) }
-    } else if was.has_had(id) and not is_withdrawal(update.counts) {
+    } else if was.has_had(id) and not has_withdrawal(update.counts) {
       now.covered.has(id)
     }
   }
@@ -86,7 +86,7 @@ pub spec fn keeps_the_rest(was: Account, now: Account, update: Update) -> Bool {
 pub spec fn is_all_repeats(was: Account, update: Update) -> Bool {
   not update.replaces_count() and every id, versions in update.batches {
     was.covered.has(id)
-      or (versions.size == 1 and not versions[0].is_empty() and was.has_added(id, versions[0]))
+      or (versions.size == 1 and not versions[0].is_withdrawal() and was.has_added(id, versions[0]))
   }
 }
 
@@ -111,7 +111,7 @@ pub spec fn allows(update: Update, change: Change) -> Bool {
       and if update.batches.get(id) is some(versions) {
         is_among(change.sent, versions)
       } else {
-        update.is_full and change.sent.is_empty()
+        update.is_full and change.sent.is_withdrawal()
       }
   }
 }
@@ -272,7 +272,7 @@ pub spec fn has_same_batches(was: Account, now: Account) -> Bool {
 pub spec fn has_taken_batch(now: Account, update: Update, id: Text) -> Bool {
   versions = update.batches.get(id) else return not now.added.has(id)
   (if now.added.get(id) is some(batch) { is_among(batch, versions) })
-    and if not is_withdrawal(update.counts) and not is_withdrawal(versions) {
+    and if not has_withdrawal(update.counts) and not has_withdrawal(versions) {
       is_on_record(now, update, id)
     }
 }

@@ -5,7 +5,7 @@ import ./change { Item }
 import ./ledger { Place }
 import ./votes { Votes }
 
-// What one time has for a count or a batch. A withdrawal is one version, with no figures.
+// What one time has for a count or a batch. A withdrawal counts as one version.
 pub data Sending {
   time: Moment,
   versions: List<Votes>,
@@ -92,7 +92,7 @@ fn batch_sendings(mentions: [Mention], id: Text) -> List<Sending> {
     if mention.batches.get(id) is some(versions) {
       sendings.push(Sending { time: mention.time, versions })
     } else if mention.withdraws(id) and not sendings.is_empty() {
-      sendings.push(Sending { time: mention.time, versions: [Votes {}] })
+      sendings.push(Sending { time: mention.time, versions: [Votes.withdrawal()] })
     }
   }
 
@@ -112,7 +112,7 @@ fn count_sendings(mentions: [Mention], is_skipped: fn(Moment) -> Bool) -> List<S
     if is_skipped(mention.time) { continue }
 
     if update_batches(edit batches, mention) { batch_changes += 1 }
-    versions: List<Votes> = if is_withdrawal { [Votes {}] } else { copy mention.counts }
+    versions: List<Votes> = if is_withdrawal { [Votes.withdrawal()] } else { copy mention.counts }
     if not versions.is_empty() {
       sendings.push(Sending { time: mention.time, versions, batch_changes })
     }

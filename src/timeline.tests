@@ -59,13 +59,14 @@ test "a batch is withdrawn by zeros and by full files, but not by a count" {
     full(7, ""),
   ]
 
-  expect minutes_like(Votes {}, files, "A") == [4, 5, 7]
+  expect minutes_like(Votes.withdrawal(), files, "A") == [4, 5, 7]
 }
 
 test "a full file withdraws only what there could have been" {
-  expect minutes_like(Votes {}, [full(5, count("P1", 0, 0))]) == []
-  expect minutes_like(Votes {}, [full(4, batch("A", 3, 1)), full(5, batch("A", 3, 1))]) == []
-  expect minutes_like(Votes {}, [
+  expect minutes_like(Votes.withdrawal(), [full(5, count("P1", 0, 0))]) == []
+  expect minutes_like(Votes.withdrawal(), [full(4, batch("A", 3, 1)), full(5, batch("A", 3, 1))])
+    == []
+  expect minutes_like(Votes.withdrawal(), [
     full(3, typo),
     full(4, batch("A", 3, 1)),
     full(5, ""),

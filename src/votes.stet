@@ -6,6 +6,12 @@ pub data Votes { figures: Map<Text, Int> = Map() }
 
 pub fn Votes.is_empty(self) -> Bool { @figures.is_empty() }
 
+// What's taken to have been sent for a count or a batch that the county withdraws, by leaving it
+// out of a full snapshot or by sending the batch with zeros. All that's really sent has figures.
+pub fn Votes.withdrawal() -> Votes { Votes {} }
+
+pub fn Votes.is_withdrawal(self) -> Bool { @is_empty() }
+
 pub fn Votes.candidates(self) -> List<Text> { @figures.keys().sorted() }
 
 // True of empty Votes too.
