@@ -20,7 +20,10 @@ pub data Update {
 // Whether a full snapshot without a count would let this batch stay.
 pub fn Update.spares(self, id: Text) -> Bool { @batches.has(id) or @kept.has(id) }
 
-// A full snapshot that has no count withdraws the one that there was.
+// Its batches are then all there is. The count is withdrawn by itself, and so is each other batch.
+pub fn Update.is_full_without_count(self) -> Bool { @is_full and @counts.is_empty() }
+
+// With another count, or by withdrawing it.
 pub fn Update.replaces_count(self) -> Bool { @is_full or not @counts.is_empty() }
 
 fn Update.cancels(self, id: Str) -> Bool {
@@ -316,7 +319,7 @@ pub fn Account.assess(self, time: Moment, update: Update) -> List<Change> {
     if calls_for(self, update, part) { mentions(result, @place, part) }
   }
 
-  if update.is_full and update.counts.is_empty() {
+  if update.is_full_without_count() {
     return @withdrawals(time, update) + @listed_in(update).assess_sent(time, update)
   }
 
@@ -325,7 +328,7 @@ pub fn Account.assess(self, time: Moment, update: Update) -> List<Change> {
 
 // Where a full snapshot has batches but no count, those batches are all there is.
 fn Account.withdrawals(self, time: Moment, update: Update) -> List<Change> {
-  proved require update.is_full and update.counts.is_empty()
+  proved require update.is_full_without_count()
   claim every change in result { change.place == @place and allows(update, change) }
   claim every change in result { is_conflict_if_any(update, change) }
   claim mentions(result, @place, :count)
@@ -344,9 +347,7 @@ fn Account.withdrawals(self, time: Moment, update: Update) -> List<Change> {
     issue,
   }
 
-  var changes: List<Change> = [
-    Change { ..withdrawal, spares_batches: true, kept: update.kept.keys() },
-  ]
+  var changes: List<Change> = [withdrawal]
   var standing = @since_count()
   for hold in @holds {
     // A withdrawal that's held needn't be proposed again.
@@ -526,7 +527,7 @@ pub fn Account.verdict_if_accepted(self, change: Change, update: Update) -> Verd
     return if change.sent.fell_from(change.before) { :correction } else { :new_count }
   }
 
-  is_in_earlier_count = @covered.has(id) and not (update.is_full and update.counts.is_empty())
+  is_in_earlier_count = @covered.has(id) and not update.is_full_without_count()
   if is_in_earlier_count { return none }
   if update.batches.get(id) is some(versions) and versions.size > 1 { return none }
 
@@ -618,10 +619,11 @@ fn Account.is_overtaken(self, hold: Change, update: Update) -> Bool {
 }
 
 // What a proposed change would add to the accepted figures.
-pub fn Account.effect_of(self, change: Change) -> Votes {
+pub fn Account.effect_of(self, change: Change, update: Update) -> Votes {
   var effect = change.sent.minus(change.before)
   effect.add(match change.part {
-    :count if change.spares_batches => votes.sum(@sent_again.values())
+    // These stay when the count is withdrawn by itself.
+    :count if update.counts.is_empty() => votes.sum(@sent_again.values())
 
     // `before` has what was set aside, which the accepted figures don't.
     :count => votes.sum(@set_aside().values())
@@ -631,11 +633,11 @@ pub fn Account.effect_of(self, change: Change) -> Votes {
   effect
 }
 
-pub fn Account.apply_count(edit self, change: Change) {
+pub fn Account.apply_count(edit self, change: Change, update: Update) {
   proved require change.place == @place and change.has_reason() and change.part is :count
   claim @is_held() == (change.verdict is :contradiction)
   claim @keeps_rulings_but(old self, change)
-  claim if change.spares_batches {
+  claim if update.counts.is_empty() {
     (@is_held() or @count.is_empty()) and every id: Text {
       if @has_since_count(id) { (old self).has_since_count(id) }
     }
@@ -643,13 +645,18 @@ pub fn Account.apply_count(edit self, change: Change) {
     @added.is_empty() and (@is_held() or @count == change.sent)
   }
 
-  claim if not change.spares_batches and not change.sent.is_withdrawal() {
+  claim if not update.counts.is_empty() and not change.sent.is_withdrawal() {
     every id: Text {
       if (old self).has_had(id) { @covered.has(id) }
     }
   }
 
-  if change.spares_batches { @withdraw_count(change) } else { @replace_count(change) }
+  if update.counts.is_empty() {
+    @withdraw_count(change, update.kept)
+  } else {
+    @replace_count(change)
+  }
+
   @update_rulings(change)
   if change.verdict is :contradiction { @holds.push(change) }
 }
@@ -748,9 +755,10 @@ pub fn Account.release(edit self, change: Change) {
   if change.sent.is_withdrawal() { @forget_count() } else { @count = change.sent }
 }
 
-fn Account.withdraw_count(edit self, change: Change) {
+// The holds on the batches that an editor keeps outlast it.
+fn Account.withdraw_count(edit self, change: Change, kept: Set<Text>) {
   @holds.retain(hold => hold.part is :batch(_))
-  drop_batches(edit @holds, hold => not (hold.part is :batch(id) and change.kept.has(id)))
+  drop_batches(edit @holds, hold => not (hold.part is :batch(id) and kept.has(id)))
   if change.verdict != :contradiction { @forget_count() }
 }
 

@@ -210,8 +210,7 @@ fn Books.hold_by_batch(edit self, updates: Map<Place, Update>) {
   claim @has_ledger_of(old self)
   claim every place: Place {
     if updates.get(place) is some(update)
-        and update.is_full
-        and update.counts.is_empty()
+        and update.is_full_without_count()
         and (old @accounts).get(place) is some(was) {
       @accounts.get(place) is some(now) and now.keeps_history_of(was) and now.keeps_rulings_of(was)
     } else {
@@ -220,7 +219,7 @@ fn Books.hold_by_batch(edit self, updates: Map<Place, Update>) {
   }
 
   for place, update in updates {
-    if update.is_full and update.counts.is_empty() { @accounts[place].hold_by_batch() }
+    if update.is_full_without_count() { @accounts[place].hold_by_batch() }
   }
 }
 
@@ -240,9 +239,9 @@ fn Books.settle_alone(
   claim if statements.is_empty() { keeps_rulings(old @accounts, @accounts, accepted) }
 
   var changes = assess(@accounts, time, updates)
-  weigh_against_totals(@accounts, edit changes, statements)
+  weigh_against_totals(@accounts, updates, edit changes, statements)
   overrule(@accounts, updates, accepted, edit changes)
-  enter(edit @accounts, proof_only(updates), changes)
+  enter(edit @accounts, updates, changes)
   post(edit @ledger, @accounts, updates.keys(), time)
 
   // Those places were just posted, and nothing has changed at the others.
@@ -305,7 +304,7 @@ fn Books.try_releases(
   keep_out_of_held_places(trial, updates, edit changes)
   proof settling.rulings_still_answer(changes, proposed, trial, updates)
   overrule(trial, updates, accepted, edit changes)
-  enter(edit trial, proof_only(updates), changes)
+  enter(edit trial, updates, changes)
 
   places = trial.keys()
   sums = total_if_posted(@ledger, trial, places)
@@ -410,6 +409,7 @@ fn assess(
 // Turns the changes that the county's totals rule out into contradictions.
 fn weigh_against_totals(
   accounts: Map<Place, Account>,
+  updates: Map<Place, Update>,
   edit changes: [Change],
   statements: [Votes],
 ) {
@@ -433,7 +433,7 @@ fn weigh_against_totals(
   // Totals that disagree with each other can't decide anything.
   excess = if statements is [stated, ..]
       and statements.all(other => other.has_same_amounts(stated)) {
-    some(sums_after(accounts, changes).minus(stated))
+    some(sums_after(accounts, updates, changes).minus(stated))
   } else {
     none
   }
@@ -514,22 +514,23 @@ fn overrule(
   }
 }
 
-fn sums_after(accounts: Map<Place, Account>, changes: [Change]) -> Votes {
+fn sums_after(
+  accounts: Map<Place, Account>,
+  updates: Map<Place, Update>,
+  changes: [Change],
+) -> Votes {
   var sums = Votes {}
   for _, account in accounts { sums.add(account.accepted()) }
-  for each_change in changes {
-    if each_change.is_proposal() { sums.add(accounts[each_change.place].effect_of(each_change)) }
+  for change in changes {
+    if not change.is_proposal() { continue }
+    sums.add(accounts[change.place].effect_of(change, updates[change.place]))
   }
 
   sums
 }
 
 // The counts go in first, since a count includes the batches that have its time.
-fn enter(
-  edit accounts: Map<Place, Account>,
-  updates: ProofOnly<Map<Place, Update>>,
-  changes: [Change],
-) {
+fn enter(edit accounts: Map<Place, Account>, updates: Map<Place, Update>, changes: [Change]) {
   proved require answer(changes, accounts, updates)
   proved require every place, account in accounts { account.place == place }
   claim every place: Place {
@@ -569,7 +570,7 @@ fn enter(
 
     spec earlier = accounts
     if change.part is :count {
-      accounts[change.place].apply_count(change)
+      accounts[change.place].apply_count(change, updates[change.place])
       spec place = change.place
       proof settling.still_keeps_rulings(before[place], earlier[place], accounts[place], change)
     }

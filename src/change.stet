@@ -30,7 +30,7 @@ pub type Issue =
   | batch_withdrawn
   | batch_cancelled
   | batch_cancelled_late
-  | released
+  | released(held_at: Moment)
   | ruled_out_before
   | accepted(by: Text)
   | rejected(by: Text)
@@ -49,7 +49,7 @@ pub fn Issue.describe(self) -> Text {
     :batch_withdrawn => "a full snapshot no longer has this batch"
     :batch_cancelled => "the batch was sent with zeros"
     :batch_cancelled_late => "the batch was sent with zeros after a count included it"
-    :released => "newer totals agree with what was held"
+    :released(_) => "newer totals agree with what was held"
     :ruled_out_before => "these figures were ruled out before"
     :accepted(by) => "accepted by {by}"
     :rejected(by) => "rejected by {by}"
@@ -64,15 +64,17 @@ pub data Change {
   sent: Votes,
   verdict: Verdict,
   issue: Issue? = none,
-  is_refuted: Bool = false,      // by the county's totals
-  spares_batches: Bool = false,  // it's about a count alone, and not the batches that came after it
-  is_dropped: Bool = false,      // it's a hold on what has been left out, cancelled or split up
-  is_rejected: Bool = false,     // it's a hold on what has since been sent again and rejected
-  kept: List<Text> = [],         // the batches whose holds outlast this withdrawal of a count
-  held_at: Moment? = none,       // for a release, when its figures were sent
+  is_refuted: Bool = false,   // by the county's totals
+  is_dropped: Bool = false,   // it's a hold on what has been left out, cancelled or split up
+  is_rejected: Bool = false,  // it's a hold on what has since been sent again and rejected
 }
 
 pub fn Change.item(self) -> Item { Item { place: @place, part: @part } }
+
+// For a release, when its figures were sent.
+pub fn Change.held_at(self) -> Moment? {
+  if @issue is some(:released(time)) { time } else { none }
+}
 
 // Whether applying it would alter the place's figures.
 pub fn Change.is_proposal(self) -> Bool { @verdict is :new_count | :correction }
@@ -105,5 +107,5 @@ pub fn Change.refute(edit self) {
 
 // The correction that ends this hold, once the totals of that time have confirmed it.
 pub fn Change.release(self, time: Moment) -> Change {
-  Change { ..self, time, verdict: :correction, issue: :released, is_refuted: false, held_at: @time }
+  Change { ..self, time, verdict: :correction, issue: :released(@time), is_refuted: false }
 }

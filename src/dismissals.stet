@@ -12,7 +12,7 @@ pub data Dismissals {
 }
 
 pub fn Dismissals.cover(self, line: Change) -> Bool {
-  @cover_at(line.time, line) or (line.held_at is some(time) and @cover_at(time, line))
+  @cover_at(line.time, line) or (line.held_at() is some(time) and @cover_at(time, line))
 }
 
 fn Dismissals.cover_at(self, time: Moment, line: Change) -> Bool {

@@ -159,7 +159,7 @@ fn releases_in(race: Race, night: Timeline, decided: Standing) -> List<Subject> 
       race,
       item: line.item(),
       sent: line.sent,
-      held_at: try line.held_at,
+      held_at: try line.held_at(),
     })
   })
 }

@@ -19,7 +19,7 @@ pub fn judge(night: Timeline, decided: Standing) -> Canvass {
     reach.decision.action is :accept and reach.sendings[0].time < reach.decision.subject.time
   }) {
     accepted = lines_where(canvass, line => line.issue is some(:accepted(_)))
-    released = lines_where(canvass, line => line.held_at is not none)
+    released = lines_where(canvass, line => line.held_at() is not none)
     by_time = orders_of(decided, named => {
       line = (named.time, named.item)
       if named.held_at is none { accepted.has(line) } else { not released.has(line) }

@@ -46,7 +46,7 @@ fn suspected_excess(proposed: Change) -> Votes {
     :swapped_candidates(first, second) =>
       proposed.sent.minus(proposed.sent.exchanged(first, second))
     :same_increase | :batch_revised | :ruled_out_before => proposed.sent.minus(proposed.before)
-    :swapped_methods(_) | :conflict | :batch_resent | :released => Votes {}
+    :swapped_methods(_) | :conflict | :batch_resent | :released(_) => Votes {}
     :batch_revised_late | :batch_cancelled_late | :accepted(_) | :rejected(_) => Votes {}
   }
 }

@@ -103,9 +103,8 @@ pub spec fn lists_no_empty_batch(update: Update) -> Bool {
 // The change has the update's own figures, or withdraws what a full snapshot leaves out.
 pub spec fn allows(update: Update, change: Change) -> Bool {
   change.has_reason() and match change.part {
-    :count if update.counts.is_empty() => update.is_full and change.spares_batches
-    :count => not change.spares_batches
-      and is_among(change.sent, update.counts)
+    :count if update.counts.is_empty() => update.is_full
+    :count => is_among(change.sent, update.counts)
       and (update.counts.size == 1 or change.verdict is :contradiction)
     :batch(id) => (update.counts.is_empty() or not change.is_proposal())
       and if update.batches.get(id) is some(versions) {
@@ -173,7 +172,6 @@ pub spec fn is_ruling_on(change: Change, earlier: Change) -> Bool {
     and change.time == earlier.time
     and identical(change.sent, earlier.sent)
     and identical(change.before, earlier.before)
-    and change.spares_batches == earlier.spares_batches
     and (change.issue is not none or identical(change, earlier))
     and (change.verdict == earlier.verdict
       or (change.verdict is :correction and earlier.is_proposal())
