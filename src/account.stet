@@ -603,9 +603,7 @@ pub fn Account.awaiting_totals(self, update: Update) -> List<Change> {
   }
 
   // A place that has to stay held is no part of the sums, so totals can't confirm its batches.
-  if @holds.any(hold => hold.part is :count and not hold.awaits_totals() and not hold.is_dropped) {
-    return []
-  }
+  if @holds.any(hold => hold.part is :count and not hold.awaits_totals()) { return [] }
 
   if not update.counts.is_empty() { return [] }
   @holds.filter(hold => hold.awaits_totals() and not @is_overtaken(hold, update))
@@ -719,9 +717,9 @@ fn Account.back_from_shares(self) -> Map<Text, Votes> {
 }
 
 // Turns a held withdrawal of batches alone into a hold on each, for a full snapshot without a count
-// to be judged against. The hold on the whole is dropped, so that snapshot ends it.
+// to be judged against.
 pub fn Account.hold_by_batch(edit self) {
-  claim @is_held() == (old self).is_held() and (@is_held() or identical(self, old self))
+  claim (old self).is_held() or identical(self, old self)
   claim @keeps_rulings_of(old self)
   claim if @awaits_totals() { (old self).awaits_totals() }
 
@@ -730,7 +728,6 @@ pub fn Account.hold_by_batch(edit self) {
   @sent_again = @back_from_shares()
   @forget_count()
   @holds.retain(hold => hold.part is :batch(_))
-  @holds.push(Change { ..whole, is_refuted: false, is_dropped: true })
   for id, share in shares {
     if @added.has(id) { continue }
     @holds.push(Change {

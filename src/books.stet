@@ -89,26 +89,28 @@ pub fn Books.keep_batch(edit self, place: Place, id: Text) {
   @accounts.get_or_insert(place, Account.new(place)).keep_batch(id)
 }
 
-// The county has stated totals, and each statement is exactly what's published.
-pub spec fn Books.agree_with(self, statements: [Votes]) -> Bool {
-  not statements.is_empty() and every stated in statements {
-    every name: Text { stated.amount(name) == @ledger.total(name) }
-  }
-}
-
 pub spec fn Books.is_unchanged_at(self, place: Place, was: Books) -> Bool {
   identical(@accounts.get(place), was.accounts.get(place))
     and identical(@ledger.entry(place), was.ledger.entry(place))
 }
 
-// The place has taken in its update, and the ledger has the outcome as of that time.
-pub spec fn Books.has_settled(self, time: Moment, updates: Map<Place, Update>) -> Bool {
+// Each place has taken in its update, and the ledger has the outcome as of that time.
+spec fn are_settled(
+  accounts: Map<Place, Account>,
+  ledger: Ledger,
+  time: Moment,
+  updates: Map<Place, Update>,
+) -> Bool {
   every place, update in updates {
-    @accounts.get(place) is some(now)
+    accounts.get(place) is some(now)
       and is_settled(now, update)
-      and @ledger.entry(place) is some(entry)
+      and ledger.entry(place) is some(entry)
       and entry.as_of == time
   }
+}
+
+pub spec fn Books.has_settled(self, time: Moment, updates: Map<Place, Update>) -> Bool {
+  are_settled(@accounts, @ledger, time, updates)
 }
 
 // The place has only taken in its own update, if it has one.
@@ -127,17 +129,18 @@ pub spec fn Books.has_ruled_out(self, place: Place, sent: Votes) -> Bool {
 }
 
 // A count is held just if it conflicts with another, or was ruled out before and isn't accepted.
-pub spec fn Books.holds_nothing_new(
-  self,
-  was: Books,
+pub spec fn holds_nothing_new(
+  was: Map<Place, Account>,
+  now: Map<Place, Account>,
   updates: Map<Place, Update>,
   accepted: Map<Item, Acceptance>,
 ) -> Bool {
   every place, update in updates {
     if update.counts.first() is some(sent) {
-      @is_held(place)
+      was_ruled_out = was.get(place) is some(earlier) and earlier.has_ruled_out(sent)
+      (now.get(place) is some(account) and account.is_held())
         == (update.counts.size > 1
-          or (was.has_ruled_out(place, sent) and not accepted.has(Item { place, part: :count })))
+          or (was_ruled_out and not accepted.has(Item { place, part: :count })))
     }
   }
 }
@@ -171,24 +174,40 @@ pub fn Books.settle(
     @accounts.has(place) == ((old @accounts).has(place) or updates.has(place))
   }
 
-  claim if statements.is_empty() { @holds_nothing_new(old self, updates, accepted) }
+  claim if statements.is_empty() {
+    holds_nothing_new(old @accounts, @accounts, updates, accepted)
+  }
+
   claim if statements.is_empty() { keeps_rulings(old @accounts, @accounts, accepted) }
 
   // A release needs a hold that totals made, and totals that then agree exactly.
   claim every place: Place {
     @follows_at(place, old self, updates)
-      or ((old self).awaits_totals(place) and @agree_with(statements))
+      or ((old self).awaits_totals(place) and @ledger.agrees_with(statements))
   }
 
   @open_accounts(updates)
-  @hold_by_batch(updates)
-  releases = if statements.is_empty() { [] } else { @releases(time, updates, agreed_at) }
+  hold_by_batch(edit @accounts, updates)
+  @as_of = time
+  releases = if statements.is_empty() {
+    []
+  } else {
+    releases_in(@accounts, time, updates, agreed_at)
+  }
+
   if not releases.is_empty()
-      and @try_releases(releases, time, updates, statements, accepted) is some(changes) {
+      and try_releases(edit @accounts, edit @ledger, releases, time, updates, statements, accepted)
+        is some(changes) {
     return releases + changes
   }
 
-  @settle_alone(time, updates, statements, accepted)
+  changes = settle_alone(edit @accounts, time, updates, statements, accepted)
+  post(edit @ledger, @accounts, updates.keys(), time)
+
+  // Those places were just posted, and nothing has changed at the others.
+  prove every place, account in @accounts { account.is_shown_as(@ledger.votes_at(place)) }
+
+  changes
 }
 
 fn Books.open_accounts(edit self, updates: Map<Place, Update>) {
@@ -206,62 +225,78 @@ fn Books.open_accounts(edit self, updates: Map<Place, Update>) {
   }
 }
 
-fn Books.hold_by_batch(edit self, updates: Map<Place, Update>) {
-  claim @has_ledger_of(old self)
+fn hold_by_batch(edit accounts: Map<Place, Account>, updates: Map<Place, Update>) {
   claim every place: Place {
     if updates.get(place) is some(update)
         and update.is_full_without_count()
-        and (old @accounts).get(place) is some(was) {
-      @accounts.get(place) is some(now) and now.keeps_history_of(was) and now.keeps_rulings_of(was)
+        and (old accounts).get(place) is some(was) {
+      accounts.get(place) is some(now)
+        and now.place == was.place
+        and now.keeps_history_of(was)
+        and now.keeps_rulings_of(was)
+        and if now.awaits_totals() { was.awaits_totals() }
     } else {
-      identical(@accounts.get(place), (old @accounts).get(place))
+      identical(accounts.get(place), (old accounts).get(place))
     }
   }
 
   for place, update in updates {
-    if update.is_full_without_count() { @accounts[place].hold_by_batch() }
+    if update.is_full_without_count() { accounts[place].hold_by_batch() }
   }
 }
 
+// The account at this place has taken in its update, if it has one, and nothing else.
+spec fn has_taken_update(
+  before: Map<Place, Account>,
+  after: Map<Place, Account>,
+  updates: Map<Place, Update>,
+  place: Place,
+) -> Bool {
+  update = updates.get(place) else return identical(after.get(place), before.get(place))
+  before.get(place) is some(was)
+    and after.get(place) is some(now)
+    and now.place == was.place
+    and is_settled(now, update)
+    and follows(was, now, update)
+}
+
 // Makes the updates' own changes, and releases nothing.
-fn Books.settle_alone(
-  edit self,
+fn settle_alone(
+  edit accounts: Map<Place, Account>,
   time: Moment,
   updates: Map<Place, Update>,
   statements: [Votes],
   accepted: Map<Item, Acceptance>,
 ) -> List<Change> {
-  proved require @is_before(time)
+  proved require every place, account in accounts { account.place == place }
   proved require every _, update in updates { lists_no_empty_batch(update) }
-  claim @as_of == time and @has_settled(time, updates)
-  claim every place: Place { @follows_at(place, old self, updates) }
-  claim if statements.is_empty() { @holds_nothing_new(old self, updates, accepted) }
-  claim if statements.is_empty() { keeps_rulings(old @accounts, @accounts, accepted) }
+  claim every place: Place { has_taken_update(old accounts, accounts, updates, place) }
+  claim if statements.is_empty() { holds_nothing_new(old accounts, accounts, updates, accepted) }
+  claim if statements.is_empty() { keeps_rulings(old accounts, accounts, accepted) }
 
-  var changes = assess(@accounts, time, updates)
-  weigh_against_totals(@accounts, updates, edit changes, statements)
-  overrule(@accounts, updates, accepted, edit changes)
-  enter(edit @accounts, updates, changes)
-  post(edit @ledger, @accounts, updates.keys(), time)
-
-  // Those places were just posted, and nothing has changed at the others.
-  prove every place, account in @accounts { account.is_shown_as(@ledger.votes_at(place)) }
-
-  @as_of = time
+  var changes = assess(accounts, time, updates)
+  weigh_against_totals(accounts, updates, edit changes, statements)
+  overrule(accounts, updates, accepted, edit changes)
+  enter(edit accounts, updates, changes)
   changes
 }
 
 // A release for each hold that's waiting for totals.
-fn Books.releases(
-  self,
+fn releases_in(
+  accounts: Map<Place, Account>,
   time: Moment,
   updates: Map<Place, Update>,
   agreed_at: Moment?,
 ) -> List<Change> {
-  claim every release in result { @awaits_totals(release.place) and release.has_reason() }
+  proved require every place, account in accounts { account.place == place }
+  claim every release in result {
+    accounts.get(release.place) is some(account)
+      and account.awaits_totals()
+      and release.has_reason()
+  }
 
   var releases = List<Change>()
-  for place, account in @accounts {
+  for place, account in accounts {
     if account.holds.is_empty() { continue }
     for hold in account.awaiting_totals(updates.get(place) else Update { is_full: false }) {
       if hold.is_open(agreed_at) { releases.push(hold.release(time)) }
@@ -273,32 +308,40 @@ fn Books.releases(
 
 // Makes the releases, and then the updates' own changes, which it returns. But it does nothing
 // unless these totals are exactly what would be published after all of those.
-fn Books.try_releases(
-  edit self,
+fn try_releases(
+  edit accounts: Map<Place, Account>,
+  edit ledger: Ledger,
   releases: [Change],
   time: Moment,
   updates: Map<Place, Update>,
   statements: [Votes],
   accepted: Map<Item, Acceptance>,
 ) -> List<Change>? {
-  proved require @is_before(time)
+  proved require ledger.is_before(time)
+  proved require every place, account in accounts { account.place == place }
   proved require not statements.is_empty() and every release in releases { release.has_reason() }
   proved require every _, update in updates { lists_no_empty_batch(update) }
   claim if result is none {
-    identical(self, old self)
+    identical(accounts, old accounts) and identical(ledger, old ledger)
   } else {
-    @as_of == time and @has_settled(time, updates) and @agree_with(statements)
+    are_settled(accounts, ledger, time, updates) and ledger.agrees_with(statements)
   }
 
-  claim every place: Place { @accounts.has(place) == (old @accounts).has(place) }
-
+  claim every place: Place { accounts.has(place) == (old accounts).has(place) }
+  claim every place, account in accounts { account.place == place }
   claim if result is not none {
     every place: Place {
-      @follows_at(place, old self, updates) or any release in releases { release.place == place }
+      is_released = any release in releases { release.place == place }
+      (is_released or has_taken_update(old accounts, accounts, updates, place))
+        and if is_released or updates.has(place) {
+          is_posted(ledger, accounts, place, time)
+        } else {
+          identical(ledger.entry(place), (old ledger).entry(place))
+        }
     }
   }
 
-  var trial = released_copies(@accounts, updates, releases)
+  var trial = released_copies(accounts, updates, releases)
   var changes = assess(trial, time, updates)
   spec proposed = changes
   keep_out_of_held_places(trial, updates, edit changes)
@@ -307,11 +350,10 @@ fn Books.try_releases(
   enter(edit trial, updates, changes)
 
   places = trial.keys()
-  sums = total_if_posted(@ledger, trial, places)
+  sums = total_if_posted(ledger, trial, places)
   if not statements.all(stated => stated.has_same_amounts(sums)) { return none }
-  post(edit @ledger, trial, places, time)
-  put_all(edit @accounts, trial)
-  @as_of = time
+  post(edit ledger, trial, places, time)
+  put_all(edit accounts, trial)
   changes
 }
 
@@ -324,6 +366,7 @@ fn released_copies(
   proved require every place, account in accounts { account.place == place }
   proved require every release in releases { release.has_reason() }
   claim every place, _ in updates { result.has(place) }
+  claim every release in releases { result.has(release.place) }
   claim every place, account in result {
     accounts.get(place) is some(was)
       and account.place == was.place
@@ -533,18 +576,7 @@ fn sums_after(
 fn enter(edit accounts: Map<Place, Account>, updates: Map<Place, Update>, changes: [Change]) {
   proved require answer(changes, accounts, updates)
   proved require every place, account in accounts { account.place == place }
-  claim every place: Place {
-    if updates.get(place) is some(update) {
-      (old accounts).get(place) is some(was)
-        and accounts.get(place) is some(now)
-        and now.place == was.place
-        and is_settled(now, update)
-        and follows(was, now, update)
-    } else {
-      identical(accounts.get(place), (old accounts).get(place))
-    }
-  }
-
+  claim every place: Place { has_taken_update(old accounts, accounts, updates, place) }
   claim every place, update in updates {
     if update.replaces_count() {
       accounts.get(place) is some(now) and settling.is_held_by(now, place, changes)
@@ -636,21 +668,27 @@ fn enter(edit accounts: Map<Place, Account>, updates: Map<Place, Update>, change
   }
 }
 
-fn post(edit ledger: Ledger, accounts: Map<Place, Account>, places: [Place], time: Moment) {
-  proved require every place: Place {
-    if ledger.entry(place) is some(entry) { entry.as_of < time }
-  }
+spec fn is_posted(
+  ledger: Ledger,
+  accounts: Map<Place, Account>,
+  place: Place,
+  time: Moment,
+) -> Bool {
+  accounts.get(place) is some(account)
+    and ledger.entry(place) is some(entry)
+    and entry.as_of == time
+    and account.is_shown_as(entry.votes)
+}
 
+fn post(edit ledger: Ledger, accounts: Map<Place, Account>, places: [Place], time: Moment) {
+  proved require ledger.is_before(time)
   proved require every i in 0..places.size {
     every j in 0..i { places[j] != places[i] }
   }
 
   claim every place: Place {
     if places.has(place) {
-      accounts.get(place) is some(account)
-        and ledger.entry(place) is some(entry)
-        and entry.as_of == time
-        and account.is_shown_as(entry.votes)
+      is_posted(ledger, accounts, place, time)
     } else {
       identical(ledger.entry(place), (old ledger).entry(place))
     }
@@ -663,10 +701,7 @@ fn post(edit ledger: Ledger, accounts: Map<Place, Account>, places: [Place], tim
   for at, place in places {
     invariant every other: Place {
       if places[..at].has(other) {
-        accounts.get(other) is some(account)
-          and ledger.entry(other) is some(entry)
-          and entry.as_of == time
-          and account.is_shown_as(entry.votes)
+        is_posted(ledger, accounts, other, time)
       } else {
         identical(ledger.entry(other), (old ledger).entry(other))
       }

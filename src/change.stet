@@ -65,7 +65,7 @@ pub data Change {
   verdict: Verdict,
   issue: Issue? = none,
   is_refuted: Bool = false,   // by the county's totals
-  is_dropped: Bool = false,   // it's a hold on what has been left out, cancelled or split up
+  is_dropped: Bool = false,   // it's a hold on what has been left out or cancelled
   is_rejected: Bool = false,  // it's a hold on what has since been sent again and rejected
 }
 

@@ -71,6 +71,19 @@ pub spec fn Ledger.total(self, candidate: Text) -> Int {
   @precincts.values().sum(methods => accepted_in(methods, candidate))
 }
 
+// The county has stated totals, and each statement is exactly what's published.
+pub spec fn Ledger.agrees_with(self, statements: [Votes]) -> Bool {
+  not statements.is_empty() and every stated in statements {
+    every name: Text { stated.amount(name) == @total(name) }
+  }
+}
+
+pub spec fn Ledger.is_before(self, time: Moment) -> Bool {
+  every place: Place {
+    if @entry(place) is some(entry) { entry.as_of < time }
+  }
+}
+
 pub spec fn Ledger.amount_at(self, place: Place, candidate: Text) -> Int {
   if @entry(place) is some(entry) { entry.votes.amount(candidate) } else { 0 }
 }

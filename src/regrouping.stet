@@ -194,7 +194,7 @@ pub proof fn follows_returns(was: Books, now: Books, updates: Map<Place, Update>
   require regroups(updates, news)
   require every place: Place {
     now.follows_at(place, was, updates)
-      or (was.awaits_totals(place) and now.agree_with(news.totals))
+      or (was.awaits_totals(place) and now.ledger.agrees_with(news.totals))
   }
 
   claim rules.releases_only_by_totals(was, now, news)
@@ -254,7 +254,10 @@ pub proof fn holds_follow_returns(
   overrides: Overrides,
 ) {
   require regroups(updates, news)
-  require if news.totals.is_empty() { now.holds_nothing_new(was, updates, overrides.accepted) }
+  require if news.totals.is_empty() {
+    books.holds_nothing_new(was.accounts, now.accounts, updates, overrides.accepted)
+  }
+
   require if news.totals.is_empty() {
     books.keeps_rulings(was.accounts, now.accounts, overrides.accepted)
   }

@@ -171,7 +171,7 @@ pub spec fn releases_only_by_totals(was: Books, now: Books, news: Returns) -> Bo
   opaque
   every place: Place {
     only_takes_in(was, now, news, place)
-      or (was.awaits_totals(place) and now.agree_with(news.totals))
+      or (was.awaits_totals(place) and now.ledger.agrees_with(news.totals))
   }
 }
 
@@ -238,7 +238,7 @@ pub spec fn says_nothing_at(news: Returns, place: Place) -> Bool {
 // Rule 11. The place has the same figures as of the same time, unless totals release an older hold.
 pub spec fn leaves_alone(was: Books, now: Books, news: Returns, place: Place) -> Bool {
   identical(now.ledger.entry(place), was.ledger.entry(place))
-    or (was.awaits_totals(place) and now.agree_with(news.totals))
+    or (was.awaits_totals(place) and now.ledger.agrees_with(news.totals))
 }
 
 // Whatever totals could release at this place has been sent again and rejected.
