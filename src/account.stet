@@ -1,6 +1,7 @@
 // One place's history, which each snapshot is judged against.
 import ./change { Change, Issue, Part, Verdict }
 import ./doubts
+import ./hold { Hold }
 import ./ledger { Place }
 import ./orders { Rejection }
 import ./settling {
@@ -56,15 +57,17 @@ pub type Account {
   pub readonly sent_again: Map<Text, Votes> = Map(),
   // every batch that was ever sent, with the figures that it had when it last left the map, if any
   pub readonly history: Map<Text, Votes> = Map(),
-  increases: List<Votes> = [],              // what each new count added
-  counted_at: Moment? = none,               // when a count last came
-  pub readonly holds: List<Change> = [],    // the contradictions that nothing has replaced yet
+  increases: List<Votes> = [],  // what each new count added
+  counted_at: Moment? = none,   // when a count last came
+  pub readonly holds: List<Hold> = [],
   pub readonly rulings: List<Ruling> = [],  // these outlast their holds
   shares: Map<Text, Share>? = none,         // while a withdrawal of batches alone is held
 }
   // No batch is both part of the count and added on top of it.
   claim every id, _ in @added { not @covered.has(id) }
-  claim every hold in @holds { hold.place == @place and hold.issue is not none }
+  claim every hold in @holds {
+    hold.change.place == @place and hold.change.issue is not none
+  }
   claim every method { @place == old @place }
 
   // No withdrawal takes a batch out of the history, nor out of a count that still stands.
@@ -75,7 +78,7 @@ pub type Account {
 
   // Whatever count the totals are holding back is on record as ruled out.
   claim every hold in @holds {
-    if hold.is_refuted and hold.part is :count { @has_ruled_out(hold.sent) }
+    if hold.change.is_refuted and hold.is_on_count() { @has_ruled_out(hold.change.sent) }
   }
 
 pub fn Account.new(place: Place) -> Account { Account { place } }
@@ -103,7 +106,7 @@ pub spec fn Account.has_since_count(self, id: Text) -> Bool {
 }
 
 pub spec fn Account.awaits_totals(self) -> Bool {
-  any hold in @holds { hold.is_refuted and not hold.is_rejected }
+  any hold in @holds { hold.change.is_refuted and not hold.is_rejected }
 }
 
 // The totals have ruled out a count with these amounts. A withdrawal is only ruled out while it's
@@ -112,7 +115,7 @@ pub spec fn Account.has_ruled_out(self, sent: Votes) -> Bool {
   opaque
   if sent.is_withdrawal() {
     any hold in @holds {
-      hold.is_refuted and hold.part is :count and hold.sent.is_withdrawal()
+      hold.change.is_refuted and hold.is_on_count() and hold.is_on_withdrawal()
     }
   } else {
     any ruling in @rulings {
@@ -141,7 +144,7 @@ pub spec fn Account.keeps_rulings_but(self, was: Account, change: Change) -> Boo
 
 // The batch is counted, or held.
 pub spec fn Account.knows(self, id: Text) -> Bool {
-  @added.has(id) or @covered.has(id) or any hold in @holds { hold.part == :batch(id) }
+  @added.has(id) or @covered.has(id) or any hold in @holds { hold.is_on_batch(id) }
 }
 
 pub spec fn Account.in_batch(self, id: Text, name: Text) -> Int {
@@ -191,28 +194,26 @@ pub fn Account.accepted(self) -> Votes {
 }
 
 // Whether the hold has taken an accepted batch off the map.
-fn Account.sets_aside(self, hold: Change) -> Bool {
-  hold.part is :batch(id)
+fn Account.sets_aside(self, hold: Hold) -> Bool {
+  hold.change.part is :batch(id)
     and not @covered.has(id)
-    and not hold.before.is_empty()
-    and hold.issue != :batch_revised_late
-    and hold.issue != :batch_cancelled_late
+    and not hold.change.before.is_empty()
+    and hold.change.issue != :batch_revised_late
+    and hold.change.issue != :batch_cancelled_late
 }
 
 // The last accepted figures of those batches, by id. What comes next is still judged against them.
 fn Account.set_aside(self) -> Map<Text, Votes> {
   var batches = Map<Text, Votes>()
   for hold in @holds {
-    if hold.part is :batch(id) and @sets_aside(hold) { batches[id] = hold.before }
+    if hold.change.part is :batch(id) and @sets_aside(hold) { batches[id] = hold.change.before }
   }
 
   batches
 }
 
 fn Account.set_aside_version(self, id: Str) -> Votes? {
-  (try @holds.first_where(
-    hold => hold.part is :batch(other) and other == id and @sets_aside(hold)
-  )).before
+  (try @holds.first_where(hold => hold.is_on_batch(id) and @sets_aside(hold))).change.before
 }
 
 fn Account.last_accepted(self) -> Votes {
@@ -231,7 +232,7 @@ pub fn Account.last_accepted_for(self, part: Part) -> Votes {
 pub fn Account.has_nothing_but(self, ids: Set<Text>) -> Bool {
   @count.is_empty()
     and @added.all((id, _) => ids.has(id))
-    and @holds.all(hold => hold.part is :batch(id) and (ids.has(id) or hold.is_dropped))
+    and @holds.all(hold => hold.change.part is :batch(id) and (ids.has(id) or hold.is_taken_back))
 }
 
 // A batch that an editor sets aside was still sent, so the next count includes it.
@@ -246,12 +247,13 @@ pub fn Account.note_rejections(edit self, part: Part, rejections: [Rejection]) {
   claim every hold in @holds {
     if hold.awaits_totals() {
       (any earlier in old @holds { identical(earlier, hold) })
-        and not (hold.part == part and any each in rejections { each.sent == hold.sent })
+        and not (hold.change.part == part
+          and any each in rejections { each.sent == hold.change.sent })
     }
   }
 
   for edit hold in @holds {
-    if hold.part == part and rejections.any(each => hold.sent.is_like(each.sent)) {
+    if hold.change.part == part and rejections.any(each => hold.change.sent.is_like(each.sent)) {
       hold.is_rejected = true
     }
   }
@@ -271,10 +273,10 @@ pub fn Account.accept_withdrawal(edit self, id: Text) -> Votes? {
 
   if edit @shares is some(shares) and shares.swap_remove(id) is some(share) { return share.before }
   before = copy (try @holds.first_where(hold => {
-    hold.part == :batch(id) and hold.sent.is_withdrawal() and @sets_aside(hold)
-  })).before
+    hold.is_on_batch(id) and hold.is_on_withdrawal() and @sets_aside(hold)
+  })).change.before
 
-  @holds.retain(hold => hold.part != :batch(id))
+  @holds.retain(hold => not hold.is_on_batch(id))
   before
 }
 
@@ -290,14 +292,14 @@ pub fn Account.keep_batch(edit self, id: Text) {
 pub fn Account.heeds_zeros(self, id: Text) -> Bool {
   @earlier_batch(id) is not none
     or @holds.any(
-      hold => hold.part == :batch(id) and not hold.sent.is_withdrawal() and not hold.is_dropped
+      hold => hold.is_on_batch(id) and not hold.is_on_withdrawal() and not hold.is_taken_back
     )
 }
 
-pub fn Account.is_held(self) -> Bool { @holds.any(hold => hold.part is :count) }
+pub fn Account.is_held(self) -> Bool { @holds.any(hold => hold.is_on_count()) }
 
 fn Account.is_withdrawal_held(self) -> Bool {
-  @holds.any(hold => hold.part is :count and hold.sent.is_withdrawal())
+  @holds.any(hold => hold.is_on_count() and hold.is_on_withdrawal())
 }
 
 // A held place has nothing to publish. Falling back on its last good count would let an older
@@ -351,8 +353,8 @@ fn Account.withdrawals(self, time: Moment, update: Update) -> List<Change> {
   var standing = @since_count()
   for hold in @holds {
     // A withdrawal that's held needn't be proposed again.
-    if hold.part is :batch(id) and @sets_aside(hold) and not hold.sent.is_withdrawal() {
-      standing[id] = hold.before
+    if hold.change.part is :batch(id) and @sets_aside(hold) and not hold.is_on_withdrawal() {
+      standing[id] = hold.change.before
     }
   }
 
@@ -461,7 +463,7 @@ fn Account.earlier_batch(self, id: Str) -> Votes? { @covered.get(id) else @added
 // There's no telling which version it has of a batch that's held, or that was never accepted.
 fn Account.withdrawn_version(self, id: Str) -> Votes? {
   last = try @history.get(id)
-  is_held = @holds.any(hold => hold.part is :batch(other) and other == id)
+  is_held = @holds.any(hold => hold.is_on_batch(id))
   if is_held or last.is_empty() { none } else { last }
 }
 
@@ -553,13 +555,13 @@ pub fn Account.earlier_refutation(self, change: Change) -> Issue? {
   }
 
   held = @holds.first_where(hold => {
-    hold.is_refuted
-      and hold.part == change.part
-      and hold.sent.has_same_amounts(change.sent)
-      and hold.sent.is_withdrawal() == change.sent.is_withdrawal()
+    hold.change.is_refuted
+      and hold.change.part == change.part
+      and hold.change.sent.has_same_amounts(change.sent)
+      and hold.is_on_withdrawal() == change.sent.is_withdrawal()
   })
 
-  if held is some(hold) { return hold.issue }
+  if held is some(hold) { return hold.change.issue }
   if change.sent.is_withdrawal() { none } else { :ruled_out_before }
 }
 
@@ -585,35 +587,35 @@ fn Account.update_rulings(edit self, change: Change) {
 }
 
 // The holds that totals could release, if they came with this update.
-pub fn Account.awaiting_totals(self, update: Update) -> List<Change> {
+pub fn Account.awaiting_totals(self, update: Update) -> List<Hold> {
   // Only what the totals ruled out is released, and never over a newer count or a rejection.
   claim every hold in result {
-    hold.is_refuted and not hold.is_rejected and update.counts.is_empty()
+    hold.change.is_refuted and not hold.is_rejected and update.counts.is_empty()
   }
 
   claim result.is_empty() or @awaits_totals()
 
   // A count that they ruled out is put up whenever it's still the newest, unless it's rejected.
   claim every hold in @holds {
-    if hold.part is :count and not update.replaces_count() {
+    if hold.is_on_count() and not update.replaces_count() {
       (any other in result { identical(other, hold) }) or any other in @holds {
-        other.part is :count and (other.is_rejected or not other.is_refuted)
+        other.is_on_count() and (other.is_rejected or not other.change.is_refuted)
       }
     }
   }
 
   // A place that has to stay held is no part of the sums, so totals can't confirm its batches.
-  if @holds.any(hold => hold.part is :count and not hold.awaits_totals()) { return [] }
+  if @holds.any(hold => hold.is_on_count() and not hold.awaits_totals()) { return [] }
 
   if not update.counts.is_empty() { return [] }
   @holds.filter(hold => hold.awaits_totals() and not @is_overtaken(hold, update))
 }
 
 // Whether a newer snapshot has had its own say on that part.
-fn Account.is_overtaken(self, hold: Change, update: Update) -> Bool {
-  :batch(id) = hold.part else return update.is_full
-  if hold.sent.is_withdrawal() { return update.batches.has(id) and not update.cancels(id) }
-  update.batches.has(id) or (update.is_full and not update.kept.has(id)) or hold.is_dropped
+fn Account.is_overtaken(self, hold: Hold, update: Update) -> Bool {
+  :batch(id) = hold.change.part else return update.is_full
+  if hold.is_on_withdrawal() { return update.batches.has(id) and not update.cancels(id) }
+  update.batches.has(id) or (update.is_full and not update.kept.has(id)) or hold.is_taken_back
 }
 
 // What a proposed change would add to the accepted figures.
@@ -656,7 +658,7 @@ pub fn Account.apply_count(edit self, change: Change, update: Update) {
   }
 
   @update_rulings(change)
-  if change.verdict is :contradiction { @holds.push(change) }
+  if change.verdict is :contradiction { @holds.push(Hold { change }) }
 }
 
 fn Account.replace_count(edit self, change: Change) {
@@ -670,7 +672,7 @@ fn Account.replace_count(edit self, change: Change) {
 
   // There's no telling which version of a held batch it has.
   for hold in @holds {
-    if hold.part is :batch(id) and not @covered.has(id) { @covered[id] = Votes {} }
+    if hold.change.part is :batch(id) and not @covered.has(id) { @covered[id] = Votes {} }
   }
 
   // A count includes the batches that were withdrawn too.
@@ -684,7 +686,7 @@ fn Account.replace_count(edit self, change: Change) {
   @counted_at = change.time
 
   // Only the other versions in a conflict stay held.
-  @holds.retain(hold => hold.time == change.time and change.verdict is :contradiction)
+  @holds.retain(hold => hold.change.time == change.time and change.verdict is :contradiction)
   if change.verdict != :contradiction and change.sent.is_withdrawal() { @forget_count() }
 }
 
@@ -695,12 +697,17 @@ fn Account.shares_if_withdrawn(self, time: Moment) -> Map<Text, Share>? {
   for id, before in @back_from_shares() { shares[id] = Share { time, before } }
   for id, before in @added { shares[id] = Share { time, before } }
   for hold in @holds {
-    if hold.part is :batch(id) and @sets_aside(hold) {
+    if hold.change.part is :batch(id) and @sets_aside(hold) {
       // A withdrawal that's already held goes on as it was.
-      shares[id] = if hold.sent.is_withdrawal() and hold.issue is some(issue) {
-        Share { time: hold.time, before: hold.before, issue, is_rejected: hold.is_rejected }
+      shares[id] = if hold.is_on_withdrawal() and hold.change.issue is some(issue) {
+        Share {
+          time: hold.change.time,
+          before: hold.change.before,
+          issue,
+          is_rejected: hold.is_rejected,
+        }
       } else {
-        Share { time, before: hold.before }
+        Share { time, before: hold.change.before }
       }
     }
   }
@@ -724,20 +731,21 @@ pub fn Account.hold_by_batch(edit self) {
   claim if @awaits_totals() { (old self).awaits_totals() }
 
   shares = copy @shares else return
-  whole = copy @holds.first_where(hold => hold.part is :count) else return
+  whole = copy @holds.first_where(hold => hold.is_on_count()) else return
   @sent_again = @back_from_shares()
   @forget_count()
-  @holds.retain(hold => hold.part is :batch(_))
+  @holds.retain(hold => not hold.is_on_count())
   for id, share in shares {
     if @added.has(id) { continue }
-    @holds.push(Change {
-      ..whole,
+    change = Change {
+      ..whole.change,
       time: share.time,
       part: :batch(id),
       before: share.before,
       issue: share.issue,
-      is_rejected: whole.is_rejected or share.is_rejected,
-    })
+    }
+
+    @holds.push(Hold { change, is_rejected: whole.is_rejected or share.is_rejected })
   }
 }
 
@@ -747,23 +755,23 @@ pub fn Account.release(edit self, change: Change) {
 
   if change.part is :batch(id) { return @apply_batch(id, change) }
   if not change.sent.fell_from(change.before) { @increases.push(change.sent.minus(change.before)) }
-  @holds.retain(hold => hold.part is :batch(_))
+  @holds.retain(hold => not hold.is_on_count())
   @update_rulings(change)
   if change.sent.is_withdrawal() { @forget_count() } else { @count = change.sent }
 }
 
 // The holds on the batches that an editor keeps outlast it.
 fn Account.withdraw_count(edit self, change: Change, kept: Set<Text>) {
-  @holds.retain(hold => hold.part is :batch(_))
-  drop_batches(edit @holds, hold => not (hold.part is :batch(id) and kept.has(id)))
+  @holds.retain(hold => not hold.is_on_count())
+  take_back(edit @holds, hold => not (hold.change.part is :batch(id) and kept.has(id)))
   if change.verdict != :contradiction { @forget_count() }
 }
 
 // A batch that the totals ruled out stays on the list to check, but is never released.
-fn drop_batches(edit holds: List<Change>, is_gone: fn(Change) -> Bool) {
-  holds.retain(hold => hold.is_refuted or not is_gone(hold))
+fn take_back(edit holds: List<Hold>, is_gone: fn(Hold) -> Bool) {
+  holds.retain(hold => hold.change.is_refuted or not is_gone(hold))
   for edit hold in holds {
-    if is_gone(hold) { hold.is_dropped = true }
+    if is_gone(hold) { hold.is_taken_back = true }
   }
 }
 
@@ -815,9 +823,9 @@ pub fn Account.apply_batch(edit self, id: Text, change: Change) {
   if change.takes_off_map() and @added.get(id) is some(batch) { @history[id] = batch }
 
   if change.verdict is :unchanged and change.sent.is_withdrawal() {
-    drop_batches(edit @holds, hold => hold.part == change.part and not hold.sent.is_withdrawal())
+    take_back(edit @holds, hold => hold.change.part == change.part and not hold.is_on_withdrawal())
   } else {
-    @holds.retain(hold => hold.part != change.part or hold.time == change.time)
+    @holds.retain(hold => hold.change.part != change.part or hold.change.time == change.time)
   }
 
   if @covered.has(id) {
@@ -832,7 +840,7 @@ pub fn Account.apply_batch(edit self, id: Text, change: Change) {
   }
 
   @update_rulings(change)
-  if change.verdict is :contradiction { @holds.push(change) }
+  if change.verdict is :contradiction { @holds.push(Hold { change }) }
 }
 
 // Even a repeat replaces the older version, which may have a 0 where it has no figure.

@@ -66,7 +66,8 @@ pub fn Books.note_rejections(edit self, item: Item, rejections: [Rejection]) {
     (old @accounts).get(place) is some(was) and every hold in account.holds {
       if hold.awaits_totals() {
         (any earlier in was.holds { identical(earlier, hold) })
-          and not (hold.item() == item and any each in rejections { each.sent == hold.sent })
+          and not (hold.change.item() == item
+            and any each in rejections { each.sent == hold.change.sent })
       }
     }
   }

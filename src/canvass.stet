@@ -3,6 +3,7 @@ import ./account { Account, Update }
 import ./books { Books }
 import ./change { Change, Issue, Item, Verdict }
 import ./dismissals { Dismissals }
+import ./hold { Hold }
 import ./ledger { Ledger, Place }
 import ./orders { Orders, Overrides }
 import ./rules
@@ -36,12 +37,11 @@ pub type Canvass {
 
 pub fn Canvass.new() -> Canvass { Canvass {} }
 
-// The contradictions that nothing has replaced yet.
-pub fn Canvass.holds(self) -> List<Change> {
+pub fn Canvass.holds(self) -> List<Hold> {
   @books.accounts.map((_, account) => account.holds).flatten()
 }
 
-pub fn Canvass.is_open(self, hold: Change) -> Bool { hold.is_open(@agreed_at) }
+pub fn Canvass.is_open(self, hold: Hold) -> Bool { hold.is_open(@agreed_at) }
 
 // `news` has all that the snapshots of this time say about the race.
 pub fn Canvass.apply(edit self, time: Moment, news: Returns, overrides: Overrides) {
@@ -162,7 +162,7 @@ fn Canvass.note_rejections(edit self, orders: Orders) {
           and @books.accounts.get(place) is some(account) {
         every hold in account.holds {
           if hold.awaits_totals() {
-            orders.rejects(hold.item(), hold.sent) and _rest.has(hold.item())
+            orders.rejects(hold.change.item(), hold.change.sent) and _rest.has(hold.change.item())
           }
         }
       }
@@ -252,7 +252,7 @@ fn names_held(books: Books) -> Roster {
     if account.holds.is_empty() { continue }
     names.add_place(place, account.accepted())
     for hold in account.holds {
-      if not hold.is_dropped { names.add_place(place, hold.sent) }
+      if not hold.is_taken_back { names.add_place(place, hold.change.sent) }
     }
   }
 

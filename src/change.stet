@@ -64,9 +64,7 @@ pub data Change {
   sent: Votes,
   verdict: Verdict,
   issue: Issue? = none,
-  is_refuted: Bool = false,   // by the county's totals
-  is_dropped: Bool = false,   // it's a hold on what has been left out or cancelled
-  is_rejected: Bool = false,  // it's a hold on what has since been sent again and rejected
+  is_refuted: Bool = false,  // by the county's totals
 }
 
 pub fn Change.item(self) -> Item { Item { place: @place, part: @part } }
@@ -92,20 +90,7 @@ pub spec fn Change.has_reason(self) -> Bool {
   @verdict is :unchanged | :new_count or @issue is not none
 }
 
-// A batch that was left out is no longer urgent once the county's totals agree without it.
-pub fn Change.is_open(self, agreed_at: Moment?) -> Bool {
-  @part is :count or not (agreed_at is some(time) and time >= @time)
-}
-
-// Whether it's a hold that later totals could release.
-pub fn Change.awaits_totals(self) -> Bool { @is_refuted and not @is_rejected }
-
 pub fn Change.refute(edit self) {
   @verdict = :contradiction
   @is_refuted = true
-}
-
-// The correction that ends this hold, once the totals of that time have confirmed it.
-pub fn Change.release(self, time: Moment) -> Change {
-  Change { ..self, time, verdict: :correction, issue: :released(@time), is_refuted: false }
 }

@@ -97,9 +97,9 @@ pub fn Checks.new(audit: Audit, take refusals: List<Text>) -> Checks {
   for race in audit.sorted_races() {
     canvass = audit.races[race]
     for hold in canvass.holds() {
-      if canvass.dismissed.cover(hold) { continue }
+      if canvass.dismissed.cover(hold.change) { continue }
       edit lines = if canvass.is_open(hold) { open } else { review }
-      lines.push(line_for(race, hold))
+      lines.push(line_for(race, hold.change))
     }
 
     if canvass.agreement is :differs(mismatches) {

@@ -245,6 +245,6 @@ pub spec fn leaves_alone(was: Books, now: Books, news: Returns, place: Place) ->
 pub spec fn rejects_what_awaits(books: Books, orders: Orders, place: Place) -> Bool {
   account = books.accounts.get(place) else return true
   every hold in account.holds {
-    if hold.awaits_totals() { orders.rejects(hold.item(), hold.sent) }
+    if hold.awaits_totals() { orders.rejects(hold.change.item(), hold.change.sent) }
   }
 }
