@@ -194,7 +194,7 @@ pub fn Account.accepted(self) -> Votes {
 }
 
 // Whether the hold has taken an accepted batch off the map.
-fn Account.sets_aside(self, hold: Hold) -> Bool {
+fn Account.keeps_batch_off_map(self, hold: Hold) -> Bool {
   hold.change.part is :batch(id)
     and not @covered.has(id)
     and not hold.change.before.is_empty()
@@ -203,29 +203,61 @@ fn Account.sets_aside(self, hold: Hold) -> Bool {
 }
 
 // The last accepted figures of those batches, by id. What comes next is still judged against them.
-fn Account.set_aside(self) -> Map<Text, Votes> {
+fn Account.held_batches(self) -> Map<Text, Votes> {
   var batches = Map<Text, Votes>()
   for hold in @holds {
-    if hold.change.part is :batch(id) and @sets_aside(hold) { batches[id] = hold.change.before }
+    if hold.change.part is :batch(id) and @keeps_batch_off_map(hold) {
+      batches[id] = hold.change.before
+    }
   }
 
   batches
 }
 
-fn Account.set_aside_version(self, id: Str) -> Votes? {
-  (try @holds.first_where(hold => hold.is_on_batch(id) and @sets_aside(hold))).change.before
+fn Account.held_batch(self, id: Str) -> Votes? {
+  (try @holds.first_where(
+    hold => hold.is_on_batch(id) and @keeps_batch_off_map(hold)
+  )).change.before
 }
 
 fn Account.last_accepted(self) -> Votes {
   var total = @accepted()
-  for _, batch in @set_aside() { total.add(batch) }
+  for _, batch in @held_batches() { total.add(batch) }
   total
+}
+
+// Where a batch stands when it's sent, with its last accepted figures.
+type BatchState =
+  | in_count(Votes)  // with no figures if there's no telling which version the count has
+  | added(Votes)     // on top of the count
+  | held(Votes)      // a hold has taken it off the map
+  | new              // there's nothing to compare it with
+
+fn BatchState.figures(self) -> Votes {
+  match self {
+    :in_count(figures) | :added(figures) | :held(figures) => figures
+    :new => Votes {}
+  }
+}
+
+// A count that comes with the batch includes it, even if it had been withdrawn.
+fn Account.batch_state(self, id: Str, comes_with_count: Bool) -> BatchState {
+  if @covered.get(id) is some(figures) { return :in_count(figures) }
+  if @added.get(id) is some(figures) {
+    return if comes_with_count { :in_count(figures) } else { :added(figures) }
+  }
+
+  if not comes_with_count { return :held(@held_batch(id) else return :new) }
+
+  // Of a batch that's held, or was never accepted, that count may have any version.
+  last = @history.get(id) else return :new
+  if last.is_empty() or @holds.any(hold => hold.is_on_batch(id)) { :new } else { :in_count(last) }
 }
 
 // The figures that a sending of this part is compared with.
 pub fn Account.last_accepted_for(self, part: Part) -> Votes {
   :batch(id) = part else return @last_accepted()
-  @earlier_batch(id) else @set_aside_version(id) else Votes {}
+  @batch_state(id, comes_with_count: false).figures()
 }
 
 // Whether a full snapshot that spares just these batches would find nothing to withdraw.
@@ -235,7 +267,7 @@ pub fn Account.has_nothing_but(self, ids: Set<Text>) -> Bool {
     and @holds.all(hold => hold.change.part is :batch(id) and (ids.has(id) or hold.is_taken_back))
 }
 
-// A batch that an editor sets aside was still sent, so the next count includes it.
+// Records that the batch was sent, so that the next count includes it, whatever became of it.
 pub fn Account.note_batch(edit self, id: Text) {
   if not @history.has(id) { @history[id] = Votes {} }
 }
@@ -273,7 +305,7 @@ pub fn Account.accept_withdrawal(edit self, id: Text) -> Votes? {
 
   if edit @shares is some(shares) and shares.swap_remove(id) is some(share) { return share.before }
   before = copy (try @holds.first_where(hold => {
-    hold.is_on_batch(id) and hold.is_on_withdrawal() and @sets_aside(hold)
+    hold.is_on_batch(id) and hold.is_on_withdrawal() and @keeps_batch_off_map(hold)
   })).change.before
 
   @holds.retain(hold => not hold.is_on_batch(id))
@@ -289,8 +321,9 @@ pub fn Account.keep_batch(edit self, id: Text) {
 }
 
 // Zeros are ignored for a batch that's unknown, or that has been taken back and is in no count.
-pub fn Account.heeds_zeros(self, id: Text) -> Bool {
-  @earlier_batch(id) is not none
+pub fn Account.heeds_zeros(self, id: Str) -> Bool {
+  @covered.has(id)
+    or @added.has(id)
     or @holds.any(
       hold => hold.is_on_batch(id) and not hold.is_on_withdrawal() and not hold.is_taken_back
     )
@@ -353,7 +386,9 @@ fn Account.withdrawals(self, time: Moment, update: Update) -> List<Change> {
   var standing = @since_count()
   for hold in @holds {
     // A withdrawal that's held needn't be proposed again.
-    if hold.change.part is :batch(id) and @sets_aside(hold) and not hold.is_on_withdrawal() {
+    if hold.change.part is :batch(id)
+        and @keeps_batch_off_map(hold)
+        and not hold.is_on_withdrawal() {
       standing[id] = hold.change.before
     }
   }
@@ -384,7 +419,7 @@ fn Account.since_count(self) -> Map<Text, Votes> {
 // What's left of the account after those withdrawals.
 fn Account.listed_in(self, update: Update) -> Account {
   added = @since_count().filter((id, _) => update.spares(id))
-  Account { place: @place, added, holds: @holds.filter(hold => @sets_aside(hold)) }
+  Account { place: @place, added, holds: @holds.filter(hold => @keeps_batch_off_map(hold)) }
 }
 
 fn Account.assess_sent(self, time: Moment, update: Update) -> List<Change> {
@@ -405,7 +440,7 @@ fn Account.assess_sent(self, time: Moment, update: Update) -> List<Change> {
   }
 
   for id, versions in update.batches {
-    before = @last_version(id, update) else Votes {}
+    before = @batch_state(id, comes_with_count: not update.counts.is_empty()).figures()
 
     // A count may cover several versions, and the one that's remembered mustn't depend on the
     // files' order.
@@ -457,38 +492,19 @@ fn Update.has_twin(self, id: Str, sent: Votes) -> Bool {
   })
 }
 
-fn Account.earlier_batch(self, id: Str) -> Votes? { @covered.get(id) else @added.get(id) }
-
-// The last accepted figures of a withdrawn batch, which are what a count is taken to include.
-// There's no telling which version it has of a batch that's held, or that was never accepted.
-fn Account.withdrawn_version(self, id: Str) -> Votes? {
-  last = try @history.get(id)
-  is_held = @holds.any(hold => hold.is_on_batch(id))
-  if is_held or last.is_empty() { none } else { last }
-}
-
-// The version that's counted, or that the update's count takes back in.
-fn Account.counted_version(self, id: Str, update: Update) -> Votes? {
-  @earlier_batch(id) else if update.counts.is_empty() { none } else { @withdrawn_version(id) }
-}
-
-// What a batch is compared with. One that's set aside is left to the count, if a count comes too.
-fn Account.last_version(self, id: Str, update: Update) -> Votes? {
-  @counted_version(id, update)
-    else if update.counts.is_empty() { @set_aside_version(id) } else { none }
-}
-
 fn Account.judge_batch(self, id: Str, sent: Votes, update: Update) -> (Verdict, Issue?) {
   // An id that has been counted is never taken for new votes.
   claim if @added.has(id) or @covered.has(id) { result.0 is not :new_count }
   claim if not update.counts.is_empty() { result.0 is not :new_count | :correction }
   claim result.0 is :unchanged | :new_count or result.1 is not none
 
-  // A count includes the batches that have its time, and all the earlier ones.
-  is_covered = @covered.has(id) or not update.counts.is_empty()
-  is_in_conflict = update.batches[id].size > 1
-  if is_in_conflict and not is_covered { return (:contradiction, :conflict) }
-  if sent.is_withdrawal() and update.counts.is_empty() { return @judge_zeros(id) }
+  comes_with_count = not update.counts.is_empty()
+  state = @batch_state(id, comes_with_count)
+  if not comes_with_count {
+    is_in_conflict = update.batches[id].size > 1
+    if is_in_conflict and state is not :in_count(_) { return (:contradiction, :conflict) }
+    if sent.is_withdrawal() { return @judge_zeros(id, state) }
+  }
 
   // A full snapshot has to list every batch again.
   as_before: (Verdict, Issue?) = if update.is_full {
@@ -497,29 +513,27 @@ fn Account.judge_batch(self, id: Str, sent: Votes, update: Update) -> (Verdict, 
     (:repeat, :batch_resent)
   }
 
-  match @counted_version(id, update) {
-    some(earlier) if earlier.has_same_amounts(sent) => as_before
-    some(unknown) if is_covered and unknown.is_empty() => as_before
-    some(_) if is_covered => (:contradiction, :batch_revised_late)
-    some(_) => (:correction, :batch_revised)
-    none if is_covered => (:unchanged, none)
-    none if @set_aside_version(id) is some(earlier) => if earlier.has_same_amounts(sent) {
-      (:new_count, none)
-    } else {
-      (:correction, :batch_revised)
-    }
-    none if @was_added(sent, update) or update.has_twin(id, sent) => (:new_count, :same_increase)
-    none => (:new_count, none)
+  match state {
+    :in_count(earlier) if earlier.is_empty() or earlier.has_same_amounts(sent) => as_before
+    :in_count(_) => (:contradiction, :batch_revised_late)
+    :added(earlier) if earlier.has_same_amounts(sent) => as_before
+    :held(earlier) if earlier.has_same_amounts(sent) => (:new_count, none)
+    :added(_) | :held(_) => (:correction, :batch_revised)
+    :new if comes_with_count => (:unchanged, none)
+    :new if @was_added(sent, update) or update.has_twin(id, sent) => (:new_count, :same_increase)
+    :new => (:new_count, none)
   }
 }
 
-fn Account.judge_zeros(self, id: Text) -> (Verdict, Issue?) {
-  if @covered.has(id) { return (:contradiction, :batch_cancelled_late) }
-  if @added.has(id) or (@set_aside_version(id) is not none and @heeds_zeros(id)) {
-    return (:correction, :batch_cancelled)
-  }
+fn Account.judge_zeros(self, id: Str, state: BatchState) -> (Verdict, Issue?) {
+  match state {
+    :in_count(_) => (:contradiction, :batch_cancelled_late)
+    :added(_) => (:correction, :batch_cancelled)
+    :held(_) if @heeds_zeros(id) => (:correction, :batch_cancelled)
 
-  (:unchanged, none)  // It was never accepted, or a release at this time has withdrawn it.
+    // It was never accepted, or a release at this time has withdrawn it.
+    :held(_) | :new => (:unchanged, none)
+  }
 }
 
 // How to enter a change that an editor accepts, or none if no decision can publish it.
@@ -557,8 +571,7 @@ pub fn Account.earlier_refutation(self, change: Change) -> Issue? {
   held = @holds.first_where(hold => {
     hold.change.is_refuted
       and hold.change.part == change.part
-      and hold.change.sent.has_same_amounts(change.sent)
-      and hold.is_on_withdrawal() == change.sent.is_withdrawal()
+      and hold.change.sent.is_like(change.sent)
   })
 
   if held is some(hold) { return hold.change.issue }
@@ -625,9 +638,9 @@ pub fn Account.effect_of(self, change: Change, update: Update) -> Votes {
     // These stay when the count is withdrawn by itself.
     :count if update.counts.is_empty() => votes.sum(@sent_again.values())
 
-    // `before` has what was set aside, which the accepted figures don't.
-    :count => votes.sum(@set_aside().values())
-    :batch(id) => @set_aside_version(id) else Votes {}
+    // `before` has the batches that are held, which the accepted figures don't.
+    :count => votes.sum(@held_batches().values())
+    :batch(id) => @held_batch(id) else Votes {}
   })
 
   effect
@@ -697,7 +710,7 @@ fn Account.shares_if_withdrawn(self, time: Moment) -> Map<Text, Share>? {
   for id, before in @back_from_shares() { shares[id] = Share { time, before } }
   for id, before in @added { shares[id] = Share { time, before } }
   for hold in @holds {
-    if hold.change.part is :batch(id) and @sets_aside(hold) {
+    if hold.change.part is :batch(id) and @keeps_batch_off_map(hold) {
       // A withdrawal that's already held goes on as it was.
       shares[id] = if hold.is_on_withdrawal() and hold.change.issue is some(issue) {
         Share {
@@ -819,7 +832,7 @@ pub fn Account.apply_batch(edit self, id: Text, change: Change) {
   claim @is_after_batch(old self, id, change)
   claim @keeps_rulings_but(old self, change)
 
-  if not @history.has(id) { @history[id] = Votes {} }
+  @note_batch(id)
   if change.takes_off_map() and @added.get(id) is some(batch) { @history[id] = batch }
 
   if change.verdict is :unchanged and change.sent.is_withdrawal() {

@@ -99,6 +99,8 @@ pub fn Canvass.apply_as_ordered(edit self, time: Moment, news: Returns, orders: 
   heard = orders.screen(news)
   barred = orders.barred_places(news)
   spec noted = @books
+
+  // A batch that an editor sets aside was still sent.
   for batch in news.batches {
     invariant @books.has_figures_of(noted)
 
