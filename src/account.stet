@@ -1,6 +1,7 @@
 // One place's history, which each snapshot is judged against.
 part account/terms
 part account/judging
+part account/entering
 
 import ./change { Change, Issue, Part, Verdict }
 import ./doubts
@@ -338,63 +339,6 @@ fn Account.is_overtaken(self, hold: Hold, update: Update) -> Bool {
   update.batches.has(id) or (update.is_full and not update.kept.has(id)) or hold.is_taken_back
 }
 
-pub fn Account.apply_count(edit self, change: Change, update: Update) {
-  proved require change.place == @place and change.has_reason() and change.part is :count
-  claim @is_held() == (change.verdict is :contradiction)
-  claim @keeps_rulings_but(old self, change)
-  claim if update.counts.is_empty() {
-    (@is_held() or @count.is_empty()) and every id: Text {
-      if @has_since_count(id) { (old self).has_since_count(id) }
-    }
-  } else {
-    @added.is_empty() and (@is_held() or @count == change.sent)
-  }
-
-  claim if not update.counts.is_empty() and not change.sent.is_withdrawal() {
-    every id: Text {
-      if (old self).has_had(id) { @covered.has(id) }
-    }
-  }
-
-  if update.counts.is_empty() {
-    @withdraw_count(change, update.kept)
-  } else {
-    @replace_count(change)
-  }
-
-  @update_rulings(change)
-  if change.verdict is :contradiction { @holds.push(Hold { change }) }
-}
-
-fn Account.replace_count(edit self, change: Change) {
-  if change.verdict is :new_count { @increases.push(change.sent.minus(change.before)) }
-  is_held_withdrawal = change.verdict is :contradiction and change.sent.is_withdrawal()
-  @shares = if is_held_withdrawal { @shares_if_withdrawn(change.time) } else { none }
-
-  // Even a held count covers the batches, since whichever count ends the hold includes them.
-  @count = if change.verdict is :contradiction { change.before } else { change.sent }
-  for id, batch in replace(edit @added, Map()) { @covered[id] = batch }
-
-  // There's no telling which version of a held batch it has.
-  for hold in @holds {
-    if hold.change.part is :batch(id) and not @covered.has(id) { @covered[id] = Votes {} }
-  }
-
-  // A count includes the batches that were withdrawn too.
-  if not change.sent.is_withdrawal() {
-    for id, last in @history {
-      if not @covered.has(id) { @covered[id] = last }
-    }
-  }
-
-  @sent_again.clear()
-  @counted_at = change.time
-
-  // Only the other versions in a conflict stay held.
-  @holds.retain(hold => hold.change.time == change.time and change.verdict is :contradiction)
-  if change.verdict != :contradiction and change.sent.is_withdrawal() { @forget_count() }
-}
-
 // It's none if the place has had a count since its last withdrawal, even a held one.
 fn Account.shares_if_withdrawn(self, time: Moment) -> Map<Text, Share>? {
   if @shares is none and not @count.is_empty() { return none }
@@ -452,76 +396,4 @@ pub fn Account.hold_by_batch(edit self) {
 
     @holds.push(Hold { change, is_rejected: whole.is_rejected or share.is_rejected })
   }
-}
-
-// Accepts what was held. The batches that came after a held count stay.
-pub fn Account.release(edit self, change: Change) {
-  proved require change.place == @place and change.has_reason()
-
-  if change.part is :batch(id) { return @apply_batch(id, change) }
-  if not change.sent.fell_from(change.before) { @increases.push(change.sent.minus(change.before)) }
-  @holds.retain(hold => not hold.is_on_count())
-  @update_rulings(change)
-  if change.sent.is_withdrawal() { @forget_count() } else { @count = change.sent }
-}
-
-// The holds on the batches that an editor keeps outlast it.
-fn Account.withdraw_count(edit self, change: Change, kept: Set<Text>) {
-  @holds.retain(hold => not hold.is_on_count())
-  take_back(edit @holds, hold => not (hold.change.part is :batch(id) and kept.has(id)))
-  if change.verdict != :contradiction { @forget_count() }
-}
-
-// A batch that the totals ruled out stays on the list to check, but is never released.
-fn take_back(edit holds: List<Hold>, is_gone: fn(Hold) -> Bool) {
-  holds.retain(hold => hold.change.is_refuted or not is_gone(hold))
-  for edit hold in holds {
-    if is_gone(hold) { hold.is_taken_back = true }
-  }
-}
-
-// An empty count includes nothing, so whatever it included may be sent again before the next one.
-fn Account.forget_count(edit self) {
-  @count = Votes {}
-  @shares = none
-  for id, batch in replace(edit @covered, Map()) {
-    if not batch.is_empty() { @history[id] = batch }
-  }
-
-  @increases.clear()
-  for id, batch in replace(edit @sent_again, Map()) { @added[id] = batch }
-}
-
-pub fn Account.apply_batch(edit self, id: Text, change: Change) {
-  proved require change.place == @place and change.has_reason() and change.part == :batch(id)
-  claim @is_after_batch(old self, id, change)
-  claim @keeps_rulings_but(old self, change)
-
-  @note_batch(id)
-  if change.takes_off_map() and @added.get(id) is some(batch) { @history[id] = batch }
-
-  if change.verdict is :unchanged and change.sent.is_withdrawal() {
-    take_back(edit @holds, hold => hold.change.part == change.part and not hold.is_on_withdrawal())
-  } else {
-    @holds.retain(hold => hold.change.part != change.part or hold.change.time == change.time)
-  }
-
-  if @covered.has(id) {
-    if @counted_at == change.time { @covered[id] = change.sent }  // This count has this version.
-    if @is_withdrawal_held() { record_batch(edit @sent_again, id, change) }
-  } else if change.verdict is :unchanged | :repeat
-      and not @added.has(id)
-      and not change.sent.is_withdrawal() {
-    @covered[id] = change.sent  // The count that came with it includes it.
-  } else {
-    record_batch(edit @added, id, change)
-  }
-
-  @update_rulings(change)
-  if change.verdict is :contradiction { @holds.push(Hold { change }) }
-}
-
-// Even a repeat replaces the older version, which may have a 0 where it has no figure.
-fn record_batch(edit batches: Map<Text, Votes>, id: Str, change: Change) {
-  if change.takes_off_map() { batches.swap_remove(id) } else { batches[id] = change.sent }
 }
