@@ -1,10 +1,7 @@
-// One place's history, which each snapshot is judged against.
+// One place's history, which each snapshot is judged against. This file has what's on record, and
+// each part has one job that's done with it.
+part account/judging, account/entering, account/ruling_out, account/shares, account/decisions
 part account/terms
-part account/judging
-part account/entering
-part account/ruling_out
-part account/shares
-part account/decisions
 
 import ./change { Change, Issue, Part, Verdict }
 import ./doubts
@@ -14,29 +11,8 @@ import ./orders { Rejection }
 import ./settling {
   allows, calls_for, heeds_record, is_conflict_if_any, lists_no_empty_batch, mentions,
 }
+import ./update { Update }
 import ./votes { Votes }
-
-// All that the snapshots of one time say about one place. More than one version of the count, or of
-// a batch, is a conflict. A batch that's cancelled has one version, which is a withdrawal.
-pub data Update {
-  is_full: Bool,
-  counts: List<Votes> = [],
-  batches: Map<Text, List<Votes>> = Map(),
-  kept: Set<Text> = Set(),  // the batches that an editor keeps as they are, though they're left out
-}
-
-// Whether a full snapshot without a count would let this batch stay.
-pub fn Update.spares(self, id: Text) -> Bool { @batches.has(id) or @kept.has(id) }
-
-// Its batches are then all there is. The count is withdrawn by itself, and so is each other batch.
-pub fn Update.is_full_without_count(self) -> Bool { @is_full and @counts.is_empty() }
-
-// With another count, or by withdrawing it.
-pub fn Update.replaces_count(self) -> Bool { @is_full or not @counts.is_empty() }
-
-fn Update.cancels(self, id: Str) -> Bool {
-  @batches.get(id) is some([only]) and only.is_withdrawal()
-}
 
 pub type Account {
   pub readonly place: Place,
@@ -112,9 +88,8 @@ fn Account.held_batches(self) -> Map<Text, Votes> {
 }
 
 fn Account.held_batch(self, id: Str) -> Votes? {
-  (try @holds.first_where(
-    hold => hold.is_on_batch(id) and @keeps_batch_off_map(hold)
-  )).change.before
+  hold = try @holds.first_where(each => each.is_on_batch(id) and @keeps_batch_off_map(each))
+  hold.change.before
 }
 
 fn Account.last_accepted(self) -> Votes {

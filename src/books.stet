@@ -1,12 +1,13 @@
 // One race's accounts, and the ledger that's kept in step with them. No figure gets into the ledger
 // but through `Books.settle`.
-import ./account { Account, Update }
+import ./account { Account }
 import ./change { Change, Item, Part }
 import ./doubts
 import ./ledger { Entry, Ledger, Place }
 import ./orders { Acceptance, Rejection }
 import ./referee
 import ./settling { answer, are_rulings_on, follows, is_settled, lists_no_empty_batch, mentions }
+import ./update { Update }
 import ./votes { Votes }
 
 pub type Books {

@@ -1,5 +1,5 @@
 // Follows one race through the night: its books, its names, and what an editor is told of it.
-import ./account { Account, Update }
+import ./account { Account }
 import ./books { Books }
 import ./change { Change, Issue, Item, Verdict }
 import ./dismissals { Dismissals }
@@ -10,6 +10,7 @@ import ./rules
 import ./regrouping { has_batches, has_cancellations, has_counts, regroups, was_sent }
 import ./snapshot { Returns, Roster }
 import ./totals { Mismatch }
+import ./update { Update }
 import ./votes { Votes }
 
 // How many changes of each kind the snapshots of one time brought.

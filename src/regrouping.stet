@@ -1,6 +1,6 @@
 // Carries what's proved of each place's update back to the returns that it was drawn from. None of
 // this is ever run.
-import ./account { Account, Update }
+import ./account { Account }
 import ./books { Books }
 import ./ledger { Place }
 import ./orders { Overrides }
@@ -10,6 +10,7 @@ import ./settling {
   lists_no_empty_batch,
 }
 import ./snapshot { Batch, Cancellation, Count, Returns }
+import ./update { Update }
 import ./votes { Votes }
 
 // The updates have all that the returns say, place by place. They have nothing else, but for the

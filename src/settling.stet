@@ -1,9 +1,10 @@
 // The words that the claims about accounts are written in. None of this is ever run.
-import ./account { Account, Update }
+import ./account { Account }
 import ./books { Books }
 import ./change { Change, Part }
 import ./ledger { Place }
 import ./rules { has_batch, has_count }
+import ./update { Update }
 import ./votes { Votes }
 
 // What has to be true of an account once it has taken in an update.

@@ -164,7 +164,7 @@ fn Account.judge_batch(self, id: Str, sent: Votes, update: Update) -> (Verdict, 
     :held(earlier) if earlier.has_same_amounts(sent) => (:new_count, none)
     :added(_) | :held(_) => (:correction, :batch_revised)
     :new if comes_with_count => (:unchanged, none)
-    :new if @was_added(sent, update) or update.has_twin(id, sent) => (:new_count, :same_increase)
+    :new if @was_added(sent, update) or has_twin(update, id, sent) => (:new_count, :same_increase)
     :new => (:new_count, none)
   }
 }
@@ -198,8 +198,8 @@ fn Account.was_added(self, increase: Votes, update: Update) -> Bool {
 }
 
 // Whether another batch with this one's time, and an id that sorts first, has the same votes.
-fn Update.has_twin(self, id: Str, sent: Votes) -> Bool {
-  @batches.any((other, versions) => {
+fn has_twin(update: Update, id: Str, sent: Votes) -> Bool {
+  update.batches.any((other, versions) => {
     other < id and versions.any(version => doubts.is_same_increase(sent, version))
   })
 }
