@@ -12,7 +12,7 @@ pub type Action = accept | reject | dismiss | discard | undo
 
 // One row that has a decision.
 pub data Request {
-  row: Int,  // as a spreadsheet numbers it
+  number: Int,  // the row's, as in a spreadsheet
   action: Action,
   time: Moment,
   race: Race,
@@ -20,7 +20,7 @@ pub data Request {
   sent: Text,
   by: Text,
   note: Text,
-  is_on_withdrawal: Bool = false,  // its blank `sent` means that nothing was
+  has_accepted: Bool = false,  // its `accepted` cell is filled in
 }
 
 type Column =
@@ -89,8 +89,8 @@ fn Row.to_request(self) -> Request {
   if by.is_empty() { fail refusal(@number, "has a blank for by") }
   stated_time = time.parse(@cell(:time))
     else fail refusal(@number, "names nothing: its time has to be like 2026-11-03T21:00:00Z")
-  var request = Request {
-    row: @number,
+  Request {
+    number: @number,
     action,
     time: stated_time,
     race: Race { contest: @cell(:contest), county: @cell(:county) },
@@ -98,11 +98,8 @@ fn Row.to_request(self) -> Request {
     sent: @cell(:sent),
     by,
     note: @cell(:note),
+    has_accepted: not @cell(:accepted).is_empty(),
   }
-
-  // That's how the list shows a withdrawal.
-  if not @cell(:accepted).is_empty() { request.keep_to_withdrawal() }
-  request
 }
 
 fn Row.item(self) -> Item? {
@@ -112,14 +109,8 @@ fn Row.item(self) -> Item? {
   Item { place, part: if id.is_empty() { :count } else { :batch(id) } }
 }
 
-// Makes a blank `sent` name only a withdrawal. A discard is about its whole time anyway.
-pub fn Request.keep_to_withdrawal(edit self) {
-  @is_on_withdrawal = @sent.is_empty() and @action is not :discard
-}
-
-// Whether the row could be about these figures.
+// Whether its `sent` is blank, or has these figures.
 pub fn Request.fits(self, figures: Votes) -> Bool {
-  if @is_on_withdrawal { return figures.is_empty() }
   @sent.is_empty() or pieces_of(@sent) == pieces_of(figures.describe())
 }
 

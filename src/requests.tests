@@ -20,7 +20,7 @@ test "columns are found by heading, and missing ones are blank" {
 
   expect parse(file) == [
     Request {
-      row: 2,
+      number: 2,
       action: :reject,
       time: at(10),
       race: Race { contest: "Mayor", county: "Alder" },
