@@ -51,7 +51,7 @@ pub fn Audit.apply(edit self, take snapshots: List<Snapshot>) {
       canvass.books.is_before(time) or (canvass.books.as_of == time and not _rest.has(other))
     }
 
-    @races.get_or_insert(race, Canvass.new()).apply(time, returns, Overrides {})
+    @races.get_or_insert(race, Canvass.new()).apply(time, returns)
   }
 }
 

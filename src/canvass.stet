@@ -44,8 +44,17 @@ pub fn Canvass.holds(self) -> List<Hold> {
 
 pub fn Canvass.is_open(self, hold: Hold) -> Bool { hold.is_open(@agreed_at) }
 
-// `news` has all that the snapshots of this time say about the race.
-pub fn Canvass.apply(edit self, time: Moment, news: Returns, overrides: Overrides) {
+// Takes in all that the snapshots of this time say about the race, with no decisions.
+pub fn Canvass.apply(edit self, time: Moment, news: Returns) {
+  proved require @books.is_before(time)
+  claim @books.as_of == time and rules.are_kept(old @books, @books, time, news, Overrides {})
+
+  round = @settle(time, news, Overrides {})
+  @rounds.push(round)
+}
+
+// Settles the books, and returns the round so far.
+fn Canvass.settle(edit self, time: Moment, news: Returns, overrides: Overrides) -> Round {
   proved require @books.is_before(time)
   claim @books.as_of == time and rules.are_kept(old @books, @books, time, news, overrides)
   claim every place in overrides.untouched {
@@ -62,13 +71,7 @@ pub fn Canvass.apply(edit self, time: Moment, news: Returns, overrides: Override
   proof regrouping.takes_back_cancelled(old @books, @books, time, updates, news)
   proof regrouping.follows_returns(old @books, @books, updates, news)
   proof regrouping.holds_follow_returns(old @books, @books, updates, news, overrides)
-  for change in take changes {
-    // However the books entered it, what an editor accepts is one correction.
-    verdict = if change.issue is some(:accepted(_)) { Verdict.correction } else { change.verdict }
-    round.verdicts.increment(verdict)
-    if change.issue is not none { @findings.push(Change { ..change, verdict }) }
-  }
-
+  log(edit round, edit @findings, changes)
   update_roster(edit @roster, @books, news, updates)
 
   // The end of a hold brings figures back, even if none of them is new.
@@ -76,7 +79,17 @@ pub fn Canvass.apply(edit self, time: Moment, news: Returns, overrides: Override
     or held.any(((place, was)) => @books.ledger.votes_at(place) != was)
   if has_changed and @agreement is :agrees { @agreement = :unchecked }
   @check_totals(edit round, news.totals)
-  @rounds.push(round)
+  round
+}
+
+// Counts each change in its round, and keeps those that have an issue.
+fn log(edit round: Round, edit findings: List<Change>, take changes: List<Change>) {
+  for change in take changes {
+    // However the books entered it, what an editor accepts is one correction.
+    verdict = if change.issue is some(:accepted(_)) { Verdict.correction } else { change.verdict }
+    round.verdicts.increment(verdict)
+    if change.issue is not none { findings.push(Change { ..change, verdict }) }
+  }
 }
 
 // Like `apply`, for returns that an editor's decisions have a say on.
@@ -95,7 +108,7 @@ pub fn Canvass.apply_as_ordered(edit self, time: Moment, news: Returns, orders: 
     }
   }
 
-  lines = @rejections(time, orders)
+  rejections = @rejections(time, orders)
   @note_rejections(orders)
   heard = orders.screen(news)
   barred = orders.barred_places(news)
@@ -113,24 +126,25 @@ pub fn Canvass.apply_as_ordered(edit self, time: Moment, news: Returns, orders: 
 
   var overrides = Overrides { untouched: barred, accepted: orders.accepted }
   if heard.is_full { @keep_rejected_batches(edit overrides, heard, orders) }
-  @apply(time, heard, overrides)
+  var round = @settle(time, heard, overrides)
 
-  // These changed no figure, so totals that agreed still do.
-  @rounds[@rounds.size - 1].verdicts.get_or_insert(:contradiction, 0) += lines.size
-  @findings.append(lines)
-  @accept_withdrawals(time, orders)
+  // These change no figure, so totals that agreed still do.
+  withdrawals = @accept_withdrawals(time, orders)
+  log(edit round, edit @findings, rejections + withdrawals)
+  @rounds.push(round)
 }
 
 // A batch's withdrawal isn't judged by itself if it's held already, or comes with all its place's.
-fn Canvass.accept_withdrawals(edit self, time: Moment, orders: Orders) {
+// So this ends the hold on each such that's accepted, and returns a line for the log about it.
+fn Canvass.accept_withdrawals(edit self, time: Moment, orders: Orders) -> List<Change> {
   claim @books.has_ledger_of(old @books)
 
+  var lines = List<Change>()
   for item, acceptance in orders.accepted {
     :batch(id) = item.part else continue
     if not acceptance.is_of_withdrawal { continue }
     before = @books.accept_withdrawal(item.place, id) else continue
-    @rounds[@rounds.size - 1].verdicts.increment(:correction)
-    @findings.push(Change {
+    lines.push(Change {
       time,
       place: item.place,
       part: item.part,
@@ -140,6 +154,8 @@ fn Canvass.accept_withdrawals(edit self, time: Moment, orders: Orders) {
       issue: :accepted(acceptance.by),
     })
   }
+
+  lines
 }
 
 // Sets aside all that the snapshots of this time say about the race, as one contradiction.
