@@ -10,7 +10,7 @@ import ./rules
 import ./regrouping { has_batches, has_cancellations, has_counts, regroups, was_sent }
 import ./snapshot { Returns, Roster }
 import ./totals { Mismatch }
-import ./update { Update }
+import ./update { Update, group_by_place }
 import ./votes { Votes }
 
 // How many changes of each kind the snapshots of one time brought.
@@ -307,30 +307,13 @@ fn Canvass.updates_by_place(self, news: Returns, overrides: Overrides) -> Map<Pl
 
   claim regrouping.heeds_overrides(result, news, overrides)
 
-  blank = Update { is_full: news.is_full }
-  var updates = Map<Place, Update>()
-  for at, count in news.counts {
-    invariant has_counts(updates, news.counts[..at])
-    invariant every place, update in updates { was_sent(update, news, place) }
-
-    prove rules.has_count(news, count.place, count.votes)
-    updates.get_or_insert(count.place, blank).counts.push_unique(count.votes)
-  }
-
-  for at, batch in news.batches {
-    invariant has_counts(updates, news.counts) and has_batches(updates, news.batches[..at])
-    invariant every place, update in updates { was_sent(update, news, place) }
-
-    prove rules.has_batch(news, batch.place, batch.id, batch.votes)
-    edit batches = updates.get_or_insert(batch.place, blank).batches
-    batches.get_or_insert(batch.id, []).push_unique(batch.votes)
-  }
-
+  var updates = group_by_place(news, _ => true)
   if not news.is_full {
     @add_cancellations(edit updates, news)
     return updates
   }
 
+  blank = Update { is_full: true }
   for place, _ in @books.accounts {
     invariant regroups(updates, news)
 
@@ -344,7 +327,6 @@ fn Canvass.updates_by_place(self, news: Returns, overrides: Overrides) -> Map<Pl
   updates
 }
 
-// Zeros give way to a count for their place, and to votes for their batch.
 fn Canvass.add_cancellations(self, edit updates: Map<Place, Update>, news: Returns) {
   proved require not news.is_full and regroups(updates, news)
   claim regroups(updates, news) and has_cancellations(updates, @books, news.cancellations)
@@ -355,9 +337,6 @@ fn Canvass.add_cancellations(self, edit updates: Map<Place, Update>, news: Retur
 
     account = @books.accounts.get(zeros.place) else continue
     if not account.heeds_zeros(zeros.id) { continue }
-    edit update = updates.get_or_insert(zeros.place, Update { is_full: false })
-    if update.counts.is_empty() and not update.batches.has(zeros.id) {
-      update.batches[zeros.id] = [Votes.withdrawal()]
-    }
+    updates.get_or_insert(zeros.place, Update { is_full: false }).cancel(zeros.id)
   }
 }

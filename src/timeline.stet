@@ -3,6 +3,7 @@
 import ./archive { Delivery }
 import ./change { Item }
 import ./ledger { Place }
+import ./update { Update, group_by_place, is_cancellation }
 import ./votes { Votes }
 
 // What one time has for a count or a batch. A withdrawal counts as one version.
@@ -23,53 +24,30 @@ fn are_among(versions: [Votes], others: [Votes]) -> Bool {
     and versions.all(version => others.any(other => version.is_like(other)))
 }
 
-// What one time has for a place.
-data Mention {
-  time: Moment,
-  is_full: Bool,
-  counts: List<Votes> = [],
-  batches: Map<Text, List<Votes>> = Map(),
-  zeros: Set<Text> = Set(),
-}
-
-fn Mention.withdraws(self, id: Text) -> Bool {
-  @counts.is_empty() and not @batches.has(id) and (@is_full or @zeros.has(id))
-}
-
 pub type Timeline {
   pub readonly deliveries: List<Delivery>,  // oldest first
-  mentions: Map<Place, List<Mention>>,
+  updates: Map<Place, List<(Moment, Update)>>,
 }
 
 // Only the counts and batches at these places can be followed.
 pub fn Timeline.new(take deliveries: List<Delivery>, places: [Place]) -> Timeline {
-  var mentions = Map.of(places, place => (copy place, List<Mention>()))
+  var updates = Map.of(places, place => (copy place, List<(Moment, Update)>()))
   for delivery in deliveries {
-    blank = Mention { time: delivery.time, is_full: delivery.news.is_full }
-    var found = Map<Place, Mention>()
-    for count in delivery.news.counts {
-      if not mentions.has(count.place) { continue }
-      found.get_or_insert(count.place, blank).counts.push_unique(count.votes)
+    news = delivery.news
+    blank = Update { is_full: news.is_full }
+    var found = group_by_place(news, place => updates.has(place))
+    if news.is_full {
+      for place, _ in updates { _ = found.get_or_insert(place, blank) }
     }
 
-    for batch in delivery.news.batches {
-      if not mentions.has(batch.place) { continue }
-      edit batches = found.get_or_insert(batch.place, blank).batches
-      batches.get_or_insert(batch.id, []).push_unique(batch.votes)
+    for zeros in news.cancellations {
+      if updates.has(zeros.place) { found.get_or_insert(zeros.place, blank).cancel(zeros.id) }
     }
 
-    for zeros in delivery.news.cancellations {
-      if mentions.has(zeros.place) { found.get_or_insert(zeros.place, blank).zeros.add(zeros.id) }
-    }
-
-    if blank.is_full {
-      for place, _ in mentions { _ = found.get_or_insert(place, blank) }
-    }
-
-    for place, mention in take found { mentions[place].push(mention) }
+    for place, update in take found { updates[place].push((delivery.time, update)) }
   }
 
-  Timeline { deliveries, mentions }
+  Timeline { deliveries, updates }
 }
 
 pub fn Timeline.delivery_at(self, time: Moment) -> read Delivery? {
@@ -80,58 +58,57 @@ pub fn Timeline.delivery_at(self, time: Moment) -> read Delivery? {
 // Oldest first, and without those at the times to skip.
 pub fn Timeline.sendings(self, item: Item, is_skipped: fn(Moment) -> Bool) -> List<Sending> {
   match item.part {
-    :count => count_sendings(@mentions[item.place], is_skipped)
-    :batch(id) =>
-      batch_sendings(@mentions[item.place], id).filter(each => not is_skipped(each.time))
+    :count => count_sendings(@updates[item.place], is_skipped)
+    :batch(id) => batch_sendings(@updates[item.place], id).filter(each => not is_skipped(each.time))
   }
 }
 
-fn batch_sendings(mentions: [Mention], id: Text) -> List<Sending> {
+fn batch_sendings(updates: [(Moment, Update)], id: Text) -> List<Sending> {
   var sendings = List<Sending>()
-  for mention in mentions {
-    if mention.batches.get(id) is some(versions) {
-      sendings.push(Sending { time: mention.time, versions })
-    } else if mention.withdraws(id) and not sendings.is_empty() {
-      sendings.push(Sending { time: mention.time, versions: [Votes.withdrawal()] })
+  for (time, update) in updates {
+    // A batch can only be withdrawn once it has been sent.
+    was_sent = not sendings.is_empty()
+    if update.batches.get(id) is some(versions) {
+      if was_sent or not is_cancellation(versions) { sendings.push(Sending { time, versions }) }
+    } else if was_sent and update.is_full_without_count() {
+      sendings.push(Sending { time, versions: [Votes.withdrawal()] })
     }
   }
 
   sendings
 }
 
-fn count_sendings(mentions: [Mention], is_skipped: fn(Moment) -> Bool) -> List<Sending> {
+fn count_sendings(updates: [(Moment, Update)], is_skipped: fn(Moment) -> Bool) -> List<Sending> {
   var sendings = List<Sending>(), batches = Map<Text, List<Votes>>(), batch_changes = 0
   var had_count = false, had_batch = false
-  for mention in mentions {
+  for (time, update) in updates {
     // A full file that has nothing for a place withdraws all its batches as one count.
-    is_withdrawal = mention.is_full
-      and mention.counts.is_empty()
-      and (had_count or (had_batch and mention.batches.is_empty()))
-    had_count = had_count or is_withdrawal or not mention.counts.is_empty()
-    had_batch = had_batch or not mention.batches.is_empty()
-    if is_skipped(mention.time) { continue }
+    is_withdrawal =
+      update.is_full_without_count() and (had_count or (had_batch and update.batches.is_empty()))
+    had_count = had_count or is_withdrawal or not update.counts.is_empty()
+    had_batch = had_batch or update.batches.any((id, _) => not update.cancels(id))
+    if is_skipped(time) { continue }
 
-    if update_batches(edit batches, mention) { batch_changes += 1 }
-    versions: List<Votes> = if is_withdrawal { [Votes.withdrawal()] } else { copy mention.counts }
-    if not versions.is_empty() {
-      sendings.push(Sending { time: mention.time, versions, batch_changes })
-    }
+    if update_batches(edit batches, update) { batch_changes += 1 }
+    versions: List<Votes> = if is_withdrawal { [Votes.withdrawal()] } else { copy update.counts }
+    if not versions.is_empty() { sendings.push(Sending { time, versions, batch_changes }) }
   }
 
   sendings
 }
 
 // Returns whether any batch is new, changed or withdrawn.
-fn update_batches(edit batches: Map<Text, List<Votes>>, mention: Mention) -> Bool {
+fn update_batches(edit batches: Map<Text, List<Votes>>, update: Update) -> Bool {
   size = batches.size
-  if mention.is_full or not mention.zeros.is_empty() {
-    batches.retain((id, _) => not mention.withdraws(id))
-  }
-
+  if update.is_full_without_count() { batches.retain((id, _) => update.spares(id)) }
   var has_changed = batches.size < size
-  for id, versions in mention.batches {
-    if not (batches.get(id) is some(last) and are_among(versions, last)) { has_changed = true }
-    batches[id] = versions
+  for id, versions in update.batches {
+    if is_cancellation(versions) {
+      if batches.swap_remove(id) is not none { has_changed = true }
+    } else {
+      if not (batches.get(id) is some(last) and are_among(versions, last)) { has_changed = true }
+      batches[id] = versions
+    }
   }
 
   has_changed
