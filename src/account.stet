@@ -27,8 +27,8 @@ pub type Account {
   increases: List<Votes> = [],  // what each new count added
   counted_at: Moment? = none,   // when a count last came
   pub readonly holds: List<Hold> = [],
-  pub readonly rulings: List<Ruling> = [],  // these outlast their holds
-  shares: Map<Text, Share>? = none,         // while a withdrawal of batches alone is held
+  pub readonly ruled_out: List<RuledOut> = [],  // these outlast their holds
+  shares: Map<Text, Share>? = none,             // while a withdrawal of batches alone is held
 }
   // No batch is both part of the count and added on top of it.
   claim every id, _ in @added { not @covered.has(id) }
@@ -45,7 +45,7 @@ pub type Account {
 
   // Whatever count the totals are holding back is on record as ruled out.
   claim every hold in @holds {
-    if hold.change.is_refuted and hold.is_on_count() { @has_ruled_out(hold.change.sent) }
+    if hold.change.is_ruled_out and hold.is_on_count() { @has_ruled_out(hold.change.sent) }
   }
 
 pub fn Account.new(place: Place) -> Account { Account { place } }

@@ -6,7 +6,9 @@ import ./doubts
 import ./ledger { Entry, Ledger, Place }
 import ./orders { Acceptance, Rejection }
 import ./referee
-import ./settling { answer, are_rulings_on, follows, is_settled, lists_no_empty_batch, mentions }
+import ./settling {
+  answer, only_verdicts_differ, follows, is_settled, lists_no_empty_batch, mentions,
+}
 import ./update { Update }
 import ./votes { Votes }
 
@@ -147,14 +149,14 @@ pub spec fn holds_nothing_new(
   }
 }
 
-pub spec fn keeps_rulings(
+pub spec fn keeps_ruled_out(
   was: Map<Place, Account>,
   now: Map<Place, Account>,
   accepted: Map<Item, Acceptance>,
 ) -> Bool {
   every place, earlier in was {
     accepted.has(Item { place, part: :count })
-      or (now.get(place) is some(account) and account.keeps_rulings_of(earlier))
+      or (now.get(place) is some(account) and account.keeps_ruled_out(earlier))
   }
 }
 
@@ -180,7 +182,7 @@ pub fn Books.settle(
     holds_nothing_new(old @accounts, @accounts, updates, accepted)
   }
 
-  claim if statements.is_empty() { keeps_rulings(old @accounts, @accounts, accepted) }
+  claim if statements.is_empty() { keeps_ruled_out(old @accounts, @accounts, accepted) }
 
   // A release needs a hold that totals made, and totals that then agree exactly.
   claim every place: Place {
@@ -235,7 +237,7 @@ fn hold_by_batch(edit accounts: Map<Place, Account>, updates: Map<Place, Update>
       accounts.get(place) is some(now)
         and now.place == was.place
         and now.keeps_history_of(was)
-        and now.keeps_rulings_of(was)
+        and now.keeps_ruled_out(was)
         and if now.awaits_totals() { was.awaits_totals() }
     } else {
       identical(accounts.get(place), (old accounts).get(place))
@@ -274,7 +276,7 @@ fn settle_alone(
   proved require every _, update in updates { lists_no_empty_batch(update) }
   claim every place: Place { has_taken_update(old accounts, accounts, updates, place) }
   claim if statements.is_empty() { holds_nothing_new(old accounts, accounts, updates, accepted) }
-  claim if statements.is_empty() { keeps_rulings(old accounts, accounts, accepted) }
+  claim if statements.is_empty() { keeps_ruled_out(old accounts, accounts, accepted) }
 
   var changes = assess(accounts, time, updates)
   weigh_against_totals(accounts, updates, edit changes, statements)
@@ -347,7 +349,7 @@ fn try_releases(
   var changes = assess(trial, time, updates)
   spec proposed = changes
   keep_out_of_held_places(trial, updates, edit changes)
-  proof settling.rulings_still_answer(changes, proposed, trial, updates)
+  proof settling.new_verdicts_still_answer(changes, proposed, trial, updates)
   overrule(trial, updates, accepted, edit changes)
   enter(edit trial, updates, changes)
 
@@ -403,12 +405,12 @@ fn keep_out_of_held_places(
   updates: Map<Place, Update>,
   edit changes: [Change],
 ) {
-  claim are_rulings_on(changes, old changes)
+  claim only_verdicts_differ(changes, old changes)
 
   for edit change in changes {
     if accounts[change.place].is_held() and not updates[change.place].replaces_count() {
-      change.issue = accounts[change.place].earlier_refutation(change) else continue
-      change.refute()
+      change.issue = accounts[change.place].why_ruled_out(change) else continue
+      change.rule_out()
     }
   }
 }
@@ -447,7 +449,7 @@ fn assess(
 
   spec proposed = changes
   doubts.mark_swapped_methods(edit changes)
-  proof settling.rulings_still_answer(changes, proposed, accounts, updates)
+  proof settling.new_verdicts_still_answer(changes, proposed, accounts, updates)
   changes
 }
 
@@ -458,7 +460,7 @@ fn weigh_against_totals(
   edit changes: [Change],
   statements: [Votes],
 ) {
-  claim are_rulings_on(changes, old changes)
+  claim only_verdicts_differ(changes, old changes)
 
   claim every at, was in old changes {
     if statements.is_empty()
@@ -470,7 +472,7 @@ fn weigh_against_totals(
   }
 
   if changes.all(each => {
-    not each.is_proposal() and accounts[each.place].earlier_refutation(each) is none
+    not each.is_proposal() and accounts[each.place].why_ruled_out(each) is none
   }) {
     return
   }
@@ -501,11 +503,11 @@ fn weigh_against_totals(
       }
     }
 
-    each_change.issue = accounts[each_change.place].earlier_refutation(each_change) else continue
+    each_change.issue = accounts[each_change.place].why_ruled_out(each_change) else continue
     resent.push(index)
   }
 
-  if excess is some(amounts) { referee.refute(edit changes, amounts) }
+  if excess is some(amounts) { referee.rule_out(edit changes, amounts) }
   spec weighed = changes
   for done, index in resent {
     invariant every at, was in weighed {
@@ -513,7 +515,7 @@ fn weigh_against_totals(
         == (was.verdict is :contradiction or resent[..done].has(at))
     }
 
-    changes[index].refute()
+    changes[index].rule_out()
   }
 }
 
@@ -555,7 +557,7 @@ fn overrule(
     change.verdict =
       accounts[change.place].verdict_if_accepted(change, updates[change.place]) else continue
     change.issue = :accepted(acceptance.by)
-    change.is_refuted = false
+    change.is_ruled_out = false
   }
 }
 
@@ -585,11 +587,11 @@ fn enter(edit accounts: Map<Place, Account>, updates: Map<Place, Update>, change
     }
   }
 
-  claim settling.keeps_heeded_rulings(changes, old accounts, accounts)
+  claim settling.keeps_ruled_out_if_heeded(changes, old accounts, accounts)
 
   spec before = accounts
   for at, change in changes {
-    invariant settling.keeps_heeded_rulings(changes, before, accounts)
+    invariant settling.keeps_ruled_out_if_heeded(changes, before, accounts)
     invariant every place: Place { accounts.has(place) == before.has(place) }
     invariant every place, was in before {
       accounts.get(place) is some(now)
@@ -606,7 +608,7 @@ fn enter(edit accounts: Map<Place, Account>, updates: Map<Place, Update>, change
     if change.part is :count {
       accounts[change.place].apply_count(change, updates[change.place])
       spec place = change.place
-      proof settling.still_keeps_rulings(before[place], earlier[place], accounts[place], change)
+      proof settling.still_keeps_ruled_out(before[place], earlier[place], accounts[place], change)
     }
   }
 
@@ -632,7 +634,7 @@ fn enter(edit accounts: Map<Place, Account>, updates: Map<Place, Update>, change
     if change.part is :batch(id) {
       accounts[change.place].apply_batch(id, change)
       spec place = change.place
-      proof settling.still_keeps_rulings(before[place], earlier[place], accounts[place], change)
+      proof settling.still_keeps_ruled_out(before[place], earlier[place], accounts[place], change)
       proof settling.takes_batch(
         before[place],
         counted[place],

@@ -64,7 +64,7 @@ pub data Change {
   sent: Votes,
   verdict: Verdict,
   issue: Issue? = none,
-  is_refuted: Bool = false,  // by the county's totals
+  is_ruled_out: Bool = false,  // by the county's totals
 }
 
 pub fn Change.item(self) -> Item { Item { place: @place, part: @part } }
@@ -90,7 +90,7 @@ pub spec fn Change.has_reason(self) -> Bool {
   @verdict is :unchanged | :new_count or @issue is not none
 }
 
-pub fn Change.refute(edit self) {
+pub fn Change.rule_out(edit self) {
   @verdict = :contradiction
-  @is_refuted = true
+  @is_ruled_out = true
 }

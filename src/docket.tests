@@ -151,7 +151,7 @@ test "no release is of figures or a withdrawal that were rejected while they wer
       var sums = Votes { figures: Map.of_pairs([("Ada", 0)]) }
       for _, account in books.accounts {
         var released = copy account
-        for each in account.holds.filter(each => each.change.is_refuted) {
+        for each in account.holds.filter(each => each.change.is_ruled_out) {
           released.release(each.release(at(length + 2)))
         }
 

@@ -1,6 +1,6 @@
 // Recognizes the usual mistakes in a feed. None of these is certain, so none changes a figure.
 import ./change { Change }
-import ./settling { are_rulings_on }
+import ./settling { only_verdicts_differ }
 import ./votes { Votes }
 
 // Fewer votes than this match by chance too often to mean anything.
@@ -29,7 +29,7 @@ pub fn is_same_increase(increase: Votes, earlier: Votes) -> Bool {
 
 // Finds the voting methods in a precinct that have traded counts exactly.
 pub fn mark_swapped_methods(edit changes: [Change]) {
-  claim are_rulings_on(changes, old changes)
+  claim only_verdicts_differ(changes, old changes)
 
   // A guess holds nothing back.
   claim every at in 0..changes.size {
@@ -48,10 +48,10 @@ pub fn mark_swapped_methods(edit changes: [Change]) {
   }
 
   for _, indexes in by_precinct {
-    invariant are_rulings_on(changes, old changes)
+    invariant only_verdicts_differ(changes, old changes)
 
     for index in indexes {
-      invariant are_rulings_on(changes, old changes)
+      invariant only_verdicts_differ(changes, old changes)
 
       partner = indexes.first_where(other => is_trade(changes[index], changes[other])) else continue
       changes[index].issue = :swapped_methods(changes[partner].place.method)

@@ -19,7 +19,7 @@ pub fn Hold.is_open(self, agreed_at: Moment?) -> Bool {
 }
 
 // Whether later totals could release it.
-pub fn Hold.awaits_totals(self) -> Bool { @change.is_refuted and not @is_rejected }
+pub fn Hold.awaits_totals(self) -> Bool { @change.is_ruled_out and not @is_rejected }
 
 // The correction that ends it, once the totals of that time have confirmed it.
 pub fn Hold.release(self, time: Moment) -> Change {
@@ -28,6 +28,6 @@ pub fn Hold.release(self, time: Moment) -> Change {
     time,
     verdict: :correction,
     issue: :released(@change.time),
-    is_refuted: false,
+    is_ruled_out: false,
   }
 }

@@ -4,33 +4,33 @@
 // the suspected mistake accounts for it to the last vote.
 import ./change { Change }
 import ./doubts
-import ./settling { are_rulings_on }
+import ./settling { only_verdicts_differ }
 import ./votes { Votes }
 
 // `excess` is how far the sums would be above the stated totals, were all the changes accepted.
-pub fn refute(edit changes: [Change], excess: Votes) {
+pub fn rule_out(edit changes: [Change], excess: Votes) {
   require not excess.is_zero()
 
   // A figure is never mended, only held back.
-  claim are_rulings_on(changes, old changes)
+  claim only_verdicts_differ(changes, old changes)
 
   doubtful = indexes_where(changes, each_change => not suspected_excess(each_change).is_zero())
   if votes.sum(doubtful.map(index => suspected_excess(changes[index]))).has_same_amounts(excess) {
-    for index in doubtful { changes[index].refute() }
+    for index in doubtful { changes[index].rule_out() }
 
     return
   }
 
   // If several changes could each be the one at fault, none is blamed.
   culprits = doubtful.filter(index => suspected_excess(changes[index]).has_same_amounts(excess))
-  if culprits is [index] { changes[index].refute() }
+  if culprits is [index] { changes[index].rule_out() }
   if not culprits.is_empty() { return }
 
   [index] =
     indexes_where(changes, each_change => hidden_swap(each_change, excess) is not none) else return
   (first, second) = hidden_swap(changes[index], excess) else panic("it was just found")
   changes[index].issue = :swapped_candidates(first, second)
-  changes[index].refute()
+  changes[index].rule_out()
 }
 
 // How many votes too many the change brings, if its issue really is a mistake.

@@ -260,11 +260,11 @@ pub proof fn holds_follow_returns(
   }
 
   require if news.totals.is_empty() {
-    books.keeps_rulings(was.accounts, now.accounts, overrides.accepted)
+    books.keeps_ruled_out(was.accounts, now.accounts, overrides.accepted)
   }
 
   claim rules.holds_nothing_new(was, now, news, overrides)
-  claim rules.remembers_rulings(was, now, news, overrides)
+  claim rules.remembers_ruled_out(was, now, news, overrides)
 
   prove every count in news.counts {
     update = updates[count.place]

@@ -45,7 +45,7 @@ fn line_for(race: Race, finding: Change) -> Line {
     batch: if finding.part is :batch(id) { id } else { "" },
     verdict: finding.verdict,
     problem: issue.describe()
-      + if finding.is_refuted { " (the county's totals disagree)" } else { "" },
+      + if finding.is_ruled_out { " (the county's totals disagree)" } else { "" },
     accepted: finding.before.describe(),
     sent: finding.sent.describe(),
   }

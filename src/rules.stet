@@ -197,9 +197,14 @@ pub spec fn holds_nothing_new(was: Books, now: Books, news: Returns, overrides: 
   }
 }
 
-// Rule 8. Only totals or an editor lift a ruling on a count's figures, whatever else is sent in the
-// meantime.
-pub spec fn remembers_rulings(was: Books, now: Books, news: Returns, overrides: Overrides) -> Bool {
+// Rule 8. A count's figures stay ruled out until totals agree or an editor accepts, whatever else
+// is sent in the meantime.
+pub spec fn remembers_ruled_out(
+  was: Books,
+  now: Books,
+  news: Returns,
+  overrides: Overrides,
+) -> Bool {
   opaque
   if news.totals.is_empty() {
     every place: Place {
@@ -226,7 +231,7 @@ pub spec fn are_kept(
     and takes_back_cancelled(was, now, news)
     and releases_only_by_totals(was, now, news)
     and holds_nothing_new(was, now, news, overrides)
-    and remembers_rulings(was, now, news, overrides)
+    and remembers_ruled_out(was, now, news, overrides)
 }
 
 pub spec fn says_nothing_at(news: Returns, place: Place) -> Bool {

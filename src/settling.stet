@@ -167,7 +167,7 @@ pub spec fn answer(
 }
 
 // A change may be doubted or held back, but its figures are never touched.
-pub spec fn is_ruling_on(change: Change, earlier: Change) -> Bool {
+pub spec fn only_verdict_differs(change: Change, earlier: Change) -> Bool {
   change.place == earlier.place
     and change.part == earlier.part
     and change.time == earlier.time
@@ -179,48 +179,48 @@ pub spec fn is_ruling_on(change: Change, earlier: Change) -> Bool {
       or (change.verdict is :contradiction and (earlier.is_proposal() or earlier.part is :count)))
 }
 
-pub spec fn are_rulings_on(changes: [Change], earlier: [Change]) -> Bool {
+pub spec fn only_verdicts_differ(changes: [Change], earlier: [Change]) -> Bool {
   changes.size == earlier.size
-    and every at in 0..changes.size { is_ruling_on(changes[at], earlier[at]) }
+    and every at in 0..changes.size { only_verdict_differs(changes[at], earlier[at]) }
 }
 
-pub proof fn rulings_still_answer(
+pub proof fn new_verdicts_still_answer(
   changes: [Change],
   earlier: [Change],
   accounts: Map<Place, Account>,
   updates: Map<Place, Update>,
 ) {
-  require are_rulings_on(changes, earlier), answer(earlier, accounts, updates)
+  require only_verdicts_differ(changes, earlier), answer(earlier, accounts, updates)
   claim answer(changes, accounts, updates)
 }
 
 // Each count that had been ruled out at this place is held again.
-pub spec fn heed_rulings(changes: [Change], place: Place, was: Account) -> Bool {
+pub spec fn all_heed_ruled_out(changes: [Change], place: Place, was: Account) -> Bool {
   every change in changes {
-    if change.place == place { heeds_rulings(was, change) }
+    if change.place == place { heeds_ruled_out(was, change) }
   }
 }
 
-pub spec fn keeps_heeded_rulings(
+pub spec fn keeps_ruled_out_if_heeded(
   changes: [Change],
   before: Map<Place, Account>,
   after: Map<Place, Account>,
 ) -> Bool {
   every place, was in before {
-    if heed_rulings(changes, place, was) {
-      after.get(place) is some(now) and now.keeps_rulings_of(was)
+    if all_heed_ruled_out(changes, place, was) {
+      after.get(place) is some(now) and now.keeps_ruled_out(was)
     }
   }
 }
 
-pub spec fn heeds_rulings(was: Account, change: Change) -> Bool {
+pub spec fn heeds_ruled_out(was: Account, change: Change) -> Bool {
   if change.part is :count and was.has_ruled_out(change.sent) { change.verdict is :contradiction }
 }
 
-pub proof fn still_keeps_rulings(was: Account, before: Account, after: Account, change: Change) {
-  require after.keeps_rulings_but(before, change)
-  claim if before.keeps_rulings_of(was) and heeds_rulings(was, change) {
-    after.keeps_rulings_of(was)
+pub proof fn still_keeps_ruled_out(was: Account, before: Account, after: Account, change: Change) {
+  require after.keeps_ruled_out_except(before, change)
+  claim if before.keeps_ruled_out(was) and heeds_ruled_out(was, change) {
+    after.keeps_ruled_out(was)
   }
 }
 

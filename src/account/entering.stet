@@ -4,7 +4,7 @@ part of account
 pub fn Account.apply_count(edit self, change: Change, update: Update) {
   proved require change.place == @place and change.has_reason() and change.part is :count
   claim @is_held() == (change.verdict is :contradiction)
-  claim @keeps_rulings_but(old self, change)
+  claim @keeps_ruled_out_except(old self, change)
   claim if update.counts.is_empty() {
     (@is_held() or @count.is_empty()) and every id: Text {
       if @has_since_count(id) { (old self).has_since_count(id) }
@@ -25,7 +25,7 @@ pub fn Account.apply_count(edit self, change: Change, update: Update) {
     @replace_count(change)
   }
 
-  @update_rulings(change)
+  @update_ruled_out(change)
   if change.verdict is :contradiction { @holds.push(Hold { change }) }
 }
 
@@ -80,7 +80,7 @@ fn Account.forget_count(edit self) {
 pub fn Account.apply_batch(edit self, id: Text, change: Change) {
   proved require change.place == @place and change.has_reason() and change.part == :batch(id)
   claim @is_after_batch(old self, id, change)
-  claim @keeps_rulings_but(old self, change)
+  claim @keeps_ruled_out_except(old self, change)
 
   @note_batch(id)
   if change.takes_off_map() and @added.get(id) is some(batch) { @history[id] = batch }
@@ -102,7 +102,7 @@ pub fn Account.apply_batch(edit self, id: Text, change: Change) {
     record_batch(edit @added, id, change)
   }
 
-  @update_rulings(change)
+  @update_ruled_out(change)
   if change.verdict is :contradiction { @holds.push(Hold { change }) }
 }
 
@@ -113,7 +113,7 @@ fn record_batch(edit batches: Map<Text, Votes>, id: Str, change: Change) {
 
 // A batch that the totals ruled out stays on the list to check, but is never released.
 fn take_back(edit holds: List<Hold>, is_gone: fn(Hold) -> Bool) {
-  holds.retain(hold => hold.change.is_refuted or not is_gone(hold))
+  holds.retain(hold => hold.change.is_ruled_out or not is_gone(hold))
   for edit hold in holds {
     if is_gone(hold) { hold.is_taken_back = true }
   }
@@ -126,6 +126,6 @@ pub fn Account.release(edit self, change: Change) {
   if change.part is :batch(id) { return @apply_batch(id, change) }
   if not change.sent.fell_from(change.before) { @increases.push(change.sent.minus(change.before)) }
   @holds.retain(hold => not hold.is_on_count())
-  @update_rulings(change)
+  @update_ruled_out(change)
   if change.sent.is_withdrawal() { @forget_count() } else { @count = change.sent }
 }

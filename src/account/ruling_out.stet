@@ -2,15 +2,15 @@
 part of account
 
 // Figures that the totals ruled out for a count or a batch.
-pub data Ruling { part: Part, figures: Votes }
+pub data RuledOut { part: Part, figures: Votes }
 
 // Adding or dropping a 0 doesn't make them other figures.
-fn Ruling.is_on(self, part: Part, sent: Votes) -> Bool {
+fn RuledOut.is_on(self, part: Part, sent: Votes) -> Bool {
   @part == part and @figures.has_same_amounts(sent) and not sent.is_withdrawal()
 }
 
 // The issue for which the county's totals have already ruled out these very figures.
-pub fn Account.earlier_refutation(self, change: Change) -> Issue? {
+pub fn Account.why_ruled_out(self, change: Change) -> Issue? {
   claim if result is not none { change.is_proposal() or change.part is :count }
   claim if change.part is :count and change.verdict is not :contradiction | :repeat {
     (result is not none) == @has_ruled_out(change.sent)
@@ -18,12 +18,12 @@ pub fn Account.earlier_refutation(self, change: Change) -> Issue? {
 
   if not change.takes_figures() { return none }
   if not change.sent.is_withdrawal()
-      and not @rulings.any(each => each.is_on(change.part, change.sent)) {
+      and not @ruled_out.any(each => each.is_on(change.part, change.sent)) {
     return none
   }
 
   held = @holds.first_where(hold => {
-    hold.change.is_refuted
+    hold.change.is_ruled_out
       and hold.change.part == change.part
       and hold.change.sent.is_like(change.sent)
   })
@@ -32,24 +32,24 @@ pub fn Account.earlier_refutation(self, change: Change) -> Issue? {
   if change.sent.is_withdrawal() { none } else { :ruled_out_before }
 }
 
-// Figures that were ruled out are only ever accepted with totals that agree, so that lifts the
-// ruling.
-fn Account.update_rulings(edit self, change: Change) {
+// Figures that were ruled out only get onto the map by totals that agree or by an editor's accept,
+// and are then no longer ruled out.
+fn Account.update_ruled_out(edit self, change: Change) {
   proved require if change.part is :count and change.takes_figures() { not @is_held() }
-  claim if change.is_refuted and change.part is :count and not change.sent.is_withdrawal() {
+  claim if change.is_ruled_out and change.part is :count and not change.sent.is_withdrawal() {
     @has_ruled_out(change.sent)
   }
 
-  claim identical(self, Account { ..old self, rulings: @rulings })
-  claim @keeps_rulings_but(old self, change)
+  claim identical(self, Account { ..old self, ruled_out: @ruled_out })
+  claim @keeps_ruled_out_except(old self, change)
 
-  is_on_record = @rulings.any(each => each.is_on(change.part, change.sent))
-  if change.is_refuted {
+  is_on_record = @ruled_out.any(each => each.is_on(change.part, change.sent))
+  if change.is_ruled_out {
     if not is_on_record and not change.sent.is_withdrawal() {
-      @rulings.push(Ruling { part: change.part, figures: change.sent })
+      @ruled_out.push(RuledOut { part: change.part, figures: change.sent })
     }
   } else if is_on_record and change.takes_figures() {
-    @rulings.retain(each => not each.is_on(change.part, change.sent))
+    @ruled_out.retain(each => not each.is_on(change.part, change.sent))
   }
 }
 
@@ -57,7 +57,7 @@ fn Account.update_rulings(edit self, change: Change) {
 pub fn Account.awaiting_totals(self, update: Update) -> List<Hold> {
   // Only what the totals ruled out is released, and never over a newer count or a rejection.
   claim every hold in result {
-    hold.change.is_refuted and not hold.is_rejected and update.counts.is_empty()
+    hold.change.is_ruled_out and not hold.is_rejected and update.counts.is_empty()
   }
 
   claim result.is_empty() or @awaits_totals()
@@ -66,7 +66,7 @@ pub fn Account.awaiting_totals(self, update: Update) -> List<Hold> {
   claim every hold in @holds {
     if hold.is_on_count() and not update.replaces_count() {
       (any other in result { identical(other, hold) }) or any other in @holds {
-        other.is_on_count() and (other.is_rejected or not other.change.is_refuted)
+        other.is_on_count() and (other.is_rejected or not other.change.is_ruled_out)
       }
     }
   }

@@ -47,7 +47,7 @@ fn Account.back_from_shares(self) -> Map<Text, Votes> {
 // to be judged against.
 pub fn Account.hold_by_batch(edit self) {
   claim (old self).is_held() or identical(self, old self)
-  claim @keeps_rulings_of(old self)
+  claim @keeps_ruled_out(old self)
   claim if @awaits_totals() { (old self).awaits_totals() }
 
   shares = copy @shares else return

@@ -8,7 +8,7 @@ pub spec fn Account.is_new(self) -> Bool {
     and @sent_again.is_empty()
     and @history.is_empty()
     and @holds.is_empty()
-    and @rulings.is_empty()
+    and @ruled_out.is_empty()
 }
 
 pub spec fn Account.keeps_history_of(self, was: Account) -> Bool {
@@ -29,7 +29,7 @@ pub spec fn Account.knows(self, id: Text) -> Bool {
 }
 
 pub spec fn Account.awaits_totals(self) -> Bool {
-  any hold in @holds { hold.change.is_refuted and not hold.is_rejected }
+  any hold in @holds { hold.change.is_ruled_out and not hold.is_rejected }
 }
 
 // The totals have ruled out a count with these amounts. A withdrawal is only ruled out while it's
@@ -38,30 +38,30 @@ pub spec fn Account.has_ruled_out(self, sent: Votes) -> Bool {
   opaque
   if sent.is_withdrawal() {
     any hold in @holds {
-      hold.change.is_refuted and hold.is_on_count() and hold.is_on_withdrawal()
+      hold.change.is_ruled_out and hold.is_on_count() and hold.is_on_withdrawal()
     }
   } else {
-    any ruling in @rulings {
-      ruling.part is :count
-        and every name: Text { ruling.figures.amount(name) == sent.amount(name) }
+    any earlier in @ruled_out {
+      earlier.part is :count
+        and every name: Text { earlier.figures.amount(name) == sent.amount(name) }
     }
   }
 }
 
-pub spec fn Account.keeps_rulings_of(self, was: Account) -> Bool {
+pub spec fn Account.keeps_ruled_out(self, was: Account) -> Bool {
   opaque
   every sent: Votes {
     if not sent.is_withdrawal() and was.has_ruled_out(sent) { @has_ruled_out(sent) }
   }
 }
 
-// The only ruling on a count that it has lost is one on figures that this change accepted.
-pub spec fn Account.keeps_rulings_but(self, was: Account, change: Change) -> Bool {
+// Each count that was ruled out still is, unless this change accepted those figures.
+pub spec fn Account.keeps_ruled_out_except(self, was: Account, change: Change) -> Bool {
   opaque
-  every ruling in was.rulings {
-    ruling.part is not :count
-      or (any kept in @rulings { identical(kept, ruling) })
-      or (change.verdict is not :contradiction and ruling.is_on(change.part, change.sent))
+  every earlier in was.ruled_out {
+    earlier.part is not :count
+      or (any kept in @ruled_out { identical(kept, earlier) })
+      or (change.verdict is not :contradiction and earlier.is_on(change.part, change.sent))
   }
 }
 
