@@ -114,7 +114,7 @@ spec fn any_states(parts: [Returns], race: Race, fact: Fact) -> Bool {
 }
 
 // Puts in the race as it's judged with an editor's decisions.
-pub fn Audit.overrule(edit self, race: Race, take canvass: Canvass) {
+pub fn Audit.replace_race(edit self, race: Race, take canvass: Canvass) {
   require if canvass.books.as_of is some(time) { @as_of is some(latest) and time <= latest }
 
   @races[race] = canvass

@@ -43,28 +43,30 @@ pub fn Books.has_hold(self, place: Place) -> Bool {
   @accounts.get(place) is some(account) and not account.holds.is_empty()
 }
 
-// Nothing that's published or held has changed.
-pub spec fn Books.has_figures_of(self, was: Books) -> Bool {
-  identical(@ledger, was.ledger)
-    and @as_of == was.as_of
-    and every place: Place { @awaits_totals(place) == was.awaits_totals(place) }
+pub spec fn Books.publishes_same_as(self, was: Books) -> Bool {
+  identical(@ledger, was.ledger) and @as_of == was.as_of
 }
 
-// Nothing that's published has changed, and totals could release nothing at any new place.
-pub spec fn Books.has_ledger_of(self, was: Books) -> Bool {
-  identical(@ledger, was.ledger) and @as_of == was.as_of and every place: Place {
+// Totals could release something at just the places where they could before.
+pub spec fn Books.awaits_same_as(self, was: Books) -> Bool {
+  every place: Place { @awaits_totals(place) == was.awaits_totals(place) }
+}
+
+// They could release nothing at any new place.
+pub spec fn Books.awaits_no_more_than(self, was: Books) -> Bool {
+  every place: Place {
     if @awaits_totals(place) { was.awaits_totals(place) }
   }
 }
 
 pub fn Books.note_batch(edit self, place: Place, id: Text) {
-  claim @has_figures_of(old self) and @accounts.has(place)
+  claim @publishes_same_as(old self) and @awaits_same_as(old self) and @accounts.has(place)
 
   @accounts.get_or_insert(place, Account.new(place)).note_batch(id)
 }
 
 pub fn Books.note_rejections(edit self, item: Item, rejections: [Rejection]) {
-  claim @has_ledger_of(old self)
+  claim @publishes_same_as(old self) and @awaits_no_more_than(old self)
   claim every place, account in @accounts {
     (old @accounts).get(place) is some(was) and every hold in account.holds {
       if hold.awaits_totals() {
@@ -81,14 +83,14 @@ pub fn Books.note_rejections(edit self, item: Item, rejections: [Rejection]) {
 }
 
 pub fn Books.accept_withdrawal(edit self, place: Place, id: Text) -> Votes? {
-  claim @has_ledger_of(old self)
+  claim @publishes_same_as(old self) and @awaits_no_more_than(old self)
 
   edit account = @accounts.get(place) else return none
   account.accept_withdrawal(id)
 }
 
 pub fn Books.keep_batch(edit self, place: Place, id: Text) {
-  claim @has_figures_of(old self) and @accounts.has(place)
+  claim @publishes_same_as(old self) and @awaits_same_as(old self) and @accounts.has(place)
 
   @accounts.get_or_insert(place, Account.new(place)).keep_batch(id)
 }
@@ -280,7 +282,7 @@ fn settle_alone(
 
   var changes = assess(accounts, time, updates)
   weigh_against_totals(accounts, updates, edit changes, statements)
-  overrule(accounts, updates, accepted, edit changes)
+  let_through_accepted(accounts, updates, accepted, edit changes)
   enter(edit accounts, updates, changes)
   changes
 }
@@ -350,7 +352,7 @@ fn try_releases(
   spec proposed = changes
   keep_out_of_held_places(trial, updates, edit changes)
   proof settling.new_verdicts_still_answer(changes, proposed, trial, updates)
-  overrule(trial, updates, accepted, edit changes)
+  let_through_accepted(trial, updates, accepted, edit changes)
   enter(edit trial, updates, changes)
 
   places = trial.keys()
@@ -520,7 +522,7 @@ fn weigh_against_totals(
 }
 
 // No figure is touched, and a count is only let through if it's accepted and has no rival.
-spec fn is_overruled(
+spec fn is_let_through_if_accepted(
   change: Change,
   was: Change,
   updates: Map<Place, Update>,
@@ -539,7 +541,7 @@ spec fn is_overruled(
 
 // Lets through what an editor has accepted. The totals have had their say first, so whatever they
 // ruled out along with it stays held.
-fn overrule(
+fn let_through_accepted(
   accounts: Map<Place, Account>,
   updates: Map<Place, Update>,
   accepted: Map<Item, Acceptance>,
@@ -548,7 +550,9 @@ fn overrule(
   proved require answer(changes, accounts, updates)
   claim answer(changes, accounts, updates)
   claim changes.size == (old changes).size
-  claim every at, was in old changes { is_overruled(changes[at], was, updates, accepted) }
+  claim every at, was in old changes {
+    is_let_through_if_accepted(changes[at], was, updates, accepted)
+  }
 
   if accepted.is_empty() { return }
   for edit change in changes {

@@ -116,7 +116,7 @@ pub fn Canvass.apply_as_ordered(edit self, time: Moment, news: Returns, orders: 
 
   // A batch that an editor sets aside was still sent.
   for batch in news.batches {
-    invariant @books.has_figures_of(noted)
+    invariant @books.publishes_same_as(noted) and @books.awaits_same_as(noted)
 
     item = Item { place: batch.place, part: :batch(batch.id) }
     if barred.has(batch.place) or orders.rejected.has(item) {
@@ -137,7 +137,7 @@ pub fn Canvass.apply_as_ordered(edit self, time: Moment, news: Returns, orders: 
 // A batch's withdrawal isn't judged by itself if it's held already, or comes with all its place's.
 // So this ends the hold on each such that's accepted, and returns a line for the log about it.
 fn Canvass.accept_withdrawals(edit self, time: Moment, orders: Orders) -> List<Change> {
-  claim @books.has_ledger_of(old @books)
+  claim @books.publishes_same_as(old @books) and @books.awaits_no_more_than(old @books)
 
   var lines = List<Change>()
   for item, acceptance in orders.accepted {
@@ -169,13 +169,13 @@ pub fn Canvass.discard(edit self, time: Moment, news: Returns, orders: Orders, b
 }
 
 fn Canvass.note_rejections(edit self, orders: Orders) {
-  claim @books.has_ledger_of(old @books)
+  claim @books.publishes_same_as(old @books) and @books.awaits_no_more_than(old @books)
   claim every place: Place {
     if rules.rejects_what_awaits(old @books, orders, place) { not @books.awaits_totals(place) }
   }
 
   for item, rejections in orders.rejected {
-    invariant @books.has_ledger_of(old @books)
+    invariant @books.publishes_same_as(old @books) and @books.awaits_no_more_than(old @books)
     invariant every place: Place {
       if rules.rejects_what_awaits(old @books, orders, place)
           and @books.accounts.get(place) is some(account) {
@@ -221,7 +221,9 @@ fn Canvass.keep_rejected_batches(
   heard: Returns,
   orders: Orders,
 ) {
-  claim @books.has_figures_of(old @books) and overrides.untouched.has_all((old overrides).untouched)
+  claim @books.publishes_same_as(old @books)
+    and @books.awaits_same_as(old @books)
+    and overrides.untouched.has_all((old overrides).untouched)
 
   counted = Set.of(heard.counts.map(count => count.place))
   listed = Set.of(heard.batches.map(batch => Item { place: batch.place, part: :batch(batch.id) }))

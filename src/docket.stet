@@ -1,10 +1,21 @@
 // All of a desk's decisions. Each race is heard and judged by itself.
+//
+// A row of an editor's file becomes a decision once, by way of `Docket.hear`:
+//   1. requests.stet reads it as a Request.
+//   2. hearing.stet makes that a Decision, which the desk keeps. It has naming.stet find what the
+//      row names, and revising.stet end the decisions that it replaces or undoes.
+//
+// A decision takes effect again on every run, by way of `Docket.apply_to`:
+//   3. standing.stet works out whether it stands, and which sendings on the Timeline it covers.
+//   4. rejudging.stet turns those into Orders for each time, and into Dismissals for the list to
+//      check. It replays the race's night through `Canvass.apply_as_ordered`.
+//   5. There, orders.stet screens out what's rejected, and the books let through what's accepted.
 import ./archive { Archive }
 import ./audit { Audit }
 import ./change { Item }
 import ./decision { Decision }
 import ./hearing
-import ./overruling
+import ./rejudging
 import ./requests { Request }
 import ./snapshot { Race }
 import ./spelling { Spellings }
@@ -59,7 +70,7 @@ pub fn Docket.apply_to(self, edit audit: Audit) {
     decided = Standing(decisions, night)
     if decided.numbers().is_empty() { continue }
     numbers.extend(decided.numbers())
-    audit.overrule(race, overruling.judge(night, decided))
+    audit.replace_race(race, rejudging.judge(night, decided))
   }
 
   audit.record = @decisions

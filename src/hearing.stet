@@ -1,7 +1,7 @@
 // Turns the rows for one race into decisions, and adds them to that race's.
 import ./decision { Decision }
 import ./naming { Named }
-import ./overruling
+import ./rejudging
 import ./requests { Request, refusal }
 import ./revising { Disagreement }
 import ./standing { Standing }
@@ -61,7 +61,7 @@ fn first_late_accept(taken: [Decision], night: Timeline, decided: Standing) -> I
   accepts =
     taken.filter(each => each.action is :accept and each.subject.item?.part is some(:batch(_)))
   if accepts.is_empty() { return none }
-  late = overruling.lines_where(overruling.judge(night, decided), line => {
+  late = rejudging.lines_where(rejudging.judge(night, decided), line => {
     line.issue is some(:batch_revised_late | :batch_cancelled_late)
   })
 

@@ -1,6 +1,6 @@
 // Finds what each row of a file of decisions names, in one race.
 import ./decision { Decision, Subject }
-import ./overruling
+import ./rejudging
 import ./requests { Request, refusal }
 import ./snapshot { Race }
 import ./standing { Standing, reach_of }
@@ -71,7 +71,7 @@ fn versions_at(row: Request, night: Timeline) -> List<Votes> {
 
 // These are the only lines of the list whose figures weren't sent at their time.
 fn releases_in(race: Race, night: Timeline, decided: Standing) -> List<Subject> {
-  overruling.judge(night, decided).findings.filter_map(line => {
+  rejudging.judge(night, decided).findings.filter_map(line => {
     held_at = try line.held_at()
     some(Subject { time: line.time, race, item: line.item(), sent: line.sent, held_at })
   })

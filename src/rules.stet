@@ -107,8 +107,8 @@ pub spec fn reflects(now: Books, time: Moment, news: Returns, overrides: Overrid
     and has_batches_on_record(now, news)
 }
 
-// Rule 4. A batch stays in the history for good, and part of the count through partial
-// returns. A new count takes in them all, even those that were withdrawn.
+// Rule 4. A batch stays in the history for good, and part of the count through partial returns.
+// A new count takes in them all, even those that were withdrawn.
 pub spec fn remembers_batches(was: Account, now: Account, news: Returns, place: Place) -> Bool {
   now.keeps_history_of(was) and every id: Text {
     if counts_at(news, place) {
