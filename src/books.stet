@@ -610,6 +610,8 @@ fn enter(edit accounts: Map<Place, Account>, updates: Map<Place, Update>, change
 
     spec earlier = accounts
     if change.part is :count {
+      // Only an update gives rise to a change.
+      prove updates.has(change.place)
       accounts[change.place].apply_count(change, updates[change.place])
       spec place = change.place
       proof settling.still_keeps_ruled_out(before[place], earlier[place], accounts[place], change)

@@ -33,29 +33,41 @@ fn Account.replace_count(edit self, change: Change) {
   if change.verdict is :new_count { @increases.push(change.sent.minus(change.before)) }
   is_held_withdrawal = change.verdict is :contradiction and change.sent.is_withdrawal()
   @shares = if is_held_withdrawal { @shares_if_withdrawn(change.time) } else { none }
+  @count = if change.verdict is :contradiction { change.before } else { change.sent }
 
   // Even a held count covers the batches, since whichever count ends the hold includes them.
-  @count = if change.verdict is :contradiction { change.before } else { change.sent }
-  for id, batch in replace(edit @added, Map()) { @covered[id] = batch }
-
-  // There's no telling which version of a held batch it has.
-  for hold in @holds {
-    if hold.change.part is :batch(id) and not @covered.has(id) { @covered[id] = Votes {} }
-  }
-
-  // A count includes the batches that were withdrawn too.
-  if not change.sent.is_withdrawal() {
-    for id, last in @history {
-      if not @covered.has(id) { @covered[id] = last }
-    }
-  }
-
+  cover_batches(edit @covered, replace(edit @added, Map()), @holds)
+  if not change.sent.is_withdrawal() { cover_withdrawn(edit @covered, @history) }
   @sent_again.clear()
   @counted_at = change.time
 
   // Only the other versions in a conflict stay held.
   @holds.retain(hold => hold.change.time == change.time and change.verdict is :contradiction)
   if change.verdict != :contradiction and change.sent.is_withdrawal() { @forget_count() }
+}
+
+fn cover_batches(edit covered: Map<Text, Votes>, take added: Map<Text, Votes>, holds: [Hold]) {
+  claim every id: Text {
+    if (old covered).has(id) or (old added).has(id) { covered.has(id) }
+  }
+
+  for id, batch in take added { covered[id] = batch }
+
+  // There's no telling which version of a held batch the count has.
+  for hold in holds {
+    if hold.change.part is :batch(id) and not covered.has(id) { covered[id] = Votes {} }
+  }
+}
+
+// A count includes the batches that were withdrawn too.
+fn cover_withdrawn(edit covered: Map<Text, Votes>, history: Map<Text, Votes>) {
+  claim every id: Text {
+    covered.has(id) == ((old covered).has(id) or history.has(id))
+  }
+
+  for id, last in history {
+    if not covered.has(id) { covered[id] = last }
+  }
 }
 
 // The holds on the batches that an editor keeps outlast it.
