@@ -4,7 +4,7 @@ import ./decision { Decision }
 import ./deciding { as_listed, decided, on_batch, on_count, on_race, refusal_of, run_with, runs }
 import ./helpers {
   audit_of, batch, checks_of, count, full, log_of, pair, partial, stated, summary_of, tables_of,
-  total_of,
+  total_of, with_cy,
 }
 
 const good: Text = partial(0, count("P1", 60, 85))
@@ -82,8 +82,7 @@ test "accepting one version rejects the others, even when they're sent again" {
 }
 
 test "versions that differ only by a 0 can be told apart" {
-  with_cy = count("P1", 60, 85).replace("</count>", "<votes candidate='Cy'>0</votes></count>")
-  night = [partial(0, count("P1", 60, 85) + with_cy)]
+  night = [partial(0, count("P1", 60, 85) + with_cy(count("P1", 60, 85), 0))]
   expect total_of(decided(night, on_count("accept", 0, "Ada 60 / Ben 85"))) == pair(60, 85)
 }
 

@@ -5,10 +5,9 @@ import ./audit { Audit }
 import ./decision { Decision }
 import ./docket { Docket }
 import ./feed { Unreadable }
-import ./helpers { at }
+import ./helpers { at, replayed }
 import ./reports
 import ./requests
-import ./snapshot { Snapshot }
 
 // A desk in memory, which a test runs again and again.
 pub data Run { audit: Audit, decisions: List<Decision> = [], refusal: Text? = none }
@@ -18,10 +17,9 @@ pub fn run_with(files: [Text], earlier: [Decision], text: Str = "") -> Run {
   rows = requests.parse(text)
   var kept = Archive(earlier.map(each => each.subject.race) + rows.map(row => row.race))
   var audit = Audit.new()
-  snapshots = files.map(xml => Snapshot { ..snapshot.parse(xml), file_name: xml })
-  for group in snapshots.sorted_by(each => each.time).chunks_by(each => each.time) {
-    kept.keep(group)
-    audit.apply(group.list())
+  for snapshots in replayed(files) {
+    kept.keep(snapshots)
+    audit.apply(snapshots)
   }
 
   var decided = Docket(kept, audit, earlier.list()), refusal: Text? = none

@@ -1,13 +1,8 @@
 import ./audit { Audit }
 import ./deciding { as_listed, decided, on_batch, on_count, on_race, refusal_of, run_with, runs }
 import ./helpers {
-  audit_of, batch, checks_of, count, full, pair, partial, stated, tables_of, total_of,
+  audit_of, batch, checks_of, count, full, held_fall, pair, partial, stated, tables_of, total_of,
 }
-
-const held_fall: List<Text> = [
-  partial(0, count("P1", 60, 85)),
-  partial(10, count("P1", 50, 85) + stated(60, 85)),
-]
 
 fn starts(audit: Audit) -> List<Text> {
   checks_of(audit).map(line => line.split(',').list()[..3].join(","))

@@ -3,7 +3,7 @@ import time
 import ./audit { Audit }
 import ./charts
 import ./reports { Checks }
-import ./snapshot { Race }
+import ./snapshot { Race, Snapshot }
 import ./votes { Votes }
 
 // Votes for two candidates, Ada and Ben.
@@ -16,11 +16,16 @@ pub fn at(minute: Int) -> Moment {
   (time.parse("2020-11-03T21:00:00Z") else panic("that's a time")) + 1m * minute
 }
 
+// The snapshots of each time, oldest first, as a desk replays them. Each is named by its own XML.
+pub fn replayed(files: [Text]) -> List<List<Snapshot>> {
+  snapshots = files.map(xml => Snapshot { ..snapshot.parse(xml), file_name: xml })
+  snapshots.sorted_by(each => each.time).chunks_by(each => each.time).map(group => group.list())
+}
+
 // Audits these feed files, which may be in any order.
 pub fn audit_of(files: [Text]) -> Audit {
   var audit = Audit.new()
-  snapshots = files.map(xml => snapshot.parse(xml)).sorted_by(parsed => parsed.time)
-  for group in snapshots.chunks_by(parsed => parsed.time) { audit.apply(group.list()) }
+  for snapshots in replayed(files) { audit.apply(snapshots) }
   audit
 }
 
@@ -101,3 +106,15 @@ pub fn stated(ada: Int, ben: Int) -> Text { "<totals>{figures(ada, ben)}</totals
 pub fn batch(id: Str, ada: Int, ben: Int, name: Str = "P1") -> Text {
   precinct(name, "<batch id='{id}' method='mail'>{figures(ada, ben)}</batch>")
 }
+
+// Adds a third candidate to each count, batch or totals.
+pub fn with_cy(xml: Str, cy: Int) -> Text {
+  ben = "<votes candidate='Ben'>"
+  xml.replace(ben, "<votes candidate='Cy'>{cy}</votes>{ben}")
+}
+
+// Ada falls from 60 to 50 at P1, in a file whose totals don't.
+pub const held_fall: List<Text> = [
+  partial(0, count("P1", 60, 85)),
+  partial(10, count("P1", 50, 85) + stated(60, 85)),
+]

@@ -6,7 +6,7 @@ import server/scenarios {
 import sim
 import time
 import ./deciding { headings, on_count }
-import ./helpers { at, batch, count, full, partial, precinct, rows, stated }
+import ./helpers { at, batch, count, full, partial, precinct, rows, stated, with_cy }
 import ./model { model_of }
 import ./nights { KnownRace, files_of, night_until }
 import ./tables as modeled
@@ -474,14 +474,6 @@ fn leader_after(arguments: Str, files: [(Text, Text)], exit_code: Int, lines: [S
   expect outcome.stdout.replace("As of 2020-11-03T", "").lines() == lines
   [row] = published("county-leaders") else panic("there's one county")
   row
-}
-
-// Adds a third candidate to a count, a batch or totals.
-fn with_cy(xml: Text, cy: Int) -> Text {
-  xml.replace(
-    "<votes candidate='Ada'>",
-    "<votes candidate='Cy'>{cy}</votes><votes candidate='Ada'>",
-  )
 }
 
 fn on_the_day(ada: Int, ben: Int, name: Str = "Harbor") -> Text {

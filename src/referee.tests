@@ -1,8 +1,8 @@
 import ./audit { Audit }
 import ./charts
 import ./helpers {
-  audit_of, batch, checks_of, count, full, log_of, pair, partial, rows, stated, summary_of,
-  total_of,
+  audit_of, batch, checks_of, count, full, held_fall, log_of, pair, partial, rows, stated,
+  summary_of, total_of, with_cy,
 }
 
 // Audits a night that starts with P1 at 100 to 20, and P2 at 50 to 50.
@@ -75,34 +75,28 @@ test "a hold outlasts the same figures, and ends with other figures or totals th
   expect checks_of(after([wrong, partial(2, count("P3", 10, 70) + stated(160, 140))])) == []
 }
 
-// P1 falls from 220 to 218, in a file whose totals don't.
-const held_fall: List<Text> = [
-  partial(0, count("P1", 220, 95) + stated(220, 95)),
-  partial(10, count("P1", 218, 95) + stated(220, 95)),
-]
-
 const released = "correction,newer totals agree with what was held"
 
 test "later totals that fit a held count release it" {
-  audit = audit_of(held_fall + [partial(20, count("P2", 10, 12) + stated(228, 107))])
-  expect total_of(audit) == pair(228, 107)
+  audit = audit_of(held_fall + [partial(20, count("P2", 10, 12) + stated(60, 97))])
+  expect total_of(audit) == pair(60, 97)
   expect summary_of(audit)
     == "2 new counts, 1 correction, 2 contradictions, 0 repeats. To check: 0 open, 1 to review."
   expect log_of(audit)
-    == log_of(audit_of(held_fall)) + ["21:20,P1,mail,,{released},Ada 220 / Ben 95,Ada 218 / Ben 95"]
-  expect rows(charts.methods(audit))[0] == "P1,mail,reported,2020-11-03T21:20:00Z,Ada,218,69.65"
+    == log_of(audit_of(held_fall)) + ["21:20,P1,mail,,{released},Ada 60 / Ben 85,Ada 50 / Ben 85"]
+  expect rows(charts.methods(audit))[0] == "P1,mail,reported,2020-11-03T21:20:00Z,Ada,50,37.04"
 }
 
 test "totals that are one vote out release nothing" {
-  audit = audit_of(held_fall + [partial(20, count("P2", 10, 12) + stated(229, 107))])
+  audit = audit_of(held_fall + [partial(20, count("P2", 10, 12) + stated(61, 97))])
   expect total_of(audit) == pair(10, 12)
   expect summary_of(audit)
     == "2 new counts, 0 corrections, 3 contradictions, 0 repeats. To check: 2 open, 0 to review."
 }
 
 test "a released count keeps the batches that came after it" {
-  audit = audit_of(held_fall + [partial(15, batch("M-1", 4, 9)), partial(20, stated(222, 104))])
-  expect total_of(audit) == pair(222, 104)
+  audit = audit_of(held_fall + [partial(15, batch("M-1", 4, 9)), partial(20, stated(54, 94))])
+  expect total_of(audit) == pair(54, 94)
   expect summary_of(audit)
     == "2 new counts, 1 correction, 2 contradictions, 0 repeats. To check: 0 open, 1 to review."
 }
@@ -198,19 +192,14 @@ test "a released count that's then added again is flagged" {
     .contains("likely a repeated batch")
 }
 
-fn with_zero_for_cy(xml: Str, element: Str) -> Text {
-  xml.replace("</{element}>", "<votes candidate='Cy'>0</votes></{element}>")
-}
-
 test "figures that were ruled out stay held when they come again with a 0 added" {
-  fall = audit_of(held_fall + [partial(20, with_zero_for_cy(count("P1", 218, 95), "count"))])
-  revision =
-    audit_of(held_revision + [partial(20, with_zero_for_cy(batch("M-1", 58, 85), "batch"))])
+  fall = audit_of(held_fall + [partial(20, with_cy(count("P1", 50, 85), 0))])
+  revision = audit_of(held_revision + [partial(20, with_cy(batch("M-1", 58, 85), 0))])
   expect total_of(fall).is_empty() and total_of(revision).is_empty()
 }
 
 test "totals that differ only by a 0 don't disagree with each other" {
-  totals = stated(150, 70) + with_zero_for_cy(stated(150, 70), "totals")
+  totals = stated(150, 70) + with_cy(stated(150, 70), 0)
   expect held([partial(1, count("P1", 90, 20) + totals)]) == ["P1"]
 }
 
@@ -229,14 +218,14 @@ test "a count that was ruled out stays held, even once batches have made up the 
 
 test "a count that was ruled out is held again if it comes back after its hold has ended" {
   between = each(
-    partial(20, count("P1", 220, 95) + stated(220, 95)),
-    partial(20, count("P1", 220, 95) + count("P1", 218, 95)),
+    partial(20, count("P1", 60, 85) + stated(60, 85)),
+    partial(20, count("P1", 60, 85) + count("P1", 50, 85)),
     full(20, ""),
   )
 
-  night = held_fall + [between, partial(30, count("P1", 218, 95))]
+  night = held_fall + [between, partial(30, count("P1", 50, 85))]
   expect rows(charts.precincts(audit_of(night))) == ["P1,held,Ada,,", "P1,held,Ben,,"]
-  expect total_of(audit_of(night + [partial(40, stated(218, 95))])) == pair(218, 95)
+  expect total_of(audit_of(night + [partial(40, stated(50, 85))])) == pair(50, 85)
 }
 
 test "a batch that was ruled out stays out after a count has come and gone" {
@@ -248,7 +237,7 @@ test "a batch that was ruled out stays out after a count has come and gone" {
 
 test "figures that totals have since agreed with are no longer ruled out" {
   (night, figures, totals) = each(
-    (held_fall, count("P1", 218, 95), stated(218, 95)),
+    (held_fall, count("P1", 50, 85), stated(50, 85)),
     (held_revision, batch("M-1", 58, 85), stated(58, 85)),
   )
 

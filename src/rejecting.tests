@@ -3,7 +3,8 @@ import ./audit { Audit }
 import ./charts
 import ./deciding { decided, on_batch, on_count, on_race, refusal_of }
 import ./helpers {
-  batch, checks_of, count, full, log_of, pair, partial, rows, stated, summary_of, total_of,
+  batch, checks_of, count, full, held_fall, log_of, pair, partial, rows, stated, summary_of,
+  total_of, with_cy,
 }
 
 const good: Text = full(0, count("P1", 60, 85) + stated(60, 85))
@@ -94,8 +95,6 @@ test "rejecting a batch can't take its votes out of a count" {
   expect total_of(decided(night, on_batch("reject", 0, "A"))) == pair(760, 175)
 }
 
-const held_fall: List<Text> = [good, partial(10, count("P1", 50, 85) + stated(60, 85))]
-
 test "totals don't release rejected figures, and a release can be rejected" {
   audit = decided(held_fall + [partial(20, stated(50, 85))], on_count("reject", each(10, 20)))
   expect total_of(audit) == pair(60, 85) and audit.count(:correction) == 0
@@ -125,17 +124,12 @@ test "a rejection doesn't end an older hold" {
 }
 
 test "a candidate whose only votes are held keeps a row when their withdrawal is rejected" {
-  (ben, with_cy) =
-    ("<votes candidate='Ben'>", "<votes candidate='Cy'>7</votes><votes candidate='Ben'>")
   (start, held) = each(
-    (
-      count("P1", 60, 85),
-      count("P1", 50, 85).replace(ben, with_cy) + stated(60, 85).replace(ben, with_cy),
-    ),
-    (batch("A", 60, 85), batch("A", 50, 85).replace(ben, with_cy) + stated(60, 85)),
+    (count("P1", 60, 85), with_cy(count("P1", 50, 85) + stated(60, 85), 7)),
+    (batch("A", 60, 85), with_cy(batch("A", 50, 85), 7) + stated(60, 85)),
   )
 
-  released = partial(30, stated(50, 85).replace(ben, with_cy))
+  released = partial(30, with_cy(stated(50, 85), 7))
   night: List<Text> = [partial(0, start), partial(10, held), full(20, "")]
   for (files, cy) in [(night, ",Cy,,"), (night + [released], ",Cy,7,4.93")] {
     expect rows(charts.precincts(decided(files, on_count("reject", 20)))).last()?.ends_with(cy)

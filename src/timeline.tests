@@ -1,5 +1,5 @@
 import ./archive { Archive }
-import ./helpers { at, batch, count, full, pair, partial }
+import ./helpers { at, batch, count, full, pair, partial, with_cy }
 import ./snapshot { Race }
 import ./spelling { Spellings }
 
@@ -26,7 +26,7 @@ test "figures repeat before and after, as far as different ones" {
     partial(3, count("p1", 700, 90)),
     partial(4, count("P2", 1, 1)),
     full(5, typo),
-    full(6, typo.replace("</count>", "<votes candidate='Cy'>0</votes></count>")),
+    full(6, with_cy(typo, 0)),
     full(7, each("", count("P1", 70, 90))),
     full(8, typo),
   ]
