@@ -3,8 +3,8 @@ import json
 import ./decision { Decision }
 import ./deciding { as_listed, decided, on_batch, on_count, on_race, refusal_of, run_with, runs }
 import ./helpers {
-  audit_of, batch, checks_of, count, full, log_of, pair, partial, stated, summary_of, tables_of,
-  total_of, with_cy,
+  audit_of, batch, checks_of, count, full, log_of, maps_and_logs_of, pair, partial, stated,
+  summary_of, tables_of, total_of, with_cy,
 }
 
 const good: Text = partial(0, count("P1", 60, 85))
@@ -134,7 +134,7 @@ test "on a published figure it just dismisses" {
 
   released = [good, partial(10, fall), partial(20, stated(50, 85))]
   audit = decided(released, on_count("accept", 20))
-  expect checks_of(audit) == [] and tables_of(audit)[..5] == tables_of(audit_of(released))[..5]
+  expect checks_of(audit) == [] and maps_and_logs_of(audit) == maps_and_logs_of(audit_of(released))
 }
 
 test "an accepted release stays published if a late file takes its totals' agreement away" {

@@ -1,12 +1,13 @@
 // Generated nights, from their XML to the published tables, against the rules in NOTES.md.
-import csv
 import ./change { Verdict }
 import ./charts
-import ./helpers { audit_of, checks_of, in_any_order, log_of, tables_of }
+import ./helpers {
+  Cells, audit_of, by_heading, checks_csv, checks_of, in_any_order, log_of, minute_of, tables_of,
+}
 import ./nights {
   Figures, KnownRace, Report, Section, Spot, added_up, amounts, as_sent, candidates, files_of,
-  has_full, night_until, nothing, per_candidate, reports_after, respelled, run, spots, sums_as_sent,
-  up_to, wards,
+  has_full, night_until, nothing, per_candidate, reports_after, respelled, run, spot_of, spots,
+  sums_as_sent, up_to, wards,
 }
 import ./reports
 
@@ -16,12 +17,18 @@ type Length = Int where 2 <= it <= 9
 // Some rules take several rare steps in a row to reach, so a run of their test has many nights.
 type Nights = Int where 10 <= it <= 20
 
+fn rows_of(text: Str, race: KnownRace) -> List<Cells> {
+  var rows = by_heading(text)
+  rows.retain(row => row["contest"] == race.contest and row["county"] == race.county)
+  rows
+}
+
 // The "votes" cells of the race's rows that have all these words, added up for each candidate.
 fn cell_sums(text: Str, race: KnownRace, words: [Str] = []) -> Figures {
-  rows = csv.rows(text, ',').filter(row => row[0] == race.contest and row[1] == race.county)
-  added_up(rows.filter(row => words.all(word => row.any(cell => cell == word))).map(row => {
+  rows = rows_of(text, race).filter(row => words.all(word => row.any((_, cell) => cell == word)))
+  added_up(rows.map(row => {
     var figures = nothing
-    figures[candidates.find(row[row.size - 3]) else panic("who?")] = row[row.size - 2].to_int()
+    figures[candidates.find(row["candidate"]) else panic("who?")] = row["votes"].to_int()
     figures
   }))
 }
@@ -116,7 +123,7 @@ test "a figure that ends up lower has a correction, even if it was held on the w
     for sections in night_until(10).chunks_by(section => section.minute) {
       audit.apply(files_of(sections).map(xml => snapshot.parse(xml)))
       (text, log) = (charts.methods(audit), reports.corrections(audit))
-      checks = reports.Checks(audit, []).to_csv()
+      checks = checks_csv(audit)
       for index, spot in spots {
         (now, place) = (shown(text, race, spot), cells_of(race, spot))
         if has_row(log, "21:0{sections[0].minute}:00Z,{place},", "correction") {
@@ -171,10 +178,9 @@ test "a batch is only said to differ from a version that its count is known to h
   for _ in 0..count {
     night = night_until(10).filter(section => section.race == :alder_mayor)
     log = reports.corrections(run(night))
-    for row in csv.rows(log, ',').filter(row => row[7].ends_with("part of a count")) {
-      minute = row[0][14..16].to_int() else panic("that's the minute")
-      spot = Spot { ward: row[3], method: row[4] }
-      expect known_versions(night, log, minute, spot, row[5]).has(row[8])
+    for row in by_heading(log).filter(row => row["problem"].ends_with("part of a count")) {
+      known = known_versions(night, log, minute_of(row["time"]), spot_of(row), row["batch"])
+      expect known.has(row["accepted"])
     }
   }
 }
@@ -274,19 +280,14 @@ test "a batch that was sent before a count is never added on top of that count" 
 
 // What the list to check says that the totals have ruled out, withdrawals aside.
 fn ruled_out(audit: Audit, race: KnownRace) -> List<Report> {
-  rows = csv.rows(reports.Checks(audit, []).to_csv(), ',').filter(row => {
-    row[2] == race.contest
-      and row[3] == race.county
-      and row[8].ends_with("totals disagree)")
-      and row[10] != ""
-  })
-
+  rows = rows_of(checks_csv(audit), race)
+    .filter(row => row["problem"].ends_with("totals disagree)") and row["sent"] != "")
   rows.map(row => {
     figures = per_candidate(index => {
-      (try row[10].cut_text("{candidates[index]} ").1).cut(' ').0.to_int()
+      (try row["sent"].cut_text("{candidates[index]} ").1).cut(' ').0.to_int()
     })
 
-    Report { spot: Spot { ward: row[4], method: row[5] }, id: row[6], figures, says_reported: true }
+    Report { spot: spot_of(row), id: row["batch"], figures, says_reported: true }
   })
 }
 
@@ -326,7 +327,7 @@ test "whatever comes between, ruled-out figures aren't accepted without totals" 
 test "a place is never held without an open problem and a line in the log" (length: Length) {
   audit = run(night_until(length))
   (text, log) = (charts.methods(audit), reports.corrections(audit))
-  open = reports.Checks(audit, []).to_csv().lines().filter_map(row => row.strip_prefix("open,"))
+  open = checks_csv(audit).lines().filter_map(row => row.strip_prefix("open,"))
   for race in KnownRace.all {
     for spot in spots.filter(spot => text.contains("{cells_of(race, spot)},held,")) {
       expect open.any(

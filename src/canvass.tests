@@ -1,7 +1,8 @@
 // Each test is a small election night, from its XML to what an editor reads.
 import ./charts
 import ./helpers {
-  audit_of, checks_of, count, full, log_of, pair, partial, precinct, rows, total_of,
+  audit_of, brief, checks_csv, checks_of, columns, count, full, log_of, pair, partial, precinct,
+  rows, total_of,
 }
 import ./reports
 
@@ -62,8 +63,8 @@ test "the log is oldest first, and the list to check is newest first" {
     partial(9, count("P1", 8, 1)),
   ])
 
-  expect log_of(audit).map(line => copy line[..8]) == ["21:05,P2", "21:09,P1"]
-  expect checks_of(audit).map(line => copy line[7..15]) == ["21:09,P1", "21:05,P2"]
+  expect columns(brief(reports.corrections(audit)), "time,precinct") == ["21:05,P2", "21:09,P1"]
+  expect columns(brief(checks_csv(audit)), "time,precinct") == ["21:09,P1", "21:05,P2"]
 }
 
 test "the list ends with three empty columns for an editor" {

@@ -1,6 +1,5 @@
 // The tables that maps and charts are drawn from. Three have a row for each candidate in each area,
 // and the leaders' tables have one for each area.
-import csv
 import ./audit { Audit }
 import ./canvass { Agreement, Canvass }
 import ./lead { Lead, is_ahead }

@@ -1,4 +1,4 @@
-import ./helpers { audit_of, count, full, partial, precinct, rows, stated }
+import ./helpers { audit_of, columns, count, full, partial, precinct, rows, stated }
 
 test "the three tables agree, and leave blank what hasn't reported" {
   audit = audit_of([
@@ -67,8 +67,8 @@ test "races are kept apart, and sorted" {
 
 test "a name can't break a row, or run as a formula" {
   audit = audit_of([full(0, count("Ward 1, East", 1, 1) + count("=1+1", 1, 1))])
-  names = csv.rows(precincts(audit), ',').map(row => row[2])
-  expect names == ["precinct", "'=1+1", "'=1+1", "Ward 1, East", "Ward 1, East"]
+  names = columns(precincts(audit), "precinct")
+  expect names == ["'=1+1", "'=1+1", "Ward 1, East", "Ward 1, East"]
 }
 
 test "the leaders' tables have a row for each area, with blanks where nothing is accepted" {
@@ -120,6 +120,6 @@ test "the largest figures still give an exact lead" {
 test "a leader's name is written as in the other tables" {
   (name, cell) = each(("=1+1", "'=1+1"), ("Lovelace, Ada", "Lovelace, Ada"))
   audit = audit_of([full(0, count("P1", 2, 1).replace("Ada", name))])
-  expect csv.rows(county_leaders(audit), ',')[1][5] == cell
-  expect csv.rows(precinct_leaders(audit), ',')[1][4] == cell
+  expect columns(county_leaders(audit), "leader") == [cell]
+  expect columns(precinct_leaders(audit), "leader") == [cell]
 }

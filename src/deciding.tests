@@ -1,11 +1,10 @@
 // What the tests of decisions share.
-import csv
 import ./archive { Archive }
 import ./audit { Audit }
 import ./decision { Decision }
 import ./docket { Docket }
 import ./feed { Unreadable }
-import ./helpers { at, replayed }
+import ./helpers { at, brief, columns, replayed }
 import ./reports
 import ./requests
 
@@ -50,7 +49,7 @@ pub fn refusal_of(files: [Text], rows: Str) -> Text { runs(files, [rows]).refusa
 
 // Each published decision, and whether it stands.
 pub fn record_of(audit: Audit) -> List<Text> {
-  csv.rows(reports.decisions(audit), ',')[1..].map(row => "{row[7]} {row[0][11..16]} {row[11]}")
+  columns(brief(reports.decisions(audit)), "decision,time,stands").map(row => row.replace(",", " "))
 }
 
 pub const headings = "decision,by,time,contest,county,precinct,method,batch,sent,note,accepted"

@@ -2,8 +2,8 @@
 import ./charts
 import ./deciding { decided, on_count, on_race, refusal_of, run_with, runs }
 import ./helpers {
-  audit_of, batch, checks_of, count, full, log_of, pair, partial, precinct, rows, stated, tables_of,
-  total_of,
+  audit_of, batch, checks_of, count, full, log_of, maps_of, pair, partial, precinct, rows, stated,
+  tables_of, total_of,
 }
 import ./reports
 
@@ -16,7 +16,7 @@ test "a discarded file is one contradiction, and changes nothing on the maps" {
     full(10, count("P1", 1, 1) + count("P1", 2, 2) + count("P3", 1, 1) + stated(9, 9)),
   )
   audit = decided([good, bad], each(on_count("discard", 10), on_race("discard", 10)))
-  expect tables_of(audit)[..3] == tables_of(audit_of([good]))[..3] and checks_of(audit) == []
+  expect maps_of(audit) == maps_of(audit_of([good])) and checks_of(audit) == []
   expect log_of(audit)
     == ["21:10,,,,contradiction,everything sent at this time was discarded by Jo,,"]
   expect rows(reports.snapshots(audit))[1] == "2020-11-03T21:10:00Z,0,0,1,0"

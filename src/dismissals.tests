@@ -1,17 +1,16 @@
 import ./audit { Audit }
 import ./deciding { as_listed, decided, on_batch, on_count, on_race, refusal_of, run_with, runs }
 import ./helpers {
-  audit_of, batch, checks_of, count, full, held_fall, pair, partial, stated, tables_of, total_of,
+  audit_of, batch, brief, checks_csv, checks_of, columns, count, full, held_fall, maps_and_logs_of,
+  pair, partial, stated, tables_of, total_of,
 }
 
-fn starts(audit: Audit) -> List<Text> {
-  checks_of(audit).map(line => line.split(',').list()[..3].join(","))
-}
+fn starts(audit: Audit) -> List<Text> { columns(brief(checks_csv(audit)), "state,time,precinct") }
 
 test "a dismissed line leaves the list, and no other table changes" {
   audit = decided(held_fall, on_count("dismiss", 10))
   expect starts(audit) == ["open,21:10,"]
-  expect tables_of(audit)[..5] == tables_of(audit_of(held_fall))[..5]
+  expect maps_and_logs_of(audit) == maps_and_logs_of(audit_of(held_fall))
   expect checks_of(decided(held_fall, on_count("dismiss", 10) + on_race("dismiss", 10))) == []
 }
 

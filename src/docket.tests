@@ -1,18 +1,17 @@
 // Generated nights on which editors decide whatever they like, against the rules in NOTES.md.
-import csv
 import sim
 import ./charts
 import ./deciding { Run, as_listed, headings, record_of, run_with }
 import ./helpers {
-  at, audit_of, checks_of, count, log_of, partial, stated, tables_of, without_blanks,
+  Cells, at, audit_of, by_heading, checks_csv, checks_of, columns, count, log_of, maps_and_logs_of,
+  minute_of, partial, pick, stated, tables_of, without_blanks,
 }
 import ./model { model_of }
 import ./nights {
-  Figures, KnownRace, Report, Section, Spot, files_of, night_until, nothing, per_candidate,
+  Figures, KnownRace, Report, Section, Spot, files_of, night_until, nothing, per_candidate, spot_of,
   totals_for,
 }
 import ./reports
-import ./sheet
 import ./votes { Votes }
 
 type Length = Int where 2 <= it <= 8
@@ -24,11 +23,16 @@ fn night_of(length: Int) -> List<Section> {
   night_until(length).filter(section => section.race == race)
 }
 
-// The cells that name each line of the list, from `time` to `sent`.
-fn names_on_list(audit: Audit) -> List<Text> {
-  csv.rows(reports.Checks(audit, []).to_csv(), ',')[1..]
-    .map(row => "{row[1..7].join(",")},{row[10]}")
+fn lines_on_list(audit: Audit) -> List<Cells> { by_heading(checks_csv(audit)) }
+
+fn standing_in(audit: Audit) -> List<Cells> {
+  by_heading(reports.decisions(audit)).filter(row => row["stands"] == "yes")
 }
+
+// The cells that name a line of the list or a decision, in the order of `headings`.
+fn name_of(line: Cells) -> Text { pick(line, "time,contest,county,precinct,method,batch,sent") }
+
+fn names_on_list(audit: Audit) -> List<Text> { lines_on_list(audit).map(name_of) }
 
 fn send(files: [Text], last: Run, rows: [Text]) -> Run {
   run_with(files, last.decisions, "{headings}\n{rows.join("\n")}")
@@ -65,8 +69,7 @@ test "undoing every decision gives the tables that there would have been" (lengt
   set_time_limit(120s)
   files = files_of(night_of(length))
   last = edited(files)
-  standing = csv.rows(reports.decisions(last.audit), ',').filter(row => row[11] == "yes")
-  undone = send(files, last, standing.map(row => "undo,Jo,{row[..7].join(",")}"))
+  undone = send(files, last, standing_in(last.audit).map(row => "undo,Jo,{name_of(row)}"))
   expect undone.refusal == none
   expect record_of(undone.audit).all(row => row.ends_with(" no"))
   expect tables_of(undone.audit) == tables_of(audit_of(files))
@@ -91,7 +94,7 @@ test "dismissing the whole list empties it, and changes no other table" (length:
   files = files_of(night_of(length))
   plain = run_with(files, [])
   audit = send(files, plain, names_on_list(plain.audit).map(name => "dismiss,Jo,{name}")).audit
-  expect checks_of(audit) == [] and tables_of(audit)[..5] == tables_of(plain.audit)[..5]
+  expect checks_of(audit) == [] and maps_and_logs_of(audit) == maps_and_logs_of(plain.audit)
 }
 
 // No generated night has figures this large.
@@ -122,7 +125,7 @@ test "rejected figures stay off the map while the county keeps sending them" (le
   first = send([files[files.size - 4 + named]], run_with([], []), [row])
   expect first.refusal == none
   text = charts.methods(run_with(files, first.decisions).audit)
-  expect csv.rows(text, ',')[1..].all(cells => (cells[7].to_int() else 0) < typo)
+  expect columns(text, "votes").all(cell => (cell.to_int() else 0) < typo)
 }
 
 test "no release is of figures or a withdrawal that were rejected while they were held" (
@@ -160,9 +163,11 @@ test "no release is of figures or a withdrawal that were rejected while they wer
 
       totals = per_candidate(index => sums.figure(nights.candidates[index]))
       sent.push(Section { minute: length + sim.one_of([1, 2]), number: 1, race, totals })
-      log = log_of(run_with(files_of(sent), last.decisions).audit)
-      since = log.filter(line => line.contains(",{row},") and line[..5] > "21:{length.zero_pad(2)}")
-      expect not since.any(line => line.contains("newer totals agree"))
+      log = by_heading(reports.corrections(run_with(files_of(sent), last.decisions).audit))
+      since = log.filter(
+        line => pick(line, "precinct,method,batch") == row and minute_of(line["time"]) > length
+      )
+      expect not since.any(line => line["problem"].contains("newer totals agree"))
     }
   }
 }
@@ -179,10 +184,8 @@ test "no decision hides different figures that come later" (length: Length) {
 }
 
 // A file with new figures for the count or batch that a line names, and with that line's time.
-fn other_version(name: Str) -> Text {
-  cells = name.split(',').list()
-  minute = cells[0][14..16].to_int() else panic("that's the minute")
-  (spot, id) = (Spot { ward: cells[3], method: cells[4] }, cells[5])
+fn other_version(line: Cells) -> Text {
+  (minute, spot, id) = (minute_of(line["time"]), spot_of(line), line["batch"])
   files_of([Section { minute, race, reports: [Report { spot, id, figures: [typo, 5, none] }] }])[0]
 }
 
@@ -190,11 +193,10 @@ test "no decision rejects a version that arrives after it" (length: Length) {
   set_time_limit(120s)
   files = files_of(night_of(length))
   last = edited(files)
-  for row in csv.rows(reports.decisions(last.audit), ',').filter(row => row[11] == "yes") {
-    if row[3] == "" { continue }
-    name = row[..7].join(",")
-    again: List<Text> = if row[6] == "" { [] } else { ["{row[7]},Jo,{name}"] }
-    log = log_of(send(files + [other_version(name)], last, again).audit)
+  for row in standing_in(last.audit).filter(row => row["precinct"] != "") {
+    repeat = "{row["decision"]},Jo,{name_of(row)}"
+    again: List<Text> = if row["sent"] == "" { [] } else { [repeat] }
+    log = log_of(send(files + [other_version(row)], last, again).audit)
     expect not log.any(
       line => line.contains("rejected by") and line.ends_with(",Ada {typo} / Ben 5")
     )
@@ -205,15 +207,15 @@ test "a line of the list only ever decides the figures that it shows" (length: L
   set_time_limit(120s)
   files = files_of(night_of(length))
   last = edited(files)
-  list = reports.Checks(last.audit, []).to_csv().lines().map(line => copy line)
+  list = checks_csv(last.audit).lines().map(line => copy line)
   for line in list[1..] {
-    cells = csv.rows(line, ',')[0]
-    if cells[4] == "" or cells[9] + cells[10] == "" { continue }
+    cells = by_heading("{list[0]}\n{line}")[0]
+    if cells["precinct"] == "" or cells["accepted"] + cells["sent"] == "" { continue }
     action = sim.one_of(["accept", "reject", "dismiss"])
-    all = files + sim.one_of([List<Text>(), [other_version(cells[1..7].join(","))]])
+    all = files + sim.one_of([List<Text>(), [other_version(cells)]])
     next = run_with(all, last.decisions, "{list[0]}\n{without_blanks(line)},{action},Jo,\n")
     expect next.decisions[last.decisions.size..].all(
-      each => each.subject.sent.describe() == cells[10]
+      each => each.subject.sent.describe() == cells["sent"]
     )
   }
 }
@@ -222,11 +224,11 @@ test "a row that was taken changes nothing once its time is sent again" (length:
   set_time_limit(120s)
   files = files_of(night_of(length))
   plain = run_with(files, [])
-  for name in names_on_list(plain.audit).filter(name => not name.contains(",Alder,,")) {
-    row = "{sim.one_of(["accept", "reject", "dismiss", "discard"])},Jo,{name}"
+  for line in lines_on_list(plain.audit).filter(line => line["precinct"] != "") {
+    row = "{sim.one_of(["accept", "reject", "dismiss", "discard"])},Jo,{name_of(line)}"
     first = send(files, plain, [row])
     if first.refusal is not none { continue }
-    again = send(files + [other_version(name)], first, [row])
+    again = send(files + [other_version(line)], first, [row])
     expect again.refusal == none and again.decisions == first.decisions
   }
 }
@@ -239,17 +241,13 @@ test "a version that arrives after an accept is judged as it is after a dismissa
   for last in night {
     files = files_of(nights.up_to(night, last.minute))
     plain = run_with(files, [])
-    for row in csv.rows(reports.Checks(plain.audit, []).to_csv(), ',')[1..] {
-      spot = Spot { ward: row[4], method: row[5] }
-      sent = nights.versions(night, race, last.minute, spot, row[6])
-      if row[1] != sheet.time_cell(at(last.minute)) or sent.map(nights.describe) != [row[10]] {
-        continue
-      }
-
-      name = "{row[1..7].join(",")},{row[10]}"
+    for row in lines_on_list(plain.audit).filter(row => minute_of(row["time"]) == last.minute) {
+      sent = nights.versions(night, race, last.minute, spot_of(row), row["batch"])
+      if sent.map(nights.describe) != [row["sent"]] { continue }
+      name = name_of(row)
       accepted = send(files, plain, ["accept,Jo,{name}"])
       if accepted.refusal is not none { continue }
-      all = files + [other_version(name)]
+      all = files + [other_version(row)]
       dismissed = send(files, plain, ["dismiss,Jo,{name}"])
       expect tables_of(run_with(all, accepted.decisions).audit)
         == tables_of(run_with(all, dismissed.decisions).audit)
@@ -260,26 +258,26 @@ test "a version that arrives after an accept is judged as it is after a dismissa
 test "whatever is decided, a place shows a count that was sent for it" (length: Length) {
   set_time_limit(120s)
   night = night_of(length)
-  rows = csv.rows(charts.methods(edited(files_of(night)).audit), ',')
+  rows = by_heading(charts.methods(edited(files_of(night)).audit))
   for ward in nights.wards {
-    shown = rows.filter(row => row[2] == ward and row[3] == "day" and row[7] != "")
+    shown = rows.filter(row => spot_of(row) == Spot { ward, method: "day" } and row["votes"] != "")
     sent = night
       .flat_map(section => section.reports)
       .filter(report => report.spot == Spot { ward, method: "day" })
       .map(report => nights.describe(report.figures))
-    expect shown == [] or sent.has(shown.map(row => "{row[6]} {row[7]}").join(" / "))
+    expect shown == []
+      or sent.has(shown.map(row => "{row["candidate"]} {row["votes"]}").join(" / "))
   }
 }
 
 // This goes by the two published tables alone.
-fn expect_drawn_from(leaders: Str, source: Str) {
-  (rows, source_rows) = (csv.rows(leaders, ','), csv.rows(source, ','))
-  width = source_rows[0].size - 3
-  areas = source_rows[1..].chunks_by(row => row[..width].list()).map(area => area.list())
-  expect rows[1..].map(row => row[..width].list()) == areas.map(area => area[0][..width].list())
+fn expect_drawn_from(leaders: Str, source: Str, area_headings: Str) {
+  (rows, source_rows) = (by_heading(leaders), by_heading(source))
+  areas = source_rows.chunks_by(row => pick(row, area_headings)).map(area => area.list())
+  expect columns(leaders, area_headings) == areas.map(area => pick(area[0], area_headings))
   for index, area in areas {
-    [leader, lead, _, total] = rows[index + 1][width..] else panic("four cells follow the area's")
-    figures = area.filter_map(row => some((copy row[width], try row[width + 1].to_int())))
+    (leader, lead, total) = (rows[index]["leader"], rows[index]["lead"], rows[index]["total"])
+    figures = area.filter_map(row => some((copy row["candidate"], try row["votes"].to_int())))
     if figures == [] {
       expect [leader, lead, total] == ["", "", ""]
       continue
@@ -298,8 +296,8 @@ fn expect_drawn_from(leaders: Str, source: Str) {
 // What a table's votes come to for each candidate.
 fn votes_in(table_text: Str) -> Map<Text, Int> {
   var sums = Map<Text, Int>()
-  for row in csv.rows(table_text, ',')[1..] {
-    sums.get_or_insert(row[row.size - 3], 0) += row[row.size - 2].to_int() else 0
+  for row in by_heading(table_text) {
+    sums.get_or_insert(row["candidate"], 0) += row["votes"].to_int() else 0
   }
 
   sums
@@ -317,6 +315,8 @@ test "whatever is decided, the county's votes are in the other two tables" (leng
 test "whatever is decided, the leaders' tables agree with the others" (length: Length) {
   set_time_limit(120s)
   audit = edited(files_of(night_of(length))).audit
-  expect_drawn_from(charts.county_leaders(audit), charts.counties(audit))
-  expect_drawn_from(charts.precinct_leaders(audit), charts.precincts(audit))
+  county = "contest,county,precincts,precincts_reporting,stated_totals"
+  expect_drawn_from(charts.county_leaders(audit), charts.counties(audit), county)
+  precinct = "contest,county,precinct,status"
+  expect_drawn_from(charts.precinct_leaders(audit), charts.precincts(audit), precinct)
 }

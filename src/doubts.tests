@@ -1,11 +1,9 @@
 import ./helpers {
-  audit_of, batch, checks_of, count, full, log_of, pair, partial, stated, total_of,
+  audit_of, batch, checks_csv, checks_of, columns, count, full, log_of, pair, partial, stated,
+  total_of,
 }
 
-// The "problem" cell of each row in the list to check.
-fn problems(files: [Text]) -> List<Text> {
-  checks_of(audit_of(files)).map(row => copy row.split(',').list()[6])
-}
+fn problems(files: [Text]) -> List<Text> { columns(checks_csv(audit_of(files)), "problem") }
 
 const repeated = "likely a repeated batch: the same votes were added before"
 

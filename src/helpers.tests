@@ -1,4 +1,5 @@
 // What the tests of several modules share.
+import csv
 import time
 import ./audit { Audit }
 import ./charts
@@ -16,6 +17,11 @@ pub fn at(minute: Int) -> Moment {
   (time.parse("2020-11-03T21:00:00Z") else panic("that's a time")) + 1m * minute
 }
 
+// The inverse of `at`, for a time in a table.
+pub fn minute_of(cell: Str) -> Int {
+  ((time.parse(cell) else panic("that's a time")) - at(0)).seconds() / 60
+}
+
 // The snapshots of each time, oldest first, as a desk replays them. Each is named by its own XML.
 pub fn replayed(files: [Text]) -> List<List<Snapshot>> {
   snapshots = files.map(xml => Snapshot { ..snapshot.parse(xml), file_name: xml })
@@ -29,18 +35,46 @@ pub fn audit_of(files: [Text]) -> Audit {
   audit
 }
 
-// All that would be published.
-pub fn tables_of(audit: Audit) -> List<Text> {
+// The tables that maps and charts are drawn from.
+pub fn maps_of(audit: Audit) -> List<Text> {
   [
     charts.counties(audit),
     charts.precincts(audit),
     charts.methods(audit),
-    reports.snapshots(audit),
-    reports.corrections(audit),
-    Checks(audit, []).to_csv(),
     charts.county_leaders(audit),
     charts.precinct_leaders(audit),
   ]
+}
+
+pub fn maps_and_logs_of(audit: Audit) -> List<Text> {
+  maps_of(audit) + [reports.snapshots(audit), reports.corrections(audit)]
+}
+
+pub fn checks_csv(audit: Audit) -> Text { Checks(audit, []).to_csv() }
+
+// All that would be published, apart from decisions.csv.
+pub fn tables_of(audit: Audit) -> List<Text> { maps_and_logs_of(audit) + [checks_csv(audit)] }
+
+// A row's cells, by their headings.
+pub type Cells = Map<Text, Text>
+
+pub fn by_heading(text: Str) -> List<Cells> {
+  lines = csv.rows(text, ',')
+  lines[1..].map(line => {
+    var row = Cells()
+    for index, heading in lines[0] { row[heading] = line[index] }
+    row
+  })
+}
+
+// The cells under these headings. Both have commas between them.
+pub fn pick(row: Cells, headings: Str) -> Text {
+  headings.split(',').map(heading => copy row[heading]).join(",")
+}
+
+// Picks them from each row of a table.
+pub fn columns(text: Str, headings: Str) -> List<Text> {
+  by_heading(text).map(row => pick(row, headings))
 }
 
 pub fn in_any_order(tables: [Text]) -> List<List<Text>> {
@@ -52,19 +86,18 @@ pub fn rows(text: Str) -> List<Text> {
   text.lines()[1..].map(line => line.replace("Mayor,Alder,", ""))
 }
 
-// The correction log and the list to check, with each time cut down to its hour and minute.
-pub fn log_of(audit: Audit) -> List<Text> { brief_rows(reports.corrections(audit)) }
+// The correction log and the list to check, in brief.
+pub fn log_of(audit: Audit) -> List<Text> { rows(brief(reports.corrections(audit))) }
 
 // These rows also lose the three cells that are left empty for an editor.
-pub fn checks_of(audit: Audit) -> List<Text> {
-  brief_rows(Checks(audit, []).to_csv()).map(without_blanks)
-}
+pub fn checks_of(audit: Audit) -> List<Text> { rows(brief(checks_csv(audit))).map(without_blanks) }
 
 pub fn without_blanks(row: Text) -> Text {
   row.strip_suffix(",,,") else panic("a line of the list ends with three empty cells")
 }
 
-fn brief_rows(text: Str) -> List<Text> { rows(text.replace("2020-11-03T", "").replace(":00Z", "")) }
+// Cuts each time down to its hour and minute.
+pub fn brief(text: Str) -> Text { text.replace("2020-11-03T", "").replace(":00Z", "") }
 
 // What the command prints, on one line and without the time.
 pub fn summary_of(audit: Audit) -> Text {

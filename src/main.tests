@@ -1,12 +1,11 @@
 // These tests run the real main, and the real Python, on a simulated machine.
-import csv
 import server/scenarios {
   CommandResult, check_all_or_nothing, check_concurrent, read_file, run_command, write_file,
 }
 import sim
 import time
 import ./deciding { headings, on_count }
-import ./helpers { at, batch, count, full, partial, precinct, rows, stated, with_cy }
+import ./helpers { at, batch, columns, count, full, partial, precinct, rows, stated, with_cy }
 import ./model { model_of }
 import ./nights { KnownRace, files_of, night_until }
 import ./tables as modeled
@@ -17,9 +16,11 @@ fn with_feed(scene: fn()) {
   scenarios.run(main, autostart: false, files: [("old.xml", older), ("new.xml", newer)], scene)
 }
 
-fn published(name: Str) -> List<Text> {
-  rows(read_file("desk/published/{name}.csv") else panic("{name} wasn't published"))
+fn published_text(name: Str) -> Text {
+  read_file("desk/published/{name}.csv") else panic("{name} wasn't published")
 }
+
+fn published(name: Str) -> List<Text> { rows(published_text(name)) }
 
 const both_files: List<Text> = ["2,2,unchecked,Ada,50,50.00", "2,2,unchecked,Ben,50,50.00"]
 
@@ -209,8 +210,7 @@ test "whatever fails, the tables are all old or all new" with scenarios {
 
 // The list as an editor would send it back, with the same decision on every line.
 fn filled_in(decision: Str) -> Text {
-  list = read_file("desk/published/checks.csv") else panic("it wasn't published")
-  list.replace(",,,\n", ",{decision},night desk,=phoned\n")
+  published_text("checks").replace(",,,\n", ",{decision},night desk,=phoned\n")
 }
 
 test "a copy of the list can be filled in, and its decisions stay on the desk" with scenarios {
@@ -225,15 +225,15 @@ test "a copy of the list can be filled in, and its decisions stay on the desk" w
     expect outcome.stdout.ends_with("To check: 0 open, 0 to review.\nDecisions: 2.\n")
     expect run_command("--desk desk") == outcome
 
-    record = csv.rows(read_file("desk/published/decisions.csv") else "", ',')
-    expect record[0].join(",")
-      == "time,contest,county,precinct,method,batch,sent,decision,by,note,decided_at,stands"
-    expect record[1..].map(row => "{row[..10].join(",")},{row[11]}").sorted()
-      == [10, 11].map(ada => {
-        "2020-11-03T21:00:00Z,Mayor,Alder,P1,mail,,Ada {ada} / Ben 30,dismiss,night desk,'=phoned,yes"
-      })
+    record = published_text("decisions")
+    said = "time,contest,county,precinct,method,batch,sent,decision,by,note"
+    expect record.lines()[0] == "{said},decided_at,stands"
+    expect columns(record, "{said},stands").sorted() == [10, 11].map(ada => {
+      "2020-11-03T21:00:00Z,Mayor,Alder,P1,mail,,Ada {ada} / Ben 30,dismiss,night desk,'=phoned,yes"
+    })
 
-    expect time.parse(record[1][10]) is some(clock) and before <= clock <= Clock.now()
+    decided_at = columns(record, "decided_at")[0]
+    expect time.parse(decided_at) is some(clock) and before <= clock <= Clock.now()
   })
 }
 
@@ -272,7 +272,7 @@ fn expect_run(arguments: Str, files: [(Text, Text)], exit_code: Int, lines: [Str
   outcome = run_command("--desk desk {arguments}")
   expect outcome.exit_code == exit_code
   expect outcome.stdout.replace("As of 2020-11-03T", "").lines() == lines
-  expect published("counties").map(row => copy row.split(',').list()[4]).join("/") == votes
+  expect columns(published_text("counties"), "votes").join("/") == votes
 }
 
 const list_headings =

@@ -1,7 +1,7 @@
 // Makes up election nights, in which a county sends its counts and makes the usual mistakes.
 import sim
 import ./audit { Audit }
-import ./helpers { at, audit_of }
+import ./helpers { Cells, at, audit_of }
 
 // There are only a few of each, so that reports often collide.
 pub table KnownRace | contest: Str | county: Str {
@@ -11,6 +11,8 @@ pub table KnownRace | contest: Str | county: Str {
 }
 
 pub data Spot { ward: Text, method: Text }
+
+pub fn spot_of(row: Cells) -> Spot { Spot { ward: row["precinct"], method: row["method"] } }
 
 pub const wards: List<Text> = ["north", "south"]
 

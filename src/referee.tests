@@ -1,8 +1,8 @@
 import ./audit { Audit }
 import ./charts
 import ./helpers {
-  audit_of, batch, checks_of, count, full, held_fall, log_of, pair, partial, rows, stated,
-  summary_of, total_of, with_cy,
+  audit_of, batch, by_heading, checks_of, count, full, held_fall, log_of, pair, partial, pick, rows,
+  stated, summary_of, total_of, with_cy,
 }
 
 // Audits a night that starts with P1 at 100 to 20, and P2 at 50 to 50.
@@ -11,9 +11,9 @@ fn after(files: [Text]) -> Audit {
 }
 
 fn held(files: [Text]) -> List<Text> {
-  rows(charts.precincts(after(files)))
-    .filter(row => row.ends_with(",held,Ada,,"))
-    .map(row => copy row[..2])
+  by_heading(charts.precincts(after(files)))
+    .filter(row => pick(row, "status,candidate,votes,percent") == "held,Ada,,")
+    .map(row => copy row["precinct"])
 }
 
 test "a fall is a correction if the totals fell too, and a contradiction if they didn't" {

@@ -3,14 +3,14 @@ import ./audit { Audit }
 import ./charts
 import ./deciding { decided, on_batch, on_count, on_race, refusal_of }
 import ./helpers {
-  batch, checks_of, count, full, held_fall, log_of, pair, partial, rows, stated, summary_of,
-  total_of, with_cy,
+  batch, brief, checks_of, columns, count, full, held_fall, log_of, pair, partial, rows, stated,
+  summary_of, total_of, with_cy,
 }
 
 const good: Text = full(0, count("P1", 60, 85) + stated(60, 85))
 const typo: Text = count("P1", 700, 90)
 
-fn as_of(audit: Audit) -> Text { rows(charts.methods(audit))[0].split(',').list()[3][11..16] }
+fn as_of(audit: Audit) -> Text { columns(brief(charts.methods(audit)), "as_of")[0] }
 
 test "a rejected count leaves the last accepted figures, whatever the totals say" {
   sent = typo + each("", stated(700, 90))

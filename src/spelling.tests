@@ -1,10 +1,10 @@
 // Which names are the same, and how they're spelled in what's published.
-import csv
 import sim
 import ./audit { Audit }
 import ./charts
 import ./helpers {
-  audit_of, batch, count, full, log_of, partial, precinct, rows, stated, summary_of, tables_of,
+  audit_of, batch, by_heading, count, full, log_of, partial, precinct, rows, stated, summary_of,
+  tables_of,
 }
 import ./nights { files_of, night_until, wards }
 
@@ -118,13 +118,13 @@ test "a night is published as if each name had always had its first spelling" (l
 
   // Names that differ in any other way stay apart, and so do their spellings.
   plain = audit_of(files.map(pieces => pieces.map(piece => piece.name).join("'")))
-  expected =
-    names_in(plain).map(names => { names.map(name => first[(scope_of(name, names[1]), name)]) })
-
-  expect names_in(audit).sorted() == expected.sorted()
+  expected = names_in(plain, (name, county) => first[(scope_of(name, county), name)])
+  expect names_in(audit, (name, _) => name).sorted() == expected.sorted()
 }
 
-// The contest, county, precinct, method and candidate of each row of the finest table.
-fn names_in(audit: Audit) -> List<List<Text>> {
-  csv.rows(charts.methods(audit), ',')[1..].map(row => row[..4].list() + [row[6]])
+// The names in each row of the finest table. `spell` is given each with that row's county.
+fn names_in(audit: Audit, spell: fn(Text, Text) -> Text) -> List<List<Text>> {
+  headings = ["contest", "county", "precinct", "method", "candidate"]
+  by_heading(charts.methods(audit))
+    .map(row => headings.map(each => spell(row[each], row["county"])))
 }
