@@ -266,14 +266,16 @@ test "a damaged record of decisions stops the run" with scenarios {
 
 fn harbor(ada: Int, ben: Int) -> Text { count("Harbor", ada, ben) }
 
-// Runs the command with these files, and compares what it prints and the county's figures.
-fn expect_run(arguments: Str, files: [(Text, Text)], exit_code: Int, lines: [Str], votes: Str) {
+// Runs the command with these files, and compares its exit code and what it prints.
+fn expect_run(arguments: Str, files: [(Text, Text)], exit_code: Int, lines: [Str]) {
   for (name, contents) in files { write_file(name, contents) }
   outcome = run_command("--desk desk {arguments}")
   expect outcome.exit_code == exit_code
   expect outcome.stdout.replace("As of 2020-11-03T", "").lines() == lines
-  expect columns(published_text("counties"), "votes").join("/") == votes
 }
+
+// As in "60/90", for Ada and Ben.
+fn county_votes() -> Text { columns(published_text("counties"), "votes").join("/") }
 
 const list_headings =
   "state,time,contest,county,precinct,method,batch,kind,problem,accepted,sent,decision,by,note"
@@ -299,8 +301,8 @@ test "a fall is accepted, and its stale totals are dismissed" with scenarios {
         "To check: 1 open, 0 to review.",
         "Decisions: 1.",
       ],
-      "60/90",
     )
+    expect county_votes() == "60/90"
     expect_run(
       "--decide dismiss.csv 2130.xml",
       [
@@ -313,11 +315,11 @@ test "a fall is accepted, and its stale totals are dismissed" with scenarios {
       0,
       [
         "21:30:00Z: 2 new counts, 1 correction, 2 contradictions, 0 repeats.",
-        "To check: 0 open, 0 to review.",
+        all_clear,
         "Decisions: 2.",
       ],
-      "60/90",
     )
+    expect county_votes() == "60/90"
   })
 }
 
@@ -335,11 +337,11 @@ test "a typo is rejected whenever it's sent, until that's undone" with scenarios
       0,
       [
         "21:20:00Z: 1 new count, 0 corrections, 1 contradiction, 0 repeats.",
-        "To check: 0 open, 0 to review.",
+        all_clear,
         "Decisions: 1.",
       ],
-      "60/85",
     )
+    expect county_votes() == "60/85"
     expect_run(
       "2110.xml 2130.xml 2140.xml",
       [
@@ -350,21 +352,16 @@ test "a typo is rejected whenever it's sent, until that's undone" with scenarios
       0,
       [
         "21:40:00Z: 2 new counts, 0 corrections, 3 contradictions, 0 repeats.",
-        "To check: 0 open, 0 to review.",
+        all_clear,
         "Decisions: 1.",
       ],
-      "70/90",
     )
-    expect_run(
-      "--decide undo.csv",
-      [("undo.csv", reject.replace("reject", "undo"))],
-      0,
-      [
-        "21:40:00Z: 2 new counts, 1 correction, 0 contradictions, 0 repeats.",
-        "To check: 0 open, 1 to review.",
-      ],
-      "70/90",
-    )
+    expect county_votes() == "70/90"
+    expect_run("--decide undo.csv", [("undo.csv", reject.replace("reject", "undo"))], 0, [
+      "21:40:00Z: 2 new counts, 1 correction, 0 contradictions, 0 repeats.",
+      "To check: 0 open, 1 to review.",
+    ])
+    expect county_votes() == "70/90"
   })
 }
 
@@ -382,11 +379,11 @@ test "one version is chosen, in a file from a spreadsheet" with scenarios {
       0,
       [
         "21:00:00Z: 0 new counts, 1 correction, 1 contradiction, 0 repeats.",
-        "To check: 0 open, 0 to review.",
+        all_clear,
         "Decisions: 1.",
       ],
-      "66/85",
     )
+    expect county_votes() == "66/85"
   })
 }
 
@@ -405,11 +402,11 @@ test "a file that wipes a county is discarded" with scenarios {
       0,
       [
         "21:20:00Z: 2 new counts, 0 corrections, 1 contradiction, 0 repeats.",
-        "To check: 0 open, 0 to review.",
+        all_clear,
         "Decisions: 1.",
       ],
-      "70/90",
     )
+    expect county_votes() == "70/90"
     expect published("counties")[0].starts_with("2,1,")
   })
 }
@@ -433,8 +430,8 @@ test "a figure that an editor changed refuses the whole file" with scenarios {
         "21:10:00Z: 1 new count, 1 correction, 0 contradictions, 0 repeats.",
         "To check: 1 open, 1 to review.",
       ],
-      "50/85",
     )
+    expect county_votes() == "50/85"
     expect published("checks")[0].contains("edited.csv was refused: row 3 names nothing")
   })
 }
@@ -466,16 +463,6 @@ test "whatever fails, a file's decisions are all kept or none is" with scenarios
   })
 }
 
-// Runs the command with these files, compares all that it prints, and returns the county's leader.
-fn leader_after(arguments: Str, files: [(Text, Text)], exit_code: Int, lines: [Str]) -> Text {
-  for (name, contents) in files { write_file(name, contents) }
-  outcome = run_command("--desk desk {arguments}")
-  expect outcome.exit_code == exit_code
-  expect outcome.stdout.replace("As of 2020-11-03T", "").lines() == lines
-  [row] = published("county-leaders") else panic("there's one county")
-  row
-}
-
 fn on_the_day(ada: Int, ben: Int, name: Str = "Harbor") -> Text {
   count(name, ada, ben, "election day")
 }
@@ -485,13 +472,11 @@ const all_clear = "To check: 0 open, 0 to review."
 test "the county and each precinct have their own leader" with scenarios {
   counts = with_cy(on_the_day(60, 90), 10) + with_cy(on_the_day(70, 30, "Hillside"), 0)
   scenarios.run(main, autostart: false, () => {
-    row = leader_after(
-      "2100.xml",
-      [("2100.xml", full(0, counts + with_cy(stated(130, 120), 10)))],
-      0,
-      ["21:00:00Z: 2 new counts, 0 corrections, 0 contradictions, 0 repeats.", all_clear],
-    )
-    expect row == "2,2,agree,Ada,10,3.85,260"
+    expect_run("2100.xml", [("2100.xml", full(0, counts + with_cy(stated(130, 120), 10)))], 0, [
+      "21:00:00Z: 2 new counts, 0 corrections, 0 contradictions, 0 repeats.",
+      all_clear,
+    ])
+    expect published("county-leaders") == ["2,2,agree,Ada,10,3.85,260"]
     expect published("precinct-leaders")
       == ["Harbor,reported,Ben,30,18.75,160", "Hillside,reported,Ada,40,40.00,100"]
   })
@@ -499,7 +484,7 @@ test "the county and each precinct have their own leader" with scenarios {
 
 test "a batch can make a tie" with scenarios {
   scenarios.run(main, autostart: false, () => {
-    row = leader_after(
+    expect_run(
       "2100.xml 2110.xml",
       [
         ("2100.xml", partial(0, with_cy(on_the_day(30, 25), 5))),
@@ -508,7 +493,7 @@ test "a batch can make a tie" with scenarios {
       0,
       ["21:10:00Z: 2 new counts, 0 corrections, 0 contradictions, 0 repeats.", all_clear],
     )
-    expect row == "1,1,unchecked,,0,0.00,85"
+    expect published("county-leaders") == ["1,1,unchecked,,0,0.00,85"]
   })
 }
 
@@ -518,17 +503,17 @@ test "a lone candidate leads by every vote, and half a hundredth is rounded up" 
   (counts, ending) =
     each((lone, "Ada,25,100.00,25"), (with_cy(on_the_day(400, 399), 1), "Ada,1,0.13,800"))
   scenarios.run(main, autostart: false, () => {
-    row = leader_after("2100.xml", [("2100.xml", full(0, counts))], 0, [
+    expect_run("2100.xml", [("2100.xml", full(0, counts))], 0, [
       "21:00:00Z: 1 new count, 0 corrections, 0 contradictions, 0 repeats.",
       all_clear,
     ])
-    expect row == "1,1,unchecked,{ending}"
+    expect published("county-leaders") == ["1,1,unchecked,{ending}"]
   })
 }
 
 test "a held count is no part of the lead" with scenarios {
   scenarios.run(main, autostart: false, () => {
-    row = leader_after(
+    expect_run(
       "2100.xml 2110.xml",
       [
         ("2100.xml", partial(0, on_the_day(50, 40) + harbor(10, 60) + stated(60, 100))),
@@ -540,7 +525,7 @@ test "a held count is no part of the lead" with scenarios {
         "To check: 2 open, 0 to review.",
       ],
     )
-    expect row == "1,1,differ,Ada,10,11.11,90"
+    expect published("county-leaders") == ["1,1,differ,Ada,10,11.11,90"]
     expect published("precinct-leaders") == ["Harbor,held,Ada,10,11.11,90"]
   })
 }
@@ -549,7 +534,7 @@ test "a rejected typo is no part of the lead" with scenarios {
   reject = "time,contest,county,precinct,method,decision,by\n"
     + "{at(10)},Mayor,Alder,Harbor,election day,reject,night desk\n"
   scenarios.run(main, autostart: false, () => {
-    row = leader_after(
+    expect_run(
       "--decide reject.csv 2100.xml 2110.xml",
       [
         ("2100.xml", partial(0, on_the_day(60, 90))),
@@ -563,7 +548,7 @@ test "a rejected typo is no part of the lead" with scenarios {
         "Decisions: 1.",
       ],
     )
-    expect row == "1,1,unchecked,Ben,30,20.00,150"
+    expect published("county-leaders") == ["1,1,unchecked,Ben,30,20.00,150"]
   })
 }
 
@@ -594,8 +579,8 @@ test "a time that's sent again after an accept is a conflict, and the next file 
         all_clear,
         "Decisions: 1.",
       ],
-      "55/40",
     )
+    expect county_votes() == "55/40"
     expect_run(
       "--decide list.csv 2110-again.xml",
       [("2110-again.xml", full(10, harbor(55, 140)))],
@@ -605,20 +590,15 @@ test "a time that's sent again after an accept is a conflict, and the next file 
         "To check: 1 open, 0 to review.",
         "Decisions: 1.",
       ],
-      "/",
     )
+    expect county_votes() == "/"
     expect published("checks")[0].ends_with(",Ada 55 / Ben 140,,,")
-    expect_run(
-      "2120.xml",
-      [("2120.xml", full(20, harbor(55, 140)))],
-      0,
-      [
-        "21:20:00Z: 1 new count, 1 correction, 2 contradictions, 0 repeats.",
-        "To check: 0 open, 1 to review.",
-        "Decisions: 1.",
-      ],
-      "55/140",
-    )
+    expect_run("2120.xml", [("2120.xml", full(20, harbor(55, 140)))], 0, [
+      "21:20:00Z: 1 new count, 1 correction, 2 contradictions, 0 repeats.",
+      "To check: 0 open, 1 to review.",
+      "Decisions: 1.",
+    ])
+    expect county_votes() == "55/140"
   })
 }
 
@@ -636,15 +616,15 @@ test "a rejected withdrawal doesn't pass to the count that takes its place" with
         all_clear,
         "Decisions: 1.",
       ],
-      "60/40",
     )
+    expect county_votes() == "60/40"
     expect_run(
       "--decide list.csv 2110-again.xml",
       [("2110-again.xml", full(10, harbor(70, 95)))],
       0,
       ["21:10:00Z: 2 new counts, 0 corrections, 0 contradictions, 0 repeats.", all_clear],
-      "70/95",
     )
+    expect county_votes() == "70/95"
   })
 }
 
@@ -665,20 +645,15 @@ test "totals don't release a count that was sent again and rejected" with scenar
         "To check: 2 open, 0 to review.",
         "Decisions: 1.",
       ],
-      "/",
     )
+    expect county_votes() == "/"
     expect published("checks")[1].starts_with("open,2020-11-03T21:10:00Z,Harbor,mail,,")
-    expect_run(
-      "--decide list.csv",
-      [("list.csv", list_of(["{to_review(10)},{fall}"]))],
-      1,
-      [
-        "21:20:00Z: 1 new count, 0 corrections, 3 contradictions, 0 repeats.",
-        "To check: 1 open, 0 to review.",
-        "Decisions: 2.",
-      ],
-      "60/40",
-    )
+    expect_run("--decide list.csv", [("list.csv", list_of(["{to_review(10)},{fall}"]))], 1, [
+      "21:20:00Z: 1 new count, 0 corrections, 3 contradictions, 0 repeats.",
+      "To check: 1 open, 0 to review.",
+      "Decisions: 2.",
+    ])
+    expect county_votes() == "60/40"
   })
 }
 
@@ -702,8 +677,8 @@ test "totals don't release a withdrawal that was sent again and rejected" with s
         "To check: 2 open, 0 to review.",
         "Decisions: 1.",
       ],
-      "100/90",
     )
+    expect county_votes() == "100/90"
   })
 }
 
@@ -721,17 +696,12 @@ test "a precinct whose only batch is held keeps its rows when its withdrawal is 
     write_file("list.csv", reject)
     expect run_command("--desk desk --decide list.csv 2100.xml 2110.xml 2120.xml").exit_code == 1
     expect published("precincts")[..2] == ["Harbor,not reported,Ada,,", "Harbor,not reported,Ben,,"]
-    expect_run(
-      "2130.xml",
-      [("2130.xml", partial(30, stated(110, 150)))],
-      0,
-      [
-        "21:30:00Z: 2 new counts, 1 correction, 4 contradictions, 0 repeats.",
-        "To check: 0 open, 1 to review.",
-        "Decisions: 2.",
-      ],
-      "110/150",
-    )
+    expect_run("2130.xml", [("2130.xml", partial(30, stated(110, 150)))], 0, [
+      "21:30:00Z: 2 new counts, 1 correction, 4 contradictions, 0 repeats.",
+      "To check: 0 open, 1 to review.",
+      "Decisions: 2.",
+    ])
+    expect county_votes() == "110/150"
     expect published("counties")[0].starts_with("2,2,agree,")
     expect published("precinct-leaders")[0] == "Harbor,reported,Ben,50,71.43,70"
   })
@@ -752,23 +722,18 @@ test "a precinct that has only batches is back when the county lists them again"
         "21:20:00Z: 5 new counts, 0 corrections, 2 contradictions, 0 repeats.",
         "To check: 1 open, 0 to review.",
       ],
-      "130/150",
     )
+    expect county_votes() == "130/150"
   })
 }
 
 test "a swap in a first report is held when the totals show it" with scenarios {
   scenarios.run(main, autostart: false, () => {
-    expect_run(
-      "2100.xml",
-      [("2100.xml", full(0, hill + harbor(10, 70) + stated(170, 100)))],
-      1,
-      [
-        "21:00:00Z: 1 new count, 0 corrections, 2 contradictions, 0 repeats.",
-        "To check: 2 open, 0 to review.",
-      ],
-      "100/90",
-    )
+    expect_run("2100.xml", [("2100.xml", full(0, hill + harbor(10, 70) + stated(170, 100)))], 1, [
+      "21:00:00Z: 1 new count, 0 corrections, 2 contradictions, 0 repeats.",
+      "To check: 2 open, 0 to review.",
+    ])
+    expect county_votes() == "100/90"
   })
 }
 
@@ -785,8 +750,8 @@ test "methods that trade counts are published, to review" with scenarios {
         "21:10:00Z: 2 new counts, 2 corrections, 0 contradictions, 0 repeats.",
         "To check: 0 open, 2 to review.",
       ],
-      "107/85",
     )
+    expect county_votes() == "107/85"
   })
 }
 
@@ -794,13 +759,11 @@ test "a precinct of zeros has only reported if it says so" with scenarios {
   true_zeros = harbor(0, 0).replace("<count", "<count reported='true'")
   xml = full(0, true_zeros + count("Hill", 0, 0) + precinct("Old Mill"))
   scenarios.run(main, autostart: false, () => {
-    expect_run(
-      "2100.xml",
-      [("2100.xml", xml.replace("{at(0)}", "2020-11-03T16:00:00-05:00"))],
-      0,
-      ["21:00:00Z: 1 new count, 0 corrections, 0 contradictions, 0 repeats.", all_clear],
-      "0/0",
-    )
+    expect_run("2100.xml", [("2100.xml", xml.replace("{at(0)}", "2020-11-03T16:00:00-05:00"))], 0, [
+      "21:00:00Z: 1 new count, 0 corrections, 0 contradictions, 0 repeats.",
+      all_clear,
+    ])
+    expect county_votes() == "0/0"
     expect published("counties")[0].starts_with("3,1,")
   })
 }
@@ -819,8 +782,8 @@ test "totals that catch up don't release a batch that they agreed without" with 
         "21:20:00Z: 1 new count, 0 corrections, 2 contradictions, 0 repeats.",
         "To check: 1 open, 1 to review.",
       ],
-      "10/5",
     )
+    expect county_votes() == "10/5"
   })
 }
 
@@ -844,19 +807,14 @@ test "a batch that's still left out stays held, until its withdrawal is accepted
         "21:20:00Z: 4 new counts, 0 corrections, 2 contradictions, 0 repeats.",
         "To check: 2 open, 0 to review.",
       ],
-      "110/130",
     )
-    expect_run(
-      "--decide list.csv",
-      [("list.csv", decisions)],
-      0,
-      [
-        "21:20:00Z: 4 new counts, 1 correction, 2 contradictions, 0 repeats.",
-        all_clear,
-        "Decisions: 2.",
-      ],
-      "110/130",
-    )
+    expect county_votes() == "110/130"
+    expect_run("--decide list.csv", [("list.csv", decisions)], 0, [
+      "21:20:00Z: 4 new counts, 1 correction, 2 contradictions, 0 repeats.",
+      all_clear,
+      "Decisions: 2.",
+    ])
+    expect county_votes() == "110/130"
   })
 }
 
@@ -875,14 +833,13 @@ test "dismissing a withdrawal's release leaves the typo of its time rejected" wi
       ],
       0,
       [tally, "To check: 0 open, 1 to review.", "Decisions: 1."],
-      "10/40",
     )
-    expect_run(
-      "--decide list.csv",
-      [("list.csv", list_of(["{line},,dismiss"]))],
-      0,
-      [tally, all_clear, "Decisions: 2."],
-      "10/40",
-    )
+    expect county_votes() == "10/40"
+    expect_run("--decide list.csv", [("list.csv", list_of(["{line},,dismiss"]))], 0, [
+      tally,
+      all_clear,
+      "Decisions: 2.",
+    ])
+    expect county_votes() == "10/40"
   })
 }
