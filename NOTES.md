@@ -51,7 +51,10 @@ README.md explains the words used here, and lists the program's limits.
   one of them outranks a placeholder in another.
 
 ### Spelling
-- Spaces at either end of a name or an id are dropped.
+- Spaces at either end of a name or an id are dropped. Names of contests, counties, precincts, methods and
+  candidates are compared by Unicode's canonical caseless match.
+- A name has one spelling on the whole desk, or for a precinct in its county. It's that of the oldest
+  snapshot that has the name, or the first by bytes in a tie.
 - A snapshot sets a spelling even if it has no votes for that name, and the spelling outlasts a full
   file that drops the name. A refused file sets none, and the reason quotes its own spelling.
 
@@ -104,9 +107,10 @@ README.md explains the words used here, and lists the program's limits.
 - While a count's withdrawal is held, its place is blank, whatever batches it has. A batch that the
   count included is still a repeat in a partial file, but stays if the withdrawal is accepted.
 - A held withdrawal is of batches alone if the place had no count, not even a held one. It blanks the place
-  like a count's, until a full file lists batches there or an editor keeps one. Each batch that's still
-  left out then has its own line, at the time that it was left out, even if the whole was dismissed. One
-  that a partial file had sent again unchanged is already back.
+  like a count's, until a full file lists batches there or an editor keeps one. That file is judged as if
+  each batch's withdrawal had been held by itself. So one that comes back unchanged is a new count, and one
+  that a partial file had sent again unchanged is already back. One that's still left out stays held, with
+  its own line at the time that it was left out, even if the whole was dismissed.
 
 ### Releases
 - Later totals release all of a race's open holds that totals made, or none. They have to equal what
@@ -119,6 +123,8 @@ README.md explains the words used here, and lists the program's limits.
   that a full file has since left out is never released.
 
 ### Reading a file of decisions
+- Columns are found by heading, missing ones are blank, and rows with no decision are skipped. A byte order
+  mark and CRLF are allowed.
 - Headings and decisions may be in any case, and spaces around a cell are dropped, as is the ' that the
   tables put before a formula. `sent` may list its candidates in any order.
 - The file is refused if it isn't CSV in UTF-8, has one of its headings twice, or has a row with more
@@ -128,8 +134,10 @@ README.md explains the words used here, and lists the program's limits.
 - A row can name a withdrawal at any time that a full file leaves out, or zeros cancel, what was sent
   before. A placeholder or ignored zeros are nothing to name. A `discard` may name just a time, a
   contest and a county, and needs no `sent`.
-- Once a withdrawal has been accepted, rejected or dismissed, even if that's undone, figures with its time
-  can only be decided by giving `sent`. When it's gone, its row with another decision counts as a new row.
+- A row with a blank `sent` names a withdrawal or its release, and never figures, if it has `accepted`
+  filled in, as on the list, or if that withdrawal has been accepted, rejected or dismissed, even if that's
+  undone. Once the withdrawal is gone, a row that was taken before changes nothing, and a new row, or the old
+  one with another decision, is refused. None of that applies to a `discard`.
 - A line for a release stands for the sending that was held. So rejecting it rejects that sending, and
   dismissing a hold dismisses its release.
 
@@ -148,8 +156,8 @@ README.md explains the words used here, and lists the program's limits.
 - Rejecting the withdrawal of a count leaves its place as it was, batches and all. A rejected batch
   that a withdrawn count included stays on the map, with the figures that it had in that count.
 - A batch that's rejected, set aside or discarded was still sent, so the next count includes it.
-- Dismissed totals stay dismissed until totals are stated that agree, or that differ by other amounts.
-  The amounts are those of the named time, as it's now judged.
+- A dismissal of totals goes by the amounts of the named time, as it's now judged. It ends once totals are
+  stated that agree, or that differ by other amounts.
 
 ### Which decisions stand
 - Two decisions are on the same thing if they have the same row, if one covers what the other names,
@@ -186,6 +194,6 @@ README.md explains the words used here, and lists the program's limits.
 
 ### The desk
 - `published/` is replaced whole, along with anything else that was put in it.
-- A run refuses a desk that has `published/` but no `received/`, or a file in `received/` that it didn't
-  put there. It also stops, with the reason, while `received/` has a file that would now be refused, and
-  while the desk's decisions.json can't be read.
+- A run refuses a desk that has `published/` but no `received/`, or a file in `received/` that was changed
+  or added by hand. It also stops, with the reason, while `received/` has a file that would now be refused,
+  and while the desk's decisions.json can't be read.

@@ -1,5 +1,5 @@
 #!/bin/sh
-# Runs the built program, $PROGRAM, on README.md's example, and checks each exit code.
+# Runs the built program, $PROGRAM, on the files in examples/, and checks each exit code.
 set -eu
 examples=$(dirname "$0")/../examples
 
