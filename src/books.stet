@@ -194,6 +194,12 @@ pub fn Books.settle(
 
   @open_accounts(updates)
   hold_by_batch(edit @accounts, updates)
+
+  // Neither of those gives totals a new place to release anything at.
+  prove every place, account in @accounts {
+    if account.awaits_totals() { (old self).awaits_totals(place) }
+  }
+
   @as_of = time
   releases = if statements.is_empty() {
     []
@@ -231,6 +237,7 @@ fn Books.open_accounts(edit self, updates: Map<Place, Update>) {
   }
 }
 
+// This can end the hold that blanks a place, so the ledger is out of step until that's posted.
 fn hold_by_batch(edit accounts: Map<Place, Account>, updates: Map<Place, Update>) {
   claim every place: Place {
     if updates.get(place) is some(update)
@@ -595,6 +602,7 @@ fn enter(edit accounts: Map<Place, Account>, updates: Map<Place, Update>, change
 
   spec before = accounts
   for at, change in changes {
+    // A count that was ruled out stays so, as long as each sending of it is held.
     invariant settling.keeps_ruled_out_if_heeded(changes, before, accounts)
     invariant every place: Place { accounts.has(place) == before.has(place) }
     invariant every place, was in before {

@@ -73,7 +73,6 @@ pub fn Account.awaiting_totals(self, update: Update) -> List<Hold> {
 
   // A place that has to stay held is no part of the sums, so totals can't confirm its batches.
   if @holds.any(hold => hold.is_on_count() and not hold.awaits_totals()) { return [] }
-
   if not update.counts.is_empty() { return [] }
   @holds.filter(hold => hold.awaits_totals() and not @is_overtaken(hold, update))
 }
